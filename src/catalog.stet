@@ -1,0 +1,10 @@
+// The games that developers sell on the store.
+import ./money { Currency, Price }
+
+pub type Title = Text
+  where not it.is_blank() and it.char_count() <= 200, "must be 1 to 200 characters"
+
+// A game's regional prices. There's room for every currency in use.
+pub type Prices = Map<Currency, Price> where 1 <= it.size <= 200, "must have 1 to 200 currencies"
+
+pub data Game { developer: Text, title: Title, prices: Prices }

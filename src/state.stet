@@ -1,0 +1,35 @@
+// The stored data, and the rules that every change to it follows.
+import server/saved_state { Tx }
+import server/store
+import ./catalog { Game }
+
+const max_games_per_developer = 1_000
+
+pub data GameIndexes { developer: store.Index<Text> }
+
+pub GameIndexes is store.Indexes<Text, Game> {
+  fn add_keys(edit self, _id: Text, game: Game) { @developer.add(game.developer) }
+}
+
+pub type State { pub games: store.Table<Text, Game, store.InMemory, GameIndexes> = store.Table() }
+pub State is store.Tables
+
+pub const database = saved_state.Database<State>.new()
+
+pub State is saved_state.Stored {
+  keeps_members = true
+
+  fn rules(before: State, after: State, edit tx: Tx) {
+    State { games } = after  // A new table won't compile until it's listed here.
+
+    only_own_games = games.all_old_rows(before.games, game => game.developer == tx.user_id)
+      and games.all_new_values(before.games, game => game.developer, id => id == tx.user_id)
+    tx.guard_rule("only its developer adds or changes a game", only_own_games)
+
+    tx.guard_rule(
+      "a developer has at most 1,000 games",
+      games.count_by(it => it.developer, tx.user_id) <= max_games_per_developer,
+      message: "You have too many games.",
+    )
+  }
+}

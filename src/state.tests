@@ -1,0 +1,33 @@
+// These tests break each rule in `State.rules` on purpose. The routes never do, so nothing else
+// would notice if a rule were weakened or removed.
+
+// Returns whether the rules let `user_id` make this edit, starting from a State in which Ann has
+// one game.
+fn is_allowed(user_id: Str, make_edit: fn(edit State)) -> Bool {
+  var before = State {}
+  add_game(edit before, "ann", "moss")
+  var after = copy before, tx = saved_state.fake_tx(user_id, Moment.epoch())
+  make_edit(edit after)
+  saved_state.run_rules(before, after, edit tx)
+  tx.broken_rule is none
+}
+
+fn add_game(edit state: State, developer: Str, id: Str) {
+  state.games.put(id, Game { developer, title: "A game", prices: Map.of_pairs([("USD", 1000)]) })
+}
+
+fn reprice(edit state: State) {
+  _ = state.games.update("moss", game => { game.prices = Map.of_pairs([("USD", 1)]) })
+}
+
+test "only its developer adds or changes a game" {
+  expect is_allowed("ann", reprice)
+  expect not is_allowed("bo", reprice)
+  expect not is_allowed("bo", state => add_game(edit state, "ann", "fern"))
+  expect not is_allowed("bo", state => add_game(edit state, "bo", "moss"))
+}
+
+test "a developer has at most 1,000 games" {
+  expect is_allowed("ann", state => for i in 1..1_000 { add_game(edit state, "ann", "{i}") })
+  expect not is_allowed("ann", state => for i in 1..1_001 { add_game(edit state, "ann", "{i}") })
+}
