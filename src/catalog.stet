@@ -7,4 +7,24 @@ pub type Title = Text
 // A game's regional prices. There's room for every currency in use.
 pub type Prices = Map<Currency, Price> where 1 <= it.size <= 200, "must have 1 to 200 currencies"
 
-pub data Game { developer: Text, title: Title, prices: Prices }
+pub type Included = List<Text> where it.size <= 100
+
+pub data Game {
+  developer: Text,
+  title: Title,
+  prices: Prices,
+  // The ids of all that an edition includes, directly or through another edition. They're older
+  // games by the same developer, and they never change, so no edition can include itself.
+  includes: Included = [],
+}
+
+// The ids of these games and of all that they include, each once and in order.
+pub fn contents(games: [(Text, Game)]) -> List<Text> {
+  var ids = Set<Text>()
+  for (id, game) in games {
+    ids.add(id)
+    ids.extend(game.includes)
+  }
+
+  ids.keys().sorted()
+}

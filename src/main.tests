@@ -19,9 +19,23 @@ fn sign_up(name: Str) -> Person { enter("/join", name) }
 
 fn log_in(name: Str) -> Person { enter("/login", name) }
 
-fn Person.post_game(self, title: Str, prices: Str) -> Reply {
-  @client.post("/games", "\{\"title\":{json.quote(title)},\"prices\":{prices}}")
+data GameBody is json.Json { title: Text, prices: json.RawJson, includes: List<Text> }
+
+fn raw(text: Str) -> json.RawJson {
+  json.try_decode<json.RawJson>(text) else panic("that isn't JSON")
 }
+
+fn Person.post_game(self, title: Str, prices: Str, includes: [Text] = []) -> Reply {
+  @client.post("/games", json.encode(GameBody { title, prices: raw(prices), includes }))
+}
+
+// Returns the new game's id.
+fn Person.add_game(self, title: Str, prices: Str, includes: [Text] = []) -> Text {
+  @post_game(title, prices, includes).text_at("id")
+}
+
+// A refusal's status and code, as in "409 stale_revision".
+fn refusal(reply: Reply) -> Text { "{reply.status()} {reply.text_at("error")}" }
 
 test "a developer adds a game with its regional prices" {
   with_server(() => {
@@ -43,16 +57,49 @@ test "a game needs a title, and whole prices in real-looking currencies" {
   })
 }
 
+test "an edition includes whatever its own editions do, and only its developer's games" {
+  with_server(() => {
+    (ann, bo) = (sign_up("ann"), sign_up("bo"))
+    base = ann.add_game("Moss", `{"USD":1000}`)
+    deluxe = ann.add_game("Moss Deluxe", `{"USD":1500}`, [base])
+    gold = ann.post_game("Moss Gold", `{"USD":2000}`, [deluxe, deluxe])
+    expect gold.json_at("includes") == json.encode([base, deluxe])
+    expect refusal(bo.post_game("Loot", `{"USD":1}`, [base])) == "403 not_your_game"
+    expect refusal(ann.post_game("Moss 2", `{"USD":1}`, ["nothing"])) == "422 unknown_game"
+  })
+}
+
+test "every member can browse the catalog, and only a game's developer sets its prices" {
+  with_server(() => {
+    (ann, bo) = (sign_up("ann"), sign_up("bo"))
+    moss = ann.add_game("Moss", `{"USD":1000}`)
+    _ = bo.add_game("Kite", `{"USD":500}`)
+    cheaper = `{"prices":{"USD":800}}`
+    expect refusal(bo.client.put("/games/{moss}/prices", cheaper)) == "403 not_your_game"
+    expect ann.client.put("/games/{moss}/prices", cheaper).status() == 200
+    expect bo.client.get("/games/{moss}").int_at("prices.USD") == 800
+
+    first = bo.client.get("/games?limit=1")
+    expect first.text_at("games.0.title") == "Moss"
+    expect bo.client.get("/games?from={first.text_at("next")}").text_at("games.0.title") == "Kite"
+    expect ann.client.get("/games?developer={bo.id}").int_at("games.size") == 1
+    expect anonymous().get("/games").status() == 401
+  })
+}
+
 // One developer, for the tests below, which find each route by themselves.
 fn set_up_customer(name: Str) -> Customer {
   (owner, spare) = (sign_up(name), log_in(name).client)
-  expect owner.post_game("{name} game", `{"USD":1000}`).status() == 201
+  base = owner.add_game("{name} game", `{"USD":1000}`)
+  _ = owner.add_game("{name} edition", `{"USD":1500,"JPY":2000}`, [base])
+  expect owner.client.put("/games/{base}/prices", `{"prices":{"USD":900,"JPY":1100}}`).status()
+    == 200
   Customer { people: [owner.client], leavers: [(spare, spare.new_request("POST", "/logout", ""))] }
 }
 
 test "each route keeps developers apart" {
   set_time_limit(5m)
-  access_test.run(with_server, set_up_customer)
+  access_test.run(with_server, set_up_customer, [:shared("GET /games/*")])
 }
 
 test "no sequence of requests breaks a rule" (seed: request_search.Seed) {

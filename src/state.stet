@@ -1,4 +1,5 @@
 // The stored data, and the rules that every change to it follows.
+import error
 import server/saved_state { Tx }
 import server/store
 import ./catalog { Game }
@@ -16,6 +17,21 @@ pub State is store.Tables
 
 pub const database = saved_state.Database<State>.new()
 
+// The games that a request names in `field`, with their ids.
+pub fn State.find_games(self, field: Str, ids: [Text]) -> List<(Text, Game)> {
+  var found = List<(Text, Game)>()
+  for at, id in ids {
+    game = @games.get(id) else fail error.with_field(
+      error.new(422, "isn't a game", code: "unknown_game"),
+      "{field}[{at}]",
+    )
+
+    found.push((id, game))
+  }
+
+  found
+}
+
 pub State is saved_state.Stored {
   keeps_members = true
 
@@ -25,6 +41,12 @@ pub State is saved_state.Stored {
     only_own_games = games.all_old_rows(before.games, game => game.developer == tx.user_id)
       and games.all_new_values(before.games, game => game.developer, id => id == tx.user_id)
     tx.guard_rule("only its developer adds or changes a game", only_own_games)
+
+    contents_fixed = games.all_changes(before.games, (_, was, now) => {
+      was is none or was?.includes == now?.includes
+    })
+
+    tx.guard_rule("a game is never removed, and never includes anything else", contents_fixed)
 
     tx.guard_rule(
       "a developer has at most 1,000 games",

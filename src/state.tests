@@ -27,6 +27,13 @@ test "only its developer adds or changes a game" {
   expect not is_allowed("bo", state => add_game(edit state, "bo", "moss"))
 }
 
+test "a game is never removed, and never includes anything else" {
+  expect not is_allowed("ann", state => state.games.remove("moss"))
+  expect not is_allowed("ann", state => {
+    _ = state.games.update("moss", game => { game.includes = ["fern"] })
+  })
+}
+
 test "a developer has at most 1,000 games" {
   expect is_allowed("ann", state => for i in 1..1_000 { add_game(edit state, "ann", "{i}") })
   expect not is_allowed("ann", state => for i in 1..1_001 { add_game(edit state, "ann", "{i}") })
