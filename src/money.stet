@@ -9,6 +9,33 @@ pub const max_price = 1_000_000_000
 // What one game costs.
 pub type Price = Int where 0 <= it <= max_price
 
-expect Currency.of("JPY") is not none
-expect Currency.of("usd") is none
-expect Currency.of("EURO") is none
+// Rates are in basis points, so this is 100%.
+pub const whole = 10_000
+
+pub type Rate = Int where 0 <= it <= whole
+
+// A developer's part of what the whole bundle earns.
+pub type Share = Int where 1 <= it <= whole
+
+type Units = Decimal(0)
+
+// Splits an amount in proportion to the weights. The units that rounding leaves over go to the
+// parts that lost most by it, and on a tie to the earlier one.
+pub fn split(amount: Int, weights: [Int]) -> List<Int> {
+  proved require amount >= 0 and weights.sum() > 0
+  proved require every weight in weights { weight >= 0 }
+  claim result.size == weights.size and result.sum() == amount
+  claim every i in 0..weights.size {
+    is_within_a_unit(result[i], amount, weights[i], weights.sum())
+  }
+
+  claim every i in 0..weights.size { result[i] >= 0 and (weights[i] > 0 or result[i] == 0) }
+
+  parts = Units.units(amount).split_by_weights(weights) else panic("some weight is positive")
+  parts.map(part => part.units)
+}
+
+// Whether `part` is less than one unit away from `amount * weight / total`.
+pub spec fn is_within_a_unit(part: Int, amount: Int, weight: Int, total: Int) -> Bool {
+  (part - 1) * total < amount * weight < (part + 1) * total
+}

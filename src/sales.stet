@@ -1,0 +1,110 @@
+// One sale of a bundle in one currency: what the buyer pays, and who gets it.
+import ./money { Price, Rate, Share, whole }
+
+// The most games that a bundle may hold, counting those that its editions include.
+pub const max_contents = 20
+
+// A set of a bundle's games, with a bit for each position.
+pub type GameSet = u32
+
+pub fn has_game(games: GameSet, position: Int) -> Bool {
+  require 0 <= position < max_contents
+
+  ((games >> position) & 1) == 1
+}
+
+// `value` is the price of a game's own content, without that of the games that it includes.
+// `developer` is a position in the sheet's shares.
+pub data Item { developer: Size, value: Price }
+
+// All that decides a bundle's sales in one currency.
+pub data Sheet { items: List<Item>, shares: List<Share>, discount: Rate, fee: Rate }
+  where items.size <= max_contents, items.all(item => item.developer < shares.size)
+
+pub type Sale {
+  pub readonly subtotal: Int,  // before the discount
+  pub readonly price: Int,
+  pub readonly fee: Int,
+  pub readonly payouts: List<Int>,  // for each developer
+}
+  claim @fee + @payouts.sum() == @price
+  claim @fee >= 0 and every payout in @payouts { payout >= 0 }
+
+// The value of the content that the buyer lacks, with each game counted once.
+pub spec fn lacking(sheet: Sheet, owned: GameSet) -> Int {
+  range_list(0, sheet.items.size)
+    .sum(i => if has_game(owned, i) { 0 } else { sheet.items[i].value })
+}
+
+// Whether the buyer lacks something of this developer's that isn't free.
+pub fn Sheet.charges_for(self, developer: Int, owned: GameSet) -> Bool {
+  any i in 0..@items.size {
+    @items[i].developer == developer and @items[i].value > 0 and not has_game(owned, i)
+  }
+}
+
+// The value of each developer's content that the buyer lacks.
+fn Sheet.charges(self, owned: GameSet) -> List<Int> {
+  claim result.size == @shares.size and result.sum() == lacking(self, owned)
+  claim every d in 0..@shares.size { result[d] >= 0 and (result[d] > 0) == @charges_for(d, owned) }
+
+  var charges = List.filled(@shares.size, 0)
+  for position, item in @items {
+    invariant every d in 0..@shares.size {
+      (charges[d] > 0) == any i in 0..position {
+        @items[i].developer == d and @items[i].value > 0 and not has_game(owned, i)
+      }
+    }
+
+    if not has_game(owned, position) { charges[item.developer] += item.value }
+  }
+
+  charges
+}
+
+// `owned` has to have the games that the buyer's editions include too.
+pub fn Sheet.sell(self, owned: GameSet) -> Sale {
+  claim result.subtotal == lacking(self, owned)
+
+  // The price is rounded down, in the buyer's favor, and the fee in the developers'.
+  claim 0 <= result.subtotal * (whole - @discount) - result.price * whole < whole
+  claim 0 <= result.price * @fee - result.fee * whole < whole
+  claim result.price <= lacking(self, owned)
+
+  // Nobody is paid for content that the buyer already has.
+  claim result.payouts.size == @shares.size
+  claim every d in 0..@shares.size { result.payouts[d] == 0 or @charges_for(d, owned) }
+
+  (worth, charged) = (@charges(0), @charges(owned))
+  subtotal = charged.sum()
+  if subtotal == 0 {
+    return Sale { subtotal, price: 0, fee: 0, payouts: List.filled(@shares.size, 0) }
+  }
+
+  price = subtotal * (whole - @discount) / whole
+  fee = price * @fee / whole
+  weights = List.filled_by(@shares.size, d => weight(@shares[d], charged[d], worth[d]))
+  Sale { subtotal, price, fee, payouts: money.split(price - fee, weights) }
+}
+
+// Owning more of a bundle never makes it cost more.
+pub proof fn owning_more_costs_no_more(sheet: Sheet, less: GameSet, more: GameSet) {
+  require every i in 0..sheet.items.size {
+    if has_game(less, i) { has_game(more, i) }
+  }
+
+  claim if sheet.sell(less) returns dearer and sheet.sell(more) returns cheaper {
+    cheaper.price <= dearer.price
+  }
+
+  prove lacking(sheet, more) <= lacking(sheet, less)
+}
+
+// A developer's share, scaled by how much of their content is being paid for. It's kept to eight
+// decimal places, and rounded up so that nobody whose content is charged for drops out.
+fn weight(share: Share, charged: Int, worth: Int) -> Int {
+  require 0 <= charged <= worth
+  claim result >= 0 and (result > 0) == (charged > 0)
+
+  if charged == 0 { 0 } else { (share * whole * charged).ceil_div(worth) }
+}

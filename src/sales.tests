@@ -1,0 +1,40 @@
+// Ann has games of 10.00 and 5.00 and a 60% share, and Bo has one of 20.00. It's 25% off, and the
+// store takes 30%.
+const example = Sheet {
+  items: [
+    Item { developer: 0, value: 1000 },
+    Item { developer: 0, value: 500 },
+    Item { developer: 1, value: 2000 },
+  ],
+  shares: [6000, 4000],
+  discount: 2500,
+  fee: 3000,
+}
+
+test "a buyer who owns nothing pays for everything, and it's split by the shares" {
+  sale = example.sell(0b000)
+  expect (sale.subtotal, sale.price, sale.fee) == (3500, 2625, 787)
+  expect sale.payouts == [1103, 735]
+}
+
+test "a developer's share shrinks with the part of their content that the buyer owns" {
+  // A third of Ann's content is left, so the split is 20 to 40.
+  sale = example.sell(0b001)
+  expect (sale.subtotal, sale.price, sale.fee) == (2500, 1875, 562)
+  expect sale.payouts == [438, 875]
+}
+
+test "a developer gets nothing from a buyer who has all of their games" {
+  expect example.sell(0b011).payouts == [0, 1050]
+}
+
+test "a buyer who owns everything pays nothing" {
+  sale = example.sell(0b111)
+  expect (sale.price, sale.fee) == (0, 0) and sale.payouts == [0, 0]
+}
+
+test "the largest prices add up" {
+  items = List.filled_by(max_contents, i => Item { developer: i % 2, value: money.max_price })
+  sale = Sheet { items, shares: [9999, 1], discount: 0, fee: 0 }.sell(0)
+  expect sale.payouts == [19_998_000_000, 2_000_000]
+}
