@@ -1,0 +1,129 @@
+// The terms of a bundle, worked out for every currency and for all that a buyer may already own.
+import error
+import server/store
+import ./catalog { Game }
+import ./earnings { Earnings, are_earnings }
+import ./editions
+import ./money { Currency, Price, Rate, Share }
+import ./sales { GameSet, Item, Sheet, has_game, max_contents }
+
+// The most sales that one set of terms may take to work through, which bounds a request's time.
+const max_sales = 3_000_000
+
+pub type GameIds = List<Text>
+  where 1 <= it.size <= 10 and Set.of(it).size == it.size, "must be 1 to 10 different games"
+
+pub type Currencies = List<Currency>
+  where 1 <= it.size <= 200 and Set.of(it).size == it.size, "must be 1 to 200 different currencies"
+
+// By each developer's id.
+pub type Shares = Map<Text, Share>
+  where it.size <= 10 and it.values().sum() == money.whole, "must be up to 10 that add up to 10000"
+
+// What an organizer chooses.
+pub data Plan { games: GameIds, currencies: Currencies, discount: Rate, shares: Shares }
+
+// The bundle in one currency. `earnings` has an entry for each developer.
+pub data Market { currency: Currency, sheet: Sheet, earnings: List<Earnings> }
+
+// Only `Terms.new` makes these, so the earnings are always those of the plan that they're with.
+pub type Terms {
+  pub readonly plan: Plan,
+  pub readonly fee: Rate,
+  // The plan's games and all that they include, as the catalog had them. A GameSet's positions are
+  // in this list.
+  pub readonly contents: List<(Text, Game)>,
+  pub readonly includes: List<GameSet>,
+  pub readonly developers: List<Text>,  // in the order of each market's shares and earnings
+  pub readonly markets: List<Market>,
+}
+
+pub Terms is store.Row
+
+// `games` are the plan's games and all that they include. Fails with 422 if they can't be sold so.
+pub fn Terms.new(plan: Plan, fee: Rate, games: [(Text, Game)]) -> Terms {
+  claim if succeeds {
+    result.markets.size == plan.currencies.size and every i, market in result.markets {
+      market.currency == plan.currencies[i]
+        and is_worked_out(market, editions.combinations(result.includes))
+    }
+  }
+
+  if games.size > max_contents {
+    fail error.new(422, "a bundle holds up to 20 games with what they include", code: "too_large")
+  }
+
+  // An edition includes more than any game inside it does, so it comes after them.
+  contents = games.sorted_by(((id, game)) => (game.includes.size, id[..]))
+  includes = contents.map(((_, game)) => game_set(contents, game.includes))
+  combinations = editions.combinations(includes)
+  if combinations.size * plan.currencies.size > max_sales {
+    fail error.new(422, "there are over 3,000,000 sales to work through", code: "too_large")
+  }
+
+  developers = Set.of(contents.map(((_, game)) => game.developer)).keys().sorted()
+  shares = developers.filter_map(developer => plan.shares.get(developer))
+  if shares.size != developers.size or shares.size != plan.shares.size {
+    fail refusal("shares", "must name just the games' developers", "wrong_developers")
+  }
+
+  var markets = List<Market>()
+  for at, currency in plan.currencies {
+    field = "currencies[{at}]"
+    prices = list_prices(contents, currency)
+      else fail refusal(field, "a game has no price in this currency", "missing_price")
+    items = items_of(contents, developers, editions.content_values(includes, prices))
+    sheet = Sheet { items, shares, discount: plan.discount, fee }
+    if any d in 0..shares.size { not sheet.charges_for(d, 0) } {
+      fail refusal(field, "all of one developer's games are free in this currency", "all_free")
+    }
+
+    markets.push(Market { currency, sheet, earnings: earnings.work_out(sheet, combinations) })
+  }
+
+  Terms { plan, fee, contents, includes, developers, markets }
+}
+
+spec fn is_worked_out(market: Market, combinations: [GameSet]) -> Bool {
+  market.earnings.size == market.sheet.shares.size and every d in 0..market.earnings.size {
+    are_earnings(market.earnings[d], market.sheet, d, combinations)
+  }
+}
+
+fn refusal(field: Str, take reason: error.Sentence, code: error.Sentence) -> error.Error {
+  error.with_field(error.new(422, reason, code), field)
+}
+
+// Those of `ids` that are among the contents.
+fn game_set(contents: [(Text, Game)], ids: [Text]) -> GameSet {
+  var games: GameSet = 0
+  for position, (id, _) in contents {
+    if ids.has(id) { games |= u32(1) << position }
+  }
+
+  games
+}
+
+// Returns none if a game isn't sold in this currency.
+fn list_prices(contents: [(Text, Game)], currency: Currency) -> List<Price>? {
+  var prices = List<Price>()
+  for (_, game) in contents { prices.push(try game.prices.get(currency)) }
+  prices
+}
+
+fn items_of(contents: [(Text, Game)], developers: [Text], values: [Int]) -> List<Item> {
+  List.filled_by(contents.size, position => {
+    developer = developers.find(contents[position].1.developer) else panic("they're all listed")
+    Item { developer, value: Price(values[position]) }
+  })
+}
+
+// The ids of the games in a set.
+pub fn Terms.ids_in(self, games: GameSet) -> List<Text> {
+  var ids = List<Text>()
+  for position, (id, _) in @contents {
+    if has_game(games, position) { ids.push(id) }
+  }
+
+  ids
+}
