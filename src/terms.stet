@@ -5,7 +5,7 @@ import ./catalog { Game }
 import ./earnings { Earnings, are_earnings }
 import ./editions
 import ./money { Currency, Price, Rate, Share }
-import ./sales { GameSet, Item, Sheet, has_game, max_contents }
+import ./sales { GameSet, Item, Sale, Sheet, has_game, max_contents }
 
 // The most sales that one set of terms may take to work through, which bounds a request's time.
 const max_sales = 3_000_000
@@ -126,4 +126,14 @@ pub fn Terms.ids_in(self, games: GameSet) -> List<Text> {
   }
 
   ids
+}
+
+// The sale to a buyer who has bought the games in `library`, which needn't be in the bundle.
+// Returns the contents that they already have too, or none if the bundle isn't sold in this
+// currency.
+pub fn Terms.quote(self, currency: Str, library: [(Text, Game)]) -> (Sale, GameSet)? {
+  market = try @markets.first_where(it => it.currency == currency)
+  owned = game_set(@contents, catalog.contents(library))
+  if not editions.can_own(@includes, owned) { panic("the lowest payouts left this buyer out") }
+  (market.sheet.sell(owned), owned)
 }

@@ -53,3 +53,122 @@ test "a bundle that would take too long to work through is refused" {
   in_six = Plan { ..plan, currencies: ["USD", "JPY", "EUR", "GBP", "BRL", "KRW"] }
   expect refusal_code(in_six, parts[1..] + [smaller]) == "too_large"
 }
+
+fn Terms.sale_to(self, library: [(Text, Game)]) -> Sale {
+  (@quote("USD", library) else panic("it's sold in dollars")).0
+}
+
+test "a buyer pays once for an edition and what it includes, wherever they got it" {
+  (base, deluxe) = (game("moss", "ann", 1000), game("deluxe", "ann", 1500, ["moss"]))
+  games = [base, deluxe, game("kite", "bo", 3000)]
+  terms = Terms(plan_for(games, [("ann", 5000), ("bo", 5000)]), 0, games)
+  expect terms.sale_to([]).price == 4500
+  expect terms.sale_to([base]).price == 3500
+  expect terms.sale_to([deluxe]).price == 3000
+  expect terms.sale_to([game("not in the bundle", "ann", 2000, ["moss"])]).price == 3500
+  expect terms.sale_to([game("unrelated", "cy", 2000)]).price == 4500
+  expect terms.quote("EUR", []) is none
+}
+
+// The test below makes up small catalogs, and tries every set of games that a buyer could have
+// bought. What it expects comes from the README's words, and not from the code's helpers.
+type Studio = ann | bo | cy
+type Cents = Int where 1 <= it <= 5000
+type Percent = Int where 1 <= it <= 33
+
+data Release { studio: Studio, price: Cents, includes: [Bool; 5] }
+
+// Each game includes those earlier ones of its studio that it picks, and all that they include.
+fn catalog_of(releases: [Release]) -> List<(Text, Game)> {
+  var games = List<(Text, Game)>()
+  for at, release in releases {
+    var includes = Set<Text>()
+    for earlier, (id, other) in games {
+      if release.includes[earlier] and other.developer == release.studio.name {
+        includes.add(id)
+        includes.extend(other.includes)
+      }
+    }
+
+    games.push(game("{9 - at}", release.studio.name, release.price, includes.keys()))
+  }
+
+  games
+}
+
+fn every_library(games: [(Text, Game)]) -> List<List<(Text, Game)>> {
+  var libraries: List<List<(Text, Game)>> = [[]]
+  for entry in games {
+    libraries.append(libraries.map(library => library + [entry]))
+  }
+
+  libraries
+}
+
+fn lacked_by(library: [(Text, Game)], games: [(Text, Game)]) -> List<(Text, Game)> {
+  games.filter(((id, _)) => not library.any(((held, game)) => held == id or game.includes.has(id)))
+}
+
+// What the games cost outside the bundle, to a buyer who skips those that the others include.
+fn separate_price(games: [(Text, Game)]) -> Int {
+  games.sum(((id, game)) => {
+    if games.any(((_, other)) => other.includes.has(id)) { 0 } else { Int(game.prices["USD"]) }
+  })
+}
+
+// A game's price less that of the content it includes. It's negative for a cheap collection.
+fn added_value(game: Game, games: [(Text, Game)]) -> Int {
+  game.prices["USD"]
+    - games.sum(((id, part)) => if game.includes.has(id) { added_value(part, games) } else { 0 })
+}
+
+fn value_by(developer: Str, some_games: [(Text, Game)], games: [(Text, Game)]) -> Int {
+  some_games.sum(((_, it)) => if it.developer == developer { added_value(it, games) } else { 0 })
+}
+
+test "every buyer's sale agrees with a plain model" (
+  releases: [Release; 6],
+  percents: [Percent; 3],
+  discount: Rate,
+  fee: Rate,
+) {
+  games = catalog_of(releases)
+  studios =
+    Studio.all.filter(it => releases.any(release => release.studio == it)).map(it => it.name)
+  var shares = List.filled_by(studios.size, d => (Text(studios[d]), Share(percents[d] * 100)))
+  shares[0].1 += 10_000 - shares.sum(((_, share)) => Int(share))
+  terms = Terms(plan_for(games, shares, discount), fee, games)
+  has_cheap_collection = games.any(((_, it)) => added_value(it, games) < 0)
+
+  var lowest = List.filled(studios.size, Int.max_value())
+  for library in every_library(games) {
+    (sale, lacked) = (terms.sale_to(library), lacked_by(library, games))
+    expect sale.subtotal <= separate_price(lacked)
+    expect sale.price == sale.subtotal * (10_000 - discount) / 10_000
+    expect sale.fee == sale.price * fee / 10_000
+    expect sale.fee + sale.payouts.sum() == sale.price
+
+    for d, studio in studios {
+      with_theirs = library + games.filter(((_, it)) => it.developer == studio)
+      if terms.sale_to(with_theirs).subtotal < sale.subtotal {
+        lowest[d] = min(lowest[d], sale.payouts[d])
+      } else {
+        expect sale.payouts[d] == 0
+      }
+    }
+
+    if has_cheap_collection or sale.subtotal == 0 { continue }
+    expect sale.subtotal == lacked.sum(((_, it)) => added_value(it, games))
+    weights = shares.map(((studio, share)) => {
+      F64(share * value_by(studio, lacked, games)) / F64(value_by(studio, games, games))
+    })
+
+    // Rounding moves a payout by under a unit, and a weight's eight places by under a tenth.
+    for d, payout in sale.payouts {
+      expect (F64(payout) - F64(sale.price - sale.fee) * weights[d] / weights.sum()).abs() < 1.1
+    }
+  }
+
+  expect terms.markets[0].earnings.map(it => it.lowest) == lowest
+  expect terms.markets[0].earnings.map(it => it.full) == terms.sale_to([]).payouts
+}
