@@ -118,6 +118,35 @@ fn items_of(contents: [(Text, Game)], developers: [Text], values: [Int]) -> List
   })
 }
 
+// What a developer gets from a sale in one currency: of the whole bundle, and at worst.
+pub data Payouts { currency: Currency, full: Int, lowest: Int }
+
+// What the terms mean for one developer. `games` are their own that are in the bundle.
+pub data Deal { games: List<Text>, share: Share, payouts: List<Payouts> }
+
+// Returns none if they have no game in the bundle.
+pub fn Terms.deal_for(self, developer: Str) -> Deal? {
+  claim (result is not none) == @developers.has(developer)
+  claim if result is some(deal) and @developers.find(developer) is some(d) {
+    deal.share == @plan.shares[developer]
+      and deal.payouts.size == @markets.size
+      and every i, market in @markets {
+        deal.payouts[i].currency == market.currency
+          and deal.payouts[i].full == market.earnings[d].full
+          and deal.payouts[i].lowest == market.earnings[d].lowest
+      }
+  }
+
+  d = try @developers.find(developer)
+  games = @contents.filter(((_, game)) => game.developer == developer).map(((id, _)) => id)
+  payouts = @markets.map(market => {
+    Earnings { full, lowest, .. } = market.earnings[d]
+    Payouts { currency: market.currency, full, lowest }
+  })
+
+  Deal { games, share: @plan.shares[developer], payouts }
+}
+
 // The ids of the games in a set.
 pub fn Terms.ids_in(self, games: GameSet) -> List<Text> {
   var ids = List<Text>()

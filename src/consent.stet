@@ -1,0 +1,89 @@
+// A developer's consent is a list of conditions. It's never saved as a yes or a no, so it can't be
+// left over from other terms.
+import json { Json }
+import ./money { Currency, Share }
+import ./terms { Deal, Payouts }
+
+pub type Amount = Int where it >= 0
+
+pub type Condition =
+  | own_games(OwnGames)  // The bundle has just these games of mine.
+  | sold_in(SoldIn)      // It's sold in no other currency.
+  | share(LeastShare)    // My share is at least this.
+  | minimum(Minimum)     // Each sale that charges for my games pays me at least this.
+  | payouts(Payouts)     // Neither of my payouts is lower than the one that I agreed to.
+
+pub data OwnGames { games: List<Text> }
+pub data SoldIn { currencies: List<Currency> }
+pub data LeastShare { share: Share }
+pub data Minimum { currency: Currency, amount: Amount }
+pub Condition is Json { tag = :member("type") }
+
+// A condition about a currency holds if the bundle isn't sold in that currency.
+pub fn Condition.holds(self, deal: Deal) -> Bool {
+  match self {
+    :own_games(own) => deal.games == own.games
+    :sold_in(sold) => deal.payouts.all(it => sold.currencies.has(it.currency))
+    :share(least) => deal.share >= least.share
+    :minimum(least) =>
+      deal.payouts.all(it => it.currency != least.currency or it.lowest >= least.amount)
+    :payouts(agreed) => deal.payouts.all(it => {
+      it.currency != agreed.currency or (it.lowest >= agreed.lowest and it.full >= agreed.full)
+    })
+  }
+}
+
+pub fn all_hold(conditions: [Condition], deal: Deal) -> Bool {
+  conditions.all(condition => condition.holds(deal))
+}
+
+// The conditions of a developer who accepts this deal, and any that's no worse.
+pub fn accepting(deal: Deal) -> List<Condition> {
+  claim every later: Deal {
+    if all_hold(result, later) {
+      later.games == deal.games and later.share >= deal.share and every now in later.payouts {
+        any was in deal.payouts {
+          was.currency == now.currency and now.lowest >= was.lowest and now.full >= was.full
+        }
+      }
+    }
+  }
+
+  var conditions = scope_of(deal)
+  conditions.push(:share(LeastShare { share: deal.share }))
+  conditions + deal.payouts.map(it => Condition.payouts(it))
+}
+
+// The conditions of a developer who sets minimums, and perhaps a least share. Returns none unless
+// there's a minimum for each of the deal's currencies and no other, so that none is overlooked.
+pub fn with_minimums(
+  deal: Deal,
+  minimums: Map<Currency, Amount>,
+  share: Share?,
+) -> List<Condition>? {
+  claim if result is some(conditions) {
+    every later: Deal {
+      if all_hold(conditions, later) {
+        later.games == deal.games and later.share >= (share else 1) and every now in later.payouts {
+          minimums.get(now.currency) is some(amount) and now.lowest >= amount
+        }
+      }
+    }
+  }
+
+  if minimums.size != deal.payouts.size or not deal.payouts.all(it => minimums.has(it.currency)) {
+    return none
+  }
+
+  var conditions = scope_of(deal)
+  if share is some(least) { conditions.push(:share(LeastShare { share: least })) }
+  conditions + deal.payouts.map(it => {
+    Condition.minimum(Minimum { currency: it.currency, amount: minimums[it.currency] })
+  })
+}
+
+// Every consent is for the games and the currencies that the developer was shown.
+fn scope_of(deal: Deal) -> List<Condition> {
+  currencies = deal.payouts.map(it => it.currency)
+  [:own_games(OwnGames { games: deal.games }), :sold_in(SoldIn { currencies })]
+}
