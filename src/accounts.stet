@@ -1,12 +1,16 @@
-// Signing up and logging in. An account can't be deleted, since other people's bundles rest on
-// its games and its consent.
+// Signing up, logging in and appointing staff. An account can't be deleted, since other people's
+// bundles rest on its games and its consent.
+import error
 import server/http { Anyone, NoLimit, Request, Response, SignedIn }
 import server/members
-import server/verbs { Verbs }
+import server/verbs { HasRole, Verbs }
+import ./access
 import ./state { database }
 
 pub fn add_routes(edit router: http.Router<Text>) {
   router.write("POST /logout", log_out)
+  router.write("PUT /staff/:id", appoint)
+  router.write("DELETE /staff/:id", dismiss)
 
   // These hash a password, so they get a longer time limit.
   router.with(members.slow, group => {
@@ -26,4 +30,20 @@ fn log_in(_: Anyone<NoLimit>, request: Request) -> Response {
 
 fn log_out(caller: SignedIn<Text>, request: Request) -> Response {
   members.log_out(request, caller, database)
+}
+
+type Admin = HasRole<Text, access.admin_role>
+
+fn appoint(admin: Admin, request: Request, id: Str) -> Response {
+  set_role(admin, request, id, access.staff_role)
+}
+
+fn dismiss(admin: Admin, request: Request, id: Str) -> Response { set_role(admin, request, id, 0) }
+
+fn set_role(admin: Admin, request: Request, id: Str, role: Int) -> Response {
+  database.write(request, admin.caller, (_, tx) => {
+    access.check_not_admin(error.found(tx.members.get(id)))
+    members.set_role(edit tx, id, role, members.allowed_by_app(), database)
+    http.empty(204)
+  })
 }

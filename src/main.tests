@@ -6,7 +6,9 @@ import server/scenarios { Reply, TestClient, anonymous, as_user }
 
 with scenarios
 
-fn with_server(scene: fn()) { scenarios.run(main, scene) }
+fn with_server(scene: fn()) {
+  scenarios.run(main, settings: ["ADMIN_NAME=boss", "ADMIN_PASSWORD=boss password"], scene)
+}
 
 data Person { id: Text, client: TestClient }
 
@@ -87,6 +89,18 @@ test "every member can browse the catalog, and only a game's developer sets its 
   })
 }
 
+test "only an admin appoints and dismisses staff" {
+  with_server(() => {
+    (boss, sam, ann) = (log_in("boss"), sign_up("sam"), sign_up("ann"))
+    expect sam.client.put("/staff/{sam.id}", "").status() == 403
+    expect boss.client.put("/staff/{sam.id}", "").status() == 204
+    expect sam.client.put("/staff/{ann.id}", "").status() == 403
+    expect boss.client.delete("/staff/{sam.id}").status() == 204
+    expect refusal(boss.client.delete("/staff/{boss.id}")) == "403 outranked"
+    expect boss.client.put("/staff/nobody", "").status() == 404
+  })
+}
+
 // One developer, for the tests below, which find each route by themselves.
 fn set_up_customer(name: Str) -> Customer {
   (owner, spare) = (sign_up(name), log_in(name).client)
@@ -94,7 +108,12 @@ fn set_up_customer(name: Str) -> Customer {
   _ = owner.add_game("{name} edition", `{"USD":1500,"JPY":2000}`, [base])
   expect owner.client.put("/games/{base}/prices", `{"prices":{"USD":900,"JPY":1100}}`).status()
     == 200
-  Customer { people: [owner.client], leavers: [(spare, spare.new_request("POST", "/logout", ""))] }
+  Customer {
+    people: [owner.client],
+    staff: [log_in("boss").client],
+    staff_only: ["/staff/*"],
+    leavers: [(spare, spare.new_request("POST", "/logout", ""))],
+  }
 }
 
 test "each route keeps developers apart" {
