@@ -11,6 +11,7 @@ pub type Included = List<Text> where it.size <= 100
 
 pub data Game {
   developer: Text,
+  developer_name: Text,  // A member's name never changes.
   title: Title,
   prices: Prices,
   // The ids of all that an edition includes, directly or through another edition. They're older

@@ -18,14 +18,15 @@ pub fn add_routes(edit router: http.Router<Text>) {
 data GameView is Json {
   id: Text,
   developer: Text,
+  developer_name: Text,
   title: Text,
   prices: Prices,
   includes: List<Text>,
 }
 
 fn view(id: Str, game: Game) -> GameView {
-  Game { developer, title, prices, includes } = game
-  GameView { id, developer, title, prices, includes }
+  Game { developer, developer_name, title, prices, includes } = game
+  GameView { id, developer, developer_name, title, prices, includes }
 }
 
 data Wanted is http.Query { developer: Text?, from: Text = "", limit: PageSize = 50 }
@@ -60,7 +61,15 @@ fn create(caller: SignedIn<Text>, request: Request, new: NewGame) -> Response {
       else fail error.new(422, "an edition can include up to 100 games", code: "too_many_games")
 
     id = tx.new_id()
-    game = Game { developer: tx.user_id, title: new.title, prices: new.prices, includes }
+    developer_name = (tx.members.get(tx.user_id) else panic("the caller is a member")).name
+    game = Game {
+      developer: tx.user_id,
+      developer_name,
+      title: new.title,
+      prices: new.prices,
+      includes,
+    }
+
     state.games.insert(id, game)
     Created(view(id, game)).respond()
   })

@@ -44,7 +44,7 @@ test "a developer adds a game with its regional prices" {
     ann = sign_up("ann")
     game = ann.post_game("Moss", `{"USD":999,"JPY":1200}`)
     expect game.status() == 201
-    expect game.text_at("developer") == ann.id
+    expect game.text_at("developer") == ann.id and game.text_at("developer_name") == "ann"
     expect game.int_at("prices.JPY") == 1200
   })
 }

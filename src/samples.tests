@@ -6,7 +6,7 @@ import ./terms { Plan, Terms }
 // A game that costs `cents` in dollars, and as many yen.
 pub fn game(id: Str, developer: Str, cents: Price, includes: [Text] = []) -> (Text, Game) {
   prices: catalog.Prices = Map.of_pairs([("USD", cents), ("JPY", cents)])
-  (id, Game { developer, title: id, prices, includes: copy includes })
+  (id, Game { developer, developer_name: developer, title: id, prices, includes: copy includes })
 }
 
 // A plan to sell the first ten of the games, in dollars.

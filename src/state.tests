@@ -1,5 +1,6 @@
 // These tests break each rule in `State.rules` on purpose. The routes never do, so nothing else
 // would notice if a rule were weakened or removed.
+import ./samples
 
 // Returns whether the rules let `user_id` make this edit, starting from a State in which Ann has
 // one game.
@@ -13,7 +14,7 @@ fn is_allowed(user_id: Str, make_edit: fn(edit State)) -> Bool {
 }
 
 fn add_game(edit state: State, developer: Str, id: Str) {
-  state.games.put(id, Game { developer, title: "A game", prices: Map.of_pairs([("USD", 1000)]) })
+  state.games.put(id, samples.game(id, developer, 1000).1)
 }
 
 fn reprice(edit state: State) {
