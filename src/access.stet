@@ -1,8 +1,13 @@
 // Who may do what. Handlers don't test the caller themselves.
 import error
+import server/http { MaybeStaff }
 import server/members { Member }
 import server/saved_state { Tx }
+import server/store
+import ./bundle { Bundle }
 import ./catalog { Game }
+import ./state { State }
+import ./terms { Terms }
 
 // Developers have role 0. Staff see every bundle and approve launches, and admins also appoint
 // staff.
@@ -23,4 +28,44 @@ pub fn check_own_game(tx: Tx, game: Game) {
   if game.developer != tx.user_id {
     fail error.forbidden("that is another developer's game", code: "not_your_game")
   }
+}
+
+pub fn check_may_organize(tx: Tx, terms: Terms) {
+  if not terms.developers.has(tx.user_id) {
+    fail error.new(422, "the organizer needs a game in the bundle", code: "no_own_game")
+  }
+}
+
+// Staff see every bundle, and a developer those that have a game of theirs. Anyone else gets 404.
+pub fn bundle_to_see(state: State, viewer: MaybeStaff<Text>, id: Str) -> Bundle {
+  claim if succeeds {
+    viewer.staff is not none or result.terms.developers.has(viewer.caller.id)
+  }
+
+  if viewer.staff is not none { return error.found(state.bundles.get(id)) }
+  bundle_of_developer(state, viewer.caller.id, id)
+}
+
+// A page of the bundles that the viewer may see, newest first.
+pub fn bundle_page<T: Owned>(
+  state: State,
+  viewer: MaybeStaff<Text>,
+  from: Str,
+  limit: Int,
+  show: fn(Str, Bundle) -> T,
+) -> store.Page<T> {
+  if viewer.staff is not none {
+    return state.bundles.all().reversed().page(from, limit, (id, bundle) => show(id, bundle))
+  }
+
+  theirs = state.bundles.all_with_key(it => it.developer, viewer.caller.id)
+  theirs.reversed().page(from, limit, (id, bundle) => show(id, bundle))
+}
+
+pub fn bundle_of_developer(state: State, developer: Str, id: Str) -> Bundle {
+  claim if succeeds { result.terms.developers.has(developer) }
+
+  bundle = error.found(state.bundles.get(id))
+  if not bundle.terms.developers.has(developer) { fail error.not_found() }
+  bundle
 }

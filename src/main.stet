@@ -13,12 +13,16 @@ import server/members
 import server/saved_state
 import ./access
 import ./accounts
+import ./bundles
+import ./drafting { StoreFee }
 import ./games
+import ./money { Rate }
 import ./state { database }
 
 fn add_routes(edit router: http.Router<Text>) {
   accounts.add_routes(edit router)
   games.add_routes(edit router)
+  bundles.add_routes(edit router)
   router.health("/healthz", () => true)
 }
 
@@ -30,6 +34,7 @@ fn main() {
   system.private_file_modes()  // so that this machine's other users can't read what it saves
   host = settings.host("HOST") else "127.0.0.1"
   port = settings.port("PORT") else 8080
+  fee = StoreFee { rate: Rate(settings.int("STORE_FEE", 0, money.whole) else 3_000) }
   http_config = http.Config {
     max_body: 65_536,
     logged_params: ["id"],
@@ -38,7 +43,7 @@ fn main() {
 
   // Check the settings first, since opening the data may upgrade it, and that can't be undone.
   http_config.validate(host)
-  with saved_state.Store = database.open() {
+  with saved_state.Store = database.open(), settings.Given = settings.give(fee) {
     members.add_admin_from_env("ADMIN_NAME", "ADMIN_PASSWORD", database, access.admin_role)
     cores.each(config.core_count(port), _ => {
       http.serve(

@@ -101,13 +101,118 @@ test "only an admin appoints and dismisses staff" {
   })
 }
 
+// Ann has a game and an edition that includes it, and Bo has one game.
+data Pair { ann: Person, bo: Person, base: Text, deluxe: Text, kite: Text }
+
+fn set_up_pair() -> Pair {
+  (ann, bo) = (sign_up("ann"), sign_up("bo"))
+  base = ann.add_game("Moss", `{"USD":1000,"JPY":1200,"EUR":900}`)
+  deluxe = ann.add_game("Moss Deluxe", `{"USD":1500,"JPY":1700,"EUR":1400}`, [base])
+  kite = bo.add_game("Kite", `{"USD":2500,"JPY":3000,"EUR":2400}`)
+  Pair { ann, bo, base, deluxe, kite }
+}
+
+data BundleBody is json.Json {
+  title: Text = "Moss and Kite",
+  games: List<Text>,
+  currencies: List<Text> = ["USD", "JPY"],
+  discount: Int = 2000,
+  shares: Map<Text, Int>,
+}
+
+fn Pair.shares(self, anns: Int) -> Map<Text, Int> {
+  Map.of_pairs([(@ann.id, anns), (@bo.id, 10_000 - anns)])
+}
+
+fn Pair.body(self) -> BundleBody {
+  BundleBody { games: [@deluxe, @kite], shares: @shares(4000) }
+}
+
+fn Person.post_bundle(self, body: BundleBody) -> Reply {
+  @client.post("/bundles", json.encode(body))
+}
+
+// Has Ann draft the bundle, and returns its path.
+fn Pair.draft(self) -> Text { "/bundles/{@ann.post_bundle(@body()).text_at("id")}" }
+
+test "a draft shows each developer's lowest payout in each currency, and the buyer who causes it" {
+  with_server(() => {
+    pair = set_up_pair()
+    shown = pair.bo.client.get(pair.draft())
+    expect shown.int_at("contents.size") == 3
+    expect shown.json_at("prices.0") == `{"currency":"USD","subtotal":4000,"price":3200,"fee":960}`
+
+    // Ann does worst from an upgrade alone, and Bo from the whole bundle.
+    expect shown.text_at("developers.0.name") == "ann"
+    expect shown.int_at("developers.0.earnings.0.full") == 896
+    expect shown.int_at("developers.0.earnings.0.lowest") == 280
+    expect shown.json_at("developers.0.earnings.0.lowest_when_owning")
+      == json.encode([pair.base, pair.kite])
+    expect shown.int_at("developers.1.earnings.0.lowest") == 1344
+    expect shown.int_at("developers.1.earnings.1.lowest") == 1579
+    expect shown.json_at("developers.1.earnings.1.lowest_when_owning") == "[]"
+  })
+}
+
+test "the store's fee is a setting" {
+  scenarios.run(main, settings: ["STORE_FEE=1250"], () => {
+    pair = set_up_pair()
+    expect pair.ann.client.get(pair.draft()).int_at("prices.0.fee") == 400
+  })
+}
+
+test "a draft that can't be sold is refused" {
+  with_server(() => {
+    pair = set_up_pair()
+    (ann, body) = (pair.ann, pair.body())
+    for invalid in [
+      BundleBody { ..body, games: [] },
+      BundleBody { ..body, games: [pair.kite, pair.kite] },
+      BundleBody { ..body, games: List.filled_by(11, i => "{i}") },
+      BundleBody { ..body, currencies: ["USD", "USD"] },
+      BundleBody { ..body, discount: 10_001 },
+      BundleBody { ..body, shares: pair.shares(0) },
+      BundleBody { ..body, shares: Map.of_pairs([(ann.id, 5000), (pair.bo.id, 5001)]) },
+    ] {
+      expect ann.post_bundle(invalid).status() == 400
+    }
+
+    expect refusal(ann.post_bundle(BundleBody { ..body, games: ["none"] })) == "422 unknown_game"
+    unpriced = ann.post_bundle(BundleBody { ..body, currencies: ["USD", "GBP"] })
+    expect refusal(unpriced) == "422 missing_price" and unpriced.text_at("field") == "currencies[1]"
+    expect refusal(sign_up("cy").post_bundle(body)) == "422 no_own_game"
+  })
+}
+
+test "only a bundle's developers and staff see it" {
+  with_server(() => {
+    pair = set_up_pair()
+    path = pair.draft()
+    for person in [pair.ann, pair.bo, log_in("boss")] {
+      expect person.client.get(path).status() == 200
+      expect person.client.get("/bundles").int_at("bundles.size") == 1
+    }
+
+    cy = sign_up("cy")
+    expect cy.client.get(path).status() == 404
+    expect cy.client.get("/bundles").int_at("bundles.size") == 0
+  })
+}
+
 // One developer, for the tests below, which find each route by themselves.
 fn set_up_customer(name: Str) -> Customer {
   (owner, spare) = (sign_up(name), log_in(name).client)
   base = owner.add_game("{name} game", `{"USD":1000}`)
-  _ = owner.add_game("{name} edition", `{"USD":1500,"JPY":2000}`, [base])
+  edition = owner.add_game("{name} edition", `{"USD":1500,"JPY":2000}`, [base])
   expect owner.client.put("/games/{base}/prices", `{"prices":{"USD":900,"JPY":1100}}`).status()
     == 200
+  body = BundleBody {
+    title: "{name} bundle",
+    games: [edition],
+    shares: Map.of_pairs([(owner.id, 10_000)]),
+  }
+
+  expect owner.post_bundle(body).status() == 201
   Customer {
     people: [owner.client],
     staff: [log_in("boss").client],

@@ -2,9 +2,11 @@
 import error
 import server/saved_state { Tx }
 import server/store
+import ./bundle { Bundle }
 import ./catalog { Game }
 
 const max_games_per_developer = 1_000
+const max_bundles_per_organizer = 1_000
 
 pub data GameIndexes { developer: store.Index<Text> }
 
@@ -12,7 +14,20 @@ pub GameIndexes is store.Indexes<Text, Game> {
   fn add_keys(edit self, _id: Text, game: Game) { @developer.add(game.developer) }
 }
 
-pub type State { pub games: store.Table<Text, Game, store.InMemory, GameIndexes> = store.Table() }
+pub data BundleIndexes { organizer: store.Index<Text>, developer: store.Index<Text> }
+
+pub BundleIndexes is store.Indexes<Text, Bundle> {
+  fn add_keys(edit self, _id: Text, bundle: Bundle) {
+    @organizer.add(bundle.organizer)
+    for developer in bundle.terms.developers { @developer.add(developer) }
+  }
+}
+
+pub type State {
+  pub games: store.Table<Text, Game, store.InMemory, GameIndexes> = store.Table(),
+  pub bundles: store.Table<Text, Bundle, store.InMemory, BundleIndexes> = store.Table(),
+}
+
 pub State is store.Tables
 
 pub const database = saved_state.Database<State>.new()
@@ -36,7 +51,7 @@ pub State is saved_state.Stored {
   keeps_members = true
 
   fn rules(before: State, after: State, edit tx: Tx) {
-    State { games } = after  // A new table won't compile until it's listed here.
+    State { games, bundles } = after  // A new table won't compile until it's listed here.
 
     only_own_games = games.all_old_rows(before.games, game => game.developer == tx.user_id)
       and games.all_new_values(before.games, game => game.developer, id => id == tx.user_id)
@@ -53,5 +68,23 @@ pub State is saved_state.Stored {
       games.count_by(it => it.developer, tx.user_id) <= max_games_per_developer,
       message: "You have too many games.",
     )
+
+    by_organizer = bundles.all_changes(before.bundles, (_, was, now) => {
+      is_drafted_by_organizer(was, now, tx.user_id)
+    })
+
+    tx.guard_rule("only its organizer drafts a bundle, and nobody removes one", by_organizer)
+
+    tx.guard_rule(
+      "a developer organizes at most 1,000 bundles",
+      bundles.count_by(it => it.organizer, tx.user_id) <= max_bundles_per_organizer,
+      message: "You have organized too many bundles.",
+    )
   }
+}
+
+fn is_drafted_by_organizer(was: Bundle?, now: Bundle?, user_id: Str) -> Bool {
+  new = now else return false
+  earlier = was else return new.organizer == user_id
+  new.organizer == earlier.organizer and (new.terms == earlier.terms or user_id == new.organizer)
 }

@@ -3,10 +3,11 @@
 import ./samples
 
 // Returns whether the rules let `user_id` make this edit, starting from a State in which Ann has
-// one game.
+// one game, and has drafted a bundle with Bo.
 fn is_allowed(user_id: Str, make_edit: fn(edit State)) -> Bool {
   var before = State {}
   add_game(edit before, "ann", "moss")
+  add_bundle(edit before, "ann", "pair")
   var after = copy before, tx = saved_state.fake_tx(user_id, Moment.epoch())
   make_edit(edit after)
   saved_state.run_rules(before, after, edit tx)
@@ -15,6 +16,11 @@ fn is_allowed(user_id: Str, make_edit: fn(edit State)) -> Bool {
 
 fn add_game(edit state: State, developer: Str, id: Str) {
   state.games.put(id, samples.game(id, developer, 1000).1)
+}
+
+fn add_bundle(edit state: State, organizer: Str, id: Str) {
+  terms = samples.two_game_terms(2500) catch _ { panic("those terms are valid") }
+  state.bundles.put(id, Bundle(organizer, "Pair", terms))
 }
 
 fn reprice(edit state: State) {
@@ -38,4 +44,16 @@ test "a game is never removed, and never includes anything else" {
 test "a developer has at most 1,000 games" {
   expect is_allowed("ann", state => for i in 1..1_000 { add_game(edit state, "ann", "{i}") })
   expect not is_allowed("ann", state => for i in 1..1_001 { add_game(edit state, "ann", "{i}") })
+}
+
+test "only its organizer drafts a bundle, and nobody removes one" {
+  expect is_allowed("bo", state => add_bundle(edit state, "bo", "another"))
+  expect not is_allowed("bo", state => add_bundle(edit state, "ann", "another"))
+  expect not is_allowed("bo", state => add_bundle(edit state, "bo", "pair"))
+  expect not is_allowed("ann", state => state.bundles.remove("pair"))
+}
+
+test "a developer organizes at most 1,000 bundles" {
+  expect is_allowed("ann", state => for i in 1..1_000 { add_bundle(edit state, "ann", "{i}") })
+  expect not is_allowed("ann", state => for i in 1..1_001 { add_bundle(edit state, "ann", "{i}") })
 }

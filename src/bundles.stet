@@ -1,0 +1,61 @@
+// The routes by which an organizer drafts a bundle, and by which its developers and staff see it.
+import json { Json }
+import settings
+import server/http { Created, MaybeStaff, Reply, Request, Response, SignedIn }
+import server/verbs { Verbs }
+import ./access
+import ./bundle { Bundle }
+import ./catalog { Title }
+import ./drafting { StoreFee }
+import ./money { Rate }
+import ./paging { PageSize }
+import ./state { database }
+import ./terms { Currencies, GameIds, Plan, Shares }
+import ./views { BundleView, Summary }
+
+pub fn add_routes(edit router: http.Router<Text>) {
+  router.read("GET /bundles", list)
+  router.read("GET /bundles/:id", show)
+  router.write("POST /bundles", create)
+}
+
+data Wanted is http.Query { from: Text = "", limit: PageSize = 50 }
+
+data BundleList { bundles: List<Summary>, next: Text? }
+BundleList is Json { writes_null = true }
+
+fn list(viewer: MaybeStaff<Text>, request: Request, wanted: Wanted) -> BundleList {
+  database.read(request, state => {
+    page = access.bundle_page(state, viewer, wanted.from, wanted.limit, views.summary)
+    BundleList { bundles: page.items, next: page.next }
+  })
+}
+
+fn show(viewer: MaybeStaff<Text>, request: Request, id: Str) -> BundleView {
+  database.read(request, state => views.bundle_view(id, access.bundle_to_see(state, viewer, id)))
+}
+
+data NewBundle is Json {
+  title: Title,
+  games: GameIds,
+  currencies: Currencies,
+  discount: Rate,
+  shares: Shares,
+}
+
+fn create(caller: SignedIn<Text>, request: Request, new: NewBundle) -> Response {
+  NewBundle { title, games, currencies, discount, shares } = new
+  fee = settings.Given<StoreFee>.get()
+  prepared = drafting.prepare(request, state => {
+    drafting.terms_for(state, Plan { games, currencies, discount, shares }, fee)
+  })
+
+  database.write(request, caller, (state, tx) => {
+    terms = prepared.terms()
+    access.check_may_organize(tx, terms)
+    id = tx.new_id()
+    bundle = Bundle(tx.user_id, title, terms)
+    state.bundles.insert(id, bundle)
+    Created(views.bundle_view(id, bundle)).respond()
+  })
+}

@@ -1,0 +1,33 @@
+// Works out terms ahead of the change that saves them, since that may take seconds, and other
+// writers wait for a change.
+import error
+import server/http { Request }
+import ./catalog
+import ./money { Rate }
+import ./state { database, State }
+import ./terms { Plan, Terms }
+
+// The store's part of each sale, which main provides. Terms keep the fee that they were made with.
+pub data StoreFee { rate: Rate }
+
+// A refusal is held until the change runs. A repeat of a request that was saved skips the change,
+// so it gets its first response, even if it would be refused by now.
+pub type Prepared = ready(Terms) | refused(error.Error)
+
+pub fn prepare(request: Request, work_out: pure fn(State) -> Terms fails error.Error) -> Prepared {
+  :ready(database.read(request, work_out) catch e { return :refused(e) })
+}
+
+pub fn Prepared.terms(self) -> Terms {
+  match self {
+    :ready(terms) => terms
+    :refused(e) => fail e
+  }
+}
+
+// The terms of a plan at the catalog's present prices.
+pub fn terms_for(state: State, plan: Plan, fee: StoreFee) -> Terms {
+  contents = catalog.contents(state.find_games("games", plan.games))
+  games = contents.map(id => (id, state.games.get(id) else panic("no game is ever removed")))
+  Terms(plan, fee.rate, games)
+}
