@@ -1,13 +1,22 @@
 // A bundle, from its first draft to its launch. Who may take each step is left to access.stet.
+import error
 import server/store
 import ./catalog { Title }
-import ./terms { Terms }
+import ./consent { Amount, Condition }
+import ./money { Currency, Share }
+import ./terms { Deal, Terms }
+
+pub type AnswerKind = accept | minimum
+
+// A developer's latest answer, and the revision that they gave it to.
+pub data Answer { kind: AnswerKind, revision: Int, conditions: List<Condition> }
 
 pub type Bundle {
   pub readonly organizer: Text,
   pub readonly title: Title,
   pub readonly revision: Int,  // counted from 1
   pub readonly terms: Terms,
+  pub readonly answers: Map<Text, Answer> = Map(),  // by developer
 }
 
 pub Bundle is store.Row
@@ -15,3 +24,51 @@ pub Bundle is store.Row
 pub fn Bundle.new(organizer: Str, title: Title, take terms: Terms) -> Bundle {
   Bundle { organizer, title, revision: 1, terms }
 }
+
+// Whether the developer has answered, and all of their conditions hold for the present terms.
+pub fn Bundle.has_consent_of(self, developer: Str) -> Bool {
+  claim result
+    == (@answers.get(developer) is some(answer)
+      and @terms.deal_for(developer) is some(deal)
+      and every condition in answer.conditions { condition.holds(deal) })
+
+  answer = @answers.get(developer) else return false
+  consent.all_hold(answer.conditions, @terms.deal_for(developer) else return false)
+}
+
+// Refuses a step that was decided on other terms than the present ones.
+fn Bundle.check_current(self, revision: Int) {
+  if revision != @revision {
+    fail error.conflict("the bundle is now at revision {@revision}", code: "stale_revision")
+  }
+}
+
+fn deal_of(developer: Str, terms: Terms) -> Deal {
+  terms.deal_for(developer) else panic("only a bundle's developers answer it")
+}
+
+pub fn Bundle.accept(edit self, developer: Str, revision: Int) {
+  @check_current(revision)
+  conditions = consent.accepting(deal_of(developer, @terms))
+  @answers[developer] = Answer { kind: :accept, revision, conditions }
+}
+
+pub fn Bundle.set_minimums(
+  edit self,
+  developer: Str,
+  revision: Int,
+  minimums: Map<Currency, Amount>,
+  share: Share?,
+) {
+  @check_current(revision)
+  conditions = consent.with_minimums(deal_of(developer, @terms), minimums, share)
+    else fail error.new(
+      422,
+      "give a minimum for each of the bundle's currencies",
+      code: "wrong_currencies",
+    )
+
+  @answers[developer] = Answer { kind: :minimum, revision, conditions }
+}
+
+pub fn Bundle.withdraw(edit self, developer: Str) { _ = @answers.swap_remove(developer) }

@@ -13,6 +13,7 @@ import server/members
 import server/saved_state
 import ./access
 import ./accounts
+import ./answers
 import ./bundles
 import ./drafting { StoreFee }
 import ./games
@@ -23,6 +24,7 @@ fn add_routes(edit router: http.Router<Text>) {
   accounts.add_routes(edit router)
   games.add_routes(edit router)
   bundles.add_routes(edit router)
+  answers.add_routes(edit router)
   router.health("/healthz", () => true)
 }
 

@@ -199,6 +199,50 @@ test "only a bundle's developers and staff see it" {
   })
 }
 
+fn at_revision(revision: Int) -> json.Writer { json.object().put("revision", revision) }
+
+fn Person.accept(self, path: Str, revision: Int) -> Reply {
+  @client.post("{path}/accept", at_revision(revision).finish())
+}
+
+fn Person.set_minimum(self, path: Str, revision: Int, minimums: Str) -> Reply {
+  @client.post("{path}/minimum", at_revision(revision).put("minimums", raw(minimums)).finish())
+}
+
+// Whether each developer consents, as in "true false".
+fn consents(shown: Reply) -> Text {
+  List
+    .filled_by(shown.int_at("developers.size"), d => shown.json_at("developers.{d}.consents"))
+    .join(" ")
+}
+
+test "developers accept, set a minimum or withdraw, and are shown what isn't met" {
+  with_server(() => {
+    pair = set_up_pair()
+    (ann, bo, path) = (pair.ann, pair.bo, pair.draft())
+    expect consents(ann.accept(path, 1)) == "true false"
+
+    unmet = bo.set_minimum(path, 1, `{"USD":1344,"JPY":1580}`)
+    expect consents(unmet) == "true false"
+    expect unmet.json_at("developers.1.answer.unmet")
+      == `[{"type":"minimum","currency":"JPY","amount":1580}]`
+    expect consents(bo.set_minimum(path, 1, `{"USD":1344,"JPY":1579}`)) == "true true"
+    expect consents(ann.client.delete("{path}/answer")) == "false true"
+  })
+}
+
+test "an answer has to come from a developer of the bundle, and fit its terms" {
+  with_server(() => {
+    pair = set_up_pair()
+    path = pair.draft()
+    expect sign_up("cy").accept(path, 1).status() == 404
+    expect log_in("boss").accept(path, 1).status() == 404
+    expect refusal(pair.bo.accept(path, 2)) == "409 stale_revision"
+    expect refusal(pair.bo.set_minimum(path, 1, `{"USD":1}`)) == "422 wrong_currencies"
+    expect pair.bo.set_minimum(path, 1, `{"USD":-1,"JPY":1}`).status() == 400
+  })
+}
+
 // One developer, for the tests below, which find each route by themselves.
 fn set_up_customer(name: Str) -> Customer {
   (owner, spare) = (sign_up(name), log_in(name).client)
@@ -212,7 +256,9 @@ fn set_up_customer(name: Str) -> Customer {
     shares: Map.of_pairs([(owner.id, 10_000)]),
   }
 
-  expect owner.post_bundle(body).status() == 201
+  path = "/bundles/{owner.post_bundle(body).text_at("id")}"
+  expect owner.set_minimum(path, 1, `{"USD":100,"JPY":100}`).status() == 200
+  expect owner.accept(path, 1).status() == 200
   Customer {
     people: [owner.client],
     staff: [log_in("boss").client],

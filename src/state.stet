@@ -75,6 +75,12 @@ pub State is saved_state.Stored {
 
     tx.guard_rule("only its organizer drafts a bundle, and nobody removes one", by_organizer)
 
+    own_answers = bundles.all_changes(before.bundles, (_, was, now) => {
+      keeps_others_answers(was, now, tx.user_id)
+    })
+
+    tx.guard_rule("nobody answers for another developer", own_answers)
+
     tx.guard_rule(
       "a developer organizes at most 1,000 bundles",
       bundles.count_by(it => it.organizer, tx.user_id) <= max_bundles_per_organizer,
@@ -87,4 +93,11 @@ fn is_drafted_by_organizer(was: Bundle?, now: Bundle?, user_id: Str) -> Bool {
   new = now else return false
   earlier = was else return new.organizer == user_id
   new.organizer == earlier.organizer and (new.terms == earlier.terms or user_id == new.organizer)
+}
+
+fn keeps_others_answers(was: Bundle?, now: Bundle?, user_id: Str) -> Bool {
+  new = now else return true
+  (new.terms.developers + new.answers.keys()).all(developer => {
+    developer == user_id or new.answers.get(developer) == was?.answers.get(developer)
+  })
 }

@@ -3,11 +3,12 @@
 import ./samples
 
 // Returns whether the rules let `user_id` make this edit, starting from a State in which Ann has
-// one game, and has drafted a bundle with Bo.
+// one game, and has drafted and accepted a bundle with Bo.
 fn is_allowed(user_id: Str, make_edit: fn(edit State)) -> Bool {
   var before = State {}
   add_game(edit before, "ann", "moss")
   add_bundle(edit before, "ann", "pair")
+  change_bundle(edit before, it => it.accept("ann", 1))
   var after = copy before, tx = saved_state.fake_tx(user_id, Moment.epoch())
   make_edit(edit after)
   saved_state.run_rules(before, after, edit tx)
@@ -56,4 +57,14 @@ test "only its organizer drafts a bundle, and nobody removes one" {
 test "a developer organizes at most 1,000 bundles" {
   expect is_allowed("ann", state => for i in 1..1_000 { add_bundle(edit state, "ann", "{i}") })
   expect not is_allowed("ann", state => for i in 1..1_001 { add_bundle(edit state, "ann", "{i}") })
+}
+
+fn change_bundle(edit state: State, change: fn(edit Bundle) fails error.Error) {
+  _ = state.bundles.update("pair", change) catch _ { panic("the bundle allows this step") }
+}
+
+test "nobody answers for another developer" {
+  expect is_allowed("bo", state => change_bundle(edit state, it => it.accept("bo", 1)))
+  expect not is_allowed("ann", state => change_bundle(edit state, it => it.accept("bo", 1)))
+  expect not is_allowed("bo", state => change_bundle(edit state, it => it.withdraw("ann")))
 }

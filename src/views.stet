@@ -1,6 +1,7 @@
 // What clients are sent about a bundle.
 import json { Json }
-import ./bundle { Bundle }
+import ./bundle { AnswerKind, Bundle }
+import ./consent { Condition }
 import ./terms { Terms }
 
 pub data Summary is Json { id: Text, title: Text, organizer: Text, revision: Int }
@@ -27,7 +28,22 @@ pub data Content { id: Text, title: Text, developer: Text }
 // The sale to a buyer who owns none of the bundle.
 pub data FullPrice { currency: Text, subtotal: Int, price: Int, fee: Int }
 
-pub data Developer { id: Text, name: Text, share: Int, earnings: List<Earned> }
+pub data Developer {
+  id: Text,
+  name: Text,
+  share: Int,
+  earnings: List<Earned>,
+  consents: Bool,
+  answer: AnswerView?,
+}
+
+// `unmet` are those of the conditions that don't hold now.
+pub data AnswerView {
+  kind: AnswerKind,
+  revision: Int,
+  conditions: List<Condition>,
+  unmet: List<Condition>,
+}
 
 pub data Earned { currency: Text, full: Int, lowest: Int, lowest_when_owning: List<Text> }
 
@@ -53,11 +69,12 @@ pub fn bundle_view(id: Str, bundle: Bundle) -> BundleView {
         fee: sale.fee,
       }
     }),
-    developers: developers(terms),
+    developers: developers(bundle),
   }
 }
 
-fn developers(terms: Terms) -> List<Developer> {
+fn developers(bundle: Bundle) -> List<Developer> {
+  terms = bundle.terms
   List.filled_by(terms.developers.size, d => {
     id = terms.developers[d]
     (_, game) = terms.contents.first_where(((_, it)) => it.developer == id)
@@ -67,6 +84,8 @@ fn developers(terms: Terms) -> List<Developer> {
       name: game.developer_name,
       share: terms.plan.shares[id],
       earnings: earned(terms, d),
+      consents: bundle.has_consent_of(id),
+      answer: answer_view(bundle, id),
     }
   })
 }
@@ -81,4 +100,11 @@ fn earned(terms: Terms, developer: Int) -> List<Earned> {
       lowest_when_owning: terms.ids_in(found.lowest_when),
     }
   })
+}
+
+fn answer_view(bundle: Bundle, developer: Str) -> AnswerView? {
+  answer = try bundle.answers.get(developer)
+  deal = bundle.terms.deal_for(developer) else panic("they're one of its developers")
+  unmet = answer.conditions.filter(condition => not condition.holds(deal))
+  AnswerView { kind: answer.kind, revision: answer.revision, conditions: answer.conditions, unmet }
 }
