@@ -69,3 +69,14 @@ pub fn bundle_of_developer(state: State, developer: Str, id: Str) -> Bundle {
   if not bundle.terms.developers.has(developer) { fail error.not_found() }
   bundle
 }
+
+pub fn bundle_of_organizer(state: State, organizer: Str, id: Str) -> Bundle {
+  claim if succeeds { result.organizer == organizer }
+
+  bundle = bundle_of_developer(state, organizer, id)
+  if bundle.organizer != organizer {
+    fail error.forbidden("only the bundle's organizer may do this", code: "not_organizer")
+  }
+
+  bundle
+}

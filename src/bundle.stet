@@ -37,7 +37,7 @@ pub fn Bundle.has_consent_of(self, developer: Str) -> Bool {
 }
 
 // Refuses a step that was decided on other terms than the present ones.
-fn Bundle.check_current(self, revision: Int) {
+pub fn Bundle.check_current(self, revision: Int) {
   if revision != @revision {
     fail error.conflict("the bundle is now at revision {@revision}", code: "stale_revision")
   }
@@ -72,3 +72,24 @@ pub fn Bundle.set_minimums(
 }
 
 pub fn Bundle.withdraw(edit self, developer: Str) { _ = @answers.swap_remove(developer) }
+
+// Answers stand, and are judged afresh by the new terms. That of a developer who is dropped goes
+// with them, so they're asked again if they're put back.
+pub fn Bundle.revise(edit self, revision: Int, terms: Terms) {
+  claim if succeeds { identical(@terms, terms) and @revision == old @revision + 1 }
+
+  // A developer consents afterward just if all the conditions that they had stated still hold.
+  claim if succeeds {
+    every developer: Text {
+      @has_consent_of(developer)
+        == ((old @answers).get(developer) is some(answer)
+          and terms.deal_for(developer) is some(deal)
+          and every condition in answer.conditions { condition.holds(deal) })
+    }
+  }
+
+  @check_current(revision)
+  @answers.retain((developer, _) => terms.developers.has(developer))
+  @terms = terms
+  @revision += 1
+}

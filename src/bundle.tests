@@ -22,3 +22,32 @@ test "a minimum is consent only while it's met, and replaces the last answer" {
   bundle.set_minimums("bo", 1, dollars(3000), none)
   expect bundle.has_consent_of("bo")
 }
+
+test "a revision keeps an acceptance only for those whom it leaves no worse off" {
+  var bundle = draft()
+  for developer in ["ann", "bo"] { bundle.accept(developer, 1) }
+  bundle.revise(1, samples.two_game_terms(2500))
+  expect bundle.has_consent_of("ann") and bundle.has_consent_of("bo")
+  bundle.revise(2, samples.two_game_terms(2600))
+  expect bundle.has_consent_of("ann") and not bundle.has_consent_of("bo")
+  bundle.revise(3, samples.two_game_terms(2500, discount: 100))
+  expect not bundle.has_consent_of("ann") and not bundle.has_consent_of("bo")
+}
+
+test "a minimum stands through revisions, and is consent whenever they meet it" {
+  var bundle = draft()
+  bundle.set_minimums("bo", 1, dollars(2400), none)
+  bundle.revise(1, samples.two_game_terms(2500, discount: 2001))
+  expect not bundle.has_consent_of("bo")
+  bundle.revise(2, samples.two_game_terms(2500, discount: 2000))
+  expect bundle.has_consent_of("bo")
+}
+
+test "a developer who is dropped and put back is asked again" {
+  var bundle = draft()
+  bundle.accept("bo", 1)
+  alone = samples.two_games()[..1]
+  bundle.revise(1, Terms(samples.plan_for(alone, [("ann", 10_000)]), 0, alone))
+  bundle.revise(2, samples.two_game_terms(2500))
+  expect not bundle.has_consent_of("bo")
+}

@@ -17,6 +17,7 @@ pub fn add_routes(edit router: http.Router<Text>) {
   router.read("GET /bundles", list)
   router.read("GET /bundles/:id", show)
   router.write("POST /bundles", create)
+  router.write("POST /bundles/:id/revisions", revise)
 }
 
 data Wanted is http.Query { from: Text = "", limit: PageSize = 50 }
@@ -56,6 +57,42 @@ fn create(caller: SignedIn<Text>, request: Request, new: NewBundle) -> Response 
     id = tx.new_id()
     bundle = Bundle(tx.user_id, title, terms)
     state.bundles.insert(id, bundle)
+    Created(views.bundle_view(id, bundle)).respond()
+  })
+}
+
+// What's left out stays as it is, but prices and the store's fee are always taken afresh.
+data Changes is Json {
+  revision: Int,
+  games: GameIds?,
+  currencies: Currencies?,
+  discount: Rate?,
+  shares: Shares?,
+}
+
+fn Changes.applied_to(self, plan: Plan) -> Plan {
+  Plan {
+    games: @games else plan.games,
+    currencies: @currencies else plan.currencies,
+    discount: @discount else plan.discount,
+    shares: @shares else plan.shares,
+  }
+}
+
+fn revise(caller: SignedIn<Text>, request: Request, id: Str, changes: Changes) -> Response {
+  fee = settings.Given<StoreFee>.get()
+  prepared = drafting.prepare(request, state => {
+    bundle = access.bundle_of_organizer(state, caller.id, id)
+    bundle.check_current(changes.revision)
+    drafting.terms_for(state, changes.applied_to(bundle.terms.plan), fee)
+  })
+
+  database.write(request, caller, (state, tx) => {
+    var bundle = access.bundle_of_organizer(state, tx.user_id, id)
+    terms = prepared.terms()
+    access.check_may_organize(tx, terms)
+    bundle.revise(changes.revision, terms)
+    state.bundles.put(id, bundle)
     Created(views.bundle_view(id, bundle)).respond()
   })
 }

@@ -1,5 +1,6 @@
 // These tests run the real server on a simulated network, disk and clock.
 import json
+import tasks
 import server/access_test { Customer }
 import server/request_search
 import server/scenarios { Reply, TestClient, anonymous, as_user }
@@ -243,6 +244,97 @@ test "an answer has to come from a developer of the bundle, and fit its terms" {
   })
 }
 
+fn Person.revise(self, path: Str, take changes: json.Writer) -> Reply {
+  @client.post("{path}/revisions", changes.finish())
+}
+
+test "a revision keeps the consent of those whose conditions still hold" {
+  with_server(() => {
+    pair = set_up_pair()
+    (ann, bo, path) = (pair.ann, pair.bo, pair.draft())
+    _ = ann.accept(path, 1)
+    _ = bo.set_minimum(path, 1, `{"USD":1200,"JPY":1400}`)
+    expect consents(ann.revise(path, at_revision(1).put("shares", pair.shares(4500))))
+      == "true true"
+    expect consents(ann.revise(path, at_revision(2).put("shares", pair.shares(5000))))
+      == "true false"
+    expect consents(ann.revise(path, at_revision(3).put("discount", 1000))) == "true true"
+
+    in_euros = ann.revise(path, at_revision(4).put("currencies", raw(`["USD","EUR"]`)))
+    expect consents(in_euros) == "false false"
+    expect in_euros.text_at("developers.1.answer.unmet.0.type") == "sold_in"
+  })
+}
+
+test "new prices reach a bundle only by a revision, which checks everyone's conditions" {
+  with_server(() => {
+    pair = set_up_pair()
+    (ann, bo, path) = (pair.ann, pair.bo, pair.draft())
+    for person in [ann, bo] { _ = person.accept(path, 1) }
+    _ = bo.client.put("/games/{pair.kite}/prices", `{"prices":{"USD":2500,"JPY":300}}`)
+    expect consents(ann.client.get(path)) == "true true"
+    expect consents(ann.revise(path, at_revision(1))) == "false false"
+  })
+}
+
+test "only the organizer revises, and a developer who is dropped loses sight of the bundle" {
+  with_server(() => {
+    pair = set_up_pair()
+    (ann, bo, path) = (pair.ann, pair.bo, pair.draft())
+    expect refusal(bo.revise(path, at_revision(1))) == "403 not_organizer"
+    only_bo = at_revision(1).put("games", [pair.kite]).put("shares", raw("\{\"{bo.id}\":10000}"))
+    expect refusal(ann.revise(path, only_bo)) == "422 no_own_game"
+
+    _ = bo.accept(path, 1)
+    only_ann = at_revision(1).put("games", [pair.base]).put("shares", raw("\{\"{ann.id}\":10000}"))
+    expect ann.revise(path, only_ann).status() == 201
+    expect bo.client.get(path).status() == 404
+    expect bo.client.get("/bundles").int_at("bundles.size") == 0
+  })
+}
+
+test "of two revisions that are sent at once, one is refused" {
+  with_server(() => {
+    pair = set_up_pair()
+    path = pair.draft()
+    statuses = simulate(only: [], () => {
+      tasks.map_index(
+        2,
+        i => pair.ann.revise(path, at_revision(1).put("discount", 100 + i)).status(),
+      )
+    })
+
+    expect statuses.sorted() == [201, 409]
+    expect pair.ann.client.get(path).int_at("discount")
+      == if statuses[0] == 201 { 100 } else { 101 }
+  })
+}
+
+test "an acceptance that races a worse revision never counts for it" {
+  with_server(() => {
+    pair = set_up_pair()
+    path = pair.draft()
+    worse = at_revision(1).put("shares", pair.shares(9000)).finish()
+    _ = simulate(only: [], () => tasks.map_index(2, i => {
+      if i == 0 { pair.bo.accept(path, 1) } else { pair.ann.client.post("{path}/revisions", worse) }
+    }))
+
+    shown = pair.bo.client.get(path)
+    expect shown.int_at("revision") == 2 and consents(shown) == "false false"
+  })
+}
+
+test "a revision that is sent again under its key gets the first response" {
+  with_server(() => {
+    pair = set_up_pair()
+    path = pair.draft()
+    retrying = Person { ..pair.ann, client: pair.ann.client.with_header("idempotency-key", "k") }
+    for _ in 0..2 {
+      expect retrying.revise(path, at_revision(1)).int_at("revision") == 2
+    }
+  })
+}
+
 // One developer, for the tests below, which find each route by themselves.
 fn set_up_customer(name: Str) -> Customer {
   (owner, spare) = (sign_up(name), log_in(name).client)
@@ -257,8 +349,15 @@ fn set_up_customer(name: Str) -> Customer {
   }
 
   path = "/bundles/{owner.post_bundle(body).text_at("id")}"
-  expect owner.set_minimum(path, 1, `{"USD":100,"JPY":100}`).status() == 200
+  minimum = `{"revision":1,"minimums":{"USD":100,"JPY":100},"share":100}`
+  expect owner.client.post("{path}/minimum", minimum).status() == 200
   expect owner.accept(path, 1).status() == 200
+  changes = at_revision(1)
+    .put("games", body.games)
+    .put("currencies", body.currencies)
+    .put("discount", 1000)
+    .put("shares", body.shares)
+  expect owner.revise(path, changes).status() == 201
   Customer {
     people: [owner.client],
     staff: [log_in("boss").client],

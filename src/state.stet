@@ -95,6 +95,7 @@ fn is_drafted_by_organizer(was: Bundle?, now: Bundle?, user_id: Str) -> Bool {
   new.organizer == earlier.organizer and (new.terms == earlier.terms or user_id == new.organizer)
 }
 
+// An answer may only go without its developer's say if they're no longer in the bundle.
 fn keeps_others_answers(was: Bundle?, now: Bundle?, user_id: Str) -> Bool {
   new = now else return true
   (new.terms.developers + new.answers.keys()).all(developer => {

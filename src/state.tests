@@ -52,6 +52,10 @@ test "only its organizer drafts a bundle, and nobody removes one" {
   expect not is_allowed("bo", state => add_bundle(edit state, "ann", "another"))
   expect not is_allowed("bo", state => add_bundle(edit state, "bo", "pair"))
   expect not is_allowed("ann", state => state.bundles.remove("pair"))
+
+  terms = samples.two_game_terms(1000)
+  expect is_allowed("ann", state => change_bundle(edit state, it => it.revise(1, terms)))
+  expect not is_allowed("bo", state => change_bundle(edit state, it => it.revise(1, terms)))
 }
 
 test "a developer organizes at most 1,000 bundles" {
