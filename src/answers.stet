@@ -7,13 +7,16 @@ import server/verbs { Verbs }
 import ./access
 import ./bundle { Bundle }
 import ./consent { Amount }
+import ./drafting
 import ./money { Currency, Share }
 import ./state { database, State }
+import ./terms { Shares }
 import ./views
 
 pub fn add_routes(edit router: http.Router<Text>) {
   router.write("POST /bundles/:id/accept", accept)
   router.write("POST /bundles/:id/minimum", set_minimum)
+  router.write("POST /bundles/:id/proposal", propose)
   router.write("DELETE /bundles/:id/answer", withdraw)
 }
 
@@ -45,6 +48,25 @@ fn set_minimum(caller: SignedIn<Text>, request: Request, id: Str, sent: Minimums
     answer(edit state, tx, id, bundle => {
       bundle.set_minimums(tx.user_id, sent.revision, sent.minimums, sent.share)
     })
+  })
+}
+
+data Proposal is Json { revision: Int, shares: Shares }
+
+fn propose(caller: SignedIn<Text>, request: Request, id: Str, sent: Proposal) -> Response {
+  prepared = drafting.prepare(request, state => {
+    bundle = access.bundle_of_developer(state, caller.id, id)
+    bundle.check_current(sent.revision)
+    bundle.terms.with_shares(sent.shares)
+  })
+
+  database.write(request, caller, (state, tx) => {
+    answer(
+      edit state,
+      tx,
+      id,
+      bundle => bundle.propose(tx.user_id, sent.revision, prepared.terms()),
+    )
   })
 }
 

@@ -4,12 +4,17 @@ import server/store
 import ./catalog { Title }
 import ./consent { Amount, Condition }
 import ./money { Currency, Share }
-import ./terms { Deal, Terms }
+import ./terms { Deal, Shares, Terms }
 
-pub type AnswerKind = accept | minimum
+pub type AnswerKind = accept | minimum | proposal
 
 // A developer's latest answer, and the revision that they gave it to.
-pub data Answer { kind: AnswerKind, revision: Int, conditions: List<Condition> }
+pub data Answer {
+  kind: AnswerKind,
+  revision: Int,
+  conditions: List<Condition>,
+  proposed_shares: Shares? = none,
+}
 
 pub type Bundle {
   pub readonly organizer: Text,
@@ -69,6 +74,23 @@ pub fn Bundle.set_minimums(
     )
 
   @answers[developer] = Answer { kind: :minimum, revision, conditions }
+}
+
+// A proposal accepts the terms as they'd be with its shares. The developer may not have seen those
+// payouts yet, so the minimums that they've set still stand.
+pub fn Bundle.propose(edit self, developer: Str, revision: Int, proposed: Terms) {
+  @check_current(revision)
+  var conditions = consent.accepting(deal_of(developer, proposed))
+  if @answers.get(developer) is some(earlier) {
+    conditions += earlier.conditions.filter(condition => condition is :minimum(_))
+  }
+
+  @answers[developer] = Answer {
+    kind: :proposal,
+    revision,
+    conditions,
+    proposed_shares: proposed.plan.shares,
+  }
 }
 
 pub fn Bundle.withdraw(edit self, developer: Str) { _ = @answers.swap_remove(developer) }

@@ -51,3 +51,21 @@ test "a developer who is dropped and put back is asked again" {
   bundle.revise(2, samples.two_game_terms(2500))
   expect not bundle.has_consent_of("bo")
 }
+
+test "a proposal is consent once the bundle is as good for its developer as they proposed" {
+  var bundle = draft()
+  bundle.propose("bo", 1, samples.two_game_terms(2000))
+  expect not bundle.has_consent_of("bo")
+  bundle.revise(1, samples.two_game_terms(2001))
+  expect not bundle.has_consent_of("bo")
+  bundle.revise(2, samples.two_game_terms(2000))
+  expect bundle.has_consent_of("bo")
+}
+
+test "a proposal doesn't waive its developer's minimum, however often it's made" {
+  var bundle = draft()
+  bundle.set_minimums("bo", 1, dollars(3001), none)
+  for _ in 0..2 { bundle.propose("bo", 1, samples.two_game_terms(2000)) }
+  bundle.revise(1, samples.two_game_terms(2000))
+  expect not bundle.has_consent_of("bo")
+}

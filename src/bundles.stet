@@ -18,6 +18,7 @@ pub fn add_routes(edit router: http.Router<Text>) {
   router.read("GET /bundles/:id", show)
   router.write("POST /bundles", create)
   router.write("POST /bundles/:id/revisions", revise)
+  router.read("POST /bundles/:id/preview", preview)
 }
 
 data Wanted is http.Query { from: Text = "", limit: PageSize = 50 }
@@ -94,5 +95,17 @@ fn revise(caller: SignedIn<Text>, request: Request, id: Str, changes: Changes) -
     bundle.revise(changes.revision, terms)
     state.bundles.put(id, bundle)
     Created(views.bundle_view(id, bundle)).respond()
+  })
+}
+
+// Shows the bundle as a revision would leave it, with who would consent, and saves nothing.
+fn preview(viewer: MaybeStaff<Text>, request: Request, id: Str, changes: Changes) -> BundleView {
+  fee = settings.Given<StoreFee>.get()
+  database.read(request, state => {
+    var bundle = access.bundle_to_see(state, viewer, id)
+    bundle.check_current(changes.revision)
+    terms = drafting.terms_for(state, changes.applied_to(bundle.terms.plan), fee)
+    bundle.revise(changes.revision, terms)
+    views.bundle_view(id, bundle)
   })
 }

@@ -335,6 +335,36 @@ test "a revision that is sent again under its key gets the first response" {
   })
 }
 
+test "a developer proposes shares, which anyone in the bundle can preview and the organizer adopts" {
+  with_server(() => {
+    pair = set_up_pair()
+    (ann, bo, path) = (pair.ann, pair.bo, pair.draft())
+    _ = ann.set_minimum(path, 1, `{"USD":280,"JPY":280}`)
+    proposal = at_revision(1).put("shares", pair.shares(3800)).finish()
+    proposed = bo.client.post("{path}/proposal", proposal)
+    expect consents(proposed) == "true false"
+    expect proposed.int_at("developers.1.share") == 6000
+    expect proposed.int_at("developers.1.answer.proposed_shares.{bo.id}") == 6200
+
+    previewed = bo.client.post("{path}/preview", proposal)
+    expect consents(previewed) == "true true"
+    expect previewed.int_at("developers.1.earnings.0.full") == 1389
+    expect ann.client.get(path).int_at("revision") == 1
+    expect ann.client.post("{path}/revisions", proposal).body == previewed.body
+  })
+}
+
+test "a proposal has to name the bundle's developers, and its present revision" {
+  with_server(() => {
+    pair = set_up_pair()
+    (bo, path) = (pair.bo, pair.draft())
+    greedy = at_revision(1).put("shares", raw("\{\"{bo.id}\":10000}")).finish()
+    expect refusal(bo.client.post("{path}/proposal", greedy)) == "422 wrong_developers"
+    late = at_revision(0).put("shares", pair.shares(1)).finish()
+    expect refusal(bo.client.post("{path}/proposal", late)) == "409 stale_revision"
+  })
+}
+
 // One developer, for the tests below, which find each route by themselves.
 fn set_up_customer(name: Str) -> Customer {
   (owner, spare) = (sign_up(name), log_in(name).client)
@@ -351,6 +381,9 @@ fn set_up_customer(name: Str) -> Customer {
   path = "/bundles/{owner.post_bundle(body).text_at("id")}"
   minimum = `{"revision":1,"minimums":{"USD":100,"JPY":100},"share":100}`
   expect owner.client.post("{path}/minimum", minimum).status() == 200
+  proposal = at_revision(1).put("shares", body.shares).finish()
+  expect owner.client.post("{path}/proposal", proposal).status() == 200
+  expect owner.client.post("{path}/preview", proposal).status() == 200
   expect owner.accept(path, 1).status() == 200
   changes = at_revision(1)
     .put("games", body.games)

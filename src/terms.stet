@@ -84,6 +84,11 @@ pub fn Terms.new(plan: Plan, fee: Rate, games: [(Text, Game)]) -> Terms {
   Terms { plan, fee, contents, includes, developers, markets }
 }
 
+// The same games at the same prices, split another way.
+pub fn Terms.with_shares(self, shares: Shares) -> Terms {
+  Terms(Plan { ..@plan, shares }, @fee, @contents)
+}
+
 spec fn is_worked_out(market: Market, combinations: [GameSet]) -> Bool {
   market.earnings.size == market.sheet.shares.size and every d in 0..market.earnings.size {
     are_earnings(market.earnings[d], market.sheet, d, combinations)

@@ -1,8 +1,8 @@
 // What clients are sent about a bundle.
 import json { Json }
-import ./bundle { AnswerKind, Bundle }
+import ./bundle { Answer, AnswerKind, Bundle }
 import ./consent { Condition }
-import ./terms { Terms }
+import ./terms { Shares, Terms }
 
 pub data Summary is Json { id: Text, title: Text, organizer: Text, revision: Int }
 
@@ -43,6 +43,7 @@ pub data AnswerView {
   revision: Int,
   conditions: List<Condition>,
   unmet: List<Condition>,
+  proposed_shares: Shares?,
 }
 
 pub data Earned { currency: Text, full: Int, lowest: Int, lowest_when_owning: List<Text> }
@@ -106,5 +107,6 @@ fn answer_view(bundle: Bundle, developer: Str) -> AnswerView? {
   answer = try bundle.answers.get(developer)
   deal = bundle.terms.deal_for(developer) else panic("they're one of its developers")
   unmet = answer.conditions.filter(condition => not condition.holds(deal))
-  AnswerView { kind: answer.kind, revision: answer.revision, conditions: answer.conditions, unmet }
+  Answer { kind, revision, conditions, proposed_shares } = answer
+  AnswerView { kind, revision, conditions, unmet, proposed_shares }
 }
