@@ -4,10 +4,9 @@ import server/http { MaybeStaff }
 import server/members { Member }
 import server/saved_state { Tx }
 import server/store
-import ./bundle { Bundle }
+import ./bundle { Bundle, Status }
 import ./catalog { Game }
 import ./state { State }
-import ./terms { Terms }
 
 // Developers have role 0. Staff see every bundle and approve launches, and admins also appoint
 // staff.
@@ -30,12 +29,6 @@ pub fn check_own_game(tx: Tx, game: Game) {
   }
 }
 
-pub fn check_may_organize(tx: Tx, terms: Terms) {
-  if not terms.developers.has(tx.user_id) {
-    fail error.new(422, "the organizer needs a game in the bundle", code: "no_own_game")
-  }
-}
-
 // Staff see every bundle, and a developer those that have a game of theirs. Anyone else gets 404.
 pub fn bundle_to_see(state: State, viewer: MaybeStaff<Text>, id: Str) -> Bundle {
   claim if succeeds {
@@ -50,16 +43,22 @@ pub fn bundle_to_see(state: State, viewer: MaybeStaff<Text>, id: Str) -> Bundle 
 pub fn bundle_page<T: Owned>(
   state: State,
   viewer: MaybeStaff<Text>,
+  status: Status?,
   from: Str,
   limit: Int,
   show: fn(Str, Bundle) -> T,
 ) -> store.Page<T> {
-  if viewer.staff is not none {
-    return state.bundles.all().reversed().page(from, limit, (id, bundle) => show(id, bundle))
+  if viewer.staff is none {
+    theirs = state.bundles.all_with_key(it => it.developer, viewer.caller.id)
+    theirs.reversed().page(from, limit, (id, bundle) => {
+      if status is none or status == bundle.status() { show(id, bundle) } else { none }
+    })
+  } else if status is some(wanted) {
+    matching = state.bundles.all_with_key(it => it.status, wanted.name)
+    matching.reversed().page(from, limit, (id, bundle) => show(id, bundle))
+  } else {
+    state.bundles.all().reversed().page(from, limit, (id, bundle) => show(id, bundle))
   }
-
-  theirs = state.bundles.all_with_key(it => it.developer, viewer.caller.id)
-  theirs.reversed().page(from, limit, (id, bundle) => show(id, bundle))
 }
 
 pub fn bundle_of_developer(state: State, developer: Str, id: Str) -> Bundle {

@@ -16,18 +16,35 @@ pub data Answer {
   proposed_shares: Shares? = none,
 }
 
+pub data Approval { by: Text, at: Moment }
+
+pub type Stage = open | launched(Approval) | canceled
+
+// A stage as people see it. An open bundle is ready once every developer consents.
+pub type Status = gathering | ready | launched | canceled
+
 pub type Bundle {
   pub readonly organizer: Text,
   pub readonly title: Title,
   pub readonly revision: Int,  // counted from 1
   pub readonly terms: Terms,
   pub readonly answers: Map<Text, Answer> = Map(),  // by developer
+  pub readonly stage: Stage = :open,
 }
+  claim if @stage is :launched(_) { all_consent(@answers, @terms) }
+  claim every method { (old self).stage is :open or identical(self, old self) }
 
 pub Bundle is store.Row
 
 pub fn Bundle.new(organizer: Str, title: Title, take terms: Terms) -> Bundle {
+  check_has_game(organizer, terms)
   Bundle { organizer, title, revision: 1, terms }
+}
+
+fn check_has_game(organizer: Str, terms: Terms) {
+  if not terms.developers.has(organizer) {
+    fail error.new(422, "the organizer needs a game in the bundle", code: "no_own_game")
+  }
 }
 
 // Whether the developer has answered, and all of their conditions hold for the present terms.
@@ -37,12 +54,35 @@ pub fn Bundle.has_consent_of(self, developer: Str) -> Bool {
       and @terms.deal_for(developer) is some(deal)
       and every condition in answer.conditions { condition.holds(deal) })
 
-  answer = @answers.get(developer) else return false
-  consent.all_hold(answer.conditions, @terms.deal_for(developer) else return false)
+  consents(@answers, developer, @terms)
+}
+
+fn consents(answers: Map<Text, Answer>, developer: Str, terms: Terms) -> Bool {
+  answer = answers.get(developer) else return false
+  consent.all_hold(answer.conditions, terms.deal_for(developer) else return false)
+}
+
+fn all_consent(answers: Map<Text, Answer>, terms: Terms) -> Bool {
+  terms.developers.all(developer => consents(answers, developer, terms))
+}
+
+pub fn Bundle.status(self) -> Status {
+  match @stage {
+    :open => if all_consent(@answers, @terms) { :ready } else { :gathering }
+    :launched(_) => :launched
+    :canceled => :canceled
+  }
+}
+
+fn Bundle.check_open(self) {
+  if @stage is not :open {
+    fail error.conflict("the bundle is {@status()}", code: "closed")
+  }
 }
 
 // Refuses a step that was decided on other terms than the present ones.
 pub fn Bundle.check_current(self, revision: Int) {
+  @check_open()
   if revision != @revision {
     fail error.conflict("the bundle is now at revision {@revision}", code: "stale_revision")
   }
@@ -93,7 +133,10 @@ pub fn Bundle.propose(edit self, developer: Str, revision: Int, proposed: Terms)
   }
 }
 
-pub fn Bundle.withdraw(edit self, developer: Str) { _ = @answers.swap_remove(developer) }
+pub fn Bundle.withdraw(edit self, developer: Str) {
+  @check_open()
+  _ = @answers.swap_remove(developer)
+}
 
 // Answers stand, and are judged afresh by the new terms. That of a developer who is dropped goes
 // with them, so they're asked again if they're put back.
@@ -111,7 +154,30 @@ pub fn Bundle.revise(edit self, revision: Int, terms: Terms) {
   }
 
   @check_current(revision)
+  check_has_game(@organizer, terms)
   @answers.retain((developer, _) => terms.developers.has(developer))
   @terms = terms
   @revision += 1
+}
+
+pub fn Bundle.launch(edit self, revision: Int, approval: Approval) {
+  claim succeeds
+    == ((old @stage) is :open
+      and revision == @revision
+      and every developer in @terms.developers { @has_consent_of(developer) })
+  claim if succeeds {
+    identical(self, Bundle { ..old self, stage: :launched(approval) })
+  }
+
+  @check_current(revision)
+  if not all_consent(@answers, @terms) {
+    fail error.conflict("not every developer's conditions hold", code: "no_consent")
+  }
+
+  @stage = :launched(approval)
+}
+
+pub fn Bundle.cancel(edit self) {
+  @check_open()
+  @stage = :canceled
 }

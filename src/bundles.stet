@@ -4,7 +4,7 @@ import settings
 import server/http { Created, MaybeStaff, Reply, Request, Response, SignedIn }
 import server/verbs { Verbs }
 import ./access
-import ./bundle { Bundle }
+import ./bundle { Bundle, Status }
 import ./catalog { Title }
 import ./drafting { StoreFee }
 import ./money { Rate }
@@ -19,16 +19,18 @@ pub fn add_routes(edit router: http.Router<Text>) {
   router.write("POST /bundles", create)
   router.write("POST /bundles/:id/revisions", revise)
   router.read("POST /bundles/:id/preview", preview)
+  router.write("POST /bundles/:id/cancel", cancel)
 }
 
-data Wanted is http.Query { from: Text = "", limit: PageSize = 50 }
+data Wanted is http.Query { status: Status?, from: Text = "", limit: PageSize = 50 }
 
 data BundleList { bundles: List<Summary>, next: Text? }
 BundleList is Json { writes_null = true }
 
 fn list(viewer: MaybeStaff<Text>, request: Request, wanted: Wanted) -> BundleList {
   database.read(request, state => {
-    page = access.bundle_page(state, viewer, wanted.from, wanted.limit, views.summary)
+    page =
+      access.bundle_page(state, viewer, wanted.status, wanted.from, wanted.limit, views.summary)
     BundleList { bundles: page.items, next: page.next }
   })
 }
@@ -53,10 +55,8 @@ fn create(caller: SignedIn<Text>, request: Request, new: NewBundle) -> Response 
   })
 
   database.write(request, caller, (state, tx) => {
-    terms = prepared.terms()
-    access.check_may_organize(tx, terms)
     id = tx.new_id()
-    bundle = Bundle(tx.user_id, title, terms)
+    bundle = Bundle(tx.user_id, title, prepared.terms())
     state.bundles.insert(id, bundle)
     Created(views.bundle_view(id, bundle)).respond()
   })
@@ -90,9 +90,7 @@ fn revise(caller: SignedIn<Text>, request: Request, id: Str, changes: Changes) -
 
   database.write(request, caller, (state, tx) => {
     var bundle = access.bundle_of_organizer(state, tx.user_id, id)
-    terms = prepared.terms()
-    access.check_may_organize(tx, terms)
-    bundle.revise(changes.revision, terms)
+    bundle.revise(changes.revision, prepared.terms())
     state.bundles.put(id, bundle)
     Created(views.bundle_view(id, bundle)).respond()
   })
@@ -107,5 +105,14 @@ fn preview(viewer: MaybeStaff<Text>, request: Request, id: Str, changes: Changes
     terms = drafting.terms_for(state, changes.applied_to(bundle.terms.plan), fee)
     bundle.revise(changes.revision, terms)
     views.bundle_view(id, bundle)
+  })
+}
+
+fn cancel(caller: SignedIn<Text>, request: Request, id: Str) -> Response {
+  database.write(request, caller, (state, tx) => {
+    var bundle = access.bundle_of_organizer(state, tx.user_id, id)
+    bundle.cancel()
+    state.bundles.put(id, bundle)
+    http.json_of(200, views.bundle_view(id, bundle))
   })
 }

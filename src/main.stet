@@ -17,6 +17,7 @@ import ./answers
 import ./bundles
 import ./drafting { StoreFee }
 import ./games
+import ./launches
 import ./money { Rate }
 import ./state { database }
 
@@ -25,6 +26,7 @@ fn add_routes(edit router: http.Router<Text>) {
   games.add_routes(edit router)
   bundles.add_routes(edit router)
   answers.add_routes(edit router)
+  launches.add_routes(edit router)
   router.health("/healthz", () => true)
 }
 

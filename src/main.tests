@@ -3,7 +3,7 @@ import json
 import tasks
 import server/access_test { Customer }
 import server/request_search
-import server/scenarios { Reply, TestClient, anonymous, as_user }
+import server/scenarios { Reply, TestClient, anonymous, as_user, kill, start }
 
 with scenarios
 
@@ -283,6 +283,7 @@ test "only the organizer revises, and a developer who is dropped loses sight of 
     (ann, bo, path) = (pair.ann, pair.bo, pair.draft())
     expect refusal(bo.revise(path, at_revision(1))) == "403 not_organizer"
     only_bo = at_revision(1).put("games", [pair.kite]).put("shares", raw("\{\"{bo.id}\":10000}"))
+    expect refusal(bo.client.post("{path}/preview", only_bo.finish())) == "422 no_own_game"
     expect refusal(ann.revise(path, only_bo)) == "422 no_own_game"
 
     _ = bo.accept(path, 1)
@@ -365,6 +366,117 @@ test "a proposal has to name the bundle's developers, and its present revision" 
   })
 }
 
+fn Person.launch(self, path: Str, revision: Int) -> Reply {
+  @client.post("{path}/launch", at_revision(revision).finish())
+}
+
+// Drafts the bundle, and has both developers accept it.
+fn Pair.agree(self) -> Text {
+  path = @draft()
+  for person in [@ann, @bo] { _ = person.accept(path, 1) }
+  path
+}
+
+test "staff launch a bundle once everyone's conditions hold together" {
+  with_server(() => {
+    pair = set_up_pair()
+    (ann, bo, boss, path) = (pair.ann, pair.bo, log_in("boss"), pair.draft())
+    _ = ann.accept(path, 1)
+    expect refusal(boss.launch(path, 1)) == "409 no_consent"
+
+    // Each of these revisions suits one of them.
+    _ = bo.set_minimum(path, 1, `{"USD":1500,"JPY":0}`)
+    expect refusal(boss.launch(path, 1)) == "409 no_consent"
+    _ = ann.revise(path, at_revision(1).put("shares", pair.shares(3000)))
+    expect refusal(boss.launch(path, 2)) == "409 no_consent"
+    expect boss.client.get("/bundles?status=ready").int_at("bundles.size") == 0
+
+    _ = ann.revise(path, at_revision(2).put("shares", pair.shares(4000)).put("discount", 1000))
+    for person in [boss, bo] {
+      expect person.client.get("/bundles?status=ready").int_at("bundles.size") == 1
+      expect person.client.get("/bundles?status=gathering").int_at("bundles.size") == 0
+    }
+
+    expect ann.launch(path, 3).status() == 403
+    expect refusal(boss.launch(path, 2)) == "409 stale_revision"
+    launched = boss.launch(path, 3)
+    expect launched.text_at("status") == "launched" and launched.text_at("approval.by") == boss.id
+  })
+}
+
+test "a member of staff may launch until they're dismissed" {
+  with_server(() => {
+    (pair, boss, sam) = (set_up_pair(), log_in("boss"), sign_up("sam"))
+    _ = boss.client.put("/staff/{sam.id}", "")
+    expect sam.launch(pair.agree(), 1).status() == 200
+    _ = boss.client.delete("/staff/{sam.id}")
+    expect sam.launch(pair.agree(), 1).status() == 403
+  })
+}
+
+test "nothing changes a bundle that has launched or been canceled" {
+  with_server(() => {
+    pair = set_up_pair()
+    (ann, bo, boss, path) = (pair.ann, pair.bo, log_in("boss"), pair.agree())
+    expect refusal(bo.client.post("{path}/cancel", "")) == "403 not_organizer"
+    closed = if each(true, false) {
+      boss.launch(path, 1)
+    } else {
+      ann.client.post("{path}/cancel", "")
+    }
+
+    for reply in [
+      bo.accept(path, 1),
+      bo.set_minimum(path, 1, `{"USD":1,"JPY":1}`),
+      bo.client.post("{path}/proposal", at_revision(1).put("shares", pair.shares(1)).finish()),
+      bo.client.delete("{path}/answer"),
+      ann.revise(path, at_revision(1)),
+      ann.client.post("{path}/cancel", ""),
+      boss.launch(path, 1),
+    ] {
+      expect refusal(reply) == "409 closed"
+    }
+
+    _ = bo.client.put("/games/{pair.kite}/prices", `{"prices":{"USD":1}}`)
+    kill()
+    start([])
+    expect bo.client.get(path).body == closed.body
+  })
+}
+
+test "of a launch, a withdrawal and a revision at once, a launch excludes the others" {
+  with_server(() => {
+    pair = set_up_pair()
+    (boss, path) = (log_in("boss"), pair.agree())
+    statuses = simulate(only: [], () => tasks.map_index(3, i => match i {
+      0 => boss.launch(path, 1).status()
+      1 => pair.bo.client.delete("{path}/answer").status()
+      else => pair.ann.revise(path, at_revision(1).put("discount", 9000)).status()
+    }))
+
+    expect statuses == [200, 409, 409] or statuses == [409, 200, 201]
+  })
+}
+
+test "whatever fails, an acknowledged answer is kept, and nothing launches without consent" {
+  with_server(() => {
+    pair = set_up_pair()
+    (boss, path) = (log_in("boss"), pair.draft())
+    replies =
+      simulate(() => [pair.ann.accept(path, 1), pair.bo.accept(path, 1), boss.launch(path, 1)])
+
+    shown = boss.client.get(path)
+    for d in 0..2 {
+      if replies[d].end is :status(200) {
+        expect shown.json_at("developers.{d}.consents") == "true"
+      }
+    }
+
+    if replies[2].end is :status(200) { expect shown.text_at("status") == "launched" }
+    if shown.text_at("status") == "launched" { expect consents(shown) == "true true" }
+  })
+}
+
 // One developer, for the tests below, which find each route by themselves.
 fn set_up_customer(name: Str) -> Customer {
   (owner, spare) = (sign_up(name), log_in(name).client)
@@ -391,10 +503,15 @@ fn set_up_customer(name: Str) -> Customer {
     .put("discount", 1000)
     .put("shares", body.shares)
   expect owner.revise(path, changes).status() == 201
+
+  boss = log_in("boss")
+  launched = "/bundles/{owner.post_bundle(body).text_at("id")}"
+  expect owner.accept(launched, 1).status() == 200
+  expect boss.launch(launched, 1).status() == 200
   Customer {
     people: [owner.client],
-    staff: [log_in("boss").client],
-    staff_only: ["/staff/*"],
+    staff: [boss.client],
+    staff_only: ["/staff/*", "/bundles/:id/launch"],
     leavers: [(spare, spare.new_request("POST", "/logout", ""))],
   }
 }

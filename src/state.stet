@@ -2,6 +2,7 @@
 import error
 import server/saved_state { Tx }
 import server/store
+import ./access
 import ./bundle { Bundle }
 import ./catalog { Game }
 
@@ -14,11 +15,16 @@ pub GameIndexes is store.Indexes<Text, Game> {
   fn add_keys(edit self, _id: Text, game: Game) { @developer.add(game.developer) }
 }
 
-pub data BundleIndexes { organizer: store.Index<Text>, developer: store.Index<Text> }
+pub data BundleIndexes {
+  organizer: store.Index<Text>,
+  developer: store.Index<Text>,
+  status: store.Index<Text>,
+}
 
 pub BundleIndexes is store.Indexes<Text, Bundle> {
   fn add_keys(edit self, _id: Text, bundle: Bundle) {
     @organizer.add(bundle.organizer)
+    @status.add(bundle.status().name)
     for developer in bundle.terms.developers { @developer.add(developer) }
   }
 }
@@ -81,6 +87,16 @@ pub State is saved_state.Stored {
 
     tx.guard_rule("nobody answers for another developer", own_answers)
 
+    approved = bundles.all_changes(before.bundles, (_, was, now) => {
+      now?.stage is not some(:launched(_))
+        or (tx.role >= access.staff_role and was?.terms == now?.terms)
+    })
+
+    tx.guard_rule("only staff launch a bundle, and on the terms that it had", approved)
+
+    only_open = bundles.all_old_rows(before.bundles, bundle => bundle.stage is :open)
+    tx.guard_rule("a bundle that has launched or been canceled never changes", only_open)
+
     tx.guard_rule(
       "a developer organizes at most 1,000 bundles",
       bundles.count_by(it => it.organizer, tx.user_id) <= max_bundles_per_organizer,
@@ -92,7 +108,8 @@ pub State is saved_state.Stored {
 fn is_drafted_by_organizer(was: Bundle?, now: Bundle?, user_id: Str) -> Bool {
   new = now else return false
   earlier = was else return new.organizer == user_id
-  new.organizer == earlier.organizer and (new.terms == earlier.terms or user_id == new.organizer)
+  is_redrafted = new.terms != earlier.terms or new.title != earlier.title or new.stage is :canceled
+  new.organizer == earlier.organizer and (not is_redrafted or user_id == new.organizer)
 }
 
 // An answer may only go without its developer's say if they're no longer in the bundle.

@@ -1,6 +1,8 @@
 // These tests break each rule in `State.rules` on purpose. The routes never do, so nothing else
 // would notice if a rule were weakened or removed.
 import ./samples
+import ./money
+import ./consent
 
 // Returns whether the rules let `user_id` make this edit, starting from a State in which Ann has
 // one game, and has drafted and accepted a bundle with Bo.
@@ -9,7 +11,11 @@ fn is_allowed(user_id: Str, make_edit: fn(edit State)) -> Bool {
   add_game(edit before, "ann", "moss")
   add_bundle(edit before, "ann", "pair")
   change_bundle(edit before, it => it.accept("ann", 1))
-  var after = copy before, tx = saved_state.fake_tx(user_id, Moment.epoch())
+  passes_rules(before, user_id, 0, make_edit)
+}
+
+fn passes_rules(before: State, user_id: Str, role: Int, make_edit: fn(edit State)) -> Bool {
+  var after = copy before, tx = saved_state.fake_tx(user_id, Moment.epoch(), role)
   make_edit(edit after)
   saved_state.run_rules(before, after, edit tx)
   tx.broken_rule is none
@@ -20,8 +26,8 @@ fn add_game(edit state: State, developer: Str, id: Str) {
 }
 
 fn add_bundle(edit state: State, organizer: Str, id: Str) {
-  terms = samples.two_game_terms(2500) catch _ { panic("those terms are valid") }
-  state.bundles.put(id, Bundle(organizer, "Pair", terms))
+  draft = Bundle(organizer, "Pair", samples.two_game_terms(2500)) catch _ { panic("it's valid") }
+  state.bundles.put(id, draft)
 }
 
 fn reprice(edit state: State) {
@@ -52,6 +58,7 @@ test "only its organizer drafts a bundle, and nobody removes one" {
   expect not is_allowed("bo", state => add_bundle(edit state, "ann", "another"))
   expect not is_allowed("bo", state => add_bundle(edit state, "bo", "pair"))
   expect not is_allowed("ann", state => state.bundles.remove("pair"))
+  expect not is_allowed("bo", state => change_bundle(edit state, it => it.cancel()))
 
   terms = samples.two_game_terms(1000)
   expect is_allowed("ann", state => change_bundle(edit state, it => it.revise(1, terms)))
@@ -71,4 +78,39 @@ test "nobody answers for another developer" {
   expect is_allowed("bo", state => change_bundle(edit state, it => it.accept("bo", 1)))
   expect not is_allowed("ann", state => change_bundle(edit state, it => it.accept("bo", 1)))
   expect not is_allowed("bo", state => change_bundle(edit state, it => it.withdraw("ann")))
+}
+
+fn with_ready_bundle() -> State {
+  var state = State {}
+  add_bundle(edit state, "ann", "pair")
+  for developer in ["ann", "bo"] { change_bundle(edit state, it => it.accept(developer, 1)) }
+  state
+}
+
+fn launch(edit state: State) {
+  change_bundle(edit state, it => it.launch(it.revision, bundle.Approval {
+    by: "sam",
+    at: Moment.epoch(),
+  }))
+}
+
+test "only staff launch a bundle, and on the terms that it had" {
+  expect passes_rules(with_ready_bundle(), "sam", access.staff_role, launch)
+  expect not passes_rules(with_ready_bundle(), "ann", 0, launch)
+
+  var generous = with_ready_bundle()
+  minimums: Map<money.Currency, consent.Amount> = Map.of_pairs([("USD", 0)])
+  change_bundle(edit generous, it => it.set_minimums("bo", 1, minimums, none))
+  terms = samples.two_game_terms(3000)
+  expect not passes_rules(generous, "ann", access.staff_role, state => {
+    change_bundle(edit state, it => it.revise(1, terms))
+    launch(edit state)
+  })
+}
+
+test "a bundle that has launched or been canceled never changes" {
+  var closed = with_ready_bundle()
+  change_bundle(edit closed, it => it.withdraw("bo"))
+  change_bundle(edit closed, it => it.cancel())
+  expect not passes_rules(closed, "ann", 0, state => add_bundle(edit state, "ann", "pair"))
 }

@@ -37,6 +37,8 @@ pub type Terms {
   pub readonly developers: List<Text>,  // in the order of each market's shares and earnings
   pub readonly markets: List<Market>,
 }
+  where developers.all(developer => plan.shares.has(developer)),
+    markets.all(market => market.earnings.size == developers.size)
 
 pub Terms is store.Row
 

@@ -1,13 +1,19 @@
 // What clients are sent about a bundle.
 import json { Json }
-import ./bundle { Answer, AnswerKind, Bundle }
+import ./bundle { Answer, AnswerKind, Approval, Bundle, Status }
 import ./consent { Condition }
 import ./terms { Shares, Terms }
 
-pub data Summary is Json { id: Text, title: Text, organizer: Text, revision: Int }
+pub data Summary is Json { id: Text, title: Text, organizer: Text, revision: Int, status: Status }
 
 pub fn summary(id: Str, bundle: Bundle) -> Summary {
-  Summary { id, title: bundle.title, organizer: bundle.organizer, revision: bundle.revision }
+  Summary {
+    id,
+    title: bundle.title,
+    organizer: bundle.organizer,
+    revision: bundle.revision,
+    status: bundle.status(),
+  }
 }
 
 pub data BundleView is Json {
@@ -15,6 +21,8 @@ pub data BundleView is Json {
   title: Text,
   organizer: Text,
   revision: Int,
+  status: Status,
+  approval: Approval?,
   games: List<Text>,
   contents: List<Content>,
   discount: Int,
@@ -55,6 +63,8 @@ pub fn bundle_view(id: Str, bundle: Bundle) -> BundleView {
     title: bundle.title,
     organizer: bundle.organizer,
     revision: bundle.revision,
+    status: bundle.status(),
+    approval: if bundle.stage is :launched(approval) { approval } else { none },
     games: terms.plan.games,
     contents: terms.contents.map(((game_id, game)) => {
       Content { id: game_id, title: game.title, developer: game.developer }
