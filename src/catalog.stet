@@ -18,14 +18,3 @@ pub data Game {
   // games by the same developer, and they never change, so no edition can include itself.
   includes: Included = [],
 }
-
-// The ids of these games and of all that they include, each once and in order.
-pub fn contents(games: [(Text, Game)]) -> List<Text> {
-  var ids = Set<Text>()
-  for (id, game) in games {
-    ids.add(id)
-    ids.extend(game.includes)
-  }
-
-  ids.keys().sorted()
-}

@@ -2,7 +2,6 @@
 // writers wait for a change.
 import error
 import server/http { Request }
-import ./catalog
 import ./money { Rate }
 import ./state { database, State }
 import ./terms { Plan, Terms }
@@ -27,7 +26,6 @@ pub fn Prepared.terms(self) -> Terms {
 
 // The terms of a plan at the catalog's present prices.
 pub fn terms_for(state: State, plan: Plan, fee: StoreFee) -> Terms {
-  contents = catalog.contents(state.find_games("games", plan.games))
-  games = contents.map(id => (id, state.games.get(id) else panic("no game is ever removed")))
+  games = state.contents_of("games", plan.games).map(id => (id, state.game(id)))
   Terms(plan, fee.rate, games)
 }

@@ -55,9 +55,9 @@ data NewGame is Json { title: Title, prices: Prices, includes: Included = [] }
 
 fn create(caller: SignedIn<Text>, request: Request, new: NewGame) -> Response {
   database.write(request, caller, (state, tx) => {
-    included = state.find_games("includes", new.includes)
-    for (_, game) in included { access.check_own_game(tx, game) }
-    includes = Included.of(catalog.contents(included))
+    included = state.contents_of("includes", new.includes)
+    for part in included { access.check_own_game(tx, state.game(part)) }
+    includes = Included.of(included)
       else fail error.new(422, "an edition can include up to 100 games", code: "too_many_games")
 
     id = tx.new_id()

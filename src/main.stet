@@ -19,6 +19,7 @@ import ./drafting { StoreFee }
 import ./games
 import ./launches
 import ./money { Rate }
+import ./quotes
 import ./state { database }
 
 fn add_routes(edit router: http.Router<Text>) {
@@ -27,6 +28,7 @@ fn add_routes(edit router: http.Router<Text>) {
   bundles.add_routes(edit router)
   answers.add_routes(edit router)
   launches.add_routes(edit router)
+  quotes.add_routes(edit router)
   router.health("/healthz", () => true)
 }
 

@@ -477,6 +477,68 @@ test "whatever fails, an acknowledged answer is kept, and nothing launches witho
   })
 }
 
+fn Person.quote(self, path: Str, currency: Str, owns: [Text]) -> Reply {
+  @client.post("{path}/quote", json.object().put("currency", currency).put("owns", owns).finish())
+}
+
+test "a quote charges only for what the buyer lacks, and adds up" {
+  with_server(() => {
+    pair = set_up_pair()
+    (ann, boss, path) = (pair.ann, log_in("boss"), pair.agree())
+    _ = boss.launch(path, 1)
+    upgrade = boss.quote(path, "USD", [pair.base])
+    expect upgrade.text_at("status") == "launched"
+    expect upgrade.json_at("receives").contains(pair.deluxe)
+    expect upgrade.json_at("already_owned") == json.encode([pair.base])
+    expect ["subtotal", "price", "fee"].map(name => upgrade.int_at(name)) == [3000, 2400, 720]
+    expect [ann, pair.bo].map(it => upgrade.int_at("payouts.{it.id}")) == [305, 1375]
+
+    // This edition is newer than the bundle, and includes both of Ann's games.
+    gold = ann.add_game("Moss Gold", `{"USD":2000}`, [pair.deluxe])
+    expect boss.quote(path, "USD", [gold]).int_at("price") == 2000
+    expect boss.quote(path, "JPY", [gold, pair.kite]).int_at("price") == 0
+
+    // The worst buyer that Ann was shown pays her just what it said.
+    expect ann.quote(path, "USD", [pair.base, pair.kite]).int_at("payouts.{ann.id}") == 280
+  })
+}
+
+test "a quote needs one of the bundle's currencies, and games that exist" {
+  with_server(() => {
+    pair = set_up_pair()
+    path = pair.draft()
+    expect refusal(pair.bo.quote(path, "EUR", [])) == "422 not_sold"
+    expect refusal(pair.bo.quote(path, "USD", ["misspelled"])) == "422 unknown_game"
+    expect pair.bo.client.post("{path}/quote", `{"currency":"USD"}`).status() == 400
+    expect sign_up("cy").quote(path, "USD", []).status() == 404
+  })
+}
+
+test "to an outsider, a bundle looks just like one that doesn't exist" {
+  with_server(() => {
+    (pair, cy) = (set_up_pair(), sign_up("cy"))
+    shares = at_revision(1).put("shares", pair.shares(1)).finish()
+    seen = [pair.agree(), "/bundles/none"].map(path => {
+      replies = [
+        cy.client.get(path),
+        cy.accept(path, 1),
+        cy.set_minimum(path, 1, `{"USD":1}`),
+        cy.client.post("{path}/proposal", shares),
+        cy.client.delete("{path}/answer"),
+        cy.client.post("{path}/preview", shares),
+        cy.client.post("{path}/revisions", shares),
+        cy.client.post("{path}/cancel", ""),
+        cy.quote(path, "USD", []),
+        cy.launch(path, 1),
+      ]
+
+      replies.map(reply => (reply.status(), reply.body))
+    })
+
+    expect seen[0] == seen[1]
+  })
+}
+
 // One developer, for the tests below, which find each route by themselves.
 fn set_up_customer(name: Str) -> Customer {
   (owner, spare) = (sign_up(name), log_in(name).client)
@@ -486,7 +548,7 @@ fn set_up_customer(name: Str) -> Customer {
     == 200
   body = BundleBody {
     title: "{name} bundle",
-    games: [edition],
+    games: [base, edition],
     shares: Map.of_pairs([(owner.id, 10_000)]),
   }
 
@@ -503,6 +565,7 @@ fn set_up_customer(name: Str) -> Customer {
     .put("discount", 1000)
     .put("shares", body.shares)
   expect owner.revise(path, changes).status() == 201
+  expect owner.quote(path, "USD", [base, edition]).status() == 200
 
   boss = log_in("boss")
   launched = "/bundles/{owner.post_bundle(body).text_at("id")}"

@@ -38,20 +38,25 @@ pub State is store.Tables
 
 pub const database = saved_state.Database<State>.new()
 
-// The games that a request names in `field`, with their ids.
-pub fn State.find_games(self, field: Str, ids: [Text]) -> List<(Text, Game)> {
-  var found = List<(Text, Game)>()
+// The ids that a request has in `field`, and those of all that their games include, each once and
+// in order. Fails with 422 unless they're all in the catalog.
+pub fn State.contents_of(self, field: Str, ids: [Text]) -> List<Text> {
+  var contents = Set<Text>()
   for at, id in ids {
-    game = @games.get(id) else fail error.with_field(
+    includes = @games.read(id, game => game.includes) else fail error.with_field(
       error.new(422, "isn't a game", code: "unknown_game"),
       "{field}[{at}]",
     )
 
-    found.push((id, game))
+    contents.add(id)
+    contents.extend(includes)
   }
 
-  found
+  contents.keys().sorted()
 }
+
+// The game with an id that's known to be in the catalog.
+pub fn State.game(self, id: Str) -> Game { @games.get(id) else panic("no game is ever removed") }
 
 pub State is saved_state.Stored {
   keeps_members = true

@@ -164,12 +164,11 @@ pub fn Terms.ids_in(self, games: GameSet) -> List<Text> {
   ids
 }
 
-// The sale to a buyer who has bought the games in `library`, which needn't be in the bundle.
-// Returns the contents that they already have too, or none if the bundle isn't sold in this
-// currency.
-pub fn Terms.quote(self, currency: Str, library: [(Text, Game)]) -> (Sale, GameSet)? {
+// The sale to a buyer, and which of the contents they already have. `library` has the ids of their
+// games and of all that those include. Returns none if the bundle isn't sold in this currency.
+pub fn Terms.quote(self, currency: Str, library: [Text]) -> (Sale, GameSet)? {
   market = try @markets.first_where(it => it.currency == currency)
-  owned = game_set(@contents, catalog.contents(library))
+  owned = game_set(@contents, library)
   if not editions.can_own(@includes, owned) { panic("the lowest payouts left this buyer out") }
   (market.sheet.sell(owned), owned)
 }

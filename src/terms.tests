@@ -55,7 +55,8 @@ test "a bundle that would take too long to work through is refused" {
 }
 
 fn Terms.sale_to(self, library: [(Text, Game)]) -> Sale {
-  (@quote("USD", library) else panic("it's sold in dollars")).0
+  ids = library.flat_map(((id, it)) => it.includes + [id])
+  (@quote("USD", ids) else panic("it's sold in dollars")).0
 }
 
 test "a buyer pays once for an edition and what it includes, wherever they got it" {
