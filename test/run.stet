@@ -1,4 +1,5 @@
-// Tries the built server, for what a simulation can't show: real sockets and files.
+// Tries the built server, for what a simulation can't show: real sockets and files, and the time
+// that the largest bundles take.
 import exec
 import json { Json }
 import settings
@@ -6,25 +7,120 @@ import unix
 import web
 
 data Login is Json { name: Text, password: Text }
-data Joined is Json { token: Text }
+data Joined is Json { id: Text, token: Text }
 data Made is Json { id: Text }
+data NewGame is Json { title: Text, prices: Map<Text, Int>, includes: List<Text> }
+
+data NewBundle is Json {
+  title: Text = "Largest",
+  games: List<Text>,
+  currencies: List<Text>,
+  discount: Int = 1,
+  shares: Map<Text, Int>,
+}
+
+data Proposal is Json { revision: Int = 1, shares: Map<Text, Int> }
+data Buyer is Json { currency: Text, owns: List<Text> }
+data Quote is Json { price: Int, fee: Int, payouts: Map<Text, Int> }
+data Earned is Json { currency: Text, lowest: Int, lowest_when_owning: List<Text> }
+data Developer is Json { id: Text, earnings: List<Earned> }
+data Bundle is Json { id: Text, status: Text, developers: List<Developer> }
+
+data Member { id: Text, api: web.Client }
+
+const password = "a long password"
+const first_revision = `{"revision":1}`
 
 // Starts the server, and waits until it says that it's ready.
 fn start() -> exec.Child {
   program = settings.program("PROGRAM") else panic("PROGRAM isn't set")
-  options = exec.Start { output: :pipe, error: :inherit, overrides: exec.any_environment() }
+  options = exec.Start {
+    output: :pipe,
+    error: :inherit,
+    overrides: exec.any_environment(),
+    settings: [
+      exec.EnvVar { name: "ADMIN_NAME", value: "boss" },
+      exec.EnvVar { name: "ADMIN_PASSWORD", value: "a long password" },
+    ],
+  }
+
   :started(server) = exec.start(program, options) else panic("the server didn't start")
   if Exec.stream(server, :output)?.next() is none { panic("the server didn't start") }
   server
 }
 
+fn enter(url: Url, path: Url, name: Str) -> Member {
+  var api = web.Client { site: web.site(url), timeout: 60s }
+  joined = api.post_json<Joined>(path, json.encode(Login { name, password }))
+  api.auth = web.bearer_from_secret(copy joined.token, url)
+  Member { id: joined.id, api }
+}
+
+// "AAA", "AAB" and so on.
+fn currencies(count: Int) -> List<Text> {
+  List.filled_by(count, i => "A{Char(u8(65 + i / 26))}{Char(u8(65 + i % 26))}")
+}
+
+fn Member.add_game(self, price: Int, includes: [Text]) -> Text {
+  var prices = Map<Text, Int>()
+  for i, currency in currencies(200) { prices[currency] = price - i * 7919 }
+  @api.post_json<Made>("/games", json.encode(NewGame { title: "A game", prices, includes })).id
+}
+
+// Takes a bundle from its draft to its launch, and returns its id.
+fn launch(developers: [Member], boss: Member, games: [Text], currency_count: Int) -> Text {
+  var shares = Map<Text, Int>()
+  for i, developer in developers { shares[developer.id] = 955 + i * 10 }
+
+  began = Clock.monotonic()
+  draft = NewBundle { games, currencies: currencies(currency_count), shares }
+  id = developers[0].api.post_json<Made>("/bundles", json.encode(draft)).id
+  Log.line("a draft in {currency_count} currencies took {Clock.monotonic() - began}")
+
+  proposal = json.encode(Proposal { shares })
+  _ = developers[0].api.post_json<Made>("/bundles/{id}/proposal", proposal)
+  _ = boss.api.post_json<Made>("/bundles/{id}/preview", proposal)
+  for developer in developers[1..] {
+    _ = developer.api.post_json<Made>("/bundles/{id}/accept", first_revision)
+  }
+
+  _ = developers[0].api.post_json<Made>("/bundles/{id}/revisions", first_revision)
+  _ = boss.api.post_json<Made>("/bundles/{id}/launch", `{"revision":2}`)
+  id
+}
+
+// Each developer's worst buyer, with a very long library, pays them what they were shown.
+fn check_lowest_payouts(boss: Member, id: Str) {
+  bundle = boss.api.get_json<Bundle>("/bundles/{id}")
+  if bundle.status != "launched" { panic("the launch is lost") }
+  for developer in bundle.developers {
+    worst = developer.earnings.last() else panic("it has no currency")
+    owned = worst.lowest_when_owning
+    owns = List.filled_by(if owned.is_empty() { 0 } else { 50_000 }, i => owned[i % owned.size])
+    buyer = json.encode(Buyer { currency: worst.currency, owns })
+    quote = boss.api.post_json<Quote>("/bundles/{id}/quote", buyer)
+    if quote.payouts[developer.id] != worst.lowest { panic("a quote isn't what was shown") }
+    if quote.fee + quote.payouts.values().sum() != quote.price { panic("a quote doesn't add up") }
+  }
+}
+
 fn main() {
   url = settings.url("URL") else panic("URL isn't set")
-  var api = web.Client { site: web.site(url) }, server = start()
-  login = Login { name: "ann", password: "a long password" }
-  token = api.post_json<Joined>("/join", json.encode(login)).token
-  api.auth = web.bearer_from_secret(copy token, url)
-  _ = api.post_json<Made>("/games", `{"title":"Moss","prices":{"USD":999}}`)
+  var server = start(), developers = List<Member>(), bases = List<Text>(), editions = List<Text>()
+  boss = enter(url, "/login", "boss")
+  for i in 0..10 {
+    developer = enter(url, "/join", "studio{i}")
+    bases.push(developer.add_game(900_000_000 - i * 77_777_777, []))
+    editions.push(developer.add_game(1_000_000_000, [bases[i]]))
+    developers.push(developer)
+  }
+
+  // The most currencies, and then nearly the most sales: 59,049 combinations in 50 currencies.
+  bundles = [launch(developers, boss, bases, 200), launch(developers, boss, editions, 50)]
+
+  _ = exec.stop(server, :kill, 0s)
+  server = start()
+  for id in bundles { check_lowest_payouts(boss, id) }
 
   // On Windows, :term is a kill.
   stopped = exec.stop(server, :term, 10s)
