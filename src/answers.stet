@@ -16,8 +16,8 @@ import ./views
 pub fn add_routes(edit router: http.Router<Text>) {
   router.write("POST /bundles/:id/accept", accept)
   router.write("POST /bundles/:id/minimum", set_minimum)
-  router.write("POST /bundles/:id/proposal", propose)
   router.write("DELETE /bundles/:id/answer", withdraw)
+  router.with(drafting.slow, group => group.write("POST /bundles/:id/proposal", propose))
 }
 
 // Changes one of the caller's bundles, and responds with it.

@@ -16,10 +16,12 @@ import ./views { BundleView, Summary }
 pub fn add_routes(edit router: http.Router<Text>) {
   router.read("GET /bundles", list)
   router.read("GET /bundles/:id", show)
-  router.write("POST /bundles", create)
-  router.write("POST /bundles/:id/revisions", revise)
-  router.read("POST /bundles/:id/preview", preview)
   router.write("POST /bundles/:id/cancel", cancel)
+  router.with(drafting.slow, group => {
+    group.write("POST /bundles", create)
+    group.write("POST /bundles/:id/revisions", revise)
+    group.read("POST /bundles/:id/preview", preview)
+  })
 }
 
 data Wanted is http.Query { status: Status?, from: Text = "", limit: PageSize = 50 }

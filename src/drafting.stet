@@ -9,6 +9,9 @@ import ./terms { Plan, Terms }
 // The store's part of each sale, which main provides. Terms keep the fee that they were made with.
 pub data StoreFee { rate: Rate }
 
+// For the routes that work out terms. The largest take a few seconds, on a helper thread.
+pub const slow = http.Options { cpu: 30s, time_limit: 60s }
+
 // A refusal is held until the change runs. A repeat of a request that was saved skips the change,
 // so it gets its first response, even if it would be refused by now.
 pub type Prepared = ready(Terms) | refused(error.Error)
