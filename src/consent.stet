@@ -1,8 +1,11 @@
 // A developer's consent is a list of conditions. It's never saved as a yes or a no, so it can't be
 // left over from other terms.
 import json { Json }
+import ./earnings
+import ./editions
 import ./money { Currency, Share }
-import ./terms { Deal, Payouts }
+import ./sales { GameSet }
+import ./terms { Deal, Payouts, Terms, is_worked_out }
 
 pub type Amount = Int where it >= 0
 
@@ -30,6 +33,31 @@ pub fn Condition.holds(self, deal: Deal) -> Bool {
     :payouts(agreed) => deal.payouts.all(it => {
       it.currency != agreed.currency or (it.lowest >= agreed.lowest and it.full >= agreed.full)
     })
+  }
+}
+
+// While a developer's minimum holds, no buyer's sale in that currency pays them less, whatever the
+// buyer owns. `Terms.new` claims that its markets are worked out.
+pub proof fn no_sale_pays_under_a_minimum(
+  terms: Terms,
+  developer: Str,
+  least: Minimum,
+  owned: GameSet,
+) {
+  require terms.includes.size <= sales.max_contents
+  require every market in terms.markets {
+    is_worked_out(market, editions.combinations(terms.includes))
+  }
+
+  require Int(owned) < 1 << terms.includes.size and editions.can_own(terms.includes, owned)
+  require terms.deal_for(developer) is some(deal) and Condition.minimum(least).holds(deal)
+
+  claim every market in terms.markets {
+    if market.currency == least.currency
+        and terms.developers.find(developer) is some(d)
+        and earnings.payout(market.sheet, d, owned) is some(amount) {
+      amount >= least.amount
+    }
   }
 }
 

@@ -91,7 +91,7 @@ pub fn Terms.with_shares(self, shares: Shares) -> Terms {
   Terms(Plan { ..@plan, shares }, @fee, @contents)
 }
 
-spec fn is_worked_out(market: Market, combinations: [GameSet]) -> Bool {
+pub spec fn is_worked_out(market: Market, combinations: [GameSet]) -> Bool {
   market.earnings.size == market.sheet.shares.size and every d in 0..market.earnings.size {
     are_earnings(market.earnings[d], market.sheet, d, combinations)
   }
