@@ -72,6 +72,16 @@ test "an edition includes whatever its own editions do, and only its developer's
   })
 }
 
+test "an edition includes up to 100 games" {
+  with_server(() => {
+    ann = sign_up("ann")
+    var parts = List<Text>()
+    for i in 0..100 { parts.push(ann.add_game("Level {i}", `{"USD":100}`)) }
+    season = ann.add_game("Season", `{"USD":5000}`, parts)
+    expect refusal(ann.post_game("Gold", `{"USD":6000}`, [season])) == "422 too_many_games"
+  })
+}
+
 test "every member can browse the catalog, and only a game's developer sets its prices" {
   with_server(() => {
     (ann, bo) = (sign_up("ann"), sign_up("bo"))
@@ -539,40 +549,42 @@ test "to an outsider, a bundle looks just like one that doesn't exist" {
   })
 }
 
-// One developer, for the tests below, which find each route by themselves.
+// Two developers who share bundles, for the tests below, which find each route by themselves.
 fn set_up_customer(name: Str) -> Customer {
   (owner, spare) = (sign_up(name), log_in(name).client)
+  partner = sign_up("{name}2")
+  other = partner.add_game("{name} partner's game", `{"USD":700,"JPY":800}`)
   base = owner.add_game("{name} game", `{"USD":1000}`)
   edition = owner.add_game("{name} edition", `{"USD":1500,"JPY":2000}`, [base])
   expect owner.client.put("/games/{base}/prices", `{"prices":{"USD":900,"JPY":1100}}`).status()
     == 200
   body = BundleBody {
     title: "{name} bundle",
-    games: [base, edition],
-    shares: Map.of_pairs([(owner.id, 10_000)]),
+    games: [edition, other],
+    shares: Map.of_pairs([(owner.id, 6000), (partner.id, 4000)]),
   }
 
   path = "/bundles/{owner.post_bundle(body).text_at("id")}"
   minimum = `{"revision":1,"minimums":{"USD":100,"JPY":100},"share":100}`
   expect owner.client.post("{path}/minimum", minimum).status() == 200
   proposal = at_revision(1).put("shares", body.shares).finish()
-  expect owner.client.post("{path}/proposal", proposal).status() == 200
-  expect owner.client.post("{path}/preview", proposal).status() == 200
+  expect partner.client.post("{path}/proposal", proposal).status() == 200
   expect owner.accept(path, 1).status() == 200
   changes = at_revision(1)
     .put("games", body.games)
     .put("currencies", body.currencies)
     .put("discount", 1000)
     .put("shares", body.shares)
+  expect owner.client.post("{path}/preview", changes.finish()).status() == 200
   expect owner.revise(path, changes).status() == 201
   expect owner.quote(path, "USD", [base, edition]).status() == 200
 
   boss = log_in("boss")
   launched = "/bundles/{owner.post_bundle(body).text_at("id")}"
-  expect owner.accept(launched, 1).status() == 200
+  for person in [owner, partner] { expect person.accept(launched, 1).status() == 200 }
   expect boss.launch(launched, 1).status() == 200
   Customer {
-    people: [owner.client],
+    people: [owner.client, partner.client],
     staff: [boss.client],
     staff_only: ["/staff/*", "/bundles/:id/launch"],
     leavers: [(spare, spare.new_request("POST", "/logout", ""))],
