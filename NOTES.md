@@ -23,3 +23,27 @@
 5. A bundle launches only when staff approve it, and every developer's conditions hold together.
 6. Nobody can answer for me, or change my games.
 7. Once a bundle has launched, its terms and answers never change.
+
+## Other rules
+- Anyone may sign up as a developer. Accounts, games and bundles are never deleted, and what an
+  edition includes and a bundle's title never change.
+- An edition includes up to 100 games. A bundle holds up to 20, counting what its editions include,
+  and its ownership combinations times its currencies may come to 3,000,000.
+- A price is from 0 to 1,000,000,000 units, in up to 200 currencies. A currency is any three capital
+  letters. A developer may have 1,000 games, and organize 1,000 bundles.
+- Every game in a bundle, included or listed, needs a price in each of its currencies. In each of
+  them, every developer needs something that isn't free. A share is at least one basis point.
+- The organizer needs a game in the bundle, and has to answer like everyone else.
+- A revision keeps the prices and the fee that it was made with, even after its launch. New ones
+  reach a bundle only by another revision, and so only before its launch.
+- Conditions stand until their developer answers again or withdraws, which they may do until the
+  launch. So consent that one revision loses comes back if a later one meets the conditions.
+- An acceptance or a minimum replaces the developer's whole last answer.
+- Dropping a currency, or changing other developers' games, ends nobody's consent by itself.
+- A developer who is dropped from a bundle can no longer see it, and their answer is removed.
+- A bundle's developers see one another's earnings and conditions. Other developers get 404.
+- Only the latest revision is kept.
+- A leftover unit that two developers have an equal claim to goes to the one whose id sorts first.
+- A quote records no sale, and works in any status, so a checkout has to look for `launched`. It's
+  refused if it names a game that isn't in the catalog.
+- An admin's role can't be changed. Staff may launch a bundle that has a game of their own.

@@ -1,4 +1,4 @@
-// A bundle, from its first draft to its launch. Who may take each step is left to access.stet.
+// A bundle, from its first draft to its launch. Who may take each step is left to the routes.
 import error
 import server/store
 import ./catalog { Title }

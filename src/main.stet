@@ -1,7 +1,13 @@
-// A service that gathers developers' consent to a shared game bundle.
+// A service that gathers developers' consent to a shared game bundle. sales, editions, earnings and
+// terms work out the money, consent and bundle decide who agrees, and state has the stored data.
 //
 // What must never happen, and what stops it:
-// - Someone changes another developer's game. `State.rules` refuses that, whichever route tries.
+// - A sale's fee and payouts don't add up to its price. See the claims on `Sale`.
+// - A buyer pays twice for some content. See those on `Sheet.sell` and `editions.content_values`.
+// - A sale pays less than the lowest payout that was shown. See those on `Terms.new`.
+// - Consent outlasts its conditions, or a bundle launches without it. See those in bundle.stet.
+// - Someone acts for another developer, launches without being staff, or changes a bundle that has
+//   launched. `State.rules` refuses those, whichever route tries.
 
 import cores
 import settings
