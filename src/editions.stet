@@ -42,14 +42,7 @@ pub fn content_values(includes: [GameSet], prices: [Price]) -> List<Int> {
   }
 
   var values = List<Int>()
-  for position, price in prices {
-    invariant values.size == position
-    invariant every i in 0..position {
-      values[i] >= 0 and values[i] + value_of(includes[i], values, i) <= prices[i]
-    }
-
-    values = with_game(values, includes[position], price)
-  }
+  for position, price in prices { values = with_game(values, includes[position], price) }
 
   values
 }

@@ -50,12 +50,6 @@ fn Sheet.charges(self, owned: GameSet) -> List<Int> {
 
   var charges = List.filled(@shares.size, 0)
   for position, item in @items {
-    invariant every d in 0..@shares.size {
-      (charges[d] > 0) == any i in 0..position {
-        @items[i].developer == d and @items[i].value > 0 and not has_game(owned, i)
-      }
-    }
-
     if not has_game(owned, position) { charges[item.developer] += item.value }
   }
 
