@@ -30,34 +30,100 @@ pub spec fn value_of(games: GameSet, values: [Int], count: Int) -> Int {
   range_list(0, count).sum(i => if has_game(games, i) { values[i] } else { 0 })
 }
 
+// What the game at this position comes to, with all that it includes.
+pub spec fn value_with_parts(includes: [GameSet], values: [Int], position: Int) -> Int {
+  values[position] + value_of(includes[position], values, position)
+}
+
+// Whether a later collection, which has no value of its own, includes this game or a part of it.
+pub spec fn is_marked_down(includes: [GameSet], values: [Int], position: Int) -> Bool {
+  any later in position + 1..values.size {
+    values[later] == 0 and any part in 0..=position {
+      has_game(includes[later], part) and (part == position or has_game(includes[position], part))
+    }
+  }
+}
+
+// Whether each game, with all that it includes, comes to just its price. It may only come to less
+// if a collection has marked it down.
+pub spec fn are_values(values: [Int], includes: [GameSet], prices: [Price]) -> Bool {
+  values.size == prices.size <= includes.size <= max_contents and every i in 0..values.size {
+    values[i] >= 0
+      and value_with_parts(includes, values, i) <= prices[i]
+      and (value_with_parts(includes, values, i) == prices[i]
+        or is_marked_down(includes, values, i))
+  }
+}
+
 // Turns list prices into the value of each game's own content, so that values can be added up
 // without counting anything twice.
 pub fn content_values(includes: [GameSet], prices: [Price]) -> List<Int> {
   require includes.size == prices.size <= max_contents
-
-  // An edition and all that it includes never come to more than the edition's price.
-  claim result.size == prices.size
-  claim every i in 0..prices.size {
-    result[i] >= 0 and result[i] + value_of(includes[i], result, i) <= prices[i]
-  }
+  claim are_values(result, includes, prices)
 
   var values = List<Int>()
-  for position, price in prices { values = with_game(values, includes[position], price) }
+  for position, price in prices {
+    invariant are_values(values, includes, prices[..position])
+
+    next = with_game(values, includes[position], price)
+    proof one_more_value(includes, prices[..position + 1], values, next)
+    values = next
+  }
 
   values
 }
 
-// Adds the next game's value, which is its price less the value of what it includes. A collection
-// may cost less than its parts. It then has no value of its own, and its price is spread over them.
+// Whether `next` is `values` with one more game's, which is its price less the value of what it
+// includes. A collection may cost less than its parts. It then has no value of its own, and its
+// price is spread over them in proportion.
+spec fn adds_game(values: [Int], included: GameSet, price: Price, next: [Int]) -> Bool {
+  parts = value_of(included, values, values.size)
+  next.size == values.size + 1
+    and next[values.size] == max(price - parts, 0)
+    and next[values.size] + value_of(included, next, values.size) == price
+    and every i in 0..values.size {
+      0 <= next[i] <= values[i]
+        and if parts > price and has_game(included, i) {
+          money.is_within_a_unit(next[i], price, values[i], parts)
+        } else {
+          next[i] == values[i]
+        }
+    }
+}
+
 fn with_game(values: [Int], included: GameSet, price: Price) -> List<Int> {
   require values.size < max_contents
   proved require every value in values { value >= 0 }
-  claim result.size == values.size + 1 and result[values.size] >= 0
-  claim result[values.size] + value_of(included, result, values.size) == price
-  claim every i in 0..values.size { 0 <= result[i] <= values[i] }
+  claim adds_game(values, included, price, result)
 
   parts = List.filled_by(values.size, i => if has_game(included, i) { values[i] } else { 0 })
   if parts.sum() <= price { return values + [price - parts.sum()] }
   reduced = money.split(price, parts)
   List.filled_by(values.size, i => if has_game(included, i) { reduced[i] } else { values[i] }) + [0]
+}
+
+proof fn one_more_value(includes: [GameSet], prices: [Price], values: [Int], next: [Int]) {
+  require prices.size == values.size + 1, are_values(values, includes, prices[..values.size])
+  require prices.size <= includes.size
+  require adds_game(values, includes[values.size], prices[values.size], next)
+  claim are_values(next, includes, prices)
+
+  last = values.size
+  prove every i in 0..last {
+    value_with_parts(includes, next, i) <= value_with_parts(includes, values, i)
+  }
+
+  prove every i in 0..last {
+    if is_marked_down(includes, values, i) { is_marked_down(includes, next, i) }
+  }
+
+  prove every i in 0..last {
+    if not is_marked_down(includes, next, i) {
+      value_with_parts(includes, next, i) == value_with_parts(includes, values, i)
+    }
+  } by {
+    prove every part in 0..=i {
+      if part == i or has_game(includes[i], part) { next[part] == values[part] }
+    }
+  }
 }

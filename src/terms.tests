@@ -1,3 +1,4 @@
+import ./plain_model { Model, lacked_by }
 import ./samples { game, plan_for, two_games }
 
 fn refusal_code(plan: Plan, games: [(Text, Game)]) -> Text? {
@@ -54,9 +55,9 @@ test "a bundle that would take too long to work through is refused" {
   expect refusal_code(in_six, parts[1..] + [smaller]) == "too_large"
 }
 
-fn Terms.sale_to(self, library: [(Text, Game)]) -> Sale {
+fn Terms.sale_to(self, library: [(Text, Game)], currency: Str = "USD") -> Sale {
   ids = library.flat_map(((id, it)) => it.includes + [id])
-  (@quote("USD", ids) else panic("it's sold in dollars")).0
+  (@quote(currency, ids) else panic("it's sold in this currency")).0
 }
 
 test "a buyer pays once for an edition and what it includes, wherever they got it" {
@@ -71,13 +72,13 @@ test "a buyer pays once for an edition and what it includes, wherever they got i
   expect terms.quote("EUR", []) is none
 }
 
-// The test below makes up small catalogs, and tries every set of games that a buyer could have
-// bought. What it expects comes from the README's words, and not from the code's helpers.
+// The tests below make up small catalogs, and try every set of games that a buyer could have
+// bought. What they expect comes from the README's words, and not from the code's helpers.
 type Studio = ann | bo | cy
-type Cents = Int where 1 <= it <= 5000
+type Cents = Int where 0 <= it <= 5000
 type Percent = Int where 1 <= it <= 33
 
-data Release { studio: Studio, price: Cents, includes: [Bool; 5] }
+data Release { studio: Studio, cents: Cents, yen: Price, includes: [Bool; 5] = [false; 5] }
 
 // Each game includes those earlier ones of its studio that it picks, and all that they include.
 fn catalog_of(releases: [Release]) -> List<(Text, Game)> {
@@ -91,7 +92,8 @@ fn catalog_of(releases: [Release]) -> List<(Text, Game)> {
       }
     }
 
-    games.push(game("{9 - at}", release.studio.name, release.price, includes.keys()))
+    games.push(game("{9 - at}", release.studio.name, release.cents, includes.keys()))
+    games[at].1.prices["JPY"] = release.yen
   }
 
   games
@@ -106,25 +108,77 @@ fn every_library(games: [(Text, Game)]) -> List<List<(Text, Game)>> {
   libraries
 }
 
-fn lacked_by(library: [(Text, Game)], games: [(Text, Game)]) -> List<(Text, Game)> {
-  games.filter(((id, _)) => not library.any(((held, game)) => held == id or game.includes.has(id)))
-}
-
 // What the games cost outside the bundle, to a buyer who skips those that the others include.
-fn separate_price(games: [(Text, Game)]) -> Int {
+fn separate_price(games: [(Text, Game)], currency: Str) -> Int {
   games.sum(((id, game)) => {
-    if games.any(((_, other)) => other.includes.has(id)) { 0 } else { Int(game.prices["USD"]) }
+    if games.any(((_, other)) => other.includes.has(id)) { 0 } else { Int(game.prices[currency]) }
   })
 }
 
-// A game's price less that of the content it includes. It's negative for a cheap collection.
-fn added_value(game: Game, games: [(Text, Game)]) -> Int {
-  game.prices["USD"]
-    - games.sum(((id, part)) => if game.includes.has(id) { added_value(part, games) } else { 0 })
+// Rounding moves a payout by under a unit, and a weight's eight places by under a tenth of a cent.
+fn expect_fair_cents(model: Model, library: [(Text, Game)], sale: Sale) {
+  weights = model.developers().map(it => {
+    F64(model.plan.shares[it] * model.charge(it, library)) / F64(model.charge(it, []))
+  })
+
+  for d, payout in sale.payouts {
+    expect (F64(payout) - F64(sale.price - sale.fee) * weights[d] / weights.sum()).abs() < 1.1
+  }
 }
 
-fn value_by(developer: Str, some_games: [(Text, Game)], games: [(Text, Game)]) -> Int {
-  some_games.sum(((_, it)) => if it.developer == developer { added_value(it, games) } else { 0 })
+fn compare_market(terms: Terms, market: Market, model: Model) {
+  var lowest = model.developers().map(_ => Int.max_value())
+  for library in every_library(model.games) {
+    (sale, expected) = (terms.sale_to(library, market.currency), model.sale_to(library))
+    expect (sale.subtotal, sale.price, sale.fee)
+      == (expected.subtotal, expected.price, expected.fee)
+    expect sale.payouts == expected.payouts
+    expect sale.fee + sale.payouts.sum() == sale.price
+    expect sale.subtotal <= separate_price(lacked_by(library, model.games), market.currency)
+    if market.currency == "USD" and sale.subtotal > 0 { expect_fair_cents(model, library, sale) }
+
+    for d, developer in model.developers() {
+      if model.charge(developer, library) > 0 {
+        lowest[d] = min(lowest[d], sale.payouts[d])
+      } else {
+        expect sale.payouts[d] == 0
+      }
+    }
+  }
+
+  expect market.earnings.map(it => it.lowest) == lowest
+  expect market.earnings.map(it => it.full) == model.sale_to([]).payouts
+  for d, found in market.earnings {
+    worst = model.games.filter(((id, _)) => terms.ids_in(found.lowest_when).has(id))
+    expect model.sale_to(worst).payouts[d] == lowest[d]
+  }
+}
+
+// Compares the bundle with the model in each of the currencies, and returns false if both refuse
+// it.
+fn compare_with_model(
+  releases: [Release],
+  currencies: Currencies,
+  percents: [Percent],
+  discount: Rate,
+  fee: Rate,
+) -> Bool {
+  games = catalog_of(releases)
+  studios =
+    Studio.all.filter(it => releases.any(release => release.studio == it)).map(it => it.name)
+  var shares = List.filled_by(studios.size, d => (Text(studios[d]), Share(percents[d] * 100)))
+  shares[0].1 += 10_000 - shares.sum(((_, share)) => Int(share))
+  plan = Plan { ..plan_for(games, shares, discount), currencies }
+  models = currencies.map(currency => Model(games, currency, plan, fee))
+  if models.any(model => studios.any(studio => model.charge(studio, []) == 0)) {
+    expect refusal_code(plan, games) == "all_free"
+    return false
+  }
+
+  terms = Terms(plan, fee, games)
+  expect terms.markets.map(it => it.currency) == currencies
+  for at, model in models { compare_market(terms, terms.markets[at], model) }
+  true
 }
 
 test "every buyer's sale agrees with a plain model" (
@@ -133,43 +187,23 @@ test "every buyer's sale agrees with a plain model" (
   discount: Rate,
   fee: Rate,
 ) {
-  games = catalog_of(releases)
-  studios =
-    Studio.all.filter(it => releases.any(release => release.studio == it)).map(it => it.name)
-  var shares = List.filled_by(studios.size, d => (Text(studios[d]), Share(percents[d] * 100)))
-  shares[0].1 += 10_000 - shares.sum(((_, share)) => Int(share))
-  terms = Terms(plan_for(games, shares, discount), fee, games)
-  has_cheap_collection = games.any(((_, it)) => added_value(it, games) < 0)
-
-  var lowest = List.filled(studios.size, Int.max_value())
-  for library in every_library(games) {
-    (sale, lacked) = (terms.sale_to(library), lacked_by(library, games))
-    expect sale.subtotal <= separate_price(lacked)
-    expect sale.price == sale.subtotal * (10_000 - discount) / 10_000
-    expect sale.fee == sale.price * fee / 10_000
-    expect sale.fee + sale.payouts.sum() == sale.price
-
-    for d, studio in studios {
-      with_theirs = library + games.filter(((_, it)) => it.developer == studio)
-      if terms.sale_to(with_theirs).subtotal < sale.subtotal {
-        lowest[d] = min(lowest[d], sale.payouts[d])
-      } else {
-        expect sale.payouts[d] == 0
-      }
-    }
-
-    if has_cheap_collection or sale.subtotal == 0 { continue }
-    expect sale.subtotal == lacked.sum(((_, it)) => added_value(it, games))
-    weights = shares.map(((studio, share)) => {
-      F64(share * value_by(studio, lacked, games)) / F64(value_by(studio, games, games))
-    })
-
-    // Rounding moves a payout by under a unit, and a weight's eight places by under a tenth.
-    for d, payout in sale.payouts {
-      expect (F64(payout) - F64(sale.price - sale.fee) * weights[d] / weights.sum()).abs() < 1.1
+  // If one currency has the bundle refused, the other may still be compared.
+  if not compare_with_model(releases, ["USD", "JPY"], percents, discount, fee) {
+    for currency in ["USD", "JPY"] {
+      _ = compare_with_model(releases, [Currency(currency)], percents, discount, fee)
     }
   }
+}
 
-  expect terms.markets[0].earnings.map(it => it.lowest) == lowest
-  expect terms.markets[0].earnings.map(it => it.full) == terms.sale_to([]).payouts
+test "so does one with a free game, and cheap collections that overlap or tie" {
+  releases = [
+    Release { studio: :ann, cents: 1500, yen: 0 },
+    Release { studio: :ann, cents: 1500, yen: 999_999_937 },
+    Release { studio: :ann, cents: 0, yen: 1_000_000_000 },
+    Release { studio: :ann, cents: 2001, yen: 7, includes: [true, true, false, false, false] },
+    Release { studio: :ann, cents: 333, yen: 500, includes: [false, true, true, false, false] },
+    Release { studio: :bo, cents: 1999, yen: 3 },
+  ]
+
+  expect compare_with_model(releases, ["JPY", "USD"], [33, 17], each(0, 1234, 10_000), 3000)
 }

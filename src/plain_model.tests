@@ -1,0 +1,61 @@
+// A slow, obvious version of "How a sale is worked out" in README.md. It goes by ids, and calls
+// none of the code that it's compared with.
+import ./catalog { Game }
+import ./terms { Plan }
+
+// A bundle in one currency. `values` has each game's own value, by its id.
+pub data Model { games: List<(Text, Game)>, values: Map<Text, Int>, plan: Plan, fee: Int }
+
+pub data ModelSale { subtotal: Int, price: Int, fee: Int, payouts: List<Int> }
+
+pub fn Model.new(games: [(Text, Game)], currency: Str, plan: Plan, fee: Int) -> Model {
+  var values = Map<Text, Int>()
+  for (id, game) in games.sorted_by(((id, game)) => (game.includes.size, id[..])) {
+    parts = values.keys().filter(part => game.includes.has(part))
+    part_values = parts.map(part => values[part])
+    price = game.prices[currency]
+    values[id] = max(price - part_values.sum(), 0)
+    if price < part_values.sum() {
+      for at, value in share_out(price, part_values) { values[parts[at]] = value }
+    }
+  }
+
+  Model { games: copy games, values, plan, fee }
+}
+
+// Rounds each part down, and then gives a unit at a time to whichever has lost most.
+fn share_out(amount: Int, weights: [Int]) -> List<Int> {
+  total = i128(weights.sum())
+  var parts = weights.map(weight => Int(i128(amount) * i128(weight) / total))
+  while parts.sum() < amount {
+    losses =
+      List.filled_by(parts.size, at => i128(amount) * i128(weights[at]) - i128(parts[at]) * total)
+    parts[losses.find(losses.max() else panic("there are parts")) else panic("it's there")] += 1
+  }
+
+  parts
+}
+
+pub fn Model.developers(self) -> List<Text> { @plan.shares.keys().sorted() }
+
+pub fn lacked_by(library: [(Text, Game)], games: [(Text, Game)]) -> List<(Text, Game)> {
+  games.filter(((id, _)) => not library.any(((held, game)) => held == id or game.includes.has(id)))
+}
+
+// The value of the developer's games that the buyer lacks.
+pub fn Model.charge(self, developer: Str, library: [(Text, Game)]) -> Int {
+  lacked_by(library, @games)
+    .sum(((id, it)) => if it.developer == developer { @values[id] } else { 0 })
+}
+
+pub fn Model.sale_to(self, library: [(Text, Game)]) -> ModelSale {
+  subtotal = lacked_by(library, @games).sum(((id, _)) => @values[id])
+  price = subtotal * (10_000 - @plan.discount) / 10_000
+  fee = price * @fee / 10_000
+  weights = @developers().map(it => {
+    (@plan.shares[it] * 10_000 * @charge(it, library)).ceil_div(@charge(it, []))
+  })
+
+  payouts = if subtotal == 0 { weights.map(_ => 0) } else { share_out(price - fee, weights) }
+  ModelSale { subtotal, price, fee, payouts }
+}
