@@ -36,6 +36,28 @@ pub spec fn lacking(sheet: Sheet, owned: GameSet) -> Int {
     .sum(i => if has_game(owned, i) { 0 } else { sheet.items[i].value })
 }
 
+// The part of that value which is one developer's.
+pub spec fn lacking_of(sheet: Sheet, developer: Int, owned: GameSet) -> Int {
+  range_list(0, sheet.items.size).sum(i => {
+    if has_game(owned, i) or sheet.items[i].developer != developer {
+      0
+    } else {
+      sheet.items[i].value
+    }
+  })
+}
+
+// Each developer's share, scaled by how much of their value the buyer lacks.
+pub spec fn weights_for(sheet: Sheet, owned: GameSet) -> [Int] {
+  range_list(0, sheet.shares.size).map(d => {
+    scaled(sheet.shares[d], lacking_of(sheet, d, owned), lacking_of(sheet, d, 0))
+  })
+}
+
+spec fn scaled(share: Int, part: Int, total: Int) -> Int {
+  if total > 0 { (share * whole * part).ceil_div(total) } else { 0 }
+}
+
 // Whether the buyer lacks something of this developer's that isn't free.
 pub fn Sheet.charges_for(self, developer: Int, owned: GameSet) -> Bool {
   any i in 0..@items.size {
@@ -47,6 +69,7 @@ pub fn Sheet.charges_for(self, developer: Int, owned: GameSet) -> Bool {
 fn Sheet.charges(self, owned: GameSet) -> List<Int> {
   claim result.size == @shares.size and result.sum() == lacking(self, owned)
   claim every d in 0..@shares.size { result[d] >= 0 and (result[d] > 0) == @charges_for(d, owned) }
+  claim every d in 0..@shares.size { result[d] == lacking_of(self, d, owned) }
 
   var charges = List.filled(@shares.size, 0)
   for position, item in @items {
@@ -69,6 +92,19 @@ pub fn Sheet.sell(self, owned: GameSet) -> Sale {
   claim result.payouts.size == @shares.size
   claim every d in 0..@shares.size { result.payouts[d] == 0 or @charges_for(d, owned) }
 
+  // What's left after the fee is split by the weights, to within a unit.
+  claim if result.subtotal > 0 {
+    weights = weights_for(self, owned)
+    every d in 0..@shares.size {
+      money.is_within_a_unit(
+        result.payouts[d],
+        result.price - result.fee,
+        weights[d],
+        weights.sum(),
+      )
+    }
+  }
+
   (worth, charged) = (@charges(0), @charges(owned))
   subtotal = charged.sum()
   if subtotal == 0 {
@@ -78,6 +114,7 @@ pub fn Sheet.sell(self, owned: GameSet) -> Sale {
   price = subtotal * (whole - @discount) / whole
   fee = price * @fee / whole
   weights = List.filled_by(@shares.size, d => weight(@shares[d], charged[d], worth[d]))
+  prove weights == weights_for(self, owned)
   Sale { subtotal, price, fee, payouts: money.split(price - fee, weights) }
 }
 
@@ -99,6 +136,7 @@ pub proof fn owning_more_costs_no_more(sheet: Sheet, less: GameSet, more: GameSe
 fn weight(share: Share, charged: Int, worth: Int) -> Int {
   require 0 <= charged <= worth
   claim result >= 0 and (result > 0) == (charged > 0)
+  claim result == scaled(share, charged, worth)
 
   if charged == 0 { 0 } else { (share * whole * charged).ceil_div(worth) }
 }
