@@ -45,11 +45,10 @@ pub Terms is store.Row
 // `games` are the plan's games and all that they include. Fails with 422 if they can't be sold so.
 pub fn Terms.new(plan: Plan, fee: Rate, games: [(Text, Game)]) -> Terms {
   claim if succeeds {
-    result.markets.size == plan.currencies.size and every i, market in result.markets {
-      market.currency == plan.currencies[i]
-        and is_worked_out(market, editions.combinations(result.includes))
-    }
+    identical(result.plan, plan) and result.fee == fee and is_permutation(result.contents, games)
   }
+
+  claim if succeeds { result.is_sound() }
 
   if games.size > max_contents {
     fail error.new(422, "a bundle holds up to 20 games with what they include", code: "too_large")
@@ -63,7 +62,7 @@ pub fn Terms.new(plan: Plan, fee: Rate, games: [(Text, Game)]) -> Terms {
     fail error.new(422, "there are over 3,000,000 sales to work through", code: "too_large")
   }
 
-  developers = Set.of(contents.map(((_, game)) => game.developer)).keys().sorted()
+  developers = developers_of(contents)
   shares = developers.filter_map(developer => plan.shares.get(developer))
   if shares.size != developers.size or shares.size != plan.shares.size {
     fail refusal("shares", "must name just the games' developers", "wrong_developers")
@@ -71,6 +70,14 @@ pub fn Terms.new(plan: Plan, fee: Rate, games: [(Text, Game)]) -> Terms {
 
   var markets = List<Market>()
   for at, currency in plan.currencies {
+    invariant markets.size == at
+    invariant every i, market in markets {
+      market.currency == plan.currencies[i]
+        and has_rates(market.sheet, plan, fee, developers)
+        and has_items(market, contents, includes, developers)
+        and is_worked_out(market, combinations)
+    }
+
     field = "currencies[{at}]"
     prices = list_prices(contents, currency)
       else fail refusal(field, "a game has no price in this currency", "missing_price")
@@ -88,7 +95,84 @@ pub fn Terms.new(plan: Plan, fee: Rate, games: [(Text, Game)]) -> Terms {
 
 // The same games at the same prices, split another way.
 pub fn Terms.with_shares(self, shares: Shares) -> Terms {
+  claim if succeeds {
+    identical(result.plan, Plan { ..@plan, shares })
+      and result.fee == @fee
+      and is_permutation(result.contents, @contents)
+      and result.is_sound()
+  }
+
   Terms(Plan { ..@plan, shares }, @fee, @contents)
+}
+
+// Whether all the rest follows from the plan, the fee and the contents. This isn't a claim on the
+// type, since that would work through every sale again for each row that's read at startup.
+pub spec fn Terms.is_sound(self) -> Bool {
+  are_includes(@includes, @contents)
+    and are_developers(@developers, @contents)
+    and @plan.shares.size == @developers.size
+    and @markets.size == @plan.currencies.size
+    and every i, market in @markets {
+      market.currency == @plan.currencies[i]
+        and has_rates(market.sheet, @plan, @fee, @developers)
+        and has_items(market, @contents, @includes, @developers)
+        and is_worked_out(market, editions.combinations(@includes))
+    }
+}
+
+// Whether `games` has just those of the contents whose ids are among `ids`.
+pub spec fn is_set_of(games: GameSet, contents: [(Text, Game)], ids: [Text]) -> Bool {
+  contents.size <= max_contents
+    and Int(games) < 1 << contents.size
+    and every i in 0..contents.size { has_game(games, i) == ids.has(contents[i].0) }
+}
+
+pub spec fn are_includes(includes: [GameSet], contents: [(Text, Game)]) -> Bool {
+  includes.size == contents.size <= max_contents
+    and every i in 0..contents.size { is_set_of(includes[i], contents, contents[i].1.includes) }
+}
+
+// Whether these are the contents' developers, each once.
+pub spec fn are_developers(developers: [Text], contents: [(Text, Game)]) -> Bool {
+  (every i in 0..contents.size { developers.has(contents[i].1.developer) })
+    and (every d in 0..developers.size {
+      every earlier in 0..d { developers[earlier] != developers[d] }
+    })
+    and every developer in developers {
+      any i in 0..contents.size { contents[i].1.developer == developer }
+    }
+}
+
+pub spec fn has_rates(sheet: Sheet, plan: Plan, fee: Rate, developers: [Text]) -> Bool {
+  sheet.discount == plan.discount
+    and sheet.fee == fee
+    and sheet.shares.size == developers.size
+    and every d, developer in developers { plan.shares.get(developer) == sheet.shares[d] }
+}
+
+// Whether the market has an item for each of the contents, with its developer, and a value that
+// comes from the games' prices in this currency.
+pub spec fn has_items(
+  market: Market,
+  contents: [(Text, Game)],
+  includes: [GameSet],
+  developers: [Text],
+) -> Bool {
+  items = market.sheet.items
+  items.size == contents.size
+    and (every i, item in items {
+      developers.get(item.developer) == contents[i].1.developer
+        and contents[i].1.prices.has(market.currency)
+    })
+    and editions.are_values(
+      items.map(item => Int(item.value)),
+      includes,
+      prices_in(contents, market.currency),
+    )
+}
+
+pub spec fn prices_in(contents: [(Text, Game)], currency: Currency) -> [Price] {
+  contents.map(((_, game)) => game.prices.get(currency) else 0)
 }
 
 pub spec fn is_worked_out(market: Market, combinations: [GameSet]) -> Bool {
@@ -103,22 +187,40 @@ fn refusal(field: Str, take reason: error.Sentence, code: error.Sentence) -> err
 
 // Those of `ids` that are among the contents.
 fn game_set(contents: [(Text, Game)], ids: [Text]) -> GameSet {
+  require contents.size <= max_contents
+  claim is_set_of(result, contents, ids)
+
   var games: GameSet = 0
   for position, (id, _) in contents {
+    invariant is_set_of(games, contents[..position], ids)
+
     if ids.has(id) { games |= u32(1) << position }
   }
 
   games
 }
 
+fn developers_of(contents: [(Text, Game)]) -> List<Text> {
+  claim are_developers(result, contents)
+
+  Set.of(contents.map(((_, game)) => game.developer)).keys().sorted()
+}
+
 // Returns none if a game isn't sold in this currency.
 fn list_prices(contents: [(Text, Game)], currency: Currency) -> List<Price>? {
+  claim (result is not none) == every i in 0..contents.size { contents[i].1.prices.has(currency) }
+  claim if result is some(prices) { prices == prices_in(contents, currency) }
+
   var prices = List<Price>()
   for (_, game) in contents { prices.push(try game.prices.get(currency)) }
   prices
 }
 
 fn items_of(contents: [(Text, Game)], developers: [Text], values: [Int]) -> List<Item> {
+  require values.size == contents.size
+  claim result.map(item => Int(item.value)) == values
+  claim every i, item in result { developers.get(item.developer) == contents[i].1.developer }
+
   List.filled_by(contents.size, position => {
     developer = developers.find(contents[position].1.developer) else panic("they're all listed")
     Item { developer, value: Price(values[position]) }
