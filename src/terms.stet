@@ -135,9 +135,7 @@ pub spec fn are_includes(includes: [GameSet], contents: [(Text, Game)]) -> Bool 
 // Whether these are the contents' developers, each once.
 pub spec fn are_developers(developers: [Text], contents: [(Text, Game)]) -> Bool {
   (every i in 0..contents.size { developers.has(contents[i].1.developer) })
-    and (every d in 0..developers.size {
-      every earlier in 0..d { developers[earlier] != developers[d] }
-    })
+    and developers.all_distinct(developer => developer)
     and every developer in developers {
       any i in 0..contents.size { contents[i].1.developer == developer }
     }
@@ -236,6 +234,14 @@ pub data Deal { games: List<Text>, share: Share, payouts: List<Payouts> }
 // Returns none if they have no game in the bundle.
 pub fn Terms.deal_for(self, developer: Str) -> Deal? {
   claim (result is not none) == @developers.has(developer)
+  claim if result is some(deal) {
+    every id: Text {
+      deal.games.has(id) == any i in 0..@contents.size {
+        @contents[i].0 == id and @contents[i].1.developer == developer
+      }
+    }
+  }
+
   claim if result is some(deal) and @developers.find(developer) is some(d) {
     deal.share == @plan.shares[developer]
       and deal.payouts.size == @markets.size
@@ -258,6 +264,10 @@ pub fn Terms.deal_for(self, developer: Str) -> Deal? {
 
 // The ids of the games in a set.
 pub fn Terms.ids_in(self, games: GameSet) -> List<Text> {
+  claim every id: Text {
+    result.has(id) == any i in 0..@contents.size { @contents[i].0 == id and has_game(games, i) }
+  }
+
   var ids = List<Text>()
   for position, (id, _) in @contents {
     if has_game(games, position) { ids.push(id) }
@@ -269,8 +279,40 @@ pub fn Terms.ids_in(self, games: GameSet) -> List<Text> {
 // The sale to a buyer, and which of the contents they already have. `library` has the ids of their
 // games and of all that those include. Returns none if the bundle isn't sold in this currency.
 pub fn Terms.quote(self, currency: Str, library: [Text]) -> (Sale, GameSet)? {
+  claim (result is not none) == @markets.any(market => market.currency == currency)
+  claim if result is some((sale, owned)) {
+    is_set_of(owned, @contents, library) and any market in @markets {
+      market.currency == currency and sale == market.sheet.sell(owned)
+    }
+  }
+
+  // It pays nobody whose games it charges for less than their lowest payout.
+  claim if @is_sound() and result is some((sale, owned)) {
+    every market in @markets {
+      if market.currency == currency {
+        every d in 0..@developers.size {
+          sale.payouts[d] >= market.earnings[d].lowest or not market.sheet.charges_for(d, owned)
+        }
+      }
+    }
+  }
+
   market = try @markets.first_where(it => it.currency == currency)
   owned = game_set(@contents, library)
   if not editions.can_own(@includes, owned) { panic("the lowest payouts left this buyer out") }
-  (market.sheet.sell(owned), owned)
+  sale = market.sheet.sell(owned)
+  prove @plan.currencies.all_distinct(it => it)
+  prove every d in 0..market.sheet.shares.size {
+    if market.sheet.charges_for(d, owned) {
+      earnings.payout(market.sheet, d, owned) == sale.payouts[d]
+    }
+  }
+
+  prove if @is_sound() {
+    editions.combinations(@includes).has(owned)
+      and is_worked_out(market, editions.combinations(@includes))
+      and every other in @markets { other.currency != currency or other == market }
+  }
+
+  (sale, owned)
 }
