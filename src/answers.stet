@@ -65,7 +65,7 @@ fn propose(caller: SignedIn<Text>, request: Request, id: Str, sent: Proposal) ->
       edit state,
       tx,
       id,
-      bundle => bundle.propose(tx.user_id, sent.revision, prepared.terms()),
+      bundle => bundle.propose(tx.user_id, sent.revision, prepared.value()),
     )
   })
 }

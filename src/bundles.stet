@@ -53,12 +53,12 @@ fn create(caller: SignedIn<Text>, request: Request, new: NewBundle) -> Response 
   NewBundle { title, games, currencies, discount, shares } = new
   fee = settings.Given<StoreFee>.get()
   prepared = drafting.prepare(request, state => {
-    drafting.terms_for(state, Plan { games, currencies, discount, shares }, fee)
+    drafting.draft(state, Plan { games, currencies, discount, shares }, fee)
   })
 
   database.write(request, caller, (state, tx) => {
     id = tx.new_id()
-    bundle = Bundle(tx.user_id, title, prepared.terms())
+    bundle = Bundle(tx.user_id, title, prepared.value().terms)
     state.bundles.insert(id, bundle)
     Created(views.bundle_view(id, bundle)).respond()
   })
@@ -87,12 +87,12 @@ fn revise(caller: SignedIn<Text>, request: Request, id: Str, changes: Changes) -
   prepared = drafting.prepare(request, state => {
     bundle = access.bundle_of_organizer(state, caller.id, id)
     bundle.check_current(changes.revision)
-    drafting.terms_for(state, changes.applied_to(bundle.terms.plan), fee)
+    drafting.draft(state, changes.applied_to(bundle.terms.plan), fee)
   })
 
   database.write(request, caller, (state, tx) => {
     var bundle = access.bundle_of_organizer(state, tx.user_id, id)
-    bundle.revise(changes.revision, prepared.terms())
+    bundle.revise(changes.revision, prepared.value().terms)
     state.bundles.put(id, bundle)
     Created(views.bundle_view(id, bundle)).respond()
   })
@@ -104,8 +104,8 @@ fn preview(viewer: MaybeStaff<Text>, request: Request, id: Str, changes: Changes
   database.read(request, state => {
     var bundle = access.bundle_to_see(state, viewer, id)
     bundle.check_current(changes.revision)
-    terms = drafting.terms_for(state, changes.applied_to(bundle.terms.plan), fee)
-    bundle.revise(changes.revision, terms)
+    drafted = drafting.draft(state, changes.applied_to(bundle.terms.plan), fee)
+    bundle.revise(changes.revision, drafted.terms)
     views.bundle_view(id, bundle)
   })
 }

@@ -41,8 +41,16 @@ pub const database = saved_state.Database<State>.new()
 // The ids that a request has in `field`, and those of all that their games include, each once and
 // in order. Fails with 422 unless they're all in the catalog.
 pub fn State.contents_of(self, field: Str, ids: [Text]) -> List<Text> {
+  claim succeeds == every id in ids { @games.row(id) is not none }
+  claim if succeeds {
+    result.all_distinct(id => id) and every id: Text { result.has(id) == @brings(ids, id) }
+  }
+
   var contents = Set<Text>()
   for at, id in ids {
+    invariant every listed in ids[..at] { @games.row(listed) is not none }
+    invariant every other: Text { contents.has(other) == @brings(ids[..at], other) }
+
     includes = @games.read(id, game => game.includes) else fail error.with_field(
       error.new(422, "isn't a game", code: "unknown_game"),
       "{field}[{at}]",
@@ -53,6 +61,13 @@ pub fn State.contents_of(self, field: Str, ids: [Text]) -> List<Text> {
   }
 
   contents.keys().sorted()
+}
+
+// Whether whoever has these games has this one.
+pub spec fn State.brings(self, ids: [Text], id: Text) -> Bool {
+  any held in ids {
+    held == id or (@games.row(held) is some(game) and game.includes.has(id))
+  }
 }
 
 // The game with an id that's known to be in the catalog.

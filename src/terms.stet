@@ -120,6 +120,35 @@ pub spec fn Terms.is_sound(self) -> Bool {
     }
 }
 
+// Whether these are the listed games and all that they include, each once.
+pub spec fn are_contents(games: [(Text, Game)], listed: [Text]) -> Bool {
+  games.all_distinct(entry => entry.0)
+    and (every id in listed { has_id(games, id) })
+    and (every entry in games {
+      if listed.has(entry.0) {
+        every part in entry.1.includes { has_id(games, part) }
+      }
+    })
+    and every entry in games {
+      listed.has(entry.0)
+        or any edition in games { listed.has(edition.0) and edition.1.includes.has(entry.0) }
+    }
+}
+
+pub spec fn has_id(games: [(Text, Game)], id: Text) -> Bool {
+  any entry in games { entry.0 == id }
+}
+
+pub proof fn order_is_ignored(games: [(Text, Game)], sorted: [(Text, Game)], listed: [Text]) {
+  require are_contents(games, listed), is_permutation(sorted, games)
+  claim are_contents(sorted, listed)
+
+  permutation_distinct(sorted, games, entry => entry.0)
+  prove every entry in games { sorted.has(entry) }
+  prove every entry in sorted { games.has(entry) }
+  prove every id: Text { has_id(sorted, id) == has_id(games, id) }
+}
+
 // Whether `games` has just those of the contents whose ids are among `ids`.
 pub spec fn is_set_of(games: GameSet, contents: [(Text, Game)], ids: [Text]) -> Bool {
   contents.size <= max_contents
