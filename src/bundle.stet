@@ -2,7 +2,7 @@
 import error
 import server/store
 import ./catalog { Title }
-import ./consent { Amount, Condition }
+import ./consent { Amount, Condition, all_hold, is_no_worse, keeps_minimums, meets_minimums }
 import ./money { Currency, Share }
 import ./terms { Deal, Shares, Terms }
 
@@ -92,9 +92,46 @@ fn deal_of(developer: Str, terms: Terms) -> Deal {
   terms.deal_for(developer) else panic("only a bundle's developers answer it")
 }
 
+pub spec fn Bundle.is_open_at(self, revision: Int) -> Bool {
+  @stage is :open and @revision == revision
+}
+
+// Whether the two are the same, apart from this developer's answer.
+pub spec fn Bundle.differs_only_in_answer(self, before: Bundle, developer: Str) -> Bool {
+  identical(@organizer, before.organizer)
+    and identical(@title, before.title)
+    and @revision == before.revision
+    and identical(@terms, before.terms)
+    and @stage == before.stage
+    and every other: Text {
+      other == developer or identical(@answers.get(other), before.answers.get(other))
+    }
+}
+
+// The conditions that the developer has stated, which are none until they answer.
+fn Bundle.conditions_of(self, developer: Str) -> List<Condition> {
+  @answers.get(developer)?.conditions else []
+}
+
 pub fn Bundle.accept(edit self, developer: Str, revision: Int) {
+  claim succeeds == (old self).is_open_at(revision)
+  claim if fails { identical(self, old self) }
+  claim @differs_only_in_answer(old self, developer)
+  claim if succeeds {
+    @answers.get(developer) is some(answer)
+      and @terms.deal_for(developer) is some(deal)
+      and every later: Deal {
+        all_hold(answer.conditions, later) == is_no_worse(later, deal)
+      }
+  }
+
+  claim if succeeds and @terms.is_sound() { @has_consent_of(developer) }
+
   @check_current(revision)
-  conditions = consent.accepting(deal_of(developer, @terms))
+  deal = deal_of(developer, @terms)
+  prove @terms.plan.currencies.all_distinct(it => it)
+  prove if @terms.is_sound() { is_no_worse(deal, deal) }
+  conditions = consent.accepting(deal)
   @answers[developer] = Answer { kind: :accept, revision, conditions }
 }
 
@@ -105,6 +142,20 @@ pub fn Bundle.set_minimums(
   minimums: Map<Currency, Amount>,
   share: Share?,
 ) {
+  claim succeeds
+    == ((old self).is_open_at(revision)
+      and @terms.deal_for(developer) is some(deal)
+      and consent.names_each_currency(minimums, deal))
+  claim if fails { identical(self, old self) }
+  claim @differs_only_in_answer(old self, developer)
+  claim if succeeds {
+    @answers.get(developer) is some(answer)
+      and @terms.deal_for(developer) is some(deal)
+      and every later: Deal {
+        all_hold(answer.conditions, later) == meets_minimums(later, deal, minimums, share)
+      }
+  }
+
   @check_current(revision)
   conditions = consent.with_minimums(deal_of(developer, @terms), minimums, share)
     else fail error.new(
@@ -116,15 +167,24 @@ pub fn Bundle.set_minimums(
   @answers[developer] = Answer { kind: :minimum, revision, conditions }
 }
 
-// A proposal accepts the terms as they'd be with its shares. The developer may not have seen those
-// payouts yet, so the minimums that they've set still stand.
+// A proposal accepts the terms as they'd be with its shares, and keeps the developer's minimums.
 pub fn Bundle.propose(edit self, developer: Str, revision: Int, proposed: Terms) {
-  @check_current(revision)
-  var conditions = consent.accepting(deal_of(developer, proposed))
-  if @answers.get(developer) is some(earlier) {
-    conditions += earlier.conditions.filter(condition => condition is :minimum(_))
+  claim succeeds == (old self).is_open_at(revision)
+  claim if fails { identical(self, old self) }
+  claim @differs_only_in_answer(old self, developer)
+  claim if succeeds {
+    @answers.get(developer) is some(answer)
+      and answer.proposed_shares == proposed.plan.shares
+      and proposed.deal_for(developer) is some(deal)
+      and every later: Deal {
+        all_hold(answer.conditions, later)
+          == (is_no_worse(later, deal)
+            and keeps_minimums(later, (old self).conditions_of(developer)))
+      }
   }
 
+  @check_current(revision)
+  conditions = consent.proposing(deal_of(developer, proposed), @conditions_of(developer))
   @answers[developer] = Answer {
     kind: :proposal,
     revision,
@@ -134,6 +194,10 @@ pub fn Bundle.propose(edit self, developer: Str, revision: Int, proposed: Terms)
 }
 
 pub fn Bundle.withdraw(edit self, developer: Str) {
+  claim succeeds == ((old @stage) is :open)
+  claim if succeeds { not @answers.has(developer) } else { identical(self, old self) }
+  claim @differs_only_in_answer(old self, developer)
+
   @check_open()
   _ = @answers.swap_remove(developer)
 }
@@ -141,7 +205,21 @@ pub fn Bundle.withdraw(edit self, developer: Str) {
 // Answers stand, and are judged afresh by the new terms. That of a developer who is dropped goes
 // with them, so they're asked again if they're put back.
 pub fn Bundle.revise(edit self, revision: Int, terms: Terms) {
-  claim if succeeds { identical(@terms, terms) and @revision == old @revision + 1 }
+  claim succeeds == ((old self).is_open_at(revision) and terms.developers.has(@organizer))
+  claim if fails { identical(self, old self) }
+  claim if succeeds {
+    identical(self, Bundle { ..old self, terms, revision: @revision, answers: @answers })
+      and @revision == old @revision + 1
+  }
+
+  claim if succeeds {
+    every developer: Text {
+      identical(
+        @answers.get(developer),
+        if terms.developers.has(developer) { (old @answers).get(developer) } else { none },
+      )
+    }
+  }
 
   // A developer consents afterward just if all the conditions that they had stated still hold.
   claim if succeeds {
@@ -178,6 +256,9 @@ pub fn Bundle.launch(edit self, revision: Int, approval: Approval) {
 }
 
 pub fn Bundle.cancel(edit self) {
+  claim succeeds == ((old @stage) is :open)
+  claim if succeeds { identical(self, Bundle { ..old self, stage: :canceled }) }
+
   @check_open()
   @stage = :canceled
 }

@@ -69,3 +69,10 @@ test "a proposal doesn't waive its developer's minimum, however often it's made"
   bundle.revise(1, samples.two_game_terms(2000))
   expect not bundle.has_consent_of("bo")
 }
+
+test "a proposal's own share takes the place of an earlier least share" {
+  var bundle = draft()
+  bundle.set_minimums("bo", 1, dollars(0), 9000)
+  bundle.propose("bo", 1, samples.two_game_terms(2500))
+  expect bundle.has_consent_of("bo")
+}

@@ -65,17 +65,51 @@ pub fn all_hold(conditions: [Condition], deal: Deal) -> Bool {
   conditions.all(condition => condition.holds(deal))
 }
 
-// The conditions of a developer who accepts this deal, and any that's no worse.
-pub fn accepting(deal: Deal) -> List<Condition> {
-  claim every later: Deal {
-    if all_hold(result, later) {
-      later.games == deal.games and later.share >= deal.share and every now in later.payouts {
-        any was in deal.payouts {
-          was.currency == now.currency and now.lowest >= was.lowest and now.full >= was.full
-        }
-      }
+// Whether `later` is for the same games as `deal`, and in no new currency.
+pub spec fn is_in_scope(later: Deal, deal: Deal) -> Bool {
+  later.games == deal.games and every now in later.payouts {
+    any was in deal.payouts { was.currency == now.currency }
+  }
+}
+
+// What a developer means by accepting `deal`.
+pub spec fn is_no_worse(later: Deal, deal: Deal) -> Bool {
+  is_in_scope(later, deal) and later.share >= deal.share and every now in later.payouts {
+    every was in deal.payouts {
+      if was.currency == now.currency { now.lowest >= was.lowest and now.full >= was.full }
     }
   }
+}
+
+// What a developer means by setting minimums on `deal`.
+pub spec fn meets_minimums(
+  later: Deal,
+  deal: Deal,
+  minimums: Map<Currency, Amount>,
+  share: Share?,
+) -> Bool {
+  is_in_scope(later, deal) and later.share >= (share else 1) and every now in later.payouts {
+    minimums.get(now.currency) is some(amount) and now.lowest >= amount
+  }
+}
+
+// Whether `later` meets each minimum that's among the conditions.
+pub spec fn keeps_minimums(later: Deal, conditions: [Condition]) -> Bool {
+  every condition in conditions {
+    if condition is :minimum(least) {
+      every now in later.payouts { now.currency != least.currency or now.lowest >= least.amount }
+    }
+  }
+}
+
+pub spec fn names_each_currency(minimums: Map<Currency, Amount>, deal: Deal) -> Bool {
+  minimums.size == deal.payouts.size and every it in deal.payouts { minimums.has(it.currency) }
+}
+
+// The conditions of a developer who accepts this deal, and any that's no worse.
+pub fn accepting(deal: Deal) -> List<Condition> {
+  claim every later: Deal { all_hold(result, later) == is_no_worse(later, deal) }
+  claim every condition in result { condition is not :minimum(_) }
 
   var conditions = scope_of(deal)
   conditions.push(:share(LeastShare { share: deal.share }))
@@ -89,12 +123,18 @@ pub fn with_minimums(
   minimums: Map<Currency, Amount>,
   share: Share?,
 ) -> List<Condition>? {
+  claim (result is not none) == names_each_currency(minimums, deal)
   claim if result is some(conditions) {
     every later: Deal {
-      if all_hold(conditions, later) {
-        later.games == deal.games and later.share >= (share else 1) and every now in later.payouts {
-          minimums.get(now.currency) is some(amount) and now.lowest >= amount
-        }
+      all_hold(conditions, later) == meets_minimums(later, deal, minimums, share)
+    }
+  }
+
+  // These are the minimums that a later proposal keeps.
+  claim if result is some(conditions) {
+    every later: Deal {
+      if is_in_scope(later, deal) {
+        keeps_minimums(later, conditions) == meets_minimums(later, deal, minimums, none)
       }
     }
   }
@@ -110,8 +150,26 @@ pub fn with_minimums(
   })
 }
 
+// The conditions of a developer who proposes this deal. They may not have seen its payouts yet, so
+// the minimums among their `earlier` conditions still stand.
+pub fn proposing(deal: Deal, earlier: [Condition]) -> List<Condition> {
+  claim every later: Deal {
+    all_hold(result, later) == (is_no_worse(later, deal) and keeps_minimums(later, earlier))
+  }
+
+  // So they outlast the next proposal too.
+  claim every later: Deal {
+    keeps_minimums(later, result) == keeps_minimums(later, earlier)
+  }
+
+  accepting(deal) + earlier.filter(condition => condition is :minimum(_))
+}
+
 // Every consent is for the games and the currencies that the developer was shown.
 fn scope_of(deal: Deal) -> List<Condition> {
+  claim every later: Deal { all_hold(result, later) == is_in_scope(later, deal) }
+  claim every condition in result { condition is not :minimum(_) }
+
   currencies = deal.payouts.map(it => it.currency)
   [:own_games(OwnGames { games: deal.games }), :sold_in(SoldIn { currencies })]
 }
