@@ -81,13 +81,27 @@ pub State is saved_state.Stored {
 
     only_own_games = games.all_old_rows(before.games, game => game.developer == tx.user_id)
       and games.all_new_values(before.games, game => game.developer, id => id == tx.user_id)
-    tx.guard_rule("only its developer adds or changes a game", only_own_games)
+    kept_only_own_games = tx.keeps_rule("only its developer adds or changes a game", only_own_games)
+    proved require kept_only_own_games
 
     contents_fixed = games.all_changes(before.games, (_, was, now) => {
       was is none or was?.includes == now?.includes
     })
 
-    tx.guard_rule("a game is never removed, and never includes anything else", contents_fixed)
+    kept_contents_fixed =
+      tx.keeps_rule("a game is never removed, and never includes anything else", contents_fixed)
+    proved require kept_contents_fixed
+
+    own_parts = games.all_changes(before.games, (_, was, now) => {
+      was is not none
+        or now is some(edition) and edition.includes.all(part => {
+          before.games.get(part)?.developer == edition.developer
+        })
+    })
+
+    kept_own_parts =
+      tx.keeps_rule("an edition includes only its developer's earlier games", own_parts)
+    proved require kept_own_parts
 
     tx.guard_rule(
       "a developer has at most 1,000 games",
@@ -99,23 +113,41 @@ pub State is saved_state.Stored {
       is_drafted_by_organizer(was, now, tx.user_id)
     })
 
-    tx.guard_rule("only its organizer drafts a bundle, and nobody removes one", by_organizer)
+    kept_by_organizer =
+      tx.keeps_rule("only its organizer drafts a bundle, and nobody removes one", by_organizer)
+    proved require kept_by_organizer
+
+    numbered = bundles.all_changes(before.bundles, (_, was, now) => is_numbered_in_order(was, now))
+    kept_numbered = tx.keeps_rule("new terms get the next revision number", numbered)
+    proved require kept_numbered
+
+    by_insider = bundles.all_old_rows(before.bundles, bundle => {
+      bundle.terms.developers.has(tx.user_id) or tx.role >= access.staff_role
+    })
+
+    kept_by_insider = tx.keeps_rule("only its developers and staff change a bundle", by_insider)
+    proved require kept_by_insider
 
     own_answers = bundles.all_changes(before.bundles, (_, was, now) => {
       keeps_others_answers(was, now, tx.user_id)
     })
 
-    tx.guard_rule("nobody answers for another developer", own_answers)
+    kept_own_answers = tx.keeps_rule("nobody answers for another developer", own_answers)
+    proved require kept_own_answers
 
     approved = bundles.all_changes(before.bundles, (_, was, now) => {
-      now?.stage is not some(:launched(_))
-        or (tx.role >= access.staff_role and was?.terms == now?.terms)
+      some(:launched(approval)) = now?.stage else return true
+      tx.role >= access.staff_role and approval.by == tx.user_id and was?.terms == now?.terms
     })
 
-    tx.guard_rule("only staff launch a bundle, and on the terms that it had", approved)
+    kept_approved =
+      tx.keeps_rule("only staff launch a bundle, and on the terms that it had", approved)
+    proved require kept_approved
 
     only_open = bundles.all_old_rows(before.bundles, bundle => bundle.stage is :open)
-    tx.guard_rule("a bundle that has launched or been canceled never changes", only_open)
+    kept_only_open =
+      tx.keeps_rule("a bundle that has launched or been canceled never changes", only_open)
+    proved require kept_only_open
 
     tx.guard_rule(
       "a developer organizes at most 1,000 bundles",
@@ -128,8 +160,18 @@ pub State is saved_state.Stored {
 fn is_drafted_by_organizer(was: Bundle?, now: Bundle?, user_id: Str) -> Bool {
   new = now else return false
   earlier = was else return new.organizer == user_id
-  is_redrafted = new.terms != earlier.terms or new.title != earlier.title or new.stage is :canceled
+  is_redrafted = new.revision != earlier.revision
+    or new.terms != earlier.terms
+    or new.title != earlier.title
+    or new.stage is :canceled
   new.organizer == earlier.organizer and (not is_redrafted or user_id == new.organizer)
+}
+
+// So a request that names a revision can only be about the terms that its sender saw.
+fn is_numbered_in_order(was: Bundle?, now: Bundle?) -> Bool {
+  (some(earlier), some(new)) = (was, now) else return true
+  new.revision - 1 == earlier.revision
+    or (new.revision == earlier.revision and new.terms == earlier.terms)
 }
 
 // An answer may only go without its developer's say if they're no longer in the bundle.

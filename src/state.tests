@@ -3,6 +3,7 @@
 import ./samples
 import ./money
 import ./consent
+import ./terms { Terms }
 
 // Returns whether the rules let `user_id` make this edit, starting from a State in which Ann has
 // one game, and has drafted and accepted a bundle with Bo.
@@ -21,12 +22,15 @@ fn passes_rules(before: State, user_id: Str, role: Int, make_edit: fn(edit State
   tx.broken_rule is none
 }
 
-fn add_game(edit state: State, developer: Str, id: Str) {
-  state.games.put(id, samples.game(id, developer, 1000).1)
+fn add_game(edit state: State, developer: Str, id: Str, includes: [Text] = []) {
+  state.games.put(id, samples.game(id, developer, 1000, includes).1)
 }
 
-fn add_bundle(edit state: State, organizer: Str, id: Str) {
-  draft = Bundle(organizer, "Pair", samples.two_game_terms(2500)) catch _ { panic("it's valid") }
+fn add_bundle(edit state: State, organizer: Str, id: Str, ann_share: money.Share = 2500) {
+  draft = Bundle(organizer, "Pair", samples.two_game_terms(ann_share)) catch _ {
+    panic("it's valid")
+  }
+
   state.bundles.put(id, draft)
 }
 
@@ -48,6 +52,13 @@ test "a game is never removed, and never includes anything else" {
   })
 }
 
+test "an edition includes only its developer's earlier games" {
+  expect is_allowed("ann", state => add_game(edit state, "ann", "deluxe", ["moss"]))
+  expect not is_allowed("bo", state => add_game(edit state, "bo", "loot", ["moss"]))
+  expect not is_allowed("ann", state => add_game(edit state, "ann", "deluxe", ["nothing"]))
+  expect not is_allowed("ann", state => add_game(edit state, "ann", "deluxe", ["deluxe"]))
+}
+
 test "a developer has at most 1,000 games" {
   expect is_allowed("ann", state => for i in 1..1_000 { add_game(edit state, "ann", "{i}") })
   expect not is_allowed("ann", state => for i in 1..1_001 { add_game(edit state, "ann", "{i}") })
@@ -63,6 +74,22 @@ test "only its organizer drafts a bundle, and nobody removes one" {
   terms = samples.two_game_terms(1000)
   expect is_allowed("ann", state => change_bundle(edit state, it => it.revise(1, terms)))
   expect not is_allowed("bo", state => change_bundle(edit state, it => it.revise(1, terms)))
+  same = samples.two_game_terms(2500)
+  expect not is_allowed("bo", state => change_bundle(edit state, it => it.revise(1, same)))
+}
+
+test "new terms get the next revision number" {
+  terms = samples.two_game_terms(1000)
+  expect not is_allowed("ann", state => add_bundle(edit state, "ann", "pair", 1000))
+  expect not is_allowed("ann", state => change_bundle(edit state, it => {
+    for revision in 1..=2 { it.revise(revision, terms) }
+  }))
+}
+
+test "only its developers and staff change a bundle" {
+  games = [samples.game("loot", "cy", 100)]
+  terms = Terms(samples.plan_for(games, [("cy", 10_000)]), 0, games)
+  expect not is_allowed("cy", state => change_bundle(edit state, it => it.propose("cy", 1, terms)))
 }
 
 test "a developer organizes at most 1,000 bundles" {
@@ -87,16 +114,22 @@ fn with_ready_bundle() -> State {
   state
 }
 
-fn launch(edit state: State) {
+fn launch(edit state: State, by: Str) {
   change_bundle(edit state, it => it.launch(it.revision, bundle.Approval {
-    by: "sam",
+    by,
     at: Moment.epoch(),
   }))
 }
 
 test "only staff launch a bundle, and on the terms that it had" {
-  expect passes_rules(with_ready_bundle(), "sam", access.staff_role, launch)
-  expect not passes_rules(with_ready_bundle(), "ann", 0, launch)
+  expect passes_rules(with_ready_bundle(), "sam", access.staff_role, it => launch(edit it, "sam"))
+  expect not passes_rules(with_ready_bundle(), "ann", 0, it => launch(edit it, "ann"))
+  expect not passes_rules(
+    with_ready_bundle(),
+    "sam",
+    access.staff_role,
+    it => launch(edit it, "boss"),
+  )
 
   var generous = with_ready_bundle()
   minimums: Map<money.Currency, consent.Amount> = Map.of_pairs([("USD", 0)])
@@ -104,7 +137,7 @@ test "only staff launch a bundle, and on the terms that it had" {
   terms = samples.two_game_terms(3000)
   expect not passes_rules(generous, "ann", access.staff_role, state => {
     change_bundle(edit state, it => it.revise(1, terms))
-    launch(edit state)
+    launch(edit state, "ann")
   })
 }
 
