@@ -5,7 +5,7 @@ import ./earnings
 import ./editions
 import ./money { Currency, Share }
 import ./sales { GameSet }
-import ./terms { Deal, Payouts, Terms, is_worked_out }
+import ./terms { Deal, Payouts, Terms, covers_buyer }
 
 pub type Amount = Int where it >= 0
 
@@ -37,28 +37,23 @@ pub fn Condition.holds(self, deal: Deal) -> Bool {
 }
 
 // While a developer's minimum holds, no buyer's sale in that currency pays them less, whatever the
-// buyer owns. `Terms.new` claims that its markets are worked out.
+// buyer owns.
 pub proof fn no_sale_pays_under_a_minimum(
   terms: Terms,
   developer: Str,
   least: Minimum,
   owned: GameSet,
 ) {
-  require terms.includes.size <= sales.max_contents
-  require every market in terms.markets {
-    is_worked_out(market, editions.combinations(terms.includes))
-  }
-
-  require Int(owned) < 1 << terms.includes.size and editions.can_own(terms.includes, owned)
+  require terms.is_sound(), editions.is_possible(terms.includes, owned)
   require terms.deal_for(developer) is some(deal) and Condition.minimum(least).holds(deal)
 
   claim every market in terms.markets {
-    if market.currency == least.currency
-        and terms.developers.find(developer) is some(d)
-        and earnings.payout(market.sheet, d, owned) is some(amount) {
-      amount >= least.amount
+    if market.currency == least.currency and terms.developers.find(developer) is some(d) {
+      earnings.pays_at_least(market.sheet, d, owned, least.amount)
     }
   }
+
+  covers_buyer(terms, owned)
 }
 
 pub fn all_hold(conditions: [Condition], deal: Deal) -> Bool {

@@ -14,6 +14,21 @@ pub fn payout(sheet: Sheet, developer: Int, owned: GameSet) -> Int? {
   if sheet.charges_for(developer, owned) { sheet.sell(owned).payouts[developer] } else { none }
 }
 
+// These two leave out a sale that panics, since the store's proofs can't rely on one returning.
+pub spec fn pays(sheet: Sheet, developer: Int, owned: GameSet, amount: Int) -> Bool {
+  if payout(sheet, developer, owned) returns paid { paid is some(sum) and sum == amount }
+}
+
+pub spec fn pays_at_least(sheet: Sheet, developer: Int, owned: GameSet, least: Int) -> Bool {
+  if payout(sheet, developer, owned) returns some(paid) { paid >= least }
+}
+
+// Whether both payouts are what those buyers pay the developer.
+pub spec fn are_real(earnings: Earnings, sheet: Sheet, developer: Int) -> Bool {
+  pays(sheet, developer, 0, earnings.full)
+    and pays(sheet, developer, earnings.lowest_when, earnings.lowest)
+}
+
 // Whether these are the developer's earnings from buyers who own each of `combinations`.
 pub spec fn are_earnings(
   earnings: Earnings,
@@ -21,12 +36,9 @@ pub spec fn are_earnings(
   developer: Int,
   combinations: [GameSet],
 ) -> Bool {
-  payout(sheet, developer, 0) == earnings.full
-    and payout(sheet, developer, earnings.lowest_when) == earnings.lowest
+  are_real(earnings, sheet, developer)
     and (earnings.lowest_when == 0 or combinations.has(earnings.lowest_when))
-    and every owned in combinations {
-      if payout(sheet, developer, owned) is some(amount) { earnings.lowest <= amount }
-    }
+    and every owned in combinations { pays_at_least(sheet, developer, owned, earnings.lowest) }
 }
 
 // Returns each developer's earnings, in the order of the sheet's shares.

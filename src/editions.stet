@@ -10,12 +10,14 @@ pub fn can_own(includes: [GameSet], owned: GameSet) -> Bool {
   every i in 0..includes.size { not has_game(owned, i) or (includes[i] & ~owned) == 0 }
 }
 
+pub spec fn is_possible(includes: [GameSet], owned: GameSet) -> Bool {
+  includes.size <= max_contents and Int(owned) < 1 << includes.size and can_own(includes, owned)
+}
+
 // Every set of the games that a buyer can own, starting with none of them.
 pub fn combinations(includes: [GameSet]) -> List<GameSet> {
   require includes.size <= max_contents
-  claim every owned: GameSet {
-    result.has(owned) == (Int(owned) < 1 << includes.size and can_own(includes, owned))
-  }
+  claim every owned: GameSet { result.has(owned) == is_possible(includes, owned) }
 
   var found = List<GameSet>()
   for owned in 0..u32(1) << includes.size {

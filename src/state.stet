@@ -5,6 +5,7 @@ import server/store
 import ./access
 import ./bundle { Bundle }
 import ./catalog { Game }
+import ./terms
 
 const max_games_per_developer = 1_000
 const max_bundles_per_organizer = 1_000
@@ -46,6 +47,8 @@ pub fn State.contents_of(self, field: Str, ids: [Text]) -> List<Text> {
     result.all_distinct(id => id) and every id: Text { result.has(id) == @brings(ids, id) }
   }
 
+  claim if succeeds and @has_whole_editions() { @is_whole(result) }
+
   var contents = Set<Text>()
   for at, id in ids {
     invariant every listed in ids[..at] { @games.row(listed) is not none }
@@ -72,6 +75,32 @@ pub spec fn State.brings(self, ids: [Text], id: Text) -> Bool {
 
 // The game with an id that's known to be in the catalog.
 pub fn State.game(self, id: Str) -> Game { @games.get(id) else panic("no game is ever removed") }
+
+// What's true of every saved row. It's proved of each change, and never tested as the server runs.
+pub spec fn State.is_valid(self) -> Bool { @has_sound_bundles() and @has_whole_editions() }
+
+pub spec fn State.has_sound_bundles(self) -> Bool {
+  every id: Text {
+    if @bundles.row(id) is some(bundle) {
+      bundle.terms.is_sound() and terms.are_contents(bundle.terms.contents, bundle.terms.plan.games)
+    }
+  }
+}
+
+pub spec fn State.has_whole_editions(self) -> Bool {
+  every id: Text {
+    if @games.row(id) is some(edition) { @is_whole(edition.includes) }
+  }
+}
+
+// Whether these are games, and all that they include is among them.
+pub spec fn State.is_whole(self, ids: [Text]) -> Bool {
+  every id in ids {
+    @games.row(id) is some(game) and every part in game.includes { ids.has(part) }
+  }
+}
+
+pub proof fn new_state_is_valid() { claim State {}.is_valid() }
 
 pub State is saved_state.Stored {
   keeps_members = true
@@ -154,6 +183,11 @@ pub State is saved_state.Stored {
       bundles.count_by(it => it.organizer, tx.user_id) <= max_bundles_per_organizer,
       message: "You have organized too many bundles.",
     )
+
+    if not tx.skips_proof {
+      proved require if before.has_sound_bundles() { after.has_sound_bundles() }
+      proved require if before.has_whole_editions() { after.has_whole_editions() }
+    }
   }
 }
 

@@ -2,7 +2,7 @@
 import error
 import server/store
 import ./catalog { Game }
-import ./earnings { Earnings, are_earnings }
+import ./earnings { Earnings }
 import ./editions
 import ./money { Currency, Price, Rate, Share }
 import ./sales { GameSet, Item, Sale, Sheet, has_game, max_contents }
@@ -75,7 +75,7 @@ pub fn Terms.new(plan: Plan, fee: Rate, games: [(Text, Game)]) -> Terms {
       market.currency == plan.currencies[i]
         and has_rates(market.sheet, plan, fee, developers)
         and has_items(market, contents, includes, developers)
-        and is_worked_out(market, combinations)
+        and is_worked_out(market, includes)
     }
 
     field = "currencies[{at}]"
@@ -87,7 +87,10 @@ pub fn Terms.new(plan: Plan, fee: Rate, games: [(Text, Game)]) -> Terms {
       fail refusal(field, "all of one developer's games are free in this currency", "all_free")
     }
 
-    markets.push(Market { currency, sheet, earnings: earnings.work_out(sheet, combinations) })
+    market = Market { currency, sheet, earnings: earnings.work_out(sheet, combinations) }
+    prove editions.is_possible(includes, 0)
+    prove is_worked_out(market, includes)
+    markets.push(market)
   }
 
   Terms { plan, fee, contents, includes, developers, markets }
@@ -108,6 +111,7 @@ pub fn Terms.with_shares(self, shares: Shares) -> Terms {
 // Whether all the rest follows from the plan, the fee and the contents. This isn't a claim on the
 // type, since that would work through every sale again for each row that's read at startup.
 pub spec fn Terms.is_sound(self) -> Bool {
+  opaque
   are_includes(@includes, @contents)
     and are_developers(@developers, @contents)
     and @plan.shares.size == @developers.size
@@ -116,12 +120,13 @@ pub spec fn Terms.is_sound(self) -> Bool {
       market.currency == @plan.currencies[i]
         and has_rates(market.sheet, @plan, @fee, @developers)
         and has_items(market, @contents, @includes, @developers)
-        and is_worked_out(market, editions.combinations(@includes))
+        and is_worked_out(market, @includes)
     }
 }
 
 // Whether these are the listed games and all that they include, each once.
 pub spec fn are_contents(games: [(Text, Game)], listed: [Text]) -> Bool {
+  opaque
   games.all_distinct(entry => entry.0)
     and (every id in listed { has_id(games, id) })
     and (every entry in games {
@@ -202,9 +207,16 @@ pub spec fn prices_in(contents: [(Text, Game)], currency: Currency) -> [Price] {
   contents.map(((_, game)) => game.prices.get(currency) else 0)
 }
 
-pub spec fn is_worked_out(market: Market, combinations: [GameSet]) -> Bool {
-  market.earnings.size == market.sheet.shares.size and every d in 0..market.earnings.size {
-    are_earnings(market.earnings[d], market.sheet, d, combinations)
+// Whether each developer's payouts are those of real sales, and no buyer pays less than the lowest.
+pub spec fn is_worked_out(market: Market, includes: [GameSet]) -> Bool {
+  market.earnings.size == market.sheet.shares.size and every d, found in market.earnings {
+    earnings.are_real(found, market.sheet, d)
+      and editions.is_possible(includes, found.lowest_when)
+      and every owned: GameSet {
+        if editions.is_possible(includes, owned) {
+          earnings.pays_at_least(market.sheet, d, owned, found.lowest)
+        }
+      }
   }
 }
 
@@ -330,18 +342,30 @@ pub fn Terms.quote(self, currency: Str, library: [Text]) -> (Sale, GameSet)? {
   owned = game_set(@contents, library)
   if not editions.can_own(@includes, owned) { panic("the lowest payouts left this buyer out") }
   sale = market.sheet.sell(owned)
-  prove @plan.currencies.all_distinct(it => it)
   prove every d in 0..market.sheet.shares.size {
     if market.sheet.charges_for(d, owned) {
       earnings.payout(market.sheet, d, owned) == sale.payouts[d]
     }
   }
 
-  prove if @is_sound() {
-    editions.combinations(@includes).has(owned)
-      and is_worked_out(market, editions.combinations(@includes))
-      and every other in @markets { other.currency != currency or other == market }
+  proof if @is_sound() { covers_buyer(self, owned) }
+  (sale, owned)
+}
+
+// Sound terms have one market for each currency, and its lowest payouts cover any possible buyer.
+pub proof fn covers_buyer(terms: Terms, owned: GameSet) {
+  require terms.is_sound(), editions.is_possible(terms.includes, owned)
+  claim terms.markets.all_distinct(market => market.currency)
+  claim every market in terms.markets {
+    market.sheet.shares.size == terms.developers.size and every d in 0..terms.developers.size {
+      earnings.pays_at_least(market.sheet, d, owned, market.earnings[d].lowest)
+    }
   }
 
-  (sale, owned)
+  prove terms.plan.currencies.all_distinct(it => it)
+  prove every market in terms.markets {
+    is_worked_out(market, terms.includes) and market.sheet.shares.size == terms.developers.size
+  } by {
+    unfold terms.is_sound()
+  }
 }
