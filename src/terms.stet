@@ -317,28 +317,29 @@ pub fn Terms.ids_in(self, games: GameSet) -> List<Text> {
   ids
 }
 
+pub fn Terms.market_in(self, currency: Str) -> read Market? {
+  claim (result is not none) == @markets.any(market => market.currency == currency)
+  claim if result is some(market) { market.currency == currency and @markets.has(market) }
+
+  @markets.first_where(it => it.currency == currency)
+}
+
 // The sale to a buyer, and which of the contents they already have. `library` has the ids of their
 // games and of all that those include. Returns none if the bundle isn't sold in this currency.
 pub fn Terms.quote(self, currency: Str, library: [Text]) -> (Sale, GameSet)? {
-  claim (result is not none) == @markets.any(market => market.currency == currency)
-  claim if result is some((sale, owned)) {
-    is_set_of(owned, @contents, library) and any market in @markets {
-      market.currency == currency and sale == market.sheet.sell(owned)
-    }
+  claim (result is not none) == (@market_in(currency) is not none)
+  claim if result is some((sale, owned)) and @market_in(currency) is some(market) {
+    is_set_of(owned, @contents, library) and sale == market.sheet.sell(owned)
   }
 
   // It pays nobody whose games it charges for less than their lowest payout.
-  claim if @is_sound() and result is some((sale, owned)) {
-    every market in @markets {
-      if market.currency == currency {
-        every d in 0..@developers.size {
-          sale.payouts[d] >= market.earnings[d].lowest or not market.sheet.charges_for(d, owned)
-        }
-      }
+  claim if @is_sound() and result is some((sale, owned)) and @market_in(currency) is some(market) {
+    every d in 0..@developers.size {
+      sale.payouts[d] >= market.earnings[d].lowest or not market.sheet.charges_for(d, owned)
     }
   }
 
-  market = try @markets.first_where(it => it.currency == currency)
+  market = try @market_in(currency)
   owned = game_set(@contents, library)
   if not editions.can_own(@includes, owned) { panic("the lowest payouts left this buyer out") }
   sale = market.sheet.sell(owned)

@@ -56,7 +56,29 @@ pub data AnswerView {
 
 pub data Earned { currency: Text, full: Int, lowest: Int, lowest_when_owning: List<Text> }
 
+// Whether each developer is shown with the payouts that the terms have for them.
+pub spec fn shows_earnings(shown: [Developer], terms: Terms) -> Bool {
+  shown.size == terms.developers.size and every d, developer in shown {
+    developer.id == terms.developers[d] and shows_payouts(developer.earnings, terms, d)
+  }
+}
+
+pub spec fn shows_payouts(shown: [Earned], terms: Terms, developer: Int) -> Bool {
+  shown.size == terms.markets.size and every i, market in terms.markets {
+    market.earnings.get(developer) is some(found)
+      and shown[i].currency == market.currency
+      and shown[i].full == found.full
+      and shown[i].lowest == found.lowest
+  }
+}
+
 pub fn bundle_view(id: Str, bundle: Bundle) -> BundleView {
+  claim result.revision == bundle.revision and shows_earnings(result.developers, bundle.terms)
+  claim every shown in result.developers {
+    shown.consents == bundle.has_consent_of(shown.id)
+      and bundle.terms.plan.shares.get(shown.id) == shown.share
+  }
+
   terms = bundle.terms
   BundleView {
     id,
@@ -85,6 +107,12 @@ pub fn bundle_view(id: Str, bundle: Bundle) -> BundleView {
 }
 
 fn developers(bundle: Bundle) -> List<Developer> {
+  claim shows_earnings(result, bundle.terms)
+  claim every shown in result {
+    shown.consents == bundle.has_consent_of(shown.id)
+      and bundle.terms.plan.shares.get(shown.id) == shown.share
+  }
+
   terms = bundle.terms
   List.filled_by(terms.developers.size, d => {
     id = terms.developers[d]
@@ -102,6 +130,8 @@ fn developers(bundle: Bundle) -> List<Developer> {
 }
 
 fn earned(terms: Terms, developer: Int) -> List<Earned> {
+  claim shows_payouts(result, terms, developer)
+
   terms.markets.map(market => {
     found = market.earnings[developer]
     Earned {

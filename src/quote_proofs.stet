@@ -1,0 +1,95 @@
+// Joins a quote to what a bundle's developers were shown, and to what they agreed to.
+part of quotes
+
+// No quote for a saved bundle pays a developer less than the lowest payout that its page shows
+// them, if it charges for any of their games.
+pub proof fn quote_pays_what_was_shown(state: State, id: Str, buyer: Buyer) {
+  require state.is_valid()
+  claim if state.bundles.row(id) is some(bundle)
+      and views.bundle_view(id, bundle) returns shown
+      and quote_of(state, bundle, buyer) returns sold
+      and bundle.terms.market_in(buyer.currency) is some(market) {
+    every developer in shown.developers {
+      every earned in developer.earnings {
+        if earned.currency == sold.currency
+            and has_paid_game(sold.receives, developer.id, bundle.terms, market) {
+          sold.payouts.get(developer.id) is some(payout) and payout >= earned.lowest
+        }
+      }
+    }
+  }
+
+  if state.bundles.row(id) is some(bundle) {
+    prove bundle.terms.is_sound()
+    prove bundle.terms.plan.currencies.all_distinct(it => it)
+    prove bundle.terms.markets.all_distinct(market => market.currency)
+  }
+}
+
+// Once a bundle has launched, no quote that charges for a developer's games pays them less than a
+// minimum that they set, or than the lowest payout that they accepted.
+pub proof fn quote_pays_what_was_agreed(state: State, id: Str, buyer: Buyer, developer: Text) {
+  require state.is_valid()
+  claim if state.bundles.row(id) is some(bundle)
+      and bundle.stage is :launched(_)
+      and quote_of(state, bundle, buyer) returns sold
+      and bundle.terms.market_in(buyer.currency) is some(market)
+      and has_paid_game(sold.receives, developer, bundle.terms, market) {
+    sold.payouts.get(developer) is some(payout)
+      and bundle.answers.get(developer) is some(answer)
+      and every condition in answer.conditions { allows(condition, sold.currency, payout) }
+  }
+
+  if state.bundles.row(id) is some(bundle)
+      and bundle.terms.market_in(buyer.currency) is some(market) {
+    prove bundle.terms.is_sound()
+    prove terms.are_developers(bundle.terms.developers, bundle.terms.contents)
+    if bundle.stage is :launched(_) and bundle.terms.developers.find(developer) is some(d) {
+      launched_with_consent(bundle, market, d)
+    }
+  }
+}
+
+spec fn allows(condition: Condition, currency: Text, payout: Int) -> Bool {
+  match condition {
+    :minimum(least) => least.currency != currency or payout >= least.amount
+    :payouts(agreed) => agreed.currency != currency or payout >= agreed.lowest
+    :sold_in(sold) => any it in sold.currencies { it == currency }
+    :own_games(_) | :share(_) => true
+  }
+}
+
+proof fn launched_with_consent(bundle: Bundle, market: Market, d: Int) {
+  require bundle.stage is :launched(_), bundle.terms.markets.has(market)
+  require 0 <= d < bundle.terms.developers.size
+  require bundle.terms.developers.find(bundle.terms.developers[d]) == d
+  claim bundle.answers.get(bundle.terms.developers[d]) is some(answer)
+    and every condition in answer.conditions {
+      allows(condition, market.currency, market.earnings[d].lowest)
+    }
+
+  developer = bundle.terms.developers[d]
+  prove bundle.has_consent_of(developer)
+  prove bundle.terms.deal_for(developer) is some(deal) and any it in deal.payouts {
+    it.currency == market.currency and it.lowest == market.earnings[d].lowest
+  }
+}
+
+// A sheet goes by positions, and a quote by ids. For sound terms, the two say the same.
+proof fn ids_match_positions(terms: Terms, market: Market, owned: GameSet, receives: [Text]) {
+  require terms.is_sound(), terms.markets.has(market), terms.contents.size <= sales.max_contents
+  require every i, entry in terms.contents { receives.has(entry.0) == not has_game(owned, i) }
+  claim has_rates(market.sheet, terms.plan, terms.fee, terms.developers)
+  claim terms.developers.all_distinct(it => it)
+  claim sales.lacking(market.sheet, owned) == value_of(receives, terms, market)
+  claim every d, developer in terms.developers {
+    market.sheet.charges_for(d, owned) == has_paid_game(receives, developer, terms, market)
+  }
+
+  prove has_items(market, terms.contents, terms.includes, terms.developers)
+  prove terms.developers.all_distinct(it => it)
+  prove market.sheet.items.size == terms.contents.size
+  prove every i, item in market.sheet.items {
+    terms.developers.get(item.developer) == terms.contents[i].1.developer
+  }
+}
