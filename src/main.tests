@@ -4,6 +4,8 @@ import tasks
 import server/access_test { Customer }
 import server/request_search
 import server/scenarios { Reply, TestClient, anonymous, as_user, kill, start }
+import server/two_worlds
+import ./bundle
 
 with scenarios
 
@@ -524,28 +526,122 @@ test "a quote needs one of the bundle's currencies, and games that exist" {
   })
 }
 
-test "to an outsider, a bundle looks just like one that doesn't exist" {
+// Cy has a game in the bundle at first. Ann drops it, and she and Bo accept revision 2.
+fn Pair.drop(self, cy: Person, cys_game: Text) -> Text {
+  shares = Map.of_pairs([(@ann.id, 4000), (@bo.id, 3000), (cy.id, 3000)])
+  drafted = @ann.post_bundle(BundleBody { games: [@deluxe, @kite, cys_game], shares })
+  path = "/bundles/{drafted.text_at("id")}"
+  expect cy.accept(path, 1).status() == 200
+  without = at_revision(1).put("games", @body().games).put("shares", @shares(4000))
+  expect @ann.revise(path, without).status() == 201
+  for person in [@ann, @bo] { expect person.accept(path, 2).status() == 200 }
+  path
+}
+
+// Every route of a bundle has to take one of these. If a new one doesn't, add a body for it.
+fn Pair.sample_bodies(self) -> List<Text> {
+  [
+    "",
+    at_revision(2).finish(),
+    at_revision(2).put("minimums", raw(`{"USD":1,"JPY":1}`)).finish(),
+    at_revision(2).put("shares", @shares(1)).finish(),
+    `{"currency":"USD","owns":[]}`,
+  ]
+}
+
+// The server's routes that have a bundle in their path, each as its method and the rest of the
+// path.
+fn bundle_routes() -> List<(Text, Text)> {
+  scenarios.served_routes().filter_map(((method, pattern)) => {
+    (_, rest) = (try pattern.strip_prefix("/bundles/:")).cut('/')
+    (method, if rest is some(tail) { "/{tail}" } else { Text("") })
+  })
+}
+
+test "to an outsider or a dropped developer, a bundle looks just like one that doesn't exist" {
   with_server(() => {
-    (pair, cy) = (set_up_pair(), sign_up("cy"))
-    shares = at_revision(1).put("shares", pair.shares(1)).finish()
-    seen = [pair.agree(), "/bundles/none"].map(path => {
-      replies = [
-        cy.client.get(path),
-        cy.accept(path, 1),
-        cy.set_minimum(path, 1, `{"USD":1}`),
-        cy.client.post("{path}/proposal", shares),
-        cy.client.delete("{path}/answer"),
-        cy.client.post("{path}/preview", shares),
-        cy.client.post("{path}/revisions", shares),
-        cy.client.post("{path}/cancel", ""),
-        cy.quote(path, "USD", []),
-        cy.launch(path, 1),
-      ]
+    (pair, boss, cy, sam) = (set_up_pair(), log_in("boss"), sign_up("cy"), sign_up("sam"))
+    outsiders = [cy.client, sign_up("di").client, sam.client, anonymous()]
+    path = pair.drop(cy, cy.add_game("Fern", `{"USD":700,"JPY":800}`))
+    _ = boss.client.put("/staff/{sam.id}", "")
+    expect sam.client.get(path).status() == 200
+    _ = boss.client.delete("/staff/{sam.id}")
+    match each(bundle.Status.all) {
+      :gathering => expect pair.bo.client.delete("{path}/answer").status() == 200
+      :ready => {}
+      :launched => expect boss.launch(path, 2).status() == 200
+      :canceled => expect pair.ann.client.post("{path}/cancel", "").status() == 200
+    }
 
-      replies.map(reply => (reply.status(), reply.body))
-    })
+    before = boss.client.get(path).body
+    for (method, rest) in bundle_routes() {
+      for body in pair.sample_bodies() {
+        for client in outsiders {
+          real = client.call(method, path + rest, body)
+          made_up = client.call(method, "/bundles/none{rest}", body)
+          expect (rest, real.status(), real.body) == (rest, made_up.status(), made_up.body)
+        }
+      }
+    }
 
-    expect seen[0] == seen[1]
+    expect boss.client.get(path).body == before
+  })
+}
+
+// Otherwise the test above could pass on a route only because it refused every body.
+test "each route of a bundle works with one of the sample bodies" {
+  with_server(() => {
+    (pair, boss, cy) = (set_up_pair(), log_in("boss"), sign_up("cy"))
+    fern = cy.add_game("Fern", `{"USD":700,"JPY":800}`)
+    expect bundle_routes().has(("POST", "/quote"))
+    for (method, rest) in bundle_routes() {
+      path = pair.drop(cy, fern)
+      works = [pair.ann, boss].any(person => {
+        pair.sample_bodies()
+          .any(body => person.client.call(method, path + rest, body).status() < 300)
+      })
+
+      expect (method, rest, works) == (method, rest, true)
+    }
+  })
+}
+
+test "nothing that a dropped developer reads has the bundle, or changes as it goes on" {
+  with_server(() => {
+    (pair, boss, cy) = (set_up_pair(), log_in("boss"), sign_up("cy"))
+    path = pair.drop(cy, cy.add_game("Fern", `{"USD":700,"JPY":800}`))
+    id = Text(path.trim_prefix("/bundles/"))
+    reads = scenarios.served_routes()
+        .filter(((method, _)) => method == "GET")
+        .flat_map(((_, pattern)) => scenarios.fill_in_path(pattern, [id, pair.ann.id, pair.kite]))
+      + bundle.Status.all.map(status => "/bundles?status={status.name}")
+    before = reads.map(it => cy.client.get(it).body)
+    expect not before.any(body => body.contains(id) or body.contains(pair.body().title))
+
+    expect pair.ann.revise(path, at_revision(2).put("discount", 1000)).status() == 201
+    expect boss.launch(path, 3).status() == 200
+    expect reads.map(it => cy.client.get(it).body) == before
+  })
+}
+
+// This tries every route, with each word of the scene in each input. A second developer in the
+// bundle would take that past the simulator's limit.
+test "no reply tells an outsider that a bundle was drafted" {
+  set_time_limit(5m)
+  two_worlds.run(with_server, worlds => {
+    (ann, cy) = (sign_up("ann"), sign_up("cy"))
+    shares = Map.of_pairs([(ann.id, 10_000)])
+    games: List<Text> = [ann.add_game("Moss", `{"USD":1000}`)]
+    body = BundleBody { title: "Secret", games, currencies: ["USD"], shares }
+    drafted =
+      worlds.secretly(owner: ann.client, outsiders: [cy.client], () => ann.post_bundle(body))
+
+    // It can't make up these bodies by itself.
+    path = "/bundles/{drafted.text_at("id")}"
+    _ = cy.revise(path, at_revision(1).put("shares", shares))
+    _ = cy.client.post("{path}/proposal", at_revision(1).put("shares", shares).finish())
+    _ = cy.set_minimum(path, 1, `{"USD":1}`)
+    worlds.also_get(["/bundles?status=gathering"])
   })
 }
 
