@@ -31,9 +31,10 @@ pub fn check_own_game(tx: Tx, game: Game) {
 
 // Staff see every bundle, and a developer those that have a game of theirs. Anyone else gets 404.
 pub fn bundle_to_see(state: State, viewer: MaybeStaff<Text>, id: Str) -> Bundle {
-  claim if succeeds {
-    viewer.staff is not none or result.terms.developers.has(viewer.caller.id)
-  }
+  claim succeeds
+    == (state.bundles.row(id) is some(saved)
+      and (viewer.staff is not none or saved.terms.developers.has(viewer.caller.id)))
+  claim if succeeds { identical(state.bundles.row(id), some(result)) }
 
   if viewer.staff is not none { return error.found(state.bundles.get(id)) }
   bundle_of_developer(state, viewer.caller.id, id)
@@ -62,7 +63,8 @@ pub fn bundle_page<T: Owned>(
 }
 
 pub fn bundle_of_developer(state: State, developer: Str, id: Str) -> Bundle {
-  claim if succeeds { result.terms.developers.has(developer) }
+  claim succeeds == (state.bundles.row(id) is some(saved) and saved.terms.developers.has(developer))
+  claim if succeeds { identical(state.bundles.row(id), some(result)) }
 
   bundle = error.found(state.bundles.get(id))
   if not bundle.terms.developers.has(developer) { fail error.not_found() }
@@ -70,7 +72,11 @@ pub fn bundle_of_developer(state: State, developer: Str, id: Str) -> Bundle {
 }
 
 pub fn bundle_of_organizer(state: State, organizer: Str, id: Str) -> Bundle {
-  claim if succeeds { result.organizer == organizer }
+  claim succeeds
+    == (state.bundles.row(id) is some(saved)
+      and saved.terms.developers.has(organizer)
+      and saved.organizer == organizer)
+  claim if succeeds { identical(state.bundles.row(id), some(result)) }
 
   bundle = bundle_of_developer(state, organizer, id)
   if bundle.organizer != organizer {

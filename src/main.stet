@@ -25,6 +25,7 @@ import ./drafting { StoreFee }
 import ./games
 import ./launches
 import ./money { Rate }
+import ./privacy
 import ./quotes
 import ./state { database }
 
