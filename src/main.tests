@@ -6,6 +6,11 @@ import server/request_search
 import server/scenarios { Reply, TestClient, anonymous, as_user, kill, start }
 import server/two_worlds
 import ./bundle
+import ./catalog { Game }
+import ./money { Price, Share }
+import ./plain_model { Model }
+import ./samples
+import ./terms { Plan }
 
 with scenarios
 
@@ -694,4 +699,243 @@ test "each route keeps developers apart" {
 
 test "no sequence of requests breaks a rule" (seed: request_search.Seed) {
   request_search.run(with_server, seed, set_up_customer)
+}
+
+// The rest takes generated steps on both the server and a plain account of the README's rules. It
+// covers what the proofs leave out: that each route hands on what it was sent.
+type Who = ann | bo
+type Nudge = Int where -1 <= it <= 1
+type Change = nothing | shares(Nudge) | discount(Nudge) | toggle_yen | toggle_deluxe
+
+type Step =
+  | accept(Who)
+  | minimum(Who, dollars: Nudge, yen: Nudge, share: Nudge?)
+  | propose(Who, Nudge)
+  | withdraw(Who)
+  | revise(Change)
+  | reprice_kite(Nudge)
+  | launch
+  | crash
+
+type Steps = List<Step> where it.size <= 12
+
+// What a developer has said, with each amount by its currency.
+data Stated {
+  games: List<Text>,
+  currencies: List<money.Currency>,
+  share: Int,
+  accepted: Map<Text, (Int, Int)> = Map(),
+  minimums: Map<Text, Int> = Map(),
+}
+
+// `games` are the bundle's contents, at the prices of its last revision.
+data Account {
+  plan: Plan,
+  games: List<(Text, Game)>,
+  revision: Int = 1,
+  stated: Map<Text, Stated> = Map(),
+  is_launched: Bool = false,
+}
+
+fn Account.model(self, currency: Str) -> Model { Model(@games, currency, @plan, 3000) }
+
+fn Account.games_of(self, developer: Str) -> List<Text> {
+  @games.filter(((_, game)) => game.developer == developer).map(((id, _)) => id)
+}
+
+fn Account.acceptance(self, developer: Str) -> Stated {
+  Stated {
+    games: @games_of(developer),
+    currencies: @plan.currencies,
+    share: @plan.shares[developer],
+    accepted: Map.of(@plan.currencies, it => (Text(it), @model(it).payouts_of(developer))),
+  }
+}
+
+fn Account.consents(self, developer: Str) -> Bool {
+  stated = @stated.get(developer) else return false
+  stated.games == @games_of(developer)
+    and @plan.shares[developer] >= stated.share
+    and @plan.currencies.all(currency => {
+      (full, lowest) = @model(currency).payouts_of(developer)
+      (least_full, least_lowest) = stated.accepted.get(currency) else (0, 0)
+      stated.currencies.has(currency)
+        and full >= least_full
+        and lowest >= max(least_lowest, stated.minimums.get(currency) else 0)
+    })
+}
+
+fn Pair.person(self, who: Who) -> Person {
+  if who is :ann { @ann } else { @bo }
+}
+
+// The contents of a bundle that lists these games.
+fn Pair.contents(self, listed: [Text], kite_price: Price) -> List<(Text, Game)> {
+  var games = [
+    samples.game(@base, @ann.id, 1000),
+    samples.game(@deluxe, @ann.id, 1500, [@base]),
+    samples.game(@kite, @bo.id, kite_price),
+  ]
+
+  for at, yen in [1200, 1700, 3000] { games[at].1.prices["JPY"] = yen }
+  games.filter(((id, _)) => id != @deluxe or listed.has(id))
+}
+
+fn Pair.changed(self, plan: Plan, change: Change) -> Plan {
+  match change {
+    :nothing => plan
+    :shares(nudge) => {
+      anns = plan.shares[@ann.id] + nudge * 100
+      Plan {
+        ..plan,
+        shares: Map.of_pairs([(@ann.id, Share(anns)), (@bo.id, Share(10_000 - anns))]),
+      }
+    }
+    :discount(nudge) => Plan { ..plan, discount: plan.discount + nudge * 100 }
+    :toggle_yen => Plan {
+      ..plan,
+      currencies: if plan.currencies.has("JPY") { ["USD"] } else { ["USD", "JPY"] },
+    }
+    :toggle_deluxe => Plan {
+      ..plan,
+      games: [if plan.games.has(@deluxe) { @base } else { @deluxe }, @kite],
+    }
+  }
+}
+
+// Sends a step that changes the bundle, and notes in `next` what it should do if it's allowed.
+fn Pair.send(
+  self,
+  boss: Person,
+  path: Str,
+  step: Step,
+  kite_price: Price,
+  edit next: Account,
+) -> Reply {
+  body = at_revision(next.revision)
+  match step {
+    :accept(who) => {
+      next.stated[@person(who).id] = next.acceptance(@person(who).id)
+      @person(who).accept(path, next.revision)
+    }
+    :minimum(who, dollars, yen, share) => {
+      present = next.acceptance(@person(who).id)
+      minimums = Map.of(next.plan.currencies, it => {
+        (Text(it), present.accepted[it].1 + if it == "USD" { dollars } else { yen })
+      })
+
+      least = share.map(nudge => present.share + nudge)
+      next.stated[@person(who).id] = Stated {
+        ..present,
+        share: least else 0,
+        accepted: Map(),
+        minimums,
+      }
+
+      @person(who).client
+        .post("{path}/minimum", body.put("minimums", minimums).put("share", least).finish())
+    }
+    :propose(who, nudge) => {
+      proposed = Account { ..next, plan: @changed(next.plan, :shares(nudge)) }
+      minimums = next.stated.get(@person(who).id)?.minimums else Map()
+      next.stated[@person(who).id] = Stated { ..proposed.acceptance(@person(who).id), minimums }
+      @person(who).client.post("{path}/proposal", body.put("shares", proposed.plan.shares).finish())
+    }
+    :withdraw(who) => {
+      _ = next.stated.swap_remove(@person(who).id)
+      @person(who).client.delete("{path}/answer")
+    }
+    :revise(change) => {
+      next.plan = @changed(next.plan, change)
+      next.games = @contents(next.plan.games, kite_price)
+      next.revision += 1
+      @ann.revise(path, match change {
+        :nothing => body
+        :shares(_) => body.put("shares", next.plan.shares)
+        :discount(_) => body.put("discount", next.plan.discount)
+        :toggle_yen => body.put("currencies", next.plan.currencies)
+        :toggle_deluxe => body.put("games", next.plan.games)
+      })
+    }
+    :launch => {
+      next.is_launched = true
+      boss.launch(path, next.revision)
+    }
+    :reprice_kite(_) | :crash => panic("those don't go to the bundle")
+  }
+}
+
+fn Pair.compare(self, path: Str, account: Account) {
+  shown = @bo.client.get(path)
+  expect shown.int_at("revision") == account.revision
+  expect (shown.text_at("status") == "launched") == account.is_launched
+  expect consents(shown) == "{account.consents(@ann.id)} {account.consents(@bo.id)}"
+  for at, currency in account.plan.currencies {
+    model = account.model(currency)
+    (quote, sale) = (@bo.quote(path, currency, [@base]), model.sale_to(account.games[..1]))
+    expect (quote.int_at("price"), quote.int_at("fee")) == (sale.price, sale.fee)
+    for d, developer in model.developers() {
+      expect quote.int_at("payouts.{developer}") == sale.payouts[d]
+      earned = "developers.{d}.earnings.{at}"
+      expect (shown.int_at("{earned}.full"), shown.int_at("{earned}.lowest"))
+        == model.payouts_of(developer)
+    }
+  }
+}
+
+fn take_steps(steps: [Step]) {
+  with_server(() => {
+    (pair, boss) = (set_up_pair(), log_in("boss"))
+    path = pair.draft()
+    shares: terms.Shares = Map.of_pairs([(pair.ann.id, 4000), (pair.bo.id, 6000)])
+    plan = Plan { games: pair.body().games, currencies: ["USD", "JPY"], discount: 2000, shares }
+    var kite_price: Price = 2500, account = Account { plan, games: pair.contents(plan.games, 2500) }
+    for step in steps {
+      match step {
+        :reprice_kite(nudge) => {
+          kite_price += nudge * 100
+          prices = "\{\"prices\":\{\"USD\":{kite_price},\"JPY\":3000}}"
+          expect pair.bo.client.put("/games/{pair.kite}/prices", prices).status() == 200
+        }
+        :crash => {
+          kill()
+          start([])
+        }
+        else => {
+          var next = copy account
+          reply = pair.send(boss, path, step, kite_price, edit next)
+          if account.is_launched {
+            expect refusal(reply) == "409 closed"
+          } else if step is :launch and not [pair.ann, pair.bo].all(it => account.consents(it.id)) {
+            expect refusal(reply) == "409 no_consent"
+          } else {
+            expect reply.status() == if step is :revise(_) { 201 } else { 200 }
+            account = next
+          }
+        }
+      }
+
+      pair.compare(path, account)
+    }
+  })
+}
+
+test "the server agrees with a plain account of who consents" (steps: Steps) { take_steps(steps) }
+
+test "it does so for a least share, and for a proposal that's made after a change of price" {
+  take_steps([
+    :minimum(:bo, dollars: -1, yen: 0, share: 1),
+    :minimum(:ann, dollars: 0, yen: 0, share: none),
+    :launch,
+    :reprice_kite(1),
+    :propose(:bo, -1),
+    :revise(:toggle_deluxe),
+    :revise(:toggle_deluxe),
+    :revise(:shares(-1)),
+    :accept(:ann),
+    :revise(:toggle_yen),
+    :launch,
+    :crash,
+    :withdraw(:bo),
+  ])
 }

@@ -59,3 +59,20 @@ pub fn Model.sale_to(self, library: [(Text, Game)]) -> ModelSale {
   payouts = if subtotal == 0 { weights.map(_ => 0) } else { share_out(price - fee, weights) }
   ModelSale { subtotal, price, fee, payouts }
 }
+
+pub fn every_library(games: [(Text, Game)]) -> List<List<(Text, Game)>> {
+  var libraries: List<List<(Text, Game)>> = [[]]
+  for entry in games {
+    libraries.append(libraries.map(library => library + [entry]))
+  }
+
+  libraries
+}
+
+// What the developer gets from the whole bundle, and at worst.
+pub fn Model.payouts_of(self, developer: Str) -> (Int, Int) {
+  d = @developers().find(developer) else panic("they're one of its developers")
+  charged = every_library(@games).filter(library => @charge(developer, library) > 0)
+  payouts = charged.map(library => @sale_to(library).payouts[d])
+  (@sale_to([]).payouts[d], payouts.min() else panic("they have a game that isn't free"))
+}

@@ -1,4 +1,4 @@
-import ./plain_model { Model, lacked_by }
+import ./plain_model { Model, every_library, lacked_by }
 import ./samples { game, plan_for, two_games }
 
 fn refusal_code(plan: Plan, games: [(Text, Game)]) -> Text? {
@@ -97,15 +97,6 @@ fn catalog_of(releases: [Release]) -> List<(Text, Game)> {
   }
 
   games
-}
-
-fn every_library(games: [(Text, Game)]) -> List<List<(Text, Game)>> {
-  var libraries: List<List<(Text, Game)>> = [[]]
-  for entry in games {
-    libraries.append(libraries.map(library => library + [entry]))
-  }
-
-  libraries
 }
 
 // What the games cost outside the bundle, to a buyer who skips those that the others include.
