@@ -6,8 +6,27 @@ import ./sales { GameSet, has_game, max_contents }
 // Whether a buyer can have just these games. Whoever owns an edition has all that it includes.
 pub fn can_own(includes: [GameSet], owned: GameSet) -> Bool {
   require includes.size <= max_contents
+  claim if every included in includes { included < 1 << max_contents } {
+    result
+      == every i in 0..includes.size { not has_game(owned, i) or is_subset(includes[i], owned) }
+  } by {
+    prove every included in includes {
+      if included < 1 << max_contents { ((included & ~owned) == 0) == is_subset(included, owned) }
+    } by {
+      subset_by_bits(included, owned)
+    }
+  }
 
   every i in 0..includes.size { not has_game(owned, i) or (includes[i] & ~owned) == 0 }
+}
+
+spec fn is_subset(some_games: GameSet, games: GameSet) -> Bool {
+  every i in 0..max_contents { not has_game(some_games, i) or has_game(games, i) }
+}
+
+proof fn subset_by_bits(some_games: GameSet, games: GameSet) {
+  require some_games < 1 << max_contents
+  claim ((some_games & ~games) == 0) == is_subset(some_games, games) by bits
 }
 
 pub spec fn is_possible(includes: [GameSet], owned: GameSet) -> Bool {
