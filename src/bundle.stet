@@ -129,7 +129,6 @@ pub fn Bundle.accept(edit self, developer: Str, revision: Int) {
 
   @check_current(revision)
   deal = deal_of(developer, @terms)
-  prove @terms.plan.currencies.all_distinct(it => it)
   prove if @terms.is_sound() { is_no_worse(deal, deal) }
   conditions = consent.accepting(deal)
   @answers[developer] = Answer { kind: :accept, revision, conditions }

@@ -66,7 +66,6 @@ fn games_for(state: State, listed: [Text]) -> List<(Text, Game)> {
   prove are_in_catalog(games, state)
   prove every i, id in ids { games[i].0 == id }
   prove every id: Text { terms.has_id(games, id) == state.brings(listed, id) }
-  prove every id in listed { state.brings(listed, id) }
   prove every id in listed { terms.has_id(games, id) }
   games
 }

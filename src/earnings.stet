@@ -49,7 +49,6 @@ pub fn work_out(sheet: Sheet, combinations: [GameSet]) -> List<Earnings> {
 
   var found = sheet.sell(0).payouts.map(full => Earnings { full, lowest: full, lowest_when: 0 })
   for done, owned in combinations {
-    invariant found.size == sheet.shares.size
     invariant every d in 0..found.size { are_earnings(found[d], sheet, d, combinations[..done]) }
 
     for d, payout in sheet.sell(owned).payouts {

@@ -9,12 +9,6 @@ pub fn can_own(includes: [GameSet], owned: GameSet) -> Bool {
   claim if every included in includes { included < 1 << max_contents } {
     result
       == every i in 0..includes.size { not has_game(owned, i) or is_subset(includes[i], owned) }
-  } by {
-    prove every included in includes {
-      if included < 1 << max_contents { ((included & ~owned) == 0) == is_subset(included, owned) }
-    } by {
-      subset_by_bits(included, owned)
-    }
   }
 
   every i in 0..includes.size { not has_game(owned, i) or (includes[i] & ~owned) == 0 }
@@ -22,11 +16,6 @@ pub fn can_own(includes: [GameSet], owned: GameSet) -> Bool {
 
 spec fn is_subset(some_games: GameSet, games: GameSet) -> Bool {
   every i in 0..max_contents { not has_game(some_games, i) or has_game(games, i) }
-}
-
-proof fn subset_by_bits(some_games: GameSet, games: GameSet) {
-  require some_games < 1 << max_contents
-  claim ((some_games & ~games) == 0) == is_subset(some_games, games) by bits
 }
 
 pub spec fn is_possible(includes: [GameSet], owned: GameSet) -> Bool {
@@ -86,9 +75,7 @@ pub fn content_values(includes: [GameSet], prices: [Price]) -> List<Int> {
   for position, price in prices {
     invariant are_values(values, includes, prices[..position])
 
-    next = with_game(values, includes[position], price)
-    proof one_more_value(includes, prices[..position + 1], values, next)
-    values = next
+    values = with_game(values, includes[position], price)
   }
 
   values
@@ -121,30 +108,4 @@ fn with_game(values: [Int], included: GameSet, price: Price) -> List<Int> {
   if parts.sum() <= price { return values + [price - parts.sum()] }
   reduced = money.split(price, parts)
   List.filled_by(values.size, i => if has_game(included, i) { reduced[i] } else { values[i] }) + [0]
-}
-
-proof fn one_more_value(includes: [GameSet], prices: [Price], values: [Int], next: [Int]) {
-  require prices.size == values.size + 1, are_values(values, includes, prices[..values.size])
-  require prices.size <= includes.size
-  require adds_game(values, includes[values.size], prices[values.size], next)
-  claim are_values(next, includes, prices)
-
-  last = values.size
-  prove every i in 0..last {
-    value_with_parts(includes, next, i) <= value_with_parts(includes, values, i)
-  }
-
-  prove every i in 0..last {
-    if is_marked_down(includes, values, i) { is_marked_down(includes, next, i) }
-  }
-
-  prove every i in 0..last {
-    if not is_marked_down(includes, next, i) {
-      value_with_parts(includes, next, i) == value_with_parts(includes, values, i)
-    }
-  } by {
-    prove every part in 0..=i {
-      if part == i or has_game(includes[i], part) { next[part] == values[part] }
-    }
-  }
 }

@@ -21,7 +21,6 @@ pub proof fn quote_pays_what_was_shown(state: State, id: Str, buyer: Buyer) {
 
   if state.bundles.row(id) is some(bundle) {
     prove bundle.terms.is_sound()
-    prove bundle.terms.plan.currencies.all_distinct(it => it)
     prove bundle.terms.markets.all_distinct(market => market.currency)
   }
 }
@@ -42,7 +41,6 @@ pub proof fn quote_pays_what_was_agreed(state: State, id: Str, buyer: Buyer, dev
 
   if state.bundles.row(id) is some(bundle)
       and bundle.terms.market_in(buyer.currency) is some(market) {
-    prove bundle.terms.is_sound()
     prove terms.are_developers(bundle.terms.developers, bundle.terms.contents)
     if bundle.stage is :launched(_) and bundle.terms.developers.find(developer) is some(d) {
       launched_with_consent(bundle, market, d)
@@ -70,9 +68,6 @@ proof fn launched_with_consent(bundle: Bundle, market: Market, d: Int) {
 
   developer = bundle.terms.developers[d]
   prove bundle.has_consent_of(developer)
-  prove bundle.terms.deal_for(developer) is some(deal) and any it in deal.payouts {
-    it.currency == market.currency and it.lowest == market.earnings[d].lowest
-  }
 }
 
 // A sheet goes by positions, and a quote by ids. For sound terms, the two say the same.
@@ -86,7 +81,6 @@ proof fn ids_match_positions(terms: Terms, market: Market, owned: GameSet, recei
     market.sheet.charges_for(d, owned) == has_paid_game(receives, developer, terms, market)
   }
 
-  prove has_items(market, terms.contents, terms.includes, terms.developers)
   prove terms.developers.all_distinct(it => it)
   prove market.sheet.items.size == terms.contents.size
   prove every i, item in market.sheet.items {

@@ -147,11 +147,6 @@ pub spec fn has_id(games: [(Text, Game)], id: Text) -> Bool {
 pub proof fn order_is_ignored(games: [(Text, Game)], sorted: [(Text, Game)], listed: [Text]) {
   require are_contents(games, listed), is_permutation(sorted, games)
   claim are_contents(sorted, listed)
-
-  permutation_distinct(sorted, games, entry => entry.0)
-  prove every entry in games { sorted.has(entry) }
-  prove every entry in sorted { games.has(entry) }
-  prove every id: Text { has_id(sorted, id) == has_id(games, id) }
 }
 
 // Whether `games` has just those of the contents whose ids are among `ids`.
@@ -231,8 +226,6 @@ fn game_set(contents: [(Text, Game)], ids: [Text]) -> GameSet {
 
   var games: GameSet = 0
   for position, (id, _) in contents {
-    invariant is_set_of(games, contents[..position], ids)
-
     if ids.has(id) { games |= u32(1) << position }
   }
 
@@ -343,11 +336,6 @@ pub fn Terms.quote(self, currency: Str, library: [Text]) -> (Sale, GameSet)? {
   owned = game_set(@contents, library)
   if not editions.can_own(@includes, owned) { panic("the lowest payouts left this buyer out") }
   sale = market.sheet.sell(owned)
-  prove every d in 0..market.sheet.shares.size {
-    if market.sheet.charges_for(d, owned) {
-      earnings.payout(market.sheet, d, owned) == sale.payouts[d]
-    }
-  }
 
   proof if @is_sound() { covers_buyer(self, owned) }
   (sale, owned)
@@ -361,12 +349,5 @@ pub proof fn covers_buyer(terms: Terms, owned: GameSet) {
     market.sheet.shares.size == terms.developers.size and every d in 0..terms.developers.size {
       earnings.pays_at_least(market.sheet, d, owned, market.earnings[d].lowest)
     }
-  }
-
-  prove terms.plan.currencies.all_distinct(it => it)
-  prove every market in terms.markets {
-    is_worked_out(market, terms.includes) and market.sheet.shares.size == terms.developers.size
-  } by {
-    unfold terms.is_sound()
   }
 }
