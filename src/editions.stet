@@ -55,10 +55,11 @@ pub spec fn is_marked_down(includes: [GameSet], values: [Int], position: Int) ->
 }
 
 // Whether each game, with all that it includes, comes to just its price. It may only come to less
-// if a collection has marked it down.
+// if a collection has marked it down. Each comes after its parts, so none of them is left out.
 pub spec fn are_values(values: [Int], includes: [GameSet], prices: [Price]) -> Bool {
   values.size == prices.size <= includes.size <= max_contents and every i in 0..values.size {
     values[i] >= 0
+      and Int(includes[i]) < 1 << i
       and value_with_parts(includes, values, i) <= prices[i]
       and (value_with_parts(includes, values, i) == prices[i]
         or is_marked_down(includes, values, i))
@@ -69,6 +70,9 @@ pub spec fn are_values(values: [Int], includes: [GameSet], prices: [Price]) -> B
 // without counting anything twice.
 pub fn content_values(includes: [GameSet], prices: [Price]) -> List<Int> {
   require includes.size == prices.size <= max_contents
+
+  // A part that came after its edition would be charged for twice.
+  require every i in 0..includes.size { Int(includes[i]) < 1 << i }
   claim are_values(result, includes, prices)
 
   var values = List<Int>()

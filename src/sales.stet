@@ -79,7 +79,8 @@ fn Sheet.charges(self, owned: GameSet) -> List<Int> {
   charges
 }
 
-// `owned` has to have the games that the buyer's editions include too.
+// `owned` has to have the games that the buyer's editions include too. Saved bundles have lowest
+// payouts that came from this arithmetic, so a change to it would leave those wrong.
 pub fn Sheet.sell(self, owned: GameSet) -> Sale {
   claim result.subtotal == lacking(self, owned)
 
