@@ -23,6 +23,7 @@
 5. A bundle launches only when staff approve it, and every developer's conditions hold together.
 6. Nobody can answer for me, or change my games.
 7. Once a bundle has launched, its terms and answers never change.
+8. Only a bundle's present developers and staff can learn anything about it.
 
 ## Other rules
 - Anyone may sign up as a developer. Accounts, games and bundles are never deleted, and what an
@@ -38,12 +39,16 @@
   reach a bundle only by another revision, and so only before its launch.
 - Conditions stand until their developer answers again or withdraws, which they may do until the
   launch. So consent that one revision loses comes back if a later one meets the conditions.
-- An acceptance or a minimum replaces the developer's whole last answer.
+- An acceptance or a minimum replaces the developer's whole last answer. A proposal keeps only their
+  minimums, so the share that they propose takes the place of an earlier least share.
+- A proposal is worked out at the bundle's own prices, and a preview at the catalog's present ones.
 - Dropping a currency, or changing other developers' games, ends nobody's consent by itself.
 - A developer who is dropped from a bundle can no longer see it, and their answer is removed.
 - A bundle's developers see one another's earnings and conditions. Other developers get 404.
 - Only the latest revision is kept.
 - A leftover unit that two developers have an equal claim to goes to the one whose id sorts first.
+- Collections that overlap are spread in the order of how many games they include, and then of their
+  ids. A leftover unit that two parts have an equal claim to goes by the same order.
 - A quote records no sale, and works in any status, so a checkout has to look for `launched`. It's
   refused if it names a game that isn't in the catalog.
 - An admin's role can't be changed. Staff may launch a bundle that has a game of their own.

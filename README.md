@@ -81,7 +81,7 @@ page's `next`.
 
 ## How a sale is worked out
 1. Each game has a value: its price, less the value of what it includes. If a collection costs less
-   than its parts, its price is spread over them instead.
+   than its parts, its price is spread over them instead, in proportion to their values.
 2. The buyer pays for the values of the games that they lack, less the discount, rounded down.
    Whoever owns an edition has all that it includes, even if the edition isn't in the bundle.
 3. The store takes its fee, rounded down.
@@ -100,25 +100,58 @@ only for the developer's present games in the bundle, and its present currencies
 - **A proposal** accepts the bundle as it would be with those shares, and keeps their minimums.
 
 ## What's proved, and what's only tested
-Proved, for every call that returns:
-- A sale's fee and payouts add up exactly to its price, and none of them is negative.
-- A sale's price is the discounted value of just the games that the buyer lacks, each counted once.
-  An edition's value with all that it includes is never more than its price. Owning more never
-  costs more, and no developer is paid by a buyer who has all their games.
-- A lowest payout is that of a real sale, and no combination that a buyer can own pays less while
-  charging for that developer's games. So while a minimum holds, no such sale pays less than it.
-- After a revision, a developer consents exactly if all their conditions hold for the new terms.
-  The conditions of an acceptance or a minimum allow nothing worse than the section above says.
+The proofs cover every call that returns, and take the store's library at its word.
+
+**Proved about money:**
+- A saved bundle holds the games that it lists and all that they include, each once. In each
+  currency it's sold at its own discount, shares and fee. A draft or a revision is worked out from
+  the plan that it's given, and the prices that the catalog had when it was read.
+- A game's value, with all that it includes, comes to just its price. It can only come to less if a
+  collection with no value of its own includes some of that content.
+- A quote is for just the games that the buyer lacks, where owning an edition counts as owning all
+  that it includes. Its price is their value less the discount. Owning more never costs more.
+- A quote's fee and payouts add up exactly to its price, and none is negative. Each payout is within
+  a unit of what the scaled shares give, and is 0 if the buyer is charged for nothing of theirs.
+- The full and lowest payouts that a bundle shows are those of sales to buyers who could exist. No
+  quote of that revision which charges for a developer's games pays them less than that lowest.
+- After the launch, no such quote pays less than a minimum that the developer set, or than the
+  lowest payout that they accepted.
+
+**Proved about consent:**
+- An acceptance, a minimum or a proposal saves conditions that hold exactly when "How consent works"
+  says. A bundle refuses one only if it's closed, the revision is stale, or the minimums name the
+  wrong currencies. A withdrawal removes the answer. None of these changes anything else.
+- A revision keeps the answers of those who stay in the bundle. Each of them is then shown as
+  consenting exactly if all their conditions hold for the new terms.
 - A bundle launches exactly if it's open, at the named revision, and has every developer's consent.
-  No step changes a bundle that has launched or been canceled.
 
-Checked on every saved change: only a game's developer changes it, nobody answers for another, only
-the organizer revises or cancels, and only staff launch.
+**Proved of every route, including any that's added,** and also checked on every saved change:
+- Only a game's developer changes it, or includes it in an edition.
+- Nobody answers for another. Only the organizer revises or cancels, and new terms get a new number.
+- Only staff launch, in their own name. A bundle that has launched or been canceled never changes.
 
-Only tested:
-- Turning the catalog, a plan and a buyer's library into the numbers that those proofs start from,
-  and weighting the shares. Generated catalogs are compared with a plain model for every buyer.
-- That each route saves the answer that it was sent, what a proposal requires, and the replies.
-- Who may see what, requests that race, and crashes and disk failures.
+**Proved about privacy:** looking a bundle up by its id gives the same refusal to a developer with no
+game in it as if it didn't exist. Its own developers and staff always find it.
+
+**Where the proofs stop:**
+- What's said of saved bundles is proved of each change, starting from an empty store. Rows aren't
+  worked out again as they're read, so this trusts those that earlier builds saved.
+- They start from a request's values and end at the record that's sent. Signing in, and reading and
+  writing JSON, are the library's.
+
+**Only checked at run time:** the limits of 1,000 games and 1,000 bundles, that an edition is valued
+after its parts, and that a quote's buyer is one of those who were worked through. If either of the
+last two were false, the request would fail with 500.
+
+**Only tested:**
+- How several cheap collections are spread over their parts, and who gets a leftover unit. Generated
+  catalogs are compared with a plain model, to the unit, for every buyer in two currencies.
+- That each route hands on what it was sent. Generated answers, revisions, price changes and
+  launches are compared with a plain account of who consents and what they're paid.
+- That a valid draft or proposal can be worked out, and a reply's other fields, such as `unmet` and
+  `lowest_when_owning`.
+- That no route, list or count tells an outsider or a dropped developer about a bundle. These tests
+  find new routes by themselves. They don't compare how long a reply takes.
+- Requests that race, and crashes and disk failures.
 - The largest bundles. Ten games in 200 currencies took 0.15 s to work out, and ten editions with
   their ten base games in 50 currencies under 2 s.

@@ -2,12 +2,15 @@
 // terms work out the money, consent and bundle decide who agrees, and state has the stored data.
 //
 // What must never happen, and what stops it:
-// - A sale's fee and payouts don't add up to its price. See the claims on `Sale`.
-// - A buyer pays twice for some content. See those on `Sheet.sell` and `editions.content_values`.
-// - A sale pays less than the lowest payout that was shown. See those on `Terms.new`.
-// - Consent outlasts its conditions, or a bundle launches without it. See those in bundle.stet.
+// - A sale's fee and payouts don't add up to its price. See the claims on `Sale` and `quote_of`.
+// - A buyer pays twice for some content. See those on `quote_of` and `editions.content_values`.
+// - A sale pays less than the lowest payout that was shown. See quote_proofs.stet. That rests on
+//   `Terms.is_sound`, which `State.rules` proves of every bundle that's saved.
+// - Consent outlasts its conditions, or a bundle launches without it. See the claims in
+//   bundle.stet.
 // - Someone acts for another developer, launches without being staff, or changes a bundle that has
-//   launched. `State.rules` refuses those, whichever route tries.
+//   launched. `State.rules` refuses those, and it's proved that no route tries.
+// - An outsider learns of a bundle. See privacy.stet, and the tests of outsiders in main.tests.
 
 import cores
 import settings
