@@ -44,6 +44,7 @@
 - A proposal is worked out at the bundle's own prices, and a preview at the catalog's present ones.
 - Dropping a currency, or changing other developers' games, ends nobody's consent by itself.
 - A developer who is dropped from a bundle can no longer see it, and their answer is removed.
+  Repeating an earlier write under its `Idempotency-Key` still gets the reply that they had then.
 - A bundle's developers see one another's earnings and conditions. Other developers get 404.
 - Only the latest revision is kept.
 - A leftover unit that two developers have an equal claim to goes to the one whose id sorts first.

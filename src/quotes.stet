@@ -66,6 +66,16 @@ fn quote_of(state: State, bundle: Bundle, buyer: Buyer) -> Quote {
     result.adds_up(bundle.terms, market) and result.pays_the_lowest(bundle.terms, market)
   }
 
+  // Each developer gets their own part of the sale.
+  claim if succeeds
+      and bundle.terms.is_sound()
+      and state.contents_of("owns", buyer.owns) returns held
+      and bundle.terms.quote(buyer.currency, held) returns some((sold, _)) {
+    result.price == sold.price and every d, developer in bundle.terms.developers {
+      result.payouts.get(developer) == sold.payouts[d]
+    }
+  }
+
   terms = bundle.terms
   library = state.contents_of("owns", buyer.owns)
   (sale, owned) = terms.quote(buyer.currency, library)
