@@ -520,6 +520,22 @@ test "a quote charges only for what the buyer lacks, and adds up" {
   })
 }
 
+test "a cheap collection's saving isn't charged back through another edition of its games" {
+  with_server(() => {
+    ann = sign_up("ann")
+    parts = ["Moss", "Fern", "Maps", "Music"].map(title => ann.add_game(title, `{"USD":1000}`))
+    duo = ann.add_game("Moss and Fern", `{"USD":1200}`, parts[..2])
+
+    // This costs just what its three parts do, so it adds nothing to them.
+    complete = ann.add_game("Moss Complete", `{"USD":3000}`, [parts[0], parts[2], parts[3]])
+    shares = Map.of_pairs([(ann.id, 10_000)])
+    body = BundleBody { games: [duo, complete], currencies: ["USD"], discount: 0, shares }
+    path = "/bundles/{ann.post_bundle(body).text_at("id")}"
+    expect ann.quote(path, "USD", parts).int_at("price") == 0
+    expect ann.quote(path, "USD", []).int_at("price") == 3200
+  })
+}
+
 test "a quote needs one of the bundle's currencies, and games that exist" {
   with_server(() => {
     pair = set_up_pair()
