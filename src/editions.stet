@@ -54,13 +54,29 @@ pub spec fn is_marked_down(includes: [GameSet], values: [Int], position: Int) ->
   }
 }
 
+// The list prices of those games that the one at this position includes directly, and that include
+// nothing themselves.
+pub spec fn price_of_plain_parts(includes: [GameSet], prices: [Price], position: Int) -> Int {
+  range_list(0, position).sum(part => {
+    if is_plain_part(includes, position, part) { Int(prices[part]) } else { 0 }
+  })
+}
+
+spec fn is_plain_part(includes: [GameSet], position: Int, part: Int) -> Bool {
+  has_game(includes[position], part) and includes[part] == 0 and every other in 0..position {
+    not (has_game(includes[position], other) and has_game(includes[other], part))
+  }
+}
+
 // Whether each game, with all that it includes, comes to just its price. It may only come to less
 // if a collection has marked it down. Each comes after its parts, so none of them is left out.
+// Whatever else is in the bundle, no edition's own value has any of its plain parts' list prices.
 pub spec fn are_values(values: [Int], includes: [GameSet], prices: [Price]) -> Bool {
   values.size == prices.size <= includes.size <= max_contents and every i in 0..values.size {
     values[i] >= 0
       and Int(includes[i]) < 1 << i
       and value_with_parts(includes, values, i) <= prices[i]
+      and values[i] <= max(prices[i] - price_of_plain_parts(includes, prices, i), 0)
       and (value_with_parts(includes, values, i) == prices[i]
         or is_marked_down(includes, values, i))
   }

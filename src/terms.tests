@@ -198,3 +198,24 @@ test "so does one with a free game, and cheap collections that overlap or tie" {
 
   expect compare_with_model(releases, ["JPY", "USD"], [33, 17], each(0, 1234, 10_000), 3000)
 }
+
+// How much more a bundle of these games costs a buyer who has all that one of them includes, than
+// a buyer who has that game too. They're all Ann's.
+fn charge_for(entry: (Text, Game), games: [(Text, Game)]) -> Int {
+  plan = plan_for(games, [("ann", 10_000)])
+  if refusal_code(plan, games) == "all_free" { return 0 }
+  terms = Terms(plan, 0, games)
+  parts = games.filter(((id, _)) => entry.1.includes.has(id))
+  terms.sale_to(parts).price - terms.sale_to([entry]).price
+}
+
+// Anything more would be a second charge for its parts, which the buyer already has.
+test "no game adds more to a bundle's price than it does when it's sold alone" (
+  releases: [Release; 6],
+) {
+  games = catalog_of(releases.map(release => Release { ..release, studio: :ann }))
+  for entry in games {
+    alone = games.filter(((id, _)) => id == entry.0 or entry.1.includes.has(id))
+    expect charge_for(entry, games) <= charge_for(entry, alone)
+  }
+}
