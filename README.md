@@ -81,7 +81,9 @@ page's `next`.
 
 ## How a sale is worked out
 1. Each game has a value: its price, less the value of what it includes. If a collection costs less
-   than its parts, its price is spread over them instead, in proportion to their values.
+   than its parts, its price is spread over them instead, in proportion to their values. That
+   saving isn't charged back through another edition of those parts, since no game's value is more
+   than it would be in a bundle of just that game.
 2. The buyer pays for the values of the games that they lack, less the discount, rounded down.
    Whoever owns an edition has all that it includes, even if the edition isn't in the bundle.
 3. The store takes its fee, rounded down.
@@ -107,7 +109,9 @@ The proofs cover every call that returns, and take the store's library at its wo
   currency it's sold at its own discount, shares and fee. A draft or a revision is worked out from
   the plan that it's given, and the prices that the catalog had when it was read.
 - A game's value, with all that it includes, comes to just its price. It can only come to less if a
-  collection with no value of its own includes some of that content.
+  collection that has no value of its own, and isn't a part of it, includes some of that content.
+- An edition's own value is at most its price less the list prices of its plain parts, or else 0,
+  whatever else is in the bundle. A plain part includes nothing, and is in none of its other parts.
 - A quote is for just the games that the buyer lacks, where owning an edition counts as owning all
   that it includes. Its price is their value less the discount. Owning more never costs more.
 - A quote's fee and payouts add up exactly to its price, and none is negative. Each payout is within
@@ -140,12 +144,13 @@ game in it as if it didn't exist. Its own developers and staff always find it.
   writing JSON, are the library's.
 
 **Only checked at run time:** the limits of 1,000 games and 1,000 bundles, that an edition is valued
-after its parts, and that a quote's buyer is one of those who were worked through. If either of the
-last two were false, the request would fail with 500.
+after its parts and includes all that they do, and that a quote's buyer is one of those who were
+worked through. If either of the last two were false, the request would fail with 500.
 
 **Only tested:**
 - How several cheap collections are spread over their parts, and who gets a leftover unit. Generated
   catalogs are compared with a plain model, to the unit, for every buyer in two currencies.
+- That an edition of other editions adds no more to a bundle's price than it does when sold alone.
 - That each route hands on what it was sent. Generated answers, revisions, price changes and
   launches are compared with a plain account of who consents and what they're paid.
 - That a valid draft or proposal can be worked out, and a reply's other fields, such as `unmet` and

@@ -26,3 +26,13 @@ test "a collection that costs less than its parts is spread over them exactly" {
 test "an edition of a cheap collection is worth what it adds to the collection" {
   expect content_values([0, 0, 0b0011, 0b0111], [1500, 1500, 2000, 2500]) == [1000, 1000, 0, 500]
 }
+
+test "what a collection takes off a game isn't added to another edition of it, in either order" {
+  expect content_values([0b000, 0b001, 0b001], [1000, 400, 1500]) == [400, 0, 500]
+  expect content_values([0b000, 0b001, 0b001], [1000, 1500, 400]) == [400, 500, 0]
+}
+
+test "of two collections of the same games, the cheaper one sets their price" {
+  prices: List<Price> = each([1000, 1000, 1000, 1500], [1000, 1000, 1500, 1000])
+  expect content_values([0, 0, 0b0011, 0b0011], prices) == [500, 500, 0, 0]
+}

@@ -9,18 +9,23 @@ pub data Model { games: List<(Text, Game)>, values: Map<Text, Int>, plan: Plan, 
 pub data ModelSale { subtotal: Int, price: Int, fee: Int, payouts: List<Int> }
 
 pub fn Model.new(games: [(Text, Game)], currency: Str, plan: Plan, fee: Int) -> Model {
+  Model { games: copy games, values: values_of(games, currency), plan, fee }
+}
+
+fn values_of(games: [(Text, Game)], currency: Str) -> Map<Text, Int> {
   var values = Map<Text, Int>()
   for (id, game) in games.sorted_by(((id, game)) => (game.includes.size, id[..])) {
     parts = values.keys().filter(part => game.includes.has(part))
     part_values = parts.map(part => values[part])
+    parts_alone = values_of(games.filter(((part, _)) => game.includes.has(part)), currency)
     price = game.prices[currency]
-    values[id] = max(price - part_values.sum(), 0)
+    values[id] = max(price - max(part_values.sum(), parts_alone.values().sum()), 0)
     if price < part_values.sum() {
       for at, value in share_out(price, part_values) { values[parts[at]] = value }
     }
   }
 
-  Model { games: copy games, values, plan, fee }
+  values
 }
 
 // Rounds each part down, and then gives a unit at a time to whichever has lost most.
