@@ -81,7 +81,6 @@ proof fn ids_match_positions(terms: Terms, market: Market, owned: GameSet, recei
     market.sheet.charges_for(d, owned) == has_paid_game(receives, developer, terms, market)
   }
 
-  prove terms.developers.all_distinct(it => it)
   prove market.sheet.items.size == terms.contents.size
   prove every i, item in market.sheet.items {
     terms.developers.get(item.developer) == terms.contents[i].1.developer

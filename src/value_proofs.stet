@@ -49,12 +49,7 @@ proof fn stays_valued(
   at = values.size
   prove parts.sum() == value_of(includes[at], parts, at)
   prove price_of_plain_parts(includes, prices[..next.size], at) <= parts.sum()
-  prove if agree_on(includes[at], parts, values) {
-    parts.sum() == value_of(includes[at], values, at)
-  }
 
-  prove if is_marked_down(includes, values, at) { is_marked_down(includes, next, at) }
-  prove value_with_parts(includes, next, at) == prices[at] or is_marked_down(includes, next, at)
   prove every i in 0..at {
     price_of_plain_parts(includes, prices[..next.size], i)
       == price_of_plain_parts(includes, prices[..at], i)
@@ -62,10 +57,6 @@ proof fn stays_valued(
 
   prove every i in 0..at {
     value_with_parts(includes, next, i) <= value_with_parts(includes, values, i)
-  }
-
-  prove every i in 0..at {
-    if is_marked_down(includes, values, i) { is_marked_down(includes, next, i) }
   }
 
   prove every i in 0..at {
