@@ -118,8 +118,8 @@ The proofs cover every call that returns, and take the store's library at its wo
   a unit of what the scaled shares give, and is 0 if the buyer is charged for nothing of theirs.
 - The full and lowest payouts that a bundle shows are those of sales to buyers who could exist. No
   quote of that revision which charges for a developer's games pays them less than that lowest.
-- After the launch, no such quote pays less than a minimum that the developer set, or than the
-  lowest payout that they accepted.
+- After the launch, no such quote pays less than a minimum in the developer's last answer, or than
+  the lowest payout that it accepted.
 
 **Proved about consent:**
 - An acceptance, a minimum or a proposal saves conditions that hold exactly when "How consent works"
@@ -128,6 +128,8 @@ The proofs cover every call that returns, and take the store's library at its wo
 - A revision keeps the answers of those who stay in the bundle. Each of them is then shown as
   consenting exactly if all their conditions hold for the new terms.
 - A bundle launches exactly if it's open, at the named revision, and has every developer's consent.
+- A bundle's page says `ready` exactly if it's open and has that consent. Its page and its quotes say
+  `launched` exactly if it has launched.
 
 **Proved of every route, including any that's added,** and also checked on every saved change:
 - Only a game's developer changes it, or includes it in an edition.

@@ -67,6 +67,11 @@ fn all_consent(answers: Map<Text, Answer>, terms: Terms) -> Bool {
 }
 
 pub fn Bundle.status(self) -> Status {
+  claim (result is :launched) == (@stage is :launched(_))
+  claim (result is :canceled) == (@stage is :canceled)
+  claim (result is :ready)
+    == (@stage is :open and every developer in @terms.developers { @has_consent_of(developer) })
+
   match @stage {
     :open => if all_consent(@answers, @terms) { :ready } else { :gathering }
     :launched(_) => :launched

@@ -48,6 +48,11 @@ fn quote_of(state: State, bundle: Bundle, buyer: Buyer) -> Quote {
     result.currency == buyer.currency and result.revision == bundle.revision
   }
 
+  // A checkout goes by this to tell whether the bundle is on sale.
+  claim if succeeds {
+    (result.status is :launched) == (bundle.stage is :launched(_))
+  }
+
   // The buyer receives just what they lack.
   claim if succeeds {
     every id: Text {

@@ -74,6 +74,7 @@ pub spec fn shows_payouts(shown: [Earned], terms: Terms, developer: Int) -> Bool
 
 pub fn bundle_view(id: Str, bundle: Bundle) -> BundleView {
   claim result.revision == bundle.revision and shows_earnings(result.developers, bundle.terms)
+  claim result.status == bundle.status()
   claim every shown in result.developers {
     shown.consents == bundle.has_consent_of(shown.id)
       and bundle.terms.plan.shares.get(shown.id) == shown.share
