@@ -536,6 +536,21 @@ test "a cheap collection's saving isn't charged back through another edition of 
   })
 }
 
+// NOTES.md asks whether such an upgrade should count toward the lowest payout.
+test "an edition that costs no more than its parts is free to their owners, whatever the minimum" {
+  with_server(() => {
+    pair = set_up_pair()
+    (ann, path) = (pair.ann, pair.draft())
+    expect consents(ann.set_minimum(path, 1, `{"USD":500,"JPY":0}`)) == "false false"
+    _ = ann.client.put("/games/{pair.deluxe}/prices", `{"prices":{"USD":1000,"JPY":1700}}`)
+    expect consents(ann.revise(path, at_revision(1))) == "true false"
+
+    upgrade = ann.quote(path, "USD", [pair.base, pair.kite])
+    expect upgrade.json_at("receives") == json.encode([pair.deluxe])
+    expect upgrade.int_at("price") == 0 and upgrade.int_at("payouts.{ann.id}") == 0
+  })
+}
+
 test "a quote needs one of the bundle's currencies, and games that exist" {
   with_server(() => {
     pair = set_up_pair()
@@ -642,6 +657,23 @@ test "nothing that a dropped developer reads has the bundle, or changes as it go
     expect pair.ann.revise(path, at_revision(2).put("discount", 1000)).status() == 201
     expect boss.launch(path, 3).status() == 200
     expect reads.map(it => cy.client.get(it).body) == before
+  })
+}
+
+test "a dropped developer's retry gets their old reply, and saves nothing" {
+  with_server(() => {
+    pair = set_up_pair()
+    (ann, path) = (pair.ann, pair.draft())
+    bo = Person { ..pair.bo, client: pair.bo.client.with_header("idempotency-key", "k") }
+    accepted = bo.accept(path, 1)
+    only_ann = at_revision(1).put("games", [pair.base]).put("shares", raw("\{\"{ann.id}\":10000}"))
+    expect ann.revise(path, only_ann).status() == 201
+    expect bo.accept(path, 1).body == accepted.body
+
+    back = at_revision(2).put("games", pair.body().games).put("shares", pair.shares(4000))
+    expect consents(ann.revise(path, back)) == "false false"
+    expect bo.accept(path, 1).body == accepted.body
+    expect consents(ann.client.get(path)) == "false false"
   })
 }
 
