@@ -1,8 +1,19 @@
 # Notes
 
 ## Open questions about the spec
+- **Who may sign up?** Taken as anyone, which isn't safe on the open internet. One account's 1,000
+  bundles can take 450 MB and are never deleted, so two can fill a 1 GB server, and others' new rows
+  then get 507. A hundred accounts can hold up a large draft for most of a minute. Quotas for each
+  account wouldn't stop either. The alternative is that staff admit developers.
+- **Does a sale that gives a game away count toward the lowest payout?** Taken as no. An edition
+  that costs no more than its parts is free to whoever owns them, and its developer gets 0 whatever
+  their minimum. So does a game that a collection marks down to 0. Counting those sales would make
+  the lowest payout 0 for every developer with a cheap collection.
+- **May staff launch a bundle that has a game of their own?** Taken as yes. The alternative is that
+  someone else has to.
 - **Do the games inside an edition count toward the ten?** Taken as no. A bundle lists up to ten
-  games, and whatever they include comes with them.
+  games, and whatever they include comes with them, up to 20 in all. So ten editions that each have
+  a game and a soundtrack are refused, as too many combinations to work through.
 - **Who is paid when a buyer already has some of the games?** Taken as only the developers of what
   the buyer lacks. So a developer's lowest payout is over the sales that charge for something of
   theirs, since it would otherwise always be 0.
@@ -18,7 +29,7 @@
 1. The store's fee and the developers' payouts add up exactly to what the buyer pays, in the
    currency's smallest unit.
 2. Nobody pays for content that they already own, or twice for content that an edition includes.
-3. No sale of my games pays me less than the lowest payout that I was shown.
+3. No sale that charges for my games pays me less than the lowest payout that I was shown.
 4. A revision keeps my consent only if all of my conditions still hold.
 5. A bundle launches only when staff approve it, and every developer's conditions hold together.
 6. Nobody can answer for me, or change my games.
@@ -52,4 +63,5 @@
   ids. A leftover unit that two parts have an equal claim to goes by the same order.
 - A quote records no sale, and works in any status, so a checkout has to look for `launched`. It's
   refused if it names a game that isn't in the catalog.
-- An admin's role can't be changed. Staff may launch a bundle that has a game of their own.
+- A retried write whose reply was over 1 MiB isn't done again, but gets 409 `already_done`.
+- An admin's role can't be changed, and nor can any password.

@@ -128,8 +128,8 @@ The proofs cover every call that returns, and take the store's library at its wo
 - A revision keeps the answers of those who stay in the bundle. Each of them is then shown as
   consenting exactly if all their conditions hold for the new terms.
 - A bundle launches exactly if it's open, at the named revision, and has every developer's consent.
-- A bundle's page says `ready` exactly if it's open and has that consent. Its page and its quotes say
-  `launched` exactly if it has launched.
+- A bundle's page says `ready` exactly if it's open and has that consent. Its page and its quotes
+  say `launched` exactly if it has launched.
 
 **Proved of every route, including any that's added,** and also checked on every saved change:
 - Only a game's developer changes it, or includes it in an edition.
@@ -141,7 +141,8 @@ game in it as if it didn't exist. Its own developers and staff always find it.
 
 **Where the proofs stop:**
 - What's said of saved bundles is proved of each change, starting from an empty store. Rows aren't
-  worked out again as they're read, so this trusts those that earlier builds saved.
+  worked out again as they're read, so this trusts those that earlier builds saved. A bundle keeps
+  its games' values until it's revised, even if a later build would work out others.
 - They start from a request's values and end at the record that's sent. Signing in, and reading and
   writing JSON, are the library's.
 
