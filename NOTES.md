@@ -9,21 +9,6 @@
   that costs no more than its parts is free to whoever owns them, and its developer gets 0 whatever
   their minimum. So does a game that a collection marks down to 0. Counting those sales would make
   the lowest payout 0 for every developer with a cheap collection.
-- **May staff launch a bundle that has a game of their own?** Taken as yes. The alternative is that
-  someone else has to.
-- **Do the games inside an edition count toward the ten?** Taken as no. A bundle lists up to ten
-  games, and whatever they include comes with them, up to 20 in all. So ten editions that each have
-  a game and a soundtrack are refused, as too many combinations to work through.
-- **Who is paid when a buyer already has some of the games?** Taken as only the developers of what
-  the buyer lacks. So a developer's lowest payout is over the sales that charge for something of
-  theirs, since it would otherwise always be 0.
-- **Does a plain acceptance, which states no conditions, outlast a revision?** Taken as only if the
-  revision leaves that developer's share and payouts no lower. Otherwise an organizer could gather
-  acceptances and then cut the shares.
-- **May an edition include another developer's game?** Taken as no, since that would give away a
-  game without its developer's consent.
-- **Can two regions that share a currency have different prices?** Taken as no. A region is a
-  currency. Tax and exchange rates are left out.
 
 ## What must always hold
 1. The store's fee and the developers' payouts add up exactly to what the buyer pays, in the
@@ -39,13 +24,19 @@
 ## Other rules
 - Anyone may sign up as a developer. Accounts, games and bundles are never deleted, and what an
   edition includes and a bundle's title never change.
-- An edition includes up to 100 games. A bundle holds up to 20, counting what its editions include,
-  and its ownership combinations times its currencies may come to 3,000,000.
+- An edition includes up to 100 games, and only its own developer's.
+- A bundle lists up to ten games, and holds up to 20, counting what its editions include. Its
+  ownership combinations times its currencies may come to 3,000,000.
+- A region is a currency, so two that share one have the same prices. Tax and exchange rates are
+  left out.
 - A price is from 0 to 1,000,000,000 units, in up to 200 currencies. A currency is any three capital
   letters. A developer may have 1,000 games, and organize 1,000 bundles.
 - Every game in a bundle, included or listed, needs a price in each of its currencies. In each of
   them, every developer needs something that isn't free. A share is at least one basis point.
 - The organizer needs a game in the bundle, and has to answer like everyone else.
+- Staff may launch a bundle that has a game of their own.
+- Only the developers of what a buyer lacks are paid.
+- A plain acceptance outlasts only a revision that leaves its developer's share and payouts no lower.
 - A revision keeps the prices and the fee that it was made with, even after its launch. New ones
   reach a bundle only by another revision, and so only before its launch.
 - Conditions stand until their developer answers again or withdraws, which they may do until the
@@ -64,4 +55,4 @@
 - A quote records no sale, and works in any status, so a checkout has to look for `launched`. It's
   refused if it names a game that isn't in the catalog.
 - A retried write whose reply was over 1 MiB isn't done again, but gets 409 `already_done`.
-- An admin's role can't be changed, and nor can any password.
+- An admin can't be removed, and their role can't be changed. Nor can any password.
