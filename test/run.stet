@@ -4,10 +4,8 @@ import exec
 import json { Json }
 import settings
 import unix
-import web
+import ./built_server { Member, enter, start }
 
-data Login is Json { name: Text, password: Text }
-data Joined is Json { id: Text, token: Text }
 data Made is Json { id: Text }
 data NewGame is Json { title: Text, prices: Map<Text, Int>, includes: List<Text> }
 
@@ -26,45 +24,21 @@ data Earned is Json { currency: Text, lowest: Int, lowest_when_owning: List<Text
 data Developer is Json { id: Text, earnings: List<Earned> }
 data Bundle is Json { id: Text, status: Text, developers: List<Developer> }
 
-data Member { id: Text, api: web.Client }
-
-const password = "a long password"
 const first_revision = `{"revision":1}`
-
-// Starts the server, and waits until it says that it's ready.
-fn start() -> exec.Child {
-  program = settings.program("PROGRAM") else panic("PROGRAM isn't set")
-  options = exec.Start {
-    output: :pipe,
-    error: :inherit,
-    overrides: exec.any_environment(),
-    settings: [
-      exec.EnvVar { name: "ADMIN_NAME", value: "boss" },
-      exec.EnvVar { name: "ADMIN_PASSWORD", value: "a long password" },
-    ],
-  }
-
-  :started(server) = exec.start(program, options) else panic("the server didn't start")
-  if Exec.stream(server, :output)?.next() is none { panic("the server didn't start") }
-  server
-}
-
-fn enter(url: Url, path: Url, name: Str) -> Member {
-  var api = web.Client { site: web.site(url), timeout: 60s }
-  joined = api.post_json<Joined>(path, json.encode(Login { name, password }))
-  api.auth = web.bearer_from_secret(copy joined.token, url)
-  Member { id: joined.id, api }
-}
 
 // "AAA", "AAB" and so on.
 fn currencies(count: Int) -> List<Text> {
   List.filled_by(count, i => "A{Char(u8(65 + i / 26))}{Char(u8(65 + i % 26))}")
 }
 
-fn Member.add_game(self, price: Int, includes: [Text]) -> Text {
+fn add_game(developer: Member, price: Int, includes: [Text]) -> Text {
   var prices = Map<Text, Int>()
   for i, currency in currencies(200) { prices[currency] = price - i * 7919 }
-  @api.post_json<Made>("/games", json.encode(NewGame { title: "A game", prices, includes })).id
+  developer.api.post_json<Made>("/games", json.encode(NewGame {
+    title: "A game",
+    prices,
+    includes,
+  })).id
 }
 
 // Takes a bundle from its draft to its launch, and returns its id.
@@ -110,8 +84,8 @@ fn main() {
   boss = enter(url, "/login", "boss")
   for i in 0..10 {
     developer = enter(url, "/join", "studio{i}")
-    bases.push(developer.add_game(900_000_000 - i * 77_777_777, []))
-    editions.push(developer.add_game(1_000_000_000, [bases[i]]))
+    bases.push(add_game(developer, 900_000_000 - i * 77_777_777, []))
+    editions.push(add_game(developer, 1_000_000_000, [bases[i]]))
     developers.push(developer)
   }
 

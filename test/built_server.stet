@@ -1,0 +1,37 @@
+// Starts the built server and signs in to it, for the scripts in this folder.
+import exec
+import json { Json }
+import settings
+import web
+
+data Login is Json { name: Text, password: Text }
+data Joined is Json { id: Text, token: Text }
+
+pub data Member { id: Text, api: web.Client }
+
+const password = "a long password"
+
+// Starts the server, and waits until it says that it's ready.
+pub fn start() -> exec.Child {
+  program = settings.program("PROGRAM") else panic("PROGRAM isn't set")
+  options = exec.Start {
+    output: :pipe,
+    error: :inherit,
+    overrides: exec.any_environment(),
+    settings: [
+      exec.EnvVar { name: "ADMIN_NAME", value: "boss" },
+      exec.EnvVar { name: "ADMIN_PASSWORD", value: "a long password" },
+    ],
+  }
+
+  :started(server) = exec.start(program, options) else panic("the server didn't start")
+  if Exec.stream(server, :output)?.next() is none { panic("the server didn't start") }
+  server
+}
+
+pub fn enter(url: Url, path: Url, name: Str) -> Member {
+  var api = web.Client { site: web.site(url), timeout: 60s }
+  joined = api.post_json<Joined>(path, json.encode(Login { name, password }))
+  api.auth = web.bearer_from_secret(copy joined.token, url)
+  Member { id: joined.id, api }
+}

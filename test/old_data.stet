@@ -1,0 +1,125 @@
+// Starts the built server on data that the build at commit db6c312 saved, when a bundle could
+// still charge twice for content. old_data/make.sh says what's in it, and old_data/pages.jsonl
+// has its three bundles as that build showed them.
+import exec
+import io
+import json { Json }
+import settings
+import web
+import ./built_server { Member, enter, start }
+
+const old_store = embed "old_data/store/"
+const old_pages: Str = embed "old_data/pages.jsonl"
+
+// A bundle's terms, answers and status.
+data Page is Json {
+  id: Text,
+  revision: Int,
+  status: Text,
+  games: List<Text>,
+  contents: List<Content>,
+  prices: List<FullPrice>,
+  developers: List<Developer>,
+}
+
+data Content { id: Text, title: Text }
+data FullPrice { price: Int, fee: Int }
+data Developer { share: Int, earnings: List<Earned>, consents: Bool, answer: json.Tree }
+data Earned { full: Int, lowest: Int }
+data Buyer is Json { currency: Text = "USD", owns: List<Text> }
+data Quote is Json { price: Int, fee: Int, payouts: Map<Text, Int> }
+data Refusal is Json { error: Text }
+data Warning is Json { overcharges: Bool }
+
+const first_revision = `{"revision":1}`
+
+fn check<T: Equal + Shown>(what: Str, found: T, expected: T) {
+  if found != expected { panic("{what}: found {found}, and expected {expected}") }
+}
+
+// The reply's status, with its code if it's a refusal, as in "409 closed".
+fn outcome(member: Member, path: Url, body: json.Whole) -> Text {
+  :response(reply) = member.api.send(path, web.Request { method: "POST", body: :json(body) })
+    else panic("there was no reply")
+  if reply.status < 400 { return "{reply.status}" }
+  "{reply.status} {json.decode<Refusal>(reply.body).error}"
+}
+
+fn overcharges(member: Member, page: Page) -> Bool {
+  member.api.get_json<Warning>("/bundles/{page.id}").overcharges
+}
+
+fn check_unchanged(member: Member, page: Page) {
+  if member.api.get_json<Page>("/bundles/{page.id}") != page { panic("a bundle has changed") }
+}
+
+// A buyer who has all that the bundle's editions include, and its other games.
+fn owner_of_plain_games(page: Page) -> Buyer {
+  plain = page.contents.filter(game => game.title != "Pack" and game.title != "Complete")
+  Buyer { owns: plain.map(game => game.id) }
+}
+
+fn check_not_for_sale(boss: Member, outsider: Member, page: Page) {
+  path: Url = "/bundles/{page.id}/quote"
+  for buyer in [owner_of_plain_games(page), Buyer { owns: [] }, Buyer { owns: page.games }] {
+    check("a quote", outcome(boss, path, json.encode(buyer)), "409 overcharges")
+    check("an outsider's quote", outcome(outsider, path, json.encode(buyer)), "404 not_found")
+  }
+
+  in_euros = json.encode(Buyer { currency: "EUR", owns: [] })
+  check("a quote in euros", outcome(boss, path, in_euros), "422 not_sold")
+  misspelled = json.encode(Buyer { owns: ["misspelled"] })
+  check("a quote for an unknown game", outcome(boss, path, misspelled), "422 unknown_game")
+  check("overcharges", overcharges(boss, page), true)
+  check_unchanged(boss, page)
+}
+
+fn check_launch_refused(boss: Member, ann: Member, page: Page) {
+  path: Url = "/bundles/{page.id}/launch"
+  check("the saved bundle", (page.status[..], page.prices[0].price), ("ready", 4600))
+  check("a launch", outcome(boss, path, first_revision), "409 overcharges")
+  check("a stale launch", outcome(boss, path, `{"revision":2}`), "409 stale_revision")
+
+  _ = ann.api.request("/bundles/{page.id}/answer", web.Request { method: "DELETE" })
+  check("a launch without consent", outcome(boss, path, first_revision), "409 no_consent")
+  check("an acceptance", outcome(ann, "/bundles/{page.id}/accept", first_revision), "200")
+  check_unchanged(boss, page)
+}
+
+fn check_revision_mends(ann: Member, page: Page) {
+  previewed = ann.api.post_json<Warning>("/bundles/{page.id}/preview", first_revision)
+  check("a preview overcharges", previewed.overcharges, false)
+  revised = ann.api.post_json<Page>("/bundles/{page.id}/revisions", first_revision)
+  check("the revision", (revised.status[..], revised.prices[0].price), ("gathering", 4200))
+  check("the revision overcharges", overcharges(ann, page), false)
+  buyer = json.encode(owner_of_plain_games(page))
+  check("nothing new costs", ann.api.post_json<Quote>("/bundles/{page.id}/quote", buyer).price, 0)
+}
+
+// One of its games has had its price cut since the launch.
+fn check_still_for_sale(boss: Member, page: Page) {
+  check("a plain bundle overcharges", overcharges(boss, page), false)
+  check_unchanged(boss, page)
+  quote = boss.api.post_json<Quote>("/bundles/{page.id}/quote", json.encode(Buyer { owns: [] }))
+  check("its quote", (quote.price, quote.fee, quote.payouts.values()), (2000, 600, [700, 700]))
+}
+
+fn main() {
+  url = settings.url("URL") else panic("URL isn't set")
+  io.make_folders("data")
+  for (name, bytes) in old_store { io.save("data/{name}", bytes) }
+  [open, launched, plain] =
+    old_pages.lines().map(line => json.decode<Page>(line)) else panic("there are three pages")
+
+  server = start()
+  [boss, ann, cy] = ["boss", "ann", "cy"].map(name => enter(url, "/login", name))
+    else panic("there are three members")
+
+  for page in [open, launched] { check_not_for_sale(boss, cy, page) }
+  relaunch = outcome(boss, "/bundles/{launched.id}/launch", first_revision)
+  check("a second launch", relaunch, "409 closed")
+  check_launch_refused(boss, ann, open)
+  check_revision_mends(ann, open)
+  check_still_for_sale(boss, plain)
+  _ = exec.stop(server, :term, 10s)
+}
