@@ -251,6 +251,8 @@ pub fn Bundle.launch(edit self, revision: Int, approval: Approval) {
     identical(self, Bundle { ..old self, stage: :launched(approval) })
   }
 
+  claim if succeeds { @terms.counts_content_once() }
+
   @check_current(revision)
   if not all_consent(@answers, @terms) {
     fail error.conflict("not every developer's conditions hold", code: "no_consent")

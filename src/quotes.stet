@@ -48,6 +48,8 @@ fn quote_of(state: State, bundle: Bundle, buyer: Buyer) -> Quote {
     result.currency == buyer.currency and result.revision == bundle.revision
   }
 
+  claim if succeeds { bundle.terms.counts_content_once() }
+
   // A checkout goes by this to tell whether the bundle is on sale.
   claim if succeeds {
     (result.status is :launched) == (bundle.stage is :launched(_))

@@ -124,6 +124,18 @@ pub spec fn Terms.is_sound(self) -> Bool {
     }
 }
 
+// Whether no game's value, in any currency, has content in it that another's does. Unlike
+// `is_sound`, this is asked of the terms that earlier builds saved too.
+pub spec fn Terms.counts_content_once(self) -> Bool {
+  every market in @markets {
+    editions.are_values(
+      market.sheet.items.map(item => Int(item.value)),
+      @includes,
+      prices_in(@contents, market.currency),
+    )
+  }
+}
+
 // Whether these are the listed games and all that they include, each once.
 pub spec fn are_contents(games: [(Text, Game)], listed: [Text]) -> Bool {
   opaque
@@ -324,6 +336,9 @@ pub fn Terms.quote(self, currency: Str, library: [Text]) -> (Sale, GameSet)? {
   claim if result is some((sale, owned)) and @market_in(currency) is some(market) {
     is_set_of(owned, @contents, library) and sale == market.sheet.sell(owned)
   }
+
+  // Nobody is quoted twice for included content, whichever build saved the terms.
+  claim if result is not none { @counts_content_once() }
 
   // It pays nobody whose games it charges for less than their lowest payout.
   claim if @is_sound() and result is some((sale, owned)) and @market_in(currency) is some(market) {
