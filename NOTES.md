@@ -13,7 +13,8 @@
 ## What must always hold
 1. The store's fee and the developers' payouts add up exactly to what the buyer pays, in the
    currency's smallest unit.
-2. Nobody pays for content that they already own, or twice for content that an edition includes.
+2. Nobody pays for content that they already own, or twice for content that an edition includes,
+   whichever build saved the bundle.
 3. No sale that charges for my games pays me less than the lowest payout that I was shown.
 4. A revision keeps my consent only if all of my conditions still hold.
 5. A bundle launches only when staff approve it, and every developer's conditions hold together.
@@ -44,6 +45,9 @@
 - An acceptance or a minimum replaces the developer's whole last answer. A proposal keeps only their
   minimums, so the share that they propose takes the place of an earlier least share.
 - A proposal is worked out at the bundle's own prices, and a preview at the catalog's present ones.
+  Both go by today's rule, even for a bundle that overcharges.
+- A bundle that overcharges in one currency is sold in none. It's still listed under its saved
+  status, and only its page says `overcharges`.
 - Dropping a currency, or changing other developers' games, ends nobody's consent by itself.
 - A developer who is dropped from a bundle can no longer see it, and their answer is removed.
   Repeating an earlier write under its `Idempotency-Key` still gets the reply that they had then.

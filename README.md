@@ -79,6 +79,12 @@ A bundle's status is `gathering`, `ready`, `launched` or `canceled`. `revision` 
 caller looked at, and any but the latest gets 409. Lists take `?limit=`, and `?from=` with the last
 page's `next`.
 
+A bundle's page has `overcharges`, which is true if today's rule, at the bundle's own saved prices,
+gives any of its games another value than the saved one, in any currency. Only a bundle that an
+earlier build saved can overcharge. It keeps its terms, answers and status, but a launch or a quote
+that nothing else refuses gets 409 `overcharges`. Any revision mends an open one, and may cost it
+some acceptances. **A launched one can't change, so it has to be replaced** by a new bundle.
+
 ## How a sale is worked out
 1. Each game has a value: its price, less the value of what it includes. If a collection costs less
    than its parts, its price is spread over them instead, in proportion to their values. That
@@ -112,6 +118,9 @@ The proofs cover every call that returns, and take the store's library at its wo
   collection that has no value of its own, and isn't a part of it, includes some of that content.
 - An edition's own value is at most its price less the list prices of its plain parts, or else 0,
   whatever else is in the bundle. A plain part includes nothing, and is in none of its other parts.
+- Whichever build saved a bundle, it's only launched or quoted if its values meet those two rules,
+  in every currency. That holds because they're worked out again and compared on every call. Terms
+  that this build works out never overcharge.
 - A quote is for just the games that the buyer lacks, where owning an edition counts as owning all
   that it includes. Its price is their value less the discount. Owning more never costs more.
 - A quote's fee and payouts add up exactly to its price, and none is negative. Each payout is within
@@ -127,7 +136,8 @@ The proofs cover every call that returns, and take the store's library at its wo
   wrong currencies. A withdrawal removes the answer. None of these changes anything else.
 - A revision keeps the answers of those who stay in the bundle. Each of them is then shown as
   consenting exactly if all their conditions hold for the new terms.
-- A bundle launches exactly if it's open, at the named revision, and has every developer's consent.
+- A bundle launches exactly if it's open, at the named revision, has every developer's consent, and
+  doesn't overcharge.
 - A bundle's page says `ready` exactly if it's open and has that consent. Its page and its quotes
   say `launched` exactly if it has launched.
 
@@ -140,9 +150,9 @@ The proofs cover every call that returns, and take the store's library at its wo
 game in it as if it didn't exist. Its own developers and staff always find it.
 
 **Where the proofs stop:**
-- What's said of saved bundles is proved of each change, starting from an empty store. Rows aren't
-  worked out again as they're read, so this trusts those that earlier builds saved. A bundle keeps
-  its games' values until it's revised, even if a later build would work out others.
+- What's said of saved bundles is proved of each change, starting from an empty store. Of a bundle
+  that an earlier build saved, only the games' values are worked out again. The rest, such as its
+  lowest payouts, is trusted.
 - They start from a request's values and end at the record that's sent. Signing in, and reading and
   writing JSON, are the library's.
 
@@ -160,6 +170,7 @@ worked through. If either of the last two were false, the request would fail wit
   `lowest_when_owning`.
 - That no route, list or count tells an outsider or a dropped developer about a bundle. These tests
   find new routes by themselves. They don't compare how long a reply takes.
+- That data from an earlier build opens. test/old_data.stet runs the server on a store that one saved.
 - Requests that race, and crashes and disk failures.
 - The largest bundles. Ten games in 200 currencies took 0.15 s to work out, and ten editions with
   their ten base games in 50 currencies under 2 s.

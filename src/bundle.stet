@@ -246,6 +246,7 @@ pub fn Bundle.launch(edit self, revision: Int, approval: Approval) {
   claim succeeds
     == ((old @stage) is :open
       and revision == @revision
+      and not @terms.overcharges()
       and every developer in @terms.developers { @has_consent_of(developer) })
   claim if succeeds {
     identical(self, Bundle { ..old self, stage: :launched(approval) })
@@ -258,6 +259,7 @@ pub fn Bundle.launch(edit self, revision: Int, approval: Approval) {
     fail error.conflict("not every developer's conditions hold", code: "no_consent")
   }
 
+  @terms.check_fit_to_sell()
   @stage = :launched(approval)
 }
 

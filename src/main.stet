@@ -3,7 +3,8 @@
 //
 // What must never happen, and what stops it:
 // - A sale's fee and payouts don't add up to its price. See the claims on `Sale` and `quote_of`.
-// - A buyer pays twice for some content. See those on `quote_of` and `editions.content_values`.
+// - A buyer pays twice for some content. See those on `quote_of` and `editions.content_values`. For
+//   terms that an earlier build saved, see `Terms.overcharges`.
 // - A sale pays less than the lowest payout that was shown. See quote_proofs.stet. That rests on
 //   `Terms.is_sound`, which `State.rules` proves of every bundle that's saved.
 // - Consent outlasts its conditions, or a bundle launches without it. See the claims in

@@ -43,7 +43,8 @@ fn quote(viewer: MaybeStaff<Text>, request: Request, id: Str, buyer: Buyer) -> Q
 fn quote_of(state: State, bundle: Bundle, buyer: Buyer) -> Quote {
   claim succeeds
     == ((every id in buyer.owns { state.games.row(id) is not none })
-      and bundle.terms.market_in(buyer.currency) is not none)
+      and bundle.terms.market_in(buyer.currency) is not none
+      and not bundle.terms.overcharges())
   claim if succeeds {
     result.currency == buyer.currency and result.revision == bundle.revision
   }

@@ -48,7 +48,7 @@ pub fn Terms.new(plan: Plan, fee: Rate, games: [(Text, Game)]) -> Terms {
     identical(result.plan, plan) and result.fee == fee and is_permutation(result.contents, games)
   }
 
-  claim if succeeds { result.is_sound() }
+  claim if succeeds { result.is_sound() and not result.overcharges() }
 
   if games.size > max_contents {
     fail error.new(422, "a bundle holds up to 20 games with what they include", code: "too_large")
@@ -76,6 +76,10 @@ pub fn Terms.new(plan: Plan, fee: Rate, games: [(Text, Game)]) -> Terms {
         and has_rates(market.sheet, plan, fee, developers)
         and has_items(market, contents, includes, developers)
         and is_worked_out(market, includes)
+    }
+
+    invariant every market in markets {
+      if has_todays_values(market, contents, includes) returns agrees { agrees }
     }
 
     field = "currencies[{at}]"
@@ -106,6 +110,25 @@ pub fn Terms.with_shares(self, shares: Shares) -> Terms {
   }
 
   Terms(Plan { ..@plan, shares }, @fee, @contents)
+}
+
+// Whether today's rule, at the saved prices, gives any game another value than the saved one. That
+// can only be so of terms that an earlier build worked out.
+pub fn Terms.overcharges(self) -> Bool {
+  claim result or @counts_content_once()
+
+  not @markets.all(market => has_todays_values(market, @contents, @includes))
+}
+
+fn has_todays_values(market: Market, contents: [(Text, Game)], includes: [GameSet]) -> Bool {
+  prices = list_prices(contents, market.currency) else panic("terms keep all of their prices")
+  market.sheet.items.map(item => Int(item.value)) == editions.content_values(includes, prices)
+}
+
+pub fn Terms.check_fit_to_sell(self) {
+  if @overcharges() {
+    fail error.conflict("the bundle charges twice for included content", code: "overcharges")
+  }
 }
 
 // Whether all the rest follows from the plan, the fee and the contents. This isn't a claim on the
@@ -330,24 +353,30 @@ pub fn Terms.market_in(self, currency: Str) -> read Market? {
 }
 
 // The sale to a buyer, and which of the contents they already have. `library` has the ids of their
-// games and of all that those include. Returns none if the bundle isn't sold in this currency.
+// games and of all that those include. Returns none if the bundle isn't sold in this currency,
+// and otherwise fails with 409 if it overcharges.
 pub fn Terms.quote(self, currency: Str, library: [Text]) -> (Sale, GameSet)? {
-  claim (result is not none) == (@market_in(currency) is not none)
-  claim if result is some((sale, owned)) and @market_in(currency) is some(market) {
+  claim fails == (@market_in(currency) is not none and @overcharges())
+  claim if succeeds { (result is not none) == (@market_in(currency) is not none) }
+  claim if succeeds and result is some((sale, owned)) and @market_in(currency) is some(market) {
     is_set_of(owned, @contents, library) and sale == market.sheet.sell(owned)
   }
 
   // Nobody is quoted twice for included content, whichever build saved the terms.
-  claim if result is not none { @counts_content_once() }
+  claim if succeeds and result is not none { @counts_content_once() }
 
   // It pays nobody whose games it charges for less than their lowest payout.
-  claim if @is_sound() and result is some((sale, owned)) and @market_in(currency) is some(market) {
+  claim if succeeds
+      and @is_sound()
+      and result is some((sale, owned))
+      and @market_in(currency) is some(market) {
     every d in 0..@developers.size {
       sale.payouts[d] >= market.earnings[d].lowest or not market.sheet.charges_for(d, owned)
     }
   }
 
   market = try @market_in(currency)
+  @check_fit_to_sell()
   owned = game_set(@contents, library)
   if not editions.can_own(@includes, owned) { panic("the lowest payouts left this buyer out") }
   sale = market.sheet.sell(owned)

@@ -72,6 +72,19 @@ test "a buyer pays once for an edition and what it includes, wherever they got i
   expect terms.quote("EUR", []) is none
 }
 
+test "terms overcharge if any saved value is off, even where the total or the currency is right" {
+  games = [game("fern", "ann", 1000), game("moss", "ann", 1000)]
+  plan = Plan { ..plan_for(games, [("ann", 10_000)]), currencies: ["USD", "JPY"] }
+  var terms = Terms(plan, 0, games)
+  expect not terms.overcharges()
+
+  (fern, moss) = each((1001, 1000), (1000, 999), (1001, 999))
+  items = [Item { developer: 0, value: Price(fern) }, Item { developer: 0, value: Price(moss) }]
+  terms.markets[each(0, 1)].sheet.items = items
+  expect terms.overcharges()
+  expect terms.quote("USD", []) fails error.Error { status: 409, .. }
+}
+
 // The tests below make up small catalogs, and try every set of games that a buyer could have
 // bought. What they expect comes from the README's words, and not from the code's helpers.
 type Studio = ann | bo | cy
@@ -167,6 +180,7 @@ fn compare_with_model(
   }
 
   terms = Terms(plan, fee, games)
+  expect not terms.overcharges()
   expect terms.markets.map(it => it.currency) == currencies
   for at, model in models { compare_market(terms, terms.markets[at], model) }
   true

@@ -22,6 +22,7 @@ pub data BundleView is Json {
   organizer: Text,
   revision: Int,
   status: Status,
+  overcharges: Bool,
   approval: Approval?,
   games: List<Text>,
   contents: List<Content>,
@@ -74,7 +75,7 @@ pub spec fn shows_payouts(shown: [Earned], terms: Terms, developer: Int) -> Bool
 
 pub fn bundle_view(id: Str, bundle: Bundle) -> BundleView {
   claim result.revision == bundle.revision and shows_earnings(result.developers, bundle.terms)
-  claim result.status == bundle.status()
+  claim result.status == bundle.status() and result.overcharges == bundle.terms.overcharges()
   claim every shown in result.developers {
     shown.consents == bundle.has_consent_of(shown.id)
       and bundle.terms.plan.shares.get(shown.id) == shown.share
@@ -87,6 +88,7 @@ pub fn bundle_view(id: Str, bundle: Bundle) -> BundleView {
     organizer: bundle.organizer,
     revision: bundle.revision,
     status: bundle.status(),
+    overcharges: terms.overcharges(),
     approval: if bundle.stage is :launched(approval) { approval } else { none },
     games: terms.plan.games,
     contents: terms.contents.map(((game_id, game)) => {
