@@ -202,6 +202,15 @@ test "a draft that can't be sold is refused" {
   })
 }
 
+test "someone who has only joined reads the catalog, but adds no game and drafts no bundle" {
+  with_server(() => {
+    (pair, dee) = (set_up_pair(), enter("/join", "dee"))
+    expect dee.client.get("/games").status() == 200
+    expect dee.post_game("Junk", `{"USD":1}`).status() == 403
+    expect refusal(dee.post_bundle(pair.body())) == "403 not_admitted"
+  })
+}
+
 test "only a bundle's developers and staff see it" {
   with_server(() => {
     pair = set_up_pair()
