@@ -30,14 +30,27 @@ pub BundleIndexes is store.Indexes<Text, Bundle> {
   }
 }
 
+pub type Admission = admitted | taken_back
+
 pub type State {
   pub games: store.Table<Text, Game, store.InMemory, GameIndexes> = store.Table(),
   pub bundles: store.Table<Text, Bundle, store.InMemory, BundleIndexes> = store.Table(),
+  // What staff last decided about a member, by the member's id. Read it through `is_admitted`.
+  pub admissions: store.Table<Text, Admission> = store.Table(),
 }
 
 pub State is store.Tables
 
 pub const database = saved_state.Database<State>.new()
+
+// Whether a member may add games and draft bundles. One whom staff haven't decided on can only have
+// a game from before there were admissions, and is then admitted.
+pub fn State.is_admitted(self, member: Str) -> Bool {
+  match @admissions.get(member) {
+    some(admission) => admission is :admitted
+    none => @games.count_by(it => it.developer, member) > 0
+  }
+}
 
 // The ids that a request has in `field`, and those of all that their games include, each once and
 // in order. Fails with 422 unless they're all in the catalog.
@@ -106,7 +119,17 @@ pub State is saved_state.Stored {
   keeps_members = true
 
   fn rules(before: State, after: State, edit tx: Tx) {
-    State { games, bundles } = after  // A new table won't compile until it's listed here.
+    State { games, bundles, admissions } = after  // A new table won't compile until it's here.
+
+    by_staff = admissions.all_changes(before.admissions, (_, _, _) => tx.role >= access.staff_role)
+    kept_by_staff = tx.keeps_rule("only staff change who is admitted", by_staff)
+    proved require kept_by_staff
+
+    may_add = before.is_admitted(tx.user_id)
+    by_admitted = games.all_changes(before.games, (_, was, _) => was is not none or may_add)
+      and bundles.all_changes(before.bundles, (_, was, _) => was is not none or may_add)
+    kept_by_admitted = tx.keeps_rule("only an admitted member adds a game or a bundle", by_admitted)
+    proved require kept_by_admitted
 
     only_own_games = games.all_old_rows(before.games, game => game.developer == tx.user_id)
       and games.all_new_values(before.games, game => game.developer, id => id == tx.user_id)

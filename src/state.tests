@@ -6,9 +6,10 @@ import ./consent
 import ./terms { Terms }
 
 // Returns whether the rules let `user_id` make this edit, starting from a State in which Ann has
-// one game, and has drafted and accepted a bundle with Bo.
+// one game, and has drafted and accepted a bundle with Bo. Both are admitted.
 fn is_allowed(user_id: Str, make_edit: fn(edit State)) -> Bool {
   var before = State {}
+  for developer in ["ann", "bo"] { before.admissions.put(developer, :admitted) }
   add_game(edit before, "ann", "moss")
   add_bundle(edit before, "ann", "pair")
   change_bundle(edit before, it => it.accept("ann", 1))
@@ -36,6 +37,35 @@ fn add_bundle(edit state: State, organizer: Str, id: Str, ann_share: money.Share
 
 fn reprice(edit state: State) {
   _ = state.games.update("moss", game => { game.prices = Map.of_pairs([("USD", 1)]) })
+}
+
+test "only staff change who is admitted" {
+  var before = State {}
+  before.admissions.put("bo", :taken_back)
+  role = each(0, access.staff_role, access.admin_role)
+  expect passes_rules(before, "ann", role, it => it.admissions.put("ann", :admitted)) == (role > 0)
+  expect passes_rules(before, "ann", role, it => it.admissions.put("cy", :taken_back)) == (role > 0)
+  expect passes_rules(before, "bo", role, it => it.admissions.remove("bo")) == (role > 0)
+}
+
+test "only an admitted member adds a game or a bundle, whatever their role" {
+  (decision, has_game, may_add) = each<(Admission?, Bool, Bool)>(
+    (none, false, false),
+    (none, true, true),
+    (:admitted, false, true),
+    (:admitted, true, true),
+    (:taken_back, false, false),
+    (:taken_back, true, false),
+  )
+
+  var before = State {}
+  add_game(edit before, "bo", "kite")
+  if has_game { add_game(edit before, "ann", "moss") }
+  if decision is some(admission) { before.admissions.put("ann", admission) }
+  role = each(0, access.staff_role, access.admin_role)
+  expect passes_rules(before, "ann", role, it => add_game(edit it, "ann", "fern")) == may_add
+  expect passes_rules(before, "ann", role, it => add_bundle(edit it, "ann", "pair")) == may_add
+  expect passes_rules(before, "ann", role, reprice)
 }
 
 test "only its developer adds or changes a game" {
