@@ -1,10 +1,6 @@
 # Notes
 
 ## Open questions about the spec
-- **Who may sign up?** Taken as anyone, which isn't safe on the open internet. One account's 1,000
-  bundles can take 450 MB and are never deleted, so two can fill a 1 GB server, and others' new rows
-  then get 507. A hundred accounts can hold up a large draft for most of a minute. Quotas for each
-  account wouldn't stop either. The alternative is that staff admit developers.
 - **Does a sale that gives a game away count toward the lowest payout?** Taken as no. An edition
   that costs no more than its parts is free to whoever owns them, and its developer gets 0 whatever
   their minimum. So does a game that a collection marks down to 0. Counting those sales would make
@@ -21,10 +17,14 @@
 6. Nobody can answer for me, or change my games.
 7. Once a bundle has launched, its terms and answers never change.
 8. Only a bundle's present developers and staff can learn anything about it.
+9. Nobody adds a game or a bundle unless they're admitted, and only staff change who is.
 
 ## Other rules
-- Anyone may sign up as a developer. Accounts, games and bundles are never deleted, and what an
-  edition includes and a bundle's title never change.
+- Accounts, games and bundles are never deleted, and what an edition includes and a bundle's title
+  never change.
+- A malformed body gets 400 even from a member who isn't admitted. `not_admitted` comes next.
+- Only the organizer has to be admitted to draft a bundle. Its other developers needn't be.
+- Any member of staff may take back anyone's admission, even an admin's.
 - An edition includes up to 100 games, and only its own developer's.
 - A bundle lists up to ten games, and holds up to 20, counting what its editions include. Its
   ownership combinations times its currencies may come to 3,000,000.

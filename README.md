@@ -27,6 +27,9 @@ enter() {
 ann_id=$(enter /join ann id); ann=$(enter /login ann token)
 bo_id=$(enter /join bo id); bo=$(enter /login bo token)
 boss=$(enter /login boss token)
+for id in $ann_id $bo_id; do
+  curl -s -X PUT "127.0.0.1:8080/developers/$id" -H "Authorization: Bearer $boss"
+done
 
 moss=$(post $ann /games '{"title":"Moss","prices":{"USD":1000,"JPY":1200}}' | jq -r .id)
 deluxe=$(post $ann /games '{"title":"Moss Deluxe","prices":{"USD":1500,"JPY":1700},
@@ -59,10 +62,11 @@ code and a `message`. A write to games or bundles can be retried under an `Idemp
 | `POST /join`, `POST /login` | anyone | `name`, `password`. Returns an `id` and a bearer `token` |
 | `POST /logout` | members | Ends the session |
 | `PUT /staff/:id`, `DELETE /staff/:id` | admins | Appoints or dismisses a member of staff |
+| `PUT /developers/:id`, `DELETE /developers/:id` | staff | Admits a member, or takes that back |
 | `GET /games`, `GET /games/:id` | members | The catalog. The list takes `?developer=` |
-| `POST /games` | members | `title`, `prices`, and for an edition `includes` |
+| `POST /games` | admitted members | `title`, `prices`, and for an edition `includes` |
 | `PUT /games/:id/prices` | its developer | `prices`, which replace the old ones |
-| `POST /bundles` | a developer in it | `title`, `games`, `currencies`, `discount`, `shares` |
+| `POST /bundles` | an admitted developer in it | `title`, `games`, `currencies`, `discount`, `shares` |
 | `GET /bundles`, `GET /bundles/:id` | its developers, staff | The terms, earnings and answers. The list takes `?status=` |
 | `POST /bundles/:id/accept` | its developers | `revision` |
 | `POST /bundles/:id/minimum` | its developers | `revision`, `minimums` for each currency, and optionally a least `share` |
@@ -74,6 +78,11 @@ code and a `message`. A write to games or bundles can be retried under an `Idemp
 | `POST /bundles/:id/launch` | staff | `revision` |
 | `POST /bundles/:id/quote` | its developers, staff | `currency`, and the games that a buyer `owns`. Returns the price, fee and payouts |
 | `GET /healthz` | anyone | Says that the server is up |
+
+Anyone may join and read the catalog, but a member who isn't admitted gets 403 `not_admitted` for a
+new game or bundle. That goes for staff and admins too, who may admit themselves. Taking admission
+back stops nothing else, and the developer's consent stands. An account that was saved before there
+were admissions starts admitted just if it has a game.
 
 A bundle's status is `gathering`, `ready`, `launched` or `canceled`. `revision` is the one that the
 caller looked at, and any but the latest gets 409. Lists take `?limit=`, and `?from=` with the last
@@ -142,6 +151,7 @@ The proofs cover every call that returns, and take the store's library at its wo
   say `launched` exactly if it has launched.
 
 **Proved of every route, including any that's added,** and also checked on every saved change:
+- Only an admitted member adds a game or a bundle, and only staff admit anyone or take that back.
 - Only a game's developer changes it, or includes it in an edition.
 - Nobody answers for another. Only the organizer revises or cancels, and new terms get a new number.
 - Only staff launch, in their own name. A bundle that has launched or been canceled never changes.

@@ -8,8 +8,8 @@ import ./bundle { Bundle, Status }
 import ./catalog { Game }
 import ./state { State }
 
-// Developers have role 0. Staff see every bundle and approve launches, and admins also appoint
-// staff.
+// Developers have role 0. Staff admit developers, see every bundle and approve launches, and admins
+// also appoint staff.
 pub const staff_role = 1
 pub const admin_role = 2
 
@@ -17,6 +17,15 @@ pub const admin_role = 2
 pub fn check_not_admin(member: Member) {
   if member.role >= admin_role {
     fail error.forbidden("that member is an admin", code: "outranked")
+  }
+}
+
+// Only an admitted member may add a game or draft a bundle. Being staff makes no difference.
+pub fn check_admitted(state: State, member: Str) {
+  claim succeeds == state.is_admitted(member)
+
+  if not state.is_admitted(member) {
+    fail error.forbidden("staff have to admit you as a developer", code: "not_admitted")
   }
 }
 

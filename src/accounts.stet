@@ -1,16 +1,18 @@
-// Signing up, logging in and appointing staff. An account can't be deleted, since other people's
-// bundles rest on its games and its consent.
+// Signing up, logging in, appointing staff and admitting developers. An account can't be deleted,
+// since other people's bundles rest on its games and its consent.
 import error
-import server/http { Anyone, NoLimit, Request, Response, SignedIn }
+import server/http { Anyone, NoLimit, Request, Response, SignedIn, Staff }
 import server/members
 import server/verbs { HasRole, Verbs }
 import ./access
-import ./state { database }
+import ./state { Admission, database }
 
 pub fn add_routes(edit router: http.Router<Text>) {
   router.write("POST /logout", log_out)
   router.write("PUT /staff/:id", appoint)
   router.write("DELETE /staff/:id", dismiss)
+  router.write("PUT /developers/:id", admit)
+  router.write("DELETE /developers/:id", take_back)
 
   // These hash a password, so they get a longer time limit.
   router.with(members.slow, group => {
@@ -44,6 +46,22 @@ fn set_role(admin: Admin, request: Request, id: Str, role: Int) -> Response {
   database.write(request, admin.caller, (_, tx) => {
     access.check_not_admin(error.found(tx.members.get(id)))
     members.set_role(edit tx, id, role, members.allowed_by_app(), database)
+    http.empty(204)
+  })
+}
+
+fn admit(staff: Staff<Text>, request: Request, id: Str) -> Response {
+  set_admission(staff, request, id, :admitted)
+}
+
+fn take_back(staff: Staff<Text>, request: Request, id: Str) -> Response {
+  set_admission(staff, request, id, :taken_back)
+}
+
+fn set_admission(staff: Staff<Text>, request: Request, id: Str, admission: Admission) -> Response {
+  database.write(request, staff, (state, tx) => {
+    _ = error.found(tx.members.get(id))
+    state.admissions.put(id, admission)
     http.empty(204)
   })
 }

@@ -53,10 +53,12 @@ fn create(caller: SignedIn<Text>, request: Request, new: NewBundle) -> Response 
   NewBundle { title, games, currencies, discount, shares } = new
   fee = settings.Given<StoreFee>.get()
   prepared = drafting.prepare(request, state => {
+    access.check_admitted(state, caller.id)  // so that a stranger can't keep the server busy
     drafting.draft(state, Plan { games, currencies, discount, shares }, fee)
   })
 
   database.write(request, caller, (state, tx) => {
+    access.check_admitted(state, tx.user_id)  // It may have been taken back meanwhile.
     id = tx.new_id()
     bundle = Bundle(tx.user_id, title, prepared.value().terms)
     state.bundles.insert(id, bundle)

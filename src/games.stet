@@ -55,6 +55,7 @@ data NewGame is Json { title: Title, prices: Prices, includes: Included = [] }
 
 fn create(caller: SignedIn<Text>, request: Request, new: NewGame) -> Response {
   database.write(request, caller, (state, tx) => {
+    access.check_admitted(state, tx.user_id)
     included = state.contents_of("includes", new.includes)
     for part in included { access.check_own_game(tx, state.game(part)) }
     includes = Included.of(included)

@@ -11,6 +11,8 @@
 //   bundle.stet.
 // - Someone acts for another developer, launches without being staff, or changes a bundle that has
 //   launched. `State.rules` refuses those, and it's proved that no route tries.
+// - Someone who isn't admitted adds a game or a bundle, or someone who isn't staff changes who is.
+//   The same goes for those.
 // - An outsider learns of a bundle. See privacy.stet, and the tests of outsiders in main.tests.
 
 import cores

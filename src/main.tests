@@ -14,9 +14,9 @@ import ./terms { Plan }
 
 with scenarios
 
-fn with_server(scene: fn()) {
-  scenarios.run(main, settings: ["ADMIN_NAME=boss", "ADMIN_PASSWORD=boss password"], scene)
-}
+const admin_settings: [Str] = ["ADMIN_NAME=boss", "ADMIN_PASSWORD=boss password"]
+
+fn with_server(scene: fn()) { scenarios.run(main, settings: admin_settings, scene) }
 
 data Person { id: Text, client: TestClient }
 
@@ -25,9 +25,20 @@ fn enter(path: Str, name: Str) -> Person {
   Person { id: reply.text_at("id"), client: as_user(name).with_login(reply) }
 }
 
-fn sign_up(name: Str) -> Person { enter("/join", name) }
+fn join(name: Str) -> Person { enter("/join", name) }
 
 fn log_in(name: Str) -> Person { enter("/login", name) }
+
+fn Person.admit(self, id: Str) -> Reply { @client.put("/developers/{id}", "") }
+
+fn Person.take_back(self, id: Str) -> Reply { @client.delete("/developers/{id}") }
+
+// Joins, and is admitted as a developer.
+fn sign_up(name: Str) -> Person {
+  person = join(name)
+  expect log_in("boss").admit(person.id).status() == 204
+  person
+}
 
 data GameBody is json.Json { title: Text, prices: json.RawJson, includes: List<Text> }
 
@@ -173,7 +184,7 @@ test "a draft shows each developer's lowest payout in each currency, and the buy
 }
 
 test "the store's fee is a setting" {
-  scenarios.run(main, settings: ["STORE_FEE=1250"], () => {
+  scenarios.run(main, settings: admin_settings + ["STORE_FEE=1250"], () => {
     pair = set_up_pair()
     expect pair.ann.client.get(pair.draft()).int_at("prices.0.fee") == 400
   })
@@ -204,10 +215,97 @@ test "a draft that can't be sold is refused" {
 
 test "someone who has only joined reads the catalog, but adds no game and drafts no bundle" {
   with_server(() => {
-    (pair, dee) = (set_up_pair(), enter("/join", "dee"))
+    (pair, dee) = (set_up_pair(), join("dee"))
     expect dee.client.get("/games").status() == 200
-    expect dee.post_game("Junk", `{"USD":1}`).status() == 403
-    expect refusal(dee.post_bundle(pair.body())) == "403 not_admitted"
+    expect_not_admitted(dee, pair)
+
+    // Nothing is looked up or worked out for her.
+    expect refusal(dee.post_game("Junk", `{"USD":1}`, ["none"])) == "403 not_admitted"
+    expect refusal(dee.post_bundle(BundleBody { ..pair.body(), games: ["none"] }))
+      == "403 not_admitted"
+  })
+}
+
+fn expect_not_admitted(person: Person, pair: Pair) {
+  expect refusal(person.post_game("Junk", `{"USD":1}`)) == "403 not_admitted"
+  expect refusal(person.post_bundle(pair.body())) == "403 not_admitted"
+}
+
+test "only staff admit a developer or take that back, and it outlasts a restart" {
+  with_server(() => {
+    (pair, boss, sam, dee) = (set_up_pair(), log_in("boss"), join("sam"), join("dee"))
+    for person in [dee, pair.ann] {
+      for id in [dee.id, pair.bo.id, "nobody"] {
+        expect person.admit(id).status() == 403 and person.take_back(id).status() == 403
+      }
+    }
+
+    expect_not_admitted(dee, pair)
+    _ = boss.client.put("/staff/{sam.id}", "")
+    expect sam.admit("nobody").status() == 404 and sam.take_back("nobody").status() == 404
+    for _ in 0..2 { expect sam.take_back(dee.id).status() == 204 }
+    for _ in 0..2 { expect sam.admit(dee.id).status() == 204 }
+
+    // What Sam decided stands once he's no longer staff.
+    _ = boss.client.delete("/staff/{sam.id}")
+    expect sam.take_back(dee.id).status() == 403
+    kill()
+    start([])
+    expect dee.post_game("Dune", `{"USD":1}`).status() == 201
+  })
+}
+
+test "staff and admins need admission too, and may admit themselves" {
+  with_server(() => {
+    (pair, boss, sam) = (set_up_pair(), log_in("boss"), join("sam"))
+    _ = boss.client.put("/staff/{sam.id}", "")
+    for person in [boss, sam] {
+      expect_not_admitted(person, pair)
+      expect person.admit(person.id).status() == 204
+      expect person.post_game("Dune", `{"USD":1}`).status() == 201
+    }
+
+    _ = boss.client.delete("/staff/{sam.id}")
+    expect sam.post_game("Dune 2", `{"USD":1}`).status() == 201
+  })
+}
+
+test "taking admission back stops new games and bundles, and nothing else" {
+  with_server(() => {
+    (pair, boss) = (set_up_pair(), log_in("boss"))
+    (ann, bo, path) = (pair.ann, pair.bo, pair.agree())
+    for person in [ann, bo] { expect boss.take_back(person.id).status() == 204 }
+    kill()
+    start([])
+    expect_not_admitted(bo, pair)
+    expect bo.client.get(path).text_at("status") == "ready"
+    expect bo.client.delete("{path}/answer").text_at("status") == "gathering"
+    expect boss.client.put("/staff/{bo.id}", "").status() == 204
+    expect_not_admitted(bo, pair)
+
+    cheaper = `{"prices":{"USD":2400,"JPY":3000}}`
+    expect bo.client.put("/games/{pair.kite}/prices", cheaper).status() == 200
+    expect ann.revise(path, at_revision(1)).status() == 201
+    for person in [ann, bo] { expect person.accept(path, 2).status() == 200 }
+    expect boss.launch(path, 2).status() == 200
+  })
+}
+
+test "a game or a draft that races the end of an admission is either saved or refused" {
+  with_server(() => {
+    (pair, boss) = (set_up_pair(), log_in("boss"))
+    statuses = simulate(only: [], () => tasks.map_index(3, i => match i {
+      0 => pair.bo.post_game("Late", `{"USD":1}`).status()
+      1 => pair.bo.post_bundle(pair.body()).status()
+      else => boss.take_back(pair.bo.id).status()
+    }))
+
+    games = boss.client.get("/games?developer={pair.bo.id}").int_at("games.size")
+    bundles = boss.client.get("/bundles").int_at("bundles.size")
+    expect (statuses[0], games) is (201, 2) | (403, 1)
+    expect (statuses[1], bundles) is (201, 1) | (403, 0)
+    expect statuses[2] == 204
+    expect_not_admitted(pair.bo, pair)
   })
 }
 
@@ -744,7 +842,7 @@ fn set_up_customer(name: Str) -> Customer {
   Customer {
     people: [owner.client, partner.client],
     staff: [boss.client],
-    staff_only: ["/staff/*", "/bundles/:id/launch"],
+    staff_only: ["/staff/*", "/developers/*", "/bundles/:id/launch"],
     leavers: [(spare, spare.new_request("POST", "/logout", ""))],
   }
 }

@@ -46,9 +46,18 @@ pub const database = saved_state.Database<State>.new()
 // Whether a member may add games and draft bundles. One whom staff haven't decided on can only have
 // a game from before there were admissions, and is then admitted.
 pub fn State.is_admitted(self, member: Str) -> Bool {
+  claim result == @admits(member)
+
   match @admissions.get(member) {
     some(admission) => admission is :admitted
     none => @games.count_by(it => it.developer, member) > 0
+  }
+}
+
+pub spec fn State.admits(self, member: Str) -> Bool {
+  match @admissions.row(member) {
+    some(admission) => admission is :admitted
+    none => any id: Text { @games.row(id) is some(game) and game.developer == member }
   }
 }
 
@@ -210,6 +219,10 @@ pub State is saved_state.Stored {
     if not tx.skips_proof {
       proved require if before.has_sound_bundles() { after.has_sound_bundles() }
       proved require if before.has_whole_editions() { after.has_whole_editions() }
+
+      // Admission also depends on the games, so the rule on its table doesn't say this by itself.
+      proved require tx.role >= access.staff_role
+        or every member: Text { after.admits(member) == before.admits(member) }
     }
   }
 }

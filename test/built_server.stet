@@ -29,6 +29,10 @@ pub fn start() -> exec.Child {
   server
 }
 
+pub fn Member.admit(self, id: Str) {
+  _ = @api.request("/developers/{id}", web.Request { method: "PUT" })
+}
+
 pub fn enter(url: Url, path: Url, name: Str) -> Member {
   var api = web.Client { site: web.site(url), timeout: 60s }
   joined = api.post_json<Joined>(path, json.encode(Login { name, password }))

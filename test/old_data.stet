@@ -104,6 +104,18 @@ fn check_still_for_sale(boss: Member, page: Page) {
   check("its quote", (quote.price, quote.fee, quote.payouts.values()), (2000, 600, [700, 700]))
 }
 
+fn add_game(member: Member) -> Text {
+  outcome(member, "/games", `{"title":"New","prices":{"USD":1}}`)
+}
+
+// Ann and Bo had games, and Cy and the admin had none.
+fn check_admissions(boss: Member, ann: Member, bo: Member, cy: Member) {
+  for member in [ann, bo] { check("an old developer's game", add_game(member), "201") }
+  for member in [boss, cy] { check("a first game", add_game(member), "403 not_admitted") }
+  _ = boss.api.request("/developers/{bo.id}", web.Request { method: "DELETE" })
+  check("a game once admission is taken back", add_game(bo), "403 not_admitted")
+}
+
 fn main() {
   url = settings.url("URL") else panic("URL isn't set")
   io.make_folders("data")
@@ -111,9 +123,9 @@ fn main() {
   [open, launched, plain] =
     old_pages.lines().map(line => json.decode<Page>(line)) else panic("there are three pages")
 
-  server = start()
-  [boss, ann, cy] = ["boss", "ann", "cy"].map(name => enter(url, "/login", name))
-    else panic("there are three members")
+  var server = start()
+  [boss, ann, bo, cy] = ["boss", "ann", "bo", "cy"].map(name => enter(url, "/login", name))
+    else panic("there are four members")
 
   for page in [open, launched] { check_not_for_sale(boss, cy, page) }
   relaunch = outcome(boss, "/bundles/{launched.id}/launch", first_revision)
@@ -121,5 +133,10 @@ fn main() {
   check_launch_refused(boss, ann, open)
   check_revision_mends(ann, open)
   check_still_for_sale(boss, plain)
+  check_admissions(boss, ann, bo, cy)
+
+  _ = exec.stop(server, :kill, 0s)
+  server = start()
+  check("that game after a restart", add_game(bo), "403 not_admitted")
   _ = exec.stop(server, :term, 10s)
 }

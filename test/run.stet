@@ -84,6 +84,7 @@ fn main() {
   boss = enter(url, "/login", "boss")
   for i in 0..10 {
     developer = enter(url, "/join", "studio{i}")
+    boss.admit(developer.id)
     bases.push(add_game(developer, 900_000_000 - i * 77_777_777, []))
     editions.push(add_game(developer, 1_000_000_000, [bases[i]]))
     developers.push(developer)
