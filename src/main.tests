@@ -643,7 +643,37 @@ test "a cheap collection's saving isn't charged back through another edition of 
   })
 }
 
-// NOTES.md asks whether such an upgrade should count toward the lowest payout.
+test "a developer is shown which of their games a buyer can get for nothing" {
+  with_server(() => {
+    (ann, bo) = (sign_up("ann"), sign_up("bo"))
+    (moss, kite) = (ann.add_game("Moss", `{"USD":1000}`), bo.add_game("Kite", `{"USD":1000}`))
+    deluxe = ann.add_game("Moss Deluxe", `{"USD":1100}`, [moss])
+    shares = Map.of_pairs([(ann.id, 5000), (bo.id, 5000)])
+    body = BundleBody { games: [deluxe, kite], currencies: ["USD"], discount: 0, shares }
+    drafted = ann.post_bundle(body)
+    expect earnings_of(drafted, 0) == (735, 64, "[]")
+
+    path = "/bundles/{drafted.text_at("id")}"
+    _ = ann.client.put("/games/{deluxe}/prices", `{"prices":{"USD":1000}}`)
+    expect earnings_of(ann.client.get(path), 0) == (735, 64, "[]")
+    previewed = ann.client.post("{path}/preview", at_revision(1).finish())
+    for shown in [previewed, ann.revise(path, at_revision(1))] {
+      expect earnings_of(shown, 0) == (700, 700, json.encode([deluxe]))
+      expect earnings_of(shown, 1) == (700, 700, "[]")
+    }
+
+    upgrade = ann.quote(path, "USD", [moss])
+    expect upgrade.int_at("price") == 1000
+    expect [ann, bo].map(it => upgrade.int_at("payouts.{it.id}")) == [0, 700]
+  })
+}
+
+// A developer's `full`, `lowest` and `free` in the bundle's first currency.
+fn earnings_of(shown: Reply, developer: Int) -> (Int, Int, Text) {
+  earned = "developers.{developer}.earnings.0"
+  (shown.int_at("{earned}.full"), shown.int_at("{earned}.lowest"), shown.json_at("{earned}.free"))
+}
+
 test "an edition that costs no more than its parts is free to their owners, whatever the minimum" {
   with_server(() => {
     pair = set_up_pair()
