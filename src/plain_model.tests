@@ -53,6 +53,12 @@ pub fn Model.charge(self, developer: Str, library: [(Text, Game)]) -> Int {
     .sum(((id, it)) => if it.developer == developer { @values[id] } else { 0 })
 }
 
+// The developer's games that have no value of their own, in the order that they're valued in.
+pub fn Model.free_games_of(self, developer: Str) -> List<Text> {
+  theirs = @games.filter(((_, game)) => game.developer == developer).map(((id, _)) => id)
+  @values.keys().filter(id => theirs.has(id) and @values[id] == 0)
+}
+
 pub fn Model.sale_to(self, library: [(Text, Game)]) -> ModelSale {
   subtotal = lacked_by(library, @games).sum(((id, _)) => @values[id])
   price = subtotal * (10_000 - @plan.discount) / 10_000

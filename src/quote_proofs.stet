@@ -25,6 +25,30 @@ pub proof fn quote_pays_what_was_shown(state: State, id: Str, buyer: Buyer) {
   }
 }
 
+// A quote that hands over a developer's game pays them at least the lowest payout that the page
+// shows them, unless the page shows that game as free.
+pub proof fn quote_gives_away_only_what_was_shown(state: State, id: Str, buyer: Buyer) {
+  require state.is_valid()
+  claim if state.bundles.row(id) is some(bundle)
+      and views.bundle_view(id, bundle) returns shown
+      and quote_of(state, bundle, buyer) returns sold {
+    every developer in shown.developers {
+      every earned in developer.earnings {
+        every entry in bundle.terms.contents {
+          if earned.currency == sold.currency
+              and entry.1.developer == developer.id
+              and sold.receives.has(entry.0)
+              and not earned.free.has(entry.0) {
+            sold.payouts.get(developer.id) is some(payout) and payout >= earned.lowest
+          }
+        }
+      }
+    }
+  }
+
+  quote_pays_what_was_shown(state, id, buyer)
+}
+
 // Once a bundle has launched, no quote that charges for a developer's games pays them less than a
 // minimum that they set, or than the lowest payout that they accepted.
 pub proof fn quote_pays_what_was_agreed(state: State, id: Str, buyer: Buyer, developer: Text) {

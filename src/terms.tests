@@ -1,5 +1,7 @@
+import ./bundle { Bundle }
 import ./plain_model { Model, every_library, lacked_by }
 import ./samples { game, plan_for, two_games }
+import ./views
 
 fn refusal_code(plan: Plan, games: [(Text, Game)]) -> Text? {
   _ = Terms(plan, 0, games) catch e { return e.client_code() }
@@ -158,6 +160,24 @@ fn compare_market(terms: Terms, market: Market, model: Model) {
   }
 }
 
+// Checks the page's earnings in the market at position `at` against what each buyer is handed.
+fn compare_free_games(terms: Terms, at: Int, model: Model) {
+  page = views.bundle_view("id", Bundle(terms.developers[0], "Title", terms))
+  for library in every_library(model.games) {
+    sale = terms.sale_to(library, terms.markets[at].currency)
+    for d, developer in page.developers {
+      earned = developer.earnings[at]
+      handed_over =
+        lacked_by(library, model.games).filter(((_, it)) => it.developer == developer.id)
+      expect sale.payouts[d] >= earned.lowest or handed_over.all(((id, _)) => earned.free.has(id))
+    }
+  }
+
+  for developer in page.developers {
+    expect developer.earnings[at].free == model.free_games_of(developer.id)
+  }
+}
+
 // Compares the bundle with the model in each of the currencies, and returns false if both refuse
 // it.
 fn compare_with_model(
@@ -182,7 +202,11 @@ fn compare_with_model(
   terms = Terms(plan, fee, games)
   expect not terms.overcharges()
   expect terms.markets.map(it => it.currency) == currencies
-  for at, model in models { compare_market(terms, terms.markets[at], model) }
+  for at, model in models {
+    compare_market(terms, terms.markets[at], model)
+    compare_free_games(terms, at, model)
+  }
+
   true
 }
 

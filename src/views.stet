@@ -55,7 +55,14 @@ pub data AnswerView {
   proposed_shares: Shares?,
 }
 
-pub data Earned { currency: Text, full: Int, lowest: Int, lowest_when_owning: List<Text> }
+// `free` are the developer's games that a buyer may receive without paying them `lowest`.
+pub data Earned {
+  currency: Text,
+  full: Int,
+  lowest: Int,
+  lowest_when_owning: List<Text>,
+  free: List<Text>,
+}
 
 // Whether each developer is shown with the payouts that the terms have for them.
 pub spec fn shows_earnings(shown: [Developer], terms: Terms) -> Bool {
@@ -142,6 +149,7 @@ fn earned(terms: Terms, developer: Int) -> List<Earned> {
       full: found.full,
       lowest: found.lowest,
       lowest_when_owning: terms.ids_in(found.lowest_when),
+      free: [],
     }
   })
 }
