@@ -1,17 +1,19 @@
 # Notes
 
 ## Open questions about the spec
-- **Does a sale that gives a game away count toward the lowest payout?** Taken as no. An edition
-  that costs no more than its parts is free to whoever owns them, and its developer gets 0 whatever
-  their minimum. So does a game that a collection marks down to 0. Counting those sales would make
-  the lowest payout 0 for every developer with a cheap collection.
+- **Should a game's going free end its developer's consent?** Taken as no. `free` is shown, but it
+  isn't one of an answer's conditions. So a minimum outlasts a revision that makes a game free, if
+  the lowest payout still meets it, and the bundle can launch before its developer looks again.
+  Only their own change of price, or the mending of an overcharge, can do that. The alternative is
+  that every answer also requires that no more of their games are free.
 
 ## What must always hold
 1. The store's fee and the developers' payouts add up exactly to what the buyer pays, in the
    currency's smallest unit.
 2. Nobody pays for content that they already own, or twice for content that an edition includes,
    whichever build saved the bundle.
-3. No sale that charges for my games pays me less than the lowest payout that I was shown.
+3. A sale that hands over a game of mine either pays me at least the lowest payout that I was shown,
+   or hands over only games of mine that I was shown as `free`.
 4. A revision keeps my consent only if all of my conditions still hold.
 5. A bundle launches only when staff approve it, and every developer's conditions hold together.
 6. Nobody can answer for me, or change my games.
@@ -37,6 +39,8 @@
 - The organizer needs a game in the bundle, and has to answer like everyone else.
 - Staff may launch a bundle that has a game of their own.
 - Only the developers of what a buyer lacks are paid.
+- A sale that hands over only a developer's `free` games pays them 0, whatever their minimum, and
+  doesn't count toward their lowest payout. A bundle that overcharges shows `free` by its saved values.
 - A plain acceptance outlasts only a revision that leaves its developer's share and payouts no lower.
 - A revision keeps the prices and the fee that it was made with, even after its launch. New ones
   reach a bundle only by another revision, and so only before its launch.

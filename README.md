@@ -106,7 +106,9 @@ some acceptances. **A launched one can't change, so it has to be replaced** by a
    the buyer lacks. Leftover units go to those who lost most by rounding.
 
 A developer's `full` payout is from a buyer who owns nothing. Their `lowest` is over every buyer who
-is charged for something of theirs, and `lowest_when_owning` says what that buyer has.
+is charged for something of theirs, and `lowest_when_owning` says what that buyer has. `free`
+lists their games whose own value is 0 in that currency, such as an edition that costs no more than
+its parts. A buyer who lacks only those of their games receives them, and the developer gets 0.
 
 ## How consent works
 An answer is a list of conditions, and a developer consents while they all hold. Every answer is
@@ -136,8 +138,10 @@ The proofs cover every call that returns, and take the store's library at its wo
   a unit of what the scaled shares give, and is 0 if the buyer is charged for nothing of theirs.
 - The full and lowest payouts that a bundle shows are those of sales to buyers who could exist. No
   quote of that revision which charges for a developer's games pays them less than that lowest.
-- After the launch, no such quote pays less than a minimum in the developer's last answer, or than
-  the lowest payout that it accepted.
+- A page's `free` has just the developer's games whose value is 0 in that currency. A quote that
+  hands over any other game of theirs pays them at least their lowest payout.
+- After the launch, no quote that charges for their games pays less than a minimum in the
+  developer's last answer, or than the lowest payout that it accepted.
 
 **Proved about consent:**
 - An acceptance, a minimum or a proposal saves conditions that hold exactly when "How consent works"
@@ -176,8 +180,8 @@ worked through. If either of the last two were false, the request would fail wit
 - That an edition of other editions adds no more to a bundle's price than it does when sold alone.
 - That each route hands on what it was sent. Generated answers, revisions, price changes and
   launches are compared with a plain account of who consents and what they're paid.
-- That a valid draft or proposal can be worked out, and a reply's other fields, such as `unmet` and
-  `lowest_when_owning`.
+- That a valid draft or proposal can be worked out, and a reply's other fields, such as `unmet`,
+  `lowest_when_owning` and the order of `free`.
 - That no route, list or count tells an outsider or a dropped developer about a bundle. These tests
   find new routes by themselves. They don't compare how long a reply takes.
 - That data from an earlier build opens. test/old_data.stet runs the server on a store that one saved.

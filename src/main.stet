@@ -5,8 +5,9 @@
 // - A sale's fee and payouts don't add up to its price. See the claims on `Sale` and `quote_of`.
 // - A buyer pays twice for some content. See those on `quote_of` and `editions.content_values`. For
 //   terms that an earlier build saved, see `Terms.overcharges`.
-// - A sale pays less than the lowest payout that was shown. See quote_proofs.stet. That rests on
-//   `Terms.is_sound`, which `State.rules` proves of every bundle that's saved.
+// - A sale pays less than the lowest payout that was shown, and hands over a game that wasn't shown
+//   as free. See quote_proofs.stet. That rests on `Terms.is_sound`, which `State.rules` proves of
+//   every bundle that's saved.
 // - Consent outlasts its conditions, or a bundle launches without it. See the claims in
 //   bundle.stet.
 // - Someone acts for another developer, launches without being staff, or changes a bundle that has

@@ -345,6 +345,30 @@ pub fn Terms.ids_in(self, games: GameSet) -> List<Text> {
   ids
 }
 
+// The ids of a developer's games that have no value of their own in this market, in the order of
+// the contents.
+pub fn Terms.free_games(self, market: Market, developer: Int) -> List<Text> {
+  claim @are_free_games(result, market, developer)
+
+  var ids = List<Text>()
+  for position, item in market.sheet.items {
+    if item.developer == developer and item.value == 0 { ids.push(@contents[position].0) }
+  }
+
+  ids
+}
+
+pub spec fn Terms.are_free_games(self, ids: [Text], market: Market, developer: Int) -> Bool {
+  every id: Text {
+    ids.has(id) == any i, item in market.sheet.items {
+      item.developer == developer
+        and item.value == 0
+        and i < @contents.size
+        and @contents[i].0 == id
+    }
+  }
+}
+
 pub fn Terms.market_in(self, currency: Str) -> read Market? {
   claim (result is not none) == @markets.any(market => market.currency == currency)
   claim if result is some(market) { market.currency == currency and @markets.has(market) }

@@ -64,7 +64,7 @@ pub data Earned {
   free: List<Text>,
 }
 
-// Whether each developer is shown with the payouts that the terms have for them.
+// Whether each developer is shown with the payouts and free games that the terms have for them.
 pub spec fn shows_earnings(shown: [Developer], terms: Terms) -> Bool {
   shown.size == terms.developers.size and every d, developer in shown {
     developer.id == terms.developers[d] and shows_payouts(developer.earnings, terms, d)
@@ -77,6 +77,7 @@ pub spec fn shows_payouts(shown: [Earned], terms: Terms, developer: Int) -> Bool
       and shown[i].currency == market.currency
       and shown[i].full == found.full
       and shown[i].lowest == found.lowest
+      and terms.are_free_games(shown[i].free, market, developer)
   }
 }
 
@@ -149,7 +150,7 @@ fn earned(terms: Terms, developer: Int) -> List<Earned> {
       full: found.full,
       lowest: found.lowest,
       lowest_when_owning: terms.ids_in(found.lowest_when),
-      free: [],
+      free: terms.free_games(market, developer),
     }
   })
 }
