@@ -699,6 +699,45 @@ test "a quote needs one of the bundle's currencies, and games that exist" {
   })
 }
 
+fn Person.change_password(self, old_password: Str, new_password: Str) -> Reply {
+  body = json.object().put("old_password", old_password).put("new_password", new_password)
+  @client.post("/password", body.finish())
+}
+
+fn send_login(path: Str, name: Str, password: Str) -> Reply {
+  anonymous().post(path, json.object().put("name", name).put("password", password).finish())
+}
+
+fn Person.is_signed_in(self) -> Bool {
+  status = @client.get("/games").status()
+  expect status is 200 | 401
+  status == 200
+}
+
+test "a new password shuts out whoever had the old one, or a token" {
+  with_server(() => {
+    pair = set_up_pair()
+    (ann, thief, path) = (pair.ann, log_in("ann"), pair.agree())
+    expect ann.change_password("a wrong guess", "only I know this").status() == 403
+    expect ann.is_signed_in() and thief.is_signed_in()
+    expect send_login("/login", "ann", "only I know this").status() == 401
+
+    changed = ann.change_password("ann password", "only I know this")
+    expect changed.status() == 200
+    renewed = as_user("ann").with_header("authorization", "Bearer {changed.text_at("token")}")
+    if each(false, true) {
+      kill()
+      start([])
+    }
+
+    expect not ann.is_signed_in() and not thief.is_signed_in() and pair.bo.is_signed_in()
+    expect thief.client.delete("{path}/answer").status() == 401
+    expect send_login("/login", "ann", "ann password").status() == 401
+    expect send_login("/login", "ann", "only I know this").status() == 200
+    expect consents(renewed.get(path)) == "true true"
+  })
+}
+
 // Cy has a game in the bundle at first. Ann drops it, and she and Bo accept revision 2.
 fn Pair.drop(self, cy: Person, cys_game: Text) -> Text {
   shares = Map.of_pairs([(@ann.id, 4000), (@bo.id, 3000), (cy.id, 3000)])
