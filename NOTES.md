@@ -63,4 +63,8 @@
 - A quote records no sale, and works in any status, so a checkout has to look for `launched`. It's
   refused if it names a game that isn't in the catalog.
 - A retried write whose reply was over 1 MiB isn't done again, but gets 409 `already_done`.
-- An admin can't be removed, and their role can't be changed. Nor can any password.
+- An admin can't be removed, and their role can't be changed.
+- A new password needs 8 to 4,096 characters, and can't be a well-known one or the member's name.
+  That's checked before the old password. It may be the same as the old one, which still ends the
+  other sessions. After five wrong old passwords, a member gets one try every 30 s.
+- Nobody can reset a password, so it stays with whoever changes it first, even a thief.

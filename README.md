@@ -12,7 +12,7 @@ propose other shares, and store staff launch the bundle once everyone's conditio
 
 | Setting | What it is | Default |
 |-|-|-|
-| `ADMIN_NAME`, `ADMIN_PASSWORD` | An admin to add, who is staff and appoints other staff | none |
+| `ADMIN_NAME`, `ADMIN_PASSWORD` | An admin to add, who is staff and appoints other staff. A restart doesn't reset their password | none |
 | `STORE_FEE` | The store's part of each sale, in basis points | 3000, which is 30% |
 | `HOST`, `PORT` | Where it listens | 127.0.0.1, 8080 |
 | `DATA` | The folder for its data | data |
@@ -61,6 +61,7 @@ code and a `message`. A write to games or bundles can be retried under an `Idemp
 |-|-|-|
 | `POST /join`, `POST /login` | anyone | `name`, `password`. Returns an `id` and a bearer `token` |
 | `POST /logout` | members | Ends the session |
+| `POST /password` | members | `old_password`, `new_password`. Ends all of the member's sessions, and returns a new `token` |
 | `PUT /staff/:id`, `DELETE /staff/:id` | admins | Appoints or dismisses a member of staff |
 | `PUT /developers/:id`, `DELETE /developers/:id` | staff | Admits a member, or takes that back |
 | `GET /games`, `GET /games/:id` | members | The catalog. The list takes `?developer=` |
@@ -184,6 +185,7 @@ worked through. If either of the last two were false, the request would fail wit
   `lowest_when_owning` and the order of `free`.
 - That no route, list or count tells an outsider or a dropped developer about a bundle. These tests
   find new routes by themselves. They don't compare how long a reply takes.
+- That a new password ends the old one and every earlier token, and is held to joining's rules.
 - That data from an earlier build opens. test/old_data.stet runs the server on a store that one saved.
 - Requests that race, and crashes and disk failures.
 - The largest bundles. Ten games in 200 currencies took 0.15 s to work out, and ten editions with

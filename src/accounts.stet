@@ -1,6 +1,8 @@
-// Signing up, logging in, appointing staff and admitting developers. An account can't be deleted,
-// since other people's bundles rest on its games and its consent.
+// Signing up, logging in, changing a password, appointing staff and admitting developers. An
+// account can't be deleted, since other people's bundles rest on its games and its consent.
 import error
+import unicode
+import server/account
 import server/http { Anyone, NoLimit, Request, Response, SignedIn, Staff }
 import server/members
 import server/verbs { HasRole, Verbs }
@@ -18,6 +20,7 @@ pub fn add_routes(edit router: http.Router<Text>) {
   router.with(members.slow, group => {
     group.write("POST /join", join)
     group.write("POST /login", log_in)
+    group.write("POST /password", change_password)
   })
 }
 
@@ -32,6 +35,29 @@ fn log_in(_: Anyone<NoLimit>, request: Request) -> Response {
 
 fn log_out(caller: SignedIn<Text>, request: Request) -> Response {
   members.log_out(request, caller, database)
+}
+
+// Ends all of the member's sessions, and responds as a login does.
+fn change_password(caller: SignedIn<Text>, request: Request) -> Response {
+  old_password = account.password_in(request, "old_password")
+  new_password = account.password_in(request, "new_password")
+  check_not_own_name(request, caller.id)
+  members.new_password(request, caller, old_password, new_password, database, (_, member) => {
+    member.to_response()
+  })
+}
+
+// server/members has this rule for joining, but leaves it out for a new password.
+fn check_not_own_name(request: Request, id: Str) {
+  // A Password can't be compared. This only fails for one that has a NUL, which no name does.
+  typed = account.text_in(request, "new_password") catch _ { return }
+  member = database.members().get(id) else panic("the caller is a member")
+  if unicode.name_key(typed) == unicode.name_key(member.name) {
+    fail error.bad_request(
+      "the password can't be the name that you sign in with",
+      code: "bad_password",
+    )
+  }
 }
 
 type Admin = HasRole<Text, access.admin_role>

@@ -738,6 +738,72 @@ test "a new password shuts out whoever had the old one, or a token" {
   })
 }
 
+test "a new password that joining would refuse is refused likewise, and changes nothing" {
+  with_server(() => {
+    name = "marguérite"
+    password = each<Text>("", "short", "iloveyou", "x".repeat(4097), name, " MARGUE\u{301}RITE")
+    refused = send_login("/join", name, password)
+    expect refused.status() == 400
+
+    member = join(name)
+    changed = member.change_password("{name} password", password)
+    expect (changed.status(), changed.body) == (400, refused.body)
+    expect member.is_signed_in() and log_in(name).is_signed_in()
+  })
+}
+
+test "a new password may have a NUL, as it may for joining" {
+  with_server(() => {
+    expect join("ann").change_password("ann password", "only\u{0}I know").status() == 200
+    expect send_login("/login", "ann", "only\u{0}I know").status() == 200
+  })
+}
+
+test "an admin's new password outlasts a restart with the old settings" {
+  with_server(() => {
+    dee = join("dee")
+    expect log_in("boss").change_password("boss password", "only I know this").status() == 200
+    kill()
+    start([])
+    expect send_login("/login", "boss", "boss password").status() == 401
+    boss = as_user("boss").with_login(send_login("/login", "boss", "only I know this"))
+    expect boss.put("/staff/{dee.id}", "").status() == 204
+  })
+}
+
+test "a login that races a new password gets no token that outlasts it" {
+  with_server(() => {
+    ann = join("ann")
+    replies = simulate(only: [], () => tasks.map_index(2, i => if i == 0 {
+      ann.change_password("ann password", "only I know this")
+    } else {
+      send_login("/login", "ann", "ann password")
+    }))
+
+    expect replies[0].status() == 200
+    if replies[1].status() == 200 {
+      expect as_user("thief").with_login(replies[1]).get("/games").status() == 401
+    }
+  })
+}
+
+test "of two new passwords that are sent at once, just one is set" {
+  with_server(() => {
+    sessions = [join("ann"), log_in("ann")]
+    statuses = simulate(only: [], () => {
+      tasks.map_index(
+        2,
+        i => sessions[i].change_password("ann password", "new secret {i}").status(),
+      )
+    })
+
+    expect statuses.count(status => status == 200) == 1
+    for i, status in statuses {
+      expect (send_login("/login", "ann", "new secret {i}").status() == 200) == (status == 200)
+    }
+  })
+}
+
 // Cy has a game in the bundle at first. Ann drops it, and she and Bo accept revision 2.
 fn Pair.drop(self, cy: Person, cys_game: Text) -> Text {
   shares = Map.of_pairs([(@ann.id, 4000), (@bo.id, 3000), (cy.id, 3000)])
@@ -870,13 +936,15 @@ test "no reply tells an outsider that a bundle was drafted" {
     _ = cy.revise(path, at_revision(1).put("shares", shares))
     _ = cy.client.post("{path}/proposal", at_revision(1).put("shares", shares).finish())
     _ = cy.set_minimum(path, 1, `{"USD":1}`)
+    _ = cy.change_password("a wrong guess", "only I know this")
     worlds.also_get(["/bundles?status=gathering"])
   })
 }
 
 // Two developers who share bundles, for the tests below, which find each route by themselves.
 fn set_up_customer(name: Str) -> Customer {
-  (owner, spare) = (sign_up(name), log_in(name).client)
+  expect sign_up(name).change_password("{name} password", "{name} password").status() == 200
+  (owner, spare) = (log_in(name), log_in(name).client)
   partner = sign_up("{name}2")
   other = partner.add_game("{name} partner's game", `{"USD":700,"JPY":800}`)
   base = owner.add_game("{name} game", `{"USD":1000}`)
@@ -922,6 +990,7 @@ test "each route keeps developers apart" {
 }
 
 test "no sequence of requests breaks a rule" (seed: request_search.Seed) {
+  set_time_limit(120s)
   request_search.run(with_server, seed, set_up_customer)
 }
 
