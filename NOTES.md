@@ -40,8 +40,9 @@
 - Staff may launch a bundle that has a game of their own.
 - Only the developers of what a buyer lacks are paid.
 - A sale that hands over only a developer's `free` games pays them 0, whatever their minimum, and
-  doesn't count toward their lowest payout. A bundle that overcharges shows `free` by its saved values.
-- A plain acceptance outlasts only a revision that leaves its developer's share and payouts no lower.
+  doesn't count toward their lowest payout.
+- A plain acceptance outlasts only a revision that leaves that developer's share and payouts no
+  lower.
 - A revision keeps the prices and the fee that it was made with, even after its launch. New ones
   reach a bundle only by another revision, and so only before its launch.
 - Conditions stand until their developer answers again or withdraws, which they may do until the
@@ -49,9 +50,10 @@
 - An acceptance or a minimum replaces the developer's whole last answer. A proposal keeps only their
   minimums, so the share that they propose takes the place of an earlier least share.
 - A proposal is worked out at the bundle's own prices, and a preview at the catalog's present ones.
-  Both go by today's rule, even for a bundle that overcharges.
+  Both go by today's rule, even for a bundle that overcharges. If that rule makes all of one
+  developer's games free, they get 422 `all_free`, as does a revision that doesn't change that.
 - A bundle that overcharges in one currency is sold in none. It's still listed under its saved
-  status, and only its page says `overcharges`.
+  status, and only its page says `overcharges`. Its earnings and `free` go by its saved values.
 - Dropping a currency, or changing other developers' games, ends nobody's consent by itself.
 - A developer who is dropped from a bundle can no longer see it, and their answer is removed.
   Repeating an earlier write under its `Idempotency-Key` still gets the reply that they had then.
@@ -66,5 +68,5 @@
 - An admin can't be removed, and their role can't be changed.
 - A new password needs 8 to 4,096 characters, and can't be a well-known one or the member's name.
   That's checked before the old password. It may be the same as the old one, which still ends the
-  other sessions. After five wrong old passwords, a member gets one try every 30 s.
+  other sessions. After five wrong old passwords, further tries are slowed, and may get 429.
 - Nobody can reset a password, so it stays with whoever changes it first, even a thief.

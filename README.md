@@ -92,7 +92,7 @@ page's `next`.
 A bundle's page has `overcharges`, which is true if today's rule, at the bundle's own saved prices,
 gives any of its games another value than the saved one, in any currency. Only a bundle that an
 earlier build saved can overcharge. It keeps its terms, answers and status, but a launch or a quote
-that nothing else refuses gets 409 `overcharges`. Any revision mends an open one, and may cost it
+that nothing else refuses gets 409 `overcharges`. A revision mends an open one, and may cost it
 some acceptances. **A launched one can't change, so it has to be replaced** by a new bundle.
 
 ## How a sale is worked out
@@ -185,8 +185,12 @@ worked through. If either of the last two were false, the request would fail wit
   `lowest_when_owning` and the order of `free`.
 - That no route, list or count tells an outsider or a dropped developer about a bundle. These tests
   find new routes by themselves. They don't compare how long a reply takes.
+- That staff's routes admit and take back just the member they name, and that a stranger's draft is
+  refused before it's worked out.
 - That a new password ends the old one and every earlier token, and is held to joining's rules.
-- That data from an earlier build opens. test/old_data.stet runs the server on a store that one saved.
+- That an earlier build's data opens, and that its bundles which don't overcharge still sell.
+  test/old_data.stet runs the server on a store that such a build saved.
 - Requests that race, and crashes and disk failures.
 - The largest bundles. Ten games in 200 currencies took 0.15 s to work out, and ten editions with
-  their ten base games in 50 currencies under 2 s.
+  their ten base games in 50 currencies under 2 s. Checking for an overcharge adds up to about 15 ms
+  to a page or a quote, for a chain of 20 editions in 200 currencies.

@@ -54,6 +54,7 @@ pub fn State.is_admitted(self, member: Str) -> Bool {
   }
 }
 
+// The same in terms of rows, so that a claim can speak of every member.
 pub spec fn State.admits(self, member: Str) -> Bool {
   match @admissions.row(member) {
     some(admission) => admission is :admitted
