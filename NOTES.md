@@ -1,11 +1,11 @@
 # Notes
 
 ## Open questions about the spec
-- **Should a game's going free end its developer's consent?** Taken as no. `free` is shown, but it
-  isn't one of an answer's conditions. So a minimum outlasts a revision that makes a game free, if
-  the lowest payout still meets it, and the bundle can launch before its developer looks again.
-  Only their own change of price, or the mending of an overcharge, can do that. The alternative is
-  that every answer also requires that no more of their games are free.
+- **What does a second replacement carry for a developer who answered a canceled one?** If it took
+  just their answer to the launched bundle, the organizer could undo a higher minimum or a
+  withdrawal by canceling and replacing again, against rule 11. So it's taken that the carried
+  answer also gets the conditions that they stated last, and that none is carried if they last
+  withdrew. The alternative is that what's said in a replacement goes when it's canceled.
 
 ## What must always hold
 1. The store's fee and the developers' payouts add up exactly to what the buyer pays, in the
@@ -17,14 +17,22 @@
 4. A revision keeps my consent only if all of my conditions still hold.
 5. A bundle launches only when staff approve it, and every developer's conditions hold together.
 6. Nobody can answer for me, or change my games.
-7. Once a bundle has launched, its terms and answers never change.
-8. Only a bundle's present developers and staff can learn anything about it.
+7. Once a bundle has launched, its terms, answers and approval never change. Its only change is to
+   end, and then it never changes again.
+8. Only a bundle's present developers and staff can learn anything about it, apart from the answers
+   that are carried into a replacement.
 9. Nobody adds a game or a bundle unless they're admitted, and only staff change who is.
+10. A bundle and its replacement are never both launched, and the changeover leaves no moment when
+    neither is, even in a crash or a race.
+11. A replacement has my consent only if all of the conditions that I last stated hold for it.
+12. A bundle launches only at the prices that the catalog has at that moment. One that an earlier
+    build launched may not have.
 
 ## Other rules
 - Accounts, games and bundles are never deleted, and what an edition includes and a bundle's title
   never change.
-- A malformed body gets 400 even from a member who isn't admitted. `not_admitted` comes next.
+- A malformed body gets 400 even from a member who isn't admitted. For a new game or bundle,
+  `not_admitted` comes next.
 - Only the organizer has to be admitted to draft a bundle. Its other developers needn't be.
 - Any member of staff may take back anyone's admission, even an admin's.
 - An edition includes up to 100 games, and only its own developer's.
@@ -33,7 +41,8 @@
 - A region is a currency, so two that share one have the same prices. Tax and exchange rates are
   left out.
 - A price is from 0 to 1,000,000,000 units, in up to 200 currencies. A currency is any three capital
-  letters. A developer may have 1,000 games, and organize 1,000 bundles.
+  letters. A developer may have 1,000 games, and organize 1,000 bundles, counting
+  replacements and those that were canceled or have ended.
 - Every game in a bundle, included or listed, needs a price in each of its currencies. In each of
   them, every developer needs something that isn't free. A share is at least one basis point.
 - The organizer needs a game in the bundle, and has to answer like everyone else.
@@ -41,10 +50,20 @@
 - Only the developers of what a buyer lacks are paid.
 - A sale that hands over only a developer's `free` games pays them 0, whatever their minimum, and
   doesn't count toward their lowest payout.
+- A game's going free doesn't end its developer's consent. `free` is shown, but it isn't one of an
+  answer's conditions.
 - A plain acceptance outlasts only a revision that leaves that developer's share and payouts no
   lower.
 - A revision keeps the prices and the fee that it was made with, even after its launch. New ones
-  reach a bundle only by another revision, and so only before its launch.
+  reach an open bundle by another revision, and a launched one only by a replacement.
+- A price that's changed and then changed back doesn't count as changed, and nor does one in a
+  currency that the bundle isn't sold in.
+- A replacement stays open when the old bundle ends, and can still launch. If it's canceled then,
+  there can't be another.
+- A replacement may leave out developers of the old bundle. Its launch ends that without their
+  consent, and they see only the ending.
+- A member of staff with a game in a bundle ends it as a developer does, and so withdraws from its
+  replacement. Launching the replacement withdraws nothing.
 - Conditions stand until their developer answers again or withdraws, which they may do until the
   launch. So consent that one revision loses comes back if a later one meets the conditions.
 - An acceptance or a minimum replaces the developer's whole last answer. A proposal keeps only their
