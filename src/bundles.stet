@@ -31,14 +31,20 @@ BundleList is Json { writes_null = true }
 
 fn list(viewer: MaybeStaff<Text>, request: Request, wanted: Wanted) -> BundleList {
   database.read(request, state => {
-    page =
-      access.bundle_page(state, viewer, wanted.status, wanted.from, wanted.limit, views.summary)
+    Wanted { status, from, limit } = wanted
+    page = access.bundle_page(state, viewer, status, from, limit, (id, bundle) => {
+      views.summary(state, id, bundle)
+    })
+
     BundleList { bundles: page.items, next: page.next }
   })
 }
 
 fn show(viewer: MaybeStaff<Text>, request: Request, id: Str) -> BundleView {
-  database.read(request, state => views.bundle_view(id, access.bundle_to_see(state, viewer, id)))
+  database.read(
+    request,
+    state => views.bundle_view(state, id, access.bundle_to_see(state, viewer, id)),
+  )
 }
 
 data NewBundle is Json {
@@ -62,7 +68,7 @@ fn create(caller: SignedIn<Text>, request: Request, new: NewBundle) -> Response 
     id = tx.new_id()
     bundle = Bundle(tx.user_id, title, prepared.value().terms)
     state.bundles.insert(id, bundle)
-    Created(views.bundle_view(id, bundle)).respond()
+    Created(views.bundle_view(state, id, bundle)).respond()
   })
 }
 
@@ -96,7 +102,7 @@ fn revise(caller: SignedIn<Text>, request: Request, id: Str, changes: Changes) -
     var bundle = access.bundle_of_organizer(state, tx.user_id, id)
     bundle.revise(changes.revision, prepared.value().terms)
     state.bundles.put(id, bundle)
-    Created(views.bundle_view(id, bundle)).respond()
+    Created(views.bundle_view(state, id, bundle)).respond()
   })
 }
 
@@ -108,7 +114,7 @@ fn preview(viewer: MaybeStaff<Text>, request: Request, id: Str, changes: Changes
     bundle.check_current(changes.revision)
     drafted = drafting.draft(state, changes.applied_to(bundle.terms.plan), fee)
     bundle.revise(changes.revision, drafted.terms)
-    views.bundle_view(id, bundle)
+    views.bundle_view(state, id, bundle)
   })
 }
 
@@ -117,6 +123,6 @@ fn cancel(caller: SignedIn<Text>, request: Request, id: Str) -> Response {
     var bundle = access.bundle_of_organizer(state, tx.user_id, id)
     bundle.cancel()
     state.bundles.put(id, bundle)
-    http.json_of(200, views.bundle_view(id, bundle))
+    http.json_of(200, views.bundle_view(state, id, bundle))
   })
 }

@@ -18,6 +18,6 @@ fn launch(staff: Staff<Text>, request: Request, id: Str, reviewed: Reviewed) -> 
     var bundle = error.found(state.bundles.get(id))
     bundle.launch(reviewed.revision, Approval { by: tx.user_id, at: tx.now })
     state.bundles.put(id, bundle)
-    http.json_of(200, views.bundle_view(id, bundle))
+    http.json_of(200, views.bundle_view(state, id, bundle))
   })
 }

@@ -564,7 +564,9 @@ test "nothing changes a bundle that has launched or been canceled" {
     _ = bo.client.put("/games/{pair.kite}/prices", `{"prices":{"USD":1}}`)
     kill()
     start([])
-    expect bo.client.get(path).body == closed.body
+    cut = [price_change(pair.kite, "USD", 2500, 1), price_change(pair.kite, "JPY", 3000, none)]
+    expect bo.client.get(path).body
+      == closed.body.replace(`"price_changes":[]`, "\"price_changes\":{json.encode(cut)}")
   })
 }
 
@@ -696,6 +698,112 @@ test "a quote needs one of the bundle's currencies, and games that exist" {
     expect refusal(pair.bo.quote(path, "USD", ["misspelled"])) == "422 unknown_game"
     expect pair.bo.client.post("{path}/quote", `{"currency":"USD"}`).status() == 400
     expect sign_up("cy").quote(path, "USD", []).status() == 404
+  })
+}
+
+// Ann's Moss, Bo's Kite and Cy's Reed, for the tests of what follows a launch.
+data Trio { ann: Person, bo: Person, cy: Person, boss: Person, moss: Text, kite: Text, reed: Text }
+
+fn set_up_trio() -> Trio {
+  (ann, bo, cy) = (sign_up("ann"), sign_up("bo"), sign_up("cy"))
+  moss = ann.add_game("Moss", `{"USD":1999}`)
+  kite = bo.add_game("Kite", `{"USD":1499}`)
+  reed = cy.add_game("Reed", `{"USD":999}`)
+  Trio { ann, bo, cy, boss: log_in("boss"), moss, kite, reed }
+}
+
+fn Trio.halves(self, partner: Person) -> Map<Text, Int> {
+  Map.of_pairs([(@ann.id, 5000), (partner.id, 5000)])
+}
+
+fn path_of(shown: Reply) -> Text { "/bundles/{shown.text_at("id")}" }
+
+// Has Ann draft a bundle of this game of hers and Kite, and returns its path.
+fn Trio.draft(self, anns_game: Text) -> Text {
+  body = BundleBody { games: [anns_game, @kite], currencies: ["USD"], shares: @halves(@bo) }
+  path_of(@ann.post_bundle(body))
+}
+
+// A bundle of Moss and Kite, on which Ann has set a minimum of 600, and which Bo has accepted.
+fn Trio.agree(self) -> Text {
+  path = @draft(@moss)
+  expect @ann.set_minimum(path, 1, `{"USD":600}`).status() == 200
+  expect @bo.accept(path, 1).text_at("status") == "ready"
+  path
+}
+
+fn Person.set_prices(self, game: Str, prices: Str) {
+  body = json.object().put("prices", raw(prices)).finish()
+  expect @client.put("/games/{game}/prices", body).status() == 200
+}
+
+data ShownChange is json.Json { game: Text, currency: Text, saved: Int, now: Int? }
+
+fn price_change(game: Str, currency: Str, saved: Int, now: Int?) -> ShownChange {
+  ShownChange { game, currency, saved, now }
+}
+
+// A page's status, and its price in the first currency.
+fn status_and_price(shown: Reply) -> Text {
+  "{shown.text_at("status")} {shown.int_at("prices.0.price")}"
+}
+
+test "a bundle's page and list entry show which prices have changed in the catalog" {
+  with_server(() => {
+    trio = set_up_trio()
+    (ann, bo, path) = (trio.ann, trio.bo, trio.agree())
+    bo.set_prices(trio.kite, `{"USD":499}`)
+    shown = ann.client.get(path)
+    expect status_and_price(shown) == "ready 2798"
+    expect shown.json_at("price_changes")
+      == json.encode([price_change(trio.kite, "USD", 1499, 499)])
+    for person in [ann, trio.boss] {
+      expect person.client.get("/bundles").json_at("bundles.0.prices_changed") == "true"
+    }
+
+    previewed = ann.client.post("{path}/preview", at_revision(1).finish())
+    expect previewed.json_at("price_changes") == "[]"
+
+    bo.set_prices(trio.kite, `{"EUR":1299}`)
+    expect ann.client.get(path).json_at("price_changes")
+      == "[\{\"game\":\"{trio.kite}\",\"currency\":\"USD\",\"saved\":1499}]"
+
+    bo.set_prices(trio.kite, `{"USD":1499,"EUR":1299}`)
+    expect ann.client.get(path).json_at("price_changes") == "[]"
+    expect ann.client.get("/bundles").json_at("bundles.0.prices_changed") == "false"
+    expect trio.boss.launch(path, 1).status() == 200
+  })
+}
+
+test "a change to an included game's price counts, until a revision takes it up" {
+  with_server(() => {
+    trio = set_up_trio()
+    ann = trio.ann
+    path = trio.draft(ann.add_game("Moss Deluxe", `{"USD":2499}`, [trio.moss]))
+    ann.set_prices(trio.moss, `{"USD":999}`)
+    shown = ann.client.get(path)
+    expect shown.json_at("price_changes")
+      == json.encode([price_change(trio.moss, "USD", 1999, 999)])
+    expect earnings_of(shown, 0).1 == 187
+    expect refusal(trio.boss.launch(path, 1)) == "409 no_consent"
+
+    revised = ann.revise(path, at_revision(1))
+    expect revised.json_at("price_changes") == "[]"
+    expect revised.int_at("prices.0.price") == 3198 and earnings_of(revised, 0).1 == 630
+  })
+}
+
+test "price changes are in the order of the contents, and then of the bundle's currencies" {
+  with_server(() => {
+    pair = set_up_pair()
+    path = pair.draft()
+    pair.ann.set_prices(pair.deluxe, `{"JPY":1,"EUR":2,"USD":1501}`)
+    pair.bo.set_prices(pair.kite, `{"JPY":0,"USD":2500}`)
+    expect pair.ann.client.get(path).json_at("price_changes") == json.encode([
+      price_change(pair.kite, "JPY", 3000, 0),
+      price_change(pair.deluxe, "USD", 1500, 1501),
+      price_change(pair.deluxe, "JPY", 1700, 1),
+    ])
   })
 }
 

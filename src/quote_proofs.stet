@@ -6,7 +6,7 @@ part of quotes
 pub proof fn quote_pays_what_was_shown(state: State, id: Str, buyer: Buyer) {
   require state.is_valid()
   claim if state.bundles.row(id) is some(bundle)
-      and views.bundle_view(id, bundle) returns shown
+      and views.bundle_view(state, id, bundle) returns shown
       and quote_of(state, bundle, buyer) returns sold
       and bundle.terms.market_in(buyer.currency) is some(market) {
     every developer in shown.developers {
@@ -30,7 +30,7 @@ pub proof fn quote_pays_what_was_shown(state: State, id: Str, buyer: Buyer) {
 pub proof fn quote_gives_away_only_what_was_shown(state: State, id: Str, buyer: Buyer) {
   require state.is_valid()
   claim if state.bundles.row(id) is some(bundle)
-      and views.bundle_view(id, bundle) returns shown
+      and views.bundle_view(state, id, bundle) returns shown
       and quote_of(state, bundle, buyer) returns sold {
     every developer in shown.developers {
       every earned in developer.earnings {

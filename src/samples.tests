@@ -1,6 +1,7 @@
 // Games and terms for the other tests.
 import ./catalog { Game }
 import ./money { Price, Rate, Share }
+import ./state { State }
 import ./terms { Plan, Terms }
 
 // A game that costs `cents` in dollars, and as many yen.
@@ -22,4 +23,11 @@ pub fn two_games() -> List<(Text, Game)> { [game("moss", "ann", 1000), game("kit
 pub fn two_game_terms(ann_share: Share, discount: Rate = 0) -> Terms {
   shares: List<(Text, Share)> = [("ann", ann_share), ("bo", 10_000 - ann_share)]
   Terms(plan_for(two_games(), shares, discount), 0, two_games())
+}
+
+// A State whose catalog has these games.
+pub fn state_with(games: [(Text, Game)]) -> State {
+  var state = State {}
+  for (id, listed) in games { state.games.put(id, listed) }
+  state
 }

@@ -162,7 +162,8 @@ fn compare_market(terms: Terms, market: Market, model: Model) {
 
 // Checks the page's earnings in the market at position `at` against what each buyer is handed.
 fn compare_free_games(terms: Terms, at: Int, model: Model) {
-  page = views.bundle_view("id", Bundle(terms.developers[0], "Title", terms))
+  state = samples.state_with(terms.contents)
+  page = views.bundle_view(state, "id", Bundle(terms.developers[0], "Title", terms))
   for library in every_library(model.games) {
     sale = terms.sale_to(library, terms.markets[at].currency)
     for d, developer in page.developers {

@@ -2,17 +2,27 @@
 import json { Json }
 import ./bundle { Answer, AnswerKind, Approval, Bundle, Status }
 import ./consent { Condition }
+import ./price_changes { PriceChange }
+import ./state { State }
 import ./terms { Shares, Terms }
 
-pub data Summary is Json { id: Text, title: Text, organizer: Text, revision: Int, status: Status }
+pub data Summary is Json {
+  id: Text,
+  title: Text,
+  organizer: Text,
+  revision: Int,
+  status: Status,
+  prices_changed: Bool,
+}
 
-pub fn summary(id: Str, bundle: Bundle) -> Summary {
+pub fn summary(state: State, id: Str, bundle: Bundle) -> Summary {
   Summary {
     id,
     title: bundle.title,
     organizer: bundle.organizer,
     revision: bundle.revision,
     status: bundle.status(),
+    prices_changed: not price_changes.are_current(state, bundle.terms),
   }
 }
 
@@ -29,6 +39,7 @@ pub data BundleView is Json {
   discount: Int,
   fee: Int,
   prices: List<FullPrice>,
+  price_changes: List<PriceChange>,
   developers: List<Developer>,
 }
 
@@ -81,7 +92,7 @@ pub spec fn shows_payouts(shown: [Earned], terms: Terms, developer: Int) -> Bool
   }
 }
 
-pub fn bundle_view(id: Str, bundle: Bundle) -> BundleView {
+pub fn bundle_view(state: State, id: Str, bundle: Bundle) -> BundleView {
   claim result.revision == bundle.revision and shows_earnings(result.developers, bundle.terms)
   claim result.status == bundle.status() and result.overcharges == bundle.terms.overcharges()
   claim every shown in result.developers {
@@ -113,6 +124,7 @@ pub fn bundle_view(id: Str, bundle: Bundle) -> BundleView {
         fee: sale.fee,
       }
     }),
+    price_changes: price_changes.list(state, terms),
     developers: developers(bundle),
   }
 }
