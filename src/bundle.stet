@@ -242,12 +242,15 @@ pub fn Bundle.revise(edit self, revision: Int, terms: Terms) {
   @revision += 1
 }
 
+// All that a launch needs, apart from the catalog's prices.
+pub spec fn Bundle.can_launch(self, revision: Int) -> Bool {
+  @is_open_at(revision)
+    and not @terms.overcharges()
+    and every developer in @terms.developers { @has_consent_of(developer) }
+}
+
 pub fn Bundle.launch(edit self, revision: Int, approval: Approval) {
-  claim succeeds
-    == ((old @stage) is :open
-      and revision == @revision
-      and not @terms.overcharges()
-      and every developer in @terms.developers { @has_consent_of(developer) })
+  claim succeeds == (old self).can_launch(revision)
   claim if succeeds {
     identical(self, Bundle { ..old self, stage: :launched(approval) })
   }

@@ -3,8 +3,9 @@ import error
 import json { Json }
 import server/http { Request, Response, Staff }
 import server/verbs { Verbs }
-import ./bundle { Approval }
-import ./state { database }
+import ./bundle { Approval, Bundle }
+import ./price_changes
+import ./state { database, State }
 import ./views
 
 pub fn add_routes(edit router: http.Router<Text>) {
@@ -15,9 +16,27 @@ data Reviewed is Json { revision: Int }
 
 fn launch(staff: Staff<Text>, request: Request, id: Str, reviewed: Reviewed) -> Response {
   database.write(request, staff, (state, tx) => {
-    var bundle = error.found(state.bundles.get(id))
-    bundle.launch(reviewed.revision, Approval { by: tx.user_id, at: tx.now })
-    state.bundles.put(id, bundle)
+    bundle = approve(edit state, id, reviewed.revision, Approval { by: tx.user_id, at: tx.now })
     http.json_of(200, views.bundle_view(state, id, bundle))
   })
+}
+
+// Saves the bundle as launched, and returns it.
+fn approve(edit state: State, id: Str, revision: Int, approval: Approval) -> Bundle {
+  claim succeeds
+    == ((old state).bundles.row(id) is some(saved)
+      and saved.can_launch(revision)
+      and price_changes.are_current(old state, saved.terms))
+  claim if succeeds {
+    identical(state.bundles.row(id), some(result)) and result.stage == :launched(approval)
+  }
+
+  var bundle = error.found(state.bundles.get(id))
+  bundle.launch(revision, approval)
+  if not price_changes.are_current(state, bundle.terms) {
+    fail error.conflict("prices have changed since this revision", code: "prices_changed")
+  }
+
+  state.bundles.put(id, bundle)
+  bundle
 }

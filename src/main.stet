@@ -12,6 +12,7 @@
 //   bundle.stet.
 // - Someone acts for another developer, launches without being staff, or changes a bundle that has
 //   launched. `State.rules` refuses those, and it's proved that no route tries.
+// - A bundle launches at other prices than the catalog's. That's a proved rule there too.
 // - Someone who isn't admitted adds a game or a bundle, or someone who isn't staff changes who is.
 //   `State.rules` refuses those too, with the same proof.
 // - An outsider learns of a bundle. See privacy.stet, and the tests of outsiders in main.tests.

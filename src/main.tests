@@ -748,7 +748,7 @@ fn status_and_price(shown: Reply) -> Text {
   "{shown.text_at("status")} {shown.int_at("prices.0.price")}"
 }
 
-test "a bundle's page and list entry show which prices have changed in the catalog" {
+test "a bundle shows which prices have changed in the catalog, and can't launch meanwhile" {
   with_server(() => {
     trio = set_up_trio()
     (ann, bo, path) = (trio.ann, trio.bo, trio.agree())
@@ -763,10 +763,14 @@ test "a bundle's page and list entry show which prices have changed in the catal
 
     previewed = ann.client.post("{path}/preview", at_revision(1).finish())
     expect previewed.json_at("price_changes") == "[]"
+    expect refusal(trio.boss.launch(path, 1)) == "409 prices_changed"
+    expect refusal(trio.boss.launch(path, 2)) == "409 stale_revision"
+    expect ann.quote(path, "USD", []).int_at("price") == 2798
 
     bo.set_prices(trio.kite, `{"EUR":1299}`)
     expect ann.client.get(path).json_at("price_changes")
       == "[\{\"game\":\"{trio.kite}\",\"currency\":\"USD\",\"saved\":1499}]"
+    expect refusal(trio.boss.launch(path, 1)) == "409 prices_changed"
 
     bo.set_prices(trio.kite, `{"USD":1499,"EUR":1299}`)
     expect ann.client.get(path).json_at("price_changes") == "[]"
@@ -804,6 +808,35 @@ test "price changes are in the order of the contents, and then of the bundle's c
       price_change(pair.deluxe, "USD", 1500, 1501),
       price_change(pair.deluxe, "JPY", 1700, 1),
     ])
+  })
+}
+
+test "a change of the store's fee doesn't hold up a launch" {
+  with_server(() => {
+    trio = set_up_trio()
+    path = trio.agree()
+    start(["STORE_FEE=1000"])
+    launched = trio.boss.launch(path, 1)
+    expect launched.json_at("price_changes") == "[]" and launched.int_at("fee") == 3000
+  })
+}
+
+test "a launch that races a change of price is refused, or comes before it" {
+  with_server(() => {
+    trio = set_up_trio()
+    path = trio.agree()
+    [launched, _] = simulate(only: [], () => tasks.map_index(2, i => if i == 0 {
+      trio.boss.launch(path, 1)
+    } else {
+      trio.bo.client.put("/games/{trio.kite}/prices", `{"prices":{"USD":499}}`)
+    })) else panic("there are two replies")
+
+    status = trio.ann.client.get(path).text_at("status")
+    if launched.status() == 200 {
+      expect launched.json_at("price_changes") == "[]" and status == "launched"
+    } else {
+      expect refusal(launched) == "409 prices_changed" and status == "ready"
+    }
   })
 }
 
@@ -1144,6 +1177,11 @@ fn Account.games_of(self, developer: Str) -> List<Text> {
   @games.filter(((_, game)) => game.developer == developer).map(((id, _)) => id)
 }
 
+fn Account.kite_price(self) -> Price {
+  (_, kite) = @games.last() else panic("Kite comes last")
+  kite.prices["USD"]
+}
+
 fn Account.acceptance(self, developer: Str) -> Stated {
   Stated {
     games: @games_of(developer),
@@ -1266,11 +1304,13 @@ fn Pair.send(
   }
 }
 
-fn Pair.compare(self, path: Str, account: Account) {
+fn Pair.compare(self, path: Str, account: Account, kite_price: Price) {
   shown = @bo.client.get(path)
   expect shown.int_at("revision") == account.revision
   expect (shown.text_at("status") == "launched") == account.is_launched
   expect consents(shown) == "{account.consents(@ann.id)} {account.consents(@bo.id)}"
+  changes = [price_change(@kite, "USD", account.kite_price(), kite_price)]
+  expect shown.json_at("price_changes") == json.encode(changes.filter(it => it.now != it.saved))
   for at, currency in account.plan.currencies {
     model = account.model(currency)
     (quote, sale) = (@bo.quote(path, currency, [@base]), model.sale_to(account.games[..1]))
@@ -1309,6 +1349,8 @@ fn take_steps(steps: [Step]) {
             expect refusal(reply) == "409 closed"
           } else if step is :launch and not [pair.ann, pair.bo].all(it => account.consents(it.id)) {
             expect refusal(reply) == "409 no_consent"
+          } else if step is :launch and account.kite_price() != kite_price {
+            expect refusal(reply) == "409 prices_changed"
           } else {
             expect reply.status() == if step is :revise(_) { 201 } else { 200 }
             account = next
@@ -1316,7 +1358,7 @@ fn take_steps(steps: [Step]) {
         }
       }
 
-      pair.compare(path, account)
+      pair.compare(path, account, kite_price)
     }
   })
 }

@@ -5,6 +5,7 @@ import server/store
 import ./access
 import ./bundle { Bundle }
 import ./catalog { Game }
+import ./price_changes
 import ./terms
 
 const max_games_per_developer = 1_000
@@ -205,6 +206,15 @@ pub State is saved_state.Stored {
     kept_approved =
       tx.keeps_rule("only staff launch a bundle, and on the terms that it had", approved)
     proved require kept_approved
+
+    at_present_prices = bundles.all_changes(before.bundles, (_, _, now) => {
+      new = now else return true
+      new.stage is not :launched(_) or price_changes.are_current(after, new.terms)
+    })
+
+    kept_at_present_prices =
+      tx.keeps_rule("a bundle launches only at the catalog's prices", at_present_prices)
+    proved require kept_at_present_prices
 
     only_open = bundles.all_old_rows(before.bundles, bundle => bundle.stage is :open)
     kept_only_open =

@@ -138,7 +138,7 @@ test "nobody answers for another developer" {
 }
 
 fn with_ready_bundle() -> State {
-  var state = State {}
+  var state = samples.state_with(samples.two_games())
   add_bundle(edit state, "ann", "pair")
   for developer in ["ann", "bo"] { change_bundle(edit state, it => it.accept(developer, 1)) }
   state
@@ -167,6 +167,17 @@ test "only staff launch a bundle, and on the terms that it had" {
   terms = samples.two_game_terms(3000)
   expect not passes_rules(generous, "ann", access.staff_role, state => {
     change_bundle(edit state, it => it.revise(1, terms))
+    launch(edit state, "ann")
+  })
+}
+
+test "a bundle launches only at the catalog's prices" {
+  var repriced = with_ready_bundle()
+  reprice(edit repriced)
+  expect not passes_rules(repriced, "sam", access.staff_role, it => launch(edit it, "sam"))
+  expect passes_rules(with_ready_bundle(), "ann", access.staff_role, it => launch(edit it, "ann"))
+  expect not passes_rules(with_ready_bundle(), "ann", access.staff_role, state => {
+    reprice(edit state)
     launch(edit state, "ann")
   })
 }
