@@ -38,15 +38,26 @@ pub fn check_own_game(tx: Tx, game: Game) {
   }
 }
 
+// The member whom a reply is for.
+pub type Viewer { pub readonly id: Text, pub readonly is_staff: Bool }
+
+pub fn reader(member: MaybeStaff<Text>) -> Viewer {
+  claim result.id == member.caller.id and result.is_staff == (member.staff is not none)
+
+  Viewer { id: member.caller.id, is_staff: member.staff is not none }
+}
+
+pub fn writer(tx: Tx) -> Viewer { Viewer { id: tx.user_id, is_staff: tx.role >= staff_role } }
+
 // Staff see every bundle, and a developer those that have a game of theirs. Anyone else gets 404.
-pub fn bundle_to_see(state: State, viewer: MaybeStaff<Text>, id: Str) -> Bundle {
+pub fn bundle_to_see(state: State, viewer: Viewer, id: Str) -> Bundle {
   claim succeeds
     == (state.bundles.row(id) is some(saved)
-      and (viewer.staff is not none or saved.terms.developers.has(viewer.caller.id)))
+      and (viewer.is_staff or saved.terms.developers.has(viewer.id)))
   claim if succeeds { identical(state.bundles.row(id), some(result)) }
 
-  if viewer.staff is not none { return error.found(state.bundles.get(id)) }
-  bundle_of_developer(state, viewer.caller.id, id)
+  if viewer.is_staff { return error.found(state.bundles.get(id)) }
+  bundle_of_developer(state, viewer.id, id)
 }
 
 // A page of the bundles that the viewer may see, newest first.

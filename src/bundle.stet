@@ -1,4 +1,4 @@
-// A bundle, from its first draft to its launch. Who may take each step is left to the routes.
+// A bundle, from its first draft to its end. Who may take each step is left to the routes.
 import error
 import server/store
 import ./catalog { Title }
@@ -17,11 +17,12 @@ pub data Answer {
 }
 
 pub data Approval { by: Text, at: Moment }
+pub data Ending { by: Text, at: Moment }
 
-pub type Stage = open | launched(Approval) | canceled
+pub type Stage = open | launched(Approval) | canceled | ended(Approval, Ending)
 
 // A stage as people see it. An open bundle is ready once every developer consents.
-pub type Status = gathering | ready | launched | canceled
+pub type Status = gathering | ready | launched | canceled | ended
 
 pub type Bundle {
   pub readonly organizer: Text,
@@ -31,8 +32,10 @@ pub type Bundle {
   pub readonly answers: Map<Text, Answer> = Map(),  // by developer
   pub readonly stage: Stage = :open,
 }
-  claim if @stage is :launched(_) { all_consent(@answers, @terms) }
-  claim every method { (old self).stage is :open or identical(self, old self) }
+  claim if @stage is :launched(_) | :ended(_, _) { all_consent(@answers, @terms) }
+  claim every method {
+    (old self).stage is :open or identical(self, old self) or @is_end_of(old self)
+  }
 
 pub Bundle is store.Row
 
@@ -69,6 +72,7 @@ fn all_consent(answers: Map<Text, Answer>, terms: Terms) -> Bool {
 pub fn Bundle.status(self) -> Status {
   claim (result is :launched) == (@stage is :launched(_))
   claim (result is :canceled) == (@stage is :canceled)
+  claim (result is :ended) == (@stage is :ended(_, _))
   claim (result is :ready)
     == (@stage is :open and every developer in @terms.developers { @has_consent_of(developer) })
 
@@ -76,6 +80,15 @@ pub fn Bundle.status(self) -> Status {
     :open => if all_consent(@answers, @terms) { :ready } else { :gathering }
     :launched(_) => :launched
     :canceled => :canceled
+    :ended(_, _) => :ended
+  }
+}
+
+// Returns none unless the bundle has launched, whether or not it has ended since.
+pub fn Bundle.approval(self) -> Approval? {
+  match @stage {
+    :launched(approval) | :ended(approval, _) => approval
+    :open | :canceled => none
   }
 }
 
@@ -272,4 +285,33 @@ pub fn Bundle.cancel(edit self) {
 
   @check_open()
   @stage = :canceled
+}
+
+// Returns the approval of a bundle that's on sale, and refuses any other.
+fn Bundle.check_launched(self) -> Approval {
+  :launched(approval) =
+    @stage else fail error.conflict("the bundle is {@status()}", code: "not_launched")
+  approval
+}
+
+pub fn Bundle.end(edit self, ending: Ending) {
+  claim succeeds == ((old @stage) is :launched(_))
+  claim if succeeds {
+    (old @stage) is :launched(approval)
+      and identical(self, Bundle { ..old self, stage: :ended(approval, ending) })
+  }
+
+  @stage = :ended(@check_launched(), ending)
+}
+
+// Whether `earlier` was on sale, and this differs from it only in having ended.
+pub fn Bundle.is_end_of(self, earlier: Bundle) -> Bool {
+  Bundle { organizer, title, revision, terms, answers, stage } = earlier
+  @stage is :ended(approval, _)
+    and stage == :launched(approval)
+    and @organizer == organizer
+    and @title == title
+    and @revision == revision
+    and @terms == terms
+    and @answers == answers
 }

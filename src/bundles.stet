@@ -43,7 +43,7 @@ fn list(viewer: MaybeStaff<Text>, request: Request, wanted: Wanted) -> BundleLis
 fn show(viewer: MaybeStaff<Text>, request: Request, id: Str) -> BundleView {
   database.read(
     request,
-    state => views.bundle_view(state, id, access.bundle_to_see(state, viewer, id)),
+    state => views.bundle_view(state, id, access.bundle_to_see(state, access.reader(viewer), id)),
   )
 }
 
@@ -110,7 +110,7 @@ fn revise(caller: SignedIn<Text>, request: Request, id: Str, changes: Changes) -
 fn preview(viewer: MaybeStaff<Text>, request: Request, id: Str, changes: Changes) -> BundleView {
   fee = settings.Given<StoreFee>.get()
   database.read(request, state => {
-    var bundle = access.bundle_to_see(state, viewer, id)
+    var bundle = access.bundle_to_see(state, access.reader(viewer), id)
     bundle.check_current(changes.revision)
     drafted = drafting.draft(state, changes.applied_to(bundle.terms.plan), fee)
     bundle.revise(changes.revision, drafted.terms)

@@ -1,15 +1,17 @@
-// The route by which staff approve a bundle's launch.
+// The routes that put a bundle on sale, and take it off again.
 import error
 import json { Json }
-import server/http { Request, Response, Staff }
+import server/http { Request, Response, SignedIn, Staff }
 import server/verbs { Verbs }
-import ./bundle { Approval, Bundle }
+import ./access
+import ./bundle { Approval, Bundle, Ending }
 import ./price_changes
 import ./state { database, State }
 import ./views
 
 pub fn add_routes(edit router: http.Router<Text>) {
   router.write("POST /bundles/:id/launch", launch)
+  router.write("POST /bundles/:id/end", end)
 }
 
 data Reviewed is Json { revision: Int }
@@ -39,4 +41,14 @@ fn approve(edit state: State, id: Str, revision: Int, approval: Approval) -> Bun
 
   state.bundles.put(id, bundle)
   bundle
+}
+
+// Whoever may see a bundle may end it.
+fn end(caller: SignedIn<Text>, request: Request, id: Str) -> Response {
+  database.write(request, caller, (state, tx) => {
+    var bundle = access.bundle_to_see(state, access.writer(tx), id)
+    bundle.end(Ending { by: tx.user_id, at: tx.now })
+    state.bundles.put(id, bundle)
+    http.json_of(200, views.bundle_view(state, id, bundle))
+  })
 }

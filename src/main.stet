@@ -11,7 +11,8 @@
 // - Consent outlasts its conditions, or a bundle launches without it. See the claims in
 //   bundle.stet.
 // - Someone acts for another developer, launches without being staff, or changes a bundle that has
-//   launched. `State.rules` refuses those, and it's proved that no route tries.
+//   launched, other than by ending it. `State.rules` refuses those, and it's proved that no route
+//   tries.
 // - A bundle launches at other prices than the catalog's. That's a proved rule there too.
 // - Someone who isn't admitted adds a game or a bundle, or someone who isn't staff changes who is.
 //   `State.rules` refuses those too, with the same proof.

@@ -3,7 +3,7 @@ import json
 import tasks
 import server/access_test { Customer }
 import server/request_search
-import server/scenarios { Reply, TestClient, anonymous, as_user, kill, start }
+import server/scenarios { Reply, TestClient, anonymous, as_user, kill, start, wait }
 import server/two_worlds
 import ./bundle
 import ./catalog { Game }
@@ -538,15 +538,18 @@ test "a member of staff may launch until they're dismissed" {
   })
 }
 
-test "nothing changes a bundle that has launched or been canceled" {
+test "no answer, revision or launch changes a bundle that has launched, ended or been canceled" {
   with_server(() => {
     pair = set_up_pair()
     (ann, bo, boss, path) = (pair.ann, pair.bo, log_in("boss"), pair.agree())
     expect refusal(bo.client.post("{path}/cancel", "")) == "403 not_organizer"
-    closed = if each(true, false) {
-      boss.launch(path, 1)
-    } else {
-      ann.client.post("{path}/cancel", "")
+    closed = match each<bundle.Status>(:launched, :ended, :canceled) {
+      :launched => boss.launch(path, 1)
+      :ended => {
+        _ = boss.launch(path, 1)
+        bo.end(path)
+      }
+      else => ann.client.post("{path}/cancel", "")
     }
 
     for reply in [
@@ -840,6 +843,62 @@ test "a launch that races a change of price is refused, or comes before it" {
   })
 }
 
+fn Trio.launch(self) -> Text {
+  path = @agree()
+  expect @boss.launch(path, 1).status() == 200
+  path
+}
+
+fn Person.end(self, path: Str) -> Reply { @client.post("{path}/end", "") }
+
+test "a developer ends a launched bundle, which keeps its terms, answers and approval" {
+  with_server(() => {
+    trio = set_up_trio()
+    (ann, bo, path) = (trio.ann, trio.bo, trio.launch())
+    launched = ann.client.get(path)
+    expect not launched.contains("ending")
+    expect trio.cy.end(path).status() == 404
+    wait(1m)
+    expect bo.end(path).status() == 200
+    expect refusal(ann.end(path)) == "409 not_launched"
+
+    kill()
+    start([])
+    ended = ann.client.get(path)
+    expect ended.text_at("status") == "ended" and ended.text_at("ending.by") == bo.id
+    expect ended.text_at("ending.at") > ended.text_at("approval.at")
+    for field in ["revision", "approval", "contents", "prices", "developers"] {
+      expect ended.json_at(field) == launched.json_at(field)
+    }
+
+    expect ann.quote(path, "USD", []).text_at("status") == "ended"
+    for person in [ann, trio.boss] {
+      expect person.client.get("/bundles?status=ended").text_at("bundles.0.status") == "ended"
+      expect person.client.get("/bundles?status=launched").int_at("bundles.size") == 0
+    }
+  })
+}
+
+test "staff end a bundle too, and so does a developer who is no longer admitted" {
+  with_server(() => {
+    trio = set_up_trio()
+    path = trio.launch()
+    _ = trio.boss.take_back(trio.ann.id)
+    person = each(trio.boss, trio.ann)
+    expect person.end(path).text_at("ending.by") == person.id
+  })
+}
+
+test "a bundle that never launched can't be ended" {
+  with_server(() => {
+    trio = set_up_trio()
+    path = trio.agree()
+    expect refusal(trio.ann.end(path)) == "409 not_launched"
+    _ = trio.ann.client.post("{path}/cancel", "")
+    expect refusal(trio.boss.end(path)) == "409 not_launched"
+  })
+}
+
 fn Person.change_password(self, old_password: Str, new_password: Str) -> Reply {
   body = json.object().put("old_password", old_password).put("new_password", new_password)
   @client.post("/password", body.finish())
@@ -990,6 +1049,7 @@ test "to an outsider or a dropped developer, a bundle looks just like one that d
       :ready => {}
       :launched => expect boss.launch(path, 2).status() == 200
       :canceled => expect pair.ann.client.post("{path}/cancel", "").status() == 200
+      :ended => expect boss.launch(path, 2).status() == 200 and boss.end(path).status() == 200
     }
 
     before = boss.client.get(path).body
@@ -1015,6 +1075,7 @@ test "each route of a bundle works with one of the sample bodies" {
     expect bundle_routes().has(("POST", "/quote"))
     for (method, rest) in bundle_routes() {
       path = pair.drop(cy, fern)
+      if rest == "/end" { _ = boss.launch(path, 2) }
       works = [pair.ann, boss].any(person => {
         pair.sample_bodies()
           .any(body => person.client.call(method, path + rest, body).status() < 300)
@@ -1039,6 +1100,8 @@ test "nothing that a dropped developer reads has the bundle, or changes as it go
 
     expect pair.ann.revise(path, at_revision(2).put("discount", 1000)).status() == 201
     expect boss.launch(path, 3).status() == 200
+    expect reads.map(it => cy.client.get(it).body) == before
+    expect pair.bo.end(path).status() == 200
     expect reads.map(it => cy.client.get(it).body) == before
   })
 }
@@ -1077,6 +1140,7 @@ test "no reply tells an outsider that a bundle was drafted" {
     _ = cy.revise(path, at_revision(1).put("shares", shares))
     _ = cy.client.post("{path}/proposal", at_revision(1).put("shares", shares).finish())
     _ = cy.set_minimum(path, 1, `{"USD":1}`)
+    _ = cy.end(path)
     _ = cy.change_password("a wrong guess", "only I know this")
     worlds.also_get(["/bundles?status=gathering"])
   })
@@ -1117,6 +1181,7 @@ fn set_up_customer(name: Str) -> Customer {
   launched = "/bundles/{owner.post_bundle(body).text_at("id")}"
   for person in [owner, partner] { expect person.accept(launched, 1).status() == 200 }
   expect boss.launch(launched, 1).status() == 200
+  expect partner.end(launched).status() == 200
   Customer {
     people: [owner.client, partner.client],
     staff: [boss.client],

@@ -12,7 +12,7 @@ type Outcome = found(Bundle) | refused(error.Error)
 
 fn outcome_of(state: State, viewer: MaybeStaff<Text>, lookup: Lookup, id: Str) -> Outcome {
   bundle = match lookup {
-    :to_see => access.bundle_to_see(state, viewer, id)
+    :to_see => access.bundle_to_see(state, access.reader(viewer), id)
     :as_developer => access.bundle_of_developer(state, viewer.caller.id, id)
     :as_organizer => access.bundle_of_organizer(state, viewer.caller.id, id)
   } catch refusal {

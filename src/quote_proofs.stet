@@ -54,7 +54,7 @@ pub proof fn quote_gives_away_only_what_was_shown(state: State, id: Str, buyer: 
 pub proof fn quote_pays_what_was_agreed(state: State, id: Str, buyer: Buyer, developer: Text) {
   require state.is_valid()
   claim if state.bundles.row(id) is some(bundle)
-      and bundle.stage is :launched(_)
+      and bundle.approval() is not none
       and quote_of(state, bundle, buyer) returns sold
       and bundle.terms.market_in(buyer.currency) is some(market)
       and has_paid_game(sold.receives, developer, bundle.terms, market) {
@@ -66,7 +66,7 @@ pub proof fn quote_pays_what_was_agreed(state: State, id: Str, buyer: Buyer, dev
   if state.bundles.row(id) is some(bundle)
       and bundle.terms.market_in(buyer.currency) is some(market) {
     prove terms.are_developers(bundle.terms.developers, bundle.terms.contents)
-    if bundle.stage is :launched(_) and bundle.terms.developers.find(developer) is some(d) {
+    if bundle.approval() is not none and bundle.terms.developers.find(developer) is some(d) {
       launched_with_consent(bundle, market, d)
     }
   }
@@ -82,7 +82,7 @@ spec fn allows(condition: Condition, currency: Text, payout: Int) -> Bool {
 }
 
 proof fn launched_with_consent(bundle: Bundle, market: Market, d: Int) {
-  require bundle.stage is :launched(_), bundle.terms.markets.has(market)
+  require bundle.approval() is not none, bundle.terms.markets.has(market)
   require 0 <= d < bundle.terms.developers.size
   require bundle.terms.developers.find(bundle.terms.developers[d]) == d
   claim bundle.answers.get(bundle.terms.developers[d]) is some(answer)

@@ -37,7 +37,10 @@ data Quote is Json {
 }
 
 fn quote(viewer: MaybeStaff<Text>, request: Request, id: Str, buyer: Buyer) -> Quote {
-  database.read(request, state => quote_of(state, access.bundle_to_see(state, viewer, id), buyer))
+  database.read(
+    request,
+    state => quote_of(state, access.bundle_to_see(state, access.reader(viewer), id), buyer),
+  )
 }
 
 fn quote_of(state: State, bundle: Bundle, buyer: Buyer) -> Quote {
@@ -54,6 +57,7 @@ fn quote_of(state: State, bundle: Bundle, buyer: Buyer) -> Quote {
   // A checkout goes by this to tell whether the bundle is on sale.
   claim if succeeds {
     (result.status is :launched) == (bundle.stage is :launched(_))
+      and (result.status is :ended) == (bundle.stage is :ended(_, _))
   }
 
   // The buyer receives just what they lack.

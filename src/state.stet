@@ -216,10 +216,23 @@ pub State is saved_state.Stored {
       tx.keeps_rule("a bundle launches only at the catalog's prices", at_present_prices)
     proved require kept_at_present_prices
 
-    only_open = bundles.all_old_rows(before.bundles, bundle => bundle.stage is :open)
+    only_open = bundles.all_changes(before.bundles, (_, was, now) => {
+      earlier = was else return true
+      earlier.stage is :open or (now is some(new) and new.is_end_of(earlier))
+    })
+
     kept_only_open =
-      tx.keeps_rule("a bundle that has launched or been canceled never changes", only_open)
+      tx.keeps_rule("a closed bundle never changes, except that a launched one ends", only_open)
     proved require kept_only_open
+
+    ended_by_caller = bundles.all_changes(before.bundles, (_, was, now) => {
+      some(:ended(_, ending)) = now?.stage else return true
+      was?.stage is some(:launched(_)) and ending.by == tx.user_id
+    })
+
+    kept_ended_by_caller =
+      tx.keeps_rule("only a launched bundle ends, and in the caller's name", ended_by_caller)
+    proved require kept_ended_by_caller
 
     tx.guard_rule(
       "a developer organizes at most 1,000 bundles",

@@ -182,7 +182,50 @@ test "a bundle launches only at the catalog's prices" {
   })
 }
 
-test "a bundle that has launched or been canceled never changes" {
+fn with_launched_bundle() -> State {
+  var state = with_ready_bundle()
+  launch(edit state, "sam")
+  state
+}
+
+fn end(edit state: State, by: Str) {
+  change_bundle(edit state, it => it.end(bundle.Ending { by, at: Moment.epoch() }))
+}
+
+test "only a launched bundle ends, and in the name of its developer or of staff" {
+  expect passes_rules(with_launched_bundle(), "bo", 0, it => end(edit it, "bo"))
+  expect passes_rules(with_launched_bundle(), "sam", access.staff_role, it => end(edit it, "sam"))
+  expect not passes_rules(with_launched_bundle(), "bo", 0, it => end(edit it, "ann"))
+  expect not passes_rules(with_launched_bundle(), "cy", 0, it => end(edit it, "cy"))
+  expect not passes_rules(with_ready_bundle(), "bo", 0, state => {
+    launch(edit state, "bo")
+    end(edit state, "bo")
+  })
+}
+
+test "an ending keeps the approval and the answers, and is final" {
+  var other = with_ready_bundle()
+  is_same_approval = each(true, false)
+  if is_same_approval {
+    change_bundle(edit other, it => it.set_minimums("bo", 1, Map.of_pairs([("USD", 0)]), none))
+  }
+
+  launch(edit other, if is_same_approval { "sam" } else { "boss" })
+  end(edit other, "bo")
+  expect not passes_rules(with_launched_bundle(), "bo", 0, it => copy_bundle(edit it, other))
+
+  var ended = with_launched_bundle()
+  end(edit ended, "bo")
+  expect not passes_rules(ended, "sam", access.staff_role, state => {
+    copy_bundle(edit state, with_launched_bundle())
+  })
+}
+
+fn copy_bundle(edit state: State, from: State) {
+  state.bundles.put("pair", from.bundles.get("pair") else panic("it has that bundle"))
+}
+
+test "a bundle that has been canceled never changes" {
   var closed = with_ready_bundle()
   change_bundle(edit closed, it => it.withdraw("bo"))
   change_bundle(edit closed, it => it.cancel())

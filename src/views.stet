@@ -1,6 +1,6 @@
 // What clients are sent about a bundle.
 import json { Json }
-import ./bundle { Answer, AnswerKind, Approval, Bundle, Status }
+import ./bundle { Answer, AnswerKind, Approval, Bundle, Ending, Status }
 import ./consent { Condition }
 import ./price_changes { PriceChange }
 import ./state { State }
@@ -34,6 +34,7 @@ pub data BundleView is Json {
   status: Status,
   overcharges: Bool,
   approval: Approval?,
+  ending: Ending?,
   games: List<Text>,
   contents: List<Content>,
   discount: Int,
@@ -108,7 +109,8 @@ pub fn bundle_view(state: State, id: Str, bundle: Bundle) -> BundleView {
     revision: bundle.revision,
     status: bundle.status(),
     overcharges: terms.overcharges(),
-    approval: if bundle.stage is :launched(approval) { approval } else { none },
+    approval: bundle.approval(),
+    ending: if bundle.stage is :ended(_, ending) { ending } else { none },
     games: terms.plan.games,
     contents: terms.contents.map(((game_id, game)) => {
       Content { id: game_id, title: game.title, developer: game.developer }
