@@ -60,6 +60,15 @@ pub fn bundle_to_see(state: State, viewer: Viewer, id: Str) -> Bundle {
   bundle_of_developer(state, viewer.id, id)
 }
 
+// Whether a page may name this bundle to the viewer.
+pub fn may_see(state: State, viewer: Viewer, id: Str) -> Bool {
+  claim result
+    == (state.bundles.row(id) is some(saved)
+      and (viewer.is_staff or saved.terms.developers.has(viewer.id)))
+
+  state.bundles.read(id, it => viewer.is_staff or it.terms.developers.has(viewer.id)) == true
+}
+
 // A page of the bundles that the viewer may see, newest first.
 pub fn bundle_page<T: Owned>(
   state: State,

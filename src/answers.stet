@@ -30,7 +30,7 @@ fn answer(
   var bundle = access.bundle_of_developer(state, tx.user_id, id)
   change(edit bundle)
   state.bundles.put(id, bundle)
-  http.json_of(200, views.bundle_view(state, id, bundle))
+  http.json_of(200, views.bundle_view(state, access.writer(tx), id, bundle))
 }
 
 data Acceptance is Json { revision: Int }

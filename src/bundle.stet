@@ -31,6 +31,7 @@ pub type Bundle {
   pub readonly terms: Terms,
   pub readonly answers: Map<Text, Answer> = Map(),  // by developer
   pub readonly stage: Stage = :open,
+  pub readonly replaces: Text? = none,  // the id of the bundle that its launch ends
 }
   claim if @stage is :launched(_) | :ended(_, _) { all_consent(@answers, @terms) }
   claim every method {
@@ -101,6 +102,10 @@ fn Bundle.check_open(self) {
 // Refuses a step that was decided on other terms than the present ones.
 pub fn Bundle.check_current(self, revision: Int) {
   @check_open()
+  @check_revision(revision)
+}
+
+fn Bundle.check_revision(self, revision: Int) {
   if revision != @revision {
     fail error.conflict("the bundle is now at revision {@revision}", code: "stale_revision")
   }
@@ -121,6 +126,7 @@ pub spec fn Bundle.differs_only_in_answer(self, before: Bundle, developer: Str) 
     and @revision == before.revision
     and identical(@terms, before.terms)
     and @stage == before.stage
+    and @replaces == before.replaces
     and every other: Text {
       other == developer or identical(@answers.get(other), before.answers.get(other))
     }
@@ -306,7 +312,7 @@ pub fn Bundle.end(edit self, ending: Ending) {
 
 // Whether `earlier` was on sale, and this differs from it only in having ended.
 pub fn Bundle.is_end_of(self, earlier: Bundle) -> Bool {
-  Bundle { organizer, title, revision, terms, answers, stage } = earlier
+  Bundle { organizer, title, revision, terms, answers, stage, replaces } = earlier
   @stage is :ended(approval, _)
     and stage == :launched(approval)
     and @organizer == organizer
@@ -314,4 +320,16 @@ pub fn Bundle.is_end_of(self, earlier: Bundle) -> Bool {
     and @revision == revision
     and @terms == terms
     and @answers == answers
+    and @replaces == replaces
+}
+
+pub fn Bundle.check_replaceable(self, revision: Int) {
+  _ = @check_launched()
+  @check_revision(revision)
+}
+
+// A new bundle to take the place of this one, whose id is `id`.
+pub fn Bundle.replacement(self, id: Str, take terms: Terms) -> Bundle {
+  check_has_game(@organizer, terms)
+  Bundle { organizer: @organizer, title: @title, revision: 1, terms, replaces: id }
 }

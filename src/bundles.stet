@@ -40,10 +40,11 @@ fn list(viewer: MaybeStaff<Text>, request: Request, wanted: Wanted) -> BundleLis
   })
 }
 
-fn show(viewer: MaybeStaff<Text>, request: Request, id: Str) -> BundleView {
+fn show(member: MaybeStaff<Text>, request: Request, id: Str) -> BundleView {
+  viewer = access.reader(member)
   database.read(
     request,
-    state => views.bundle_view(state, id, access.bundle_to_see(state, access.reader(viewer), id)),
+    state => views.bundle_view(state, viewer, id, access.bundle_to_see(state, viewer, id)),
   )
 }
 
@@ -68,12 +69,12 @@ fn create(caller: SignedIn<Text>, request: Request, new: NewBundle) -> Response 
     id = tx.new_id()
     bundle = Bundle(tx.user_id, title, prepared.value().terms)
     state.bundles.insert(id, bundle)
-    Created(views.bundle_view(state, id, bundle)).respond()
+    Created(views.bundle_view(state, access.writer(tx), id, bundle)).respond()
   })
 }
 
 // What's left out stays as it is, but prices and the store's fee are always taken afresh.
-data Changes is Json {
+pub data Changes is Json {
   revision: Int,
   games: GameIds?,
   currencies: Currencies?,
@@ -81,7 +82,7 @@ data Changes is Json {
   shares: Shares?,
 }
 
-fn Changes.applied_to(self, plan: Plan) -> Plan {
+pub fn Changes.applied_to(self, plan: Plan) -> Plan {
   Plan {
     games: @games else plan.games,
     currencies: @currencies else plan.currencies,
@@ -102,19 +103,20 @@ fn revise(caller: SignedIn<Text>, request: Request, id: Str, changes: Changes) -
     var bundle = access.bundle_of_organizer(state, tx.user_id, id)
     bundle.revise(changes.revision, prepared.value().terms)
     state.bundles.put(id, bundle)
-    Created(views.bundle_view(state, id, bundle)).respond()
+    Created(views.bundle_view(state, access.writer(tx), id, bundle)).respond()
   })
 }
 
 // Shows the bundle as a revision would leave it, with who would consent, and saves nothing.
-fn preview(viewer: MaybeStaff<Text>, request: Request, id: Str, changes: Changes) -> BundleView {
+fn preview(member: MaybeStaff<Text>, request: Request, id: Str, changes: Changes) -> BundleView {
+  viewer = access.reader(member)
   fee = settings.Given<StoreFee>.get()
   database.read(request, state => {
-    var bundle = access.bundle_to_see(state, access.reader(viewer), id)
+    var bundle = access.bundle_to_see(state, viewer, id)
     bundle.check_current(changes.revision)
     drafted = drafting.draft(state, changes.applied_to(bundle.terms.plan), fee)
     bundle.revise(changes.revision, drafted.terms)
-    views.bundle_view(state, id, bundle)
+    views.bundle_view(state, viewer, id, bundle)
   })
 }
 
@@ -123,6 +125,6 @@ fn cancel(caller: SignedIn<Text>, request: Request, id: Str) -> Response {
     var bundle = access.bundle_of_organizer(state, tx.user_id, id)
     bundle.cancel()
     state.bundles.put(id, bundle)
-    http.json_of(200, views.bundle_view(state, id, bundle))
+    http.json_of(200, views.bundle_view(state, access.writer(tx), id, bundle))
   })
 }

@@ -19,16 +19,19 @@ data Reviewed is Json { revision: Int }
 fn launch(staff: Staff<Text>, request: Request, id: Str, reviewed: Reviewed) -> Response {
   database.write(request, staff, (state, tx) => {
     bundle = approve(edit state, id, reviewed.revision, Approval { by: tx.user_id, at: tx.now })
-    http.json_of(200, views.bundle_view(state, id, bundle))
+    http.json_of(200, views.bundle_view(state, access.writer(tx), id, bundle))
   })
 }
 
-// Saves the bundle as launched, and returns it.
+// Saves the bundle as launched, and any that it replaces as ended. Returns the launched one.
 fn approve(edit state: State, id: Str, revision: Int, approval: Approval) -> Bundle {
-  claim succeeds
-    == ((old state).bundles.row(id) is some(saved)
-      and saved.can_launch(revision)
-      and price_changes.are_current(old state, saved.terms))
+  claim if (old state).has_ordered_replacements() {
+    succeeds
+      == ((old state).bundles.row(id) is some(saved)
+        and saved.can_launch(revision)
+        and price_changes.are_current(old state, saved.terms))
+  }
+
   claim if succeeds {
     identical(state.bundles.row(id), some(result)) and result.stage == :launched(approval)
   }
@@ -37,6 +40,14 @@ fn approve(edit state: State, id: Str, revision: Int, approval: Approval) -> Bun
   bundle.launch(revision, approval)
   if not price_changes.are_current(state, bundle.terms) {
     fail error.conflict("prices have changed since this revision", code: "prices_changed")
+  }
+
+  if bundle.replaces is some(old_id) {
+    var replaced = state.bundle(old_id)
+    if replaced.stage is not :ended(_, _) {
+      replaced.end(Ending { by: approval.by, at: approval.at })
+      state.bundles.put(old_id, replaced)
+    }
   }
 
   state.bundles.put(id, bundle)
@@ -49,6 +60,6 @@ fn end(caller: SignedIn<Text>, request: Request, id: Str) -> Response {
     var bundle = access.bundle_to_see(state, access.writer(tx), id)
     bundle.end(Ending { by: tx.user_id, at: tx.now })
     state.bundles.put(id, bundle)
-    http.json_of(200, views.bundle_view(state, id, bundle))
+    http.json_of(200, views.bundle_view(state, access.writer(tx), id, bundle))
   })
 }

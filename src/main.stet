@@ -14,6 +14,9 @@
 //   launched, other than by ending it. `State.rules` refuses those, and it's proved that no route
 //   tries.
 // - A bundle launches at other prices than the catalog's. That's a proved rule there too.
+// - A bundle and its replacement are on sale together, or the changeover leaves a gap. One change
+//   launches the one and ends the other. See `launches.approve` and
+//   `State.has_ordered_replacements`.
 // - Someone who isn't admitted adds a game or a bundle, or someone who isn't staff changes who is.
 //   `State.rules` refuses those too, with the same proof.
 // - An outsider learns of a bundle. See privacy.stet, and the tests of outsiders in main.tests.
@@ -36,6 +39,7 @@ import ./launches
 import ./money { Rate }
 import ./privacy
 import ./quotes
+import ./replacements
 import ./state { database }
 
 fn add_routes(edit router: http.Router<Text>) {
@@ -44,6 +48,7 @@ fn add_routes(edit router: http.Router<Text>) {
   bundles.add_routes(edit router)
   answers.add_routes(edit router)
   launches.add_routes(edit router)
+  replacements.add_routes(edit router)
   quotes.add_routes(edit router)
   router.health("/healthz", () => true)
 }

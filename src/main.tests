@@ -899,6 +899,132 @@ test "a bundle that never launched can't be ended" {
   })
 }
 
+fn Person.replace(self, path: Str, take changes: json.Writer) -> Reply {
+  @client.post("{path}/replacement", changes.finish())
+}
+
+// The path of the bundle that a page names as `replaces` or as `replacement`, if it names one.
+fn linked(shown: Reply, field: Str) -> Text? {
+  if shown.body.contains("\"{field}\":") { "/bundles/{shown.text_at(field)}" } else { none }
+}
+
+test "a replacement reprices a launched bundle, which stays on sale until the new one launches" {
+  with_server(() => {
+    trio = set_up_trio()
+    (ann, bo, boss, path) = (trio.ann, trio.bo, trio.boss, trio.launch())
+    bo.set_prices(trio.kite, `{"USD":499}`)
+    drafted = ann.replace(path, at_revision(1))
+    next = path_of(drafted)
+    expect drafted.status() == 201 and status_and_price(drafted) == "gathering 1998"
+    expect drafted.int_at("revision") == 1 and linked(drafted, "replaces") == path
+    expect (drafted.text_at("title"), drafted.text_at("organizer")) == ("Moss and Kite", ann.id)
+    expect [0, 1].map(d => earnings_of(drafted, d)) == [(700, 700, "[]"), (699, 280, "[]")]
+    expect boss.quoted(path) == "launched 2798"
+    expect refusal(boss.launch(next, 1)) == "409 no_consent"
+
+    for person in [ann, bo] { _ = person.accept(next, 1) }
+    wait(1m)
+    expect boss.launch(next, 1).status() == 200
+    kill()
+    start([])
+    (ended, launched) = (bo.client.get(path), bo.client.get(next))
+    expect ended.text_at("status") == "ended" and ended.text_at("ending.by") == boss.id
+    expect ended.json_at("ending") == launched.json_at("approval")
+    expect linked(ended, "replacement") == next and linked(launched, "replaces") == path
+    expect boss.quoted(next) == "launched 1998"
+  })
+}
+
+// The status and the price that a buyer who owns nothing is quoted.
+fn Person.quoted(self, path: Str) -> Text {
+  quote = @quote(path, "USD", [])
+  "{quote.text_at("status")} {quote.int_at("price")}"
+}
+
+test "a bundle has one replacement at a time, which can be replaced in turn" {
+  with_server(() => {
+    trio = set_up_trio()
+    (ann, path) = (trio.ann, trio.launch())
+    first = ann.replace(path, at_revision(1).put("discount", 1000))
+    expect first.int_at("prices.0.price") == 3148
+    expect [0, 1].map(d => earnings_of(first, d)) == [(1102, 1102, "[]"), (1102, 945, "[]")]
+    expect refusal(ann.replace(path, at_revision(1))) == "409 has_replacement"
+
+    expect linked(ann.client.post("{path_of(first)}/cancel", ""), "replaces") == path
+    shown = ann.client.get(path)
+    expect shown.text_at("status") == "launched" and linked(shown, "replacement") is none
+    second = ann.replace(path, at_revision(1).put("discount", 1000))
+    expect second.status() == 201
+    for person in [ann, trio.bo] { _ = person.accept(path_of(second), 1) }
+    expect trio.boss.launch(path_of(second), 1).status() == 200
+    expect ann.replace(path_of(second), at_revision(1)).status() == 201
+    expect refusal(ann.replace(path, at_revision(1))) == "409 not_launched"
+  })
+}
+
+test "a replacement's refusals come in order, and change nothing" {
+  with_server(() => {
+    trio = set_up_trio()
+    (ann, boss, path, open) = (trio.ann, trio.boss, trio.launch(), trio.agree())
+    in_euros = at_revision(1).put("currencies", raw(`["EUR"]`))
+    expect trio.cy.replace(path, at_revision(1).put("discount", -1)).status() == 400
+    for person in [trio.cy, boss] { expect person.replace(path, at_revision(1)).status() == 404 }
+    _ = boss.take_back(trio.bo.id)
+    expect refusal(trio.bo.replace(path, at_revision(1))) == "403 not_organizer"
+    for revision in [1, 2] {
+      expect refusal(ann.replace(open, at_revision(revision))) == "409 not_launched"
+    }
+
+    expect refusal(ann.replace(path, at_revision(2))) == "409 stale_revision"
+    expect refusal(ann.replace(path, in_euros)) == "422 missing_price"
+    only_bo = at_revision(1).put("games", [trio.kite])
+    expect refusal(ann.replace(path, only_bo.put("shares", raw("\{\"{trio.bo.id}\":10000}"))))
+      == "422 no_own_game"
+    expect ann.client.get("/bundles").int_at("bundles.size") == 2
+
+    expect ann.replace(path, at_revision(1)).status() == 201
+    expect refusal(ann.replace(path, at_revision(2))) == "409 stale_revision"
+    expect refusal(ann.replace(path, in_euros)) == "409 has_replacement"
+    _ = boss.take_back(ann.id)
+    for it in [path, open] {
+      expect refusal(ann.replace(it, at_revision(1))) == "403 not_admitted"
+    }
+
+    expect ann.end(path).status() == 200
+  })
+}
+
+// The changes that put this partner's game beside Moss, in revision 1.
+fn Trio.with_partner(self, partner: Person, game: Text) -> json.Writer {
+  at_revision(1).put("games", [@moss, game]).put("shares", @halves(partner))
+}
+
+test "a bundle and its replacement name each other only to those who may see both" {
+  with_server(() => {
+    trio = set_up_trio()
+    (ann, bo, cy, path) = (trio.ann, trio.bo, trio.cy, trio.launch())
+    before = bo.client.get(path).body
+    drafted = ann.replace(path, trio.with_partner(cy, trio.reed))
+    next = path_of(drafted)
+    expect drafted.int_at("prices.0.price") == 2398 and earnings_of(drafted, 0) == (840, 840, "[]")
+    expect bo.client.get(next).status() == 404 and cy.client.get(path).status() == 404
+    expect bo.client.get(path).body == before
+    for person in [ann, trio.boss] {
+      expect linked(person.client.get(path), "replacement") == next
+      expect linked(person.client.get(next), "replaces") == path
+    }
+
+    previewed = cy.client.post("{next}/preview", at_revision(1).finish())
+    for shown in [cy.client.get(next), previewed, cy.accept(next, 1)] {
+      expect shown.status() == 200 and linked(shown, "replaces") is none
+    }
+
+    expect linked(bo.end(path), "replacement") is none
+    _ = trio.boss.client.put("/staff/{cy.id}", "")
+    expect linked(cy.accept(next, 1), "replaces") == path
+  })
+}
+
 fn Person.change_password(self, old_password: Str, new_password: Str) -> Reply {
   body = json.object().put("old_password", old_password).put("new_password", new_password)
   @client.post("/password", body.finish())
@@ -1075,7 +1201,7 @@ test "each route of a bundle works with one of the sample bodies" {
     expect bundle_routes().has(("POST", "/quote"))
     for (method, rest) in bundle_routes() {
       path = pair.drop(cy, fern)
-      if rest == "/end" { _ = boss.launch(path, 2) }
+      if rest is "/end" | "/replacement" { _ = boss.launch(path, 2) }
       works = [pair.ann, boss].any(person => {
         pair.sample_bodies()
           .any(body => person.client.call(method, path + rest, body).status() < 300)
@@ -1141,6 +1267,7 @@ test "no reply tells an outsider that a bundle was drafted" {
     _ = cy.client.post("{path}/proposal", at_revision(1).put("shares", shares).finish())
     _ = cy.set_minimum(path, 1, `{"USD":1}`)
     _ = cy.end(path)
+    _ = cy.replace(path, at_revision(1).put("shares", shares))
     _ = cy.change_password("a wrong guess", "only I know this")
     worlds.also_get(["/bundles?status=gathering"])
   })
@@ -1181,7 +1308,14 @@ fn set_up_customer(name: Str) -> Customer {
   launched = "/bundles/{owner.post_bundle(body).text_at("id")}"
   for person in [owner, partner] { expect person.accept(launched, 1).status() == 200 }
   expect boss.launch(launched, 1).status() == 200
+  replacement = owner.replace(launched, at_revision(1))
+  for person in [owner, partner] {
+    expect person.accept(path_of(replacement), 1).status() == 200
+  }
+
   expect partner.end(launched).status() == 200
+  expect partner.accept(path_of(replacement), 1).status() == 200
+  expect boss.launch(path_of(replacement), 1).status() == 200
   Customer {
     people: [owner.client, partner.client],
     staff: [boss.client],

@@ -3,10 +3,10 @@ part of quotes
 
 // No quote for a saved bundle pays a developer less than the lowest payout that its page shows
 // them, if it charges for any of their games.
-pub proof fn quote_pays_what_was_shown(state: State, id: Str, buyer: Buyer) {
+pub proof fn quote_pays_what_was_shown(state: State, viewer: Viewer, id: Str, buyer: Buyer) {
   require state.is_valid()
   claim if state.bundles.row(id) is some(bundle)
-      and views.bundle_view(state, id, bundle) returns shown
+      and views.bundle_view(state, viewer, id, bundle) returns shown
       and quote_of(state, bundle, buyer) returns sold
       and bundle.terms.market_in(buyer.currency) is some(market) {
     every developer in shown.developers {
@@ -27,10 +27,15 @@ pub proof fn quote_pays_what_was_shown(state: State, id: Str, buyer: Buyer) {
 
 // A quote that hands over a developer's game pays them at least the lowest payout that the page
 // shows them, unless the page shows that game as free.
-pub proof fn quote_gives_away_only_what_was_shown(state: State, id: Str, buyer: Buyer) {
+pub proof fn quote_gives_away_only_what_was_shown(
+  state: State,
+  viewer: Viewer,
+  id: Str,
+  buyer: Buyer,
+) {
   require state.is_valid()
   claim if state.bundles.row(id) is some(bundle)
-      and views.bundle_view(state, id, bundle) returns shown
+      and views.bundle_view(state, viewer, id, bundle) returns shown
       and quote_of(state, bundle, buyer) returns sold {
     every developer in shown.developers {
       every earned in developer.earnings {
@@ -46,7 +51,7 @@ pub proof fn quote_gives_away_only_what_was_shown(state: State, id: Str, buyer: 
     }
   }
 
-  quote_pays_what_was_shown(state, id, buyer)
+  quote_pays_what_was_shown(state, viewer, id, buyer)
 }
 
 // Once a bundle has launched, no quote that charges for a developer's games pays them less than a

@@ -5,7 +5,7 @@ import error
 import json { Json }
 import server/http { MaybeStaff, Request }
 import server/verbs { Verbs }
-import ./access
+import ./access { Viewer }
 import ./bundle { Bundle, Status }
 import ./consent { Condition }
 import ./money { Currency, whole }

@@ -21,6 +21,7 @@ pub data BundleIndexes {
   organizer: store.Index<Text>,
   developer: store.Index<Text>,
   status: store.Index<Text>,
+  replaces: store.Index<Text>,  // Those that were canceled are left out.
 }
 
 pub BundleIndexes is store.Indexes<Text, Bundle> {
@@ -28,6 +29,9 @@ pub BundleIndexes is store.Indexes<Text, Bundle> {
     @organizer.add(bundle.organizer)
     @status.add(bundle.status().name)
     for developer in bundle.terms.developers { @developer.add(developer) }
+    if bundle.replaces is some(old_id) and bundle.stage is not :canceled {
+      @replaces.add_unique(old_id)
+    }
   }
 }
 
@@ -100,8 +104,20 @@ pub spec fn State.brings(self, ids: [Text], id: Text) -> Bool {
 // The game with an id that's known to be in the catalog.
 pub fn State.game(self, id: Str) -> Game { @games.get(id) else panic("no game is ever removed") }
 
+// The bundle with an id that's known to be in use.
+pub fn State.bundle(self, id: Str) -> Bundle {
+  @bundles.get(id) else panic("no bundle is ever removed")
+}
+
+// The id of the bundle's replacement that isn't canceled.
+pub fn State.replacement_of(self, id: Str) -> Text? {
+  @bundles.all_with_key(it => it.replaces, id).keys().pop()
+}
+
 // What's true of every saved row. It's proved of each change, and never tested as the server runs.
-pub spec fn State.is_valid(self) -> Bool { @has_sound_bundles() and @has_whole_editions() }
+pub spec fn State.is_valid(self) -> Bool {
+  @has_sound_bundles() and @has_whole_editions() and @has_ordered_replacements()
+}
 
 pub spec fn State.has_sound_bundles(self) -> Bool {
   every id: Text {
@@ -114,6 +130,17 @@ pub spec fn State.has_sound_bundles(self) -> Bool {
 pub spec fn State.has_whole_editions(self) -> Bool {
   every id: Text {
     if @games.row(id) is some(edition) { @is_whole(edition.includes) }
+  }
+}
+
+// Whether each bundle that's replaced has launched, and has ended if its replacement has launched.
+pub spec fn State.has_ordered_replacements(self) -> Bool {
+  every id: Text {
+    if @bundles.row(id) is some(bundle) and bundle.replaces is some(old_id) {
+      @bundles.row(old_id) is some(replaced)
+        and replaced.approval() is not none
+        and (bundle.approval() is none or replaced.stage is :ended(_, _))
+    }
   }
 }
 
@@ -234,6 +261,26 @@ pub State is saved_state.Stored {
       tx.keeps_rule("only a launched bundle ends, and in the caller's name", ended_by_caller)
     proved require kept_ended_by_caller
 
+    own_replacement = bundles.all_changes(before.bundles, (_, was, now) => {
+      if was is not none { return was?.replaces == now?.replaces }
+      old_id = now?.replaces else return true
+      before.bundles.get(old_id) is some(replaced)
+        and replaced.stage is :launched(_)
+        and replaced.organizer == tx.user_id
+    })
+
+    kept_own_replacement =
+      tx.keeps_rule("only its organizer replaces a launched bundle, by a new one", own_replacement)
+    proved require kept_own_replacement
+
+    one_on_sale = bundles.all_changes(before.bundles, (_, _, now) => {
+      (some(:launched(_)), some(old_id)) = (now?.stage, now?.replaces) else return true
+      bundles.get(old_id)?.stage is some(:ended(_, _))
+    })
+
+    kept_one_on_sale = tx.keeps_rule("a replacement's launch ends the old bundle", one_on_sale)
+    proved require kept_one_on_sale
+
     tx.guard_rule(
       "a developer organizes at most 1,000 bundles",
       bundles.count_by(it => it.organizer, tx.user_id) <= max_bundles_per_organizer,
@@ -243,6 +290,7 @@ pub State is saved_state.Stored {
     if not tx.skips_proof {
       proved require if before.has_sound_bundles() { after.has_sound_bundles() }
       proved require if before.has_whole_editions() { after.has_whole_editions() }
+      proved require if before.has_ordered_replacements() { after.has_ordered_replacements() }
 
       // Admission also depends on the games, so the rule on its table doesn't say this by itself.
       proved require tx.role >= access.staff_role

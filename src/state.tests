@@ -231,3 +231,45 @@ test "a bundle that has been canceled never changes" {
   change_bundle(edit closed, it => it.cancel())
   expect not passes_rules(closed, "ann", 0, state => add_bundle(edit state, "ann", "pair"))
 }
+
+// Saves under `id` a replacement of the bundle that `from` has.
+fn add_replacement(edit state: State, from: State, id: Str = "next") {
+  next = from.bundle("pair").replacement("pair", samples.two_game_terms(2500)) catch _ {
+    panic("it's valid")
+  }
+
+  state.bundles.put(id, next)
+}
+
+test "only its organizer replaces a launched bundle, by a new one" {
+  launched = with_launched_bundle()
+  expect passes_rules(launched, "ann", 0, it => add_replacement(edit it, launched))
+  expect not passes_rules(with_ready_bundle(), "ann", 0, it => add_replacement(edit it, launched))
+
+  var bos = State {}
+  add_bundle(edit bos, "bo", "pair")
+  expect not passes_rules(launched, "bo", 0, it => add_replacement(edit it, bos))
+
+  var replaced = copy launched
+  add_replacement(edit replaced, launched)
+  expect not passes_rules(replaced, "ann", 0, it => add_bundle(edit it, "ann", "next"))
+}
+
+fn change_replacement(edit state: State, change: fn(edit Bundle) fails error.Error) {
+  _ = state.bundles.update("next", change) catch _ { panic("the bundle allows this step") }
+}
+
+test "a replacement's launch ends the old bundle" {
+  var before = with_launched_bundle()
+  add_replacement(edit before, with_launched_bundle())
+  for developer in ["ann", "bo"] {
+    change_replacement(edit before, it => it.accept(developer, 1))
+  }
+
+  ends_old = each(true, false)
+  expect ends_old == passes_rules(before, "sam", access.staff_role, state => {
+    if ends_old { end(edit state, "sam") }
+    approval = bundle.Approval { by: "sam", at: Moment.epoch() }
+    change_replacement(edit state, it => it.launch(1, approval))
+  })
+}

@@ -1,3 +1,5 @@
+import server/saved_state
+import ./access
 import ./bundle { Bundle }
 import ./plain_model { Model, every_library, lacked_by }
 import ./samples { game, plan_for, two_games }
@@ -163,7 +165,8 @@ fn compare_market(terms: Terms, market: Market, model: Model) {
 // Checks the page's earnings in the market at position `at` against what each buyer is handed.
 fn compare_free_games(terms: Terms, at: Int, model: Model) {
   state = samples.state_with(terms.contents)
-  page = views.bundle_view(state, "id", Bundle(terms.developers[0], "Title", terms))
+  viewer = access.writer(saved_state.fake_tx(terms.developers[0], Moment.epoch(), 0))
+  page = views.bundle_view(state, viewer, "id", Bundle(terms.developers[0], "Title", terms))
   for library in every_library(model.games) {
     sale = terms.sale_to(library, terms.markets[at].currency)
     for d, developer in page.developers {

@@ -1,5 +1,6 @@
 // What clients are sent about a bundle.
 import json { Json }
+import ./access { Viewer }
 import ./bundle { Answer, AnswerKind, Approval, Bundle, Ending, Status }
 import ./consent { Condition }
 import ./price_changes { PriceChange }
@@ -35,6 +36,8 @@ pub data BundleView is Json {
   overcharges: Bool,
   approval: Approval?,
   ending: Ending?,
+  replaces: Text?,
+  replacement: Text?,
   games: List<Text>,
   contents: List<Content>,
   discount: Int,
@@ -93,13 +96,17 @@ pub spec fn shows_payouts(shown: [Earned], terms: Terms, developer: Int) -> Bool
   }
 }
 
-pub fn bundle_view(state: State, id: Str, bundle: Bundle) -> BundleView {
+pub fn bundle_view(state: State, viewer: Viewer, id: Str, bundle: Bundle) -> BundleView {
   claim result.revision == bundle.revision and shows_earnings(result.developers, bundle.terms)
   claim result.status == bundle.status() and result.overcharges == bundle.terms.overcharges()
   claim every shown in result.developers {
     shown.consents == bundle.has_consent_of(shown.id)
       and bundle.terms.plan.shares.get(shown.id) == shown.share
   }
+
+  // It names no other bundle that the viewer may not see.
+  claim if result.replaces is some(other) { access.may_see(state, viewer, other) }
+  claim if result.replacement is some(other) { access.may_see(state, viewer, other) }
 
   terms = bundle.terms
   BundleView {
@@ -111,6 +118,8 @@ pub fn bundle_view(state: State, id: Str, bundle: Bundle) -> BundleView {
     overcharges: terms.overcharges(),
     approval: bundle.approval(),
     ending: if bundle.stage is :ended(_, ending) { ending } else { none },
+    replaces: link_to(state, viewer, bundle.replaces),
+    replacement: link_to(state, viewer, state.replacement_of(id)),
     games: terms.plan.games,
     contents: terms.contents.map(((game_id, game)) => {
       Content { id: game_id, title: game.title, developer: game.developer }
@@ -129,6 +138,10 @@ pub fn bundle_view(state: State, id: Str, bundle: Bundle) -> BundleView {
     price_changes: price_changes.list(state, terms),
     developers: developers(bundle),
   }
+}
+
+fn link_to(state: State, viewer: Viewer, id: Text?) -> Text? {
+  if access.may_see(state, viewer, try id) { id } else { none }
 }
 
 fn developers(bundle: Bundle) -> List<Developer> {
