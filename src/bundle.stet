@@ -8,7 +8,8 @@ import ./terms { Deal, Shares, Terms }
 
 pub type AnswerKind = accept | minimum | proposal
 
-// A developer's latest answer, and the revision that they gave it to.
+// A developer's latest answer, and the revision that they gave it to. That's 0 if it was carried
+// over from the bundle that this one replaces.
 pub data Answer {
   kind: AnswerKind,
   revision: Int,
@@ -328,8 +329,36 @@ pub fn Bundle.check_replaceable(self, revision: Int) {
   @check_revision(revision)
 }
 
+// The answer that a developer who stays starts with in a replacement.
+pub fn Bundle.carried_answer(self, developer: Str) -> Answer? {
+  Answer { ..(try @answers.get(developer)), revision: 0 }
+}
+
 // A new bundle to take the place of this one, whose id is `id`.
 pub fn Bundle.replacement(self, id: Str, take terms: Terms) -> Bundle {
+  claim succeeds == terms.developers.has(@organizer)
+  claim if succeeds {
+    every developer: Text {
+      result.answers.get(developer)
+        == if result.terms.developers.has(developer) { @carried_answer(developer) } else { none }
+    }
+  }
+
+  // A developer consents to it just if all the conditions that they had stated hold for it.
+  claim if succeeds {
+    every developer: Text {
+      result.has_consent_of(developer)
+        == (@answers.get(developer) is some(answer)
+          and result.terms.deal_for(developer) is some(deal)
+          and all_hold(answer.conditions, deal))
+    }
+  }
+
   check_has_game(@organizer, terms)
-  Bundle { organizer: @organizer, title: @title, revision: 1, terms, replaces: id }
+  var answers = Map<Text, Answer>()
+  for developer in terms.developers {
+    if @carried_answer(developer) is some(answer) { answers[developer] = answer }
+  }
+
+  Bundle { organizer: @organizer, title: @title, revision: 1, terms, answers, replaces: id }
 }

@@ -60,6 +60,17 @@ fn end(caller: SignedIn<Text>, request: Request, id: Str) -> Response {
     var bundle = access.bundle_to_see(state, access.writer(tx), id)
     bundle.end(Ending { by: tx.user_id, at: tx.now })
     state.bundles.put(id, bundle)
+    if bundle.terms.developers.has(tx.user_id) { leave_replacement(edit state, id, tx.user_id) }
     http.json_of(200, views.bundle_view(state, access.writer(tx), id, bundle))
   })
+}
+
+// Otherwise a carried answer could put their games back on sale.
+fn leave_replacement(edit state: State, old_id: Str, developer: Str) {
+  id = state.replacement_of(old_id) else return
+  var bundle = state.bundle(id)
+  if bundle.terms.developers.has(developer) {
+    bundle.withdraw(developer)
+    state.bundles.put(id, bundle)
+  }
 }

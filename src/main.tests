@@ -919,10 +919,12 @@ test "a replacement reprices a launched bundle, which stays on sale until the ne
     expect drafted.int_at("revision") == 1 and linked(drafted, "replaces") == path
     expect (drafted.text_at("title"), drafted.text_at("organizer")) == ("Moss and Kite", ann.id)
     expect [0, 1].map(d => earnings_of(drafted, d)) == [(700, 700, "[]"), (699, 280, "[]")]
+    expect consents(drafted) == "true false"
+    for d in 0..2 { expect drafted.int_at("developers.{d}.answer.revision") == 0 }
     expect boss.quoted(path) == "launched 2798"
     expect refusal(boss.launch(next, 1)) == "409 no_consent"
 
-    for person in [ann, bo] { _ = person.accept(next, 1) }
+    expect bo.accept(next, 1).int_at("developers.1.answer.revision") == 1
     wait(1m)
     expect boss.launch(next, 1).status() == 200
     kill()
@@ -946,7 +948,7 @@ test "a bundle has one replacement at a time, which can be replaced in turn" {
     trio = set_up_trio()
     (ann, path) = (trio.ann, trio.launch())
     first = ann.replace(path, at_revision(1).put("discount", 1000))
-    expect first.int_at("prices.0.price") == 3148
+    expect status_and_price(first) == "ready 3148"
     expect [0, 1].map(d => earnings_of(first, d)) == [(1102, 1102, "[]"), (1102, 945, "[]")]
     expect refusal(ann.replace(path, at_revision(1))) == "409 has_replacement"
 
@@ -955,7 +957,6 @@ test "a bundle has one replacement at a time, which can be replaced in turn" {
     expect shown.text_at("status") == "launched" and linked(shown, "replacement") is none
     second = ann.replace(path, at_revision(1).put("discount", 1000))
     expect second.status() == 201
-    for person in [ann, trio.bo] { _ = person.accept(path_of(second), 1) }
     expect trio.boss.launch(path_of(second), 1).status() == 200
     expect ann.replace(path_of(second), at_revision(1)).status() == 201
     expect refusal(ann.replace(path, at_revision(1))) == "409 not_launched"
@@ -1022,6 +1023,75 @@ test "a bundle and its replacement name each other only to those who may see bot
     expect linked(bo.end(path), "replacement") is none
     _ = trio.boss.client.put("/staff/{cy.id}", "")
     expect linked(cy.accept(next, 1), "replaces") == path
+  })
+}
+
+// Whether each developer has an answer, as in "true false".
+fn answered(shown: Reply) -> Text {
+  developers = List.filled_by(shown.int_at("developers.size"), d => shown.json_at("developers.{d}"))
+  developers.map(it => "{it.contains(`"answer":`)}").join(" ")
+}
+
+test "whoever is added to a replacement, or put back in it, has to answer" {
+  with_server(() => {
+    trio = set_up_trio()
+    (ann, path) = (trio.ann, trio.launch())
+    drafted = ann.replace(path, trio.with_partner(trio.cy, trio.reed))
+    expect consents(drafted) == "true false" and answered(drafted) == "true false"
+    back = ann.revise(path_of(drafted), trio.with_partner(trio.bo, trio.kite))
+    expect back.text_at("developers.1.name") == "bo" and answered(back) == "true false"
+  })
+}
+
+test "a replacement takes the store's present fee, which may cost it an acceptance" {
+  with_server(() => {
+    trio = set_up_trio()
+    path = trio.launch()
+    start(["STORE_FEE=3100"])
+    drafted = trio.ann.replace(path, at_revision(1))
+    expect drafted.int_at("fee") == 3100 and consents(drafted) == "true false"
+  })
+}
+
+test "a developer who ends a bundle withdraws from its replacement, even if they're staff" {
+  with_server(() => {
+    trio = set_up_trio()
+    (ann, bo, path) = (trio.ann, trio.bo, trio.launch())
+    if each(false, true) { _ = trio.boss.client.put("/staff/{bo.id}", "") }
+    drafted = ann.replace(path, at_revision(1))
+    next = path_of(drafted)
+    expect drafted.text_at("status") == "ready"
+    ended = bo.end(path)
+    shown = ann.client.get(next)
+    expect shown.text_at("status") == "gathering" and answered(shown) == "true false"
+
+    _ = bo.accept(next, 1)
+    expect trio.boss.launch(next, 1).status() == 200
+    expect ended.text_at("ending.by") == bo.id and bo.client.get(path).body == ended.body
+  })
+}
+
+test "staff with no game in a bundle change no answer by ending it" {
+  with_server(() => {
+    trio = set_up_trio()
+    (ann, cy, path) = (trio.ann, trio.cy, trio.launch())
+    _ = trio.boss.client.put("/staff/{cy.id}", "")
+    is_in_replacement = each(false, true)
+    changes = if is_in_replacement { trio.with_partner(cy, trio.reed) } else { at_revision(1) }
+    next = path_of(ann.replace(path, changes))
+    if is_in_replacement { _ = cy.accept(next, 1) }
+    expect cy.end(path).status() == 200
+    expect ann.client.get(next).text_at("status") == "ready"
+  })
+}
+
+test "a member of staff who launches a replacement of their own bundle keeps their answer" {
+  with_server(() => {
+    trio = set_up_trio()
+    (bo, path) = (trio.bo, trio.launch())
+    _ = trio.boss.client.put("/staff/{bo.id}", "")
+    expect consents(bo.launch(path_of(trio.ann.replace(path, at_revision(1))), 1)) == "true true"
+    expect bo.client.get(path).text_at("ending.by") == bo.id
   })
 }
 
@@ -1309,10 +1379,6 @@ fn set_up_customer(name: Str) -> Customer {
   for person in [owner, partner] { expect person.accept(launched, 1).status() == 200 }
   expect boss.launch(launched, 1).status() == 200
   replacement = owner.replace(launched, at_revision(1))
-  for person in [owner, partner] {
-    expect person.accept(path_of(replacement), 1).status() == 200
-  }
-
   expect partner.end(launched).status() == 200
   expect partner.accept(path_of(replacement), 1).status() == 200
   expect boss.launch(path_of(replacement), 1).status() == 200

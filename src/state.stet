@@ -3,7 +3,7 @@ import error
 import server/saved_state { Tx }
 import server/store
 import ./access
-import ./bundle { Bundle }
+import ./bundle { Answer, Bundle }
 import ./catalog { Game }
 import ./price_changes
 import ./terms
@@ -219,7 +219,7 @@ pub State is saved_state.Stored {
     proved require kept_by_insider
 
     own_answers = bundles.all_changes(before.bundles, (_, was, now) => {
-      keeps_others_answers(was, now, tx.user_id)
+      keeps_others_answers(before, was, now, tx.user_id)
     })
 
     kept_own_answers = tx.keeps_rule("nobody answers for another developer", own_answers)
@@ -317,9 +317,18 @@ fn is_numbered_in_order(was: Bundle?, now: Bundle?) -> Bool {
 }
 
 // An answer may only go without its developer's say if they're no longer in the bundle.
-fn keeps_others_answers(was: Bundle?, now: Bundle?, user_id: Str) -> Bool {
+fn keeps_others_answers(before: State, was: Bundle?, now: Bundle?, user_id: Str) -> Bool {
   new = now else return true
   (new.terms.developers + new.answers.keys()).all(developer => {
-    developer == user_id or new.answers.get(developer) == was?.answers.get(developer)
+    developer == user_id
+      or if was is none and new.replaces is some(old_id) {
+        new.answers.get(developer) == before.carried_answer(old_id, developer)
+      } else {
+        new.answers.get(developer) == was?.answers.get(developer)
+      }
   })
+}
+
+fn State.carried_answer(self, id: Str, developer: Str) -> Answer? {
+  try @bundles.read(id, bundle => bundle.carried_answer(developer))
 }

@@ -248,11 +248,24 @@ test "only its organizer replaces a launched bundle, by a new one" {
 
   var bos = State {}
   add_bundle(edit bos, "bo", "pair")
+  change_bundle(edit bos, it => it.accept("ann", 1))
   expect not passes_rules(launched, "bo", 0, it => add_replacement(edit it, bos))
 
   var replaced = copy launched
   add_replacement(edit replaced, launched)
+  change_replacement(edit replaced, it => it.withdraw("bo"))
   expect not passes_rules(replaced, "ann", 0, it => add_bundle(edit it, "ann", "next"))
+}
+
+test "a replacement starts with the answers that others gave to the old bundle" {
+  var forged = with_ready_bundle()
+  change_bundle(edit forged, it => if each(true, false) {
+    it.set_minimums("bo", 1, Map.of_pairs([("USD", 0)]), none)
+  } else {
+    it.withdraw("bo")
+  })
+
+  expect not passes_rules(with_launched_bundle(), "ann", 0, it => add_replacement(edit it, forged))
 }
 
 fn change_replacement(edit state: State, change: fn(edit Bundle) fails error.Error) {
@@ -262,10 +275,6 @@ fn change_replacement(edit state: State, change: fn(edit Bundle) fails error.Err
 test "a replacement's launch ends the old bundle" {
   var before = with_launched_bundle()
   add_replacement(edit before, with_launched_bundle())
-  for developer in ["ann", "bo"] {
-    change_replacement(edit before, it => it.accept(developer, 1))
-  }
-
   ends_old = each(true, false)
   expect ends_old == passes_rules(before, "sam", access.staff_role, state => {
     if ends_old { end(edit state, "sam") }
