@@ -29,7 +29,7 @@ fn answer(
 ) -> Response {
   var bundle = access.bundle_of_developer(state, tx.user_id, id)
   change(edit bundle)
-  state.bundles.put(id, bundle)
+  state.save_answered(id, bundle, tx.user_id)
   http.json_of(200, views.bundle_view(state, access.writer(tx), id, bundle))
 }
 

@@ -17,6 +17,21 @@ pub data Answer {
   proposed_shares: Shares? = none,
 }
 
+// What a developer has said to a bundle.
+pub type Statement = answered(Answer) | withdrawn
+
+// The answer as a replacement starts with it. `later` is what its developer last said to an earlier
+// replacement, which its organizer mustn't be able to undo by canceling that.
+pub fn Answer.carried(self, later: Statement?) -> Answer? {
+  conditions = match later {
+    none => @conditions
+    some(:answered(answer)) => consent.combined(@conditions, answer.conditions)
+    some(:withdrawn) => return none
+  }
+
+  Answer { ..self, revision: 0, conditions }
+}
+
 pub data Approval { by: Text, at: Moment }
 pub data Ending { by: Text, at: Moment }
 
@@ -329,36 +344,17 @@ pub fn Bundle.check_replaceable(self, revision: Int) {
   @check_revision(revision)
 }
 
-// The answer that a developer who stays starts with in a replacement.
-pub fn Bundle.carried_answer(self, developer: Str) -> Answer? {
-  Answer { ..(try @answers.get(developer)), revision: 0 }
+// A new bundle to take the place of this one, whose id is `id`.
+pub fn Bundle.replacement(
+  self,
+  id: Str,
+  take terms: Terms,
+  take answers: Map<Text, Answer>,
+) -> Bundle {
+  check_has_game(@organizer, terms)
+  Bundle { organizer: @organizer, title: @title, revision: 1, terms, answers, replaces: id }
 }
 
-// A new bundle to take the place of this one, whose id is `id`.
-pub fn Bundle.replacement(self, id: Str, take terms: Terms) -> Bundle {
-  claim succeeds == terms.developers.has(@organizer)
-  claim if succeeds {
-    every developer: Text {
-      result.answers.get(developer)
-        == if result.terms.developers.has(developer) { @carried_answer(developer) } else { none }
-    }
-  }
-
-  // A developer consents to it just if all the conditions that they had stated hold for it.
-  claim if succeeds {
-    every developer: Text {
-      result.has_consent_of(developer)
-        == (@answers.get(developer) is some(answer)
-          and result.terms.deal_for(developer) is some(deal)
-          and all_hold(answer.conditions, deal))
-    }
-  }
-
-  check_has_game(@organizer, terms)
-  var answers = Map<Text, Answer>()
-  for developer in terms.developers {
-    if @carried_answer(developer) is some(answer) { answers[developer] = answer }
-  }
-
-  Bundle { organizer: @organizer, title: @title, revision: 1, terms, answers, replaces: id }
+pub fn Bundle.statement_of(self, developer: Str) -> Statement {
+  :answered(@answers.get(developer) else return :withdrawn)
 }

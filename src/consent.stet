@@ -36,6 +36,22 @@ pub fn Condition.holds(self, deal: Deal) -> Bool {
   }
 }
 
+// Whether this is the same condition as `other`, or one like it that asks for more.
+fn Condition.covers(self, other: Condition) -> Bool {
+  claim if result {
+    every deal: Deal { not @holds(deal) or other.holds(deal) }
+  }
+
+  match (self, other) {
+    (:share(this), :share(that)) => this.share >= that.share
+    (:minimum(this), :minimum(that)) =>
+      this.currency == that.currency and this.amount >= that.amount
+    (:payouts(this), :payouts(that)) =>
+      this.currency == that.currency and this.full >= that.full and this.lowest >= that.lowest
+    else => self == other
+  }
+}
+
 // While a developer's minimum holds, no buyer's sale in that currency pays them less, whatever the
 // buyer owns.
 pub proof fn no_sale_pays_under_a_minimum(
@@ -158,6 +174,15 @@ pub fn proposing(deal: Deal, earlier: [Condition]) -> List<Condition> {
   }
 
   accepting(deal) + earlier.filter(condition => condition is :minimum(_))
+}
+
+// The `first` conditions, and whichever of the `second` ask for more.
+pub fn combined(first: [Condition], second: [Condition]) -> List<Condition> {
+  claim every deal: Deal {
+    all_hold(result, deal) == (all_hold(first, deal) and all_hold(second, deal))
+  }
+
+  first + second.filter(condition => not first.any(it => it.covers(condition)))
 }
 
 // Every consent is for the games and the currencies that the developer was shown.

@@ -71,6 +71,6 @@ fn leave_replacement(edit state: State, old_id: Str, developer: Str) {
   var bundle = state.bundle(id)
   if bundle.terms.developers.has(developer) {
     bundle.withdraw(developer)
-    state.bundles.put(id, bundle)
+    state.save_answered(id, bundle, developer)
   }
 }

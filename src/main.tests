@@ -1095,6 +1095,63 @@ test "a member of staff who launches a replacement of their own bundle keeps the
   })
 }
 
+// Has Ann cancel the bundle's open replacement, and draft another with these changes.
+fn Trio.replace_again(self, path: Str, take changes: json.Writer) -> Reply {
+  open = linked(@ann.client.get(path), "replacement") else panic("it has a replacement")
+  expect @ann.client.post("{open}/cancel", "").status() == 200
+  @ann.replace(path, changes)
+}
+
+test "canceling a replacement and drafting another doesn't undo a higher minimum" {
+  with_server(() => {
+    trio = set_up_trio()
+    (ann, bo, path) = (trio.ann, trio.bo, trio.launch())
+    first = path_of(ann.replace(path, at_revision(1)))
+    expect consents(bo.set_minimum(first, 1, `{"USD":900}`)) == "true false"
+
+    // Nor does dropping him first, or leaving him out of one in between.
+    match each(0..3) {
+      0 => {}
+      1 => expect ann.revise(first, trio.with_partner(trio.cy, trio.reed)).status() == 201
+      else => expect trio.replace_again(path, trio.with_partner(trio.cy, trio.reed)).status() == 201
+    }
+
+    kill()
+    start([])
+    again = trio.replace_again(path, at_revision(1))
+    expect consents(again) == "true false" and again.int_at("developers.1.answer.revision") == 0
+    expect again.json_at("developers.1.answer.unmet")
+      == `[{"type":"minimum","currency":"USD","amount":900}]`
+    expect refusal(trio.boss.launch(path_of(again), 1)) == "409 no_consent"
+    expect consents(ann.revise(path_of(again), at_revision(1).put("discount", 1000))) == "true true"
+  })
+}
+
+test "nor does it undo a withdrawal" {
+  with_server(() => {
+    trio = set_up_trio()
+    (bo, path) = (trio.bo, trio.launch())
+    _ = bo.client.delete("{path_of(trio.ann.replace(path, at_revision(1)))}/answer")
+    again = trio.replace_again(path, at_revision(1))
+    expect answered(again) == "true false"
+
+    _ = bo.accept(path_of(again), 1)
+    expect consents(trio.replace_again(path, at_revision(1))) == "true true"
+  })
+}
+
+test "an answer that asked for less goes with the replacement that it was given to" {
+  with_server(() => {
+    trio = set_up_trio()
+    (bo, path) = (trio.bo, trio.launch())
+    bo.set_prices(trio.kite, `{"USD":499}`)
+    first = trio.ann.replace(path, at_revision(1))
+    expect consents(bo.accept(path_of(first), 1)) == "true true"
+    again = trio.replace_again(path, at_revision(1))
+    expect again.json_at("developers") == first.json_at("developers")
+  })
+}
+
 fn Person.change_password(self, old_password: Str, new_password: Str) -> Reply {
   body = json.object().put("old_password", old_password).put("new_password", new_password)
   @client.post("/password", body.finish())

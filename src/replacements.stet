@@ -4,10 +4,12 @@ import settings
 import server/http { Created, Reply, Request, Response, SignedIn }
 import server/verbs { Verbs }
 import ./access
-import ./bundle { Bundle }
+import ./bundle { Answer, Bundle }
 import ./bundles { Changes }
+import ./consent { all_hold }
 import ./drafting { StoreFee }
 import ./state { database, State }
+import ./terms { Terms }
 import ./views
 
 pub fn add_routes(edit router: http.Router<Text>) {
@@ -23,7 +25,7 @@ fn create(caller: SignedIn<Text>, request: Request, id: Str, changes: Changes) -
 
   database.write(request, caller, (state, tx) => {
     replaced = bundle_to_replace(state, tx.user_id, id, changes.revision)
-    bundle = replaced.replacement(id, prepared.value().terms)
+    bundle = replacement_for(state, id, replaced, prepared.value().terms)
     new_id = tx.new_id()
     state.bundles.insert(new_id, bundle)
     Created(views.bundle_view(state, access.writer(tx), new_id, bundle)).respond()
@@ -40,4 +42,36 @@ fn bundle_to_replace(state: State, organizer: Str, id: Str, revision: Int) -> Bu
   }
 
   bundle
+}
+
+// The replacement on these terms, with the answers of the developers who stay.
+fn replacement_for(state: State, id: Str, replaced: Bundle, terms: Terms) -> Bundle {
+  claim succeeds == terms.developers.has(replaced.organizer)
+  claim if succeeds {
+    identical(result.terms, terms) and result.replaces == id and result.stage is :open
+  }
+
+  // A developer consents just if the conditions of their answer to the old bundle hold, and so do
+  // those that they last stated to an earlier replacement, and they didn't last withdraw.
+  claim if succeeds {
+    every developer: Text {
+      result.has_consent_of(developer)
+        == (state.bundles.row(id) is some(saved)
+          and saved.answers.get(developer) is some(answer)
+          and terms.deal_for(developer) is some(deal)
+          and all_hold(answer.conditions, deal)
+          and match state.last_statements.row((id, developer)) {
+            none => true
+            some(:answered(later)) => all_hold(later.conditions, deal)
+            some(:withdrawn) => false
+          })
+    }
+  }
+
+  var answers = Map<Text, Answer>()
+  for developer in terms.developers {
+    if state.carried_answer(id, developer) is some(answer) { answers[developer] = answer }
+  }
+
+  replaced.replacement(id, terms, answers)
 }

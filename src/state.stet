@@ -3,7 +3,7 @@ import error
 import server/saved_state { Tx }
 import server/store
 import ./access
-import ./bundle { Answer, Bundle }
+import ./bundle { Answer, Bundle, Statement }
 import ./catalog { Game }
 import ./price_changes
 import ./terms
@@ -42,6 +42,9 @@ pub type State {
   pub bundles: store.Table<Text, Bundle, store.InMemory, BundleIndexes> = store.Table(),
   // What staff last decided about a member, by the member's id. Read it through `is_admitted`.
   pub admissions: store.Table<Text, Admission> = store.Table(),
+  // What each developer last said to any replacement of a bundle, by that bundle's id and theirs.
+  // It's kept apart from the replacement, which may drop them or be canceled.
+  pub last_statements: store.Table<(Text, Text), Statement> = store.Table(),
 }
 
 pub State is store.Tables
@@ -114,6 +117,20 @@ pub fn State.replacement_of(self, id: Str) -> Text? {
   @bundles.all_with_key(it => it.replaces, id).keys().pop()
 }
 
+// The answer that a developer who stays starts with in a replacement of this bundle.
+pub fn State.carried_answer(self, id: Str, developer: Str) -> Answer? {
+  later = @last_statements.get((id, developer))
+  try @bundles.read(id, bundle => (try bundle.answers.get(developer)).carried(later))
+}
+
+// Saves a bundle that this developer has just answered or withdrawn from.
+pub fn State.save_answered(edit self, id: Str, bundle: Bundle, developer: Str) {
+  @bundles.put(id, bundle)
+  if bundle.replaces is some(old_id) {
+    @last_statements.put((old_id, developer), bundle.statement_of(developer))
+  }
+}
+
 // What's true of every saved row. It's proved of each change, and never tested as the server runs.
 pub spec fn State.is_valid(self) -> Bool {
   @has_sound_bundles() and @has_whole_editions() and @has_ordered_replacements()
@@ -157,7 +174,8 @@ pub State is saved_state.Stored {
   keeps_members = true
 
   fn rules(before: State, after: State, edit tx: Tx) {
-    State { games, bundles, admissions } = after  // A new table won't compile until it's here.
+    // A new table won't compile until it's here.
+    State { games, bundles, admissions, last_statements } = after
 
     by_staff = admissions.all_changes(before.admissions, (_, _, _) => tx.role >= access.staff_role)
     kept_by_staff = tx.keeps_rule("only staff change who is admitted", by_staff)
@@ -224,6 +242,26 @@ pub State is saved_state.Stored {
 
     kept_own_answers = tx.keeps_rule("nobody answers for another developer", own_answers)
     proved require kept_own_answers
+
+    own_statements = last_statements.all_changes(before.last_statements, (key, _, now) => {
+      key.1 == tx.user_id and now is not none
+    })
+
+    kept_own_statements = tx.keeps_rule(
+      "only its developer changes a statement, and nobody removes one",
+      own_statements,
+    )
+    proved require kept_own_statements
+
+    recorded = bundles.all_changes(before.bundles, (_, was, now) => {
+      (some(earlier), some(new)) = (was, now) else return true
+      old_id = new.replaces else return true
+      new.answers.get(tx.user_id) == earlier.answers.get(tx.user_id)
+        or last_statements.get((old_id, tx.user_id)) == new.statement_of(tx.user_id)
+    })
+
+    kept_recorded = tx.keeps_rule("an answer to a replacement is saved as a statement", recorded)
+    proved require kept_recorded
 
     approved = bundles.all_changes(before.bundles, (_, was, now) => {
       some(:launched(approval)) = now?.stage else return true
@@ -327,8 +365,4 @@ fn keeps_others_answers(before: State, was: Bundle?, now: Bundle?, user_id: Str)
         new.answers.get(developer) == was?.answers.get(developer)
       }
   })
-}
-
-fn State.carried_answer(self, id: Str, developer: Str) -> Answer? {
-  try @bundles.read(id, bundle => bundle.carried_answer(developer))
 }

@@ -234,7 +234,12 @@ test "a bundle that has been canceled never changes" {
 
 // Saves under `id` a replacement of the bundle that `from` has.
 fn add_replacement(edit state: State, from: State, id: Str = "next") {
-  next = from.bundle("pair").replacement("pair", samples.two_game_terms(2500)) catch _ {
+  var answers = Map<Text, Answer>()
+  for developer in ["ann", "bo"] {
+    if from.carried_answer("pair", developer) is some(answer) { answers[developer] = answer }
+  }
+
+  next = from.bundle("pair").replacement("pair", samples.two_game_terms(2500), answers) catch _ {
     panic("it's valid")
   }
 
@@ -253,7 +258,10 @@ test "only its organizer replaces a launched bundle, by a new one" {
 
   var replaced = copy launched
   add_replacement(edit replaced, launched)
-  change_replacement(edit replaced, it => it.withdraw("bo"))
+  for developer in ["ann", "bo"] {
+    change_replacement(edit replaced, it => it.withdraw(developer))
+  }
+
   expect not passes_rules(replaced, "ann", 0, it => add_bundle(edit it, "ann", "next"))
 }
 
@@ -266,6 +274,13 @@ test "a replacement starts with the answers that others gave to the old bundle" 
   })
 
   expect not passes_rules(with_launched_bundle(), "ann", 0, it => add_replacement(edit it, forged))
+
+  var withdrawn = with_launched_bundle()
+  withdrawn.last_statements.put(("pair", "bo"), :withdrawn)
+  expect passes_rules(withdrawn, "ann", 0, it => add_replacement(edit it, withdrawn))
+  expect not passes_rules(withdrawn, "ann", 0, state => {
+    add_replacement(edit state, with_launched_bundle())
+  })
 }
 
 fn change_replacement(edit state: State, change: fn(edit Bundle) fails error.Error) {
@@ -281,4 +296,23 @@ test "a replacement's launch ends the old bundle" {
     approval = bundle.Approval { by: "sam", at: Moment.epoch() }
     change_replacement(edit state, it => it.launch(1, approval))
   })
+}
+
+test "only its developer changes a statement, and nobody removes one" {
+  var before = State {}
+  before.last_statements.put(("pair", "bo"), :withdrawn)
+  user_id = each("ann", "bo")
+  answered = with_ready_bundle().bundle("pair").statement_of("bo")
+  expect (user_id == "bo")
+    == passes_rules(before, user_id, 0, it => it.last_statements.put(("pair", "bo"), answered))
+  expect not passes_rules(before, user_id, 0, it => it.last_statements.remove(("pair", "bo")))
+}
+
+test "an answer to a replacement is saved as a statement" {
+  var before = with_launched_bundle()
+  add_replacement(edit before, with_launched_bundle())
+  var next = before.bundle("next")
+  next.withdraw("bo")
+  expect passes_rules(before, "bo", 0, it => it.save_answered("next", next, "bo"))
+  expect not passes_rules(before, "bo", 0, it => it.bundles.put("next", next))
 }
