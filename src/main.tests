@@ -1471,6 +1471,8 @@ type Step =
   | revise(Change)
   | reprice_kite(Nudge)
   | launch
+  | end(Who)
+  | replace(Change)  // If there's an open replacement, it's canceled first.
   | crash
 
 type Steps = List<Step> where it.size <= 12
@@ -1484,13 +1486,17 @@ data Stated {
   minimums: Map<Text, Int> = Map(),
 }
 
-// `games` are the bundle's contents, at the prices of its last revision.
+type Phase = open | launched | ended
+
+// `games` are the bundle's contents, at the prices of its last revision. A carried answer has to
+// meet what's in `also_stated` too, which was said to a canceled replacement.
 data Account {
   plan: Plan,
   games: List<(Text, Game)>,
   revision: Int = 1,
   stated: Map<Text, Stated> = Map(),
-  is_launched: Bool = false,
+  also_stated: Map<Text, List<Stated>> = Map(),
+  phase: Phase = :open,
 }
 
 fn Account.model(self, currency: Str) -> Model { Model(@games, currency, @plan, 3000) }
@@ -1514,7 +1520,11 @@ fn Account.acceptance(self, developer: Str) -> Stated {
 }
 
 fn Account.consents(self, developer: Str) -> Bool {
-  stated = @stated.get(developer) else return false
+  @meets(developer, @stated.get(developer) else return false)
+    and (@also_stated.get(developer) else []).all(it => @meets(developer, it))
+}
+
+fn Account.meets(self, developer: Str, stated: Stated) -> Bool {
   stated.games == @games_of(developer)
     and @plan.shares[developer] >= stated.share
     and @plan.currencies.all(currency => {
@@ -1564,6 +1574,17 @@ fn Pair.changed(self, plan: Plan, change: Change) -> Plan {
   }
 }
 
+// Adds the one field of the new plan that the change is to.
+fn with_change(take body: json.Writer, change: Change, plan: Plan) -> json.Writer {
+  match change {
+    :nothing => body
+    :shares(_) => body.put("shares", plan.shares)
+    :discount(_) => body.put("discount", plan.discount)
+    :toggle_yen => body.put("currencies", plan.currencies)
+    :toggle_deluxe => body.put("games", plan.games)
+  }
+}
+
 // Sends a step that changes the bundle, and notes in `next` what it should do if it's allowed.
 fn Pair.send(
   self,
@@ -1598,7 +1619,13 @@ fn Pair.send(
     }
     :propose(who, nudge) => {
       proposed = Account { ..next, plan: @changed(next.plan, :shares(nudge)) }
-      minimums = next.stated.get(@person(who).id)?.minimums else Map()
+      var minimums = next.stated.get(@person(who).id)?.minimums else Map()
+      for stated in (next.also_stated.get(@person(who).id) else []) {
+        for currency, amount in stated.minimums {
+          minimums[currency] = max(amount, minimums.get(currency) else 0)
+        }
+      }
+
       next.stated[@person(who).id] = Stated { ..proposed.acceptance(@person(who).id), minimums }
       @person(who).client.post("{path}/proposal", body.put("shares", proposed.plan.shares).finish())
     }
@@ -1610,26 +1637,24 @@ fn Pair.send(
       next.plan = @changed(next.plan, change)
       next.games = @contents(next.plan.games, kite_price)
       next.revision += 1
-      @ann.revise(path, match change {
-        :nothing => body
-        :shares(_) => body.put("shares", next.plan.shares)
-        :discount(_) => body.put("discount", next.plan.discount)
-        :toggle_yen => body.put("currencies", next.plan.currencies)
-        :toggle_deluxe => body.put("games", next.plan.games)
-      })
+      @ann.revise(path, with_change(body, change, next.plan))
     }
     :launch => {
-      next.is_launched = true
+      next.phase = :launched
       boss.launch(path, next.revision)
     }
-    :reprice_kite(_) | :crash => panic("those don't go to the bundle")
+    :reprice_kite(_) | :end(_) | :replace(_) | :crash => panic("those are sent elsewhere")
   }
 }
 
 fn Pair.compare(self, path: Str, account: Account, kite_price: Price) {
   shown = @bo.client.get(path)
   expect shown.int_at("revision") == account.revision
-  expect (shown.text_at("status") == "launched") == account.is_launched
+  expect shown.text_at("status") == match account.phase {
+    :open => if [@ann, @bo].all(it => account.consents(it.id)) { "ready" } else { "gathering" }
+    else => account.phase.name
+  }
+
   expect consents(shown) == "{account.consents(@ann.id)} {account.consents(@bo.id)}"
   changes = [price_change(@kite, "USD", account.kite_price(), kite_price)]
   expect shown.json_at("price_changes") == json.encode(changes.filter(it => it.now != it.saved))
@@ -1646,46 +1671,132 @@ fn Pair.compare(self, path: Str, account: Account, kite_price: Price) {
   }
 }
 
+// A bundle whose replacement is open, and what each developer last said to a replacement of it,
+// which is none for a withdrawal.
+data Replaced { path: Text, account: Account, last_said: Map<Text, Stated?> = Map() }
+
+// The newest bundle, and the one that it's to replace.
+data Scene { path: Text, account: Account, replaced: Replaced? = none, kite_price: Price = 2500 }
+
+fn Scene.note_answer(edit self, developer: Text) {
+  _ = @account.also_stated.swap_remove(developer)
+  if edit @replaced is some(replaced) {
+    replaced.last_said[developer] = @account.stated.get(developer)
+  }
+}
+
+fn Scene.change_bundle(edit self, pair: Pair, boss: Person, step: Step) {
+  var next = copy @account
+  reply = pair.send(boss, @path, step, @kite_price, edit next)
+  if @account.phase is not :open {
+    expect refusal(reply) == "409 closed"
+  } else if step is :launch and not [pair.ann, pair.bo].all(it => @account.consents(it.id)) {
+    expect refusal(reply) == "409 no_consent"
+  } else if step is :launch and @account.kite_price() != @kite_price {
+    expect refusal(reply) == "409 prices_changed"
+  } else {
+    expect reply.status() == if step is :revise(_) { 201 } else { 200 }
+    @account = next
+    if step is :accept(who) | :minimum(who, _, _, _) | :propose(who, _) | :withdraw(who) {
+      @note_answer(pair.person(who).id)
+    } else if step is :launch and @replaced.take() is some(replaced) {
+      pair.compare(replaced.path, Account { ..replaced.account, phase: :ended }, @kite_price)
+    }
+  }
+}
+
+fn Scene.end(edit self, person: Person) {
+  reply = person.end(@replaced?.path else @path)
+  if edit @replaced is some(replaced) and replaced.account.phase is :launched {
+    replaced.account.phase = :ended
+    _ = @account.stated.swap_remove(person.id)
+  } else if @account.phase is :launched {
+    @account.phase = :ended
+  } else {
+    expect refusal(reply) == "409 not_launched"
+  }
+}
+
+fn Scene.replace(edit self, pair: Pair, change: Change) {
+  replaced = @replaced else Replaced { path: @path, account: @account }
+  if replaced.account.phase is not :launched {
+    expect refusal(pair.ann.replace(replaced.path, at_revision(1))) == "409 not_launched"
+    return
+  }
+
+  if @replaced is not none {
+    expect pair.ann.client.post("{@path}/cancel", "").status() == 200
+  }
+
+  plan = pair.changed(replaced.account.plan, change)
+  var account = Account { ..replaced.account, plan, revision: 1, phase: :open }
+  account.games = pair.contents(plan.games, @kite_price)
+  body = with_change(at_revision(replaced.account.revision), change, plan)
+  for developer, said in replaced.last_said {
+    match said {
+      some(stated) => account.also_stated.get_or_insert(developer, []).push(stated)
+      none => _ = account.stated.swap_remove(developer)
+    }
+  }
+
+  self = Scene { ..self, path: path_of(pair.ann.replace(replaced.path, body)), account, replaced }
+}
+
 fn take_steps(steps: [Step]) {
   with_server(() => {
     (pair, boss) = (set_up_pair(), log_in("boss"))
-    path = pair.draft()
     shares: terms.Shares = Map.of_pairs([(pair.ann.id, 4000), (pair.bo.id, 6000)])
     plan = Plan { games: pair.body().games, currencies: ["USD", "JPY"], discount: 2000, shares }
-    var kite_price: Price = 2500, account = Account { plan, games: pair.contents(plan.games, 2500) }
+    account = Account { plan, games: pair.contents(plan.games, 2500) }
+    var scene = Scene { path: pair.draft(), account }
     for step in steps {
       match step {
         :reprice_kite(nudge) => {
-          kite_price += nudge * 100
-          prices = "\{\"prices\":\{\"USD\":{kite_price},\"JPY\":3000}}"
-          expect pair.bo.client.put("/games/{pair.kite}/prices", prices).status() == 200
+          scene.kite_price += nudge * 100
+          pair.bo.set_prices(pair.kite, "\{\"USD\":{scene.kite_price},\"JPY\":3000}")
         }
         :crash => {
           kill()
           start([])
         }
-        else => {
-          var next = copy account
-          reply = pair.send(boss, path, step, kite_price, edit next)
-          if account.is_launched {
-            expect refusal(reply) == "409 closed"
-          } else if step is :launch and not [pair.ann, pair.bo].all(it => account.consents(it.id)) {
-            expect refusal(reply) == "409 no_consent"
-          } else if step is :launch and account.kite_price() != kite_price {
-            expect refusal(reply) == "409 prices_changed"
-          } else {
-            expect reply.status() == if step is :revise(_) { 201 } else { 200 }
-            account = next
-          }
-        }
+        :end(who) => scene.end(pair.person(who))
+        :replace(change) => scene.replace(pair, change)
+        else => scene.change_bundle(pair, boss, step)
       }
 
-      pair.compare(path, account, kite_price)
+      pair.compare(scene.path, scene.account, scene.kite_price)
+      if scene.replaced is some(it) { pair.compare(it.path, it.account, scene.kite_price) }
     }
   })
 }
 
 test "the server agrees with a plain account of who consents" (steps: Steps) { take_steps(steps) }
+
+// Few generated steps would get as far as a replacement by themselves.
+test "it does so once a bundle has a replacement" (change: Change, steps: Steps) {
+  launched: List<Step> = [:minimum(:ann, -1, -1, none), :accept(:bo), :launch]
+  take_steps(launched + [Step.replace(change)] + steps)
+}
+
+test "it does so when what's said to a canceled replacement is carried through two more" {
+  take_steps([
+    :accept(:ann),
+    :accept(:bo),
+    :launch,
+    :replace(:discount(-1)),
+    :minimum(:bo, dollars: 0, yen: 0, share: none),
+    :replace(:discount(-1)),
+    :launch,
+    :replace(:discount(1)),
+    :accept(:ann),
+    :propose(:bo, -1),
+    :replace(:nothing),
+    :end(:bo),
+    :accept(:bo),
+    :launch,
+    :end(:ann),
+  ])
+}
 
 test "it does so for a least share, and for a proposal that's made after a change of price" {
   take_steps([
