@@ -1152,6 +1152,88 @@ test "an answer that asked for less goes with the replacement that it was given 
   })
 }
 
+// The statuses of the caller's bundles at one moment, newest first.
+fn statuses_in(listed: Reply) -> Text {
+  List.filled_by(listed.int_at("bundles.size"), i => listed.text_at("bundles.{i}.status")).join(" ")
+}
+
+test "whatever fails, just one of a bundle and its replacement is on sale" {
+  with_server(() => {
+    trio = set_up_trio()
+    next = path_of(trio.ann.replace(trio.launch(), at_revision(1)))
+    replies = simulate(() => tasks.map_index(2, i => if i == 0 {
+      trio.boss.launch(next, 1)
+    } else {
+      trio.bo.client.get("/bundles")
+    }))
+
+    if replies[1].end is :status(200) {
+      expect statuses_in(replies[1]) is "ready launched" | "launched ended"
+    }
+
+    after = statuses_in(trio.bo.client.get("/bundles"))
+    expect after == "launched ended"
+      or (after == "ready launched" and replies[0].end is not :status(200))
+  })
+}
+
+test "of two replacements that are sent at once, one is refused" {
+  with_server(() => {
+    trio = set_up_trio()
+    path = trio.launch()
+    replies =
+      simulate(only: [], () => tasks.map_index(2, _ => trio.ann.replace(path, at_revision(1))))
+    sorted = replies.sorted_by(reply => reply.status())
+    expect refusal(sorted[1]) == "409 has_replacement"
+    expect linked(trio.ann.client.get(path), "replacement") == path_of(sorted[0])
+  })
+}
+
+test "a replacement that races a developer's ending never has their consent" {
+  with_server(() => {
+    trio = set_up_trio()
+    path = trio.launch()
+    replies = simulate(only: [], () => tasks.map_index(2, i => {
+      if i == 0 { trio.ann.replace(path, at_revision(1)) } else { trio.bo.end(path) }
+    }))
+
+    expect replies[1].status() == 200
+    if replies[0].status() == 201 {
+      expect answered(trio.ann.client.get(path_of(replies[0]))) == "true false"
+    } else {
+      expect refusal(replies[0]) == "409 not_launched"
+    }
+  })
+}
+
+test "of a developer's ending and a replacement's launch at once, one is refused" {
+  with_server(() => {
+    trio = set_up_trio()
+    path = trio.launch()
+    next = path_of(trio.ann.replace(path, at_revision(1)))
+    replies = simulate(only: [], () => tasks.map_index(2, i => {
+      if i == 0 { trio.boss.launch(next, 1) } else { trio.bo.end(path) }
+    }))
+
+    after = statuses_in(trio.bo.client.get("/bundles"))
+    if replies[0].status() == 200 {
+      expect refusal(replies[1]) == "409 not_launched" and after == "launched ended"
+    } else {
+      expect refusal(replies[0]) == "409 no_consent" and after == "gathering ended"
+    }
+  })
+}
+
+test "a replacement that is sent again under its key gets the first response" {
+  with_server(() => {
+    trio = set_up_trio()
+    path = trio.launch()
+    retrying = Person { ..trio.ann, client: trio.ann.client.with_header("idempotency-key", "k") }
+    first = retrying.replace(path, at_revision(1))
+    expect first.status() == 201 and retrying.replace(path, at_revision(1)).body == first.body
+  })
+}
+
 fn Person.change_password(self, old_password: Str, new_password: Str) -> Reply {
   body = json.object().put("old_password", old_password).put("new_password", new_password)
   @client.post("/password", body.finish())

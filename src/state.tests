@@ -265,6 +265,13 @@ test "only its organizer replaces a launched bundle, by a new one" {
   expect not passes_rules(replaced, "ann", 0, it => add_bundle(edit it, "ann", "next"))
 }
 
+test "a replacement counts toward its organizer's 1,000 bundles" {
+  var before = with_launched_bundle()
+  count = each(999, 1_000)
+  for i in 1..count { add_bundle(edit before, "ann", "{i}") }
+  expect passes_rules(before, "ann", 0, it => add_replacement(edit it, before)) == (count < 1_000)
+}
+
 test "a replacement starts with the answers that others gave to the old bundle" {
   var forged = with_ready_bundle()
   change_bundle(edit forged, it => if each(true, false) {

@@ -30,6 +30,8 @@ data Buyer is Json { currency: Text = "USD", owns: List<Text> }
 data Quote is Json { price: Int, fee: Int, payouts: Map<Text, Int> }
 data Refusal is Json { error: Text }
 data Warning is Json { overcharges: Bool }
+data Repriced is Json { price_changes: List<PriceChange> }
+data PriceChange { saved: Int, now: Int }
 
 const first_revision = `{"revision":1}`
 
@@ -104,6 +106,31 @@ fn check_still_for_sale(boss: Member, page: Page) {
   check("its quote", (quote.price, quote.fee, quote.payouts.values()), (2000, 600, [700, 700]))
 }
 
+fn status_of(member: Member, page: Page) -> Text {
+  member.api.get_json<Page>("/bundles/{page.id}").status
+}
+
+// The acceptances that are carried over were of the higher price.
+fn check_replacement_mends(boss: Member, developers: [Member], page: Page) {
+  next = developers[0].api.post_json<Page>("/bundles/{page.id}/replacement", first_revision)
+  check("the replacement", (next.status[..], next.prices[0].price), ("gathering", 4200))
+  check("the replacement overcharges", overcharges(boss, next), false)
+  check_unchanged(boss, page)
+  for member in developers {
+    check("its acceptance", outcome(member, "/bundles/{next.id}/accept", first_revision), "200")
+  }
+
+  check("its launch", outcome(boss, "/bundles/{next.id}/launch", first_revision), "200")
+  check_unchanged(boss, Page { ..page, status: "ended" })
+  check("the replacement's status", status_of(boss, next), "launched")
+}
+
+fn check_ending(developer: Member, page: Page) {
+  changes = developer.api.get_json<Repriced>("/bundles/{page.id}").price_changes
+  check("the cut", changes.map(it => (it.saved, it.now)), [(1000, 500)])
+  _ = developer.api.request("/bundles/{page.id}/end", web.Request { method: "POST" })
+}
+
 fn add_game(member: Member) -> Text {
   outcome(member, "/games", `{"title":"New","prices":{"USD":1}}`)
 }
@@ -133,10 +160,13 @@ fn main() {
   check_launch_refused(boss, ann, open)
   check_revision_mends(ann, open)
   check_still_for_sale(boss, plain)
+  check_replacement_mends(boss, [ann, bo], launched)
+  check_ending(bo, plain)
   check_admissions(boss, ann, bo, cy)
 
   _ = exec.stop(server, :kill, 0s)
   server = start()
   check("that game after a restart", add_game(bo), "403 not_admitted")
+  for page in [launched, plain] { check_unchanged(boss, Page { ..page, status: "ended" }) }
   _ = exec.stop(server, :term, 10s)
 }

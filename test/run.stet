@@ -4,6 +4,7 @@ import exec
 import json { Json }
 import settings
 import unix
+import web
 import ./built_server { Member, enter, start }
 
 data Made is Json { id: Text }
@@ -41,7 +42,7 @@ fn add_game(developer: Member, price: Int, includes: [Text]) -> Text {
   })).id
 }
 
-// Takes a bundle from its draft to its launch, and returns its id.
+// Takes a bundle from its draft to its launch, and then replaces it. Returns the replacement's id.
 fn launch(developers: [Member], boss: Member, games: [Text], currency_count: Int) -> Text {
   var shares = Map<Text, Int>()
   for i, developer in developers { shares[developer.id] = 955 + i * 10 }
@@ -60,6 +61,16 @@ fn launch(developers: [Member], boss: Member, games: [Text], currency_count: Int
 
   _ = developers[0].api.post_json<Made>("/bundles/{id}/revisions", first_revision)
   _ = boss.api.post_json<Made>("/bundles/{id}/launch", `{"revision":2}`)
+  launch_replacement(developers[0], boss, id)
+}
+
+// Launches a replacement on the answers that it carries over, and returns its id.
+fn launch_replacement(organizer: Member, boss: Member, old_id: Str) -> Text {
+  began = Clock.monotonic()
+  id = organizer.api.post_json<Made>("/bundles/{old_id}/replacement", `{"revision":2}`).id
+  Log.line("its replacement took {Clock.monotonic() - began}")
+  _ = boss.api.post_json<Made>("/bundles/{id}/launch", first_revision)
+  if boss.api.get_json<Bundle>("/bundles/{old_id}").status != "ended" { panic("it didn't end") }
   id
 }
 
@@ -95,7 +106,10 @@ fn main() {
 
   _ = exec.stop(server, :kill, 0s)
   server = start()
-  for id in bundles { check_lowest_payouts(boss, id) }
+  for id in bundles {
+    check_lowest_payouts(boss, id)
+    _ = developers[9].api.request("/bundles/{id}/end", web.Request { method: "POST" })
+  }
 
   // On Windows, :term is a kill.
   stopped = exec.stop(server, :term, 10s)
