@@ -68,10 +68,28 @@ fn replacement_for(state: State, id: Str, replaced: Bundle, terms: Terms) -> Bun
     }
   }
 
+  replaced.replacement(id, terms, carried_answers(state, id, terms.developers))
+}
+
+fn carried_answers(state: State, id: Str, developers: [Text]) -> Map<Text, Answer> {
+  claim every developer: Text {
+    identical(
+      result.get(developer),
+      if developers.has(developer) { state.carried_answer(id, developer) } else { none },
+    )
+  }
+
   var answers = Map<Text, Answer>()
-  for developer in terms.developers {
+  for at, developer in developers {
+    invariant every other: Text {
+      identical(
+        answers.get(other),
+        if developers[..at].has(other) { state.carried_answer(id, other) } else { none },
+      )
+    }
+
     if state.carried_answer(id, developer) is some(answer) { answers[developer] = answer }
   }
 
-  replaced.replacement(id, terms, answers)
+  answers
 }
