@@ -20,9 +20,18 @@ pub data Answer {
 // What a developer has said to a bundle.
 pub type Statement = answered(Answer) | withdrawn
 
+// Whether the answer's conditions can only hold where the statement's do.
+pub spec fn Answer.heeds(self, statement: Statement) -> Bool {
+  statement is :answered(stated) and every deal: Deal {
+    if all_hold(@conditions, deal) { all_hold(stated.conditions, deal) }
+  }
+}
+
 // The answer as a replacement starts with it. `later` is what its developer last said to an earlier
 // replacement, which its organizer mustn't be able to undo by canceling that.
 pub fn Answer.carried(self, later: Statement?) -> Answer? {
+  claim if result is some(answer) and later is some(statement) { answer.heeds(statement) }
+
   conditions = match later {
     none => @conditions
     some(:answered(answer)) => consent.combined(@conditions, answer.conditions)
@@ -337,6 +346,11 @@ pub fn Bundle.is_end_of(self, earlier: Bundle) -> Bool {
     and @terms == terms
     and @answers == answers
     and @replaces == replaces
+}
+
+// One that was canceled doesn't count.
+pub spec fn Bundle.is_replacement_of(self, id: Text) -> Bool {
+  @replaces == id and @stage is not :canceled
 }
 
 pub fn Bundle.check_replaceable(self, revision: Int) {

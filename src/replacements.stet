@@ -93,3 +93,18 @@ fn carried_answers(state: State, id: Str, developers: [Text]) -> Map<Text, Answe
 
   answers
 }
+
+// However often its organizer revises, cancels and replaces again, a replacement has a developer's
+// consent only if what they last said to any replacement of that bundle holds for it.
+pub proof fn consent_follows_the_last_statement(state: State, id: Text, developer: Text) {
+  require state.is_valid()
+  claim if state.bundles.row(id) is some(bundle)
+      and bundle.replaces is some(old_id)
+      and bundle.stage is not :canceled
+      and bundle.has_consent_of(developer)
+      and state.last_statements.row((old_id, developer)) is some(statement) {
+    statement is :answered(last)
+      and bundle.terms.deal_for(developer) is some(deal)
+      and all_hold(last.conditions, deal)
+  }
+}

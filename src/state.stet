@@ -26,6 +26,10 @@ pub data BundleIndexes {
 
 pub BundleIndexes is store.Indexes<Text, Bundle> {
   fn add_keys(edit self, _id: Text, bundle: Bundle) {
+    claim every old_id: Text {
+      @replaces.has(old_id) == ((old @replaces).has(old_id) or bundle.is_replacement_of(old_id))
+    }
+
     @organizer.add(bundle.organizer)
     @status.add(bundle.status().name)
     for developer in bundle.terms.developers { @developer.add(developer) }
@@ -114,6 +118,12 @@ pub fn State.bundle(self, id: Str) -> Bundle {
 
 // The id of the bundle's replacement that isn't canceled.
 pub fn State.replacement_of(self, id: Str) -> Text? {
+  claim if result is none {
+    every other: Text {
+      not (@bundles.row(other) is some(it) and it.is_replacement_of(id))
+    }
+  }
+
   @bundles.all_with_key(it => it.replaces, id).keys().pop()
 }
 
@@ -133,7 +143,11 @@ pub fn State.save_answered(edit self, id: Str, bundle: Bundle, developer: Str) {
 
 // What's true of every saved row. It's proved of each change, and never tested as the server runs.
 pub spec fn State.is_valid(self) -> Bool {
-  @has_sound_bundles() and @has_whole_editions() and @has_ordered_replacements()
+  @has_sound_bundles()
+    and @has_whole_editions()
+    and @has_ordered_replacements()
+    and @has_single_replacements()
+    and @heeds_last_statements()
 }
 
 pub spec fn State.has_sound_bundles(self) -> Bool {
@@ -157,6 +171,32 @@ pub spec fn State.has_ordered_replacements(self) -> Bool {
       @bundles.row(old_id) is some(replaced)
         and replaced.approval() is not none
         and (bundle.approval() is none or replaced.stage is :ended(_, _))
+    }
+  }
+}
+
+pub spec fn State.has_single_replacements(self) -> Bool {
+  every id: Text, other_id: Text {
+    if @bundles.row(id) is some(bundle)
+        and @bundles.row(other_id) is some(other)
+        and bundle.replaces is some(old_id)
+        and bundle.is_replacement_of(old_id)
+        and other.is_replacement_of(old_id) {
+      id == other_id
+    }
+  }
+}
+
+// Whether each answer in a replacement asks for all that its developer last did, in that
+// replacement or an earlier one.
+pub spec fn State.heeds_last_statements(self) -> Bool {
+  every id: Text, developer: Text {
+    if @bundles.row(id) is some(bundle)
+        and bundle.replaces is some(old_id)
+        and bundle.stage is not :canceled
+        and bundle.answers.get(developer) is some(answer)
+        and @last_statements.row((old_id, developer)) is some(statement) {
+      answer.heeds(statement)
     }
   }
 }
@@ -329,6 +369,10 @@ pub State is saved_state.Stored {
       proved require if before.has_sound_bundles() { after.has_sound_bundles() }
       proved require if before.has_whole_editions() { after.has_whole_editions() }
       proved require if before.has_ordered_replacements() { after.has_ordered_replacements() }
+      proved require if before.has_single_replacements() { after.has_single_replacements() }
+      proved require if before.has_single_replacements() and before.heeds_last_statements() {
+        after.heeds_last_statements()
+      }
 
       // Admission also depends on the games, so the rule on its table doesn't say this by itself.
       proved require tx.role >= access.staff_role
