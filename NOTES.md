@@ -71,8 +71,9 @@
 - A proposal is worked out at the bundle's own prices, and a preview at the catalog's present ones.
   Both go by today's rule, even for a bundle that overcharges. If that rule makes all of one
   developer's games free, they get 422 `all_free`, as does a revision that doesn't change that.
-- A bundle that overcharges in one currency is sold in none. It's still listed under its saved
-  status, and only its page says `overcharges`. Its earnings and `free` go by its saved values.
+- A bundle that overcharges in one currency is quoted in none, even once it has ended. It's still
+  listed under its saved status, and only its page says `overcharges`. Its earnings and `free` go by
+  its saved values.
 - Dropping a currency, or changing other developers' games, ends nobody's consent by itself.
 - A developer who is dropped from a bundle can no longer see it, and their answer is removed.
   Repeating an earlier write under its `Idempotency-Key` still gets the reply that they had then.

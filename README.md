@@ -4,6 +4,7 @@ An HTTP service that gathers developers' consent to a shared game bundle. An org
 bundle of up to ten games. The service works through everything that a buyer may already own, in
 every currency, and shows each developer their lowest payout. Developers accept, set a minimum or
 propose other shares, and store staff launch the bundle once everyone's conditions hold together.
+A launched bundle can be ended, or replaced by one at new prices.
 
 ## Running it
 
@@ -52,6 +53,33 @@ post $boss $bundle/quote '{"currency":"USD","owns":["'$moss'"]}' | jq -c '[.pric
 # [2700,810,344,1546]
 ```
 
+Later Bo cuts his price. This goes on from there, and reprices the bundle:
+
+```sh
+get() { curl -s "127.0.0.1:8080$2" -H "Authorization: Bearer $1"; }
+curl -s -o /dev/null -X PUT "127.0.0.1:8080/games/$kite/prices" -H "Authorization: Bearer $bo" \
+  --json '{"prices":{"USD":1500,"JPY":3000}}'
+get $ann $bundle | jq -c '.price_changes[] | [.currency, .saved, .now]'
+# ["USD",2500,1500]
+
+new=/bundles/$(post $ann $bundle/replacement '{"revision":2}' | jq -r .id)
+get $bo $new | jq -c '[.status, .prices[0].price, .developers[].consents]'
+# ["gathering",2700,false,false]: both answers were carried over, and neither holds at this price.
+post $ann $new/accept '{"revision":1}' | jq -r .status
+# gathering
+post $bo $new/minimum '{"revision":1,"minimums":{"USD":900,"JPY":1500}}' | jq -r .status
+# ready
+post $boss $bundle/quote '{"currency":"USD","owns":[]}' | jq -c '[.status, .price]'
+# ["launched",3600]: the old bundle has stayed on sale.
+
+post $boss $new/launch '{"revision":1}' | jq -r .status
+# launched
+get $ann $bundle | jq -r .status
+# ended
+post $boss $new/quote '{"currency":"USD","owns":[]}' | jq -c '[.status, .price]'
+# ["launched",2700]
+```
+
 ## Routes
 Amounts are whole numbers of a currency's smallest unit. Discounts, fees and shares are in basis
 points, and `shares` maps developers' ids to parts that add up to 10000. A refusal has an `error`
@@ -75,8 +103,10 @@ code and a `message`. A write to games or bundles can be retried under an `Idemp
 | `DELETE /bundles/:id/answer` | its developers | Withdraws the caller's answer |
 | `POST /bundles/:id/revisions` | its organizer | `revision`, and any of `games`, `currencies`, `discount`, `shares`. To adopt a proposal, send its shares |
 | `POST /bundles/:id/preview` | its developers, staff | The same. Shows the result and who would consent, and saves nothing |
-| `POST /bundles/:id/cancel` | its organizer | Ends it before its launch |
-| `POST /bundles/:id/launch` | staff | `revision` |
+| `POST /bundles/:id/cancel` | its organizer | Calls it off before its launch |
+| `POST /bundles/:id/launch` | staff | `revision`. A replacement's launch also ends the old bundle |
+| `POST /bundles/:id/end` | its developers, staff | Takes a launched bundle off sale for good |
+| `POST /bundles/:id/replacement` | its organizer, if admitted | The same as for a revision. Drafts a new bundle to replace a launched one |
 | `POST /bundles/:id/quote` | its developers, staff | `currency`, and the games that a buyer `owns`. Returns the price, fee and payouts |
 | `GET /healthz` | anyone | Says that the server is up |
 
@@ -85,15 +115,36 @@ new game or bundle. That goes for staff and admins too, who may admit themselves
 back stops nothing else, and the developer's consent stands. An account that was saved before there
 were admissions starts admitted just if it has a game.
 
-A bundle's status is `gathering`, `ready`, `launched` or `canceled`. `revision` is the one that the
-caller looked at, and any but the latest gets 409. Lists take `?limit=`, and `?from=` with the last
-page's `next`.
+A bundle's status is `gathering`, `ready`, `launched`, `canceled` or `ended`. `revision` is the one
+that the caller looked at, and any but the latest gets 409. Lists take `?limit=`, and `?from=` with
+the last page's `next`.
 
 A bundle's page has `overcharges`, which is true if today's rule, at the bundle's own saved prices,
 gives any of its games another value than the saved one, in any currency. Only a bundle that an
 earlier build saved can overcharge. It keeps its terms, answers and status, but a launch or a quote
 that nothing else refuses gets 409 `overcharges`. A revision mends an open one, and may cost it
-some acceptances. **A launched one can't change, so it has to be replaced** by a new bundle.
+some acceptances. **A launched one has to be replaced.**
+
+## Changed prices, endings and replacements
+A bundle keeps the prices of its last revision. Its page's `price_changes` has each `game` and
+`currency` of the bundle whose price in the catalog differs, with the `saved` price and the one
+`now`, which is absent if there's none. A list entry says `prices_changed`. Such a bundle keeps its
+status, consent and quotes, but a launch that nothing else refuses gets 409 `prices_changed`, until
+it's revised. A change of the store's fee doesn't count.
+
+An ended bundle keeps its terms, answers and approval, and its page has an `ending`, with `by` and
+`at`. Ending or replacing a bundle that isn't `launched` gets 409 `not_launched`.
+
+A replacement is a new bundle with the same title and organizer, at today's prices and fee. It's
+answered, revised, canceled and launched like any other, and the old one stays on sale until then.
+While it's open, a second gets 409 `has_replacement`. Its page has `replaces`, and the old page has
+`replacement` unless it's canceled. Each is only shown to those who may see that other bundle.
+
+- It starts with the answers of the developers who stay, which show `revision` 0 and are judged
+  afresh. Whoever is added or put back later has to answer.
+- Canceling it and drafting another doesn't undo what a developer said. Their carried answer also
+  gets any stricter conditions that they stated last, and they have none if they last withdrew.
+- A developer who ends the old bundle also withdraws their answer from its open replacement.
 
 ## How a sale is worked out
 1. Each game has a value: its price, less the value of what it includes. If a collection costs less
@@ -150,19 +201,29 @@ The proofs cover every call that returns, and take the store's library at its wo
   wrong currencies. A withdrawal removes the answer. None of these changes anything else.
 - A revision keeps the answers of those who stay in the bundle. Each of them is then shown as
   consenting exactly if all their conditions hold for the new terms.
-- A bundle launches exactly if it's open, at the named revision, has every developer's consent, and
-  doesn't overcharge.
+- A new replacement has a developer's consent exactly if the conditions of their answer to the old
+  bundle hold for it, along with any that they last stated to an earlier replacement, and they
+  didn't last withdraw.
+- However often the organizer revises, cancels and replaces again, a replacement that isn't canceled
+  has a developer's consent only if what they last said to any replacement of that bundle holds.
+- A bundle launches exactly if it's open, at the named revision, has every developer's consent,
+  doesn't overcharge, and has the catalog's prices.
 - A bundle's page says `ready` exactly if it's open and has that consent. Its page and its quotes
-  say `launched` exactly if it has launched.
+  say `launched` exactly if it has launched and not ended, and `ended` exactly if it has ended.
 
 **Proved of every route, including any that's added,** and also checked on every saved change:
 - Only an admitted member adds a game or a bundle, and only staff admit anyone or take that back.
 - Only a game's developer changes it, or includes it in an edition.
-- Nobody answers for another. Only the organizer revises or cancels, and new terms get a new number.
-- Only staff launch, in their own name. A bundle that has launched or been canceled never changes.
+- Nobody answers for another, apart from the answers that a replacement starts with. Only the
+  organizer revises, cancels or replaces, and new terms get a new number.
+- Only staff launch, in their own name, and only at the prices that the catalog has at that moment.
+- A launched bundle's only change is to end, which only staff or its developers do, in their own
+  name. One that has ended or been canceled never changes.
+- A replacement's launch is only saved with the old bundle ended, so they're never both launched.
 
 **Proved about privacy:** looking a bundle up by its id gives the same refusal to a developer with no
-game in it as if it didn't exist. Its own developers and staff always find it.
+game in it as if it didn't exist. Its own developers and staff always find it. A page's `replaces`
+and `replacement` only name a bundle that the viewer it's made for may see.
 
 **Where the proofs stop:**
 - What's said of saved bundles is proved of each change, starting from an empty store. Of a bundle
@@ -179,8 +240,10 @@ worked through. If either of the last two were false, the request would fail wit
 - How several cheap collections are spread over their parts, and who gets a leftover unit. Generated
   catalogs are compared with a plain model, to the unit, for every buyer in two currencies.
 - That an edition of other editions adds no more to a bundle's price than it does when sold alone.
-- That each route hands on what it was sent. Generated answers, revisions, price changes and
-  launches are compared with a plain account of who consents and what they're paid.
+- That each route hands on what it was sent. Generated answers, revisions, price changes, launches,
+  endings and replacements are compared with a plain account of who consents and what they're paid.
+- The entries of `price_changes`, the order of a replacement's refusals, and that a developer who
+  ends a bundle withdraws from its replacement.
 - That a valid draft or proposal can be worked out, and a reply's other fields, such as `unmet`,
   `lowest_when_owning` and the order of `free`.
 - That no route, list or count tells an outsider or a dropped developer about a bundle. These tests
@@ -188,9 +251,12 @@ worked through. If either of the last two were false, the request would fail wit
 - That staff's routes admit and take back just the member they name, and that a stranger's draft is
   refused before it's worked out.
 - That a new password ends the old one and every earlier token, and is held to joining's rules.
-- That an earlier build's data opens, and that its bundles which don't overcharge still sell.
-  test/old_data.stet runs the server on a store that such a build saved.
-- Requests that race, and crashes and disk failures.
+- That an earlier build's data opens, and that its bundles which don't overcharge still sell. They
+  can be ended and replaced. test/old_data.stet runs the server on a store that such a build
+  saved.
+- Requests that race, and crashes and disk failures, including that the changeover to a replacement
+  leaves no moment when neither is on sale.
 - The largest bundles. Ten games in 200 currencies took 0.15 s to work out, and ten editions with
   their ten base games in 50 currencies under 2 s. Checking for an overcharge adds up to about 15 ms
-  to a page or a quote, for a chain of 20 editions in 200 currencies.
+  to a page or a quote, for a chain of 20 editions in 200 currencies. A list of 200 such bundles
+  takes about 30 ms to check for changed prices.

@@ -9,7 +9,8 @@
 //   as free. See quote_proofs.stet. That rests on `Terms.is_sound`, which `State.rules` proves of
 //   every bundle that's saved.
 // - Consent outlasts its conditions, or a bundle launches without it. See the claims in
-//   bundle.stet, and for a replacement those in replacements.stet.
+//   bundle.stet, and for a replacement those in replacements.stet, which rest on
+//   `State.heeds_last_statements`.
 // - Someone acts for another developer, launches without being staff, or changes a bundle that has
 //   launched, other than by ending it. `State.rules` refuses those, and it's proved that no route
 //   tries.
