@@ -9,7 +9,7 @@ import ./bundles { Changes }
 import ./consent { all_hold }
 import ./drafting { StoreFee }
 import ./state { database, State }
-import ./terms { Terms }
+import ./terms { Deal, Terms }
 import ./views
 
 pub fn add_routes(edit router: http.Router<Text>) {
@@ -51,24 +51,36 @@ fn replacement_for(state: State, id: Str, replaced: Bundle, terms: Terms) -> Bun
     identical(result.terms, terms) and result.replaces == id and result.stage is :open
   }
 
-  // A developer consents just if the conditions of their answer to the old bundle hold, and so do
-  // those that they last stated to an earlier replacement, and they didn't last withdraw.
+  claim if succeeds {
+    every developer in terms.developers + result.answers.keys() {
+      result.answers.get(developer) == state.carried_answer(id, developer)
+    }
+  }
+
   claim if succeeds {
     every developer: Text {
       result.has_consent_of(developer)
-        == (state.bundles.row(id) is some(saved)
-          and saved.answers.get(developer) is some(answer)
-          and terms.deal_for(developer) is some(deal)
-          and all_hold(answer.conditions, deal)
-          and match state.last_statements.row((id, developer)) {
-            none => true
-            some(:answered(later)) => all_hold(later.conditions, deal)
-            some(:withdrawn) => false
-          })
+        == (terms.deal_for(developer) is some(deal) and has_agreed_to(deal, state, id, developer))
     }
   }
 
   replaced.replacement(id, terms, carried_answers(state, id, terms.developers))
+}
+
+// Whether the deal meets the developer's answer to the old bundle, and any that they last gave to
+// an earlier replacement, and they didn't last withdraw.
+spec fn has_agreed_to(deal: Deal, state: State, id: Text, developer: Text) -> Bool {
+  state.bundles.row(id) is some(saved)
+    and is_met(saved.answers.get(developer), deal)
+    and match state.last_statements.row((id, developer)) {
+      none => true
+      some(:answered(later)) => all_hold(later.conditions, deal)
+      some(:withdrawn) => false
+    }
+}
+
+spec fn is_met(answer: Answer?, deal: Deal) -> Bool {
+  answer is some(it) and all_hold(it.conditions, deal)
 }
 
 fn carried_answers(state: State, id: Str, developers: [Text]) -> Map<Text, Answer> {
@@ -79,6 +91,12 @@ fn carried_answers(state: State, id: Str, developers: [Text]) -> Map<Text, Answe
     )
   }
 
+  claim every developer in developers {
+    every deal: Deal {
+      is_met(result.get(developer), deal) == has_agreed_to(deal, state, id, developer)
+    }
+  }
+
   var answers = Map<Text, Answer>()
   for at, developer in developers {
     invariant every other: Text {
@@ -86,6 +104,12 @@ fn carried_answers(state: State, id: Str, developers: [Text]) -> Map<Text, Answe
         answers.get(other),
         if developers[..at].has(other) { state.carried_answer(id, other) } else { none },
       )
+    }
+
+    invariant every other in developers[..at] {
+      every deal: Deal {
+        is_met(answers.get(other), deal) == has_agreed_to(deal, state, id, other)
+      }
     }
 
     if state.carried_answer(id, developer) is some(answer) { answers[developer] = answer }
