@@ -1,19 +1,20 @@
 # Notes
 
 ## Open questions about the spec
-- **What does a second replacement carry for a developer who answered a canceled one?** If it took
-  just their answer to the launched bundle, the organizer could undo a higher minimum or a
-  withdrawal by canceling and replacing again, against rule 11. So it's taken that the carried
-  answer also gets the conditions that they stated last, and that none is carried if they last
-  withdrew. The alternative is that what's said in a replacement goes when it's canceled.
+- **Who pays for a coupon that's larger than the store's fee?** The fee pays first, so it's taken
+  that the developers pay next. Taking the whole coupon could pay them less than they were shown,
+  against rule 3, so each pays only down to their lowest payout, and the checkout keeps the rest. A
+  buyer can therefore have both a price to pay and some coupon left. A developer can also get less
+  than the `full` payout that they accepted, or than their share, and has no say in that. The
+  alternative is that a coupon stops at the fee, and never changes a payout.
 
 ## What must always hold
 1. The store's fee and the developers' payouts add up exactly to what the buyer pays, in the
-   currency's smallest unit.
+   currency's smallest unit, and no amount is negative. That holds with a coupon too.
 2. Nobody pays for content that they already own, or twice for content that an edition includes,
    whichever build saved the bundle.
 3. A sale that hands over a game of mine either pays me at least the lowest payout that I was shown,
-   or hands over only games of mine that I was shown as `free`.
+   or hands over only games of mine that I was shown as `free`. That holds with a coupon too.
 4. A revision keeps my consent only if all of my conditions still hold.
 5. A bundle launches only when staff approve it, and every developer's conditions hold together.
 6. Nobody can answer for me, or change my games.
@@ -27,6 +28,8 @@
 11. A replacement has my consent only if all of the conditions that I last stated hold for it.
 12. A bundle launches only at the prices that the catalog has at that moment. One that an earlier
     build launched may not have.
+13. A quote's `price` and `coupon_used` add up to the price without the coupon, and `coupon_used` is
+    never more than the coupon. A quote with no coupon has just the amounts that the terms give.
 
 ## Other rules
 - Accounts, games and bundles are never deleted, and what an edition includes and a bundle's title
@@ -62,6 +65,9 @@
   there can't be another.
 - A replacement may leave out developers of the old bundle. Its launch ends that without their
   consent, and they see only the ending.
+- What a developer last said to a canceled replacement also binds the next one, whose developers see
+  those conditions. Their carried answer gets the conditions that they stated last, and none is
+  carried if they last withdrew.
 - A member of staff with a game in a bundle ends it as a developer does, and so withdraws from its
   replacement. Launching the replacement withdraws nothing.
 - Conditions stand until their developer answers again or withdraws, which they may do until the
@@ -84,6 +90,10 @@
   ids. A leftover unit that two parts have an equal claim to goes by the same order.
 - A quote records no sale, and works in any status, so a checkout has to look for `launched`. It's
   refused if it names a game that isn't in the catalog.
+- Developers pay for what's left of a coupon after the fee in proportion to their payouts. What one
+  can't pay without going below their lowest payout is split among the others in the same way.
+- A page's prices and earnings, and so everyone's consent, go by sales with no coupon.
+- A `coupon` of null gets 400. Coupons aren't issued, checked or remembered.
 - A retried write whose reply was over 1 MiB isn't done again, but gets 409 `already_done`.
 - An admin can't be removed, and their role can't be changed.
 - A new password needs 8 to 4,096 characters, and can't be a well-known one or the member's name.
