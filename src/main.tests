@@ -943,6 +943,100 @@ fn Person.quoted(self, path: Str) -> Text {
   "{quote.text_at("status")} {quote.int_at("price")}"
 }
 
+// A bundle of Moss and Kite in dollars and yen, which Ann and Bo have both accepted.
+fn Trio.accept_in_two_currencies(self) -> Text {
+  @ann.set_prices(@moss, `{"USD":1999,"JPY":2200}`)
+  @bo.set_prices(@kite, `{"USD":1499,"JPY":1700}`)
+  path = path_of(@ann.post_bundle(BundleBody { games: [@moss, @kite], shares: @halves(@bo) }))
+  for person in [@ann, @bo] { expect person.accept(path, 1).status() == 200 }
+  path
+}
+
+fn with_launched_bundle(scene: fn(Trio, Text)) {
+  with_server(() => {
+    trio = set_up_trio()
+    path = trio.accept_in_two_currencies()
+    expect trio.boss.launch(path, 1).status() == 200
+    scene(trio, path)
+  })
+}
+
+// `coupon` is JSON, so that it needn't be a number.
+fn Person.redeem(self, path: Str, coupon: Str, currency: Str = "USD", owns: [Text] = []) -> Reply {
+  body = json.object().put("currency", currency).put("owns", owns).put("coupon", raw(coupon))
+  @client.post("{path}/quote", body.finish())
+}
+
+// A quote's `subtotal`, `coupon_used`, `price` and `fee`, and then Ann's and Bo's payouts.
+fn Trio.amounts(self, quote: Reply) -> List<Int> {
+  expect quote.status() == 200
+  ["subtotal", "coupon_used", "price", "fee", "payouts.{@ann.id}", "payouts.{@bo.id}"].map(
+    field => quote.int_at(field)
+  )
+}
+
+test "leaving a coupon out is the same as one of 0" {
+  with_launched_bundle((trio, path) => {
+    plain = trio.boss.quote(path, "USD", [])
+    expect trio.amounts(plain) == [3498, 0, 2798, 839, 980, 979]
+    expect trio.boss.redeem(path, "0").body == plain.body
+  })
+}
+
+test "the store's fee pays for a coupon, which isn't remembered" {
+  with_launched_bundle((trio, path) => {
+    page = trio.boss.client.get(path).body
+    for person in [trio.boss, trio.boss, trio.bo] {
+      expect trio.amounts(person.redeem(path, "500")) == [3498, 500, 2298, 339, 980, 979]
+    }
+
+    expect trio.boss.client.get(path).body == page
+  })
+}
+
+test "a coupon is in the quote's currency" {
+  with_launched_bundle((trio, path) => {
+    expect trio.amounts(trio.boss.redeem(path, "300", "JPY")) == [3900, 300, 2820, 636, 1092, 1092]
+  })
+}
+
+test "a coupon comes off the price of what the buyer lacks, even if that's nothing" {
+  with_launched_bundle((trio, path) => {
+    upgrade = trio.boss.redeem(path, "200", owns: [trio.moss])
+    expect trio.amounts(upgrade) == [1499, 200, 999, 159, 0, 840]
+    nothing = trio.boss.redeem(path, "500", owns: [trio.moss, trio.kite])
+    expect trio.amounts(nothing) == [0, 0, 0, 0, 0, 0]
+  })
+}
+
+test "a coupon is a whole number up to the largest price, and lifts no refusal" {
+  with_launched_bundle((trio, path) => {
+    for coupon in ["-1", "2.5", `"500"`, "1000000001", "null", "true"] {
+      expect (coupon, trio.boss.redeem(path, coupon).status()) == (coupon, 400)
+    }
+
+    expect trio.boss.redeem(path, "1000000000").status() == 200
+    expect trio.cy.redeem(path, "500").status() == 404
+    expect refusal(trio.boss.redeem(path, "500", "EUR")) == "422 not_sold"
+    expect refusal(trio.boss.redeem(path, "500", owns: ["misspelled"])) == "422 unknown_game"
+  })
+}
+
+test "a coupon works before the launch, and after the end" {
+  with_server(() => {
+    trio = set_up_trio()
+    path = trio.accept_in_two_currencies()
+    before = trio.boss.redeem(path, "500")
+    expect trio.boss.launch(path, 1).status() == 200
+    expect trio.bo.end(path).status() == 200
+    after = trio.boss.redeem(path, "500")
+    expect (before.text_at("status"), after.text_at("status")) == ("ready", "ended")
+    for quote in [before, after] {
+      expect trio.amounts(quote) == [3498, 500, 2298, 339, 980, 979]
+    }
+  })
+}
+
 test "a bundle has one replacement at a time, which can be replaced in turn" {
   with_server(() => {
     trio = set_up_trio()
@@ -1359,6 +1453,7 @@ fn Pair.sample_bodies(self) -> List<Text> {
     at_revision(2).put("minimums", raw(`{"USD":1,"JPY":1}`)).finish(),
     at_revision(2).put("shares", @shares(1)).finish(),
     `{"currency":"USD","owns":[]}`,
+    `{"currency":"USD","owns":[],"coupon":500}`,
   ]
 }
 

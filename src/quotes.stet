@@ -8,7 +8,7 @@ import server/verbs { Verbs }
 import ./access { Viewer }
 import ./bundle { Bundle, Status }
 import ./consent { Condition }
-import ./money { Currency, whole }
+import ./money { Currency, Price, whole }
 import ./sales { GameSet, has_game }
 import ./state { database, State }
 import ./terms { Market, Terms, has_id, has_items, has_rates }
@@ -22,7 +22,7 @@ pub fn add_routes(edit router: http.Router<Text>) {
 }
 
 // `owns` has no default, so that a checkout can't charge for everything by forgetting it.
-data Buyer is Json { currency: Currency, owns: List<Text> }
+data Buyer is Json { currency: Currency, owns: List<Text>, coupon: Price = 0 }
 
 data Quote is Json {
   revision: Int,
@@ -31,6 +31,7 @@ data Quote is Json {
   already_owned: List<Text>,
   receives: List<Text>,
   subtotal: Int,
+  coupon_used: Int,
   price: Int,
   fee: Int,
   payouts: Map<Text, Int>,  // by developer
@@ -90,7 +91,7 @@ fn quote_of(state: State, bundle: Bundle, buyer: Buyer) -> Quote {
 
   terms = bundle.terms
   library = state.contents_of("owns", buyer.owns)
-  (sale, owned) = terms.quote(buyer.currency, library)
+  (sale, owned) = terms.quote(buyer.currency, library, buyer.coupon)
     else fail error.new(422, "the bundle isn't sold in this currency", code: "not_sold")
 
   receives = terms.ids_in(~owned)
@@ -106,6 +107,7 @@ fn quote_of(state: State, bundle: Bundle, buyer: Buyer) -> Quote {
     already_owned: terms.ids_in(owned),
     receives,
     subtotal: sale.subtotal,
+    coupon_used: sale.coupon_used,
     price: sale.price,
     fee: sale.fee,
     payouts: by_developer(terms.developers, sale.payouts),

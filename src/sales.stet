@@ -23,6 +23,7 @@ pub data Sheet { items: List<Item>, shares: List<Share>, discount: Rate, fee: Ra
 
 pub type Sale {
   pub readonly subtotal: Int,  // before the discount
+  pub readonly coupon_used: Int = 0,
   pub readonly price: Int,
   pub readonly fee: Int,
   pub readonly payouts: List<Int>,  // for each developer
@@ -117,6 +118,12 @@ pub fn Sheet.sell(self, owned: GameSet) -> Sale {
   weights = List.filled_by(@shares.size, d => weight(@shares[d], charged[d], worth[d]))
   prove weights == weights_for(self, owned)
   Sale { subtotal, price, fee, payouts: money.split(price - fee, weights) }
+}
+
+// This sale with as much of a coupon taken off as the store's fee can pay for.
+pub fn Sale.with_coupon(self, coupon: Price) -> Sale {
+  used = min(coupon, @fee)
+  Sale { ..self, coupon_used: @coupon_used + used, price: @price - used, fee: @fee - used }
 }
 
 // Owning more of a bundle never makes it cost more.

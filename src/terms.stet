@@ -379,7 +379,7 @@ pub fn Terms.market_in(self, currency: Str) -> read Market? {
 // The sale to a buyer, and which of the contents they already have. `library` has the ids of their
 // games and of all that those include. Returns none if the bundle isn't sold in this currency,
 // and otherwise fails with 409 if it overcharges.
-pub fn Terms.quote(self, currency: Str, library: [Text]) -> (Sale, GameSet)? {
+pub fn Terms.quote(self, currency: Str, library: [Text], coupon: Price = 0) -> (Sale, GameSet)? {
   claim fails == (@market_in(currency) is not none and @overcharges())
   claim if succeeds { (result is not none) == (@market_in(currency) is not none) }
   claim if succeeds and result is some((sale, owned)) and @market_in(currency) is some(market) {
@@ -403,7 +403,7 @@ pub fn Terms.quote(self, currency: Str, library: [Text]) -> (Sale, GameSet)? {
   @check_fit_to_sell()
   owned = game_set(@contents, library)
   if not editions.can_own(@includes, owned) { panic("the lowest payouts left this buyer out") }
-  sale = market.sheet.sell(owned)
+  sale = market.sheet.sell(owned).with_coupon(coupon)
 
   proof if @is_sound() { covers_buyer(self, owned) }
   (sale, owned)
