@@ -1009,6 +1009,21 @@ test "a coupon comes off the price of what the buyer lacks, even if that's nothi
   })
 }
 
+test "a coupon past the fee never pays a developer less than the lowest that they were shown" {
+  with_launched_bundle((trio, path) => {
+    (boss, page) = (trio.boss, trio.boss.client.get(path))
+    expect [0, 1].map(d => earnings_of(page, d)) == [(980, 980, "[]"), (979, 840, "[]")]
+    expect trio.amounts(boss.redeem(path, "839")) == [3498, 839, 1959, 0, 980, 979]
+    expect trio.amounts(boss.redeem(path, "900")) == [3498, 900, 1898, 0, 980, 918]
+    for coupon in ["978", "979", "2798", "1000000000"] {
+      expect trio.amounts(boss.redeem(path, coupon)) == [3498, 978, 1820, 0, 980, 840]
+    }
+
+    // This is Bo's worst buyer already, so only the fee can pay.
+    expect trio.amounts(boss.redeem(path, "500", owns: [trio.moss])) == [1499, 359, 840, 0, 0, 840]
+  })
+}
+
 test "a coupon is a whole number up to the largest price, and lifts no refusal" {
   with_launched_bundle((trio, path) => {
     for coupon in ["-1", "2.5", `"500"`, "1000000001", "null", "true"] {

@@ -120,10 +120,23 @@ pub fn Sheet.sell(self, owned: GameSet) -> Sale {
   Sale { subtotal, price, fee, payouts: money.split(price - fee, weights) }
 }
 
-// This sale with as much of a coupon taken off as the store's fee can pay for.
-pub fn Sale.with_coupon(self, coupon: Price) -> Sale {
-  used = min(coupon, @fee)
-  Sale { ..self, coupon_used: @coupon_used + used, price: @price - used, fee: @fee - used }
+// This sale with as much of a coupon taken off as can be paid for. The store's fee pays first, and
+// then the developers, in proportion to their payouts, each down to their `lowest`.
+pub fn Sale.with_coupon(self, coupon: Price, lowest: [Int]) -> Sale {
+  require lowest.size == @payouts.size
+
+  // A developer for whose games the buyer isn't charged gets 0, and so has nothing to spare.
+  spare = List.filled_by(lowest.size, d => max(@payouts[d] - lowest[d], 0))
+  from_fee = min(coupon, @fee)
+  from_payouts = min(coupon - from_fee, spare.sum())
+  cuts = money.split_capped(from_payouts, @payouts, spare)
+  Sale {
+    subtotal: @subtotal,
+    coupon_used: @coupon_used + from_fee + from_payouts,
+    price: @price - from_fee - from_payouts,
+    fee: @fee - from_fee,
+    payouts: List.filled_by(cuts.size, d => @payouts[d] - cuts[d]),
+  }
 }
 
 // Owning more of a bundle never makes it cost more.

@@ -403,7 +403,7 @@ pub fn Terms.quote(self, currency: Str, library: [Text], coupon: Price = 0) -> (
   @check_fit_to_sell()
   owned = game_set(@contents, library)
   if not editions.can_own(@includes, owned) { panic("the lowest payouts left this buyer out") }
-  sale = market.sheet.sell(owned).with_coupon(coupon)
+  sale = market.sheet.sell(owned).with_coupon(coupon, market.earnings.map(it => it.lowest))
 
   proof if @is_sound() { covers_buyer(self, owned) }
   (sale, owned)
