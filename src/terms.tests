@@ -59,9 +59,9 @@ test "a bundle that would take too long to work through is refused" {
   expect refusal_code(in_six, parts[1..] + [smaller]) == "too_large"
 }
 
-fn Terms.sale_to(self, library: [(Text, Game)], currency: Str = "USD") -> Sale {
+fn Terms.sale_to(self, library: [(Text, Game)], currency: Str = "USD", coupon: Price = 0) -> Sale {
   ids = library.flat_map(((id, it)) => it.includes + [id])
-  (@quote(currency, ids) else panic("it's sold in this currency")).0
+  (@quote(currency, ids, coupon) else panic("it's sold in this currency")).0
 }
 
 test "a buyer pays once for an edition and what it includes, wherever they got it" {
@@ -162,6 +162,25 @@ fn compare_market(terms: Terms, market: Market, model: Model) {
   }
 }
 
+// Tries each buyer with coupons on both sides of the fee, and at steps from there to the price.
+fn compare_coupons(terms: Terms, market: Market, model: Model) {
+  lowest = market.earnings.map(it => it.lowest)
+  for library in every_library(model.games) {
+    plain = model.sale_to(library)
+    steps = [-1, 0, 1] + [20, 5, 2, 1].map(part => plain.payouts.sum() / part)
+    for coupon in steps.filter_map(step => Price.of(plain.fee + step)) + [money.max_price] {
+      (sale, expected) =
+        (terms.sale_to(library, market.currency, coupon), plain.less(coupon, lowest))
+      expect (sale.subtotal, sale.coupon_used, sale.price, sale.fee)
+        == (expected.subtotal, plain.price - expected.price, expected.price, expected.fee)
+      expect sale.payouts == expected.payouts
+      for d, developer in model.developers() {
+        expect sale.payouts[d] >= lowest[d] or model.charge(developer, library) == 0
+      }
+    }
+  }
+}
+
 // Checks the page's earnings in the market at position `at` against what each buyer is handed.
 fn compare_free_games(terms: Terms, at: Int, model: Model) {
   state = samples.state_with(terms.contents)
@@ -208,6 +227,7 @@ fn compare_with_model(
   expect terms.markets.map(it => it.currency) == currencies
   for at, model in models {
     compare_market(terms, terms.markets[at], model)
+    compare_coupons(terms, terms.markets[at], model)
     compare_free_games(terms, at, model)
   }
 

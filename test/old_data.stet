@@ -26,7 +26,7 @@ data Content { id: Text, title: Text }
 data FullPrice { price: Int, fee: Int }
 data Developer { share: Int, earnings: List<Earned>, consents: Bool, answer: json.Tree }
 data Earned { full: Int, lowest: Int }
-data Buyer is Json { currency: Text = "USD", owns: List<Text> }
+data Buyer is Json { currency: Text = "USD", owns: List<Text>, coupon: Int? = none }
 data Quote is Json { price: Int, fee: Int, payouts: Map<Text, Int> }
 data Refusal is Json { error: Text }
 data Warning is Json { overcharges: Bool }
@@ -68,6 +68,8 @@ fn check_not_for_sale(boss: Member, outsider: Member, page: Page) {
     check("an outsider's quote", outcome(outsider, path, json.encode(buyer)), "404 not_found")
   }
 
+  with_coupon = json.encode(Buyer { owns: [], coupon: 500 })
+  check("a quote with a coupon", outcome(boss, path, with_coupon), "409 overcharges")
   in_euros = json.encode(Buyer { currency: "EUR", owns: [] })
   check("a quote in euros", outcome(boss, path, in_euros), "422 not_sold")
   misspelled = json.encode(Buyer { owns: ["misspelled"] })
@@ -104,6 +106,14 @@ fn check_still_for_sale(boss: Member, page: Page) {
   check_unchanged(boss, page)
   quote = boss.api.post_json<Quote>("/bundles/{page.id}/quote", json.encode(Buyer { owns: [] }))
   check("its quote", (quote.price, quote.fee, quote.payouts.values()), (2000, 600, [700, 700]))
+
+  // Each developer's lowest payout is their full one, so a coupon stops at the fee.
+  for (coupon, price, fee) in [(500, 1500, 100), (2000, 1400, 0)] {
+    buyer = json.encode(Buyer { owns: [], coupon })
+    less = boss.api.post_json<Quote>("/bundles/{page.id}/quote", buyer)
+    check("its quote with a coupon", (less.price, less.fee), (price, fee))
+    check("its payouts with a coupon", less.payouts.values(), quote.payouts.values())
+  }
 }
 
 fn status_of(member: Member, page: Page) -> Text {

@@ -19,13 +19,14 @@ data NewBundle is Json {
 }
 
 data Proposal is Json { revision: Int = 1, shares: Map<Text, Int> }
-data Buyer is Json { currency: Text, owns: List<Text> }
-data Quote is Json { price: Int, fee: Int, payouts: Map<Text, Int> }
+data Buyer is Json { currency: Text, owns: List<Text>, coupon: Int? = none }
+data Quote is Json { coupon_used: Int, price: Int, fee: Int, payouts: Map<Text, Int> }
 data Earned is Json { currency: Text, lowest: Int, lowest_when_owning: List<Text> }
 data Developer is Json { id: Text, earnings: List<Earned> }
 data Bundle is Json { id: Text, status: Text, developers: List<Developer> }
 
 const first_revision = `{"revision":1}`
+const largest_coupon = 1_000_000_000
 
 // "AAA", "AAB" and so on.
 fn currencies(count: Int) -> List<Text> {
@@ -86,7 +87,25 @@ fn check_lowest_payouts(boss: Member, id: Str) {
     quote = boss.api.post_json<Quote>("/bundles/{id}/quote", buyer)
     if quote.payouts[developer.id] != worst.lowest { panic("a quote isn't what was shown") }
     if quote.fee + quote.payouts.values().sum() != quote.price { panic("a quote doesn't add up") }
+    check_largest_coupon(boss, bundle, Buyer { currency: worst.currency, owns }, quote)
   }
+}
+
+// `plain` is the buyer's quote with no coupon, in the bundle's last currency.
+fn check_largest_coupon(boss: Member, bundle: Bundle, buyer: Buyer, plain: Quote) {
+  body = json.encode(Buyer { ..buyer, coupon: largest_coupon })
+  quote = boss.api.post_json<Quote>("/bundles/{bundle.id}/quote", body)
+  var least_price = 0
+  for developer in bundle.developers {
+    if plain.payouts[developer.id] == 0 { continue }
+    lowest = (developer.earnings.last() else panic("it has no currency")).lowest
+    if quote.payouts[developer.id] < lowest { panic("a coupon took from a lowest payout") }
+    least_price += lowest
+  }
+
+  if quote.price != max(plain.price - largest_coupon, least_price) { panic("the price is wrong") }
+  if quote.price + quote.coupon_used != plain.price { panic("`coupon_used` is wrong") }
+  if quote.fee + quote.payouts.values().sum() != quote.price { panic("a coupon doesn't add up") }
 }
 
 fn main() {
