@@ -40,10 +40,15 @@ pub fn split(amount: Int, weights: [Int]) -> List<Int> {
 pub fn split_capped(amount: Int, weights: [Int], caps: [Int]) -> List<Int> {
   require weights.size == caps.size and 0 <= amount <= caps.sum()
   require every i in 0..caps.size { caps[i] == 0 or (caps[i] > 0 and weights[i] > 0) }
+  claim result.size == caps.size and result.sum() == amount
+  claim every i in 0..caps.size { 0 <= result[i] <= caps[i] }
 
   // Each round hands out all that's left, or fills a part.
   var parts = List.filled(caps.size, 0)
   while parts.sum() < amount {
+    invariant parts.size == caps.size and parts.sum() <= amount
+    invariant every i in 0..caps.size { 0 <= parts[i] <= caps[i] }
+
     open_weights = List.filled_by(caps.size, i => if parts[i] < caps[i] { weights[i] } else { 0 })
     more = split(amount - parts.sum(), open_weights)
     parts = List.filled_by(caps.size, i => min(parts[i] + more[i], caps[i]))

@@ -76,14 +76,26 @@ fn quote_of(state: State, bundle: Bundle, buyer: Buyer) -> Quote {
   claim if succeeds
       and bundle.terms.is_sound()
       and bundle.terms.market_in(buyer.currency) is some(market) {
-    result.adds_up(bundle.terms, market) and result.pays_the_lowest(bundle.terms, market)
+    result.adds_up(bundle.terms, market)
+  }
+
+  claim if succeeds
+      and bundle.terms.is_sound()
+      and bundle.terms.market_in(buyer.currency) is some(market) {
+    result.pays_the_lowest(bundle.terms, market)
+  }
+
+  claim if succeeds
+      and bundle.terms.is_sound()
+      and bundle.terms.market_in(buyer.currency) is some(market) {
+    result.uses_all_it_can(buyer.coupon, bundle.terms, market)
   }
 
   // Each developer gets their own part of the sale.
   claim if succeeds
       and bundle.terms.is_sound()
       and state.contents_of("owns", buyer.owns) returns held
-      and bundle.terms.quote(buyer.currency, held) returns some((sold, _)) {
+      and bundle.terms.quote(buyer.currency, held, buyer.coupon) returns some((sold, _)) {
     result.price == sold.price and every d, developer in bundle.terms.developers {
       result.payouts.get(developer) == sold.payouts[d]
     }
@@ -98,6 +110,15 @@ fn quote_of(state: State, bundle: Bundle, buyer: Buyer) -> Quote {
   prove every i, entry in terms.contents { receives.has(entry.0) == not has_game(owned, i) }
   proof if terms.is_sound() and terms.market_in(buyer.currency) is some(market) {
     ids_match_positions(terms, market, owned, receives)
+    plain = market.sheet.sell(owned)
+    prove sale.subtotal == plain.subtotal and sale.price + sale.coupon_used == plain.price
+    prove plain.fee == plain.price * terms.fee / whole
+    prove sale.fee == max(plain.fee - sale.coupon_used, 0)
+    prove sale.payouts.size == terms.developers.size
+      and market.earnings.size == terms.developers.size
+    prove every d in 0..terms.developers.size {
+      sale.payouts[d] == 0 or market.sheet.charges_for(d, owned)
+    }
   }
 
   Quote {
@@ -134,12 +155,28 @@ fn by_developer(developers: [Text], amounts: [Int]) -> Map<Text, Int> {
   payouts
 }
 
-// Whether the price is for just what the buyer receives, and the fee and payouts add up to it.
+// Whether the price is for just what the buyer receives, less the coupon, which comes out of the
+// fee first, and the fee and payouts add up to it.
 spec fn Quote.adds_up(self, terms: Terms, market: Market) -> Bool {
+  without_coupon = @price + @coupon_used
   @subtotal == value_of(@receives, terms, market)
-    and 0 <= @subtotal * (whole - terms.plan.discount) - @price * whole < whole
-    and 0 <= @price * terms.fee - @fee * whole < whole
+    and 0 <= @subtotal * (whole - terms.plan.discount) - without_coupon * whole < whole
+    and @fee == max(without_coupon * terms.fee / whole - @coupon_used, 0)
     and @fee + @payouts.values().sum() == @price
+    and @price >= 0
+    and every developer in terms.developers { @payouts.get(developer) is some(it) and it >= 0 }
+}
+
+// Whether it uses the whole coupon, or else so much that nobody could pay for any more.
+spec fn Quote.uses_all_it_can(self, coupon: Int, terms: Terms, market: Market) -> Bool {
+  0 <= @coupon_used <= coupon
+    and if @coupon_used < coupon {
+      @fee == 0
+        and market.earnings.size == terms.developers.size
+        and every d, developer in terms.developers {
+          @payouts.get(developer) is some(payout) and payout <= market.earnings[d].lowest
+        }
+    }
 }
 
 // Whether it pays each developer at least their lowest payout, or nothing if it isn't for their

@@ -83,7 +83,7 @@ fn Sheet.charges(self, owned: GameSet) -> List<Int> {
 // `owned` has to have the games that the buyer's editions include too. Saved bundles have lowest
 // payouts that came from this arithmetic, so a change to it would leave those wrong.
 pub fn Sheet.sell(self, owned: GameSet) -> Sale {
-  claim result.subtotal == lacking(self, owned)
+  claim result.subtotal == lacking(self, owned) and result.coupon_used == 0
 
   // The price is rounded down, in the buyer's favor, and the fee in the developers'.
   claim 0 <= result.subtotal * (whole - @discount) - result.price * whole < whole
@@ -123,7 +123,18 @@ pub fn Sheet.sell(self, owned: GameSet) -> Sale {
 // This sale with as much of a coupon taken off as can be paid for. The store's fee pays first, and
 // then the developers, in proportion to their payouts, each down to their `lowest`.
 pub fn Sale.with_coupon(self, coupon: Price, lowest: [Int]) -> Sale {
-  require lowest.size == @payouts.size
+  require lowest.size == @payouts.size and lowest.all(it => it >= 0)
+  claim result.subtotal == @subtotal and result.price + result.coupon_used == @price + @coupon_used
+  claim 0 <= @price - result.price <= coupon
+  claim result.fee == max(@fee - coupon, 0)
+  claim if coupon <= @fee { result.payouts == @payouts }
+  claim result.payouts.size == @payouts.size
+    and every d, payout in result.payouts { min(lowest[d], @payouts[d]) <= payout <= @payouts[d] }
+
+  // Some of the coupon is only left if nobody can pay for any more of it.
+  claim if @price - result.price < coupon {
+    result.fee == 0 and every d, payout in result.payouts { payout <= lowest[d] }
+  }
 
   // A developer for whose games the buyer isn't charged gets 0, and so has nothing to spare.
   spare = List.filled_by(lowest.size, d => max(@payouts[d] - lowest[d], 0))

@@ -26,6 +26,8 @@ pub data Plan { games: GameIds, currencies: Currencies, discount: Rate, shares: 
 // The bundle in one currency. `earnings` has an entry for each developer.
 pub data Market { currency: Currency, sheet: Sheet, earnings: List<Earnings> }
 
+fn Market.lowest_payouts(self) -> List<Int> { @earnings.map(it => it.lowest) }
+
 // Only `Terms.new` makes these, so the earnings are always those of the plan that they're with.
 pub type Terms {
   pub readonly plan: Plan,
@@ -376,14 +378,16 @@ pub fn Terms.market_in(self, currency: Str) -> read Market? {
   @markets.first_where(it => it.currency == currency)
 }
 
-// The sale to a buyer, and which of the contents they already have. `library` has the ids of their
-// games and of all that those include. Returns none if the bundle isn't sold in this currency,
-// and otherwise fails with 409 if it overcharges.
+// The sale to a buyer, less their coupon, and which of the contents they already have. `library`
+// has the ids of their games and of all that those include. Returns none if the bundle isn't sold
+// in this currency, and otherwise fails with 409 if it overcharges.
 pub fn Terms.quote(self, currency: Str, library: [Text], coupon: Price = 0) -> (Sale, GameSet)? {
   claim fails == (@market_in(currency) is not none and @overcharges())
   claim if succeeds { (result is not none) == (@market_in(currency) is not none) }
   claim if succeeds and result is some((sale, owned)) and @market_in(currency) is some(market) {
-    is_set_of(owned, @contents, library) and sale == market.sheet.sell(owned)
+    is_set_of(owned, @contents, library)
+      and sale == market.sheet.sell(owned).with_coupon(coupon, market.lowest_payouts())
+      and if coupon == 0 { sale == market.sheet.sell(owned) }
   }
 
   // Nobody is quoted twice for included content, whichever build saved the terms.
@@ -399,11 +403,20 @@ pub fn Terms.quote(self, currency: Str, library: [Text], coupon: Price = 0) -> (
     }
   }
 
+  // Some of the coupon is only left once the fee is gone, and nobody is above their lowest payout.
+  claim if succeeds and result is some((sale, _)) and @market_in(currency) is some(market) {
+    0 <= sale.coupon_used <= coupon
+      and if sale.coupon_used < coupon {
+        sale.fee == 0
+          and every d in 0..@developers.size { sale.payouts[d] <= market.earnings[d].lowest }
+      }
+  }
+
   market = try @market_in(currency)
   @check_fit_to_sell()
   owned = game_set(@contents, library)
   if not editions.can_own(@includes, owned) { panic("the lowest payouts left this buyer out") }
-  sale = market.sheet.sell(owned).with_coupon(coupon, market.earnings.map(it => it.lowest))
+  sale = market.sheet.sell(owned).with_coupon(coupon, market.lowest_payouts())
 
   proof if @is_sound() { covers_buyer(self, owned) }
   (sale, owned)
