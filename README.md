@@ -53,6 +53,19 @@ post $boss $bundle/quote '{"currency":"USD","owns":["'$moss'"]}' | jq -c '[.pric
 # [2700,810,344,1546]
 ```
 
+The same buyer has a coupon for $5, and then one for $50:
+
+```sh
+with_coupon() {
+  post $boss $bundle/quote '{"currency":"USD","owns":["'$moss'"],"coupon":'$1'}' |
+    jq -c '[.coupon_used, .price, .fee, .payouts[]]'
+}
+with_coupon 500
+# [500,2200,310,344,1546]: the store's fee pays for it.
+with_coupon 5000
+# [873,1827,0,315,1512]: the fee is gone, and Ann and Bo are down to their lowest payouts.
+```
+
 Later Bo cuts his price. This goes on from there, and reprices the bundle:
 
 ```sh
@@ -107,7 +120,7 @@ code and a `message`. A write to games or bundles can be retried under an `Idemp
 | `POST /bundles/:id/launch` | staff | `revision`. A replacement's launch also ends the old bundle |
 | `POST /bundles/:id/end` | its developers, staff | Takes a launched bundle off sale for good |
 | `POST /bundles/:id/replacement` | its organizer, if admitted | The same as for a revision. Drafts a new bundle to replace a launched one |
-| `POST /bundles/:id/quote` | its developers, staff | `currency`, and the games that a buyer `owns`. Returns the price, fee and payouts |
+| `POST /bundles/:id/quote` | its developers, staff | `currency`, the games that a buyer `owns`, and optionally a `coupon`. Returns the price, fee, payouts and `coupon_used` |
 | `GET /healthz` | anyone | Says that the server is up |
 
 Anyone may join and read the catalog, but a member who isn't admitted gets 403 `not_admitted` for a
@@ -156,11 +169,16 @@ While it's open, a second gets 409 `has_replacement`. Its page has `replaces`, a
 3. The store takes its fee, rounded down.
 4. The developers split the rest by their shares, each scaled by how much of that developer's value
    the buyer lacks. Leftover units go to those who lost most by rounding.
+5. A `coupon`, of 0 to 1,000,000,000 units, then comes off the price. The fee pays for it first. The
+   developers pay next, in proportion to their payouts, but none goes below their `lowest`.
+   `coupon_used` is what was taken off, and the checkout keeps the rest. **Some of a coupon can be
+   left while the buyer still has a price to pay.**
 
-A developer's `full` payout is from a buyer who owns nothing. Their `lowest` is over every buyer who
-is charged for something of theirs, and `lowest_when_owning` says what that buyer has. `free`
-lists their games whose own value is 0 in that currency, such as an edition that costs no more than
-its parts. A buyer who lacks only those of their games receives them, and the developer gets 0.
+A developer's `full` payout is from a buyer who owns nothing and has no coupon. Their `lowest` is
+over every buyer who is charged for something of theirs, and `lowest_when_owning` says what that
+buyer has. `free` lists their games whose own value is 0 in that currency, such as an edition that
+costs no more than its parts. A buyer who lacks only those of their games receives them, and the
+developer gets 0.
 
 ## How consent works
 An answer is a list of conditions, and a developer consents while they all hold. Every answer is
@@ -185,9 +203,15 @@ The proofs cover every call that returns, and take the store's library at its wo
   in every currency. That holds because they're worked out again and compared on every call. Terms
   that this build works out never overcharge.
 - A quote is for just the games that the buyer lacks, where owning an edition counts as owning all
-  that it includes. Its price is their value less the discount. Owning more never costs more.
-- A quote's fee and payouts add up exactly to its price, and none is negative. Each payout is within
-  a unit of what the scaled shares give, and is 0 if the buyer is charged for nothing of theirs.
+  that it includes. Its price is their value less the discount and `coupon_used`. Without a coupon,
+  owning more never costs more.
+- A quote's fee and payouts add up exactly to its price, and none is negative. A payout is 0 if the
+  buyer is charged for nothing of that developer's. Without a coupon, each is within a unit of what
+  the scaled shares give.
+- A quote's `price` and `coupon_used` add up to its price without the coupon, and `coupon_used` is
+  at most the coupon. It's only less if the fee is 0 and nobody gets more than their lowest payout.
+- A coupon comes out of the fee first. It raises no payout, and lowers none if the fee can pay for
+  it. What's said below of lowest payouts and minimums holds with any coupon.
 - The full and lowest payouts that a bundle shows are those of sales to buyers who could exist. No
   quote of that revision which charges for a developer's games pays them less than that lowest.
 - A page's `free` has just the developer's games whose value is 0 in that currency. A quote that
@@ -239,6 +263,8 @@ worked through. If either of the last two were false, the request would fail wit
 **Only tested:**
 - How several cheap collections are spread over their parts, and who gets a leftover unit. Generated
   catalogs are compared with a plain model, to the unit, for every buyer in two currencies.
+- How the developers divide what's left of a coupon after the fee. That's compared with the same
+  model.
 - That an edition of other editions adds no more to a bundle's price than it does when sold alone.
 - That each route hands on what it was sent. Generated answers, revisions, price changes, launches,
   endings and replacements are compared with a plain account of who consents and what they're paid.
