@@ -203,8 +203,8 @@ The proofs cover every call that returns, and take the store's library at its wo
   in every currency. That holds because they're worked out again and compared on every call. Terms
   that this build works out never overcharge.
 - A quote is for just the games that the buyer lacks, where owning an edition counts as owning all
-  that it includes. Its price is their value less the discount and `coupon_used`. Without a coupon,
-  owning more never costs more.
+  that it includes. Its price is their value less the discount and `coupon_used`. With the same
+  coupon, owning more never costs more.
 - A quote's fee and payouts add up exactly to its price, and none is negative. A payout is 0 if the
   buyer is charged for nothing of that developer's. Without a coupon, each is within a unit of what
   the scaled shares give.

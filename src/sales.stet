@@ -1,4 +1,5 @@
 // One sale of a bundle in one currency: what the buyer pays, and who gets it.
+import ./earnings
 import ./money { Price, Rate, Share, whole }
 
 // The most games that a bundle may hold, counting those that its editions include.
@@ -161,6 +162,28 @@ pub proof fn owning_more_costs_no_more(sheet: Sheet, less: GameSet, more: GameSe
   }
 
   prove lacking(sheet, more) <= lacking(sheet, less)
+}
+
+// Nor does it with a coupon, so long as `lowest` covers the buyer who owns less.
+pub proof fn owning_more_costs_no_more_with_a_coupon(
+  sheet: Sheet,
+  less: GameSet,
+  more: GameSet,
+  coupon: Price,
+  lowest: [Int],
+) {
+  require every i in 0..sheet.items.size {
+    if has_game(less, i) { has_game(more, i) }
+  }
+
+  require lowest.size == sheet.shares.size and every it in lowest { it >= 0 }
+  require every d in 0..lowest.size { earnings.pays_at_least(sheet, d, less, lowest[d]) }
+  claim if sheet.sell(less).with_coupon(coupon, lowest) returns dearer
+      and sheet.sell(more).with_coupon(coupon, lowest) returns cheaper {
+    cheaper.price <= dearer.price
+  }
+
+  owning_more_costs_no_more(sheet, less, more)
 }
 
 // A developer's share, scaled by how much of their content is being paid for. It's kept to eight
