@@ -195,8 +195,8 @@ The proofs cover every call that returns, and take the store's library at its wo
 - A saved bundle holds the games that it lists and all that they include, each once. In each
   currency it's sold at its own discount, shares and fee. A draft or a revision is worked out from
   the plan that it's given, and the prices that the catalog had when it was read.
-- A game's value, with all that it includes, comes to just its price. It can only come to less if a
-  collection that has no value of its own, and isn't a part of it, includes some of that content.
+- A game's value, with all that it includes, is never more than its price. It's exactly its price,
+  unless some of that content is also in another collection that has no value of its own.
 - An edition's own value is at most its price less the list prices of its plain parts, or else 0,
   whatever else is in the bundle. A plain part includes nothing, and is in none of its other parts.
 - Whichever build saved a bundle, it's only launched or quoted if its values meet those two rules,
@@ -206,12 +206,16 @@ The proofs cover every call that returns, and take the store's library at its wo
   that it includes. Its price is their value less the discount and `coupon_used`. With the same
   coupon, owning more never costs more.
 - A quote's fee and payouts add up exactly to its price, and none is negative. A payout is 0 if the
-  buyer is charged for nothing of that developer's. Without a coupon, each is within a unit of what
-  the scaled shares give.
+  buyer is charged for nothing of that developer's.
+- Without a coupon, each payout is within a unit of what the scaled shares give, once those are
+  rounded up to eight decimal places. At prices near the limit, that rounding can move a payout by
+  hundreds of units.
 - A quote's `price` and `coupon_used` add up to its price without the coupon, and `coupon_used` is
-  at most the coupon. It's only less if the fee is 0 and nobody gets more than their lowest payout.
+  at most the coupon. Some of a coupon is left over only once the fee is gone and nobody is above
+  their lowest payout.
 - A coupon comes out of the fee first. It raises no payout, and lowers none if the fee can pay for
-  it. What's said below of lowest payouts and minimums holds with any coupon.
+  it. A larger one can pay a developer less than the `full` payout that they accepted. The rules
+  below on lowest payouts and minimums hold with any coupon.
 - The full and lowest payouts that a bundle shows are those of sales to buyers who could exist. No
   quote of that revision which charges for a developer's games pays them less than that lowest.
 - A page's `free` has just the developer's games whose value is 0 in that currency. A quote that
@@ -221,13 +225,13 @@ The proofs cover every call that returns, and take the store's library at its wo
 
 **Proved about consent:**
 - An acceptance, a minimum or a proposal saves conditions that hold exactly when "How consent works"
-  says. A bundle refuses one only if it's closed, the revision is stale, or the minimums name the
-  wrong currencies. A withdrawal removes the answer. None of these changes anything else.
+  says. A withdrawal removes the answer. None of these changes anything else in the bundle.
+- A bundle refuses an answer only if it's closed, the revision is stale, the minimums name the
+  wrong currencies, or a proposal's shares can't be worked out, as when they name other developers.
 - A revision keeps the answers of those who stay in the bundle. Each of them is then shown as
   consenting exactly if all their conditions hold for the new terms.
-- A new replacement has a developer's consent exactly if the conditions of their answer to the old
-  bundle hold for it, along with any that they last stated to an earlier replacement, and they
-  didn't last withdraw.
+- A new replacement has a developer's consent exactly if it meets their answer to the old bundle,
+  and their last answer to any canceled replacement. If they last withdrew, it has none.
 - However often the organizer revises, cancels and replaces again, a replacement that isn't canceled
   has a developer's consent only if what they last said to any replacement of that bundle holds.
 - A bundle launches exactly if it's open, at the named revision, has every developer's consent,
@@ -255,6 +259,8 @@ and `replacement` only name a bundle that the viewer it's made for may see.
   lowest payouts, is trusted.
 - They start from a request's values and end at the record that's sent. Signing in, and reading and
   writing JSON, are the library's.
+- The rules on replacements go by a record of what each developer last said. It's proved that every
+  change of their answer is recorded, but not a withdrawal when they had no answer to withdraw.
 
 **Only checked at run time:** the limits of 1,000 games and 1,000 bundles, that an edition is valued
 after its parts and includes all that they do, and that a quote's buyer is one of those who were
@@ -274,6 +280,7 @@ worked through. If either of the last two were false, the request would fail wit
   `lowest_when_owning` and the order of `free`.
 - That no route, list or count tells an outsider or a dropped developer about a bundle. These tests
   find new routes by themselves. They don't compare how long a reply takes.
+- That only an admin appoints or dismisses staff. Every rule above about staff rests on that.
 - That staff's routes admit and take back just the member they name, and that a stranger's draft is
   refused before it's worked out.
 - That a new password ends the old one and every earlier token, and is held to joining's rules.
