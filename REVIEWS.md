@@ -59,3 +59,56 @@ server. "The bundle" is the ticket's: Ann's Moss at 1999 and Bo's Kite at 1499, 
 - Ten developers in 200 currencies through 12 replacements, the limit of 3,000,000 sales (1.2 s),
   and a buyer with 9,500 games, most of them editions of 100 (0.03 s). Quotes and answers took under
   0.1 s during 30 of the largest previews.
+
+## 2027-01-09, a second review, of commit 860cc66
+No new bug. This looked where the review above didn't. The code hasn't changed since, so that
+review's bug and questions still stand.
+
+### For the owner to decide
+README.md or NOTES.md allows each of these too, and all were seen in the built server. The fee and
+"the bundle" are as above.
+
+1. **A proposal can count as consent to the very shares that it asks to change.** Add Cy's game at
+   999 to the bundle, with shares of 4000, 4000 and 2000 for Ann, Bo and Cy. Ann and Cy accept. Bo
+   thinks that Cy is underpaid, and proposes 3000, 4000 and 3000. His own share and payouts would be
+   no higher, so his proposal makes the bundle `ready`, and staff launch it with Cy at 2000.
+2. **A buyer can pay twice for a game that came in another developer's pack.** If Bo sells "Kite
+   with Moss", listing Ann's Moss in it gets 403 `not_your_game`, so he can only list Kite. Its
+   owner is then quoted 1599 for Moss. Nor can a developer add a part that they forgot to list,
+   since `includes` never changes.
+3. **A withdrawal that comes just after a cancellation is lost.** Ann drafts a replacement and
+   cancels it. Bo's withdrawal from it gets 409 `closed`. Her next replacement is `ready` at once,
+   on his carried answer. Until she drafts it, he can only refuse by ending the bundle that's on
+   sale.
+4. **Staff can't stop a developer from putting bundles in other people's lists.** After staff take
+   back Cy's admission, she revises her open bundle to bring in Bo's game, at a share of 1. It shows
+   in his list under her title. He can't leave it, and neither he nor staff can cancel it. She can
+   do that with each of up to 1,000 bundles, though none can launch without him.
+5. **Some ordinary bundles of up to ten games get 422 `too_large`.** One is seven deluxe editions
+   that each include a game and its soundtrack, even in one currency. Another is a collection of ten
+   games with nine other games, in six currencies. In five, that takes 0.7 s.
+6. **A bundle launches at an old fee with no warning.** While the bundle is `ready`, the server is
+   restarted with `STORE_FEE` at 1500. Staff launch it, and it sells with a fee of 839 where today's
+   would be 419. Its page shows the saved fee, but nothing says that the store's has changed.
+7. **One game that isn't in this catalog stops a buyer's quote,** with 422 `unknown_game`. So a
+   checkout can't send a whole library unless every game in the store has been entered here.
+8. **A former admin stays an admin.** After a restart with another `ADMIN_NAME`, the new admin gets
+   403 for dismissing the old one, whose token still appoints staff.
+
+### What was tried
+- 30,000 random steps by four developers and staff, with answers, revisions, price changes,
+  launches, endings and replacements, and 120 kills. They checked `unmet`, `price_changes`, a quote
+  for each `lowest_when_owning`, each preview against its revision, and every member's list in every
+  status against the pages.
+- 1,500 random catalogs with nested and overlapping editions. No edition added more to a bundle's
+  price than it does alone.
+- About 120 bundles saved by each of four earlier builds (db6c312, d13664b, 7e74f65 and 9cb83f2),
+  then opened by this one. Pages and quotes were as before, apart from those that overcharge, and
+  the bundles could be revised or replaced. Tokens and `Idempotency-Key`s carried over.
+- Full memory, and a data file that can't grow. Writes that didn't fit got 507, and nothing that had
+  been saved was lost. With memory full, developers could still withdraw and end a bundle.
+- 1,000 `ready` bundles of ten developers in 200 currencies. They took 570 MB, a restart 3 s, and
+  the slowest list 1.4 s. A quote for a buyer with 59,000 games took 0.3 s.
+- A dismissed member of staff's token and retries, ended sessions after a kill, an `ADMIN_NAME` that
+  a developer already has, and eight drafts at once under one `Idempotency-Key`.
+- Huge and oddly written minimums, and fees and discounts of 0 and 100%, with and without a coupon.
