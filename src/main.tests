@@ -1024,6 +1024,18 @@ test "a coupon past the fee never pays a developer less than the lowest that the
   })
 }
 
+test "a coupon takes nothing from a developer whose lowest payout is for a cheap upgrade" {
+  with_server(() => {
+    trio = set_up_trio()
+    (ann, boss) = (trio.ann, trio.boss)
+    path = trio.draft(ann.add_game("Moss Deluxe", `{"USD":2099}`, [trio.moss]))
+    for person in [ann, trio.bo] { _ = person.accept(path, 1) }
+    expect earnings_of(boss.launch(path, 1), 0) == (1008, 41, "[]")
+    expect trio.amounts(boss.redeem(path, "2000")) == [3598, 863, 2015, 0, 1008, 1007]
+    expect trio.amounts(boss.redeem(path, "500")) == [3598, 500, 2378, 363, 1008, 1007]
+  })
+}
+
 test "a coupon is a whole number up to the largest price, and lifts no refusal" {
   with_launched_bundle((trio, path) => {
     for coupon in ["-1", "2.5", `"500"`, "1000000001", "null", "true"] {
