@@ -71,22 +71,10 @@ pub fn Model.sale_to(self, library: [(Text, Game)]) -> ModelSale {
   ModelSale { subtotal, price, fee, payouts }
 }
 
-// The same sale with a coupon. `lowest` has each developer's lowest payout.
-pub fn ModelSale.less(self, coupon: Int, lowest: [Int]) -> ModelSale {
+// The same sale with a coupon.
+pub fn ModelSale.less(self, coupon: Int) -> ModelSale {
   fee = max(@fee - coupon, 0)
-  var payouts = copy @payouts, left = coupon - (@fee - fee)
-  loop {
-    payers = List.filled_by(payouts.size, d => d).filter(d => payouts[d] > lowest[d])
-    if left == 0 or payers.is_empty() { break }
-    for at, asked in share_out(left, payers.map(d => @payouts[d])) {
-      d = payers[at]
-      paid = min(asked, payouts[d] - lowest[d])
-      payouts[d] -= paid
-      left -= paid
-    }
-  }
-
-  ModelSale { subtotal: @subtotal, price: fee + payouts.sum(), fee, payouts }
+  ModelSale { ..self, price: fee + @payouts.sum(), fee }
 }
 
 pub fn every_library(games: [(Text, Game)]) -> List<List<(Text, Game)>> {

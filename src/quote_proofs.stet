@@ -77,21 +77,19 @@ pub proof fn quote_pays_what_was_agreed(state: State, id: Str, buyer: Buyer, dev
   }
 }
 
-// A coupon takes just `coupon_used` off what the same buyer is quoted without one. It raises
-// nobody's payout, and lowers none if the fee can pay for it.
+// A coupon takes as much as the store's fee can pay off what the same buyer is quoted without one,
+// and changes nobody's payout.
 pub proof fn coupon_takes_off_what_it_uses(state: State, bundle: Bundle, buyer: Buyer) {
   require bundle.terms.is_sound()
   claim if quote_of(state, bundle, Buyer { ..buyer, coupon: 0 }) returns plain
       and quote_of(state, bundle, buyer) returns sold {
     plain.coupon_used == 0
+      and sold.coupon_used == min(Int(buyer.coupon), plain.fee)
       and sold.subtotal == plain.subtotal
       and sold.price + sold.coupon_used == plain.price
       and sold.fee == max(plain.fee - buyer.coupon, 0)
       and every developer in bundle.terms.developers {
-        plain.payouts.get(developer) is some(before)
-          and sold.payouts.get(developer) is some(after)
-          and after <= before
-          and (after == before or buyer.coupon > plain.fee)
+        plain.payouts.get(developer) is some(payout) and sold.payouts.get(developer) == payout
       }
   }
 }

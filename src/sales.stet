@@ -128,7 +128,7 @@ pub fn Sale.with_coupon(self, coupon: Price, lowest: [Int]) -> Sale {
   claim result.subtotal == @subtotal and result.price + result.coupon_used == @price + @coupon_used
   claim 0 <= @price - result.price <= coupon
   claim result.fee == max(@fee - coupon, 0)
-  claim if coupon <= @fee { result.payouts == @payouts }
+  claim result.payouts == @payouts
   claim result.payouts.size == @payouts.size
     and every d, payout in result.payouts { min(lowest[d], @payouts[d]) <= payout <= @payouts[d] }
 

@@ -169,8 +169,7 @@ fn compare_coupons(terms: Terms, market: Market, model: Model) {
     plain = model.sale_to(library)
     steps = [-1, 0, 1] + [20, 5, 2, 1].map(part => plain.payouts.sum() / part)
     for coupon in steps.filter_map(step => Price.of(plain.fee + step)) + [money.max_price] {
-      (sale, expected) =
-        (terms.sale_to(library, market.currency, coupon), plain.less(coupon, lowest))
+      (sale, expected) = (terms.sale_to(library, market.currency, coupon), plain.less(coupon))
       expect (sale.subtotal, sale.coupon_used, sale.price, sale.fee)
         == (expected.subtotal, plain.price - expected.price, expected.price, expected.fee)
       expect sale.payouts == expected.payouts
