@@ -1,12 +1,7 @@
 # Notes
 
 ## Open questions about the spec
-- **Who pays for a coupon that's larger than the store's fee?** The fee pays first, so it's taken
-  that the developers pay next. Taking the whole coupon could pay them less than they were shown,
-  against rule 3, so each pays only down to their lowest payout, and the checkout keeps the rest. A
-  buyer can therefore have both a price to pay and some coupon left. A developer can also get less
-  than the `full` payout that they accepted, or than their share, and has no say in that. The
-  alternative is that a coupon stops at the fee, and never changes a payout.
+None.
 
 ## What must always hold
 1. The store's fee and the developers' payouts add up exactly to what the buyer pays, in the
@@ -30,6 +25,7 @@
     build launched may not have.
 13. A quote's `price` and `coupon_used` add up to the price without the coupon, and `coupon_used` is
     never more than the coupon. A quote with no coupon has just the amounts that the terms give.
+14. A coupon never changes anyone's payout.
 
 ## Other rules
 - Accounts, games and bundles are never deleted, and what an edition includes and a bundle's title
@@ -90,9 +86,7 @@
   ids. A leftover unit that two parts have an equal claim to goes by the same order.
 - A quote records no sale, and works in any status, so a checkout has to look for `launched`. It's
   refused if it names a game that isn't in the catalog.
-- Developers pay for what's left of a coupon after the fee in proportion to their payouts. What one
-  can't pay without going below their lowest payout is split among the others in the same way.
-- A page's prices and earnings, and so everyone's consent, go by sales with no coupon.
+- A page's prices and fees are those of sales with no coupon.
 - A `coupon` of null gets 400. Coupons aren't issued, checked or remembered.
 - A retried write whose reply was over 1 MiB isn't done again, but gets 409 `already_done`.
 - An admin can't be removed, and their role can't be changed.

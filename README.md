@@ -63,7 +63,7 @@ with_coupon() {
 with_coupon 500
 # [500,2200,310,344,1546]: the store's fee pays for it.
 with_coupon 5000
-# [873,1827,0,315,1512]: the fee is gone, and Ann and Bo are down to their lowest payouts.
+# [810,1890,0,344,1546]: it stops at the fee, and Ann and Bo are paid the same.
 ```
 
 Later Bo cuts his price. This goes on from there, and reprices the bundle:
@@ -169,16 +169,14 @@ While it's open, a second gets 409 `has_replacement`. Its page has `replaces`, a
 3. The store takes its fee, rounded down.
 4. The developers split the rest by their shares, each scaled by how much of that developer's value
    the buyer lacks. Leftover units go to those who lost most by rounding.
-5. A `coupon`, of 0 to 1,000,000,000 units, then comes off the price. The fee pays for it first. The
-   developers pay next, in proportion to their payouts, but none goes below their `lowest`.
-   `coupon_used` is what was taken off, and the checkout keeps the rest. **Some of a coupon can be
-   left while the buyer still has a price to pay.**
+5. A `coupon`, of 0 to 1,000,000,000 units, then comes off the price and the fee. `coupon_used` is
+   the smaller of the coupon and that fee, and the checkout keeps the rest. **Some of a coupon can
+   be left while the buyer still has a price to pay.**
 
-A developer's `full` payout is from a buyer who owns nothing and has no coupon. Their `lowest` is
-over every buyer who is charged for something of theirs, and `lowest_when_owning` says what that
-buyer has. `free` lists their games whose own value is 0 in that currency, such as an edition that
-costs no more than its parts. A buyer who lacks only those of their games receives them, and the
-developer gets 0.
+A developer's `full` payout is from a buyer who owns nothing. Their `lowest` is over every buyer who
+is charged for something of theirs, and `lowest_when_owning` says what that buyer has. `free` lists
+their games whose own value is 0 in that currency, such as an edition that costs no more than its
+parts. A buyer who lacks only those of their games receives them, and the developer gets 0.
 
 ## How consent works
 An answer is a list of conditions, and a developer consents while they all hold. Every answer is
@@ -211,11 +209,7 @@ The proofs cover every call that returns, and take the store's library at its wo
   rounded up to eight decimal places. At prices near the limit, that rounding can move a payout by
   hundreds of units.
 - A quote's `price` and `coupon_used` add up to its price without the coupon, and `coupon_used` is
-  at most the coupon. Some of a coupon is left over only once the fee is gone and nobody is above
-  their lowest payout.
-- A coupon comes out of the fee first. It raises no payout, and lowers none if the fee can pay for
-  it. A larger one can pay a developer less than the `full` payout that they accepted. The rules
-  below on lowest payouts and minimums hold with any coupon.
+  the smaller of the coupon and the fee without it. No coupon changes anyone's payout.
 - The full and lowest payouts that a bundle shows are those of sales to buyers who could exist. No
   quote of that revision which charges for a developer's games pays them less than that lowest.
 - A page's `free` has just the developer's games whose value is 0 in that currency. A quote that
@@ -269,8 +263,6 @@ worked through. If either of the last two were false, the request would fail wit
 **Only tested:**
 - How several cheap collections are spread over their parts, and who gets a leftover unit. Generated
   catalogs are compared with a plain model, to the unit, for every buyer in two currencies.
-- How the developers divide what's left of a coupon after the fee. That's compared with the same
-  model.
 - That an edition of other editions adds no more to a bundle's price than it does when sold alone.
 - That each route hands on what it was sent. Generated answers, revisions, price changes, launches,
   endings and replacements are compared with a plain account of who consents and what they're paid.

@@ -3,8 +3,8 @@
 //
 // What must never happen, and what stops it:
 // - A sale's fee and payouts don't add up to its price. See the claims on `Sale` and `quote_of`.
-// - A coupon takes off more than it's for, or takes from a developer's lowest payout. See those on
-//   `Sale.with_coupon`, and quote_proofs.stet.
+// - A coupon takes off more than it's for, or changes a payout. See those on `Sale.with_coupon`,
+//   and quote_proofs.stet.
 // - A buyer pays twice for some content. See those on `quote_of` and `editions.content_values`. For
 //   terms that an earlier build saved, see `Terms.overcharges`.
 // - A sale pays less than the lowest payout that was shown, and hands over a game that wasn't shown

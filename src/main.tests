@@ -1009,17 +1009,14 @@ test "a coupon comes off the price of what the buyer lacks, even if that's nothi
   })
 }
 
-test "a coupon past the fee never pays a developer less than the lowest that they were shown" {
+test "a coupon stops at the store's fee, and the checkout keeps the rest" {
   with_launched_bundle((trio, path) => {
     (boss, page) = (trio.boss, trio.boss.client.get(path))
     expect [0, 1].map(d => earnings_of(page, d)) == [(980, 980, "[]"), (979, 840, "[]")]
-    expect trio.amounts(boss.redeem(path, "839")) == [3498, 839, 1959, 0, 980, 979]
-    expect trio.amounts(boss.redeem(path, "900")) == [3498, 900, 1898, 0, 980, 918]
-    for coupon in ["978", "979", "2798", "1000000000"] {
-      expect trio.amounts(boss.redeem(path, coupon)) == [3498, 978, 1820, 0, 980, 840]
+    for coupon in ["839", "840", "900", "978", "979", "2798", "5000", "1000000000"] {
+      expect trio.amounts(boss.redeem(path, coupon)) == [3498, 839, 1959, 0, 980, 979]
     }
 
-    // This is Bo's worst buyer already, so only the fee can pay.
     expect trio.amounts(boss.redeem(path, "500", owns: [trio.moss])) == [1499, 359, 840, 0, 0, 840]
   })
 }

@@ -35,28 +35,6 @@ pub fn split(amount: Int, weights: [Int]) -> List<Int> {
   parts.map(part => part.units)
 }
 
-// Splits an amount in proportion to the weights, with no part over its cap. What a part has no room
-// for is split among the others in the same way.
-pub fn split_capped(amount: Int, weights: [Int], caps: [Int]) -> List<Int> {
-  require weights.size == caps.size and 0 <= amount <= caps.sum()
-  require every i in 0..caps.size { caps[i] == 0 or (caps[i] > 0 and weights[i] > 0) }
-  claim result.size == caps.size and result.sum() == amount
-  claim every i in 0..caps.size { 0 <= result[i] <= caps[i] }
-
-  // Each round hands out all that's left, or fills a part.
-  var parts = List.filled(caps.size, 0)
-  while parts.sum() < amount {
-    invariant parts.size == caps.size and parts.sum() <= amount
-    invariant every i in 0..caps.size { 0 <= parts[i] <= caps[i] }
-
-    open_weights = List.filled_by(caps.size, i => if parts[i] < caps[i] { weights[i] } else { 0 })
-    more = split(amount - parts.sum(), open_weights)
-    parts = List.filled_by(caps.size, i => min(parts[i] + more[i], caps[i]))
-  }
-
-  parts
-}
-
 // Whether `part` is less than one unit away from `amount * weight / total`.
 pub spec fn is_within_a_unit(part: Int, amount: Int, weight: Int, total: Int) -> Bool {
   (part - 1) * total < amount * weight < (part + 1) * total

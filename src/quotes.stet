@@ -85,10 +85,10 @@ fn quote_of(state: State, bundle: Bundle, buyer: Buyer) -> Quote {
     result.pays_the_lowest(bundle.terms, market)
   }
 
-  claim if succeeds
-      and bundle.terms.is_sound()
-      and bundle.terms.market_in(buyer.currency) is some(market) {
-    result.uses_all_it_can(buyer.coupon, bundle.terms, market)
+  // Some of the coupon is only left once the fee is gone.
+  claim if succeeds {
+    0 <= result.coupon_used <= buyer.coupon
+      and (result.coupon_used == buyer.coupon or result.fee == 0)
   }
 
   // Each developer gets their own part of the sale.
@@ -113,7 +113,7 @@ fn quote_of(state: State, bundle: Bundle, buyer: Buyer) -> Quote {
     plain = market.sheet.sell(owned)
     prove sale.subtotal == plain.subtotal and sale.price + sale.coupon_used == plain.price
     prove plain.fee == plain.price * terms.fee / whole
-    prove sale.fee == max(plain.fee - sale.coupon_used, 0)
+    prove sale.fee == plain.fee - sale.coupon_used
     prove sale.payouts.size == terms.developers.size
       and market.earnings.size == terms.developers.size
     prove every d in 0..terms.developers.size {
@@ -156,27 +156,16 @@ fn by_developer(developers: [Text], amounts: [Int]) -> Map<Text, Int> {
 }
 
 // Whether the price is for just what the buyer receives, less the coupon, which comes out of the
-// fee first, and the fee and payouts add up to it.
+// fee, and the fee and payouts add up to it.
 spec fn Quote.adds_up(self, terms: Terms, market: Market) -> Bool {
   without_coupon = @price + @coupon_used
   @subtotal == value_of(@receives, terms, market)
     and 0 <= @subtotal * (whole - terms.plan.discount) - without_coupon * whole < whole
-    and @fee == max(without_coupon * terms.fee / whole - @coupon_used, 0)
+    and @fee == without_coupon * terms.fee / whole - @coupon_used
+    and @fee >= 0
     and @fee + @payouts.values().sum() == @price
     and @price >= 0
     and every developer in terms.developers { @payouts.get(developer) is some(it) and it >= 0 }
-}
-
-// Whether it uses the whole coupon, or else so much that nobody could pay for any more.
-spec fn Quote.uses_all_it_can(self, coupon: Int, terms: Terms, market: Market) -> Bool {
-  0 <= @coupon_used <= coupon
-    and if @coupon_used < coupon {
-      @fee == 0
-        and market.earnings.size == terms.developers.size
-        and every d, developer in terms.developers {
-          @payouts.get(developer) is some(payout) and payout <= market.earnings[d].lowest
-        }
-    }
 }
 
 // Whether it pays each developer at least their lowest payout, or nothing if it isn't for their

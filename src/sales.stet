@@ -1,5 +1,4 @@
 // One sale of a bundle in one currency: what the buyer pays, and who gets it.
-import ./earnings
 import ./money { Price, Rate, Share, whole }
 
 // The most games that a bundle may hold, counting those that its editions include.
@@ -121,34 +120,15 @@ pub fn Sheet.sell(self, owned: GameSet) -> Sale {
   Sale { subtotal, price, fee, payouts: money.split(price - fee, weights) }
 }
 
-// This sale with as much of a coupon taken off as can be paid for. The store's fee pays first, and
-// then the developers, in proportion to their payouts, each down to their `lowest`.
-pub fn Sale.with_coupon(self, coupon: Price, lowest: [Int]) -> Sale {
-  require lowest.size == @payouts.size and lowest.all(it => it >= 0)
+// This sale with as much of a coupon taken off as the store's fee can pay for.
+pub fn Sale.with_coupon(self, coupon: Price) -> Sale {
   claim result.subtotal == @subtotal and result.price + result.coupon_used == @price + @coupon_used
   claim 0 <= @price - result.price <= coupon
   claim result.fee == max(@fee - coupon, 0)
   claim result.payouts == @payouts
-  claim result.payouts.size == @payouts.size
-    and every d, payout in result.payouts { min(lowest[d], @payouts[d]) <= payout <= @payouts[d] }
 
-  // Some of the coupon is only left if nobody can pay for any more of it.
-  claim if @price - result.price < coupon {
-    result.fee == 0 and every d, payout in result.payouts { payout <= lowest[d] }
-  }
-
-  // A developer for whose games the buyer isn't charged gets 0, and so has nothing to spare.
-  spare = List.filled_by(lowest.size, d => max(@payouts[d] - lowest[d], 0))
-  from_fee = min(coupon, @fee)
-  from_payouts = min(coupon - from_fee, spare.sum())
-  cuts = money.split_capped(from_payouts, @payouts, spare)
-  Sale {
-    subtotal: @subtotal,
-    coupon_used: @coupon_used + from_fee + from_payouts,
-    price: @price - from_fee - from_payouts,
-    fee: @fee - from_fee,
-    payouts: List.filled_by(cuts.size, d => @payouts[d] - cuts[d]),
-  }
+  used = min(coupon, @fee)
+  Sale { ..self, coupon_used: @coupon_used + used, price: @price - used, fee: @fee - used }
 }
 
 // Owning more of a bundle never makes it cost more.
@@ -164,22 +144,19 @@ pub proof fn owning_more_costs_no_more(sheet: Sheet, less: GameSet, more: GameSe
   prove lacking(sheet, more) <= lacking(sheet, less)
 }
 
-// Nor does it with a coupon, so long as `lowest` covers the buyer who owns less.
+// Nor does it with a coupon.
 pub proof fn owning_more_costs_no_more_with_a_coupon(
   sheet: Sheet,
   less: GameSet,
   more: GameSet,
   coupon: Price,
-  lowest: [Int],
 ) {
   require every i in 0..sheet.items.size {
     if has_game(less, i) { has_game(more, i) }
   }
 
-  require lowest.size == sheet.shares.size and every it in lowest { it >= 0 }
-  require every d in 0..lowest.size { earnings.pays_at_least(sheet, d, less, lowest[d]) }
-  claim if sheet.sell(less).with_coupon(coupon, lowest) returns dearer
-      and sheet.sell(more).with_coupon(coupon, lowest) returns cheaper {
+  claim if sheet.sell(less).with_coupon(coupon) returns dearer
+      and sheet.sell(more).with_coupon(coupon) returns cheaper {
     cheaper.price <= dearer.price
   }
 

@@ -33,25 +33,16 @@ test "a buyer who owns everything pays nothing" {
   expect (sale.price, sale.fee) == (0, 0) and sale.payouts == [0, 0]
 }
 
-test "developers pay for what's left of a coupon by their payouts, down to their lowest" {
-  (sale, lowest) = (example.sell(0b000), [438, 635])
-  expect sale.with_coupon(787, lowest).payouts == [1103, 735]
-  expect sale.with_coupon(788, lowest).payouts == [1102, 735]
-  expect sale.with_coupon(887, lowest).payouts == [1043, 695]
-  expect sale.with_coupon(1287, lowest).payouts == [703, 635]
-
-  most = sale.with_coupon(2625, lowest)
-  expect (most.coupon_used, most.price, most.fee) == (1552, 1073, 0) and most.payouts == lowest
-}
-
-test "a coupon takes the whole price if the developers were shown a lowest payout of 0" {
-  sale = example.sell(0b000).with_coupon(9999, [0, 0])
-  expect (sale.coupon_used, sale.price, sale.fee) == (2625, 0, 0) and sale.payouts == [0, 0]
+test "a coupon stops at the fee" {
+  sale = example.sell(0b000)
+  expect sale.with_coupon(786).fee == 1
+  most = sale.with_coupon(each(787, 788, 887, 1287, 2625, 9999))
+  expect (most.coupon_used, most.price, most.fee) == (787, 1838, 0) and most.payouts == [1103, 735]
 }
 
 test "the largest prices add up" {
   items = List.filled_by(max_contents, i => Item { developer: i % 2, value: money.max_price })
   sale = Sheet { items, shares: [9999, 1], discount: 0, fee: 0 }.sell(0)
   expect sale.payouts == [19_998_000_000, 2_000_000]
-  expect sale.with_coupon(money.max_price, [1, 1]).payouts == [18_998_100_000, 1_900_000]
+  expect sale.with_coupon(money.max_price) == sale
 }

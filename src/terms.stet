@@ -26,8 +26,6 @@ pub data Plan { games: GameIds, currencies: Currencies, discount: Rate, shares: 
 // The bundle in one currency. `earnings` has an entry for each developer.
 pub data Market { currency: Currency, sheet: Sheet, earnings: List<Earnings> }
 
-fn Market.lowest_payouts(self) -> List<Int> { @earnings.map(it => it.lowest) }
-
 // Only `Terms.new` makes these, so the earnings are always those of the plan that they're with.
 pub type Terms {
   pub readonly plan: Plan,
@@ -386,7 +384,7 @@ pub fn Terms.quote(self, currency: Str, library: [Text], coupon: Price = 0) -> (
   claim if succeeds { (result is not none) == (@market_in(currency) is not none) }
   claim if succeeds and result is some((sale, owned)) and @market_in(currency) is some(market) {
     is_set_of(owned, @contents, library)
-      and sale == market.sheet.sell(owned).with_coupon(coupon, market.lowest_payouts())
+      and sale == market.sheet.sell(owned).with_coupon(coupon)
       and if coupon == 0 { sale == market.sheet.sell(owned) }
   }
 
@@ -403,20 +401,16 @@ pub fn Terms.quote(self, currency: Str, library: [Text], coupon: Price = 0) -> (
     }
   }
 
-  // Some of the coupon is only left once the fee is gone, and nobody is above their lowest payout.
-  claim if succeeds and result is some((sale, _)) and @market_in(currency) is some(market) {
-    0 <= sale.coupon_used <= coupon
-      and if sale.coupon_used < coupon {
-        sale.fee == 0
-          and every d in 0..@developers.size { sale.payouts[d] <= market.earnings[d].lowest }
-      }
+  // Some of the coupon is only left once the fee is gone.
+  claim if succeeds and result is some((sale, _)) {
+    0 <= sale.coupon_used <= coupon and (sale.coupon_used == coupon or sale.fee == 0)
   }
 
   market = try @market_in(currency)
   @check_fit_to_sell()
   owned = game_set(@contents, library)
   if not editions.can_own(@includes, owned) { panic("the lowest payouts left this buyer out") }
-  sale = market.sheet.sell(owned).with_coupon(coupon, market.lowest_payouts())
+  sale = market.sheet.sell(owned).with_coupon(coupon)
 
   proof if @is_sound() { covers_buyer(self, owned) }
   (sale, owned)

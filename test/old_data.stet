@@ -107,7 +107,6 @@ fn check_still_for_sale(boss: Member, page: Page) {
   quote = boss.api.post_json<Quote>("/bundles/{page.id}/quote", json.encode(Buyer { owns: [] }))
   check("its quote", (quote.price, quote.fee, quote.payouts.values()), (2000, 600, [700, 700]))
 
-  // Each developer's lowest payout is their full one, so a coupon stops at the fee.
   for (coupon, price, fee) in [(500, 1500, 100), (2000, 1400, 0)] {
     buyer = json.encode(Buyer { owns: [], coupon })
     less = boss.api.post_json<Quote>("/bundles/{page.id}/quote", buyer)

@@ -91,20 +91,13 @@ fn check_lowest_payouts(boss: Member, id: Str) {
   }
 }
 
-// `plain` is the buyer's quote with no coupon, in the bundle's last currency.
+// `plain` is the buyer's quote with no coupon.
 fn check_largest_coupon(boss: Member, bundle: Bundle, buyer: Buyer, plain: Quote) {
   body = json.encode(Buyer { ..buyer, coupon: largest_coupon })
   quote = boss.api.post_json<Quote>("/bundles/{bundle.id}/quote", body)
-  var least_price = 0
-  for developer in bundle.developers {
-    if plain.payouts[developer.id] == 0 { continue }
-    lowest = (developer.earnings.last() else panic("it has no currency")).lowest
-    if quote.payouts[developer.id] < lowest { panic("a coupon took from a lowest payout") }
-    least_price += lowest
-  }
-
-  if quote.price != max(plain.price - largest_coupon, least_price) { panic("the price is wrong") }
-  if quote.price + quote.coupon_used != plain.price { panic("`coupon_used` is wrong") }
+  if quote.payouts != plain.payouts { panic("a coupon changed a payout") }
+  if quote.coupon_used != min(largest_coupon, plain.fee) { panic("`coupon_used` is wrong") }
+  if quote.price + quote.coupon_used != plain.price { panic("the price is wrong") }
   if quote.fee + quote.payouts.values().sum() != quote.price { panic("a coupon doesn't add up") }
 }
 
