@@ -1270,6 +1270,57 @@ test "an answer that asked for less goes with the replacement that it was given 
   })
 }
 
+test "a developer who ends a bundle second still withdraws from its open replacement" {
+  with_launched_bundle((trio, path) => {
+    (ann, bo, boss) = (trio.ann, trio.bo, trio.boss)
+    next = path_of(ann.replace(path, at_revision(1)))
+    ended = ann.end(path)
+    expect ann.accept(next, 1).text_at("status") == "ready"
+    wait(1m)
+    for _ in 0..2 {
+      again = bo.end(path)
+      expect again.status() == 200 and again.body == ended.body
+    }
+
+    kill()
+    start([])
+    shown = ann.client.get(next)
+    expect shown.text_at("status") == "gathering" and answered(shown) == "true false"
+    expect refusal(boss.launch(next, 1)) == "409 no_consent"
+    expect refusal(boss.end(path)) == "409 not_launched" and trio.cy.end(path).status() == 404
+
+    _ = bo.accept(next, 1)
+    expect boss.launch(next, 1).status() == 200
+    expect refusal(bo.end(path)) == "409 not_launched"
+    expect bo.client.get(next).text_at("status") == "launched"
+  })
+}
+
+test "a second ending is refused unless its sender has a game in both bundles" {
+  with_launched_bundle((trio, path) => {
+    (ann, cy) = (trio.ann, trio.cy)
+    _ = trio.boss.client.put("/staff/{cy.id}", "")
+    next = path_of(ann.replace(path, trio.with_partner(cy, trio.reed).put("currencies", ["USD"])))
+    _ = trio.boss.end(path)
+    accepted = cy.accept(next, 1)
+    for person in [trio.bo, cy] { expect refusal(person.end(path)) == "409 not_launched" }
+    expect cy.client.get(next).body == accepted.body
+
+    expect ann.client.post("{next}/cancel", "").status() == 200
+    expect refusal(ann.end(path)) == "409 not_launched"
+  })
+}
+
+test "two developers who end a bundle at once both withdraw from its replacement" {
+  with_launched_bundle((trio, path) => {
+    next = path_of(trio.ann.replace(path, at_revision(1)))
+    people = [trio.ann, trio.bo]
+    replies = simulate(only: [], () => tasks.map_index(2, i => people[i].end(path)))
+    expect replies.all(it => it.status() == 200) and replies[0].body == replies[1].body
+    expect answered(trio.ann.client.get(next)) == "false false"
+  })
+}
+
 // The statuses of the caller's bundles at one moment, newest first.
 fn statuses_in(listed: Reply) -> Text {
   List.filled_by(listed.int_at("bundles.size"), i => listed.text_at("bundles.{i}.status")).join(" ")
