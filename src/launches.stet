@@ -2,6 +2,7 @@
 import error
 import json { Json }
 import server/http { Request, Response, SignedIn, Staff }
+import server/saved_state { Tx }
 import server/verbs { Verbs }
 import ./access
 import ./bundle { Approval, Bundle, Ending }
@@ -54,15 +55,25 @@ fn approve(edit state: State, id: Str, revision: Int, approval: Approval) -> Bun
   bundle
 }
 
-// Whoever may see a bundle may end it.
 fn end(caller: SignedIn<Text>, request: Request, id: Str) -> Response {
   database.write(request, caller, (state, tx) => {
-    var bundle = access.bundle_to_see(state, access.writer(tx), id)
-    bundle.end(Ending { by: tx.user_id, at: tx.now })
-    state.bundles.put(id, bundle)
-    if bundle.terms.developers.has(tx.user_id) { leave_replacement(edit state, id, tx.user_id) }
+    bundle = take_off_sale(edit state, tx, id)
     http.json_of(200, views.bundle_view(state, access.writer(tx), id, bundle))
   })
+}
+
+// Whoever may see a bundle may end it. Returns the ended bundle.
+fn take_off_sale(edit state: State, tx: Tx, id: Str) -> Bundle {
+  // It's only refused to one of its developers if they have nothing left to withdraw.
+  claim if (old state).is_valid() and (old state).is_developer_of(id, tx.user_id) {
+    state.has_nothing_to_withdraw(id, tx.user_id)
+  }
+
+  var bundle = access.bundle_to_see(state, access.writer(tx), id)
+  bundle.end(Ending { by: tx.user_id, at: tx.now })
+  state.bundles.put(id, bundle)
+  if bundle.terms.developers.has(tx.user_id) { leave_replacement(edit state, id, tx.user_id) }
+  bundle
 }
 
 // Otherwise a carried answer could put their games back on sale.

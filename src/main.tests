@@ -1959,10 +1959,12 @@ fn Scene.change_bundle(edit self, pair: Pair, boss: Person, step: Step) {
 
 fn Scene.end(edit self, person: Person) {
   reply = person.end(@replaced?.path else @path)
-  if edit @replaced is some(replaced) and replaced.account.phase is :launched {
+  if edit @replaced is some(replaced) {
+    expect reply.status() == 200
     replaced.account.phase = :ended
     _ = @account.stated.swap_remove(person.id)
   } else if @account.phase is :launched {
+    expect reply.status() == 200
     @account.phase = :ended
   } else {
     expect refusal(reply) == "409 not_launched"
