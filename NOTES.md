@@ -1,7 +1,10 @@
 # Notes
 
 ## Open questions about the spec
-None.
+- **Should a member of staff who ends a bundle with no game of theirs withdraw from its replacement,
+  if they have a game in that?** Rule 15 is taken to be about the bundle's own developers, since
+  "staff with no game in the bundle change no answer by ending it" hasn't been taken back. Such an
+  answer is never a carried one, and they can withdraw it from the replacement itself.
 
 ## What must always hold
 1. The store's fee and the developers' payouts add up exactly to what the buyer pays, in the
@@ -26,6 +29,8 @@ None.
 13. A quote's `price` and `coupon_used` add up to the price without the coupon, and `coupon_used` is
     never more than the coupon. A quote with no coupon has just the amounts that the terms give.
 14. A coupon never changes anyone's payout.
+15. Once my ending of a bundle of mine has given 200, no replacement of it that isn't canceled has my
+    consent until I answer again.
 
 ## Other rules
 - Accounts, games and bundles are never deleted, and what an edition includes and a bundle's title

@@ -146,7 +146,7 @@ status, consent and quotes, but a launch that nothing else refuses gets 409 `pri
 it's revised. A change of the store's fee doesn't count.
 
 An ended bundle keeps its terms, answers and approval, and its page has an `ending`, with `by` and
-`at`. Ending or replacing a bundle that isn't `launched` gets 409 `not_launched`.
+`at`. Ending or replacing a bundle that isn't `launched` gets 409 `not_launched`, except as below.
 
 A replacement is a new bundle with the same title and organizer, at today's prices and fee. It's
 answered, revised, canceled and launched like any other, and the old one stays on sale until then.
@@ -157,7 +157,9 @@ While it's open, a second gets 409 `has_replacement`. Its page has `replaces`, a
   afresh. Whoever is added or put back later has to answer.
 - Canceling it and drafting another doesn't undo what a developer said. Their carried answer also
   gets any stricter conditions that they stated last, and they have none if they last withdrew.
-- A developer who ends the old bundle also withdraws their answer from its open replacement.
+- A developer who ends the old bundle also withdraws their answer from its open replacement. If it
+  has ended already, and they have a game in that replacement, they still do. They get 200 and the
+  old page, which doesn't change.
 
 ## How a sale is worked out
 1. Each game has a value: its price, less the value of what it includes. If a collection costs less

@@ -69,19 +69,21 @@ fn take_off_sale(edit state: State, tx: Tx, id: Str) -> Bundle {
     state.has_nothing_to_withdraw(id, tx.user_id)
   }
 
-  var bundle = access.bundle_to_see(state, access.writer(tx), id)
-  bundle.end(Ending { by: tx.user_id, at: tx.now })
-  state.bundles.put(id, bundle)
-  if bundle.terms.developers.has(tx.user_id) { leave_replacement(edit state, id, tx.user_id) }
-  bundle
-}
-
-// Otherwise a carried answer could put their games back on sale.
-fn leave_replacement(edit state: State, old_id: Str, developer: Str) {
-  id = state.replacement_of(old_id) else return
-  var bundle = state.bundle(id)
-  if bundle.terms.developers.has(developer) {
-    bundle.withdraw(developer)
-    state.save_answered(id, bundle, developer)
+  claim if succeeds and (old state).is_developer_of(id, tx.user_id) {
+    state.last_statements.row((id, tx.user_id)) is some(:withdrawn)
   }
+
+  var bundle = access.bundle_to_see(state, access.writer(tx), id)
+  is_developer = bundle.terms.developers.has(tx.user_id)
+  only_withdraws = is_developer
+    and bundle.stage is :ended(_, _)
+    and state.open_replacement_with(id, tx.user_id) is not none
+  if not only_withdraws {
+    bundle.end(Ending { by: tx.user_id, at: tx.now })
+    state.bundles.put(id, bundle)
+  }
+
+  // Otherwise a carried answer could put their games back on sale.
+  if is_developer { state.withdraw_from_replacements(id, tx.user_id) }
+  bundle
 }

@@ -124,7 +124,16 @@ pub fn State.replacement_of(self, id: Str) -> Text? {
     }
   }
 
+  claim if result is some(found) { @bundles.row(found) is some(it) and it.is_replacement_of(id) }
+
   @bundles.all_with_key(it => it.replaces, id).keys().pop()
+}
+
+// The id of the bundle's replacement, if that's open and has a game of this developer's.
+pub fn State.open_replacement_with(self, old_id: Str, developer: Str) -> Text? {
+  id = try @replacement_of(old_id)
+  is_in_it = @bundles.read(id, it => it.stage is :open and it.terms.developers.has(developer))
+  if is_in_it == true { id } else { none }
 }
 
 // The answer that a developer who stays starts with in a replacement of this bundle.
@@ -139,6 +148,18 @@ pub fn State.save_answered(edit self, id: Str, bundle: Bundle, developer: Str) {
   if bundle.replaces is some(old_id) {
     @last_statements.put((old_id, developer), bundle.statement_of(developer))
   }
+}
+
+// Takes the developer's answer out of the bundle's open replacement, and out of any that's drafted
+// before they answer again.
+pub fn State.withdraw_from_replacements(edit self, old_id: Str, developer: Str) {
+  if @open_replacement_with(old_id, developer) is some(id) {
+    var bundle = @bundle(id)
+    bundle.withdraw(developer)
+    @bundles.put(id, bundle)
+  }
+
+  @last_statements.put((old_id, developer), :withdrawn)
 }
 
 pub spec fn State.is_developer_of(self, id: Text, developer: Text) -> Bool {
@@ -164,6 +185,7 @@ pub spec fn State.is_valid(self) -> Bool {
     and @has_whole_editions()
     and @has_ordered_replacements()
     and @has_single_replacements()
+    and @has_no_stray_answers()
     and @heeds_last_statements()
 }
 
@@ -200,6 +222,15 @@ pub spec fn State.has_single_replacements(self) -> Bool {
         and bundle.is_replacement_of(old_id)
         and other.is_replacement_of(old_id) {
       id == other_id
+    }
+  }
+}
+
+// Whether each answer is from one of its bundle's present developers.
+pub spec fn State.has_no_stray_answers(self) -> Bool {
+  every id: Text, developer: Text {
+    if @bundles.row(id) is some(bundle) and bundle.answers.get(developer) is not none {
+      bundle.terms.developers.has(developer)
     }
   }
 }
@@ -387,7 +418,11 @@ pub State is saved_state.Stored {
       proved require if before.has_whole_editions() { after.has_whole_editions() }
       proved require if before.has_ordered_replacements() { after.has_ordered_replacements() }
       proved require if before.has_single_replacements() { after.has_single_replacements() }
-      proved require if before.has_single_replacements() and before.heeds_last_statements() {
+      proved require if before.has_no_stray_answers() { after.has_no_stray_answers() }
+      proved require if before.has_ordered_replacements()
+          and before.has_single_replacements()
+          and before.has_no_stray_answers()
+          and before.heeds_last_statements() {
         after.heeds_last_statements()
       }
 
