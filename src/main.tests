@@ -1258,6 +1258,87 @@ test "nor does it undo a withdrawal" {
   })
 }
 
+fn Person.withdraw(self, path: Str) -> Reply { @client.delete("{path}/answer") }
+
+fn Person.cancel(self, path: Str) -> Reply { @client.post("{path}/cancel", "") }
+
+test "a withdrawal from a replacement that was just canceled binds the next one" {
+  with_launched_bundle((trio, path) => {
+    (ann, bo) = (trio.ann, trio.bo)
+    first = path_of(ann.replace(path, at_revision(1)))
+    canceled = ann.cancel(first)
+    withdrawn = bo.withdraw(first)
+    expect withdrawn.status() == 200 and withdrawn.body == canceled.body
+    expect bo.client.get(first).body == canceled.body and answered(canceled) == "true true"
+    expect bo.client.get(path).text_at("status") == "launched"
+
+    kill()
+    start([])
+    next = ann.replace(path, at_revision(1))
+    expect next.text_at("status") == "gathering" and answered(next) == "true false"
+    expect bo.accept(path_of(next), 1).text_at("status") == "ready"
+  })
+}
+
+// The changes that put all three games in revision 1, in dollars.
+fn Trio.with_all_three(self) -> json.Writer {
+  at_revision(1)
+    .put("games", [@moss, @kite, @reed])
+    .put("currencies", ["USD"])
+    .put("shares", @shares(4000, 4000, 2000))
+}
+
+fn Trio.shares(self, anns: Int, bos: Int, cys: Int) -> Map<Text, Int> {
+  Map.of_pairs([(@ann.id, anns), (@bo.id, bos), (@cy.id, cys)])
+}
+
+test "it also withdraws from the one that's open, even once the old bundle has ended" {
+  with_launched_bundle((trio, path) => {
+    (ann, bo) = (trio.ann, trio.bo)
+    first = path_of(ann.replace(path, trio.with_all_three()))
+    next = path_of(trio.replace_again(path, at_revision(1)))
+    if each(false, true) { _ = trio.boss.end(path) }
+    expect refusal(trio.cy.withdraw(first)) == "409 closed"
+    expect ann.client.get(next).text_at("status") == "ready"
+
+    expect bo.withdraw(first).status() == 200
+    shown = ann.client.get(next)
+    expect shown.text_at("status") == "gathering" and answered(shown) == "true false"
+    _ = bo.accept(next, 1)
+    expect trio.boss.launch(next, 1).status() == 200
+    for closed in [first, next, path] { expect refusal(bo.withdraw(closed)) == "409 closed" }
+  })
+}
+
+test "a developer whom the open replacement leaves out can withdraw until the old bundle ends" {
+  with_launched_bundle((trio, path) => {
+    (ann, bo) = (trio.ann, trio.bo)
+    first = path_of(ann.replace(path, at_revision(1)))
+    without =
+      trio.replace_again(path, trio.with_partner(trio.cy, trio.reed).put("currencies", ["USD"]))
+    expect bo.withdraw(first).status() == 200
+    expect ann.client.get(path_of(without)).body == without.body
+    if each(false, true) {
+      expect answered(trio.replace_again(path, at_revision(1))) == "true false"
+    } else {
+      _ = trio.boss.end(path)
+      expect refusal(bo.withdraw(first)) == "409 closed"
+    }
+  })
+}
+
+test "a withdrawal that races a cancellation is never lost" {
+  with_launched_bundle((trio, path) => {
+    first = path_of(trio.ann.replace(path, at_revision(1)))
+    replies = simulate(only: [], () => tasks.map_index(2, i => {
+      if i == 0 { trio.ann.cancel(first) } else { trio.bo.withdraw(first) }
+    }))
+
+    expect replies.map(it => it.status()) == [200, 200]
+    expect answered(trio.ann.replace(path, at_revision(1))) == "true false"
+  })
+}
+
 test "an answer that asked for less goes with the replacement that it was given to" {
   with_server(() => {
     trio = set_up_trio()
