@@ -72,6 +72,27 @@ fn propose(caller: SignedIn<Text>, request: Request, id: Str, sent: Proposal) ->
 
 fn withdraw(caller: SignedIn<Text>, request: Request, id: Str) -> Response {
   database.write(request, caller, (state, tx) => {
-    answer(edit state, tx, id, bundle => bundle.withdraw(tx.user_id))
+    bundle = take_answer_back(edit state, id, tx.user_id)
+    http.json_of(200, views.bundle_view(state, access.writer(tx), id, bundle))
   })
+}
+
+// Returns the bundle as that leaves it.
+fn take_answer_back(edit state: State, id: Str, developer: Str) -> Bundle {
+  // It's only refused to a developer of both bundles if they have nothing left to withdraw.
+  claim if (old state).is_valid()
+      and (old state).is_developer_of(id, developer)
+      and (old state).bundles.row(id)?.replaces is some(old_id)
+      and (old state).is_developer_of(old_id, developer) {
+    state.has_nothing_to_withdraw(old_id, developer)
+  }
+
+  claim if succeeds and (old state).bundles.row(id)?.replaces is some(old_id) {
+    state.last_statements.row((old_id, developer)) is some(:withdrawn)
+  }
+
+  var bundle = access.bundle_of_developer(state, developer, id)
+  bundle.withdraw(developer)
+  state.save_answered(id, bundle, developer)
+  bundle
 }

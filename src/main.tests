@@ -1801,6 +1801,7 @@ type Step =
   | minimum(Who, dollars: Nudge, yen: Nudge, share: Nudge?)
   | propose(Who, Nudge)
   | withdraw(Who)
+  | withdraw_late(Who)  // from the replacement that was last canceled
   | revise(Change)
   | reprice_kite(Nudge)
   | launch
@@ -1976,7 +1977,8 @@ fn Pair.send(
       next.phase = :launched
       boss.launch(path, next.revision)
     }
-    :reprice_kite(_) | :end(_) | :replace(_) | :crash => panic("those are sent elsewhere")
+    :withdraw_late(_) | :reprice_kite(_) | :end(_) | :replace(_) | :crash =>
+      panic("those are sent elsewhere")
   }
 }
 
@@ -2008,8 +2010,17 @@ fn Pair.compare(self, path: Str, account: Account, kite_price: Price) {
 // which is none for a withdrawal.
 data Replaced { path: Text, account: Account, last_said: Map<Text, Stated?> = Map() }
 
+// A replacement that was canceled, and the path of the bundle that it was to replace.
+data Canceled { path: Text, old_path: Text }
+
 // The newest bundle, and the one that it's to replace.
-data Scene { path: Text, account: Account, replaced: Replaced? = none, kite_price: Price = 2500 }
+data Scene {
+  path: Text,
+  account: Account,
+  replaced: Replaced? = none,
+  canceled: Canceled? = none,
+  kite_price: Price = 2500,
+}
 
 fn Scene.note_answer(edit self, developer: Text) {
   _ = @account.also_stated.swap_remove(developer)
@@ -2038,6 +2049,19 @@ fn Scene.change_bundle(edit self, pair: Pair, boss: Person, step: Step) {
   }
 }
 
+fn Scene.withdraw_late(edit self, person: Person) {
+  canceled = copy @canceled else return
+  page = person.client.get(canceled.path).body
+  reply = person.withdraw(canceled.path)
+  if @replaced?.path == canceled.old_path {
+    expect reply.status() == 200 and reply.body == page
+    _ = @account.stated.swap_remove(person.id)
+    @note_answer(person.id)
+  } else {
+    expect refusal(reply) == "409 closed"
+  }
+}
+
 fn Scene.end(edit self, person: Person) {
   reply = person.end(@replaced?.path else @path)
   if edit @replaced is some(replaced) {
@@ -2060,7 +2084,8 @@ fn Scene.replace(edit self, pair: Pair, change: Change) {
   }
 
   if @replaced is not none {
-    expect pair.ann.client.post("{@path}/cancel", "").status() == 200
+    expect pair.ann.cancel(@path).status() == 200
+    @canceled = Canceled { path: @path, old_path: replaced.path }
   }
 
   plan = pair.changed(replaced.account.plan, change)
@@ -2094,6 +2119,7 @@ fn take_steps(steps: [Step]) {
           kill()
           start([])
         }
+        :withdraw_late(who) => scene.withdraw_late(pair.person(who))
         :end(who) => scene.end(pair.person(who))
         :replace(change) => scene.replace(pair, change)
         else => scene.change_bundle(pair, boss, step)
@@ -2111,6 +2137,11 @@ test "the server agrees with a plain account of who consents" (steps: Steps) { t
 test "it does so once a bundle has a replacement" (change: Change, steps: Steps) {
   launched: List<Step> = [:minimum(:ann, -1, -1, none), :accept(:bo), :launch]
   take_steps(launched + [Step.replace(change)] + steps)
+}
+
+test "it does so once a replacement has been canceled" (steps: Steps) {
+  launched: List<Step> = [:accept(:ann), :accept(:bo), :launch]
+  take_steps(launched + List.filled(2, Step.replace(:nothing)) + steps)
 }
 
 test "it does so when what's said to a canceled replacement is carried through two more" {
