@@ -5,6 +5,9 @@
   if they have a game in that?** Rule 15 is taken to be about the bundle's own developers, since
   "staff with no game in the bundle change no answer by ending it" hasn't been taken back. Such an
   answer is never a carried one, and they can withdraw it from the replacement itself.
+- **Should a developer who has just been dropped from a replacement be able to withdraw from it?**
+  They get 404, as rule 8 asks. If it's then canceled, the next one starts with their carried
+  answer, and they have to withdraw from that, or end the old bundle.
 
 ## What must always hold
 1. The store's fee and the developers' payouts add up exactly to what the buyer pays, in the
@@ -29,8 +32,9 @@
 13. A quote's `price` and `coupon_used` add up to the price without the coupon, and `coupon_used` is
     never more than the coupon. A quote with no coupon has just the amounts that the terms give.
 14. A coupon never changes anyone's payout.
-15. Once my ending of a bundle of mine has given 200, no replacement of it that isn't canceled has my
-    consent until I answer again.
+15. Once my ending of a bundle of mine, or my withdrawal from a replacement of it, has given 200, no
+    replacement of that bundle has my consent until I answer again. A canceled one's page stays as
+    it was.
 
 ## Other rules
 - Accounts, games and bundles are never deleted, and what an edition includes and a bundle's title

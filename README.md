@@ -157,6 +157,9 @@ While it's open, a second gets 409 `has_replacement`. Its page has `replaces`, a
   afresh. Whoever is added or put back later has to answer.
 - Canceling it and drafting another doesn't undo what a developer said. Their carried answer also
   gets any stricter conditions that they stated last, and they have none if they last withdrew.
+- A developer of both bundles may withdraw from a replacement that's canceled, so long as the old
+  one is `launched` or they have a game in its open replacement. They get 200 and the canceled page,
+  which doesn't change. That withdraws them from the open one, and is what they last said.
 - A developer who ends the old bundle also withdraws their answer from its open replacement. If it
   has ended already, and they have a game in that replacement, they still do. They get 200 and the
   old page, which doesn't change.

@@ -92,7 +92,22 @@ fn take_answer_back(edit state: State, id: Str, developer: Str) -> Bundle {
   }
 
   var bundle = access.bundle_of_developer(state, developer, id)
-  bundle.withdraw(developer)
-  state.save_answered(id, bundle, developer)
+  if bundle.stage is :canceled
+      and bundle.replaces is some(old_id)
+      and may_still_be_replaced(state, old_id, developer) {
+    state.withdraw_from_replacements(old_id, developer)
+  } else {
+    bundle.withdraw(developer)
+    state.save_answered(id, bundle, developer)
+  }
+
   bundle
+}
+
+// Whether this is a bundle of the developer's, and a replacement could still launch on an answer of
+// theirs.
+fn may_still_be_replaced(state: State, id: Str, developer: Str) -> Bool {
+  bundle = state.bundle(id)
+  bundle.terms.developers.has(developer)
+    and (bundle.stage is :launched(_) or state.open_replacement_with(id, developer) is not none)
 }
