@@ -1402,6 +1402,75 @@ test "two developers who end a bundle at once both withdraw from its replacement
   })
 }
 
+fn Person.propose(self, path: Str, shares: Map<Text, Int>) -> Reply {
+  @client.post("{path}/proposal", at_revision(1).put("shares", shares).finish())
+}
+
+// Ann and Cy accept a bundle of all three games, and Bo proposes more for Cy. Returns his reply.
+fn Trio.propose_more_for_cy(self) -> Reply {
+  (games, shares) = ([@moss, @kite, @reed], @shares(4000, 4000, 2000))
+  path = path_of(@ann.post_bundle(BundleBody { games, currencies: ["USD"], shares }))
+  for person in [@ann, @cy] { _ = person.accept(path, 1) }
+  @bo.propose(path, @shares(3000, 4000, 3000))
+}
+
+fn share_for(person: Person, share: Int) -> Text {
+  json.object().put("type", "share_for").put("developer", person.id).put("share", share).finish()
+}
+
+test "a proposal of more for another developer isn't consent to the present shares" {
+  with_server(() => {
+    trio = set_up_trio()
+    path = path_of(trio.propose_more_for_cy())
+    kill()
+    start([])
+    shown = trio.bo.client.get(path)
+    expect shown.text_at("status") == "gathering"
+    expect shown.json_at("developers.1.answer.unmet") == "[{share_for(trio.cy, 3000)}]"
+    expect shown.json_at("developers.1.answer.conditions").contains(share_for(trio.cy, 3000))
+    expect refusal(trio.boss.launch(path, 1)) == "409 no_consent"
+    expect trio.bo.accept(path, 1).text_at("status") == "ready"
+  })
+}
+
+test "it's consent to a revision that gives that developer at least as much" {
+  with_server(() => {
+    trio = set_up_trio()
+    (ann, path) = (trio.ann, path_of(trio.propose_more_for_cy()))
+    short = ann.revise(path, at_revision(1).put("shares", trio.shares(3500, 4000, 2500)))
+    expect consents(short) == "false false true"
+    adopted = ann.revise(path, at_revision(2).put("shares", trio.shares(3000, 4000, 3000)))
+    expect consents(adopted) == "false true true" and earnings_of(adopted, 1) == (1007, 799, "[]")
+    more = ann.revise(path, at_revision(3).put("shares", trio.shares(2500, 4300, 3200)))
+    expect consents(more) == "false true true" and earnings_of(more, 1) == (1083, 802, "[]")
+
+    shares = Map.of_pairs([(ann.id, 4000), (trio.bo.id, 6000)])
+    dropped =
+      ann.revise(path, at_revision(4).put("games", [trio.moss, trio.kite]).put("shares", shares))
+    expect dropped.json_at("developers.1.consents") == "false"
+    expect dropped.json_at("developers.1.answer.unmet") == "[{share_for(trio.cy, 3000)}]"
+  })
+}
+
+test "a later proposal takes the place of what an earlier one asked for others" {
+  with_server(() => {
+    trio = set_up_trio()
+    path = path_of(trio.propose_more_for_cy())
+    expect trio.bo.propose(path, trio.shares(4500, 3000, 2500)).json_at("developers.1.answer.unmet")
+      == "[{share_for(trio.ann, 4500)},{share_for(trio.cy, 2500)}]"
+    expect trio.bo.propose(path, trio.shares(4000, 4000, 2000)).text_at("status") == "ready"
+  })
+}
+
+test "canceling a replacement and drafting another doesn't undo a proposal for another" {
+  with_launched_bundle((trio, path) => {
+    first = path_of(trio.ann.replace(path, at_revision(1)))
+    _ = trio.bo.propose(first, Map.of_pairs([(trio.ann.id, 6000), (trio.bo.id, 4000)]))
+    again = trio.replace_again(path, at_revision(1))
+    expect again.json_at("developers.1.answer.unmet") == "[{share_for(trio.ann, 6000)}]"
+  })
+}
+
 // The statuses of the caller's bundles at one moment, newest first.
 fn statuses_in(listed: Reply) -> Text {
   List.filled_by(listed.int_at("bundles.size"), i => listed.text_at("bundles.{i}.status")).join(" ")
