@@ -231,6 +231,11 @@ pub fn Bundle.propose(edit self, developer: Str, revision: Int, proposed: Terms)
       }
   }
 
+  // Asking for other shares is never consent to the present ones.
+  claim if succeeds and proposed.plan.shares != @terms.plan.shares {
+    not @has_consent_of(developer)
+  }
+
   @check_current(revision)
   conditions = consent.proposing(deal_of(developer, proposed), @conditions_of(developer))
   @answers[developer] = Answer {

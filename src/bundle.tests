@@ -76,3 +76,24 @@ test "a proposal's own share takes the place of an earlier least share" {
   bundle.propose("bo", 1, samples.two_game_terms(2500))
   expect bundle.has_consent_of("bo")
 }
+
+type Third = Int where 1 <= it <= 3333
+
+// Terms for three games, in which Cy has what's left of the shares.
+fn three_game_terms(anns: Third, bos: Third) -> Terms {
+  games = samples.two_games() + [samples.game("reed", "cy", 2000)]
+  shares: List<(Text, Share)> = [("ann", anns), ("bo", bos), ("cy", 10_000 - anns - bos)]
+  Terms(samples.plan_for(games, shares), 0, games)
+}
+
+test "a proposal of other shares isn't consent until they're adopted" (
+  present: [Third; 2],
+  proposed: [Third; 2],
+) {
+  var bundle = Bundle("ann", "Trio", three_game_terms(present[0], present[1]))
+  (developer, terms) = (each("ann", "bo", "cy"), three_game_terms(proposed[0], proposed[1]))
+  bundle.propose(developer, 1, terms)
+  expect bundle.has_consent_of(developer) == (proposed == present)
+  bundle.revise(1, terms)
+  expect bundle.has_consent_of(developer)
+}
