@@ -35,6 +35,7 @@
 15. Once my ending of a bundle of mine, or my withdrawal from a replacement of it, has given 200, no
     replacement of that bundle has my consent until I answer again. A canceled one's page stays as
     it was.
+16. A new proposal of other shares never counts as consent to the revision that it answers.
 
 ## Other rules
 - Accounts, games and bundles are never deleted, and what an edition includes and a bundle's title
@@ -78,14 +79,17 @@
 - Conditions stand until their developer answers again or withdraws, which they may do until the
   launch. So consent that one revision loses comes back if a later one meets the conditions.
 - An acceptance or a minimum replaces the developer's whole last answer. A proposal keeps only their
-  minimums, so the share that they propose takes the place of an earlier least share.
+  minimums, so the shares that they propose take the place of an earlier least share or proposal.
 - A proposal is worked out at the bundle's own prices, and a preview at the catalog's present ones.
   Both go by today's rule, even for a bundle that overcharges. If that rule makes all of one
   developer's games free, they get 422 `all_free`, as does a revision that doesn't change that.
 - A bundle that overcharges in one currency is quoted in none, even once it has ended. It's still
   listed under its saved status, and only its page says `overcharges`. Its earnings and `free` go by
   its saved values.
-- Dropping a currency, or changing other developers' games, ends nobody's consent by itself.
+- Dropping a currency, or changing other developers' games, ends nobody's consent by itself. Dropping
+  a developer ends that of anyone who proposed a higher share for them.
+- A proposal's `share_for` conditions come last, in the order of the developers' ids. They can name a
+  developer who has since been dropped, or who is only in the bundle that the answer was carried from.
 - A developer who is dropped from a bundle can no longer see it, and their answer is removed.
   Repeating an earlier write under its `Idempotency-Key` still gets the reply that they had then.
 - A bundle's developers see one another's earnings and conditions. Other developers get 404.

@@ -189,7 +189,13 @@ only for the developer's present games in the bundle, and its present currencies
 
 - **Accepting** requires that their share, and their full and lowest payouts, don't fall.
 - **A minimum** requires that their lowest payout in each currency is at least that.
-- **A proposal** accepts the bundle as it would be with those shares, and keeps their minimums.
+- **A proposal** accepts the bundle as it would be with those shares, and keeps their minimums. Each
+  other developer whose share it raises also has to be in the bundle, with at least that share. That
+  shows as `{"type":"share_for","developer":ID,"share":N}`. So a proposal of other shares is never
+  consent to the revision that it answers.
+
+**A proposal that was saved before there was `share_for` keeps the conditions that it has.** It may
+therefore count as consent to the shares that it asked to change, until its developer answers again.
 
 ## What's proved, and what's only tested
 The proofs cover every call that returns, and take the store's library at its word.

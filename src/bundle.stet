@@ -216,6 +216,7 @@ pub fn Bundle.set_minimums(
 }
 
 // A proposal accepts the terms as they'd be with its shares, and keeps the developer's minimums.
+// It also asks for each share of another's that it raises.
 pub fn Bundle.propose(edit self, developer: Str, revision: Int, proposed: Terms) {
   claim succeeds == (old self).is_open_at(revision)
   claim if fails { identical(self, old self) }
@@ -227,7 +228,8 @@ pub fn Bundle.propose(edit self, developer: Str, revision: Int, proposed: Terms)
       and every later: Deal {
         all_hold(answer.conditions, later)
           == (is_no_worse(later, deal)
-            and keeps_minimums(later, (old self).conditions_of(developer)))
+            and keeps_minimums(later, (old self).conditions_of(developer))
+            and consent.has_raises(later, developer, proposed.plan.shares, @terms.plan.shares))
       }
   }
 
@@ -237,7 +239,12 @@ pub fn Bundle.propose(edit self, developer: Str, revision: Int, proposed: Terms)
   }
 
   @check_current(revision)
-  conditions = consent.proposing(deal_of(developer, proposed), @conditions_of(developer))
+  deal = deal_of(developer, proposed)
+  conditions = consent.proposing(developer, deal, @terms.plan.shares, @conditions_of(developer))
+  proof if proposed.plan.shares != @terms.plan.shares {
+    terms.a_change_raises_a_share(@terms.plan.shares, proposed.plan.shares)
+  }
+
   @answers[developer] = Answer {
     kind: :proposal,
     revision,

@@ -5,7 +5,7 @@ import ./earnings
 import ./editions
 import ./money { Currency, Share }
 import ./sales { GameSet }
-import ./terms { Deal, Payouts, Terms, covers_buyer }
+import ./terms { Deal, Payouts, Shares, Terms, covers_buyer }
 
 pub type Amount = Int where it >= 0
 
@@ -15,11 +15,13 @@ pub type Condition =
   | share(LeastShare)    // My share is at least this.
   | minimum(Minimum)     // Each sale that charges for my games pays me at least this.
   | payouts(Payouts)     // Neither of my payouts is lower than the one that I agreed to.
+  | share_for(ShareFor)  // This other developer is in the bundle, with at least this share.
 
 pub data OwnGames { games: List<Text> }
 pub data SoldIn { currencies: List<Currency> }
 pub data LeastShare { share: Share }
 pub data Minimum { currency: Currency, amount: Amount }
+pub data ShareFor { developer: Text, share: Share }
 pub Condition is Json { tag = :member("type") }
 
 // A condition about a currency holds if the bundle isn't sold in that currency.
@@ -33,6 +35,7 @@ pub fn Condition.holds(self, deal: Deal) -> Bool {
     :payouts(agreed) => deal.payouts.all(it => {
       it.currency != agreed.currency or (it.lowest >= agreed.lowest and it.full >= agreed.full)
     })
+    :share_for(least) => deal.shares.get(least.developer) is some(share) and share >= least.share
   }
 }
 
@@ -48,6 +51,8 @@ fn Condition.covers(self, other: Condition) -> Bool {
       this.currency == that.currency and this.amount >= that.amount
     (:payouts(this), :payouts(that)) =>
       this.currency == that.currency and this.full >= that.full and this.lowest >= that.lowest
+    (:share_for(this), :share_for(that)) =>
+      this.developer == that.developer and this.share >= that.share
     else => self == other
   }
 }
@@ -113,6 +118,15 @@ pub spec fn keeps_minimums(later: Deal, conditions: [Condition]) -> Bool {
   }
 }
 
+// Whether `later` has at least the proposed share for each other developer whose share that raises.
+pub spec fn has_raises(later: Deal, proposer: Text, proposed: Shares, present: Shares) -> Bool {
+  every developer, share in proposed {
+    if developer != proposer and share > (present.get(developer) else 0) {
+      later.shares.get(developer) is some(given) and given >= share
+    }
+  }
+}
+
 pub spec fn names_each_currency(minimums: Map<Currency, Amount>, deal: Deal) -> Bool {
   minimums.size == deal.payouts.size and every it in deal.payouts { minimums.has(it.currency) }
 }
@@ -161,11 +175,19 @@ pub fn with_minimums(
   })
 }
 
-// The conditions of a developer who proposes this deal. They may not have seen its payouts yet, so
-// the minimums among their `earlier` conditions still stand.
-pub fn proposing(deal: Deal, earlier: [Condition]) -> List<Condition> {
+// The conditions of a developer who proposes this deal in place of the `present` shares. They may
+// not have seen its payouts yet, so the minimums among their `earlier` conditions still stand.
+pub fn proposing(
+  proposer: Str,
+  deal: Deal,
+  present: Shares,
+  earlier: [Condition],
+) -> List<Condition> {
   claim every later: Deal {
-    all_hold(result, later) == (is_no_worse(later, deal) and keeps_minimums(later, earlier))
+    all_hold(result, later)
+      == (is_no_worse(later, deal)
+        and keeps_minimums(later, earlier)
+        and has_raises(later, proposer, deal.shares, present))
   }
 
   // So they outlast the next proposal too.
@@ -173,7 +195,23 @@ pub fn proposing(deal: Deal, earlier: [Condition]) -> List<Condition> {
     keeps_minimums(later, result) == keeps_minimums(later, earlier)
   }
 
-  accepting(deal) + earlier.filter(condition => condition is :minimum(_))
+  accepting(deal)
+    + earlier.filter(condition => condition is :minimum(_))
+    + raising(proposer, deal.shares, present)
+}
+
+// A condition for each other developer whose share the proposal raises, in the order of their ids.
+fn raising(proposer: Str, proposed: Shares, present: Shares) -> List<Condition> {
+  claim every later: Deal {
+    all_hold(result, later) == has_raises(later, proposer, proposed, present)
+  }
+
+  claim every condition in result { condition is :share_for(_) }
+
+  raised = proposed.keys()
+    .sorted()
+    .filter(it => it != proposer and proposed[it] > (present.get(it) else 0))
+  raised.map(developer => Condition.share_for(ShareFor { developer, share: proposed[developer] }))
 }
 
 // The `first` conditions, and whichever of the `second` ask for more.

@@ -5,6 +5,7 @@ const offered = Deal {
     Payouts { currency: "USD", full: 800, lowest: 350 },
     Payouts { currency: "JPY", full: 900, lowest: 400 },
   ],
+  shares: Map.of_pairs([("ann", 4000), ("bo", 6000)]),
 }
 
 // Whether the conditions hold once the deal on offer has been changed.

@@ -13,6 +13,7 @@
 // - Consent outlasts its conditions, or a bundle launches without it. See the claims in
 //   bundle.stet, and for a replacement those in replacements.stet, which rest on
 //   `State.heeds_last_statements`.
+// - Asking for other shares counts as agreeing to the present ones. See those on `Bundle.propose`.
 // - An ending or a withdrawal comes just too late, and a replacement launches on the old answer.
 //   See those on `launches.take_off_sale` and `answers.take_answer_back`.
 // - Someone acts for another developer, launches without being staff, or changes a bundle that has

@@ -1887,6 +1887,7 @@ data Stated {
   share: Int,
   accepted: Map<Text, (Int, Int)> = Map(),
   minimums: Map<Text, Int> = Map(),
+  raises: Map<Text, Int> = Map(),  // by developer
 }
 
 type Phase = open | launched | ended
@@ -1930,6 +1931,7 @@ fn Account.consents(self, developer: Str) -> Bool {
 fn Account.meets(self, developer: Str, stated: Stated) -> Bool {
   stated.games == @games_of(developer)
     and @plan.shares[developer] >= stated.share
+    and stated.raises.all((other, share) => @plan.shares[other] >= share)
     and @plan.currencies.all(currency => {
       (full, lowest) = @model(currency).payouts_of(developer)
       (least_full, least_lowest) = stated.accepted.get(currency) else (0, 0)
@@ -2029,7 +2031,17 @@ fn Pair.send(
         }
       }
 
-      next.stated[@person(who).id] = Stated { ..proposed.acceptance(@person(who).id), minimums }
+      var raises = Map<Text, Int>()
+      for other, share in proposed.plan.shares {
+        if other != @person(who).id and share > next.plan.shares[other] { raises[other] = share }
+      }
+
+      next.stated[@person(who).id] = Stated {
+        ..proposed.acceptance(@person(who).id),
+        minimums,
+        raises,
+      }
+
       @person(who).client.post("{path}/proposal", body.put("shares", proposed.plan.shares).finish())
     }
     :withdraw(who) => {

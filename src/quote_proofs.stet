@@ -99,7 +99,7 @@ spec fn allows(condition: Condition, currency: Text, payout: Int) -> Bool {
     :minimum(least) => least.currency != currency or payout >= least.amount
     :payouts(agreed) => agreed.currency != currency or payout >= agreed.lowest
     :sold_in(sold) => any it in sold.currencies { it == currency }
-    :own_games(_) | :share(_) => true
+    :own_games(_) | :share(_) | :share_for(_) => true
   }
 }
 

@@ -1,4 +1,6 @@
 // The terms of a bundle, worked out for every currency and for all that a buyer may already own.
+part share_proofs
+
 import error
 import server/store
 import ./catalog { Game }
@@ -297,8 +299,9 @@ fn items_of(contents: [(Text, Game)], developers: [Text], values: [Int]) -> List
 // What a developer gets from a sale in one currency: of the whole bundle, and at worst.
 pub data Payouts { currency: Currency, full: Int, lowest: Int }
 
-// What the terms mean for one developer. `games` are their own that are in the bundle.
-pub data Deal { games: List<Text>, share: Share, payouts: List<Payouts> }
+// What the terms mean for one developer. `games` are their own that are in the bundle, and
+// `shares` are everyone's.
+pub data Deal { games: List<Text>, share: Share, payouts: List<Payouts>, shares: Shares }
 
 // Returns none if they have no game in the bundle.
 pub fn Terms.deal_for(self, developer: Str) -> Deal? {
@@ -313,6 +316,7 @@ pub fn Terms.deal_for(self, developer: Str) -> Deal? {
 
   claim if result is some(deal) and @developers.find(developer) is some(d) {
     deal.share == @plan.shares[developer]
+      and identical(deal.shares, @plan.shares)
       and deal.payouts.size == @markets.size
       and every i, market in @markets {
         deal.payouts[i].currency == market.currency
@@ -328,7 +332,7 @@ pub fn Terms.deal_for(self, developer: Str) -> Deal? {
     Payouts { currency: market.currency, full, lowest }
   })
 
-  Deal { games, share: @plan.shares[developer], payouts }
+  Deal { games, share: @plan.shares[developer], payouts, shares: @plan.shares }
 }
 
 // The ids of the games in a set.
