@@ -1,4 +1,4 @@
-// Starts the built server and signs in to it, for the scripts in this folder.
+// Starts the built server, signs in to it and checks its answers, for the scripts in this folder.
 import exec
 import json { Json }
 import settings
@@ -38,4 +38,8 @@ pub fn enter(url: Url, path: Url, name: Str) -> Member {
   joined = api.post_json<Joined>(path, json.encode(Login { name, password }))
   api.auth = web.bearer_from_secret(copy joined.token, url)
   Member { id: joined.id, api }
+}
+
+pub fn check<T: Equal + Shown>(what: Str, found: T, expected: T) {
+  if found != expected { panic("{what}: found {found}, and expected {expected}") }
 }

@@ -6,7 +6,7 @@ import io
 import json { Json }
 import settings
 import web
-import ./built_server { Member, enter, start }
+import ./built_server { Member, check, enter, start }
 
 const old_store = embed "old_data/store/"
 const old_pages: Str = embed "old_data/pages.jsonl"
@@ -34,10 +34,6 @@ data Repriced is Json { price_changes: List<PriceChange> }
 data PriceChange { saved: Int, now: Int }
 
 const first_revision = `{"revision":1}`
-
-fn check<T: Equal + Shown>(what: Str, found: T, expected: T) {
-  if found != expected { panic("{what}: found {found}, and expected {expected}") }
-}
 
 // The reply's status, with its code if it's a refusal, as in "409 closed".
 fn outcome(member: Member, path: Url, body: json.Whole) -> Text {
