@@ -632,6 +632,46 @@ test "a quote charges only for what the buyer lacks, and adds up" {
   })
 }
 
+test "payouts follow the exact scaled shares, even near the largest price" {
+  with_server(() => {
+    (ann, bo) = (sign_up("ann"), sign_up("bo"))
+    bases = [ann.add_game("Moss", `{"IDR":900000000}`), bo.add_game("Kite", `{"IDR":800000000}`)]
+    games = [
+      ann.add_game("Moss Deluxe", `{"IDR":950000000}`, bases[..1]),
+      bo.add_game("Kite Deluxe", `{"IDR":900000000}`, bases[1..]),
+    ]
+
+    shares = Map.of_pairs([(ann.id, 1000), (bo.id, 9000)])
+    drafted = ann.post_bundle(BundleBody { games, currencies: ["IDR"], discount: 0, shares })
+    path = path_of(drafted)
+    quote = ann.quote(path, "IDR", bases)
+    expect (quote.int_at("price"), quote.int_at("fee")) == (150_000_000, 45_000_000)
+    expect [ann, bo].map(it => quote.int_at("payouts.{it.id}")) == [5_250_000, 99_750_000]
+
+    previewed = ann.client.post("{path}/preview", at_revision(1).finish())
+    proposed = ann.propose(path, shares)
+    expect proposed.int_at("developers.0.answer.conditions.3.lowest") == 3_866_279
+    for shown in [drafted, previewed, ann.revise(path, at_revision(1))] {
+      expect earnings_of(shown, 0).1 == 3_866_279
+    }
+  })
+}
+
+test "a cent that two developers lose as much of goes to the one whose id sorts first" {
+  with_server(() => {
+    (ann, bo) = (sign_up("ann"), sign_up("bo"))
+    games = [ann, bo].flat_map(it => {
+      [it.add_game("Large", `{"USD":3500}`), it.add_game("Small", `{"USD":2500}`)]
+    })
+
+    shares = Map.of_pairs([(ann.id, 5000), (bo.id, 5000)])
+    body = BundleBody { games, currencies: ["USD"], discount: 2500, shares }
+    quote = ann.quote(path_of(ann.post_bundle(body)), "USD", games[1..3])
+    expect (quote.int_at("price"), quote.int_at("fee")) == (4500, 1350)
+    expect [ann, bo].map(it => quote.int_at("payouts.{it.id}")) == [1838, 1312]
+  })
+}
+
 test "a cheap collection's saving isn't charged back through another edition of its games" {
   with_server(() => {
     ann = sign_up("ann")

@@ -41,6 +41,15 @@ fn check_amounts(boss: Member, page: Page, anns_lowest: Int, payouts: List<Int>)
   }
 }
 
+// Ann accepted a lowest payout that's two units over the exact one.
+fn check_replacement(boss: Member, ann: Member, page: Page) {
+  next = ann.api.post_json<Page>("/bundles/{page.id}/replacement", first_revision)
+  check_amounts(boss, next, 3_866_279, [5_250_000, 99_750_000])
+  check("Ann's carried consent", next.developers[0].consents, false)
+  accepted = ann.api.post_json<Page>("/bundles/{next.id}/accept", first_revision)
+  check("the replacement", accepted.status[..], "ready")
+}
+
 fn main() {
   url = settings.url("URL") else panic("URL isn't set")
   io.make_folders("data")
@@ -62,5 +71,6 @@ fn main() {
   server = start()
   check_unchanged(boss, Page { ..large, status: "launched" })
   check_amounts(boss, large, 3_866_281, [5_250_002, 99_749_998])
+  check_replacement(boss, enter(url, "/login", "ann"), large)
   _ = exec.stop(server, :term, 10s)
 }
