@@ -39,3 +39,26 @@ pub fn split(amount: Int, weights: [Int]) -> List<Int> {
 pub spec fn is_within_a_unit(part: Int, amount: Int, weight: Int, total: Int) -> Bool {
   (part - 1) * total < amount * weight < (part + 1) * total
 }
+
+// Whether the parts split the amount in proportion to the weights. Each is rounded down, and the
+// units that are left go to those that lost most by that, and on a tie to the earlier one.
+pub spec fn is_fair_split(parts: [Int], amount: Int, weights: [Int]) -> Bool {
+  opaque
+  total = weights.sum()
+  parts.size == weights.size and parts.sum() == amount and every i in 0..parts.size {
+    is_within_a_unit(parts[i], amount, weights[i], total) and every j in 0..parts.size {
+      if shortfall(parts, amount, weights, i) < 0 <= shortfall(parts, amount, weights, j) {
+        lost = shortfall(parts, amount, weights, i) + total
+        lost > shortfall(parts, amount, weights, j)
+          or (lost == shortfall(parts, amount, weights, j) and i < j)
+      }
+    }
+  }
+}
+
+// How far a part is below its exact amount, times the total weight. It's negative if it's above.
+spec fn shortfall(parts: [Int], amount: Int, weights: [Int], i: Int) -> Int {
+  require 0 <= i < parts.size == weights.size
+
+  amount * weights[i] - parts[i] * weights.sum()
+}

@@ -1,5 +1,6 @@
 // A slow, obvious version of "How a sale is worked out" in README.md. It goes by ids, and calls
 // none of the code that it's compared with.
+import big { Integer }
 import ./catalog { Game }
 import ./terms { Plan }
 
@@ -21,7 +22,7 @@ fn values_of(games: [(Text, Game)], currency: Str) -> Map<Text, Int> {
     price = game.prices[currency]
     values[id] = max(price - max(part_values.sum(), parts_alone.values().sum()), 0)
     if price < part_values.sum() {
-      for at, value in share_out(price, part_values) { values[parts[at]] = value }
+      for at, value in share_out(price, part_values.map(it => Integer.from_int(it))) { values[parts[at]] = value }
     }
   }
 
@@ -29,16 +30,22 @@ fn values_of(games: [(Text, Game)], currency: Str) -> Map<Text, Int> {
 }
 
 // Rounds each part down, and then gives a unit at a time to whichever has lost most.
-fn share_out(amount: Int, weights: [Int]) -> List<Int> {
-  total = i128(weights.sum())
-  var parts = weights.map(weight => Int(i128(amount) * i128(weight) / total))
+fn share_out(amount: Int, weights: [Integer]) -> List<Int> {
+  var total = Integer.from_int(0)
+  for weight in weights { total = total.add(weight) }
+  exact = weights.map(weight => weight.mul_int(amount))
+  var parts = exact.map(it => divide(it, total).to_int() else panic("it's at most the amount"))
   while parts.sum() < amount {
-    losses =
-      List.filled_by(parts.size, at => i128(amount) * i128(weights[at]) - i128(parts[at]) * total)
-    parts[losses.find(losses.max() else panic("there are parts")) else panic("it's there")] += 1
+    losses = List.filled_by(parts.size, at => exact[at].sub(total.mul_int(parts[at])))
+    most = losses.find_where(loss => losses.all(other => loss.compare(other) >= 0))
+    parts[most else panic("there are parts")] += 1
   }
 
   parts
+}
+
+fn divide(number: Integer, divisor: Integer) -> Integer {
+  (number.div_rem_floor(divisor) else panic("it isn't 0")).quotient
 }
 
 pub fn Model.developers(self) -> List<Text> { @plan.shares.keys().sorted() }
@@ -63,8 +70,13 @@ pub fn Model.sale_to(self, library: [(Text, Game)]) -> ModelSale {
   subtotal = lacked_by(library, @games).sum(((id, _)) => @values[id])
   price = subtotal * (10_000 - @plan.discount) / 10_000
   fee = price * @fee / 10_000
+
+  // Each scaled share is a whole number of these.
+  var denominator = Integer.from_int(1)
+  for developer in @developers() { denominator = denominator.mul_int(@charge(developer, [])) }
   weights = @developers().map(it => {
-    (@plan.shares[it] * 10_000 * @charge(it, library)).ceil_div(@charge(it, []))
+    numerator = denominator.mul_int(@plan.shares[it] * @charge(it, library))
+    divide(numerator, Integer.from_int(@charge(it, [])))
   })
 
   payouts = if subtotal == 0 { weights.map(_ => 0) } else { share_out(price - fee, weights) }

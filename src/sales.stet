@@ -48,6 +48,24 @@ pub spec fn lacking_of(sheet: Sheet, developer: Int, owned: GameSet) -> Int {
   })
 }
 
+// Each developer's share, times the value of theirs that the buyer lacks, over all of their value.
+// The fractions are put over one denominator, which is then left out, so nothing is rounded.
+pub spec fn exact_weights(sheet: Sheet, owned: GameSet) -> [Int] {
+  worth = range_list(0, sheet.shares.size).map(d => lacking_of(sheet, d, 0))
+  range_list(0, sheet.shares.size).map(d => {
+    sheet.shares[d] * product_without(worth, d) * lacking_of(sheet, d, owned)
+  })
+}
+
+// The product of all the values but one. A 0 is left out too, since it's never divided by.
+spec fn product_without(values: [Int], skipped: Int) -> Int {
+  claim result >= 1
+
+  last = values.last() else return 1
+  others = product_without(values[..values.size - 1], skipped)
+  if values.size - 1 == skipped or last <= 0 { others } else { others * last }
+}
+
 // Each developer's share, scaled by how much of their value the buyer lacks.
 pub spec fn weights_for(sheet: Sheet, owned: GameSet) -> [Int] {
   range_list(0, sheet.shares.size).map(d => {
@@ -105,6 +123,11 @@ pub fn Sheet.sell(self, owned: GameSet) -> Sale {
         weights.sum(),
       )
     }
+  }
+
+  // It's split by the exact scaled shares, to the unit.
+  claim if result.subtotal > 0 {
+    money.is_fair_split(result.payouts, result.price - result.fee, exact_weights(self, owned))
   }
 
   (worth, charged) = (@charges(0), @charges(owned))

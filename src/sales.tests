@@ -1,3 +1,6 @@
+import ./plain_model { Model }
+import ./samples
+
 // Ann has games of 10.00 and 5.00 and a 60% share, and Bo has one of 20.00. It's 25% off, and the
 // store takes 30%.
 const example = Sheet {
@@ -45,4 +48,39 @@ test "the largest prices add up" {
   sale = Sheet { items, shares: [9999, 1], discount: 0, fee: 0 }.sell(0)
   expect sale.payouts == [19_998_000_000, 2_000_000]
   expect sale.with_coupon(money.max_price) == sale
+}
+
+type Tenth = Int where 1 <= it <= 1000
+
+// Compares one sale with the plain model. Each of ten developers has two of the games.
+fn compare_with_model(values: [Price], tenths: [Tenth], owned: GameSet, fee: Rate) {
+  var shares = tenths.map(it => Share(it))
+  shares[0] += whole - tenths.sum(it => Int(it))
+  games = List.filled_by(max_contents, i => samples.game("game {i}", "{i % 10}", values[i]))
+  plan = samples.plan_for(games, List.filled_by(10, d => ("{d}", shares[d])))
+  library = List.filled_by(max_contents, i => i).filter(i => has_game(owned, i)).map(i => games[i])
+
+  items = List.filled_by(max_contents, i => Item { developer: i % 10, value: values[i] })
+  sale = Sheet { items, shares, discount: 0, fee }.sell(owned)
+  expect sale.payouts == Model(games, "USD", plan, fee).sale_to(library).payouts
+}
+
+type Markdown = Int where 0 <= it < money.max_price
+
+test "ten developers are paid as the plain model says, at any price" (
+  markdowns: [Markdown; 20],
+  tenths: [Tenth; 10],
+  owned: GameSet,
+  fee: Rate,
+) {
+  compare_with_model(markdowns.map(it => Price(money.max_price - it)), tenths, owned, fee)
+}
+
+type Notes = Int where 1 <= it <= 4
+
+test "so are they at round prices and equal shares, where ties are common" (
+  notes: [Notes; 20],
+  owned: GameSet,
+) {
+  compare_with_model(notes.map(it => Price(it * 500)), [1000; 10], owned, 3000)
 }

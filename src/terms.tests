@@ -123,14 +123,14 @@ fn separate_price(games: [(Text, Game)], currency: Str) -> Int {
   })
 }
 
-// Rounding moves a payout by under a unit, and a weight's eight places by under a tenth of a cent.
-fn expect_fair_cents(model: Model, library: [(Text, Game)], sale: Sale) {
+// Rounding moves a payout by under a unit. The rest is for the floats' own error.
+fn expect_fair_units(model: Model, library: [(Text, Game)], sale: Sale) {
   weights = model.developers().map(it => {
     F64(model.plan.shares[it] * model.charge(it, library)) / F64(model.charge(it, []))
   })
 
   for d, payout in sale.payouts {
-    expect (F64(payout) - F64(sale.price - sale.fee) * weights[d] / weights.sum()).abs() < 1.1
+    expect (F64(payout) - F64(sale.price - sale.fee) * weights[d] / weights.sum()).abs() < 1.001
   }
 }
 
@@ -143,7 +143,7 @@ fn compare_market(terms: Terms, market: Market, model: Model) {
     expect sale.payouts == expected.payouts
     expect sale.fee + sale.payouts.sum() == sale.price
     expect sale.subtotal <= separate_price(lacked_by(library, model.games), market.currency)
-    if market.currency == "USD" and sale.subtotal > 0 { expect_fair_cents(model, library, sale) }
+    if sale.subtotal > 0 { expect_fair_units(model, library, sale) }
 
     for d, developer in model.developers() {
       if model.charge(developer, library) > 0 {
