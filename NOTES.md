@@ -36,6 +36,8 @@
     replacement of that bundle has my consent until I answer again. A canceled one's page stays as
     it was.
 16. A new proposal of other shares never counts as consent to the revision that it answers.
+17. A saved revision keeps the earnings that it shows, and the amounts that it's quoted at without a
+    coupon, whichever build saved it.
 
 ## Other rules
 - Accounts, games and bundles are never deleted, and what an edition includes and a bundle's title
@@ -83,6 +85,8 @@
 - A proposal is worked out at the bundle's own prices, and a preview at the catalog's present ones.
   Both go by today's rule, even for a bundle that overcharges. If that rule makes all of one
   developer's games free, they get 422 `all_free`, as does a revision that doesn't change that.
+- A proposal is exact even if the revision that it answers was saved with rounded shares. So one of
+  the very same shares isn't consent to that revision if it pays the proposer a unit less.
 - A bundle that overcharges in one currency is quoted in none, even once it has ended. It's still
   listed under its saved status, and only its page says `overcharges`. Its earnings and `free` go by
   its saved values.
@@ -94,7 +98,6 @@
   Repeating an earlier write under its `Idempotency-Key` still gets the reply that they had then.
 - A bundle's developers see one another's earnings and conditions. Other developers get 404.
 - Only the latest revision is kept.
-- A leftover unit that two developers have an equal claim to goes to the one whose id sorts first.
 - Collections that overlap are spread in the order of how many games they include, and then of their
   ids. A leftover unit that two parts have an equal claim to goes by the same order.
 - A quote records no sale, and works in any status, so a checkout has to look for `launched`. It's

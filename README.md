@@ -173,7 +173,8 @@ While it's open, a second gets 409 `has_replacement`. Its page has `replaces`, a
    Whoever owns an edition has all that it includes, even if the edition isn't in the bundle.
 3. The store takes its fee, rounded down.
 4. The developers split the rest by their shares, each scaled by how much of that developer's value
-   the buyer lacks. Leftover units go to those who lost most by rounding.
+   the buyer lacks. Those fractions are exact. Each payout is rounded down, and leftover units go to
+   those who lost most by that, or on a tie to the id that sorts first.
 5. A `coupon`, of 0 to 1,000,000,000 units, then comes off the price and the fee. `coupon_used` is
    the smaller of the coupon and that fee, and the checkout keeps the rest. **Some of a coupon can
    be left while the buyer still has a price to pay.**
@@ -182,6 +183,11 @@ A developer's `full` payout is from a buyer who owns nothing. Their `lowest` is 
 is charged for something of theirs, and `lowest_when_owning` says what that buyer has. `free` lists
 their games whose own value is 0 in that currency, such as an edition that costs no more than its
 parts. A buyer who lacks only those of their games receives them, and the developer gets 0.
+
+Earlier builds rounded each scaled share up to eight decimal places, which can move a large payout
+by hundreds of units. A revision that they saved keeps its earnings and its quotes, since its
+developers agreed to those, and can still be launched and sold. Its next revision or its replacement
+is exact, and loses the acceptance of anyone whom that pays less.
 
 ## How consent works
 An answer is a list of conditions, and a developer consents while they all hold. Every answer is
@@ -216,9 +222,9 @@ The proofs cover every call that returns, and take the store's library at its wo
   coupon, owning more never costs more.
 - A quote's fee and payouts add up exactly to its price, and none is negative. A payout is 0 if the
   buyer is charged for nothing of that developer's.
-- Without a coupon, each payout is within a unit of what the scaled shares give, once those are
-  rounded up to eight decimal places. At prices near the limit, that rounding can move a payout by
-  hundreds of units.
+- In every draft, revision, preview, proposal and replacement that this build works out, a sale is
+  split just as step 4 says, to the unit. In a revision that an earlier build saved, each payout is
+  within a unit of what the rounded shares give.
 - A quote's `price` and `coupon_used` add up to its price without the coupon, and `coupon_used` is
   the smaller of the coupon and the fee without it. No coupon changes anyone's payout.
 - The full and lowest payouts that a bundle shows are those of sales to buyers who could exist. No
@@ -272,8 +278,9 @@ after its parts and includes all that they do, and that a quote's buyer is one o
 worked through. If either of the last two were false, the request would fail with 500.
 
 **Only tested:**
-- How several cheap collections are spread over their parts, and who gets a leftover unit. Generated
-  catalogs are compared with a plain model, to the unit, for every buyer in two currencies.
+- How several cheap collections are spread over their parts, and which part gets a leftover unit.
+  Generated catalogs are compared with a plain model, to the unit, for every buyer in two currencies.
+- That developers are in the order of their ids, which decides a tie for a leftover unit.
 - That an edition of other editions adds no more to a bundle's price than it does when sold alone.
 - That each route hands on what it was sent. Generated answers, revisions, price changes, launches,
   endings and replacements are compared with a plain account of who consents and what they're paid.
@@ -288,8 +295,8 @@ worked through. If either of the last two were false, the request would fail wit
   refused before it's worked out.
 - That a new password ends the old one and every earlier token, and is held to joining's rules.
 - That an earlier build's data opens, and that its bundles which don't overcharge still sell. They
-  can be ended and replaced. test/old_data.stet runs the server on a store that such a build
-  saved.
+  can be ended and replaced. Its revisions keep their amounts, and its proposals their conditions.
+  test/old_data.stet and test/rounded_data.stet run the server on stores that such builds saved.
 - Requests that race, and crashes and disk failures, including that the changeover to a replacement
   leaves no moment when neither is on sale.
 - The largest bundles. Ten games in 200 currencies took 0.15 s to work out, and ten editions with

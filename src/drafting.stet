@@ -34,7 +34,7 @@ pub fn Prepared.value<T: Copy>(self) -> T {
 // Terms that are fit to be saved. This carries that fact from the read that works them out to the
 // change that saves them.
 pub type Drafted { pub readonly terms: Terms }
-  claim @terms.is_sound() and are_contents(@terms.contents, @terms.plan.games)
+  claim @terms.is_sound() and @terms.is_exact() and are_contents(@terms.contents, @terms.plan.games)
 
 // The terms of a plan at the catalog's present prices.
 pub fn draft(state: State, plan: Plan, fee: StoreFee) -> Drafted {

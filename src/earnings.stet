@@ -1,5 +1,5 @@
 // Works through a bundle's sales in one currency, to find what each developer can count on.
-import ./sales { GameSet, Sheet }
+import ./sales { GameSet, Sheet, Till }
 
 // What one developer gets from a sale.
 pub data Earnings {
@@ -47,11 +47,12 @@ pub fn work_out(sheet: Sheet, combinations: [GameSet]) -> List<Earnings> {
   claim result.size == sheet.shares.size
   claim every d in 0..result.size { are_earnings(result[d], sheet, d, combinations) }
 
-  var found = sheet.sell(0).payouts.map(full => Earnings { full, lowest: full, lowest_when: 0 })
+  till = Till(sheet)
+  var found = till.sell(0).payouts.map(full => Earnings { full, lowest: full, lowest_when: 0 })
   for done, owned in combinations {
     invariant every d in 0..found.size { are_earnings(found[d], sheet, d, combinations[..done]) }
 
-    for d, payout in sheet.sell(owned).payouts {
+    for d, payout in till.sell(owned).payouts {
       if payout < found[d].lowest and sheet.charges_for(d, owned) {
         found[d].lowest = payout
         found[d].lowest_when = owned

@@ -5,7 +5,7 @@ import ./money
 // Two developers with one game each, sold at list price with no fee.
 fn pair(first: money.Price, second: money.Price, shares: [money.Share]) -> Sheet {
   items = [Item { developer: 0, value: first }, Item { developer: 1, value: second }]
-  Sheet { items, shares, discount: 0, fee: 0 }
+  Sheet { items, shares, discount: 0, fee: 0, scaling: :exact }
 }
 
 test "a generous share is at its worst when the buyer lacks only that developer's game" {
@@ -20,7 +20,7 @@ test "an upgrade to an edition can be the worst sale" {
     Item { developer: 0, value: 200 },
     Item { developer: 1, value: 1200 },
   ]
-  sheet = Sheet { items, shares: [6000, 4000], discount: 5000, fee: 3000 }
+  sheet = Sheet { items, shares: [6000, 4000], discount: 5000, fee: 3000, scaling: :exact }
   found = work_out(sheet, editions.combinations([0b000, 0b001, 0b000]))
   expect found[0] == Earnings { full: 504, lowest: 70, lowest_when: 0b101 }
 }

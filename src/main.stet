@@ -3,6 +3,8 @@
 //
 // What must never happen, and what stops it:
 // - A sale's fee and payouts don't add up to its price. See the claims on `Sale` and `quote_of`.
+// - A payout isn't what the exact scaled shares give. See those on `Till.sell` and `Terms.new`.
+//   Terms that an earlier build saved keep their amounts by their sheets' `scaling`.
 // - A coupon takes off more than it's for, or changes a payout. See those on `Sale.with_coupon`,
 //   and quote_proofs.stet.
 // - A buyer pays twice for some content. See those on `quote_of` and `editions.content_values`. For

@@ -1,4 +1,5 @@
 // Amounts are whole numbers of a currency's smallest unit, such as cents, or yen.
+import big { Integer }
 
 // A code such as "USD".
 pub type Currency = Text
@@ -34,6 +35,85 @@ pub fn split(amount: Int, weights: [Int]) -> List<Int> {
   parts = Units.units(amount).split_by_weights(weights) else panic("some weight is positive")
   parts.map(part => part.units)
 }
+
+// The same, for weights that are too large for an Int.
+pub fn split_big(amount: Int, weights: [Integer]) -> List<Int> {
+  proved require amount >= 0 and values_of(weights).sum() > 0
+  proved require every weight in weights { weight.value() >= 0 }
+  claim is_fair_split(result, amount, values_of(weights))
+  claim result.size == weights.size and result.sum() == amount
+  claim every i in 0..weights.size {
+    result[i] >= 0 and (weights[i].value() > 0 or result[i] == 0)
+  }
+
+  spec values = values_of(weights)
+  var total = Integer.from_int(0)
+  for at, weight in weights {
+    invariant total.value() == values[..at].sum()
+
+    total = total.add(weight)
+  }
+
+  var parts = List<Int>(), shortfalls = List<Integer>()
+  for at, weight in weights {
+    invariant parts.size == at and shortfalls.size == at
+    invariant every i in 0..at {
+      shortfalls[i].value() == amount * values[i] - parts[i] * total.value()
+        and 0 <= shortfalls[i].value() < total.value()
+    }
+
+    invariant values_of(shortfalls).sum()
+      == amount * values[..at].sum() - parts.sum() * total.value()
+
+    division = weight.mul_int(amount).div_rem_floor(total) else panic("some weight is positive")
+    parts.push(division.quotient.to_int() else panic("no part is more than the amount"))
+    shortfalls.push(take division.remainder)
+  }
+
+  while parts.sum() < amount {
+    invariant parts.size == weights.size
+      and shortfalls.size == weights.size
+      and parts.sum() <= amount
+    invariant values_of(shortfalls).sum() == (amount - parts.sum()) * total.value()
+    invariant every i in 0..parts.size {
+      shortfalls[i].value() == amount * values[i] - parts[i] * total.value()
+        and -total.value() < shortfalls[i].value() < total.value()
+    }
+
+    invariant every i in 0..parts.size, j in 0..parts.size {
+      if shortfalls[i].value() < 0 <= shortfalls[j].value() {
+        lost = shortfalls[i].value() + total.value()
+        lost > shortfalls[j].value() or (lost == shortfalls[j].value() and i < j)
+      }
+    }
+
+    most = find_largest(shortfalls)
+    parts[most] += 1
+    shortfalls[most] = shortfalls[most].sub(total)
+  }
+
+  prove every i in 0..parts.size { shortfall(parts, amount, values, i) == shortfalls[i].value() }
+  parts
+}
+
+// The position of the first of the largest numbers.
+fn find_largest(numbers: [Integer]) -> Int {
+  require not numbers.is_empty()
+  claim 0 <= result < numbers.size
+  claim every i, number in numbers {
+    number.value() < numbers[result].value()
+      or (number.value() == numbers[result].value() and result <= i)
+  }
+
+  var largest = 0
+  for i in 1..numbers.size {
+    if numbers[i].compare(numbers[largest]) > 0 { largest = i }
+  }
+
+  largest
+}
+
+pub spec fn values_of(numbers: [Integer]) -> [Int] { numbers.map(number => number.value()) }
 
 // Whether `part` is less than one unit away from `amount * weight / total`.
 pub spec fn is_within_a_unit(part: Int, amount: Int, weight: Int, total: Int) -> Bool {

@@ -22,7 +22,9 @@ fn values_of(games: [(Text, Game)], currency: Str) -> Map<Text, Int> {
     price = game.prices[currency]
     values[id] = max(price - max(part_values.sum(), parts_alone.values().sum()), 0)
     if price < part_values.sum() {
-      for at, value in share_out(price, part_values.map(it => Integer.from_int(it))) { values[parts[at]] = value }
+      for at, value in share_out(price, part_values.map(it => Integer.from_int(it))) {
+        values[parts[at]] = value
+      }
     }
   }
 

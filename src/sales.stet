@@ -1,4 +1,5 @@
 // One sale of a bundle in one currency: what the buyer pays, and who gets it.
+import big { Integer }
 import ./money { Price, Rate, Share, whole }
 
 // The most games that a bundle may hold, counting those that its editions include.
@@ -17,9 +18,19 @@ pub fn has_game(games: GameSet, position: Int) -> Bool {
 // `developer` is a position in the sheet's shares.
 pub data Item { developer: Size, value: Price }
 
-// All that decides a bundle's sales in one currency.
-pub data Sheet { items: List<Item>, shares: List<Share>, discount: Rate, fee: Rate }
-  where items.size <= max_contents, items.all(item => item.developer < shares.size)
+// Earlier builds rounded each scaled share up to eight decimal places. The terms that they saved
+// are still sold that way, since their developers agreed to those amounts.
+pub type Scaling = exact | rounded
+
+// All that decides a bundle's sales in one currency. The default is for sheets that were saved
+// without a `scaling`.
+pub data Sheet {
+  items: List<Item>,
+  shares: List<Share>,
+  discount: Rate,
+  fee: Rate,
+  scaling: Scaling = :rounded,
+} where items.size <= max_contents, items.all(item => item.developer < shares.size)
 
 pub type Sale {
   pub readonly subtotal: Int,  // before the discount
@@ -51,10 +62,15 @@ pub spec fn lacking_of(sheet: Sheet, developer: Int, owned: GameSet) -> Int {
 // Each developer's share, times the value of theirs that the buyer lacks, over all of their value.
 // The fractions are put over one denominator, which is then left out, so nothing is rounded.
 pub spec fn exact_weights(sheet: Sheet, owned: GameSet) -> [Int] {
+  range_list(0, sheet.shares.size).map(d => unit_weight(sheet, d) * lacking_of(sheet, d, owned))
+}
+
+// The developer's share over all of their value, times that one denominator.
+spec fn unit_weight(sheet: Sheet, developer: Int) -> Int {
+  require 0 <= developer < sheet.shares.size
+
   worth = range_list(0, sheet.shares.size).map(d => lacking_of(sheet, d, 0))
-  range_list(0, sheet.shares.size).map(d => {
-    sheet.shares[d] * product_without(worth, d) * lacking_of(sheet, d, owned)
-  })
+  sheet.shares[developer] * product_without(worth, developer)
 }
 
 // The product of all the values but one. A 0 is left out too, since it's never divided by.
@@ -66,8 +82,8 @@ spec fn product_without(values: [Int], skipped: Int) -> Int {
   if values.size - 1 == skipped or last <= 0 { others } else { others * last }
 }
 
-// Each developer's share, scaled by how much of their value the buyer lacks.
-pub spec fn weights_for(sheet: Sheet, owned: GameSet) -> [Int] {
+// The same scaled shares, each rounded up to eight decimal places.
+pub spec fn rounded_weights(sheet: Sheet, owned: GameSet) -> [Int] {
   range_list(0, sheet.shares.size).map(d => {
     scaled(sheet.shares[d], lacking_of(sheet, d, owned), lacking_of(sheet, d, 0))
   })
@@ -98,24 +114,58 @@ fn Sheet.charges(self, owned: GameSet) -> List<Int> {
   charges
 }
 
-// `owned` has to have the games that the buyer's editions include too. Saved bundles have lowest
-// payouts that came from this arithmetic, so a change to it would leave those wrong.
-pub fn Sheet.sell(self, owned: GameSet) -> Sale {
-  claim result.subtotal == lacking(self, owned) and result.coupon_used == 0
+// `owned` has to have the games that the buyer's editions include too.
+pub fn Sheet.sell(self, owned: GameSet) -> Sale { Till(self).sell(owned) }
+
+// A sheet with the part of the arithmetic that's the same for every buyer, which is slow to repeat.
+pub type Till { pub readonly sheet: Sheet, unit_weights: List<Integer> }
+  claim @unit_weights.size == @sheet.shares.size
+    and every d, weight in @unit_weights { weight.value() == unit_weight(@sheet, d) }
+
+pub fn Till.new(sheet: Sheet) -> Till {
+  claim result.sheet == sheet
+
+  worth = sheet.charges(0)
+  unit_weights = List.filled_by(worth.size, d => times_others(sheet.shares[d], worth, d))
+  Till { sheet, unit_weights }
+}
+
+fn times_others(share: Share, worth: [Int], developer: Int) -> Integer {
+  claim result.value() == share * product_without(worth, developer)
+
+  var product = Integer.from_int(share)
+  for d, value in worth {
+    invariant product.value() == share * product_without(worth[..d], developer)
+
+    if d != developer and value > 0 { product = product.mul_int(value) }
+  }
+
+  product
+}
+
+// Saved bundles have lowest payouts that came from this arithmetic, so a change to it needs a new
+// Scaling.
+pub fn Till.sell(self, owned: GameSet) -> Sale {
+  claim result.subtotal == lacking(@sheet, owned) and result.coupon_used == 0
 
   // The price is rounded down, in the buyer's favor, and the fee in the developers'.
-  claim 0 <= result.subtotal * (whole - @discount) - result.price * whole < whole
-  claim 0 <= result.price * @fee - result.fee * whole < whole
-  claim result.price <= lacking(self, owned)
+  claim 0 <= result.subtotal * (whole - @sheet.discount) - result.price * whole < whole
+  claim 0 <= result.price * @sheet.fee - result.fee * whole < whole
+  claim result.price <= lacking(@sheet, owned)
 
   // Nobody is paid for content that the buyer already has.
-  claim result.payouts.size == @shares.size
-  claim every d in 0..@shares.size { result.payouts[d] == 0 or @charges_for(d, owned) }
+  claim result.payouts.size == @sheet.shares.size
+  claim every d in 0..@sheet.shares.size { result.payouts[d] == 0 or @sheet.charges_for(d, owned) }
 
-  // What's left after the fee is split by the weights, to within a unit.
-  claim if result.subtotal > 0 {
-    weights = weights_for(self, owned)
-    every d in 0..@shares.size {
+  // What's left after the fee is split by the exact scaled shares, to the unit.
+  claim if result.subtotal > 0 and @sheet.scaling is :exact {
+    money.is_fair_split(result.payouts, result.price - result.fee, exact_weights(@sheet, owned))
+  }
+
+  // In terms that an earlier build saved, it's split by the rounded ones, to within a unit.
+  claim if result.subtotal > 0 and @sheet.scaling is :rounded {
+    weights = rounded_weights(@sheet, owned)
+    every d in 0..@sheet.shares.size {
       money.is_within_a_unit(
         result.payouts[d],
         result.price - result.fee,
@@ -125,22 +175,30 @@ pub fn Sheet.sell(self, owned: GameSet) -> Sale {
     }
   }
 
-  // It's split by the exact scaled shares, to the unit.
-  claim if result.subtotal > 0 {
-    money.is_fair_split(result.payouts, result.price - result.fee, exact_weights(self, owned))
-  }
-
-  (worth, charged) = (@charges(0), @charges(owned))
+  charged = @sheet.charges(owned)
   subtotal = charged.sum()
   if subtotal == 0 {
-    return Sale { subtotal, price: 0, fee: 0, payouts: List.filled(@shares.size, 0) }
+    return Sale { subtotal, price: 0, fee: 0, payouts: List.filled(charged.size, 0) }
   }
 
-  price = subtotal * (whole - @discount) / whole
-  fee = price * @fee / whole
-  weights = List.filled_by(@shares.size, d => weight(@shares[d], charged[d], worth[d]))
-  prove weights == weights_for(self, owned)
-  Sale { subtotal, price, fee, payouts: money.split(price - fee, weights) }
+  price = subtotal * (whole - @sheet.discount) / whole
+  fee = price * @sheet.fee / whole
+  payouts = match @sheet.scaling {
+    :exact => {
+      weights = List.filled_by(charged.size, d => @unit_weights[d].mul_int(charged[d]))
+      prove money.values_of(weights) == exact_weights(@sheet, owned)
+      money.split_big(price - fee, weights)
+    }
+    :rounded => {
+      worth = @sheet.charges(0)
+      weights =
+        List.filled_by(charged.size, d => rounded_weight(@sheet.shares[d], charged[d], worth[d]))
+      prove weights == rounded_weights(@sheet, owned)
+      money.split(price - fee, weights)
+    }
+  }
+
+  Sale { subtotal, price, fee, payouts }
 }
 
 // This sale with as much of a coupon taken off as the store's fee can pay for.
@@ -188,7 +246,7 @@ pub proof fn owning_more_costs_no_more_with_a_coupon(
 
 // A developer's share, scaled by how much of their content is being paid for. It's kept to eight
 // decimal places, and rounded up so that nobody whose content is charged for drops out.
-fn weight(share: Share, charged: Int, worth: Int) -> Int {
+fn rounded_weight(share: Share, charged: Int, worth: Int) -> Int {
   require 0 <= charged <= worth
   claim result >= 0 and (result > 0) == (charged > 0)
   claim result == scaled(share, charged, worth)

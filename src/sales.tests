@@ -12,6 +12,7 @@ const example = Sheet {
   shares: [6000, 4000],
   discount: 2500,
   fee: 3000,
+  scaling: :exact,
 }
 
 test "a buyer who owns nothing pays for everything, and it's split by the shares" {
@@ -45,9 +46,16 @@ test "a coupon stops at the fee" {
 
 test "the largest prices add up" {
   items = List.filled_by(max_contents, i => Item { developer: i % 2, value: money.max_price })
-  sale = Sheet { items, shares: [9999, 1], discount: 0, fee: 0 }.sell(0)
+  sale = Sheet { items, shares: [9999, 1], discount: 0, fee: 0, scaling: :exact }.sell(0)
   expect sale.payouts == [19_998_000_000, 2_000_000]
   expect sale.with_coupon(money.max_price) == sale
+}
+
+test "a sheet that an earlier build saved still rounds the scaled shares" {
+  items = List.filled_by(4, i => Item { developer: i / 2, value: [3500, 2500][i % 2] })
+  saved = Sheet { items, shares: [5000, 5000], discount: 2500, fee: 3000 }
+  expect saved.sell(0b0110).payouts == [1837, 1313]
+  expect Sheet { ..saved, scaling: :exact }.sell(0b0110).payouts == [1838, 1312]
 }
 
 type Tenth = Int where 1 <= it <= 1000
@@ -61,7 +69,7 @@ fn compare_with_model(values: [Price], tenths: [Tenth], owned: GameSet, fee: Rat
   library = List.filled_by(max_contents, i => i).filter(i => has_game(owned, i)).map(i => games[i])
 
   items = List.filled_by(max_contents, i => Item { developer: i % 10, value: values[i] })
-  sale = Sheet { items, shares, discount: 0, fee }.sell(owned)
+  sale = Sheet { items, shares, discount: 0, fee, scaling: :exact }.sell(owned)
   expect sale.payouts == Model(games, "USD", plan, fee).sale_to(library).payouts
 }
 

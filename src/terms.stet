@@ -50,7 +50,9 @@ pub fn Terms.new(plan: Plan, fee: Rate, games: [(Text, Game)]) -> Terms {
     identical(result.plan, plan) and result.fee == fee and is_permutation(result.contents, games)
   }
 
-  claim if succeeds { result.is_sound() and not result.overcharges() }
+  claim if succeeds {
+    result.is_sound() and result.is_exact() and not result.overcharges()
+  }
 
   if games.size > max_contents {
     fail error.new(422, "a bundle holds up to 20 games with what they include", code: "too_large")
@@ -75,6 +77,7 @@ pub fn Terms.new(plan: Plan, fee: Rate, games: [(Text, Game)]) -> Terms {
     invariant markets.size == at
     invariant every i, market in markets {
       market.currency == plan.currencies[i]
+        and market.sheet.scaling is :exact
         and has_rates(market.sheet, plan, fee, developers)
         and has_items(market, contents, includes, developers)
         and is_worked_out(market, includes)
@@ -88,7 +91,7 @@ pub fn Terms.new(plan: Plan, fee: Rate, games: [(Text, Game)]) -> Terms {
     prices = list_prices(contents, currency)
       else fail refusal(field, "a game has no price in this currency", "missing_price")
     items = items_of(contents, developers, editions.content_values(includes, prices))
-    sheet = Sheet { items, shares, discount: plan.discount, fee }
+    sheet = Sheet { items, shares, discount: plan.discount, fee, scaling: :exact }
     if any d in 0..shares.size { not sheet.charges_for(d, 0) } {
       fail refusal(field, "all of one developer's games are free in this currency", "all_free")
     }
@@ -109,6 +112,7 @@ pub fn Terms.with_shares(self, shares: Shares) -> Terms {
       and result.fee == @fee
       and is_permutation(result.contents, @contents)
       and result.is_sound()
+      and result.is_exact()
   }
 
   Terms(Plan { ..@plan, shares }, @fee, @contents)
@@ -147,6 +151,12 @@ pub spec fn Terms.is_sound(self) -> Bool {
         and has_items(market, @contents, @includes, @developers)
         and is_worked_out(market, @includes)
     }
+}
+
+// Whether its payouts follow the exact scaled shares. Those of terms that an earlier build saved
+// needn't.
+pub spec fn Terms.is_exact(self) -> Bool {
+  every market in @markets { market.sheet.scaling is :exact }
 }
 
 // Whether no game's value, in any currency, has content in it that another's does. Unlike
