@@ -300,6 +300,7 @@ worked through. If either of the last two were false, the request would fail wit
 - Requests that race, and crashes and disk failures, including that the changeover to a replacement
   leaves no moment when neither is on sale.
 - The largest bundles. Ten games in 200 currencies took 0.15 s to work out, and ten editions with
-  their ten base games in 50 currencies under 2 s. Checking for an overcharge adds up to about 15 ms
-  to a page or a quote, for a chain of 20 editions in 200 currencies. A list of 200 such bundles
-  takes about 30 ms to check for changed prices.
+  their ten base games in 50 currencies about 1 s. That's up to 5 s if most buyers pay someone just
+  their lowest payout, as with equal shares and equal prices. Checking for an overcharge adds up to
+  about 15 ms to a page or a quote, for a chain of 20 editions in 200 currencies. A list of 200 such
+  bundles takes about 30 ms to check for changed prices.

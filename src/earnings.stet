@@ -52,6 +52,8 @@ pub fn work_out(sheet: Sheet, combinations: [GameSet]) -> List<Earnings> {
   for done, owned in combinations {
     invariant every d in 0..found.size { are_earnings(found[d], sheet, d, combinations[..done]) }
 
+    // Most buyers are nobody's worst, and an exact sale is slow.
+    if till.surely_pays(owned, found.map(it => it.lowest)) { continue }
     for d, payout in till.sell(owned).payouts {
       if payout < found[d].lowest and sheet.charges_for(d, owned) {
         found[d].lowest = payout

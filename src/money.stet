@@ -120,6 +120,22 @@ pub spec fn is_within_a_unit(part: Int, amount: Int, weight: Int, total: Int) ->
   (part - 1) * total < amount * weight < (part + 1) * total
 }
 
+// A part is no less than an estimate of it that rounds its weight down, and the total weight up.
+pub proof fn estimate_is_safe(
+  part: Int,
+  amount: Int,
+  weight: Int,
+  total: Int,
+  rough_weight: Int,
+  rough_total: Int,
+  divisor: Int,
+  least: Int,
+) {
+  require is_within_a_unit(part, amount, weight, total), part >= 0, amount >= 0, divisor > 0
+  require rough_weight * divisor <= weight, total <= rough_total * divisor
+  claim if rough_weight * amount >= rough_total * least { part >= least }
+}
+
 // Whether the parts split the amount in proportion to the weights. Each is rounded down, and the
 // units that are left go to those that lost most by that, and on a tie to the earlier one.
 pub spec fn is_fair_split(parts: [Int], amount: Int, weights: [Int]) -> Bool {

@@ -114,20 +114,45 @@ fn Sheet.charges(self, owned: GameSet) -> List<Int> {
   charges
 }
 
+fn Sheet.price_and_fee(self, subtotal: Int) -> (Int, Int) {
+  price = subtotal * (whole - @discount) / whole
+  (price, price * @fee / whole)
+}
+
 // `owned` has to have the games that the buyer's editions include too.
 pub fn Sheet.sell(self, owned: GameSet) -> Sale { Till(self).sell(owned) }
 
+// A rough weight times two amounts has to fit in an i128.
+const rough_bits = 50
+
 // A sheet with the part of the arithmetic that's the same for every buyer, which is slow to repeat.
-pub type Till { pub readonly sheet: Sheet, unit_weights: List<Integer> }
+pub type Till {
+  pub readonly sheet: Sheet,
+  unit_weights: List<Integer>,
+  // The unit weights over `divisor`, rounded down, which are small enough to multiply quickly.
+  rough_weights: List<Int>,
+  divisor: Integer,
+}
   claim @unit_weights.size == @sheet.shares.size
     and every d, weight in @unit_weights { weight.value() == unit_weight(@sheet, d) }
+  claim @rough_weights.size == @unit_weights.size
+    and @divisor.value() > 0
+    and every d, rough in @rough_weights {
+      0 <= unit_weight(@sheet, d) - rough * @divisor.value() < @divisor.value()
+    }
 
 pub fn Till.new(sheet: Sheet) -> Till {
   claim result.sheet == sheet
 
   worth = sheet.charges(0)
   unit_weights = List.filled_by(worth.size, d => times_others(sheet.shares[d], worth, d))
-  Till { sheet, unit_weights }
+  bits = unit_weights.map(it => it.magnitude.bit_length()).max() else 0
+  divisor = Integer.from_int(1).shl(max(bits - rough_bits, 0))
+  rough_weights = unit_weights.map(weight => {
+    weight.div_rem_floor(divisor)?.quotient.to_int() else panic("it has at most 50 bits")
+  })
+
+  Till { sheet, unit_weights, rough_weights, divisor }
 }
 
 fn times_others(share: Share, worth: [Int], developer: Int) -> Integer {
@@ -181,8 +206,7 @@ pub fn Till.sell(self, owned: GameSet) -> Sale {
     return Sale { subtotal, price: 0, fee: 0, payouts: List.filled(charged.size, 0) }
   }
 
-  price = subtotal * (whole - @sheet.discount) / whole
-  fee = price * @sheet.fee / whole
+  (price, fee) = @sheet.price_and_fee(subtotal)
   payouts = match @sheet.scaling {
     :exact => {
       weights = List.filled_by(charged.size, d => @unit_weights[d].mul_int(charged[d]))
@@ -199,6 +223,58 @@ pub fn Till.sell(self, owned: GameSet) -> Sale {
   }
 
   Sale { subtotal, price, fee, payouts }
+}
+
+// Whether this sale is sure to pay each developer whose games it charges for at least their
+// `least`. It's much quicker than the sale, and says no if that's too close to tell.
+pub fn Till.surely_pays(self, owned: GameSet, least: [Int]) -> Bool {
+  require least.size == @sheet.shares.size
+  claim if result and @sell(owned) returns sale {
+    every d in 0..least.size {
+      sale.payouts[d] >= least[d] or not @sheet.charges_for(d, owned)
+    }
+  }
+
+  charged = @sheet.charges(owned)
+  (price, fee) = @sheet.price_and_fee(charged.sum())
+
+  // Each developer's own weight is rounded down, and the total up.
+  var total = i128(0)
+  for d, charge in charged {
+    invariant total * @divisor.value() >= exact_weights(@sheet, owned)[..d].sum()
+
+    total += i128(@rough_weights[d] + 1) * charge
+  }
+
+  proof if @sheet.scaling is :exact and @sell(owned) returns sale {
+    weights = exact_weights(@sheet, owned)
+    prove sale.price == price and sale.fee == fee
+    prove every d, charge in charged {
+      if charge > 0 and @rough_weights[d] * charge * (price - fee) >= total * least[d] {
+        sale.payouts[d] >= least[d]
+      }
+    } by {
+      prove @rough_weights[d] * charge * @divisor.value() <= weights[d]
+      if charge > 0 {
+        prove sale.subtotal > 0
+        prove money.is_within_a_unit(sale.payouts[d], price - fee, weights[d], weights.sum())
+        money.estimate_is_safe(
+          sale.payouts[d],
+          price - fee,
+          weights[d],
+          weights.sum(),
+          @rough_weights[d] * charge,
+          total,
+          @divisor.value(),
+          least[d],
+        )
+      }
+    }
+  }
+
+  @sheet.scaling is :exact and every d, charge in charged {
+    charge == 0 or i128(@rough_weights[d]) * charge * (price - fee) >= total * least[d]
+  }
 }
 
 // This sale with as much of a coupon taken off as the store's fee can pay for.

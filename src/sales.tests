@@ -58,6 +58,13 @@ test "a sheet that an earlier build saved still rounds the scaled shares" {
   expect Sheet { ..saved, scaling: :exact }.sell(0b0110).payouts == [1838, 1312]
 }
 
+test "a till is sure of payouts that rounding can't reach, and of none above the real ones" {
+  till = Till(example)
+  expect till.sell(0b001).payouts == [438, 875] and till.surely_pays(0b001, [437, 875])
+  expect not till.surely_pays(0b001, each([439, 0], [0, 876]))
+  expect till.surely_pays(0b011, [9999, 1049])
+}
+
 type Tenth = Int where 1 <= it <= 1000
 
 // Compares one sale with the plain model. Each of ten developers has two of the games.
