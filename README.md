@@ -237,6 +237,7 @@ The proofs cover every call that returns, and take the store's library at its wo
 **Proved about consent:**
 - An acceptance, a minimum or a proposal saves conditions that hold exactly when "How consent works"
   says. A withdrawal removes the answer. None of these changes anything else in the bundle.
+- A proposal of other shares that this build saves isn't consent to the revision that it answers.
 - A bundle refuses an answer only if it's closed, the revision is stale, the minimums name the
   wrong currencies, or a proposal's shares can't be worked out, as when they name other developers.
 - A revision keeps the answers of those who stay in the bundle. Each of them is then shown as
@@ -245,6 +246,9 @@ The proofs cover every call that returns, and take the store's library at its wo
   and their last answer to any canceled replacement. If they last withdrew, it has none.
 - However often the organizer revises, cancels and replaces again, a replacement that isn't canceled
   has a developer's consent only if what they last said to any replacement of that bundle holds.
+- A developer's ending of a bundle, or withdrawal from a replacement of it, is saved as what they
+  last said. If one is refused to a developer of that bundle with a 409, then no open replacement
+  has their consent, and none that can still be drafted would start with it.
 - A bundle launches exactly if it's open, at the named revision, has every developer's consent,
   doesn't overcharge, and has the catalog's prices.
 - A bundle's page says `ready` exactly if it's open and has that consent. Its page and its quotes
@@ -270,8 +274,6 @@ and `replacement` only name a bundle that the viewer it's made for may see.
   lowest payouts, is trusted.
 - They start from a request's values and end at the record that's sent. Signing in, and reading and
   writing JSON, are the library's.
-- The rules on replacements go by a record of what each developer last said. It's proved that every
-  change of their answer is recorded, but not a withdrawal when they had no answer to withdraw.
 
 **Only checked at run time:** the limits of 1,000 games and 1,000 bundles, that an edition is valued
 after its parts and includes all that they do, and that a quote's buyer is one of those who were
@@ -284,8 +286,8 @@ worked through. If either of the last two were false, the request would fail wit
 - That an edition of other editions adds no more to a bundle's price than it does when sold alone.
 - That each route hands on what it was sent. Generated answers, revisions, price changes, launches,
   endings and replacements are compared with a plain account of who consents and what they're paid.
-- The entries of `price_changes`, the order of a replacement's refusals, and that a developer who
-  ends a bundle withdraws from its replacement.
+- The entries of `price_changes`, the order of a replacement's refusals, and that a late ending or
+  withdrawal is refused unless it's one of those that are allowed above.
 - That a valid draft or proposal can be worked out, and a reply's other fields, such as `unmet`,
   `lowest_when_owning` and the order of `free`.
 - That no route, list or count tells an outsider or a dropped developer about a bundle. These tests

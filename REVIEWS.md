@@ -1,5 +1,8 @@
 # Reviews
 
+The bug below is fixed, and each question for the owner is settled. README.md and NOTES.md say what
+holds today.
+
 ## 2027-01-09, of commit a6f2e87
 One small bug, in how very large sales are split. Nothing else went against SPEC.md, README.md,
 NOTES.md or the coupon ticket. The fee is 3000 throughout.
