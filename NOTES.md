@@ -104,6 +104,7 @@
   refused if it names a game that isn't in the catalog.
 - A page's prices and fees are those of sales with no coupon.
 - A `coupon` of null gets 400. Coupons aren't issued, checked or remembered.
+- An ending or a withdrawal still works when memory is so short that other writes get 507.
 - A retried write whose reply was over 1 MiB isn't done again, but gets 409 `already_done`.
 - An admin can't be removed, and their role can't be changed.
 - A new password needs 8 to 4,096 characters, and can't be a well-known one or the member's name.

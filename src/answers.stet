@@ -72,6 +72,7 @@ fn propose(caller: SignedIn<Text>, request: Request, id: Str, sent: Proposal) ->
 
 fn withdraw(caller: SignedIn<Text>, request: Request, id: Str) -> Response {
   database.write(request, caller, (state, tx) => {
+    tx.allow_when_full()  // It adds at most one statement for each developer of a bundle.
     bundle = take_answer_back(edit state, id, tx.user_id)
     http.json_of(200, views.bundle_view(state, access.writer(tx), id, bundle))
   })

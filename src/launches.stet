@@ -57,6 +57,7 @@ fn approve(edit state: State, id: Str, revision: Int, approval: Approval) -> Bun
 
 fn end(caller: SignedIn<Text>, request: Request, id: Str) -> Response {
   database.write(request, caller, (state, tx) => {
+    tx.allow_when_full()  // It adds at most one statement for each developer of a bundle.
     bundle = take_off_sale(edit state, tx, id)
     http.json_of(200, views.bundle_view(state, access.writer(tx), id, bundle))
   })
