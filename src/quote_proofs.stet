@@ -52,6 +52,45 @@ pub proof fn quote_gives_away_only_what_was_shown(
   }
 
   quote_pays_what_was_shown(state, viewer, id, buyer)
+
+  // Without this step, the proof takes a long search that doesn't always succeed.
+  if state.bundles.row(id) is some(bundle)
+      and views.bundle_view(state, viewer, id, bundle) returns shown
+      and quote_of(state, bundle, buyer) returns sold
+      and bundle.terms.market_in(buyer.currency) is some(market) {
+    unlisted_games_are_paid_for(bundle.terms, market, shown.developers, sold.receives)
+  }
+}
+
+// A game that the page doesn't show as free has a value.
+proof fn unlisted_games_are_paid_for(
+  terms: Terms,
+  market: Market,
+  shown: [views.Developer],
+  receives: [Text],
+) {
+  require terms.is_sound(), terms.markets.has(market), views.shows_earnings(shown, terms)
+  claim every developer in shown {
+    every earned in developer.earnings {
+      every entry in terms.contents {
+        if earned.currency == market.currency
+            and entry.1.developer == developer.id
+            and receives.has(entry.0)
+            and not earned.free.has(entry.0) {
+          has_paid_game(receives, developer.id, terms, market)
+        }
+      }
+    }
+  }
+
+  prove terms.markets.all_distinct(it => it.currency)
+  prove terms.developers.all_distinct(it => it)
+  prove has_items(market, terms.contents, terms.includes, terms.developers)
+  prove every d, developer in shown {
+    every earned in developer.earnings {
+      if earned.currency == market.currency { terms.are_free_games(earned.free, market, d) }
+    }
+  }
 }
 
 // Once a bundle has launched, no quote that charges for a developer's games pays them less than a
