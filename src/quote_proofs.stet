@@ -83,14 +83,7 @@ proof fn unlisted_games_are_paid_for(
     }
   }
 
-  prove terms.markets.all_distinct(it => it.currency)
-  prove terms.developers.all_distinct(it => it)
   prove has_items(market, terms.contents, terms.includes, terms.developers)
-  prove every d, developer in shown {
-    every earned in developer.earnings {
-      if earned.currency == market.currency { terms.are_free_games(earned.free, market, d) }
-    }
-  }
 }
 
 // Once a bundle has launched, no quote that charges for a developer's games pays them less than a

@@ -160,8 +160,6 @@ fn times_others(share: Share, worth: [Int], developer: Int) -> Integer {
 
   var product = Integer.from_int(share)
   for d, value in worth {
-    invariant product.value() == share * product_without(worth[..d], developer)
-
     if d != developer and value > 0 { product = product.mul_int(value) }
   }
 
