@@ -86,14 +86,14 @@
   Both go by today's rule, even for a bundle that overcharges. If that rule makes all of one
   developer's games free, they get 422 `all_free`, as does a revision that doesn't change that.
 - A proposal is exact even if the revision that it answers was saved with rounded shares. So one of
-  the very same shares isn't consent to that revision if it pays the proposer a unit less.
+  the very same shares isn't consent to that revision if it pays the proposer less.
 - A bundle that overcharges in one currency is quoted in none, even once it has ended. It's still
   listed under its saved status, and only its page says `overcharges`. Its earnings and `free` go by
   its saved values.
-- Dropping a currency, or changing other developers' games, ends nobody's consent by itself. Dropping
-  a developer ends that of anyone who proposed a higher share for them.
-- A proposal's `share_for` conditions come last, in the order of the developers' ids. They can name a
-  developer who has since been dropped, or who is only in the bundle that the answer was carried from.
+- Dropping a currency, or changing other developers' games, ends nobody's consent by itself.
+  Dropping a developer ends that of anyone who proposed a higher share for them.
+- A proposal's `share_for` conditions come last, in the order of the developers' ids. They can name
+  a developer who isn't in the bundle, once that one is dropped or the answer is carried.
 - A developer who is dropped from a bundle can no longer see it, and their answer is removed.
   Repeating an earlier write under its `Idempotency-Key` still gets the reply that they had then.
 - A bundle's developers see one another's earnings and conditions. Other developers get 404.

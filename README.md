@@ -247,8 +247,8 @@ The proofs cover every call that returns, and take the store's library at its wo
 - However often the organizer revises, cancels and replaces again, a replacement that isn't canceled
   has a developer's consent only if what they last said to any replacement of that bundle holds.
 - A developer's ending of a bundle, or withdrawal from a replacement of it, is saved as what they
-  last said. If one is refused to a developer of that bundle with a 409, then no open replacement
-  has their consent, and none that can still be drafted would start with it.
+  last said. If a developer of the old bundle gets `not_launched` or `closed` instead, then no open
+  replacement has their consent, and none that can still be drafted would start with it.
 - A bundle launches exactly if it's open, at the named revision, has every developer's consent,
   doesn't overcharge, and has the catalog's prices.
 - A bundle's page says `ready` exactly if it's open and has that consent. Its page and its quotes
@@ -281,7 +281,8 @@ worked through. If either of the last two were false, the request would fail wit
 
 **Only tested:**
 - How several cheap collections are spread over their parts, and which part gets a leftover unit.
-  Generated catalogs are compared with a plain model, to the unit, for every buyer in two currencies.
+  Generated catalogs are compared with a plain model, to the unit, for every buyer in two
+  currencies.
 - That developers are in the order of their ids, which decides a tie for a leftover unit.
 - That an edition of other editions adds no more to a bundle's price than it does when sold alone.
 - That each route hands on what it was sent. Generated answers, revisions, price changes, launches,
