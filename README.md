@@ -139,11 +139,14 @@ that nothing else refuses gets 409 `overcharges`. A revision mends an open one, 
 some acceptances. **A launched one has to be replaced.**
 
 ## Changed prices, endings and replacements
-A bundle keeps the prices of its last revision. Its page's `price_changes` has each `game` and
-`currency` of the bundle whose price in the catalog differs, with the `saved` price and the one
-`now`, which is absent if there's none. A list entry says `prices_changed`. Such a bundle keeps its
-status, consent and quotes, but a launch that nothing else refuses gets 409 `prices_changed`, until
-it's revised. A change of the store's fee doesn't count.
+A bundle keeps the prices and the fee of its last revision, even after its launch. New ones reach an
+open bundle by another revision, and a launched one only by a replacement.
+
+A page's `price_changes` has each `game` and `currency` of the bundle whose price in the catalog
+differs, with the `saved` price and the one `now`, which is absent if there's none. A list entry
+says `prices_changed`. Such a bundle keeps its status, consent and quotes, but a launch that nothing
+else refuses gets 409 `prices_changed`, until it's revised. A change of the store's fee doesn't
+count.
 
 An ended bundle keeps its terms, answers and approval, and its page has an `ending`, with `by` and
 `at`. Ending or replacing a bundle that isn't `launched` gets 409 `not_launched`, except as below.
@@ -182,7 +185,10 @@ While it's open, a second gets 409 `has_replacement`. Its page has `replaces`, a
 A developer's `full` payout is from a buyer who owns nothing. Their `lowest` is over every buyer who
 is charged for something of theirs, and `lowest_when_owning` says what that buyer has. `free` lists
 their games whose own value is 0 in that currency, such as an edition that costs no more than its
-parts. A buyer who lacks only those of their games receives them, and the developer gets 0.
+parts. A buyer who lacks only those of their games receives them, and the developer gets 0,
+whatever their minimum.
+
+A quote records no sale, and works in any status, so a checkout has to look for `launched`.
 
 Earlier builds rounded each scaled share up to eight decimal places, which can move a large payout
 by hundreds of units. A revision that they saved keeps its earnings and its quotes, since its
@@ -190,8 +196,11 @@ developers agreed to those, and can still be launched and sold. Its next revisio
 is exact, and loses the acceptance of anyone whom that pays less.
 
 ## How consent works
-An answer is a list of conditions, and a developer consents while they all hold. Every answer is
-only for the developer's present games in the bundle, and its present currencies. Beyond that:
+Every developer has to answer, even the organizer, who needs a game in the bundle. An answer is a
+list of conditions, and a developer consents while they all hold. It stands until they answer again
+or withdraw, which they may do until the launch. So consent that one revision loses comes back if a
+later one meets the conditions. Every answer is only for the developer's present games in the
+bundle, and its present currencies. Beyond that:
 
 - **Accepting** requires that their share, and their full and lowest payouts, don't fall.
 - **A minimum** requires that their lowest payout in each currency is at least that.
