@@ -3,7 +3,7 @@ import json
 import tasks
 import server/access_test { Customer }
 import server/request_search
-import server/scenarios { Reply, TestClient, anonymous, as_user, kill, start, wait }
+import server/scenarios { Reply, anonymous, as_user, kill, start, wait }
 import server/two_worlds
 import ./bundle
 import ./catalog { Game }
@@ -11,52 +11,15 @@ import ./money { Price, Share }
 import ./plain_model { Model }
 import ./samples
 import ./terms { Plan }
+import ./scenes/people {
+  BundleBody, Person, admin_settings, at_revision, join, log_in, raw, send_login, sign_up,
+  with_server,
+}
+import ./scenes/replies {
+  answered, consents, earnings_of, linked, path_of, price_change, refusal, status_and_price,
+}
 
 with scenarios
-
-const admin_settings: [Str] = ["ADMIN_NAME=boss", "ADMIN_PASSWORD=boss password"]
-
-fn with_server(scene: fn()) { scenarios.run(main, settings: admin_settings, scene) }
-
-data Person { id: Text, client: TestClient }
-
-fn enter(path: Str, name: Str) -> Person {
-  reply = anonymous().post(path, "name={name}&password={name}+password", :form)
-  Person { id: reply.text_at("id"), client: as_user(name).with_login(reply) }
-}
-
-fn join(name: Str) -> Person { enter("/join", name) }
-
-fn log_in(name: Str) -> Person { enter("/login", name) }
-
-fn Person.admit(self, id: Str) -> Reply { @client.put("/developers/{id}", "") }
-
-fn Person.take_back(self, id: Str) -> Reply { @client.delete("/developers/{id}") }
-
-// Joins, and is admitted as a developer.
-fn sign_up(name: Str) -> Person {
-  person = join(name)
-  expect log_in("boss").admit(person.id).status() == 204
-  person
-}
-
-data GameBody is json.Json { title: Text, prices: json.RawJson, includes: List<Text> }
-
-fn raw(text: Str) -> json.RawJson {
-  json.try_decode<json.RawJson>(text) else panic("that isn't JSON")
-}
-
-fn Person.post_game(self, title: Str, prices: Str, includes: [Text] = []) -> Reply {
-  @client.post("/games", json.encode(GameBody { title, prices: raw(prices), includes }))
-}
-
-// Returns the new game's id.
-fn Person.add_game(self, title: Str, prices: Str, includes: [Text] = []) -> Text {
-  @post_game(title, prices, includes).text_at("id")
-}
-
-// A refusal's status and code, as in "409 stale_revision".
-fn refusal(reply: Reply) -> Text { "{reply.status()} {reply.text_at("error")}" }
 
 test "a developer adds a game with its regional prices" {
   with_server(() => {
@@ -141,24 +104,12 @@ fn set_up_pair() -> Pair {
   Pair { ann, bo, base, deluxe, kite }
 }
 
-data BundleBody is json.Json {
-  title: Text = "Moss and Kite",
-  games: List<Text>,
-  currencies: List<Text> = ["USD", "JPY"],
-  discount: Int = 2000,
-  shares: Map<Text, Int>,
-}
-
 fn Pair.shares(self, anns: Int) -> Map<Text, Int> {
   Map.of_pairs([(@ann.id, anns), (@bo.id, 10_000 - anns)])
 }
 
 fn Pair.body(self) -> BundleBody {
   BundleBody { games: [@deluxe, @kite], shares: @shares(4000) }
-}
-
-fn Person.post_bundle(self, body: BundleBody) -> Reply {
-  @client.post("/bundles", json.encode(body))
 }
 
 // Has Ann draft the bundle, and returns its path.
@@ -324,23 +275,6 @@ test "only a bundle's developers and staff see it" {
   })
 }
 
-fn at_revision(revision: Int) -> json.Writer { json.object().put("revision", revision) }
-
-fn Person.accept(self, path: Str, revision: Int) -> Reply {
-  @client.post("{path}/accept", at_revision(revision).finish())
-}
-
-fn Person.set_minimum(self, path: Str, revision: Int, minimums: Str) -> Reply {
-  @client.post("{path}/minimum", at_revision(revision).put("minimums", raw(minimums)).finish())
-}
-
-// Whether each developer consents, as in "true false".
-fn consents(shown: Reply) -> Text {
-  List
-    .filled_by(shown.int_at("developers.size"), d => shown.json_at("developers.{d}.consents"))
-    .join(" ")
-}
-
 test "developers accept, set a minimum or withdraw, and are shown what isn't met" {
   with_server(() => {
     pair = set_up_pair()
@@ -366,10 +300,6 @@ test "an answer has to come from a developer of the bundle, and fit its terms" {
     expect refusal(pair.bo.set_minimum(path, 1, `{"USD":1}`)) == "422 wrong_currencies"
     expect pair.bo.set_minimum(path, 1, `{"USD":-1,"JPY":1}`).status() == 400
   })
-}
-
-fn Person.revise(self, path: Str, take changes: json.Writer) -> Reply {
-  @client.post("{path}/revisions", changes.finish())
 }
 
 test "a revision keeps the consent of those whose conditions still hold" {
@@ -490,10 +420,6 @@ test "a proposal has to name the bundle's developers, and its present revision" 
   })
 }
 
-fn Person.launch(self, path: Str, revision: Int) -> Reply {
-  @client.post("{path}/launch", at_revision(revision).finish())
-}
-
 // Drafts the bundle, and has both developers accept it.
 fn Pair.agree(self) -> Text {
   path = @draft()
@@ -606,10 +532,6 @@ test "whatever fails, an acknowledged answer is kept, and nothing launches witho
   })
 }
 
-fn Person.quote(self, path: Str, currency: Str, owns: [Text]) -> Reply {
-  @client.post("{path}/quote", json.object().put("currency", currency).put("owns", owns).finish())
-}
-
 test "a quote charges only for what the buyer lacks, and adds up" {
   with_server(() => {
     pair = set_up_pair()
@@ -713,12 +635,6 @@ test "a developer is shown which of their games a buyer can get for nothing" {
   })
 }
 
-// A developer's `full`, `lowest` and `free` in the bundle's first currency.
-fn earnings_of(shown: Reply, developer: Int) -> (Int, Int, Text) {
-  earned = "developers.{developer}.earnings.0"
-  (shown.int_at("{earned}.full"), shown.int_at("{earned}.lowest"), shown.json_at("{earned}.free"))
-}
-
 test "an edition that costs no more than its parts is free to their owners, whatever the minimum" {
   with_server(() => {
     pair = set_up_pair()
@@ -759,8 +675,6 @@ fn Trio.halves(self, partner: Person) -> Map<Text, Int> {
   Map.of_pairs([(@ann.id, 5000), (partner.id, 5000)])
 }
 
-fn path_of(shown: Reply) -> Text { "/bundles/{shown.text_at("id")}" }
-
 // Has Ann draft a bundle of this game of hers and Kite, and returns its path.
 fn Trio.draft(self, anns_game: Text) -> Text {
   body = BundleBody { games: [anns_game, @kite], currencies: ["USD"], shares: @halves(@bo) }
@@ -773,22 +687,6 @@ fn Trio.agree(self) -> Text {
   expect @ann.set_minimum(path, 1, `{"USD":600}`).status() == 200
   expect @bo.accept(path, 1).text_at("status") == "ready"
   path
-}
-
-fn Person.set_prices(self, game: Str, prices: Str) {
-  body = json.object().put("prices", raw(prices)).finish()
-  expect @client.put("/games/{game}/prices", body).status() == 200
-}
-
-data ShownChange is json.Json { game: Text, currency: Text, saved: Int, now: Int? }
-
-fn price_change(game: Str, currency: Str, saved: Int, now: Int?) -> ShownChange {
-  ShownChange { game, currency, saved, now }
-}
-
-// A page's status, and its price in the first currency.
-fn status_and_price(shown: Reply) -> Text {
-  "{shown.text_at("status")} {shown.int_at("prices.0.price")}"
 }
 
 test "a bundle shows which prices have changed in the catalog, and can't launch meanwhile" {
@@ -889,8 +787,6 @@ fn Trio.launch(self) -> Text {
   path
 }
 
-fn Person.end(self, path: Str) -> Reply { @client.post("{path}/end", "") }
-
 test "a developer ends a launched bundle, which keeps its terms, answers and approval" {
   with_server(() => {
     trio = set_up_trio()
@@ -939,15 +835,6 @@ test "a bundle that never launched can't be ended" {
   })
 }
 
-fn Person.replace(self, path: Str, take changes: json.Writer) -> Reply {
-  @client.post("{path}/replacement", changes.finish())
-}
-
-// The path of the bundle that a page names as `replaces` or as `replacement`, if it names one.
-fn linked(shown: Reply, field: Str) -> Text? {
-  if shown.body.contains("\"{field}\":") { "/bundles/{shown.text_at(field)}" } else { none }
-}
-
 test "a replacement reprices a launched bundle, which stays on sale until the new one launches" {
   with_server(() => {
     trio = set_up_trio()
@@ -977,12 +864,6 @@ test "a replacement reprices a launched bundle, which stays on sale until the ne
   })
 }
 
-// The status and the price that a buyer who owns nothing is quoted.
-fn Person.quoted(self, path: Str) -> Text {
-  quote = @quote(path, "USD", [])
-  "{quote.text_at("status")} {quote.int_at("price")}"
-}
-
 // A bundle of Moss and Kite in dollars and yen, which Ann and Bo have both accepted.
 fn Trio.accept_in_two_currencies(self) -> Text {
   @ann.set_prices(@moss, `{"USD":1999,"JPY":2200}`)
@@ -999,12 +880,6 @@ fn with_launched_bundle(scene: fn(Trio, Text)) {
     expect trio.boss.launch(path, 1).status() == 200
     scene(trio, path)
   })
-}
-
-// `coupon` is JSON, so that it needn't be a number.
-fn Person.redeem(self, path: Str, coupon: Str, currency: Str = "USD", owns: [Text] = []) -> Reply {
-  body = json.object().put("currency", currency).put("owns", owns).put("coupon", raw(coupon))
-  @client.post("{path}/quote", body.finish())
 }
 
 // A quote's `subtotal`, `coupon_used`, `price` and `fee`, and then Ann's and Bo's payouts.
@@ -1184,12 +1059,6 @@ test "a bundle and its replacement name each other only to those who may see bot
   })
 }
 
-// Whether each developer has an answer, as in "true false".
-fn answered(shown: Reply) -> Text {
-  developers = List.filled_by(shown.int_at("developers.size"), d => shown.json_at("developers.{d}"))
-  developers.map(it => "{it.contains(`"answer":`)}").join(" ")
-}
-
 test "whoever is added to a replacement, or put back in it, has to answer" {
   with_server(() => {
     trio = set_up_trio()
@@ -1297,10 +1166,6 @@ test "nor does it undo a withdrawal" {
     expect consents(trio.replace_again(path, at_revision(1))) == "true true"
   })
 }
-
-fn Person.withdraw(self, path: Str) -> Reply { @client.delete("{path}/answer") }
-
-fn Person.cancel(self, path: Str) -> Reply { @client.post("{path}/cancel", "") }
 
 test "a withdrawal from a replacement that was just canceled binds the next one" {
   with_launched_bundle((trio, path) => {
@@ -1440,10 +1305,6 @@ test "two developers who end a bundle at once both withdraw from its replacement
     expect replies.all(it => it.status() == 200) and replies[0].body == replies[1].body
     expect answered(trio.ann.client.get(next)) == "false false"
   })
-}
-
-fn Person.propose(self, path: Str, shares: Map<Text, Int>) -> Reply {
-  @client.post("{path}/proposal", at_revision(1).put("shares", shares).finish())
 }
 
 // Ann and Cy accept a bundle of all three games, and Bo proposes more for Cy. Returns his reply.
@@ -1591,21 +1452,6 @@ test "a replacement that is sent again under its key gets the first response" {
     first = retrying.replace(path, at_revision(1))
     expect first.status() == 201 and retrying.replace(path, at_revision(1)).body == first.body
   })
-}
-
-fn Person.change_password(self, old_password: Str, new_password: Str) -> Reply {
-  body = json.object().put("old_password", old_password).put("new_password", new_password)
-  @client.post("/password", body.finish())
-}
-
-fn send_login(path: Str, name: Str, password: Str) -> Reply {
-  anonymous().post(path, json.object().put("name", name).put("password", password).finish())
-}
-
-fn Person.is_signed_in(self) -> Bool {
-  status = @client.get("/games").status()
-  expect status is 200 | 401
-  status == 200
 }
 
 test "a new password shuts out whoever had the old one, or a token" {
