@@ -3,7 +3,7 @@ import json
 import tasks
 import server/access_test { Customer }
 import server/request_search
-import server/scenarios { Reply, anonymous, as_user, kill, start, wait }
+import server/scenarios { Reply, anonymous, as_user, start, wait }
 import server/two_worlds
 import ./bundle
 import ./catalog { Game }
@@ -12,7 +12,7 @@ import ./plain_model { Model }
 import ./samples
 import ./terms { Plan }
 import ./scenes/people {
-  BundleBody, Person, admin_settings, at_revision, join, log_in, raw, send_login, sign_up,
+  BundleBody, Person, admin_settings, at_revision, join, log_in, raw, restart, send_login, sign_up,
   with_server,
 }
 import ./scenes/replies {
@@ -68,9 +68,8 @@ test "every member can browse the catalog, and only a game's developer sets its 
     (ann, bo) = (sign_up("ann"), sign_up("bo"))
     moss = ann.add_game("Moss", `{"USD":1000}`)
     _ = bo.add_game("Kite", `{"USD":500}`)
-    cheaper = `{"prices":{"USD":800}}`
-    expect refusal(bo.client.put("/games/{moss}/prices", cheaper)) == "403 not_your_game"
-    expect ann.client.put("/games/{moss}/prices", cheaper).status() == 200
+    expect refusal(bo.put_prices(moss, `{"USD":800}`)) == "403 not_your_game"
+    ann.set_prices(moss, `{"USD":800}`)
     expect bo.client.get("/games/{moss}").int_at("prices.USD") == 800
 
     first = bo.client.get("/games?limit=1")
@@ -84,12 +83,12 @@ test "every member can browse the catalog, and only a game's developer sets its 
 test "only an admin appoints and dismisses staff" {
   with_server(() => {
     (boss, sam, ann) = (log_in("boss"), sign_up("sam"), sign_up("ann"))
-    expect sam.client.put("/staff/{sam.id}", "").status() == 403
-    expect boss.client.put("/staff/{sam.id}", "").status() == 204
-    expect sam.client.put("/staff/{ann.id}", "").status() == 403
-    expect boss.client.delete("/staff/{sam.id}").status() == 204
-    expect refusal(boss.client.delete("/staff/{boss.id}")) == "403 outranked"
-    expect boss.client.put("/staff/nobody", "").status() == 404
+    expect sam.appoint(sam.id).status() == 403
+    expect boss.appoint(sam.id).status() == 204
+    expect sam.appoint(ann.id).status() == 403
+    expect boss.dismiss(sam.id).status() == 204
+    expect refusal(boss.dismiss(boss.id)) == "403 outranked"
+    expect boss.appoint("nobody").status() == 404
   })
 }
 
@@ -113,7 +112,7 @@ fn Pair.body(self) -> BundleBody {
 }
 
 // Has Ann draft the bundle, and returns its path.
-fn Pair.draft(self) -> Text { "/bundles/{@ann.post_bundle(@body()).text_at("id")}" }
+fn Pair.draft(self) -> Text { path_of(@ann.post_bundle(@body())) }
 
 test "a draft shows each developer's lowest payout in each currency, and the buyer who causes it" {
   with_server(() => {
@@ -192,16 +191,15 @@ test "only staff admit a developer or take that back, and it outlasts a restart"
     }
 
     expect_not_admitted(dee, pair)
-    _ = boss.client.put("/staff/{sam.id}", "")
+    _ = boss.appoint(sam.id)
     expect sam.admit("nobody").status() == 404 and sam.take_back("nobody").status() == 404
     for _ in 0..2 { expect sam.take_back(dee.id).status() == 204 }
     for _ in 0..2 { expect sam.admit(dee.id).status() == 204 }
 
     // What Sam decided stands once he's no longer staff.
-    _ = boss.client.delete("/staff/{sam.id}")
+    _ = boss.dismiss(sam.id)
     expect sam.take_back(dee.id).status() == 403
-    kill()
-    start([])
+    restart()
     expect dee.post_game("Dune", `{"USD":1}`).status() == 201
   })
 }
@@ -209,14 +207,14 @@ test "only staff admit a developer or take that back, and it outlasts a restart"
 test "staff and admins need admission too, and may admit themselves" {
   with_server(() => {
     (pair, boss, sam) = (set_up_pair(), log_in("boss"), join("sam"))
-    _ = boss.client.put("/staff/{sam.id}", "")
+    _ = boss.appoint(sam.id)
     for person in [boss, sam] {
       expect_not_admitted(person, pair)
       expect person.admit(person.id).status() == 204
       expect person.post_game("Dune", `{"USD":1}`).status() == 201
     }
 
-    _ = boss.client.delete("/staff/{sam.id}")
+    _ = boss.dismiss(sam.id)
     expect sam.post_game("Dune 2", `{"USD":1}`).status() == 201
   })
 }
@@ -226,16 +224,14 @@ test "taking admission back stops new games and bundles, and nothing else" {
     (pair, boss) = (set_up_pair(), log_in("boss"))
     (ann, bo, path) = (pair.ann, pair.bo, pair.agree())
     for person in [ann, bo] { expect boss.take_back(person.id).status() == 204 }
-    kill()
-    start([])
+    restart()
     expect_not_admitted(bo, pair)
     expect bo.client.get(path).text_at("status") == "ready"
-    expect bo.client.delete("{path}/answer").text_at("status") == "gathering"
-    expect boss.client.put("/staff/{bo.id}", "").status() == 204
+    expect bo.withdraw(path).text_at("status") == "gathering"
+    expect boss.appoint(bo.id).status() == 204
     expect_not_admitted(bo, pair)
 
-    cheaper = `{"prices":{"USD":2400,"JPY":3000}}`
-    expect bo.client.put("/games/{pair.kite}/prices", cheaper).status() == 200
+    bo.set_prices(pair.kite, `{"USD":2400,"JPY":3000}`)
     expect ann.revise(path, at_revision(1)).status() == 201
     for person in [ann, bo] { expect person.accept(path, 2).status() == 200 }
     expect boss.launch(path, 2).status() == 200
@@ -286,7 +282,7 @@ test "developers accept, set a minimum or withdraw, and are shown what isn't met
     expect unmet.json_at("developers.1.answer.unmet")
       == `[{"type":"minimum","currency":"JPY","amount":1580}]`
     expect consents(bo.set_minimum(path, 1, `{"USD":1344,"JPY":1579}`)) == "true true"
-    expect consents(ann.client.delete("{path}/answer")) == "false true"
+    expect consents(ann.withdraw(path)) == "false true"
   })
 }
 
@@ -325,7 +321,7 @@ test "new prices reach a bundle only by a revision, which checks everyone's cond
     pair = set_up_pair()
     (ann, bo, path) = (pair.ann, pair.bo, pair.draft())
     for person in [ann, bo] { _ = person.accept(path, 1) }
-    _ = bo.client.put("/games/{pair.kite}/prices", `{"prices":{"USD":2500,"JPY":300}}`)
+    bo.set_prices(pair.kite, `{"USD":2500,"JPY":300}`)
     expect consents(ann.client.get(path)) == "true true"
     expect consents(ann.revise(path, at_revision(1))) == "false false"
   })
@@ -337,7 +333,7 @@ test "only the organizer revises, and a developer who is dropped loses sight of 
     (ann, bo, path) = (pair.ann, pair.bo, pair.draft())
     expect refusal(bo.revise(path, at_revision(1))) == "403 not_organizer"
     only_bo = at_revision(1).put("games", [pair.kite]).put("shares", raw("\{\"{bo.id}\":10000}"))
-    expect refusal(bo.client.post("{path}/preview", only_bo.finish())) == "422 no_own_game"
+    expect refusal(bo.preview(path, only_bo)) == "422 no_own_game"
     expect refusal(ann.revise(path, only_bo)) == "422 no_own_game"
 
     _ = bo.accept(path, 1)
@@ -369,9 +365,9 @@ test "an acceptance that races a worse revision never counts for it" {
   with_server(() => {
     pair = set_up_pair()
     path = pair.draft()
-    worse = at_revision(1).put("shares", pair.shares(9000)).finish()
+    worse = at_revision(1).put("shares", pair.shares(9000))
     _ = simulate(only: [], () => tasks.map_index(2, i => {
-      if i == 0 { pair.bo.accept(path, 1) } else { pair.ann.client.post("{path}/revisions", worse) }
+      if i == 0 { pair.bo.accept(path, 1) } else { pair.ann.revise(path, worse) }
     }))
 
     shown = pair.bo.client.get(path)
@@ -383,7 +379,7 @@ test "a revision that is sent again under its key gets the first response" {
   with_server(() => {
     pair = set_up_pair()
     path = pair.draft()
-    retrying = Person { ..pair.ann, client: pair.ann.client.with_header("idempotency-key", "k") }
+    retrying = pair.ann.retrying()
     for _ in 0..2 {
       expect retrying.revise(path, at_revision(1)).int_at("revision") == 2
     }
@@ -395,17 +391,18 @@ test "a developer proposes shares, which anyone in the bundle can preview and th
     pair = set_up_pair()
     (ann, bo, path) = (pair.ann, pair.bo, pair.draft())
     _ = ann.set_minimum(path, 1, `{"USD":280,"JPY":280}`)
-    proposal = at_revision(1).put("shares", pair.shares(3800)).finish()
-    proposed = bo.client.post("{path}/proposal", proposal)
+    shares = pair.shares(3800)
+    proposed = bo.propose(path, 1, shares)
     expect consents(proposed) == "true false"
     expect proposed.int_at("developers.1.share") == 6000
     expect proposed.int_at("developers.1.answer.proposed_shares.{bo.id}") == 6200
 
-    previewed = bo.client.post("{path}/preview", proposal)
+    adopted = at_revision(1).put("shares", shares)
+    previewed = bo.preview(path, adopted)
     expect consents(previewed) == "true true"
     expect previewed.int_at("developers.1.earnings.0.full") == 1389
     expect ann.client.get(path).int_at("revision") == 1
-    expect ann.client.post("{path}/revisions", proposal).body == previewed.body
+    expect ann.revise(path, adopted).body == previewed.body
   })
 }
 
@@ -413,10 +410,8 @@ test "a proposal has to name the bundle's developers, and its present revision" 
   with_server(() => {
     pair = set_up_pair()
     (bo, path) = (pair.bo, pair.draft())
-    greedy = at_revision(1).put("shares", raw("\{\"{bo.id}\":10000}")).finish()
-    expect refusal(bo.client.post("{path}/proposal", greedy)) == "422 wrong_developers"
-    late = at_revision(0).put("shares", pair.shares(1)).finish()
-    expect refusal(bo.client.post("{path}/proposal", late)) == "409 stale_revision"
+    expect refusal(bo.propose(path, 1, Map.of_pairs([(bo.id, 10_000)]))) == "422 wrong_developers"
+    expect refusal(bo.propose(path, 0, pair.shares(1))) == "409 stale_revision"
   })
 }
 
@@ -457,9 +452,9 @@ test "staff launch a bundle once everyone's conditions hold together" {
 test "a member of staff may launch until they're dismissed" {
   with_server(() => {
     (pair, boss, sam) = (set_up_pair(), log_in("boss"), sign_up("sam"))
-    _ = boss.client.put("/staff/{sam.id}", "")
+    _ = boss.appoint(sam.id)
     expect sam.launch(pair.agree(), 1).status() == 200
-    _ = boss.client.delete("/staff/{sam.id}")
+    _ = boss.dismiss(sam.id)
     expect sam.launch(pair.agree(), 1).status() == 403
   })
 }
@@ -468,31 +463,30 @@ test "no answer, revision or launch changes a bundle that has launched, ended or
   with_server(() => {
     pair = set_up_pair()
     (ann, bo, boss, path) = (pair.ann, pair.bo, log_in("boss"), pair.agree())
-    expect refusal(bo.client.post("{path}/cancel", "")) == "403 not_organizer"
+    expect refusal(bo.cancel(path)) == "403 not_organizer"
     closed = match each<bundle.Status>(:launched, :ended, :canceled) {
       :launched => boss.launch(path, 1)
       :ended => {
         _ = boss.launch(path, 1)
         bo.end(path)
       }
-      else => ann.client.post("{path}/cancel", "")
+      else => ann.cancel(path)
     }
 
     for reply in [
       bo.accept(path, 1),
       bo.set_minimum(path, 1, `{"USD":1,"JPY":1}`),
-      bo.client.post("{path}/proposal", at_revision(1).put("shares", pair.shares(1)).finish()),
-      bo.client.delete("{path}/answer"),
+      bo.propose(path, 1, pair.shares(1)),
+      bo.withdraw(path),
       ann.revise(path, at_revision(1)),
-      ann.client.post("{path}/cancel", ""),
+      ann.cancel(path),
       boss.launch(path, 1),
     ] {
       expect refusal(reply) == "409 closed"
     }
 
-    _ = bo.client.put("/games/{pair.kite}/prices", `{"prices":{"USD":1}}`)
-    kill()
-    start([])
+    bo.set_prices(pair.kite, `{"USD":1}`)
+    restart()
     cut = [price_change(pair.kite, "USD", 2500, 1), price_change(pair.kite, "JPY", 3000, none)]
     expect bo.client.get(path).body
       == closed.body.replace(`"price_changes":[]`, "\"price_changes\":{json.encode(cut)}")
@@ -505,7 +499,7 @@ test "of a launch, a withdrawal and a revision at once, a launch excludes the ot
     (boss, path) = (log_in("boss"), pair.agree())
     statuses = simulate(only: [], () => tasks.map_index(3, i => match i {
       0 => boss.launch(path, 1).status()
-      1 => pair.bo.client.delete("{path}/answer").status()
+      1 => pair.bo.withdraw(path).status()
       else => pair.ann.revise(path, at_revision(1).put("discount", 9000)).status()
     }))
 
@@ -570,8 +564,8 @@ test "payouts follow the exact scaled shares, even near the largest price" {
     expect (quote.int_at("price"), quote.int_at("fee")) == (150_000_000, 45_000_000)
     expect [ann, bo].map(it => quote.int_at("payouts.{it.id}")) == [5_250_000, 99_750_000]
 
-    previewed = ann.client.post("{path}/preview", at_revision(1).finish())
-    proposed = ann.propose(path, shares)
+    previewed = ann.preview(path, at_revision(1))
+    proposed = ann.propose(path, 1, shares)
     expect proposed.int_at("developers.0.answer.conditions.3.lowest") == 3_866_279
     for shown in [drafted, previewed, ann.revise(path, at_revision(1))] {
       expect earnings_of(shown, 0).1 == 3_866_279
@@ -604,7 +598,7 @@ test "a cheap collection's saving isn't charged back through another edition of 
     complete = ann.add_game("Moss Complete", `{"USD":3000}`, [parts[0], parts[2], parts[3]])
     shares = Map.of_pairs([(ann.id, 10_000)])
     body = BundleBody { games: [duo, complete], currencies: ["USD"], discount: 0, shares }
-    path = "/bundles/{ann.post_bundle(body).text_at("id")}"
+    path = path_of(ann.post_bundle(body))
     expect ann.quote(path, "USD", parts).int_at("price") == 0
     expect ann.quote(path, "USD", []).int_at("price") == 3200
   })
@@ -620,10 +614,10 @@ test "a developer is shown which of their games a buyer can get for nothing" {
     drafted = ann.post_bundle(body)
     expect earnings_of(drafted, 0) == (735, 64, "[]")
 
-    path = "/bundles/{drafted.text_at("id")}"
-    _ = ann.client.put("/games/{deluxe}/prices", `{"prices":{"USD":1000}}`)
+    path = path_of(drafted)
+    ann.set_prices(deluxe, `{"USD":1000}`)
     expect earnings_of(ann.client.get(path), 0) == (735, 64, "[]")
-    previewed = ann.client.post("{path}/preview", at_revision(1).finish())
+    previewed = ann.preview(path, at_revision(1))
     for shown in [previewed, ann.revise(path, at_revision(1))] {
       expect earnings_of(shown, 0) == (700, 700, json.encode([deluxe]))
       expect earnings_of(shown, 1) == (700, 700, "[]")
@@ -640,7 +634,7 @@ test "an edition that costs no more than its parts is free to their owners, what
     pair = set_up_pair()
     (ann, path) = (pair.ann, pair.draft())
     expect consents(ann.set_minimum(path, 1, `{"USD":500,"JPY":0}`)) == "false false"
-    _ = ann.client.put("/games/{pair.deluxe}/prices", `{"prices":{"USD":1000,"JPY":1700}}`)
+    ann.set_prices(pair.deluxe, `{"USD":1000,"JPY":1700}`)
     expect consents(ann.revise(path, at_revision(1))) == "true false"
 
     upgrade = ann.quote(path, "USD", [pair.base, pair.kite])
@@ -702,7 +696,7 @@ test "a bundle shows which prices have changed in the catalog, and can't launch 
       expect person.client.get("/bundles").json_at("bundles.0.prices_changed") == "true"
     }
 
-    previewed = ann.client.post("{path}/preview", at_revision(1).finish())
+    previewed = ann.preview(path, at_revision(1))
     expect previewed.json_at("price_changes") == "[]"
     expect refusal(trio.boss.launch(path, 1)) == "409 prices_changed"
     expect refusal(trio.boss.launch(path, 2)) == "409 stale_revision"
@@ -769,7 +763,7 @@ test "a launch that races a change of price is refused, or comes before it" {
     [launched, _] = simulate(only: [], () => tasks.map_index(2, i => if i == 0 {
       trio.boss.launch(path, 1)
     } else {
-      trio.bo.client.put("/games/{trio.kite}/prices", `{"prices":{"USD":499}}`)
+      trio.bo.put_prices(trio.kite, `{"USD":499}`)
     })) else panic("there are two replies")
 
     status = trio.ann.client.get(path).text_at("status")
@@ -798,8 +792,7 @@ test "a developer ends a launched bundle, which keeps its terms, answers and app
     expect bo.end(path).status() == 200
     expect refusal(ann.end(path)) == "409 not_launched"
 
-    kill()
-    start([])
+    restart()
     ended = ann.client.get(path)
     expect ended.text_at("status") == "ended" and ended.text_at("ending.by") == bo.id
     expect ended.text_at("ending.at") > ended.text_at("approval.at")
@@ -830,7 +823,7 @@ test "a bundle that never launched can't be ended" {
     trio = set_up_trio()
     path = trio.agree()
     expect refusal(trio.ann.end(path)) == "409 not_launched"
-    _ = trio.ann.client.post("{path}/cancel", "")
+    _ = trio.ann.cancel(path)
     expect refusal(trio.boss.end(path)) == "409 not_launched"
   })
 }
@@ -854,8 +847,7 @@ test "a replacement reprices a launched bundle, which stays on sale until the ne
     expect bo.accept(next, 1).int_at("developers.1.answer.revision") == 1
     wait(1m)
     expect boss.launch(next, 1).status() == 200
-    kill()
-    start([])
+    restart()
     (ended, launched) = (bo.client.get(path), bo.client.get(next))
     expect ended.text_at("status") == "ended" and ended.text_at("ending.by") == boss.id
     expect ended.json_at("ending") == launched.json_at("approval")
@@ -985,7 +977,7 @@ test "a bundle has one replacement at a time, which can be replaced in turn" {
     expect [0, 1].map(d => earnings_of(first, d)) == [(1102, 1102, "[]"), (1102, 945, "[]")]
     expect refusal(ann.replace(path, at_revision(1))) == "409 has_replacement"
 
-    expect linked(ann.client.post("{path_of(first)}/cancel", ""), "replaces") == path
+    expect linked(ann.cancel(path_of(first)), "replaces") == path
     shown = ann.client.get(path)
     expect shown.text_at("status") == "launched" and linked(shown, "replacement") is none
     second = ann.replace(path, at_revision(1).put("discount", 1000))
@@ -1048,13 +1040,13 @@ test "a bundle and its replacement name each other only to those who may see bot
       expect linked(person.client.get(next), "replaces") == path
     }
 
-    previewed = cy.client.post("{next}/preview", at_revision(1).finish())
+    previewed = cy.preview(next, at_revision(1))
     for shown in [cy.client.get(next), previewed, cy.accept(next, 1)] {
       expect shown.status() == 200 and linked(shown, "replaces") is none
     }
 
     expect linked(bo.end(path), "replacement") is none
-    _ = trio.boss.client.put("/staff/{cy.id}", "")
+    _ = trio.boss.appoint(cy.id)
     expect linked(cy.accept(next, 1), "replaces") == path
   })
 }
@@ -1084,7 +1076,7 @@ test "a developer who ends a bundle withdraws from its replacement, even if they
   with_server(() => {
     trio = set_up_trio()
     (ann, bo, path) = (trio.ann, trio.bo, trio.launch())
-    if each(false, true) { _ = trio.boss.client.put("/staff/{bo.id}", "") }
+    if each(false, true) { _ = trio.boss.appoint(bo.id) }
     drafted = ann.replace(path, at_revision(1))
     next = path_of(drafted)
     expect drafted.text_at("status") == "ready"
@@ -1102,7 +1094,7 @@ test "staff with no game in a bundle change no answer by ending it" {
   with_server(() => {
     trio = set_up_trio()
     (ann, cy, path) = (trio.ann, trio.cy, trio.launch())
-    _ = trio.boss.client.put("/staff/{cy.id}", "")
+    _ = trio.boss.appoint(cy.id)
     is_in_replacement = each(false, true)
     changes = if is_in_replacement { trio.with_partner(cy, trio.reed) } else { at_revision(1) }
     next = path_of(ann.replace(path, changes))
@@ -1116,7 +1108,7 @@ test "a member of staff who launches a replacement of their own bundle keeps the
   with_server(() => {
     trio = set_up_trio()
     (bo, path) = (trio.bo, trio.launch())
-    _ = trio.boss.client.put("/staff/{bo.id}", "")
+    _ = trio.boss.appoint(bo.id)
     expect consents(bo.launch(path_of(trio.ann.replace(path, at_revision(1))), 1)) == "true true"
     expect bo.client.get(path).text_at("ending.by") == bo.id
   })
@@ -1125,7 +1117,7 @@ test "a member of staff who launches a replacement of their own bundle keeps the
 // Has Ann cancel the bundle's open replacement, and draft another with these changes.
 fn Trio.replace_again(self, path: Str, take changes: json.Writer) -> Reply {
   open = linked(@ann.client.get(path), "replacement") else panic("it has a replacement")
-  expect @ann.client.post("{open}/cancel", "").status() == 200
+  expect @ann.cancel(open).status() == 200
   @ann.replace(path, changes)
 }
 
@@ -1143,8 +1135,7 @@ test "canceling a replacement and drafting another doesn't undo a higher minimum
       else => expect trio.replace_again(path, trio.with_partner(trio.cy, trio.reed)).status() == 201
     }
 
-    kill()
-    start([])
+    restart()
     again = trio.replace_again(path, at_revision(1))
     expect consents(again) == "true false" and again.int_at("developers.1.answer.revision") == 0
     expect again.json_at("developers.1.answer.unmet")
@@ -1158,7 +1149,7 @@ test "nor does it undo a withdrawal" {
   with_server(() => {
     trio = set_up_trio()
     (bo, path) = (trio.bo, trio.launch())
-    _ = bo.client.delete("{path_of(trio.ann.replace(path, at_revision(1)))}/answer")
+    _ = bo.withdraw(path_of(trio.ann.replace(path, at_revision(1))))
     again = trio.replace_again(path, at_revision(1))
     expect answered(again) == "true false"
 
@@ -1177,8 +1168,7 @@ test "a withdrawal from a replacement that was just canceled binds the next one"
     expect bo.client.get(first).body == canceled.body and answered(canceled) == "true true"
     expect bo.client.get(path).text_at("status") == "launched"
 
-    kill()
-    start([])
+    restart()
     next = ann.replace(path, at_revision(1))
     expect next.text_at("status") == "gathering" and answered(next) == "true false"
     expect bo.accept(path_of(next), 1).text_at("status") == "ready"
@@ -1268,8 +1258,7 @@ test "a developer who ends a bundle second still withdraws from its open replace
       expect again.status() == 200 and again.body == ended.body
     }
 
-    kill()
-    start([])
+    restart()
     shown = ann.client.get(next)
     expect shown.text_at("status") == "gathering" and answered(shown) == "true false"
     expect refusal(boss.launch(next, 1)) == "409 no_consent"
@@ -1285,14 +1274,14 @@ test "a developer who ends a bundle second still withdraws from its open replace
 test "a second ending is refused unless its sender has a game in both bundles" {
   with_launched_bundle((trio, path) => {
     (ann, cy) = (trio.ann, trio.cy)
-    _ = trio.boss.client.put("/staff/{cy.id}", "")
+    _ = trio.boss.appoint(cy.id)
     next = path_of(ann.replace(path, trio.with_partner(cy, trio.reed).put("currencies", ["USD"])))
     _ = trio.boss.end(path)
     accepted = cy.accept(next, 1)
     for person in [trio.bo, cy] { expect refusal(person.end(path)) == "409 not_launched" }
     expect cy.client.get(next).body == accepted.body
 
-    expect ann.client.post("{next}/cancel", "").status() == 200
+    expect ann.cancel(next).status() == 200
     expect refusal(ann.end(path)) == "409 not_launched"
   })
 }
@@ -1312,7 +1301,7 @@ fn Trio.propose_more_for_cy(self) -> Reply {
   (games, shares) = ([@moss, @kite, @reed], @shares(4000, 4000, 2000))
   path = path_of(@ann.post_bundle(BundleBody { games, currencies: ["USD"], shares }))
   for person in [@ann, @cy] { _ = person.accept(path, 1) }
-  @bo.propose(path, @shares(3000, 4000, 3000))
+  @bo.propose(path, 1, @shares(3000, 4000, 3000))
 }
 
 fn share_for(person: Person, share: Int) -> Text {
@@ -1323,8 +1312,7 @@ test "a proposal of more for another developer isn't consent to the present shar
   with_server(() => {
     trio = set_up_trio()
     path = path_of(trio.propose_more_for_cy())
-    kill()
-    start([])
+    restart()
     shown = trio.bo.client.get(path)
     expect shown.text_at("status") == "gathering"
     expect shown.json_at("developers.1.answer.unmet") == "[{share_for(trio.cy, 3000)}]"
@@ -1357,16 +1345,17 @@ test "a later proposal takes the place of what an earlier one asked for others" 
   with_server(() => {
     trio = set_up_trio()
     path = path_of(trio.propose_more_for_cy())
-    expect trio.bo.propose(path, trio.shares(4500, 3000, 2500)).json_at("developers.1.answer.unmet")
+    expect trio.bo.propose(path, 1, trio.shares(4500, 3000, 2500))
+        .json_at("developers.1.answer.unmet")
       == "[{share_for(trio.ann, 4500)},{share_for(trio.cy, 2500)}]"
-    expect trio.bo.propose(path, trio.shares(4000, 4000, 2000)).text_at("status") == "ready"
+    expect trio.bo.propose(path, 1, trio.shares(4000, 4000, 2000)).text_at("status") == "ready"
   })
 }
 
 test "canceling a replacement and drafting another doesn't undo a proposal for another" {
   with_launched_bundle((trio, path) => {
     first = path_of(trio.ann.replace(path, at_revision(1)))
-    _ = trio.bo.propose(first, Map.of_pairs([(trio.ann.id, 6000), (trio.bo.id, 4000)]))
+    _ = trio.bo.propose(first, 1, Map.of_pairs([(trio.ann.id, 6000), (trio.bo.id, 4000)]))
     again = trio.replace_again(path, at_revision(1))
     expect again.json_at("developers.1.answer.unmet") == "[{share_for(trio.ann, 6000)}]"
   })
@@ -1448,7 +1437,7 @@ test "a replacement that is sent again under its key gets the first response" {
   with_server(() => {
     trio = set_up_trio()
     path = trio.launch()
-    retrying = Person { ..trio.ann, client: trio.ann.client.with_header("idempotency-key", "k") }
+    retrying = trio.ann.retrying()
     first = retrying.replace(path, at_revision(1))
     expect first.status() == 201 and retrying.replace(path, at_revision(1)).body == first.body
   })
@@ -1465,13 +1454,10 @@ test "a new password shuts out whoever had the old one, or a token" {
     changed = ann.change_password("ann password", "only I know this")
     expect changed.status() == 200
     renewed = as_user("ann").with_header("authorization", "Bearer {changed.text_at("token")}")
-    if each(false, true) {
-      kill()
-      start([])
-    }
+    if each(false, true) { restart() }
 
     expect not ann.is_signed_in() and not thief.is_signed_in() and pair.bo.is_signed_in()
-    expect thief.client.delete("{path}/answer").status() == 401
+    expect thief.withdraw(path).status() == 401
     expect send_login("/login", "ann", "ann password").status() == 401
     expect send_login("/login", "ann", "only I know this").status() == 200
     expect consents(renewed.get(path)) == "true true"
@@ -1503,8 +1489,7 @@ test "an admin's new password outlasts a restart with the old settings" {
   with_server(() => {
     dee = join("dee")
     expect log_in("boss").change_password("boss password", "only I know this").status() == 200
-    kill()
-    start([])
+    restart()
     expect send_login("/login", "boss", "boss password").status() == 401
     boss = as_user("boss").with_login(send_login("/login", "boss", "only I know this"))
     expect boss.put("/staff/{dee.id}", "").status() == 204
@@ -1548,7 +1533,7 @@ test "of two new passwords that are sent at once, just one is set" {
 fn Pair.drop(self, cy: Person, cys_game: Text) -> Text {
   shares = Map.of_pairs([(@ann.id, 4000), (@bo.id, 3000), (cy.id, 3000)])
   drafted = @ann.post_bundle(BundleBody { games: [@deluxe, @kite, cys_game], shares })
-  path = "/bundles/{drafted.text_at("id")}"
+  path = path_of(drafted)
   expect cy.accept(path, 1).status() == 200
   without = at_revision(1).put("games", @body().games).put("shares", @shares(4000))
   expect @ann.revise(path, without).status() == 201
@@ -1582,14 +1567,14 @@ test "to an outsider or a dropped developer, a bundle looks just like one that d
     (pair, boss, cy, sam) = (set_up_pair(), log_in("boss"), sign_up("cy"), sign_up("sam"))
     outsiders = [cy.client, sign_up("di").client, sam.client, anonymous()]
     path = pair.drop(cy, cy.add_game("Fern", `{"USD":700,"JPY":800}`))
-    _ = boss.client.put("/staff/{sam.id}", "")
+    _ = boss.appoint(sam.id)
     expect sam.client.get(path).status() == 200
-    _ = boss.client.delete("/staff/{sam.id}")
+    _ = boss.dismiss(sam.id)
     match each(bundle.Status.all) {
-      :gathering => expect pair.bo.client.delete("{path}/answer").status() == 200
+      :gathering => expect pair.bo.withdraw(path).status() == 200
       :ready => {}
       :launched => expect boss.launch(path, 2).status() == 200
-      :canceled => expect pair.ann.client.post("{path}/cancel", "").status() == 200
+      :canceled => expect pair.ann.cancel(path).status() == 200
       :ended => expect boss.launch(path, 2).status() == 200 and boss.end(path).status() == 200
     }
 
@@ -1651,7 +1636,7 @@ test "a dropped developer's retry gets their old reply, and saves nothing" {
   with_server(() => {
     pair = set_up_pair()
     (ann, path) = (pair.ann, pair.draft())
-    bo = Person { ..pair.bo, client: pair.bo.client.with_header("idempotency-key", "k") }
+    bo = pair.bo.retrying()
     accepted = bo.accept(path, 1)
     only_ann = at_revision(1).put("games", [pair.base]).put("shares", raw("\{\"{ann.id}\":10000}"))
     expect ann.revise(path, only_ann).status() == 201
@@ -1677,9 +1662,9 @@ test "no reply tells an outsider that a bundle was drafted" {
       worlds.secretly(owner: ann.client, outsiders: [cy.client], () => ann.post_bundle(body))
 
     // It can't make up these bodies by itself.
-    path = "/bundles/{drafted.text_at("id")}"
+    path = path_of(drafted)
     _ = cy.revise(path, at_revision(1).put("shares", shares))
-    _ = cy.client.post("{path}/proposal", at_revision(1).put("shares", shares).finish())
+    _ = cy.propose(path, 1, shares)
     _ = cy.set_minimum(path, 1, `{"USD":1}`)
     _ = cy.end(path)
     _ = cy.replace(path, at_revision(1).put("shares", shares))
@@ -1696,31 +1681,29 @@ fn set_up_customer(name: Str) -> Customer {
   other = partner.add_game("{name} partner's game", `{"USD":700,"JPY":800}`)
   base = owner.add_game("{name} game", `{"USD":1000}`)
   edition = owner.add_game("{name} edition", `{"USD":1500,"JPY":2000}`, [base])
-  expect owner.client.put("/games/{base}/prices", `{"prices":{"USD":900,"JPY":1100}}`).status()
-    == 200
+  owner.set_prices(base, `{"USD":900,"JPY":1100}`)
   body = BundleBody {
     title: "{name} bundle",
     games: [edition, other],
     shares: Map.of_pairs([(owner.id, 6000), (partner.id, 4000)]),
   }
 
-  path = "/bundles/{owner.post_bundle(body).text_at("id")}"
+  path = path_of(owner.post_bundle(body))
   minimum = `{"revision":1,"minimums":{"USD":100,"JPY":100},"share":100}`
   expect owner.client.post("{path}/minimum", minimum).status() == 200
-  proposal = at_revision(1).put("shares", body.shares).finish()
-  expect partner.client.post("{path}/proposal", proposal).status() == 200
+  expect partner.propose(path, 1, body.shares).status() == 200
   expect owner.accept(path, 1).status() == 200
   changes = at_revision(1)
     .put("games", body.games)
     .put("currencies", body.currencies)
     .put("discount", 1000)
     .put("shares", body.shares)
-  expect owner.client.post("{path}/preview", changes.finish()).status() == 200
+  expect owner.preview(path, changes).status() == 200
   expect owner.revise(path, changes).status() == 201
   expect owner.quote(path, "USD", [base, edition]).status() == 200
 
   boss = log_in("boss")
-  launched = "/bundles/{owner.post_bundle(body).text_at("id")}"
+  launched = path_of(owner.post_bundle(body))
   for person in [owner, partner] { expect person.accept(launched, 1).status() == 200 }
   expect boss.launch(launched, 1).status() == 200
   replacement = owner.replace(launched, at_revision(1))
@@ -1932,7 +1915,7 @@ fn Pair.send(
     }
     :withdraw(who) => {
       _ = next.stated.swap_remove(@person(who).id)
-      @person(who).client.delete("{path}/answer")
+      @person(who).withdraw(path)
     }
     :revise(change) => {
       next.plan = @changed(next.plan, change)
@@ -2082,10 +2065,7 @@ fn take_steps(steps: [Step]) {
           scene.kite_price += nudge * 100
           pair.bo.set_prices(pair.kite, "\{\"USD\":{scene.kite_price},\"JPY\":3000}")
         }
-        :crash => {
-          kill()
-          start([])
-        }
+        :crash => restart()
         :withdraw_late(who) => scene.withdraw_late(pair.person(who))
         :end(who) => scene.end(pair.person(who))
         :replace(change) => scene.replace(pair, change)

@@ -1,12 +1,18 @@
 // The server that the scenes run, its members, and the requests that they send. A scene is a test
 // that runs the real server on a simulated network, disk and clock.
 import json
-import server/scenarios { Reply, TestClient, anonymous, as_user }
+import server/scenarios { Reply, TestClient, anonymous, as_user, kill, start }
 import ../main
 
 pub const admin_settings: [Str] = ["ADMIN_NAME=boss", "ADMIN_PASSWORD=boss password"]
 
 pub fn with_server(scene: fn()) { scenarios.run(main.main, settings: admin_settings, scene) }
+
+// Kills the server, and starts it again on the same disk.
+pub fn restart() {
+  kill()
+  start([])
+}
 
 pub data Person { id: Text, client: TestClient }
 
@@ -41,6 +47,15 @@ pub fn Person.is_signed_in(self) -> Bool {
   status == 200
 }
 
+// The same person, who now sends each request under one `Idempotency-Key`.
+pub fn Person.retrying(self) -> Person {
+  Person { ..self, client: @client.with_header("idempotency-key", "k") }
+}
+
+pub fn Person.appoint(self, id: Str) -> Reply { @client.put("/staff/{id}", "") }
+
+pub fn Person.dismiss(self, id: Str) -> Reply { @client.delete("/staff/{id}") }
+
 pub fn Person.admit(self, id: Str) -> Reply { @client.put("/developers/{id}", "") }
 
 pub fn Person.take_back(self, id: Str) -> Reply { @client.delete("/developers/{id}") }
@@ -60,9 +75,12 @@ pub fn Person.add_game(self, title: Str, prices: Str, includes: [Text] = []) -> 
   @post_game(title, prices, includes).text_at("id")
 }
 
+pub fn Person.put_prices(self, game: Str, prices: Str) -> Reply {
+  @client.put("/games/{game}/prices", json.object().put("prices", raw(prices)).finish())
+}
+
 pub fn Person.set_prices(self, game: Str, prices: Str) {
-  body = json.object().put("prices", raw(prices)).finish()
-  expect @client.put("/games/{game}/prices", body).status() == 200
+  expect @put_prices(game, prices).status() == 200
 }
 
 pub data BundleBody is json.Json {
@@ -87,14 +105,18 @@ pub fn Person.set_minimum(self, path: Str, revision: Int, minimums: Str) -> Repl
   @client.post("{path}/minimum", at_revision(revision).put("minimums", raw(minimums)).finish())
 }
 
-pub fn Person.propose(self, path: Str, shares: Map<Text, Int>) -> Reply {
-  @client.post("{path}/proposal", at_revision(1).put("shares", shares).finish())
+pub fn Person.propose(self, path: Str, revision: Int, shares: Map<Text, Int>) -> Reply {
+  @client.post("{path}/proposal", at_revision(revision).put("shares", shares).finish())
 }
 
 pub fn Person.withdraw(self, path: Str) -> Reply { @client.delete("{path}/answer") }
 
 pub fn Person.revise(self, path: Str, take changes: json.Writer) -> Reply {
   @client.post("{path}/revisions", changes.finish())
+}
+
+pub fn Person.preview(self, path: Str, take changes: json.Writer) -> Reply {
+  @client.post("{path}/preview", changes.finish())
 }
 
 pub fn Person.cancel(self, path: Str) -> Reply { @client.post("{path}/cancel", "") }
