@@ -11,9 +11,10 @@ import ./money { Price, Share }
 import ./plain_model { Model }
 import ./samples
 import ./terms { Plan }
+import ./scenes/catalogs { Pair, Trio, set_up_pair, set_up_trio }
 import ./scenes/people {
-  BundleBody, Person, admin_settings, at_revision, join, log_in, raw, restart, send_login, sign_up,
-  with_server,
+  BundleBody, Person, admin_settings, agree, at_revision, changed_to, join, log_in, raw, reshared,
+  restart, send_login, shares_of, sign_up, with_server,
 }
 import ./scenes/replies {
   answered, consents, earnings_of, linked, path_of, price_change, refusal, status_and_price,
@@ -92,32 +93,10 @@ test "only an admin appoints and dismisses staff" {
   })
 }
 
-// Ann has a game and an edition that includes it, and Bo has one game.
-data Pair { ann: Person, bo: Person, base: Text, deluxe: Text, kite: Text }
-
-fn set_up_pair() -> Pair {
-  (ann, bo) = (sign_up("ann"), sign_up("bo"))
-  base = ann.add_game("Moss", `{"USD":1000,"JPY":1200,"EUR":900}`)
-  deluxe = ann.add_game("Moss Deluxe", `{"USD":1500,"JPY":1700,"EUR":1400}`, [base])
-  kite = bo.add_game("Kite", `{"USD":2500,"JPY":3000,"EUR":2400}`)
-  Pair { ann, bo, base, deluxe, kite }
-}
-
-fn Pair.shares(self, anns: Int) -> Map<Text, Int> {
-  Map.of_pairs([(@ann.id, anns), (@bo.id, 10_000 - anns)])
-}
-
-fn Pair.body(self) -> BundleBody {
-  BundleBody { games: [@deluxe, @kite], shares: @shares(4000) }
-}
-
-// Has Ann draft the bundle, and returns its path.
-fn Pair.draft(self) -> Text { path_of(@ann.post_bundle(@body())) }
-
 test "a draft shows each developer's lowest payout in each currency, and the buyer who causes it" {
   with_server(() => {
     pair = set_up_pair()
-    shown = pair.bo.client.get(pair.draft())
+    shown = pair.bo.client.get(pair.ann.draft(pair.body()))
     expect shown.int_at("contents.size") == 3
     expect shown.json_at("prices.0") == `{"currency":"USD","subtotal":4000,"price":3200,"fee":960}`
 
@@ -136,7 +115,7 @@ test "a draft shows each developer's lowest payout in each currency, and the buy
 test "the store's fee is a setting" {
   scenarios.run(main, settings: admin_settings + ["STORE_FEE=1250"], () => {
     pair = set_up_pair()
-    expect pair.ann.client.get(pair.draft()).int_at("prices.0.fee") == 400
+    expect pair.ann.client.get(pair.ann.draft(pair.body())).int_at("prices.0.fee") == 400
   })
 }
 
@@ -150,8 +129,8 @@ test "a draft that can't be sold is refused" {
       BundleBody { ..body, games: List.filled_by(11, i => "{i}") },
       BundleBody { ..body, currencies: ["USD", "USD"] },
       BundleBody { ..body, discount: 10_001 },
-      BundleBody { ..body, shares: pair.shares(0) },
-      BundleBody { ..body, shares: Map.of_pairs([(ann.id, 5000), (pair.bo.id, 5001)]) },
+      BundleBody { ..body, shares: shares_of([(ann, 0), (pair.bo, 10_000)]) },
+      BundleBody { ..body, shares: shares_of([(ann, 5000), (pair.bo, 5001)]) },
     ] {
       expect ann.post_bundle(invalid).status() == 400
     }
@@ -222,7 +201,8 @@ test "staff and admins need admission too, and may admit themselves" {
 test "taking admission back stops new games and bundles, and nothing else" {
   with_server(() => {
     (pair, boss) = (set_up_pair(), log_in("boss"))
-    (ann, bo, path) = (pair.ann, pair.bo, pair.agree())
+    (ann, bo) = (pair.ann, pair.bo)
+    path = agree([ann, bo], pair.body())
     for person in [ann, bo] { expect boss.take_back(person.id).status() == 204 }
     restart()
     expect_not_admitted(bo, pair)
@@ -259,7 +239,7 @@ test "a game or a draft that races the end of an admission is either saved or re
 test "only a bundle's developers and staff see it" {
   with_server(() => {
     pair = set_up_pair()
-    path = pair.draft()
+    path = pair.ann.draft(pair.body())
     for person in [pair.ann, pair.bo, log_in("boss")] {
       expect person.client.get(path).status() == 200
       expect person.client.get("/bundles").int_at("bundles.size") == 1
@@ -274,7 +254,8 @@ test "only a bundle's developers and staff see it" {
 test "developers accept, set a minimum or withdraw, and are shown what isn't met" {
   with_server(() => {
     pair = set_up_pair()
-    (ann, bo, path) = (pair.ann, pair.bo, pair.draft())
+    (ann, bo) = (pair.ann, pair.bo)
+    path = ann.draft(pair.body())
     expect consents(ann.accept(path, 1)) == "true false"
 
     unmet = bo.set_minimum(path, 1, `{"USD":1344,"JPY":1580}`)
@@ -289,7 +270,7 @@ test "developers accept, set a minimum or withdraw, and are shown what isn't met
 test "an answer has to come from a developer of the bundle, and fit its terms" {
   with_server(() => {
     pair = set_up_pair()
-    path = pair.draft()
+    path = pair.ann.draft(pair.body())
     expect sign_up("cy").accept(path, 1).status() == 404
     expect log_in("boss").accept(path, 1).status() == 404
     expect refusal(pair.bo.accept(path, 2)) == "409 stale_revision"
@@ -301,13 +282,12 @@ test "an answer has to come from a developer of the bundle, and fit its terms" {
 test "a revision keeps the consent of those whose conditions still hold" {
   with_server(() => {
     pair = set_up_pair()
-    (ann, bo, path) = (pair.ann, pair.bo, pair.draft())
+    (ann, bo) = (pair.ann, pair.bo)
+    path = ann.draft(pair.body())
     _ = ann.accept(path, 1)
     _ = bo.set_minimum(path, 1, `{"USD":1200,"JPY":1400}`)
-    expect consents(ann.revise(path, at_revision(1).put("shares", pair.shares(4500))))
-      == "true true"
-    expect consents(ann.revise(path, at_revision(2).put("shares", pair.shares(5000))))
-      == "true false"
+    expect consents(ann.revise(path, reshared(1, [(ann, 4500), (bo, 5500)]))) == "true true"
+    expect consents(ann.revise(path, reshared(2, [(ann, 5000), (bo, 5000)]))) == "true false"
     expect consents(ann.revise(path, at_revision(3).put("discount", 1000))) == "true true"
 
     in_euros = ann.revise(path, at_revision(4).put("currencies", raw(`["USD","EUR"]`)))
@@ -319,8 +299,8 @@ test "a revision keeps the consent of those whose conditions still hold" {
 test "new prices reach a bundle only by a revision, which checks everyone's conditions" {
   with_server(() => {
     pair = set_up_pair()
-    (ann, bo, path) = (pair.ann, pair.bo, pair.draft())
-    for person in [ann, bo] { _ = person.accept(path, 1) }
+    (ann, bo) = (pair.ann, pair.bo)
+    path = agree([ann, bo], pair.body())
     bo.set_prices(pair.kite, `{"USD":2500,"JPY":300}`)
     expect consents(ann.client.get(path)) == "true true"
     expect consents(ann.revise(path, at_revision(1))) == "false false"
@@ -330,14 +310,15 @@ test "new prices reach a bundle only by a revision, which checks everyone's cond
 test "only the organizer revises, and a developer who is dropped loses sight of the bundle" {
   with_server(() => {
     pair = set_up_pair()
-    (ann, bo, path) = (pair.ann, pair.bo, pair.draft())
+    (ann, bo) = (pair.ann, pair.bo)
+    path = ann.draft(pair.body())
     expect refusal(bo.revise(path, at_revision(1))) == "403 not_organizer"
-    only_bo = at_revision(1).put("games", [pair.kite]).put("shares", raw("\{\"{bo.id}\":10000}"))
+    only_bo = reshared(1, [(bo, 10_000)]).put("games", [pair.kite])
     expect refusal(bo.preview(path, only_bo)) == "422 no_own_game"
     expect refusal(ann.revise(path, only_bo)) == "422 no_own_game"
 
     _ = bo.accept(path, 1)
-    only_ann = at_revision(1).put("games", [pair.base]).put("shares", raw("\{\"{ann.id}\":10000}"))
+    only_ann = reshared(1, [(ann, 10_000)]).put("games", [pair.base])
     expect ann.revise(path, only_ann).status() == 201
     expect bo.client.get(path).status() == 404
     expect bo.client.get("/bundles").int_at("bundles.size") == 0
@@ -347,7 +328,7 @@ test "only the organizer revises, and a developer who is dropped loses sight of 
 test "of two revisions that are sent at once, one is refused" {
   with_server(() => {
     pair = set_up_pair()
-    path = pair.draft()
+    path = pair.ann.draft(pair.body())
     statuses = simulate(only: [], () => {
       tasks.map_index(
         2,
@@ -364,8 +345,8 @@ test "of two revisions that are sent at once, one is refused" {
 test "an acceptance that races a worse revision never counts for it" {
   with_server(() => {
     pair = set_up_pair()
-    path = pair.draft()
-    worse = at_revision(1).put("shares", pair.shares(9000))
+    path = pair.ann.draft(pair.body())
+    worse = reshared(1, [(pair.ann, 9000), (pair.bo, 1000)])
     _ = simulate(only: [], () => tasks.map_index(2, i => {
       if i == 0 { pair.bo.accept(path, 1) } else { pair.ann.revise(path, worse) }
     }))
@@ -378,7 +359,7 @@ test "an acceptance that races a worse revision never counts for it" {
 test "a revision that is sent again under its key gets the first response" {
   with_server(() => {
     pair = set_up_pair()
-    path = pair.draft()
+    path = pair.ann.draft(pair.body())
     retrying = pair.ann.retrying()
     for _ in 0..2 {
       expect retrying.revise(path, at_revision(1)).int_at("revision") == 2
@@ -389,9 +370,10 @@ test "a revision that is sent again under its key gets the first response" {
 test "a developer proposes shares, which anyone in the bundle can preview and the organizer adopts" {
   with_server(() => {
     pair = set_up_pair()
-    (ann, bo, path) = (pair.ann, pair.bo, pair.draft())
+    (ann, bo) = (pair.ann, pair.bo)
+    path = ann.draft(pair.body())
     _ = ann.set_minimum(path, 1, `{"USD":280,"JPY":280}`)
-    shares = pair.shares(3800)
+    shares = shares_of([(ann, 3800), (bo, 6200)])
     proposed = bo.propose(path, 1, shares)
     expect consents(proposed) == "true false"
     expect proposed.int_at("developers.1.share") == 6000
@@ -409,34 +391,30 @@ test "a developer proposes shares, which anyone in the bundle can preview and th
 test "a proposal has to name the bundle's developers, and its present revision" {
   with_server(() => {
     pair = set_up_pair()
-    (bo, path) = (pair.bo, pair.draft())
-    expect refusal(bo.propose(path, 1, Map.of_pairs([(bo.id, 10_000)]))) == "422 wrong_developers"
-    expect refusal(bo.propose(path, 0, pair.shares(1))) == "409 stale_revision"
+    bo = pair.bo
+    path = pair.ann.draft(pair.body())
+    expect refusal(bo.propose(path, 1, shares_of([(bo, 10_000)]))) == "422 wrong_developers"
+    expect refusal(bo.propose(path, 0, shares_of([(pair.ann, 1), (bo, 9999)])))
+      == "409 stale_revision"
   })
-}
-
-// Drafts the bundle, and has both developers accept it.
-fn Pair.agree(self) -> Text {
-  path = @draft()
-  for person in [@ann, @bo] { _ = person.accept(path, 1) }
-  path
 }
 
 test "staff launch a bundle once everyone's conditions hold together" {
   with_server(() => {
     pair = set_up_pair()
-    (ann, bo, boss, path) = (pair.ann, pair.bo, log_in("boss"), pair.draft())
+    (ann, bo, boss) = (pair.ann, pair.bo, log_in("boss"))
+    path = ann.draft(pair.body())
     _ = ann.accept(path, 1)
     expect refusal(boss.launch(path, 1)) == "409 no_consent"
 
     // Each of these revisions suits one of them.
     _ = bo.set_minimum(path, 1, `{"USD":1500,"JPY":0}`)
     expect refusal(boss.launch(path, 1)) == "409 no_consent"
-    _ = ann.revise(path, at_revision(1).put("shares", pair.shares(3000)))
+    _ = ann.revise(path, reshared(1, [(ann, 3000), (bo, 7000)]))
     expect refusal(boss.launch(path, 2)) == "409 no_consent"
     expect boss.client.get("/bundles?status=ready").int_at("bundles.size") == 0
 
-    _ = ann.revise(path, at_revision(2).put("shares", pair.shares(4000)).put("discount", 1000))
+    _ = ann.revise(path, reshared(2, [(ann, 4000), (bo, 6000)]).put("discount", 1000))
     for person in [boss, bo] {
       expect person.client.get("/bundles?status=ready").int_at("bundles.size") == 1
       expect person.client.get("/bundles?status=gathering").int_at("bundles.size") == 0
@@ -453,16 +431,17 @@ test "a member of staff may launch until they're dismissed" {
   with_server(() => {
     (pair, boss, sam) = (set_up_pair(), log_in("boss"), sign_up("sam"))
     _ = boss.appoint(sam.id)
-    expect sam.launch(pair.agree(), 1).status() == 200
+    expect sam.launch(agree([pair.ann, pair.bo], pair.body()), 1).status() == 200
     _ = boss.dismiss(sam.id)
-    expect sam.launch(pair.agree(), 1).status() == 403
+    expect sam.launch(agree([pair.ann, pair.bo], pair.body()), 1).status() == 403
   })
 }
 
 test "no answer, revision or launch changes a bundle that has launched, ended or been canceled" {
   with_server(() => {
     pair = set_up_pair()
-    (ann, bo, boss, path) = (pair.ann, pair.bo, log_in("boss"), pair.agree())
+    (ann, bo, boss) = (pair.ann, pair.bo, log_in("boss"))
+    path = agree([ann, bo], pair.body())
     expect refusal(bo.cancel(path)) == "403 not_organizer"
     closed = match each<bundle.Status>(:launched, :ended, :canceled) {
       :launched => boss.launch(path, 1)
@@ -476,7 +455,7 @@ test "no answer, revision or launch changes a bundle that has launched, ended or
     for reply in [
       bo.accept(path, 1),
       bo.set_minimum(path, 1, `{"USD":1,"JPY":1}`),
-      bo.propose(path, 1, pair.shares(1)),
+      bo.propose(path, 1, shares_of([(ann, 1), (bo, 9999)])),
       bo.withdraw(path),
       ann.revise(path, at_revision(1)),
       ann.cancel(path),
@@ -495,8 +474,8 @@ test "no answer, revision or launch changes a bundle that has launched, ended or
 
 test "of a launch, a withdrawal and a revision at once, a launch excludes the others" {
   with_server(() => {
-    pair = set_up_pair()
-    (boss, path) = (log_in("boss"), pair.agree())
+    (pair, boss) = (set_up_pair(), log_in("boss"))
+    path = agree([pair.ann, pair.bo], pair.body())
     statuses = simulate(only: [], () => tasks.map_index(3, i => match i {
       0 => boss.launch(path, 1).status()
       1 => pair.bo.withdraw(path).status()
@@ -509,8 +488,8 @@ test "of a launch, a withdrawal and a revision at once, a launch excludes the ot
 
 test "whatever fails, an acknowledged answer is kept, and nothing launches without consent" {
   with_server(() => {
-    pair = set_up_pair()
-    (boss, path) = (log_in("boss"), pair.draft())
+    (pair, boss) = (set_up_pair(), log_in("boss"))
+    path = pair.ann.draft(pair.body())
     replies =
       simulate(() => [pair.ann.accept(path, 1), pair.bo.accept(path, 1), boss.launch(path, 1)])
 
@@ -529,7 +508,8 @@ test "whatever fails, an acknowledged answer is kept, and nothing launches witho
 test "a quote charges only for what the buyer lacks, and adds up" {
   with_server(() => {
     pair = set_up_pair()
-    (ann, boss, path) = (pair.ann, log_in("boss"), pair.agree())
+    (ann, boss) = (pair.ann, log_in("boss"))
+    path = agree([ann, pair.bo], pair.body())
     _ = boss.launch(path, 1)
     upgrade = boss.quote(path, "USD", [pair.base])
     expect upgrade.text_at("status") == "launched"
@@ -557,7 +537,7 @@ test "payouts follow the exact scaled shares, even near the largest price" {
       bo.add_game("Kite Deluxe", `{"IDR":900000000}`, bases[1..]),
     ]
 
-    shares = Map.of_pairs([(ann.id, 1000), (bo.id, 9000)])
+    shares = shares_of([(ann, 1000), (bo, 9000)])
     drafted = ann.post_bundle(BundleBody { games, currencies: ["IDR"], discount: 0, shares })
     path = path_of(drafted)
     quote = ann.quote(path, "IDR", bases)
@@ -580,9 +560,9 @@ test "a cent that two developers lose as much of goes to the one whose id sorts 
       [it.add_game("Large", `{"USD":3500}`), it.add_game("Small", `{"USD":2500}`)]
     })
 
-    shares = Map.of_pairs([(ann.id, 5000), (bo.id, 5000)])
+    shares = shares_of([(ann, 5000), (bo, 5000)])
     body = BundleBody { games, currencies: ["USD"], discount: 2500, shares }
-    quote = ann.quote(path_of(ann.post_bundle(body)), "USD", games[1..3])
+    quote = ann.quote(ann.draft(body), "USD", games[1..3])
     expect (quote.int_at("price"), quote.int_at("fee")) == (4500, 1350)
     expect [ann, bo].map(it => quote.int_at("payouts.{it.id}")) == [1838, 1312]
   })
@@ -596,9 +576,9 @@ test "a cheap collection's saving isn't charged back through another edition of 
 
     // This costs just what its three parts do, so it adds nothing to them.
     complete = ann.add_game("Moss Complete", `{"USD":3000}`, [parts[0], parts[2], parts[3]])
-    shares = Map.of_pairs([(ann.id, 10_000)])
+    shares = shares_of([(ann, 10_000)])
     body = BundleBody { games: [duo, complete], currencies: ["USD"], discount: 0, shares }
-    path = path_of(ann.post_bundle(body))
+    path = ann.draft(body)
     expect ann.quote(path, "USD", parts).int_at("price") == 0
     expect ann.quote(path, "USD", []).int_at("price") == 3200
   })
@@ -609,7 +589,7 @@ test "a developer is shown which of their games a buyer can get for nothing" {
     (ann, bo) = (sign_up("ann"), sign_up("bo"))
     (moss, kite) = (ann.add_game("Moss", `{"USD":1000}`), bo.add_game("Kite", `{"USD":1000}`))
     deluxe = ann.add_game("Moss Deluxe", `{"USD":1100}`, [moss])
-    shares = Map.of_pairs([(ann.id, 5000), (bo.id, 5000)])
+    shares = shares_of([(ann, 5000), (bo, 5000)])
     body = BundleBody { games: [deluxe, kite], currencies: ["USD"], discount: 0, shares }
     drafted = ann.post_bundle(body)
     expect earnings_of(drafted, 0) == (735, 64, "[]")
@@ -632,7 +612,8 @@ test "a developer is shown which of their games a buyer can get for nothing" {
 test "an edition that costs no more than its parts is free to their owners, whatever the minimum" {
   with_server(() => {
     pair = set_up_pair()
-    (ann, path) = (pair.ann, pair.draft())
+    ann = pair.ann
+    path = ann.draft(pair.body())
     expect consents(ann.set_minimum(path, 1, `{"USD":500,"JPY":0}`)) == "false false"
     ann.set_prices(pair.deluxe, `{"USD":1000,"JPY":1700}`)
     expect consents(ann.revise(path, at_revision(1))) == "true false"
@@ -646,7 +627,7 @@ test "an edition that costs no more than its parts is free to their owners, what
 test "a quote needs one of the bundle's currencies, and games that exist" {
   with_server(() => {
     pair = set_up_pair()
-    path = pair.draft()
+    path = pair.ann.draft(pair.body())
     expect refusal(pair.bo.quote(path, "EUR", [])) == "422 not_sold"
     expect refusal(pair.bo.quote(path, "USD", ["misspelled"])) == "422 unknown_game"
     expect pair.bo.client.post("{path}/quote", `{"currency":"USD"}`).status() == 400
@@ -654,39 +635,10 @@ test "a quote needs one of the bundle's currencies, and games that exist" {
   })
 }
 
-// Ann's Moss, Bo's Kite and Cy's Reed, for the tests of what follows a launch.
-data Trio { ann: Person, bo: Person, cy: Person, boss: Person, moss: Text, kite: Text, reed: Text }
-
-fn set_up_trio() -> Trio {
-  (ann, bo, cy) = (sign_up("ann"), sign_up("bo"), sign_up("cy"))
-  moss = ann.add_game("Moss", `{"USD":1999}`)
-  kite = bo.add_game("Kite", `{"USD":1499}`)
-  reed = cy.add_game("Reed", `{"USD":999}`)
-  Trio { ann, bo, cy, boss: log_in("boss"), moss, kite, reed }
-}
-
-fn Trio.halves(self, partner: Person) -> Map<Text, Int> {
-  Map.of_pairs([(@ann.id, 5000), (partner.id, 5000)])
-}
-
-// Has Ann draft a bundle of this game of hers and Kite, and returns its path.
-fn Trio.draft(self, anns_game: Text) -> Text {
-  body = BundleBody { games: [anns_game, @kite], currencies: ["USD"], shares: @halves(@bo) }
-  path_of(@ann.post_bundle(body))
-}
-
-// A bundle of Moss and Kite, on which Ann has set a minimum of 600, and which Bo has accepted.
-fn Trio.agree(self) -> Text {
-  path = @draft(@moss)
-  expect @ann.set_minimum(path, 1, `{"USD":600}`).status() == 200
-  expect @bo.accept(path, 1).text_at("status") == "ready"
-  path
-}
-
 test "a bundle shows which prices have changed in the catalog, and can't launch meanwhile" {
   with_server(() => {
     trio = set_up_trio()
-    (ann, bo, path) = (trio.ann, trio.bo, trio.agree())
+    (ann, bo, path) = (trio.ann, trio.bo, trio.ready_with_minimum())
     bo.set_prices(trio.kite, `{"USD":499}`)
     shown = ann.client.get(path)
     expect status_and_price(shown) == "ready 2798"
@@ -718,7 +670,8 @@ test "a change to an included game's price counts, until a revision takes it up"
   with_server(() => {
     trio = set_up_trio()
     ann = trio.ann
-    path = trio.draft(ann.add_game("Moss Deluxe", `{"USD":2499}`, [trio.moss]))
+    deluxe = ann.add_game("Moss Deluxe", `{"USD":2499}`, [trio.moss])
+    path = ann.draft(BundleBody { ..trio.moss_and_kite(), games: [deluxe, trio.kite] })
     ann.set_prices(trio.moss, `{"USD":999}`)
     shown = ann.client.get(path)
     expect shown.json_at("price_changes")
@@ -735,7 +688,7 @@ test "a change to an included game's price counts, until a revision takes it up"
 test "price changes are in the order of the contents, and then of the bundle's currencies" {
   with_server(() => {
     pair = set_up_pair()
-    path = pair.draft()
+    path = pair.ann.draft(pair.body())
     pair.ann.set_prices(pair.deluxe, `{"JPY":1,"EUR":2,"USD":1501}`)
     pair.bo.set_prices(pair.kite, `{"JPY":0,"USD":2500}`)
     expect pair.ann.client.get(path).json_at("price_changes") == json.encode([
@@ -749,7 +702,7 @@ test "price changes are in the order of the contents, and then of the bundle's c
 test "a change of the store's fee doesn't hold up a launch" {
   with_server(() => {
     trio = set_up_trio()
-    path = trio.agree()
+    path = trio.ready_with_minimum()
     start(["STORE_FEE=1000"])
     launched = trio.boss.launch(path, 1)
     expect launched.json_at("price_changes") == "[]" and launched.int_at("fee") == 3000
@@ -759,7 +712,7 @@ test "a change of the store's fee doesn't hold up a launch" {
 test "a launch that races a change of price is refused, or comes before it" {
   with_server(() => {
     trio = set_up_trio()
-    path = trio.agree()
+    path = trio.ready_with_minimum()
     [launched, _] = simulate(only: [], () => tasks.map_index(2, i => if i == 0 {
       trio.boss.launch(path, 1)
     } else {
@@ -775,16 +728,10 @@ test "a launch that races a change of price is refused, or comes before it" {
   })
 }
 
-fn Trio.launch(self) -> Text {
-  path = @agree()
-  expect @boss.launch(path, 1).status() == 200
-  path
-}
-
 test "a developer ends a launched bundle, which keeps its terms, answers and approval" {
   with_server(() => {
     trio = set_up_trio()
-    (ann, bo, path) = (trio.ann, trio.bo, trio.launch())
+    (ann, bo, path) = (trio.ann, trio.bo, trio.launched_with_minimum())
     launched = ann.client.get(path)
     expect not launched.contains("ending")
     expect trio.cy.end(path).status() == 404
@@ -811,7 +758,7 @@ test "a developer ends a launched bundle, which keeps its terms, answers and app
 test "staff end a bundle too, and so does a developer who is no longer admitted" {
   with_server(() => {
     trio = set_up_trio()
-    path = trio.launch()
+    path = trio.launched_with_minimum()
     _ = trio.boss.take_back(trio.ann.id)
     person = each(trio.boss, trio.ann)
     expect person.end(path).text_at("ending.by") == person.id
@@ -821,7 +768,7 @@ test "staff end a bundle too, and so does a developer who is no longer admitted"
 test "a bundle that never launched can't be ended" {
   with_server(() => {
     trio = set_up_trio()
-    path = trio.agree()
+    path = trio.ready_with_minimum()
     expect refusal(trio.ann.end(path)) == "409 not_launched"
     _ = trio.ann.cancel(path)
     expect refusal(trio.boss.end(path)) == "409 not_launched"
@@ -831,7 +778,7 @@ test "a bundle that never launched can't be ended" {
 test "a replacement reprices a launched bundle, which stays on sale until the new one launches" {
   with_server(() => {
     trio = set_up_trio()
-    (ann, bo, boss, path) = (trio.ann, trio.bo, trio.boss, trio.launch())
+    (ann, bo, boss, path) = (trio.ann, trio.bo, trio.boss, trio.launched_with_minimum())
     bo.set_prices(trio.kite, `{"USD":499}`)
     drafted = ann.replace(path, at_revision(1))
     next = path_of(drafted)
@@ -856,24 +803,6 @@ test "a replacement reprices a launched bundle, which stays on sale until the ne
   })
 }
 
-// A bundle of Moss and Kite in dollars and yen, which Ann and Bo have both accepted.
-fn Trio.accept_in_two_currencies(self) -> Text {
-  @ann.set_prices(@moss, `{"USD":1999,"JPY":2200}`)
-  @bo.set_prices(@kite, `{"USD":1499,"JPY":1700}`)
-  path = path_of(@ann.post_bundle(BundleBody { games: [@moss, @kite], shares: @halves(@bo) }))
-  for person in [@ann, @bo] { expect person.accept(path, 1).status() == 200 }
-  path
-}
-
-fn with_launched_bundle(scene: fn(Trio, Text)) {
-  with_server(() => {
-    trio = set_up_trio()
-    path = trio.accept_in_two_currencies()
-    expect trio.boss.launch(path, 1).status() == 200
-    scene(trio, path)
-  })
-}
-
 // A quote's `subtotal`, `coupon_used`, `price` and `fee`, and then Ann's and Bo's payouts.
 fn Trio.amounts(self, quote: Reply) -> List<Int> {
   expect quote.status() == 200
@@ -883,7 +812,9 @@ fn Trio.amounts(self, quote: Reply) -> List<Int> {
 }
 
 test "leaving a coupon out is the same as one of 0" {
-  with_launched_bundle((trio, path) => {
+  with_server(() => {
+    trio = set_up_trio()
+    path = trio.launched_in_two_currencies()
     plain = trio.boss.quote(path, "USD", [])
     expect trio.amounts(plain) == [3498, 0, 2798, 839, 980, 979]
     expect trio.boss.redeem(path, "0").body == plain.body
@@ -891,7 +822,9 @@ test "leaving a coupon out is the same as one of 0" {
 }
 
 test "the store's fee pays for a coupon, which isn't remembered" {
-  with_launched_bundle((trio, path) => {
+  with_server(() => {
+    trio = set_up_trio()
+    path = trio.launched_in_two_currencies()
     page = trio.boss.client.get(path).body
     for person in [trio.boss, trio.boss, trio.bo] {
       expect trio.amounts(person.redeem(path, "500")) == [3498, 500, 2298, 339, 980, 979]
@@ -902,13 +835,17 @@ test "the store's fee pays for a coupon, which isn't remembered" {
 }
 
 test "a coupon is in the quote's currency" {
-  with_launched_bundle((trio, path) => {
+  with_server(() => {
+    trio = set_up_trio()
+    path = trio.launched_in_two_currencies()
     expect trio.amounts(trio.boss.redeem(path, "300", "JPY")) == [3900, 300, 2820, 636, 1092, 1092]
   })
 }
 
 test "a coupon comes off the price of what the buyer lacks, even if that's nothing" {
-  with_launched_bundle((trio, path) => {
+  with_server(() => {
+    trio = set_up_trio()
+    path = trio.launched_in_two_currencies()
     upgrade = trio.boss.redeem(path, "200", owns: [trio.moss])
     expect trio.amounts(upgrade) == [1499, 200, 999, 159, 0, 840]
     nothing = trio.boss.redeem(path, "500", owns: [trio.moss, trio.kite])
@@ -917,7 +854,9 @@ test "a coupon comes off the price of what the buyer lacks, even if that's nothi
 }
 
 test "a coupon stops at the store's fee, and the checkout keeps the rest" {
-  with_launched_bundle((trio, path) => {
+  with_server(() => {
+    trio = set_up_trio()
+    path = trio.launched_in_two_currencies()
     (boss, page) = (trio.boss, trio.boss.client.get(path))
     expect [0, 1].map(d => earnings_of(page, d)) == [(980, 980, "[]"), (979, 840, "[]")]
     for coupon in ["839", "840", "900", "978", "979", "2798", "5000", "1000000000"] {
@@ -932,8 +871,8 @@ test "a coupon takes nothing from a developer whose lowest payout is for a cheap
   with_server(() => {
     trio = set_up_trio()
     (ann, boss) = (trio.ann, trio.boss)
-    path = trio.draft(ann.add_game("Moss Deluxe", `{"USD":2099}`, [trio.moss]))
-    for person in [ann, trio.bo] { _ = person.accept(path, 1) }
+    deluxe = ann.add_game("Moss Deluxe", `{"USD":2099}`, [trio.moss])
+    path = agree([ann, trio.bo], BundleBody { ..trio.moss_and_kite(), games: [deluxe, trio.kite] })
     expect earnings_of(boss.launch(path, 1), 0) == (1008, 41, "[]")
     expect trio.amounts(boss.redeem(path, "2000")) == [3598, 863, 2015, 0, 1008, 1007]
     expect trio.amounts(boss.redeem(path, "500")) == [3598, 500, 2378, 363, 1008, 1007]
@@ -941,7 +880,9 @@ test "a coupon takes nothing from a developer whose lowest payout is for a cheap
 }
 
 test "a coupon is a whole number up to the largest price, and lifts no refusal" {
-  with_launched_bundle((trio, path) => {
+  with_server(() => {
+    trio = set_up_trio()
+    path = trio.launched_in_two_currencies()
     for coupon in ["-1", "2.5", `"500"`, "1000000001", "null", "true"] {
       expect (coupon, trio.boss.redeem(path, coupon).status()) == (coupon, 400)
     }
@@ -956,7 +897,7 @@ test "a coupon is a whole number up to the largest price, and lifts no refusal" 
 test "a coupon works before the launch, and after the end" {
   with_server(() => {
     trio = set_up_trio()
-    path = trio.accept_in_two_currencies()
+    path = trio.ready_in_two_currencies()
     before = trio.boss.redeem(path, "500")
     expect trio.boss.launch(path, 1).status() == 200
     expect trio.bo.end(path).status() == 200
@@ -971,7 +912,7 @@ test "a coupon works before the launch, and after the end" {
 test "a bundle has one replacement at a time, which can be replaced in turn" {
   with_server(() => {
     trio = set_up_trio()
-    (ann, path) = (trio.ann, trio.launch())
+    (ann, path) = (trio.ann, trio.launched_with_minimum())
     first = ann.replace(path, at_revision(1).put("discount", 1000))
     expect status_and_price(first) == "ready 3148"
     expect [0, 1].map(d => earnings_of(first, d)) == [(1102, 1102, "[]"), (1102, 945, "[]")]
@@ -991,7 +932,8 @@ test "a bundle has one replacement at a time, which can be replaced in turn" {
 test "a replacement's refusals come in order, and change nothing" {
   with_server(() => {
     trio = set_up_trio()
-    (ann, boss, path, open) = (trio.ann, trio.boss, trio.launch(), trio.agree())
+    (ann, boss, path, open) =
+      (trio.ann, trio.boss, trio.launched_with_minimum(), trio.ready_with_minimum())
     in_euros = at_revision(1).put("currencies", raw(`["EUR"]`))
     expect trio.cy.replace(path, at_revision(1).put("discount", -1)).status() == 400
     for person in [trio.cy, boss] { expect person.replace(path, at_revision(1)).status() == 404 }
@@ -1003,9 +945,8 @@ test "a replacement's refusals come in order, and change nothing" {
 
     expect refusal(ann.replace(path, at_revision(2))) == "409 stale_revision"
     expect refusal(ann.replace(path, in_euros)) == "422 missing_price"
-    only_bo = at_revision(1).put("games", [trio.kite])
-    expect refusal(ann.replace(path, only_bo.put("shares", raw("\{\"{trio.bo.id}\":10000}"))))
-      == "422 no_own_game"
+    only_bo = reshared(1, [(trio.bo, 10_000)]).put("games", [trio.kite])
+    expect refusal(ann.replace(path, only_bo)) == "422 no_own_game"
     expect ann.client.get("/bundles").int_at("bundles.size") == 2
 
     expect ann.replace(path, at_revision(1)).status() == 201
@@ -1020,17 +961,12 @@ test "a replacement's refusals come in order, and change nothing" {
   })
 }
 
-// The changes that put this partner's game beside Moss, in revision 1.
-fn Trio.with_partner(self, partner: Person, game: Text) -> json.Writer {
-  at_revision(1).put("games", [@moss, game]).put("shares", @halves(partner))
-}
-
 test "a bundle and its replacement name each other only to those who may see both" {
   with_server(() => {
     trio = set_up_trio()
-    (ann, bo, cy, path) = (trio.ann, trio.bo, trio.cy, trio.launch())
+    (ann, bo, cy, path) = (trio.ann, trio.bo, trio.cy, trio.launched_with_minimum())
     before = bo.client.get(path).body
-    drafted = ann.replace(path, trio.with_partner(cy, trio.reed))
+    drafted = ann.replace(path, changed_to(trio.moss_and_reed()))
     next = path_of(drafted)
     expect drafted.int_at("prices.0.price") == 2398 and earnings_of(drafted, 0) == (840, 840, "[]")
     expect bo.client.get(next).status() == 404 and cy.client.get(path).status() == 404
@@ -1054,10 +990,10 @@ test "a bundle and its replacement name each other only to those who may see bot
 test "whoever is added to a replacement, or put back in it, has to answer" {
   with_server(() => {
     trio = set_up_trio()
-    (ann, path) = (trio.ann, trio.launch())
-    drafted = ann.replace(path, trio.with_partner(trio.cy, trio.reed))
+    (ann, path) = (trio.ann, trio.launched_with_minimum())
+    drafted = ann.replace(path, changed_to(trio.moss_and_reed()))
     expect consents(drafted) == "true false" and answered(drafted) == "true false"
-    back = ann.revise(path_of(drafted), trio.with_partner(trio.bo, trio.kite))
+    back = ann.revise(path_of(drafted), changed_to(trio.moss_and_kite()))
     expect back.text_at("developers.1.name") == "bo" and answered(back) == "true false"
   })
 }
@@ -1065,7 +1001,7 @@ test "whoever is added to a replacement, or put back in it, has to answer" {
 test "a replacement takes the store's present fee, which may cost it an acceptance" {
   with_server(() => {
     trio = set_up_trio()
-    path = trio.launch()
+    path = trio.launched_with_minimum()
     start(["STORE_FEE=3100"])
     drafted = trio.ann.replace(path, at_revision(1))
     expect drafted.int_at("fee") == 3100 and consents(drafted) == "true false"
@@ -1075,7 +1011,7 @@ test "a replacement takes the store's present fee, which may cost it an acceptan
 test "a developer who ends a bundle withdraws from its replacement, even if they're staff" {
   with_server(() => {
     trio = set_up_trio()
-    (ann, bo, path) = (trio.ann, trio.bo, trio.launch())
+    (ann, bo, path) = (trio.ann, trio.bo, trio.launched_with_minimum())
     if each(false, true) { _ = trio.boss.appoint(bo.id) }
     drafted = ann.replace(path, at_revision(1))
     next = path_of(drafted)
@@ -1093,10 +1029,10 @@ test "a developer who ends a bundle withdraws from its replacement, even if they
 test "staff with no game in a bundle change no answer by ending it" {
   with_server(() => {
     trio = set_up_trio()
-    (ann, cy, path) = (trio.ann, trio.cy, trio.launch())
+    (ann, cy, path) = (trio.ann, trio.cy, trio.launched_with_minimum())
     _ = trio.boss.appoint(cy.id)
     is_in_replacement = each(false, true)
-    changes = if is_in_replacement { trio.with_partner(cy, trio.reed) } else { at_revision(1) }
+    changes = if is_in_replacement { changed_to(trio.moss_and_reed()) } else { at_revision(1) }
     next = path_of(ann.replace(path, changes))
     if is_in_replacement { _ = cy.accept(next, 1) }
     expect cy.end(path).status() == 200
@@ -1107,36 +1043,29 @@ test "staff with no game in a bundle change no answer by ending it" {
 test "a member of staff who launches a replacement of their own bundle keeps their answer" {
   with_server(() => {
     trio = set_up_trio()
-    (bo, path) = (trio.bo, trio.launch())
+    (bo, path) = (trio.bo, trio.launched_with_minimum())
     _ = trio.boss.appoint(bo.id)
     expect consents(bo.launch(path_of(trio.ann.replace(path, at_revision(1))), 1)) == "true true"
     expect bo.client.get(path).text_at("ending.by") == bo.id
   })
 }
 
-// Has Ann cancel the bundle's open replacement, and draft another with these changes.
-fn Trio.replace_again(self, path: Str, take changes: json.Writer) -> Reply {
-  open = linked(@ann.client.get(path), "replacement") else panic("it has a replacement")
-  expect @ann.cancel(open).status() == 200
-  @ann.replace(path, changes)
-}
-
 test "canceling a replacement and drafting another doesn't undo a higher minimum" {
   with_server(() => {
     trio = set_up_trio()
-    (ann, bo, path) = (trio.ann, trio.bo, trio.launch())
+    (ann, bo, path) = (trio.ann, trio.bo, trio.launched_with_minimum())
     first = path_of(ann.replace(path, at_revision(1)))
     expect consents(bo.set_minimum(first, 1, `{"USD":900}`)) == "true false"
 
     // Nor does dropping him first, or leaving him out of one in between.
     match each(0..3) {
       0 => {}
-      1 => expect ann.revise(first, trio.with_partner(trio.cy, trio.reed)).status() == 201
-      else => expect trio.replace_again(path, trio.with_partner(trio.cy, trio.reed)).status() == 201
+      1 => expect ann.revise(first, changed_to(trio.moss_and_reed())).status() == 201
+      else => expect ann.replace_again(path, changed_to(trio.moss_and_reed())).status() == 201
     }
 
     restart()
-    again = trio.replace_again(path, at_revision(1))
+    again = ann.replace_again(path, at_revision(1))
     expect consents(again) == "true false" and again.int_at("developers.1.answer.revision") == 0
     expect again.json_at("developers.1.answer.unmet")
       == `[{"type":"minimum","currency":"USD","amount":900}]`
@@ -1148,19 +1077,20 @@ test "canceling a replacement and drafting another doesn't undo a higher minimum
 test "nor does it undo a withdrawal" {
   with_server(() => {
     trio = set_up_trio()
-    (bo, path) = (trio.bo, trio.launch())
+    (bo, path) = (trio.bo, trio.launched_with_minimum())
     _ = bo.withdraw(path_of(trio.ann.replace(path, at_revision(1))))
-    again = trio.replace_again(path, at_revision(1))
+    again = trio.ann.replace_again(path, at_revision(1))
     expect answered(again) == "true false"
 
     _ = bo.accept(path_of(again), 1)
-    expect consents(trio.replace_again(path, at_revision(1))) == "true true"
+    expect consents(trio.ann.replace_again(path, at_revision(1))) == "true true"
   })
 }
 
 test "a withdrawal from a replacement that was just canceled binds the next one" {
-  with_launched_bundle((trio, path) => {
-    (ann, bo) = (trio.ann, trio.bo)
+  with_server(() => {
+    trio = set_up_trio()
+    (ann, bo, path) = (trio.ann, trio.bo, trio.launched_in_two_currencies())
     first = path_of(ann.replace(path, at_revision(1)))
     canceled = ann.cancel(first)
     withdrawn = bo.withdraw(first)
@@ -1175,23 +1105,12 @@ test "a withdrawal from a replacement that was just canceled binds the next one"
   })
 }
 
-// The changes that put all three games in revision 1, in dollars.
-fn Trio.with_all_three(self) -> json.Writer {
-  at_revision(1)
-    .put("games", [@moss, @kite, @reed])
-    .put("currencies", ["USD"])
-    .put("shares", @shares(4000, 4000, 2000))
-}
-
-fn Trio.shares(self, anns: Int, bos: Int, cys: Int) -> Map<Text, Int> {
-  Map.of_pairs([(@ann.id, anns), (@bo.id, bos), (@cy.id, cys)])
-}
-
 test "it also withdraws from the one that's open, even once the old bundle has ended" {
-  with_launched_bundle((trio, path) => {
-    (ann, bo) = (trio.ann, trio.bo)
-    first = path_of(ann.replace(path, trio.with_all_three()))
-    next = path_of(trio.replace_again(path, at_revision(1)))
+  with_server(() => {
+    trio = set_up_trio()
+    (ann, bo, path) = (trio.ann, trio.bo, trio.launched_in_two_currencies())
+    first = path_of(ann.replace(path, changed_to(trio.all_three()).put("currencies", ["USD"])))
+    next = path_of(ann.replace_again(path, at_revision(1)))
     if each(false, true) { _ = trio.boss.end(path) }
     expect refusal(trio.cy.withdraw(first)) == "409 closed"
     expect ann.client.get(next).text_at("status") == "ready"
@@ -1206,15 +1125,15 @@ test "it also withdraws from the one that's open, even once the old bundle has e
 }
 
 test "a developer whom the open replacement leaves out can withdraw until the old bundle ends" {
-  with_launched_bundle((trio, path) => {
-    (ann, bo) = (trio.ann, trio.bo)
+  with_server(() => {
+    trio = set_up_trio()
+    (ann, bo, path) = (trio.ann, trio.bo, trio.launched_in_two_currencies())
     first = path_of(ann.replace(path, at_revision(1)))
-    without =
-      trio.replace_again(path, trio.with_partner(trio.cy, trio.reed).put("currencies", ["USD"]))
+    without = ann.replace_again(path, changed_to(trio.moss_and_reed()).put("currencies", ["USD"]))
     expect bo.withdraw(first).status() == 200
     expect ann.client.get(path_of(without)).body == without.body
     if each(false, true) {
-      expect answered(trio.replace_again(path, at_revision(1))) == "true false"
+      expect answered(ann.replace_again(path, at_revision(1))) == "true false"
     } else {
       _ = trio.boss.end(path)
       expect refusal(bo.withdraw(first)) == "409 closed"
@@ -1223,7 +1142,9 @@ test "a developer whom the open replacement leaves out can withdraw until the ol
 }
 
 test "a withdrawal that races a cancellation is never lost" {
-  with_launched_bundle((trio, path) => {
+  with_server(() => {
+    trio = set_up_trio()
+    path = trio.launched_in_two_currencies()
     first = path_of(trio.ann.replace(path, at_revision(1)))
     replies = simulate(only: [], () => tasks.map_index(2, i => {
       if i == 0 { trio.ann.cancel(first) } else { trio.bo.withdraw(first) }
@@ -1237,18 +1158,19 @@ test "a withdrawal that races a cancellation is never lost" {
 test "an answer that asked for less goes with the replacement that it was given to" {
   with_server(() => {
     trio = set_up_trio()
-    (bo, path) = (trio.bo, trio.launch())
+    (bo, path) = (trio.bo, trio.launched_with_minimum())
     bo.set_prices(trio.kite, `{"USD":499}`)
     first = trio.ann.replace(path, at_revision(1))
     expect consents(bo.accept(path_of(first), 1)) == "true true"
-    again = trio.replace_again(path, at_revision(1))
+    again = trio.ann.replace_again(path, at_revision(1))
     expect again.json_at("developers") == first.json_at("developers")
   })
 }
 
 test "a developer who ends a bundle second still withdraws from its open replacement" {
-  with_launched_bundle((trio, path) => {
-    (ann, bo, boss) = (trio.ann, trio.bo, trio.boss)
+  with_server(() => {
+    trio = set_up_trio()
+    (ann, bo, boss, path) = (trio.ann, trio.bo, trio.boss, trio.launched_in_two_currencies())
     next = path_of(ann.replace(path, at_revision(1)))
     ended = ann.end(path)
     expect ann.accept(next, 1).text_at("status") == "ready"
@@ -1272,10 +1194,11 @@ test "a developer who ends a bundle second still withdraws from its open replace
 }
 
 test "a second ending is refused unless its sender has a game in both bundles" {
-  with_launched_bundle((trio, path) => {
-    (ann, cy) = (trio.ann, trio.cy)
+  with_server(() => {
+    trio = set_up_trio()
+    (ann, cy, path) = (trio.ann, trio.cy, trio.launched_in_two_currencies())
     _ = trio.boss.appoint(cy.id)
-    next = path_of(ann.replace(path, trio.with_partner(cy, trio.reed).put("currencies", ["USD"])))
+    next = path_of(ann.replace(path, changed_to(trio.moss_and_reed()).put("currencies", ["USD"])))
     _ = trio.boss.end(path)
     accepted = cy.accept(next, 1)
     for person in [trio.bo, cy] { expect refusal(person.end(path)) == "409 not_launched" }
@@ -1287,7 +1210,9 @@ test "a second ending is refused unless its sender has a game in both bundles" {
 }
 
 test "two developers who end a bundle at once both withdraw from its replacement" {
-  with_launched_bundle((trio, path) => {
+  with_server(() => {
+    trio = set_up_trio()
+    path = trio.launched_in_two_currencies()
     next = path_of(trio.ann.replace(path, at_revision(1)))
     people = [trio.ann, trio.bo]
     replies = simulate(only: [], () => tasks.map_index(2, i => people[i].end(path)))
@@ -1298,10 +1223,8 @@ test "two developers who end a bundle at once both withdraw from its replacement
 
 // Ann and Cy accept a bundle of all three games, and Bo proposes more for Cy. Returns his reply.
 fn Trio.propose_more_for_cy(self) -> Reply {
-  (games, shares) = ([@moss, @kite, @reed], @shares(4000, 4000, 2000))
-  path = path_of(@ann.post_bundle(BundleBody { games, currencies: ["USD"], shares }))
-  for person in [@ann, @cy] { _ = person.accept(path, 1) }
-  @bo.propose(path, 1, @shares(3000, 4000, 3000))
+  path = agree([@ann, @cy], @all_three())
+  @bo.propose(path, 1, shares_of([(@ann, 3000), (@bo, 4000), (@cy, 3000)]))
 }
 
 fn share_for(person: Person, share: Int) -> Text {
@@ -1325,38 +1248,41 @@ test "a proposal of more for another developer isn't consent to the present shar
 test "it's consent to a revision that gives that developer at least as much" {
   with_server(() => {
     trio = set_up_trio()
-    (ann, path) = (trio.ann, path_of(trio.propose_more_for_cy()))
-    short = ann.revise(path, at_revision(1).put("shares", trio.shares(3500, 4000, 2500)))
+    (ann, bo, cy) = (trio.ann, trio.bo, trio.cy)
+    path = path_of(trio.propose_more_for_cy())
+    short = ann.revise(path, reshared(1, [(ann, 3500), (bo, 4000), (cy, 2500)]))
     expect consents(short) == "false false true"
-    adopted = ann.revise(path, at_revision(2).put("shares", trio.shares(3000, 4000, 3000)))
+    adopted = ann.revise(path, reshared(2, [(ann, 3000), (bo, 4000), (cy, 3000)]))
     expect consents(adopted) == "false true true" and earnings_of(adopted, 1) == (1007, 799, "[]")
-    more = ann.revise(path, at_revision(3).put("shares", trio.shares(2500, 4300, 3200)))
+    more = ann.revise(path, reshared(3, [(ann, 2500), (bo, 4300), (cy, 3200)]))
     expect consents(more) == "false true true" and earnings_of(more, 1) == (1083, 802, "[]")
 
-    shares = Map.of_pairs([(ann.id, 4000), (trio.bo.id, 6000)])
-    dropped =
-      ann.revise(path, at_revision(4).put("games", [trio.moss, trio.kite]).put("shares", shares))
+    without_cy = reshared(4, [(ann, 4000), (bo, 6000)]).put("games", [trio.moss, trio.kite])
+    dropped = ann.revise(path, without_cy)
     expect dropped.json_at("developers.1.consents") == "false"
-    expect dropped.json_at("developers.1.answer.unmet") == "[{share_for(trio.cy, 3000)}]"
+    expect dropped.json_at("developers.1.answer.unmet") == "[{share_for(cy, 3000)}]"
   })
 }
 
 test "a later proposal takes the place of what an earlier one asked for others" {
   with_server(() => {
     trio = set_up_trio()
+    (ann, bo, cy) = (trio.ann, trio.bo, trio.cy)
     path = path_of(trio.propose_more_for_cy())
-    expect trio.bo.propose(path, 1, trio.shares(4500, 3000, 2500))
-        .json_at("developers.1.answer.unmet")
-      == "[{share_for(trio.ann, 4500)},{share_for(trio.cy, 2500)}]"
-    expect trio.bo.propose(path, 1, trio.shares(4000, 4000, 2000)).text_at("status") == "ready"
+    later = bo.propose(path, 1, shares_of([(ann, 4500), (bo, 3000), (cy, 2500)]))
+    expect later.json_at("developers.1.answer.unmet")
+      == "[{share_for(ann, 4500)},{share_for(cy, 2500)}]"
+    expect bo.propose(path, 1, trio.all_three().shares).text_at("status") == "ready"
   })
 }
 
 test "canceling a replacement and drafting another doesn't undo a proposal for another" {
-  with_launched_bundle((trio, path) => {
+  with_server(() => {
+    trio = set_up_trio()
+    path = trio.launched_in_two_currencies()
     first = path_of(trio.ann.replace(path, at_revision(1)))
-    _ = trio.bo.propose(first, 1, Map.of_pairs([(trio.ann.id, 6000), (trio.bo.id, 4000)]))
-    again = trio.replace_again(path, at_revision(1))
+    _ = trio.bo.propose(first, 1, shares_of([(trio.ann, 6000), (trio.bo, 4000)]))
+    again = trio.ann.replace_again(path, at_revision(1))
     expect again.json_at("developers.1.answer.unmet") == "[{share_for(trio.ann, 6000)}]"
   })
 }
@@ -1369,7 +1295,7 @@ fn statuses_in(listed: Reply) -> Text {
 test "whatever fails, just one of a bundle and its replacement is on sale" {
   with_server(() => {
     trio = set_up_trio()
-    next = path_of(trio.ann.replace(trio.launch(), at_revision(1)))
+    next = path_of(trio.ann.replace(trio.launched_with_minimum(), at_revision(1)))
     replies = simulate(() => tasks.map_index(2, i => if i == 0 {
       trio.boss.launch(next, 1)
     } else {
@@ -1389,7 +1315,7 @@ test "whatever fails, just one of a bundle and its replacement is on sale" {
 test "of two replacements that are sent at once, one is refused" {
   with_server(() => {
     trio = set_up_trio()
-    path = trio.launch()
+    path = trio.launched_with_minimum()
     replies =
       simulate(only: [], () => tasks.map_index(2, _ => trio.ann.replace(path, at_revision(1))))
     sorted = replies.sorted_by(reply => reply.status())
@@ -1401,7 +1327,7 @@ test "of two replacements that are sent at once, one is refused" {
 test "a replacement that races a developer's ending never has their consent" {
   with_server(() => {
     trio = set_up_trio()
-    path = trio.launch()
+    path = trio.launched_with_minimum()
     replies = simulate(only: [], () => tasks.map_index(2, i => {
       if i == 0 { trio.ann.replace(path, at_revision(1)) } else { trio.bo.end(path) }
     }))
@@ -1418,7 +1344,7 @@ test "a replacement that races a developer's ending never has their consent" {
 test "of a developer's ending and a replacement's launch at once, one is refused" {
   with_server(() => {
     trio = set_up_trio()
-    path = trio.launch()
+    path = trio.launched_with_minimum()
     next = path_of(trio.ann.replace(path, at_revision(1)))
     replies = simulate(only: [], () => tasks.map_index(2, i => {
       if i == 0 { trio.boss.launch(next, 1) } else { trio.bo.end(path) }
@@ -1436,7 +1362,7 @@ test "of a developer's ending and a replacement's launch at once, one is refused
 test "a replacement that is sent again under its key gets the first response" {
   with_server(() => {
     trio = set_up_trio()
-    path = trio.launch()
+    path = trio.launched_with_minimum()
     retrying = trio.ann.retrying()
     first = retrying.replace(path, at_revision(1))
     expect first.status() == 201 and retrying.replace(path, at_revision(1)).body == first.body
@@ -1446,7 +1372,8 @@ test "a replacement that is sent again under its key gets the first response" {
 test "a new password shuts out whoever had the old one, or a token" {
   with_server(() => {
     pair = set_up_pair()
-    (ann, thief, path) = (pair.ann, log_in("ann"), pair.agree())
+    (ann, thief) = (pair.ann, log_in("ann"))
+    path = agree([ann, pair.bo], pair.body())
     expect ann.change_password("a wrong guess", "only I know this").status() == 403
     expect ann.is_signed_in() and thief.is_signed_in()
     expect send_login("/login", "ann", "only I know this").status() == 401
@@ -1531,12 +1458,10 @@ test "of two new passwords that are sent at once, just one is set" {
 
 // Cy has a game in the bundle at first. Ann drops it, and she and Bo accept revision 2.
 fn Pair.drop(self, cy: Person, cys_game: Text) -> Text {
-  shares = Map.of_pairs([(@ann.id, 4000), (@bo.id, 3000), (cy.id, 3000)])
-  drafted = @ann.post_bundle(BundleBody { games: [@deluxe, @kite, cys_game], shares })
-  path = path_of(drafted)
+  shares = shares_of([(@ann, 4000), (@bo, 3000), (cy, 3000)])
+  path = @ann.draft(BundleBody { games: [@deluxe, @kite, cys_game], shares })
   expect cy.accept(path, 1).status() == 200
-  without = at_revision(1).put("games", @body().games).put("shares", @shares(4000))
-  expect @ann.revise(path, without).status() == 201
+  expect @ann.revise(path, changed_to(@body())).status() == 201
   for person in [@ann, @bo] { expect person.accept(path, 2).status() == 200 }
   path
 }
@@ -1547,7 +1472,7 @@ fn Pair.sample_bodies(self) -> List<Text> {
     "",
     at_revision(2).finish(),
     at_revision(2).put("minimums", raw(`{"USD":1,"JPY":1}`)).finish(),
-    at_revision(2).put("shares", @shares(1)).finish(),
+    reshared(2, [(@ann, 1), (@bo, 9999)]).finish(),
     `{"currency":"USD","owns":[]}`,
     `{"currency":"USD","owns":[],"coupon":500}`,
   ]
@@ -1635,15 +1560,15 @@ test "nothing that a dropped developer reads has the bundle, or changes as it go
 test "a dropped developer's retry gets their old reply, and saves nothing" {
   with_server(() => {
     pair = set_up_pair()
-    (ann, path) = (pair.ann, pair.draft())
+    ann = pair.ann
+    path = ann.draft(pair.body())
     bo = pair.bo.retrying()
     accepted = bo.accept(path, 1)
-    only_ann = at_revision(1).put("games", [pair.base]).put("shares", raw("\{\"{ann.id}\":10000}"))
+    only_ann = reshared(1, [(ann, 10_000)]).put("games", [pair.base])
     expect ann.revise(path, only_ann).status() == 201
     expect bo.accept(path, 1).body == accepted.body
 
-    back = at_revision(2).put("games", pair.body().games).put("shares", pair.shares(4000))
-    expect consents(ann.revise(path, back)) == "false false"
+    expect consents(ann.revise(path, changed_to(pair.body(), 2))) == "false false"
     expect bo.accept(path, 1).body == accepted.body
     expect consents(ann.client.get(path)) == "false false"
   })
@@ -1655,7 +1580,7 @@ test "no reply tells an outsider that a bundle was drafted" {
   set_time_limit(5m)
   two_worlds.run(with_server, worlds => {
     (ann, cy) = (sign_up("ann"), sign_up("cy"))
-    shares = Map.of_pairs([(ann.id, 10_000)])
+    shares = shares_of([(ann, 10_000)])
     games: List<Text> = [ann.add_game("Moss", `{"USD":1000}`)]
     body = BundleBody { title: "Secret", games, currencies: ["USD"], shares }
     drafted =
@@ -1685,10 +1610,10 @@ fn set_up_customer(name: Str) -> Customer {
   body = BundleBody {
     title: "{name} bundle",
     games: [edition, other],
-    shares: Map.of_pairs([(owner.id, 6000), (partner.id, 4000)]),
+    shares: shares_of([(owner, 6000), (partner, 4000)]),
   }
 
-  path = path_of(owner.post_bundle(body))
+  path = owner.draft(body)
   minimum = `{"revision":1,"minimums":{"USD":100,"JPY":100},"share":100}`
   expect owner.client.post("{path}/minimum", minimum).status() == 200
   expect partner.propose(path, 1, body.shares).status() == 200
@@ -1703,8 +1628,7 @@ fn set_up_customer(name: Str) -> Customer {
   expect owner.quote(path, "USD", [base, edition]).status() == 200
 
   boss = log_in("boss")
-  launched = path_of(owner.post_bundle(body))
-  for person in [owner, partner] { expect person.accept(launched, 1).status() == 200 }
+  launched = agree([owner, partner], body)
   expect boss.launch(launched, 1).status() == 200
   replacement = owner.replace(launched, at_revision(1))
   expect partner.end(launched).status() == 200
@@ -2058,7 +1982,7 @@ fn take_steps(steps: [Step]) {
     shares: terms.Shares = Map.of_pairs([(pair.ann.id, 4000), (pair.bo.id, 6000)])
     plan = Plan { games: pair.body().games, currencies: ["USD", "JPY"], discount: 2000, shares }
     account = Account { plan, games: pair.contents(plan.games, 2500) }
-    var scene = Scene { path: pair.draft(), account }
+    var scene = Scene { path: pair.ann.draft(pair.body()), account }
     for step in steps {
       match step {
         :reprice_kite(nudge) => {

@@ -3,6 +3,7 @@
 import json
 import server/scenarios { Reply, TestClient, anonymous, as_user, kill, start }
 import ../main
+import ./replies { linked, path_of }
 
 pub const admin_settings: [Str] = ["ADMIN_NAME=boss", "ADMIN_PASSWORD=boss password"]
 
@@ -91,11 +92,35 @@ pub data BundleBody is json.Json {
   shares: Map<Text, Int>,
 }
 
+pub fn shares_of(parts: [(Person, Int)]) -> Map<Text, Int> {
+  Map.of(parts, ((person, share)) => (person.id, share))
+}
+
 pub fn Person.post_bundle(self, body: BundleBody) -> Reply {
   @client.post("/bundles", json.encode(body))
 }
 
+// Returns the new bundle's path.
+pub fn Person.draft(self, body: BundleBody) -> Text { path_of(@post_bundle(body)) }
+
+// Has the first of the developers draft the bundle, and all of them accept it. Returns its path.
+pub fn agree(developers: [Person], body: BundleBody) -> Text {
+  path = developers[0].draft(body)
+  for developer in developers { expect developer.accept(path, 1).status() == 200 }
+  path
+}
+
 pub fn at_revision(revision: Int) -> json.Writer { json.object().put("revision", revision) }
+
+// The changes that give a revision these shares.
+pub fn reshared(revision: Int, parts: [(Person, Int)]) -> json.Writer {
+  at_revision(revision).put("shares", shares_of(parts))
+}
+
+// The changes that give a revision this bundle's games and shares.
+pub fn changed_to(body: BundleBody, revision: Int = 1) -> json.Writer {
+  at_revision(revision).put("games", body.games).put("shares", body.shares)
+}
 
 pub fn Person.accept(self, path: Str, revision: Int) -> Reply {
   @client.post("{path}/accept", at_revision(revision).finish())
@@ -129,6 +154,13 @@ pub fn Person.end(self, path: Str) -> Reply { @client.post("{path}/end", "") }
 
 pub fn Person.replace(self, path: Str, take changes: json.Writer) -> Reply {
   @client.post("{path}/replacement", changes.finish())
+}
+
+// Cancels the bundle's open replacement, and drafts another with these changes.
+pub fn Person.replace_again(self, path: Str, take changes: json.Writer) -> Reply {
+  open = linked(@client.get(path), "replacement") else panic("it has a replacement")
+  expect @cancel(open).status() == 200
+  @replace(path, changes)
 }
 
 pub fn Person.quote(self, path: Str, currency: Str, owns: [Text]) -> Reply {
