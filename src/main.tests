@@ -1074,7 +1074,7 @@ test "canceling a replacement and drafting another doesn't undo a higher minimum
   })
 }
 
-test "nor does it undo a withdrawal" {
+test "canceling a replacement and drafting another doesn't undo a withdrawal" {
   with_server(() => {
     trio = set_up_trio()
     (bo, path) = (trio.bo, trio.launched_with_minimum())
@@ -1105,7 +1105,7 @@ test "a withdrawal from a replacement that was just canceled binds the next one"
   })
 }
 
-test "it also withdraws from the one that's open, even once the old bundle has ended" {
+test "withdrawing from a canceled replacement reaches the open one, even once the old bundle ends" {
   with_server(() => {
     trio = set_up_trio()
     (ann, bo, path) = (trio.ann, trio.bo, trio.launched_in_two_currencies())
@@ -1245,7 +1245,7 @@ test "a proposal of more for another developer isn't consent to the present shar
   })
 }
 
-test "it's consent to a revision that gives that developer at least as much" {
+test "a proposal of more for another developer is consent once they get at least that much" {
   with_server(() => {
     trio = set_up_trio()
     (ann, bo, cy) = (trio.ann, trio.bo, trio.cy)
@@ -2005,17 +2005,22 @@ fn take_steps(steps: [Step]) {
 test "the server agrees with a plain account of who consents" (steps: Steps) { take_steps(steps) }
 
 // Few generated steps would get as far as a replacement by themselves.
-test "it does so once a bundle has a replacement" (change: Change, steps: Steps) {
+test "the server agrees with the plain account once a bundle has a replacement" (
+  change: Change,
+  steps: Steps,
+) {
   launched: List<Step> = [:minimum(:ann, -1, -1, none), :accept(:bo), :launch]
   take_steps(launched + [Step.replace(change)] + steps)
 }
 
-test "it does so once a replacement has been canceled" (steps: Steps) {
+test "the server agrees with the plain account once a replacement has been canceled" (
+  steps: Steps,
+) {
   launched: List<Step> = [:accept(:ann), :accept(:bo), :launch]
   take_steps(launched + List.filled(2, Step.replace(:nothing)) + steps)
 }
 
-test "it does so when what's said to a canceled replacement is carried through two more" {
+test "the server agrees with the plain account when an answer is carried through two replacements" {
   take_steps([
     :accept(:ann),
     :accept(:bo),
@@ -2035,7 +2040,7 @@ test "it does so when what's said to a canceled replacement is carried through t
   ])
 }
 
-test "it does so for a least share, and for a proposal that's made after a change of price" {
+test "the server agrees with the plain account on a least share, and a proposal after a new price" {
   take_steps([
     :minimum(:bo, dollars: -1, yen: 0, share: 1),
     :minimum(:ann, dollars: 0, yen: 0, share: none),

@@ -93,7 +93,7 @@ test "ten developers are paid as the plain model says, at any price" (
 
 type Notes = Int where 1 <= it <= 4
 
-test "so are they at round prices and equal shares, where ties are common" (
+test "ten developers are paid as the plain model says, at round prices where ties are common" (
   notes: [Notes; 20],
   owned: GameSet,
 ) {

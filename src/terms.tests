@@ -247,7 +247,7 @@ test "every buyer's sale agrees with a plain model" (
   }
 }
 
-test "so does one with a free game, and cheap collections that overlap or tie" {
+test "sales agree with the plain model given a free game, and collections that overlap or tie" {
   releases = [
     Release { studio: :ann, cents: 1500, yen: 0 },
     Release { studio: :ann, cents: 1500, yen: 999_999_937 },
