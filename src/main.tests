@@ -1734,6 +1734,11 @@ fn Account.meets(self, developer: Str, stated: Stated) -> Bool {
     })
 }
 
+fn Account.withdraw(edit self, developer: Str) {
+  _ = @stated.swap_remove(developer)
+  _ = @also_stated.swap_remove(developer)
+}
+
 fn Pair.person(self, who: Who) -> Person {
   if who is :ann { @ann } else { @bo }
 }
@@ -1941,7 +1946,7 @@ fn Scene.end(edit self, person: Person) {
   if edit @replaced is some(replaced) {
     expect reply.status() == 200
     replaced.account.phase = :ended
-    _ = @account.stated.swap_remove(person.id)
+    @account.withdraw(person.id)
   } else if @account.phase is :launched {
     expect reply.status() == 200
     @account.phase = :ended
@@ -1969,7 +1974,7 @@ fn Scene.replace(edit self, pair: Pair, change: Change) {
   for developer, said in replaced.last_said {
     match said {
       some(stated) => account.also_stated.get_or_insert(developer, []).push(stated)
-      none => _ = account.stated.swap_remove(developer)
+      none => account.withdraw(developer)
     }
   }
 
@@ -2055,5 +2060,18 @@ test "the server agrees with the plain account on a least share, and a proposal 
     :launch,
     :crash,
     :withdraw(:bo),
+  ])
+}
+
+test "the server agrees with the plain account that an ending withdraws a carried minimum" {
+  take_steps([
+    :accept(:ann),
+    :accept(:bo),
+    :launch,
+    :replace(:nothing),
+    :minimum(:bo, dollars: 1, yen: 0, share: none),
+    :replace(:nothing),
+    :end(:bo),
+    :propose(:bo, 0),
   ])
 }
