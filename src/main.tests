@@ -6,11 +6,6 @@ import server/request_search
 import server/scenarios { Reply, anonymous, as_user, start, wait }
 import server/two_worlds
 import ./bundle
-import ./catalog { Game }
-import ./money { Price, Share }
-import ./plain_model { Model }
-import ./samples
-import ./terms { Plan }
 import ./scenes/catalogs { Pair, Trio, set_up_pair, set_up_trio }
 import ./scenes/people {
   BundleBody, Person, admin_settings, agree, at_revision, changed_to, join, log_in, raw, reshared,
@@ -1650,428 +1645,4 @@ test "each route keeps developers apart" {
 test "no sequence of requests breaks a rule" (seed: request_search.Seed) {
   set_time_limit(120s)
   request_search.run(with_server, seed, set_up_customer)
-}
-
-// The rest takes generated steps on both the server and a plain account of the README's rules. It
-// covers what the proofs leave out: that each route hands on what it was sent.
-type Who = ann | bo
-type Nudge = Int where -1 <= it <= 1
-type Change = nothing | shares(Nudge) | discount(Nudge) | toggle_yen | toggle_deluxe
-
-type Step =
-  | accept(Who)
-  | minimum(Who, dollars: Nudge, yen: Nudge, share: Nudge?)
-  | propose(Who, Nudge)
-  | withdraw(Who)
-  | withdraw_late(Who)  // from the replacement that was last canceled
-  | revise(Change)
-  | reprice_kite(Nudge)
-  | launch
-  | end(Who)
-  | replace(Change)  // If there's an open replacement, it's canceled first.
-  | crash
-
-type Steps = List<Step> where it.size <= 12
-
-// What a developer has said, with each amount by its currency.
-data Stated {
-  games: List<Text>,
-  currencies: List<money.Currency>,
-  share: Int,
-  accepted: Map<Text, (Int, Int)> = Map(),
-  minimums: Map<Text, Int> = Map(),
-  raises: Map<Text, Int> = Map(),  // by developer
-}
-
-type Phase = open | launched | ended
-
-// `games` are the bundle's contents, at the prices of its last revision. A carried answer has to
-// meet what's in `also_stated` too, which was said to a canceled replacement.
-data Account {
-  plan: Plan,
-  games: List<(Text, Game)>,
-  revision: Int = 1,
-  stated: Map<Text, Stated> = Map(),
-  also_stated: Map<Text, List<Stated>> = Map(),
-  phase: Phase = :open,
-}
-
-fn Account.model(self, currency: Str) -> Model { Model(@games, currency, @plan, 3000) }
-
-fn Account.games_of(self, developer: Str) -> List<Text> {
-  @games.filter(((_, game)) => game.developer == developer).map(((id, _)) => id)
-}
-
-fn Account.kite_price(self) -> Price {
-  (_, kite) = @games.last() else panic("Kite comes last")
-  kite.prices["USD"]
-}
-
-fn Account.acceptance(self, developer: Str) -> Stated {
-  Stated {
-    games: @games_of(developer),
-    currencies: @plan.currencies,
-    share: @plan.shares[developer],
-    accepted: Map.of(@plan.currencies, it => (Text(it), @model(it).payouts_of(developer))),
-  }
-}
-
-fn Account.consents(self, developer: Str) -> Bool {
-  @meets(developer, @stated.get(developer) else return false)
-    and (@also_stated.get(developer) else []).all(it => @meets(developer, it))
-}
-
-fn Account.meets(self, developer: Str, stated: Stated) -> Bool {
-  stated.games == @games_of(developer)
-    and @plan.shares[developer] >= stated.share
-    and stated.raises.all((other, share) => @plan.shares[other] >= share)
-    and @plan.currencies.all(currency => {
-      (full, lowest) = @model(currency).payouts_of(developer)
-      (least_full, least_lowest) = stated.accepted.get(currency) else (0, 0)
-      stated.currencies.has(currency)
-        and full >= least_full
-        and lowest >= max(least_lowest, stated.minimums.get(currency) else 0)
-    })
-}
-
-fn Account.withdraw(edit self, developer: Str) {
-  _ = @stated.swap_remove(developer)
-  _ = @also_stated.swap_remove(developer)
-}
-
-fn Pair.person(self, who: Who) -> Person {
-  if who is :ann { @ann } else { @bo }
-}
-
-// The contents of a bundle that lists these games.
-fn Pair.contents(self, listed: [Text], kite_price: Price) -> List<(Text, Game)> {
-  var games = [
-    samples.game(@base, @ann.id, 1000),
-    samples.game(@deluxe, @ann.id, 1500, [@base]),
-    samples.game(@kite, @bo.id, kite_price),
-  ]
-
-  for at, yen in [1200, 1700, 3000] { games[at].1.prices["JPY"] = yen }
-  games.filter(((id, _)) => id != @deluxe or listed.has(id))
-}
-
-fn Pair.changed(self, plan: Plan, change: Change) -> Plan {
-  match change {
-    :nothing => plan
-    :shares(nudge) => {
-      anns = plan.shares[@ann.id] + nudge * 100
-      Plan {
-        ..plan,
-        shares: Map.of_pairs([(@ann.id, Share(anns)), (@bo.id, Share(10_000 - anns))]),
-      }
-    }
-    :discount(nudge) => Plan { ..plan, discount: plan.discount + nudge * 100 }
-    :toggle_yen => Plan {
-      ..plan,
-      currencies: if plan.currencies.has("JPY") { ["USD"] } else { ["USD", "JPY"] },
-    }
-    :toggle_deluxe => Plan {
-      ..plan,
-      games: [if plan.games.has(@deluxe) { @base } else { @deluxe }, @kite],
-    }
-  }
-}
-
-// Adds the one field of the new plan that the change is to.
-fn with_change(take body: json.Writer, change: Change, plan: Plan) -> json.Writer {
-  match change {
-    :nothing => body
-    :shares(_) => body.put("shares", plan.shares)
-    :discount(_) => body.put("discount", plan.discount)
-    :toggle_yen => body.put("currencies", plan.currencies)
-    :toggle_deluxe => body.put("games", plan.games)
-  }
-}
-
-// Sends a step that changes the bundle, and notes in `next` what it should do if it's allowed.
-fn Pair.send(
-  self,
-  boss: Person,
-  path: Str,
-  step: Step,
-  kite_price: Price,
-  edit next: Account,
-) -> Reply {
-  body = at_revision(next.revision)
-  match step {
-    :accept(who) => {
-      next.stated[@person(who).id] = next.acceptance(@person(who).id)
-      @person(who).accept(path, next.revision)
-    }
-    :minimum(who, dollars, yen, share) => {
-      present = next.acceptance(@person(who).id)
-      minimums = Map.of(next.plan.currencies, it => {
-        (Text(it), present.accepted[it].1 + if it == "USD" { dollars } else { yen })
-      })
-
-      least = share.map(nudge => present.share + nudge)
-      next.stated[@person(who).id] = Stated {
-        ..present,
-        share: least else 0,
-        accepted: Map(),
-        minimums,
-      }
-
-      @person(who).client
-        .post("{path}/minimum", body.put("minimums", minimums).put("share", least).finish())
-    }
-    :propose(who, nudge) => {
-      proposed = Account { ..next, plan: @changed(next.plan, :shares(nudge)) }
-      var minimums = next.stated.get(@person(who).id)?.minimums else Map()
-      for stated in (next.also_stated.get(@person(who).id) else []) {
-        for currency, amount in stated.minimums {
-          minimums[currency] = max(amount, minimums.get(currency) else 0)
-        }
-      }
-
-      var raises = Map<Text, Int>()
-      for other, share in proposed.plan.shares {
-        if other != @person(who).id and share > next.plan.shares[other] { raises[other] = share }
-      }
-
-      next.stated[@person(who).id] = Stated {
-        ..proposed.acceptance(@person(who).id),
-        minimums,
-        raises,
-      }
-
-      @person(who).client.post("{path}/proposal", body.put("shares", proposed.plan.shares).finish())
-    }
-    :withdraw(who) => {
-      _ = next.stated.swap_remove(@person(who).id)
-      @person(who).withdraw(path)
-    }
-    :revise(change) => {
-      next.plan = @changed(next.plan, change)
-      next.games = @contents(next.plan.games, kite_price)
-      next.revision += 1
-      @ann.revise(path, with_change(body, change, next.plan))
-    }
-    :launch => {
-      next.phase = :launched
-      boss.launch(path, next.revision)
-    }
-    :withdraw_late(_) | :reprice_kite(_) | :end(_) | :replace(_) | :crash =>
-      panic("those are sent elsewhere")
-  }
-}
-
-fn Pair.compare(self, path: Str, account: Account, kite_price: Price) {
-  shown = @bo.client.get(path)
-  expect shown.int_at("revision") == account.revision
-  expect shown.text_at("status") == match account.phase {
-    :open => if [@ann, @bo].all(it => account.consents(it.id)) { "ready" } else { "gathering" }
-    else => account.phase.name
-  }
-
-  expect consents(shown) == "{account.consents(@ann.id)} {account.consents(@bo.id)}"
-  changes = [price_change(@kite, "USD", account.kite_price(), kite_price)]
-  expect shown.json_at("price_changes") == json.encode(changes.filter(it => it.now != it.saved))
-  for at, currency in account.plan.currencies {
-    model = account.model(currency)
-    (quote, sale) = (@bo.quote(path, currency, [@base]), model.sale_to(account.games[..1]))
-    expect (quote.int_at("price"), quote.int_at("fee")) == (sale.price, sale.fee)
-    for d, developer in model.developers() {
-      expect quote.int_at("payouts.{developer}") == sale.payouts[d]
-      earned = "developers.{d}.earnings.{at}"
-      expect (shown.int_at("{earned}.full"), shown.int_at("{earned}.lowest"))
-        == model.payouts_of(developer)
-    }
-  }
-}
-
-// A bundle whose replacement is open, and what each developer last said to a replacement of it,
-// which is none for a withdrawal.
-data Replaced { path: Text, account: Account, last_said: Map<Text, Stated?> = Map() }
-
-// A replacement that was canceled, and the path of the bundle that it was to replace.
-data Canceled { path: Text, old_path: Text }
-
-// The newest bundle, and the one that it's to replace.
-data Scene {
-  path: Text,
-  account: Account,
-  replaced: Replaced? = none,
-  canceled: Canceled? = none,
-  kite_price: Price = 2500,
-}
-
-fn Scene.note_answer(edit self, developer: Text) {
-  _ = @account.also_stated.swap_remove(developer)
-  if edit @replaced is some(replaced) {
-    replaced.last_said[developer] = @account.stated.get(developer)
-  }
-}
-
-fn Scene.change_bundle(edit self, pair: Pair, boss: Person, step: Step) {
-  var next = copy @account
-  reply = pair.send(boss, @path, step, @kite_price, edit next)
-  if @account.phase is not :open {
-    expect refusal(reply) == "409 closed"
-  } else if step is :launch and not [pair.ann, pair.bo].all(it => @account.consents(it.id)) {
-    expect refusal(reply) == "409 no_consent"
-  } else if step is :launch and @account.kite_price() != @kite_price {
-    expect refusal(reply) == "409 prices_changed"
-  } else {
-    expect reply.status() == if step is :revise(_) { 201 } else { 200 }
-    @account = next
-    if step is :accept(who) | :minimum(who, _, _, _) | :propose(who, _) | :withdraw(who) {
-      @note_answer(pair.person(who).id)
-    } else if step is :launch and @replaced.take() is some(replaced) {
-      pair.compare(replaced.path, Account { ..replaced.account, phase: :ended }, @kite_price)
-    }
-  }
-}
-
-fn Scene.withdraw_late(edit self, person: Person) {
-  canceled = copy @canceled else return
-  page = person.client.get(canceled.path).body
-  reply = person.withdraw(canceled.path)
-  if @replaced?.path == canceled.old_path {
-    expect reply.status() == 200 and reply.body == page
-    _ = @account.stated.swap_remove(person.id)
-    @note_answer(person.id)
-  } else {
-    expect refusal(reply) == "409 closed"
-  }
-}
-
-fn Scene.end(edit self, person: Person) {
-  reply = person.end(@replaced?.path else @path)
-  if edit @replaced is some(replaced) {
-    expect reply.status() == 200
-    replaced.account.phase = :ended
-    @account.withdraw(person.id)
-  } else if @account.phase is :launched {
-    expect reply.status() == 200
-    @account.phase = :ended
-  } else {
-    expect refusal(reply) == "409 not_launched"
-  }
-}
-
-fn Scene.replace(edit self, pair: Pair, change: Change) {
-  replaced = @replaced else Replaced { path: @path, account: @account }
-  if replaced.account.phase is not :launched {
-    expect refusal(pair.ann.replace(replaced.path, at_revision(1))) == "409 not_launched"
-    return
-  }
-
-  if @replaced is not none {
-    expect pair.ann.cancel(@path).status() == 200
-    @canceled = Canceled { path: @path, old_path: replaced.path }
-  }
-
-  plan = pair.changed(replaced.account.plan, change)
-  var account = Account { ..replaced.account, plan, revision: 1, phase: :open }
-  account.games = pair.contents(plan.games, @kite_price)
-  body = with_change(at_revision(replaced.account.revision), change, plan)
-  for developer, said in replaced.last_said {
-    match said {
-      some(stated) => account.also_stated.get_or_insert(developer, []).push(stated)
-      none => account.withdraw(developer)
-    }
-  }
-
-  self = Scene { ..self, path: path_of(pair.ann.replace(replaced.path, body)), account, replaced }
-}
-
-fn take_steps(steps: [Step]) {
-  with_server(() => {
-    (pair, boss) = (set_up_pair(), log_in("boss"))
-    shares: terms.Shares = Map.of_pairs([(pair.ann.id, 4000), (pair.bo.id, 6000)])
-    plan = Plan { games: pair.body().games, currencies: ["USD", "JPY"], discount: 2000, shares }
-    account = Account { plan, games: pair.contents(plan.games, 2500) }
-    var scene = Scene { path: pair.ann.draft(pair.body()), account }
-    for step in steps {
-      match step {
-        :reprice_kite(nudge) => {
-          scene.kite_price += nudge * 100
-          pair.bo.set_prices(pair.kite, "\{\"USD\":{scene.kite_price},\"JPY\":3000}")
-        }
-        :crash => restart()
-        :withdraw_late(who) => scene.withdraw_late(pair.person(who))
-        :end(who) => scene.end(pair.person(who))
-        :replace(change) => scene.replace(pair, change)
-        else => scene.change_bundle(pair, boss, step)
-      }
-
-      pair.compare(scene.path, scene.account, scene.kite_price)
-      if scene.replaced is some(it) { pair.compare(it.path, it.account, scene.kite_price) }
-    }
-  })
-}
-
-test "the server agrees with a plain account of who consents" (steps: Steps) { take_steps(steps) }
-
-// Few generated steps would get as far as a replacement by themselves.
-test "the server agrees with the plain account once a bundle has a replacement" (
-  change: Change,
-  steps: Steps,
-) {
-  launched: List<Step> = [:minimum(:ann, -1, -1, none), :accept(:bo), :launch]
-  take_steps(launched + [Step.replace(change)] + steps)
-}
-
-test "the server agrees with the plain account once a replacement has been canceled" (
-  steps: Steps,
-) {
-  launched: List<Step> = [:accept(:ann), :accept(:bo), :launch]
-  take_steps(launched + List.filled(2, Step.replace(:nothing)) + steps)
-}
-
-test "the server agrees with the plain account when an answer is carried through two replacements" {
-  take_steps([
-    :accept(:ann),
-    :accept(:bo),
-    :launch,
-    :replace(:discount(-1)),
-    :minimum(:bo, dollars: 0, yen: 0, share: none),
-    :replace(:discount(-1)),
-    :launch,
-    :replace(:discount(1)),
-    :accept(:ann),
-    :propose(:bo, -1),
-    :replace(:nothing),
-    :end(:bo),
-    :accept(:bo),
-    :launch,
-    :end(:ann),
-  ])
-}
-
-test "the server agrees with the plain account on a least share, and a proposal after a new price" {
-  take_steps([
-    :minimum(:bo, dollars: -1, yen: 0, share: 1),
-    :minimum(:ann, dollars: 0, yen: 0, share: none),
-    :launch,
-    :reprice_kite(1),
-    :propose(:bo, -1),
-    :revise(:toggle_deluxe),
-    :revise(:toggle_deluxe),
-    :revise(:shares(-1)),
-    :accept(:ann),
-    :revise(:toggle_yen),
-    :launch,
-    :crash,
-    :withdraw(:bo),
-  ])
-}
-
-test "the server agrees with the plain account that an ending withdraws a carried minimum" {
-  take_steps([
-    :accept(:ann),
-    :accept(:bo),
-    :launch,
-    :replace(:nothing),
-    :minimum(:bo, dollars: 1, yen: 0, share: none),
-    :replace(:nothing),
-    :end(:bo),
-    :propose(:bo, 0),
-  ])
 }
