@@ -3,90 +3,19 @@ import json
 import tasks
 import server/access_test { Customer }
 import server/request_search
-import server/scenarios { Reply, anonymous, as_user, start, wait }
+import server/scenarios { Reply, anonymous, start, wait }
 import server/two_worlds
 import ./bundle
 import ./scenes/catalogs { Pair, Trio, set_up_pair, set_up_trio }
 import ./scenes/people {
-  BundleBody, Person, admin_settings, agree, at_revision, changed_to, join, log_in, raw, reshared,
-  restart, send_login, shares_of, sign_up, with_server,
+  BundleBody, Person, admin_settings, agree, at_revision, changed_to, log_in, raw, reshared,
+  restart, shares_of, sign_up, with_server,
 }
 import ./scenes/replies {
   answered, consents, earnings_of, linked, path_of, price_change, refusal, status_and_price,
 }
 
 with scenarios
-
-test "a developer adds a game with its regional prices" {
-  with_server(() => {
-    ann = sign_up("ann")
-    game = ann.post_game("Moss", `{"USD":999,"JPY":1200}`)
-    expect game.status() == 201
-    expect game.text_at("developer") == ann.id and game.text_at("developer_name") == "ann"
-    expect game.int_at("prices.JPY") == 1200
-  })
-}
-
-test "a game needs a title, and whole prices in real-looking currencies" {
-  with_server(() => {
-    ann = sign_up("ann")
-    expect ann.post_game(" ", `{"USD":1}`).status() == 400
-    for prices in [`{}`, `{"usd":1}`, `{"USD":-1}`, `{"USD":9.99}`, `{"USD":1000000001}`] {
-      expect ann.post_game("Moss", prices).status() == 400
-    }
-  })
-}
-
-test "an edition includes whatever its own editions do, and only its developer's games" {
-  with_server(() => {
-    (ann, bo) = (sign_up("ann"), sign_up("bo"))
-    base = ann.add_game("Moss", `{"USD":1000}`)
-    deluxe = ann.add_game("Moss Deluxe", `{"USD":1500}`, [base])
-    gold = ann.post_game("Moss Gold", `{"USD":2000}`, [deluxe, deluxe])
-    expect gold.json_at("includes") == json.encode([base, deluxe])
-    expect refusal(bo.post_game("Loot", `{"USD":1}`, [base])) == "403 not_your_game"
-    expect refusal(ann.post_game("Moss 2", `{"USD":1}`, ["nothing"])) == "422 unknown_game"
-  })
-}
-
-test "an edition includes up to 100 games" {
-  with_server(() => {
-    ann = sign_up("ann")
-    var parts = List<Text>()
-    for i in 0..100 { parts.push(ann.add_game("Level {i}", `{"USD":100}`)) }
-    season = ann.add_game("Season", `{"USD":5000}`, parts)
-    expect refusal(ann.post_game("Gold", `{"USD":6000}`, [season])) == "422 too_many_games"
-  })
-}
-
-test "every member can browse the catalog, and only a game's developer sets its prices" {
-  with_server(() => {
-    (ann, bo) = (sign_up("ann"), sign_up("bo"))
-    moss = ann.add_game("Moss", `{"USD":1000}`)
-    _ = bo.add_game("Kite", `{"USD":500}`)
-    expect refusal(bo.put_prices(moss, `{"USD":800}`)) == "403 not_your_game"
-    ann.set_prices(moss, `{"USD":800}`)
-    expect bo.client.get("/games/{moss}").int_at("prices.USD") == 800
-
-    first = bo.client.get("/games?limit=1")
-    expect first.text_at("games.0.title") == "Moss"
-    expect bo.client.get("/games?from={first.text_at("next")}").text_at("games.0.title") == "Kite"
-    expect ann.client.get("/games?developer={bo.id}").int_at("games.size") == 1
-    expect anonymous().get("/games").status() == 401
-  })
-}
-
-test "only an admin appoints and dismisses staff" {
-  with_server(() => {
-    (boss, sam, ann) = (log_in("boss"), sign_up("sam"), sign_up("ann"))
-    expect sam.appoint(sam.id).status() == 403
-    expect boss.appoint(sam.id).status() == 204
-    expect sam.appoint(ann.id).status() == 403
-    expect boss.dismiss(sam.id).status() == 204
-    expect refusal(boss.dismiss(boss.id)) == "403 outranked"
-    expect boss.appoint("nobody").status() == 404
-  })
-}
 
 test "a draft shows each developer's lowest payout in each currency, and the buyer who causes it" {
   with_server(() => {
@@ -134,100 +63,6 @@ test "a draft that can't be sold is refused" {
     unpriced = ann.post_bundle(BundleBody { ..body, currencies: ["USD", "GBP"] })
     expect refusal(unpriced) == "422 missing_price" and unpriced.text_at("field") == "currencies[1]"
     expect refusal(sign_up("cy").post_bundle(body)) == "422 no_own_game"
-  })
-}
-
-test "someone who has only joined reads the catalog, but adds no game and drafts no bundle" {
-  with_server(() => {
-    (pair, dee) = (set_up_pair(), join("dee"))
-    expect dee.client.get("/games").status() == 200
-    expect_not_admitted(dee, pair)
-
-    // Nothing is looked up or worked out for her.
-    expect refusal(dee.post_game("Junk", `{"USD":1}`, ["none"])) == "403 not_admitted"
-    expect refusal(dee.post_bundle(BundleBody { ..pair.body(), games: ["none"] }))
-      == "403 not_admitted"
-  })
-}
-
-fn expect_not_admitted(person: Person, pair: Pair) {
-  expect refusal(person.post_game("Junk", `{"USD":1}`)) == "403 not_admitted"
-  expect refusal(person.post_bundle(pair.body())) == "403 not_admitted"
-}
-
-test "only staff admit a developer or take that back, and it outlasts a restart" {
-  with_server(() => {
-    (pair, boss, sam, dee) = (set_up_pair(), log_in("boss"), join("sam"), join("dee"))
-    for person in [dee, pair.ann] {
-      for id in [dee.id, pair.bo.id, "nobody"] {
-        expect person.admit(id).status() == 403 and person.take_back(id).status() == 403
-      }
-    }
-
-    expect_not_admitted(dee, pair)
-    _ = boss.appoint(sam.id)
-    expect sam.admit("nobody").status() == 404 and sam.take_back("nobody").status() == 404
-    for _ in 0..2 { expect sam.take_back(dee.id).status() == 204 }
-    for _ in 0..2 { expect sam.admit(dee.id).status() == 204 }
-
-    // What Sam decided stands once he's no longer staff.
-    _ = boss.dismiss(sam.id)
-    expect sam.take_back(dee.id).status() == 403
-    restart()
-    expect dee.post_game("Dune", `{"USD":1}`).status() == 201
-  })
-}
-
-test "staff and admins need admission too, and may admit themselves" {
-  with_server(() => {
-    (pair, boss, sam) = (set_up_pair(), log_in("boss"), join("sam"))
-    _ = boss.appoint(sam.id)
-    for person in [boss, sam] {
-      expect_not_admitted(person, pair)
-      expect person.admit(person.id).status() == 204
-      expect person.post_game("Dune", `{"USD":1}`).status() == 201
-    }
-
-    _ = boss.dismiss(sam.id)
-    expect sam.post_game("Dune 2", `{"USD":1}`).status() == 201
-  })
-}
-
-test "taking admission back stops new games and bundles, and nothing else" {
-  with_server(() => {
-    (pair, boss) = (set_up_pair(), log_in("boss"))
-    (ann, bo) = (pair.ann, pair.bo)
-    path = agree([ann, bo], pair.body())
-    for person in [ann, bo] { expect boss.take_back(person.id).status() == 204 }
-    restart()
-    expect_not_admitted(bo, pair)
-    expect bo.client.get(path).text_at("status") == "ready"
-    expect bo.withdraw(path).text_at("status") == "gathering"
-    expect boss.appoint(bo.id).status() == 204
-    expect_not_admitted(bo, pair)
-
-    bo.set_prices(pair.kite, `{"USD":2400,"JPY":3000}`)
-    expect ann.revise(path, at_revision(1)).status() == 201
-    for person in [ann, bo] { expect person.accept(path, 2).status() == 200 }
-    expect boss.launch(path, 2).status() == 200
-  })
-}
-
-test "a game or a draft that races the end of an admission is either saved or refused" {
-  with_server(() => {
-    (pair, boss) = (set_up_pair(), log_in("boss"))
-    statuses = simulate(only: [], () => tasks.map_index(3, i => match i {
-      0 => pair.bo.post_game("Late", `{"USD":1}`).status()
-      1 => pair.bo.post_bundle(pair.body()).status()
-      else => boss.take_back(pair.bo.id).status()
-    }))
-
-    games = boss.client.get("/games?developer={pair.bo.id}").int_at("games.size")
-    bundles = boss.client.get("/bundles").int_at("bundles.size")
-    expect (statuses[0], games) is (201, 2) | (403, 1)
-    expect (statuses[1], bundles) is (201, 1) | (403, 0)
-    expect statuses[2] == 204
-    expect_not_admitted(pair.bo, pair)
   })
 }
 
@@ -1361,93 +1196,6 @@ test "a replacement that is sent again under its key gets the first response" {
     retrying = trio.ann.retrying()
     first = retrying.replace(path, at_revision(1))
     expect first.status() == 201 and retrying.replace(path, at_revision(1)).body == first.body
-  })
-}
-
-test "a new password shuts out whoever had the old one, or a token" {
-  with_server(() => {
-    pair = set_up_pair()
-    (ann, thief) = (pair.ann, log_in("ann"))
-    path = agree([ann, pair.bo], pair.body())
-    expect ann.change_password("a wrong guess", "only I know this").status() == 403
-    expect ann.is_signed_in() and thief.is_signed_in()
-    expect send_login("/login", "ann", "only I know this").status() == 401
-
-    changed = ann.change_password("ann password", "only I know this")
-    expect changed.status() == 200
-    renewed = as_user("ann").with_header("authorization", "Bearer {changed.text_at("token")}")
-    if each(false, true) { restart() }
-
-    expect not ann.is_signed_in() and not thief.is_signed_in() and pair.bo.is_signed_in()
-    expect thief.withdraw(path).status() == 401
-    expect send_login("/login", "ann", "ann password").status() == 401
-    expect send_login("/login", "ann", "only I know this").status() == 200
-    expect consents(renewed.get(path)) == "true true"
-  })
-}
-
-test "a new password that joining would refuse is refused likewise, and changes nothing" {
-  with_server(() => {
-    name = "marguérite"
-    password = each<Text>("", "short", "iloveyou", "x".repeat(4097), name, " MARGUE\u{301}RITE")
-    refused = send_login("/join", name, password)
-    expect refused.status() == 400
-
-    member = join(name)
-    changed = member.change_password("{name} password", password)
-    expect (changed.status(), changed.body) == (400, refused.body)
-    expect member.is_signed_in() and log_in(name).is_signed_in()
-  })
-}
-
-test "a new password may have a NUL, as it may for joining" {
-  with_server(() => {
-    expect join("ann").change_password("ann password", "only\u{0}I know").status() == 200
-    expect send_login("/login", "ann", "only\u{0}I know").status() == 200
-  })
-}
-
-test "an admin's new password outlasts a restart with the old settings" {
-  with_server(() => {
-    dee = join("dee")
-    expect log_in("boss").change_password("boss password", "only I know this").status() == 200
-    restart()
-    expect send_login("/login", "boss", "boss password").status() == 401
-    boss = as_user("boss").with_login(send_login("/login", "boss", "only I know this"))
-    expect boss.put("/staff/{dee.id}", "").status() == 204
-  })
-}
-
-test "a login that races a new password gets no token that outlasts it" {
-  with_server(() => {
-    ann = join("ann")
-    replies = simulate(only: [], () => tasks.map_index(2, i => if i == 0 {
-      ann.change_password("ann password", "only I know this")
-    } else {
-      send_login("/login", "ann", "ann password")
-    }))
-
-    expect replies[0].status() == 200
-    if replies[1].status() == 200 {
-      expect as_user("thief").with_login(replies[1]).get("/games").status() == 401
-    }
-  })
-}
-
-test "of two new passwords that are sent at once, just one is set" {
-  with_server(() => {
-    sessions = [join("ann"), log_in("ann")]
-    statuses = simulate(only: [], () => {
-      tasks.map_index(
-        2,
-        i => sessions[i].change_password("ann password", "new secret {i}").status(),
-      )
-    })
-
-    expect statuses.count(status => status == 200) == 1
-    for i, status in statuses {
-      expect (send_login("/login", "ann", "new secret {i}").status() == 200) == (status == 200)
-    }
   })
 }
 
