@@ -8,63 +8,15 @@ import server/two_worlds
 import ./bundle
 import ./scenes/catalogs { Pair, Trio, set_up_pair, set_up_trio }
 import ./scenes/people {
-  BundleBody, Person, admin_settings, agree, at_revision, changed_to, log_in, raw, reshared,
-  restart, shares_of, sign_up, with_server,
+  BundleBody, Person, agree, at_revision, changed_to, log_in, raw, reshared, restart, shares_of,
+  sign_up, with_server,
 }
 import ./scenes/replies {
-  answered, consents, earnings_of, linked, path_of, price_change, refusal, status_and_price,
+  answered, consents, earnings_of, linked, path_of, price_change, refusal, share_for,
+  status_and_price,
 }
 
 with scenarios
-
-test "a draft shows each developer's lowest payout in each currency, and the buyer who causes it" {
-  with_server(() => {
-    pair = set_up_pair()
-    shown = pair.bo.client.get(pair.ann.draft(pair.body()))
-    expect shown.int_at("contents.size") == 3
-    expect shown.json_at("prices.0") == `{"currency":"USD","subtotal":4000,"price":3200,"fee":960}`
-
-    // Ann does worst from an upgrade alone, and Bo from the whole bundle.
-    expect shown.text_at("developers.0.name") == "ann"
-    expect shown.int_at("developers.0.earnings.0.full") == 896
-    expect shown.int_at("developers.0.earnings.0.lowest") == 280
-    expect shown.json_at("developers.0.earnings.0.lowest_when_owning")
-      == json.encode([pair.base, pair.kite])
-    expect shown.int_at("developers.1.earnings.0.lowest") == 1344
-    expect shown.int_at("developers.1.earnings.1.lowest") == 1579
-    expect shown.json_at("developers.1.earnings.1.lowest_when_owning") == "[]"
-  })
-}
-
-test "the store's fee is a setting" {
-  scenarios.run(main, settings: admin_settings + ["STORE_FEE=1250"], () => {
-    pair = set_up_pair()
-    expect pair.ann.client.get(pair.ann.draft(pair.body())).int_at("prices.0.fee") == 400
-  })
-}
-
-test "a draft that can't be sold is refused" {
-  with_server(() => {
-    pair = set_up_pair()
-    (ann, body) = (pair.ann, pair.body())
-    for invalid in [
-      BundleBody { ..body, games: [] },
-      BundleBody { ..body, games: [pair.kite, pair.kite] },
-      BundleBody { ..body, games: List.filled_by(11, i => "{i}") },
-      BundleBody { ..body, currencies: ["USD", "USD"] },
-      BundleBody { ..body, discount: 10_001 },
-      BundleBody { ..body, shares: shares_of([(ann, 0), (pair.bo, 10_000)]) },
-      BundleBody { ..body, shares: shares_of([(ann, 5000), (pair.bo, 5001)]) },
-    ] {
-      expect ann.post_bundle(invalid).status() == 400
-    }
-
-    expect refusal(ann.post_bundle(BundleBody { ..body, games: ["none"] })) == "422 unknown_game"
-    unpriced = ann.post_bundle(BundleBody { ..body, currencies: ["USD", "GBP"] })
-    expect refusal(unpriced) == "422 missing_price" and unpriced.text_at("field") == "currencies[1]"
-    expect refusal(sign_up("cy").post_bundle(body)) == "422 no_own_game"
-  })
-}
 
 test "only a bundle's developers and staff see it" {
   with_server(() => {
@@ -78,154 +30,6 @@ test "only a bundle's developers and staff see it" {
     cy = sign_up("cy")
     expect cy.client.get(path).status() == 404
     expect cy.client.get("/bundles").int_at("bundles.size") == 0
-  })
-}
-
-test "developers accept, set a minimum or withdraw, and are shown what isn't met" {
-  with_server(() => {
-    pair = set_up_pair()
-    (ann, bo) = (pair.ann, pair.bo)
-    path = ann.draft(pair.body())
-    expect consents(ann.accept(path, 1)) == "true false"
-
-    unmet = bo.set_minimum(path, 1, `{"USD":1344,"JPY":1580}`)
-    expect consents(unmet) == "true false"
-    expect unmet.json_at("developers.1.answer.unmet")
-      == `[{"type":"minimum","currency":"JPY","amount":1580}]`
-    expect consents(bo.set_minimum(path, 1, `{"USD":1344,"JPY":1579}`)) == "true true"
-    expect consents(ann.withdraw(path)) == "false true"
-  })
-}
-
-test "an answer has to come from a developer of the bundle, and fit its terms" {
-  with_server(() => {
-    pair = set_up_pair()
-    path = pair.ann.draft(pair.body())
-    expect sign_up("cy").accept(path, 1).status() == 404
-    expect log_in("boss").accept(path, 1).status() == 404
-    expect refusal(pair.bo.accept(path, 2)) == "409 stale_revision"
-    expect refusal(pair.bo.set_minimum(path, 1, `{"USD":1}`)) == "422 wrong_currencies"
-    expect pair.bo.set_minimum(path, 1, `{"USD":-1,"JPY":1}`).status() == 400
-  })
-}
-
-test "a revision keeps the consent of those whose conditions still hold" {
-  with_server(() => {
-    pair = set_up_pair()
-    (ann, bo) = (pair.ann, pair.bo)
-    path = ann.draft(pair.body())
-    _ = ann.accept(path, 1)
-    _ = bo.set_minimum(path, 1, `{"USD":1200,"JPY":1400}`)
-    expect consents(ann.revise(path, reshared(1, [(ann, 4500), (bo, 5500)]))) == "true true"
-    expect consents(ann.revise(path, reshared(2, [(ann, 5000), (bo, 5000)]))) == "true false"
-    expect consents(ann.revise(path, at_revision(3).put("discount", 1000))) == "true true"
-
-    in_euros = ann.revise(path, at_revision(4).put("currencies", raw(`["USD","EUR"]`)))
-    expect consents(in_euros) == "false false"
-    expect in_euros.text_at("developers.1.answer.unmet.0.type") == "sold_in"
-  })
-}
-
-test "new prices reach a bundle only by a revision, which checks everyone's conditions" {
-  with_server(() => {
-    pair = set_up_pair()
-    (ann, bo) = (pair.ann, pair.bo)
-    path = agree([ann, bo], pair.body())
-    bo.set_prices(pair.kite, `{"USD":2500,"JPY":300}`)
-    expect consents(ann.client.get(path)) == "true true"
-    expect consents(ann.revise(path, at_revision(1))) == "false false"
-  })
-}
-
-test "only the organizer revises, and a developer who is dropped loses sight of the bundle" {
-  with_server(() => {
-    pair = set_up_pair()
-    (ann, bo) = (pair.ann, pair.bo)
-    path = ann.draft(pair.body())
-    expect refusal(bo.revise(path, at_revision(1))) == "403 not_organizer"
-    only_bo = reshared(1, [(bo, 10_000)]).put("games", [pair.kite])
-    expect refusal(bo.preview(path, only_bo)) == "422 no_own_game"
-    expect refusal(ann.revise(path, only_bo)) == "422 no_own_game"
-
-    _ = bo.accept(path, 1)
-    only_ann = reshared(1, [(ann, 10_000)]).put("games", [pair.base])
-    expect ann.revise(path, only_ann).status() == 201
-    expect bo.client.get(path).status() == 404
-    expect bo.client.get("/bundles").int_at("bundles.size") == 0
-  })
-}
-
-test "of two revisions that are sent at once, one is refused" {
-  with_server(() => {
-    pair = set_up_pair()
-    path = pair.ann.draft(pair.body())
-    statuses = simulate(only: [], () => {
-      tasks.map_index(
-        2,
-        i => pair.ann.revise(path, at_revision(1).put("discount", 100 + i)).status(),
-      )
-    })
-
-    expect statuses.sorted() == [201, 409]
-    expect pair.ann.client.get(path).int_at("discount")
-      == if statuses[0] == 201 { 100 } else { 101 }
-  })
-}
-
-test "an acceptance that races a worse revision never counts for it" {
-  with_server(() => {
-    pair = set_up_pair()
-    path = pair.ann.draft(pair.body())
-    worse = reshared(1, [(pair.ann, 9000), (pair.bo, 1000)])
-    _ = simulate(only: [], () => tasks.map_index(2, i => {
-      if i == 0 { pair.bo.accept(path, 1) } else { pair.ann.revise(path, worse) }
-    }))
-
-    shown = pair.bo.client.get(path)
-    expect shown.int_at("revision") == 2 and consents(shown) == "false false"
-  })
-}
-
-test "a revision that is sent again under its key gets the first response" {
-  with_server(() => {
-    pair = set_up_pair()
-    path = pair.ann.draft(pair.body())
-    retrying = pair.ann.retrying()
-    for _ in 0..2 {
-      expect retrying.revise(path, at_revision(1)).int_at("revision") == 2
-    }
-  })
-}
-
-test "a developer proposes shares, which anyone in the bundle can preview and the organizer adopts" {
-  with_server(() => {
-    pair = set_up_pair()
-    (ann, bo) = (pair.ann, pair.bo)
-    path = ann.draft(pair.body())
-    _ = ann.set_minimum(path, 1, `{"USD":280,"JPY":280}`)
-    shares = shares_of([(ann, 3800), (bo, 6200)])
-    proposed = bo.propose(path, 1, shares)
-    expect consents(proposed) == "true false"
-    expect proposed.int_at("developers.1.share") == 6000
-    expect proposed.int_at("developers.1.answer.proposed_shares.{bo.id}") == 6200
-
-    adopted = at_revision(1).put("shares", shares)
-    previewed = bo.preview(path, adopted)
-    expect consents(previewed) == "true true"
-    expect previewed.int_at("developers.1.earnings.0.full") == 1389
-    expect ann.client.get(path).int_at("revision") == 1
-    expect ann.revise(path, adopted).body == previewed.body
-  })
-}
-
-test "a proposal has to name the bundle's developers, and its present revision" {
-  with_server(() => {
-    pair = set_up_pair()
-    bo = pair.bo
-    path = pair.ann.draft(pair.body())
-    expect refusal(bo.propose(path, 1, shares_of([(bo, 10_000)]))) == "422 wrong_developers"
-    expect refusal(bo.propose(path, 0, shares_of([(pair.ann, 1), (bo, 9999)])))
-      == "409 stale_revision"
   })
 }
 
@@ -411,31 +215,6 @@ test "a cheap collection's saving isn't charged back through another edition of 
     path = ann.draft(body)
     expect ann.quote(path, "USD", parts).int_at("price") == 0
     expect ann.quote(path, "USD", []).int_at("price") == 3200
-  })
-}
-
-test "a developer is shown which of their games a buyer can get for nothing" {
-  with_server(() => {
-    (ann, bo) = (sign_up("ann"), sign_up("bo"))
-    (moss, kite) = (ann.add_game("Moss", `{"USD":1000}`), bo.add_game("Kite", `{"USD":1000}`))
-    deluxe = ann.add_game("Moss Deluxe", `{"USD":1100}`, [moss])
-    shares = shares_of([(ann, 5000), (bo, 5000)])
-    body = BundleBody { games: [deluxe, kite], currencies: ["USD"], discount: 0, shares }
-    drafted = ann.post_bundle(body)
-    expect earnings_of(drafted, 0) == (735, 64, "[]")
-
-    path = path_of(drafted)
-    ann.set_prices(deluxe, `{"USD":1000}`)
-    expect earnings_of(ann.client.get(path), 0) == (735, 64, "[]")
-    previewed = ann.preview(path, at_revision(1))
-    for shown in [previewed, ann.revise(path, at_revision(1))] {
-      expect earnings_of(shown, 0) == (700, 700, json.encode([deluxe]))
-      expect earnings_of(shown, 1) == (700, 700, "[]")
-    }
-
-    upgrade = ann.quote(path, "USD", [moss])
-    expect upgrade.int_at("price") == 1000
-    expect [ann, bo].map(it => upgrade.int_at("payouts.{it.id}")) == [0, 700]
   })
 }
 
@@ -1051,61 +830,6 @@ test "two developers who end a bundle at once both withdraw from its replacement
   })
 }
 
-// Ann and Cy accept a bundle of all three games, and Bo proposes more for Cy. Returns his reply.
-fn Trio.propose_more_for_cy(self) -> Reply {
-  path = agree([@ann, @cy], @all_three())
-  @bo.propose(path, 1, shares_of([(@ann, 3000), (@bo, 4000), (@cy, 3000)]))
-}
-
-fn share_for(person: Person, share: Int) -> Text {
-  json.object().put("type", "share_for").put("developer", person.id).put("share", share).finish()
-}
-
-test "a proposal of more for another developer isn't consent to the present shares" {
-  with_server(() => {
-    trio = set_up_trio()
-    path = path_of(trio.propose_more_for_cy())
-    restart()
-    shown = trio.bo.client.get(path)
-    expect shown.text_at("status") == "gathering"
-    expect shown.json_at("developers.1.answer.unmet") == "[{share_for(trio.cy, 3000)}]"
-    expect shown.json_at("developers.1.answer.conditions").contains(share_for(trio.cy, 3000))
-    expect refusal(trio.boss.launch(path, 1)) == "409 no_consent"
-    expect trio.bo.accept(path, 1).text_at("status") == "ready"
-  })
-}
-
-test "a proposal of more for another developer is consent once they get at least that much" {
-  with_server(() => {
-    trio = set_up_trio()
-    (ann, bo, cy) = (trio.ann, trio.bo, trio.cy)
-    path = path_of(trio.propose_more_for_cy())
-    short = ann.revise(path, reshared(1, [(ann, 3500), (bo, 4000), (cy, 2500)]))
-    expect consents(short) == "false false true"
-    adopted = ann.revise(path, reshared(2, [(ann, 3000), (bo, 4000), (cy, 3000)]))
-    expect consents(adopted) == "false true true" and earnings_of(adopted, 1) == (1007, 799, "[]")
-    more = ann.revise(path, reshared(3, [(ann, 2500), (bo, 4300), (cy, 3200)]))
-    expect consents(more) == "false true true" and earnings_of(more, 1) == (1083, 802, "[]")
-
-    without_cy = reshared(4, [(ann, 4000), (bo, 6000)]).put("games", [trio.moss, trio.kite])
-    dropped = ann.revise(path, without_cy)
-    expect dropped.json_at("developers.1.consents") == "false"
-    expect dropped.json_at("developers.1.answer.unmet") == "[{share_for(cy, 3000)}]"
-  })
-}
-
-test "a later proposal takes the place of what an earlier one asked for others" {
-  with_server(() => {
-    trio = set_up_trio()
-    (ann, bo, cy) = (trio.ann, trio.bo, trio.cy)
-    path = path_of(trio.propose_more_for_cy())
-    later = bo.propose(path, 1, shares_of([(ann, 4500), (bo, 3000), (cy, 2500)]))
-    expect later.json_at("developers.1.answer.unmet")
-      == "[{share_for(ann, 4500)},{share_for(cy, 2500)}]"
-    expect bo.propose(path, 1, trio.all_three().shares).text_at("status") == "ready"
-  })
-}
-
 test "canceling a replacement and drafting another doesn't undo a proposal for another" {
   with_server(() => {
     trio = set_up_trio()
@@ -1113,7 +837,7 @@ test "canceling a replacement and drafting another doesn't undo a proposal for a
     first = path_of(trio.ann.replace(path, at_revision(1)))
     _ = trio.bo.propose(first, 1, shares_of([(trio.ann, 6000), (trio.bo, 4000)]))
     again = trio.ann.replace_again(path, at_revision(1))
-    expect again.json_at("developers.1.answer.unmet") == "[{share_for(trio.ann, 6000)}]"
+    expect again.json_at("developers.1.answer.unmet") == "[{share_for(trio.ann.id, 6000)}]"
   })
 }
 

@@ -41,3 +41,8 @@ pub data ShownChange is json.Json { game: Text, currency: Text, saved: Int, now:
 pub fn price_change(game: Str, currency: Str, saved: Int, now: Int?) -> ShownChange {
   ShownChange { game, currency, saved, now }
 }
+
+// A proposal's condition on another developer's share, as it's shown.
+pub fn share_for(developer: Str, share: Int) -> Text {
+  json.object().put("type", "share_for").put("developer", developer).put("share", share).finish()
+}
