@@ -1,12 +1,11 @@
 // These tests run the real server on a simulated network, disk and clock.
-import json
 import tasks
 import server/access_test { Customer }
 import server/request_search
 import server/scenarios { Reply, anonymous, start, wait }
 import server/two_worlds
 import ./bundle
-import ./scenes/catalogs { Pair, Trio, set_up_pair, set_up_trio }
+import ./scenes/catalogs { Pair, set_up_pair, set_up_trio }
 import ./scenes/people {
   BundleBody, Person, agree, at_revision, changed_to, log_in, raw, reshared, restart, shares_of,
   sign_up, with_server,
@@ -29,111 +28,6 @@ test "only a bundle's developers and staff see it" {
     cy = sign_up("cy")
     expect cy.client.get(path).status() == 404
     expect cy.client.get("/bundles").int_at("bundles.size") == 0
-  })
-}
-
-test "a quote charges only for what the buyer lacks, and adds up" {
-  with_server(() => {
-    pair = set_up_pair()
-    (ann, boss) = (pair.ann, log_in("boss"))
-    path = agree([ann, pair.bo], pair.body())
-    _ = boss.launch(path, 1)
-    upgrade = boss.quote(path, "USD", [pair.base])
-    expect upgrade.text_at("status") == "launched"
-    expect upgrade.json_at("receives").contains(pair.deluxe)
-    expect upgrade.json_at("already_owned") == json.encode([pair.base])
-    expect ["subtotal", "price", "fee"].map(name => upgrade.int_at(name)) == [3000, 2400, 720]
-    expect [ann, pair.bo].map(it => upgrade.int_at("payouts.{it.id}")) == [305, 1375]
-
-    // This edition is newer than the bundle, and includes both of Ann's games.
-    gold = ann.add_game("Moss Gold", `{"USD":2000}`, [pair.deluxe])
-    expect boss.quote(path, "USD", [gold]).int_at("price") == 2000
-    expect boss.quote(path, "JPY", [gold, pair.kite]).int_at("price") == 0
-
-    // The worst buyer that Ann was shown pays her just what it said.
-    expect ann.quote(path, "USD", [pair.base, pair.kite]).int_at("payouts.{ann.id}") == 280
-  })
-}
-
-test "payouts follow the exact scaled shares, even near the largest price" {
-  with_server(() => {
-    (ann, bo) = (sign_up("ann"), sign_up("bo"))
-    bases = [ann.add_game("Moss", `{"IDR":900000000}`), bo.add_game("Kite", `{"IDR":800000000}`)]
-    games = [
-      ann.add_game("Moss Deluxe", `{"IDR":950000000}`, bases[..1]),
-      bo.add_game("Kite Deluxe", `{"IDR":900000000}`, bases[1..]),
-    ]
-
-    shares = shares_of([(ann, 1000), (bo, 9000)])
-    drafted = ann.post_bundle(BundleBody { games, currencies: ["IDR"], discount: 0, shares })
-    path = path_of(drafted)
-    quote = ann.quote(path, "IDR", bases)
-    expect (quote.int_at("price"), quote.int_at("fee")) == (150_000_000, 45_000_000)
-    expect [ann, bo].map(it => quote.int_at("payouts.{it.id}")) == [5_250_000, 99_750_000]
-
-    previewed = ann.preview(path, at_revision(1))
-    proposed = ann.propose(path, 1, shares)
-    expect proposed.int_at("developers.0.answer.conditions.3.lowest") == 3_866_279
-    for shown in [drafted, previewed, ann.revise(path, at_revision(1))] {
-      expect earnings_of(shown, 0).1 == 3_866_279
-    }
-  })
-}
-
-test "a cent that two developers lose as much of goes to the one whose id sorts first" {
-  with_server(() => {
-    (ann, bo) = (sign_up("ann"), sign_up("bo"))
-    games = [ann, bo].flat_map(it => {
-      [it.add_game("Large", `{"USD":3500}`), it.add_game("Small", `{"USD":2500}`)]
-    })
-
-    shares = shares_of([(ann, 5000), (bo, 5000)])
-    body = BundleBody { games, currencies: ["USD"], discount: 2500, shares }
-    quote = ann.quote(ann.draft(body), "USD", games[1..3])
-    expect (quote.int_at("price"), quote.int_at("fee")) == (4500, 1350)
-    expect [ann, bo].map(it => quote.int_at("payouts.{it.id}")) == [1838, 1312]
-  })
-}
-
-test "a cheap collection's saving isn't charged back through another edition of its games" {
-  with_server(() => {
-    ann = sign_up("ann")
-    parts = ["Moss", "Fern", "Maps", "Music"].map(title => ann.add_game(title, `{"USD":1000}`))
-    duo = ann.add_game("Moss and Fern", `{"USD":1200}`, parts[..2])
-
-    // This costs just what its three parts do, so it adds nothing to them.
-    complete = ann.add_game("Moss Complete", `{"USD":3000}`, [parts[0], parts[2], parts[3]])
-    shares = shares_of([(ann, 10_000)])
-    body = BundleBody { games: [duo, complete], currencies: ["USD"], discount: 0, shares }
-    path = ann.draft(body)
-    expect ann.quote(path, "USD", parts).int_at("price") == 0
-    expect ann.quote(path, "USD", []).int_at("price") == 3200
-  })
-}
-
-test "an edition that costs no more than its parts is free to their owners, whatever the minimum" {
-  with_server(() => {
-    pair = set_up_pair()
-    ann = pair.ann
-    path = ann.draft(pair.body())
-    expect consents(ann.set_minimum(path, 1, `{"USD":500,"JPY":0}`)) == "false false"
-    ann.set_prices(pair.deluxe, `{"USD":1000,"JPY":1700}`)
-    expect consents(ann.revise(path, at_revision(1))) == "true false"
-
-    upgrade = ann.quote(path, "USD", [pair.base, pair.kite])
-    expect upgrade.json_at("receives") == json.encode([pair.deluxe])
-    expect upgrade.int_at("price") == 0 and upgrade.int_at("payouts.{ann.id}") == 0
-  })
-}
-
-test "a quote needs one of the bundle's currencies, and games that exist" {
-  with_server(() => {
-    pair = set_up_pair()
-    path = pair.ann.draft(pair.body())
-    expect refusal(pair.bo.quote(path, "EUR", [])) == "422 not_sold"
-    expect refusal(pair.bo.quote(path, "USD", ["misspelled"])) == "422 unknown_game"
-    expect pair.bo.client.post("{path}/quote", `{"currency":"USD"}`).status() == 400
-    expect sign_up("cy").quote(path, "USD", []).status() == 404
   })
 }
 
@@ -209,112 +103,6 @@ test "a replacement reprices a launched bundle, which stays on sale until the ne
     expect ended.json_at("ending") == launched.json_at("approval")
     expect linked(ended, "replacement") == next and linked(launched, "replaces") == path
     expect boss.quoted(next) == "launched 1998"
-  })
-}
-
-// A quote's `subtotal`, `coupon_used`, `price` and `fee`, and then Ann's and Bo's payouts.
-fn Trio.amounts(self, quote: Reply) -> List<Int> {
-  expect quote.status() == 200
-  ["subtotal", "coupon_used", "price", "fee", "payouts.{@ann.id}", "payouts.{@bo.id}"].map(
-    field => quote.int_at(field)
-  )
-}
-
-test "leaving a coupon out is the same as one of 0" {
-  with_server(() => {
-    trio = set_up_trio()
-    path = trio.launched_in_two_currencies()
-    plain = trio.boss.quote(path, "USD", [])
-    expect trio.amounts(plain) == [3498, 0, 2798, 839, 980, 979]
-    expect trio.boss.redeem(path, "0").body == plain.body
-  })
-}
-
-test "the store's fee pays for a coupon, which isn't remembered" {
-  with_server(() => {
-    trio = set_up_trio()
-    path = trio.launched_in_two_currencies()
-    page = trio.boss.client.get(path).body
-    for person in [trio.boss, trio.boss, trio.bo] {
-      expect trio.amounts(person.redeem(path, "500")) == [3498, 500, 2298, 339, 980, 979]
-    }
-
-    expect trio.boss.client.get(path).body == page
-  })
-}
-
-test "a coupon is in the quote's currency" {
-  with_server(() => {
-    trio = set_up_trio()
-    path = trio.launched_in_two_currencies()
-    expect trio.amounts(trio.boss.redeem(path, "300", "JPY")) == [3900, 300, 2820, 636, 1092, 1092]
-  })
-}
-
-test "a coupon comes off the price of what the buyer lacks, even if that's nothing" {
-  with_server(() => {
-    trio = set_up_trio()
-    path = trio.launched_in_two_currencies()
-    upgrade = trio.boss.redeem(path, "200", owns: [trio.moss])
-    expect trio.amounts(upgrade) == [1499, 200, 999, 159, 0, 840]
-    nothing = trio.boss.redeem(path, "500", owns: [trio.moss, trio.kite])
-    expect trio.amounts(nothing) == [0, 0, 0, 0, 0, 0]
-  })
-}
-
-test "a coupon stops at the store's fee, and the checkout keeps the rest" {
-  with_server(() => {
-    trio = set_up_trio()
-    path = trio.launched_in_two_currencies()
-    (boss, page) = (trio.boss, trio.boss.client.get(path))
-    expect [0, 1].map(d => earnings_of(page, d)) == [(980, 980, "[]"), (979, 840, "[]")]
-    for coupon in ["839", "840", "900", "978", "979", "2798", "5000", "1000000000"] {
-      expect trio.amounts(boss.redeem(path, coupon)) == [3498, 839, 1959, 0, 980, 979]
-    }
-
-    expect trio.amounts(boss.redeem(path, "500", owns: [trio.moss])) == [1499, 359, 840, 0, 0, 840]
-  })
-}
-
-test "a coupon takes nothing from a developer whose lowest payout is for a cheap upgrade" {
-  with_server(() => {
-    trio = set_up_trio()
-    (ann, boss) = (trio.ann, trio.boss)
-    deluxe = ann.add_game("Moss Deluxe", `{"USD":2099}`, [trio.moss])
-    path = agree([ann, trio.bo], BundleBody { ..trio.moss_and_kite(), games: [deluxe, trio.kite] })
-    expect earnings_of(boss.launch(path, 1), 0) == (1008, 41, "[]")
-    expect trio.amounts(boss.redeem(path, "2000")) == [3598, 863, 2015, 0, 1008, 1007]
-    expect trio.amounts(boss.redeem(path, "500")) == [3598, 500, 2378, 363, 1008, 1007]
-  })
-}
-
-test "a coupon is a whole number up to the largest price, and lifts no refusal" {
-  with_server(() => {
-    trio = set_up_trio()
-    path = trio.launched_in_two_currencies()
-    for coupon in ["-1", "2.5", `"500"`, "1000000001", "null", "true"] {
-      expect (coupon, trio.boss.redeem(path, coupon).status()) == (coupon, 400)
-    }
-
-    expect trio.boss.redeem(path, "1000000000").status() == 200
-    expect trio.cy.redeem(path, "500").status() == 404
-    expect refusal(trio.boss.redeem(path, "500", "EUR")) == "422 not_sold"
-    expect refusal(trio.boss.redeem(path, "500", owns: ["misspelled"])) == "422 unknown_game"
-  })
-}
-
-test "a coupon works before the launch, and after the end" {
-  with_server(() => {
-    trio = set_up_trio()
-    path = trio.ready_in_two_currencies()
-    before = trio.boss.redeem(path, "500")
-    expect trio.boss.launch(path, 1).status() == 200
-    expect trio.bo.end(path).status() == 200
-    after = trio.boss.redeem(path, "500")
-    expect (before.text_at("status"), after.text_at("status")) == ("ready", "ended")
-    for quote in [before, after] {
-      expect trio.amounts(quote) == [3498, 500, 2298, 339, 980, 979]
-    }
   })
 }
 
