@@ -27,7 +27,7 @@
 //   `State.has_ordered_replacements`.
 // - Someone who isn't admitted adds a game or a bundle, or someone who isn't staff changes who is.
 //   `State.rules` refuses those too, with the same proof.
-// - An outsider learns of a bundle. See privacy.stet, and the tests of outsiders in main.tests.
+// - An outsider learns of a bundle. See privacy.stet, and scenes/outsiders.tests.
 
 import cores
 import settings

@@ -1,5 +1,5 @@
 // Proves that the ways in which a route fetches a bundle for its caller tell an outsider nothing.
-// Nothing calls this code. main.tests checks that each route gives no more away.
+// Nothing calls this code. scenes/outsiders.tests checks that each route gives no more away.
 import error
 import server/http { MaybeStaff }
 import ./access
