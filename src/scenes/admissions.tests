@@ -1,11 +1,11 @@
 // Appointing staff, and admitting developers.
 import tasks
 import server/scenarios
-import ./catalogs { Pair, set_up_pair }
+import ./catalogs { Pair, set_up_pair, set_up_trio }
 import ./people {
   BundleBody, Person, agree, at_revision, join, log_in, restart, sign_up, with_server,
 }
-import ./replies { refusal }
+import ./replies { earnings_of, refusal }
 
 with scenarios
 
@@ -94,6 +94,17 @@ test "taking admission back stops new games and bundles, and nothing else" {
     expect ann.revise(path, at_revision(1)).status() == 201
     for person in [ann, bo] { expect person.accept(path, 2).status() == 200 }
     expect boss.launch(path, 2).status() == 200
+  })
+}
+
+test "a developer whose admission was taken back can still be in another's new bundle" {
+  with_server(() => {
+    trio = set_up_trio()
+    expect trio.boss.take_back(trio.bo.id).status() == 204
+    shown = trio.ann.client.get(trio.launched_in_dollars())
+    expect [0, 1].map(d => earnings_of(shown, d)) == [(980, 980, "[]"), (979, 840, "[]")]
+    expect refusal(trio.bo.post_game("Dune", `{"USD":1}`)) == "403 not_admitted"
+    expect trio.bo.post_game("Dune", `{"USD":-1}`).status() == 400
   })
 }
 

@@ -1,8 +1,11 @@
 // Accepting a bundle, setting a minimum and proposing other shares.
 import server/scenarios { Reply }
 import ./catalogs { Trio, set_up_pair, set_up_trio }
-import ./people { agree, at_revision, log_in, reshared, restart, shares_of, sign_up, with_server }
-import ./replies { consents, earnings_of, path_of, refusal, share_for }
+import ./people {
+  BundleBody, agree, at_revision, changed_to, log_in, reshared, restart, shares_of, sign_up,
+  with_server,
+}
+import ./replies { answered, consents, earnings_of, path_of, refusal, share_for }
 
 with scenarios
 
@@ -102,6 +105,23 @@ test "a proposal of more for another developer is consent once they get at least
     dropped = ann.revise(path, without_cy)
     expect dropped.json_at("developers.1.consents") == "false"
     expect dropped.json_at("developers.1.answer.unmet") == "[{share_for(cy.id, 3000)}]"
+  })
+}
+
+test "a proposal of more for a developer is consent again once they're dropped and put back" {
+  with_server(() => {
+    trio = set_up_trio()
+    (ann, bo, cy) = (trio.ann, trio.bo, trio.cy)
+    path = ann.draft(trio.all_three())
+    proposed = shares_of([(ann, 3000), (bo, 4000), (cy, 3000)])
+    expect cy.accept(path, 1).status() == 200 and bo.propose(path, 1, proposed).status() == 200
+    without_cy = reshared(1, [(ann, 4000), (bo, 6000)]).put("games", [trio.moss, trio.kite])
+    expect ann.revise(path, without_cy).status() == 201
+
+    back = ann.revise(path, changed_to(BundleBody { ..trio.all_three(), shares: proposed }, 2))
+    expect consents(back) == "false true false" and answered(back) == "false true false"
+    expect earnings_of(back, 1) == (1007, 799, "[]")
+    expect back.int_at("developers.1.answer.revision") == 1
   })
 }
 

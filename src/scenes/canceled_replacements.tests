@@ -121,6 +121,22 @@ test "a developer whom the open replacement leaves out can withdraw until the ol
   })
 }
 
+test "a developer who is dropped from a replacement can only withdraw from the next one" {
+  with_server(() => {
+    trio = set_up_trio()
+    (ann, bo, path) = (trio.ann, trio.bo, trio.launched_in_dollars())
+    first = path_of(ann.replace(path, at_revision(1)))
+    expect ann.revise(first, changed_to(trio.moss_and_reed())).status() == 201
+    expect bo.withdraw(first).status() == 404
+    expect ann.cancel(first).status() == 200
+    expect bo.withdraw(first).status() == 404
+
+    next = ann.replace(path, at_revision(1))
+    expect next.text_at("status") == "ready" and next.int_at("developers.1.answer.revision") == 0
+    expect bo.withdraw(path_of(next)).text_at("status") == "gathering"
+  })
+}
+
 test "a withdrawal that races a cancellation is never lost" {
   with_server(() => {
     trio = set_up_trio()

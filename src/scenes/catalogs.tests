@@ -63,6 +63,9 @@ pub fn Trio.ready_with_minimum(self) -> Text {
 
 pub fn Trio.launched_with_minimum(self) -> Text { @launched(@ready_with_minimum()) }
 
+// Both have accepted, in dollars.
+pub fn Trio.launched_in_dollars(self) -> Text { @launched(agree([@ann, @bo], @moss_and_kite())) }
+
 // Both have accepted, in dollars and yen.
 pub fn Trio.ready_in_two_currencies(self) -> Text {
   @ann.set_prices(@moss, `{"USD":1999,"JPY":2200}`)

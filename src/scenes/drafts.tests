@@ -3,7 +3,7 @@ import json
 import tasks
 import server/scenarios
 import ../main
-import ./catalogs { set_up_pair }
+import ./catalogs { set_up_pair, set_up_trio }
 import ./people {
   BundleBody, admin_settings, agree, at_revision, raw, reshared, shares_of, sign_up, with_server,
 }
@@ -128,6 +128,21 @@ test "only the organizer revises, and a developer who is dropped loses sight of 
     expect ann.revise(path, only_ann).status() == 201
     expect bo.client.get(path).status() == 404
     expect bo.client.get("/bundles").int_at("bundles.size") == 0
+  })
+}
+
+test "a preview needs an open bundle, and its present revision" {
+  with_server(() => {
+    trio = set_up_trio()
+    (ann, bo, path) = (trio.ann, trio.bo, trio.launched_in_dollars())
+    expect refusal(bo.preview(path, at_revision(1))) == "409 closed"
+    expect bo.end(path).status() == 200
+    expect refusal(bo.preview(path, at_revision(1))) == "409 closed"
+
+    open = ann.draft(trio.moss_and_kite())
+    expect refusal(bo.preview(open, at_revision(2))) == "409 stale_revision"
+    expect ann.cancel(open).status() == 200
+    expect refusal(bo.preview(open, at_revision(1))) == "409 closed"
   })
 }
 

@@ -86,6 +86,20 @@ test "staff with no game in a bundle change no answer by ending it" {
   })
 }
 
+test "staff with a game only in the replacement have to withdraw from that themselves" {
+  with_server(() => {
+    trio = set_up_trio()
+    (ann, cy, path) = (trio.ann, trio.cy, trio.launched_in_dollars())
+    _ = trio.boss.appoint(cy.id)
+    next = path_of(ann.replace(path, changed_to(trio.all_three())))
+    for person in [ann, trio.bo, cy] { expect person.accept(next, 1).status() == 200 }
+    expect cy.end(path).status() == 200
+    expect ann.client.get(next).text_at("status") == "ready"
+    expect cy.withdraw(next).status() == 200
+    expect ann.client.get(next).text_at("status") == "gathering"
+  })
+}
+
 test "a developer who ends a bundle second still withdraws from its open replacement" {
   with_server(() => {
     trio = set_up_trio()
@@ -125,6 +139,23 @@ test "a second ending is refused unless its sender has a game in both bundles" {
 
     expect ann.cancel(next).status() == 200
     expect refusal(ann.end(path)) == "409 not_launched"
+  })
+}
+
+test "an ending that is sent again under its key doesn't withdraw an answer that came since" {
+  with_server(() => {
+    trio = set_up_trio()
+    (ann, bo, path) = (trio.ann, trio.bo, trio.launched_in_dollars())
+    next = path_of(ann.replace(path, at_revision(1)))
+    first = bo.retrying().end(path)
+    expect first.status() == 200 and bo.accept(next, 1).status() == 200
+
+    restart()
+    repeated = bo.retrying().end(path)
+    expect (repeated.status(), repeated.body) == (200, first.body)
+    expect ann.client.get(next).text_at("status") == "ready"
+    expect bo.end(path).status() == 200
+    expect ann.client.get(next).text_at("status") == "gathering"
   })
 }
 
