@@ -308,7 +308,7 @@ worked through. If either of the last two were false, the request would fail wit
 - That a new password ends the old one and every earlier token, and is held to joining's rules.
 - That an earlier build's data opens, and that its bundles which don't overcharge still sell. They
   can be ended and replaced. Its revisions keep their amounts, and its proposals their conditions.
-  test/old_data.stet and test/rounded_data.stet run the server on stores that such builds saved.
+  test/overcharging_data.stet and test/rounded_data.stet run the server on stores of such builds.
 - Requests that race, and crashes and disk failures, including that the changeover to a replacement
   leaves no moment when neither is on sale.
 - The largest bundles. Ten games in 200 currencies took 0.15 s to work out, and ten editions with

@@ -1,4 +1,4 @@
-# Made the data that test/old_data.stet opens. Run it here, with a build of commit db6c312:
+# Made the data that test/overcharging_data.stet opens. Run it here, with a build of db6c312:
 #     sh make.sh PROGRAM
 set -e
 DATA=$(mktemp -d) PORT=${PORT:-8080}

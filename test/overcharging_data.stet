@@ -1,6 +1,6 @@
 // Starts the built server on data that the build at commit db6c312 saved, when a bundle could
-// still charge twice for content. old_data/make.sh says what's in it, and old_data/pages.jsonl
-// has its three bundles as that build showed them.
+// still charge twice for content. overcharging_data/make.sh says what's in it, and
+// overcharging_data/pages.jsonl has its three bundles as that build showed them.
 import exec
 import io
 import json { Json }
@@ -8,8 +8,8 @@ import settings
 import web
 import ./built_server { Member, check, enter, start }
 
-const old_store = embed "old_data/store/"
-const old_pages: Str = embed "old_data/pages.jsonl"
+const old_store = embed "overcharging_data/store/"
+const old_pages: Str = embed "overcharging_data/pages.jsonl"
 
 // A bundle's terms, answers and status.
 data Page is Json {
