@@ -10,6 +10,7 @@ data Joined is Json { id: Text, token: Text }
 pub data Member { id: Text, api: web.Client }
 
 const password = "a long password"
+pub const first_revision = `{"revision":1}`
 
 // Starts the server, and waits until it says that it's ready.
 pub fn start() -> exec.Child {

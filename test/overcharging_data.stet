@@ -2,38 +2,20 @@
 // still charge twice for content. overcharging_data/make.sh says what's in it, and
 // overcharging_data/pages.jsonl has its three bundles as that build showed them.
 import exec
-import io
 import json { Json }
 import settings
 import web
-import ./built_server { Member, check, enter, start }
+import ./built_server { Member, check, enter, first_revision, start }
+import ./saved_data { Page, check_unchanged, reread }
 
 const old_store = embed "overcharging_data/store/"
 const old_pages: Str = embed "overcharging_data/pages.jsonl"
 
-// A bundle's terms, answers and status.
-data Page is Json {
-  id: Text,
-  revision: Int,
-  status: Text,
-  games: List<Text>,
-  contents: List<Content>,
-  prices: List<FullPrice>,
-  developers: List<Developer>,
-}
-
-data Content { id: Text, title: Text }
-data FullPrice { price: Int, fee: Int }
-data Developer { share: Int, earnings: List<Earned>, consents: Bool, answer: json.Tree }
-data Earned { full: Int, lowest: Int }
 data Buyer is Json { currency: Text = "USD", owns: List<Text>, coupon: Int? = none }
 data Quote is Json { price: Int, fee: Int, payouts: Map<Text, Int> }
 data Refusal is Json { error: Text }
-data Warning is Json { overcharges: Bool }
 data Repriced is Json { price_changes: List<PriceChange> }
 data PriceChange { saved: Int, now: Int }
-
-const first_revision = `{"revision":1}`
 
 // The reply's status, with its code if it's a refusal, as in "409 closed".
 fn outcome(member: Member, path: Url, body: json.Whole) -> Text {
@@ -41,14 +23,6 @@ fn outcome(member: Member, path: Url, body: json.Whole) -> Text {
     else panic("there was no reply")
   if reply.status < 400 { return "{reply.status}" }
   "{reply.status} {json.decode<Refusal>(reply.body).error}"
-}
-
-fn overcharges(member: Member, page: Page) -> Bool {
-  member.api.get_json<Warning>("/bundles/{page.id}").overcharges
-}
-
-fn check_unchanged(member: Member, page: Page) {
-  if member.api.get_json<Page>("/bundles/{page.id}") != page { panic("a bundle has changed") }
 }
 
 // A buyer who has all that the bundle's editions include, and its other games.
@@ -70,7 +44,7 @@ fn check_not_for_sale(boss: Member, outsider: Member, page: Page) {
   check("a quote in euros", outcome(boss, path, in_euros), "422 not_sold")
   misspelled = json.encode(Buyer { owns: ["misspelled"] })
   check("a quote for an unknown game", outcome(boss, path, misspelled), "422 unknown_game")
-  check("overcharges", overcharges(boss, page), true)
+  check("overcharges", reread(boss, page).says_overcharges(), true)
   check_unchanged(boss, page)
 }
 
@@ -87,18 +61,18 @@ fn check_launch_refused(boss: Member, ann: Member, page: Page) {
 }
 
 fn check_revision_mends(ann: Member, page: Page) {
-  previewed = ann.api.post_json<Warning>("/bundles/{page.id}/preview", first_revision)
-  check("a preview overcharges", previewed.overcharges, false)
+  previewed = ann.api.post_json<Page>("/bundles/{page.id}/preview", first_revision)
+  check("a preview overcharges", previewed.says_overcharges(), false)
   revised = ann.api.post_json<Page>("/bundles/{page.id}/revisions", first_revision)
   check("the revision", (revised.status[..], revised.prices[0].price), ("gathering", 4200))
-  check("the revision overcharges", overcharges(ann, page), false)
+  check("the revision overcharges", reread(ann, page).says_overcharges(), false)
   buyer = json.encode(owner_of_plain_games(page))
   check("nothing new costs", ann.api.post_json<Quote>("/bundles/{page.id}/quote", buyer).price, 0)
 }
 
 // One of its games has had its price cut since the launch.
 fn check_still_for_sale(boss: Member, page: Page) {
-  check("a plain bundle overcharges", overcharges(boss, page), false)
+  check("a plain bundle overcharges", reread(boss, page).says_overcharges(), false)
   check_unchanged(boss, page)
   quote = boss.api.post_json<Quote>("/bundles/{page.id}/quote", json.encode(Buyer { owns: [] }))
   check("its quote", (quote.price, quote.fee, quote.payouts.values()), (2000, 600, [700, 700]))
@@ -111,15 +85,11 @@ fn check_still_for_sale(boss: Member, page: Page) {
   }
 }
 
-fn status_of(member: Member, page: Page) -> Text {
-  member.api.get_json<Page>("/bundles/{page.id}").status
-}
-
 // The acceptances that are carried over were of the higher price.
 fn check_replacement_mends(boss: Member, developers: [Member], page: Page) {
   next = developers[0].api.post_json<Page>("/bundles/{page.id}/replacement", first_revision)
   check("the replacement", (next.status[..], next.prices[0].price), ("gathering", 4200))
-  check("the replacement overcharges", overcharges(boss, next), false)
+  check("the replacement overcharges", reread(boss, next).says_overcharges(), false)
   check_unchanged(boss, page)
   for member in developers {
     check("its acceptance", outcome(member, "/bundles/{next.id}/accept", first_revision), "200")
@@ -127,7 +97,7 @@ fn check_replacement_mends(boss: Member, developers: [Member], page: Page) {
 
   check("its launch", outcome(boss, "/bundles/{next.id}/launch", first_revision), "200")
   check_unchanged(boss, Page { ..page, status: "ended" })
-  check("the replacement's status", status_of(boss, next), "launched")
+  check("the replacement's status", reread(boss, next).status, "launched")
 }
 
 fn check_ending(developer: Member, page: Page) {
@@ -150,10 +120,10 @@ fn check_admissions(boss: Member, ann: Member, bo: Member, cy: Member) {
 
 fn main() {
   url = settings.url("URL") else panic("URL isn't set")
-  io.make_folders("data")
-  for (name, bytes) in old_store { io.save("data/{name}", bytes) }
-  [open, launched, plain] =
-    old_pages.lines().map(line => json.decode<Page>(line)) else panic("there are three pages")
+  saved_data.unpack(old_store)
+  var pages = saved_data.pages_in(old_pages)
+  for at, overcharges in [true, true, false] { pages[at].overcharges = overcharges }
+  [open, launched, plain] = pages else panic("there are three pages")
 
   var server = start()
   [boss, ann, bo, cy] = ["boss", "ann", "bo", "cy"].map(name => enter(url, "/login", name))

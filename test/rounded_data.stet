@@ -2,33 +2,16 @@
 // rounded, and a proposal asked nothing for other developers. rounded_data/make.sh says what's in
 // it, and rounded_data/pages.jsonl has its two bundles as that build showed them.
 import exec
-import io
 import json { Json }
 import settings
-import ./built_server { Member, check, enter, start }
+import ./built_server { Member, check, enter, first_revision, start }
+import ./saved_data { Page, check_unchanged }
 
 const old_store = embed "rounded_data/store/"
 const old_pages: Str = embed "rounded_data/pages.jsonl"
 
-data Page is Json {
-  id: Text,
-  status: Text,
-  overcharges: Bool,
-  contents: List<Content>,
-  developers: List<Developer>,
-}
-
-data Content { id: Text, title: Text }
-data Developer { earnings: List<Earned>, consents: Bool, answer: json.Tree }
-data Earned { full: Int, lowest: Int, lowest_when_owning: List<Text> }
 data Buyer is Json { currency: Text = "IDR", owns: List<Text>, coupon: Int }
 data Quote is Json { coupon_used: Int, payouts: Map<Text, Int> }
-
-const first_revision = `{"revision":1}`
-
-fn check_unchanged(member: Member, page: Page) {
-  if member.api.get_json<Page>("/bundles/{page.id}") != page { panic("a bundle has changed") }
-}
 
 // `payouts` are Ann's and Bo's from an owner of both base games.
 fn check_amounts(boss: Member, page: Page, anns_lowest: Int, payouts: List<Int>) {
@@ -52,15 +35,13 @@ fn check_replacement(boss: Member, ann: Member, page: Page) {
 
 fn main() {
   url = settings.url("URL") else panic("URL isn't set")
-  io.make_folders("data")
-  for (name, bytes) in old_store { io.save("data/{name}", bytes) }
-  [large, proposed] =
-    old_pages.lines().map(line => json.decode<Page>(line)) else panic("there are two pages")
+  saved_data.unpack(old_store)
+  [large, proposed] = saved_data.pages_in(old_pages) else panic("there are two pages")
 
   var server = start()
   boss = enter(url, "/login", "boss")
   for page in [large, proposed] {
-    check("a saved bundle", (page.status[..], page.overcharges), ("ready", false))
+    check("a saved bundle", (page.status[..], page.says_overcharges()), ("ready", false))
     check_unchanged(boss, page)
   }
 

@@ -5,7 +5,7 @@ import json { Json }
 import settings
 import unix
 import web
-import ./built_server { Member, enter, start }
+import ./built_server { Member, enter, first_revision, start }
 
 data Made is Json { id: Text }
 data NewGame is Json { title: Text, prices: Map<Text, Int>, includes: List<Text> }
@@ -25,7 +25,6 @@ data Earned is Json { currency: Text, lowest: Int, lowest_when_owning: List<Text
 data Developer is Json { id: Text, earnings: List<Earned> }
 data Bundle is Json { id: Text, status: Text, developers: List<Developer> }
 
-const first_revision = `{"revision":1}`
 const largest_coupon = 1_000_000_000
 
 // "AAA", "AAB" and so on.
