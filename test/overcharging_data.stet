@@ -5,7 +5,7 @@ import exec
 import json { Json }
 import settings
 import web
-import ./built_server { Member, check, enter, first_revision, start }
+import ./built_server { Member, check, enter, first_revision, outcome, start }
 import ./saved_data { Page, check_unchanged, reread }
 
 const old_store = embed "overcharging_data/store/"
@@ -13,17 +13,8 @@ const old_pages: Str = embed "overcharging_data/pages.jsonl"
 
 data Buyer is Json { currency: Text = "USD", owns: List<Text>, coupon: Int? = none }
 data Quote is Json { price: Int, fee: Int, payouts: Map<Text, Int> }
-data Refusal is Json { error: Text }
 data Repriced is Json { price_changes: List<PriceChange> }
 data PriceChange { saved: Int, now: Int }
-
-// The reply's status, with its code if it's a refusal, as in "409 closed".
-fn outcome(member: Member, path: Url, body: json.Whole) -> Text {
-  :response(reply) = member.api.send(path, web.Request { method: "POST", body: :json(body) })
-    else panic("there was no reply")
-  if reply.status < 400 { return "{reply.status}" }
-  "{reply.status} {json.decode<Refusal>(reply.body).error}"
-}
 
 // A buyer who has all that the bundle's editions include, and its other games.
 fn owner_of_plain_games(page: Page) -> Buyer {

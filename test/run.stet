@@ -5,7 +5,7 @@ import json { Json }
 import settings
 import unix
 import web
-import ./built_server { Member, enter, first_revision, start }
+import ./built_server { Member, currencies, enter, first_revision, start }
 
 data Made is Json { id: Text }
 data NewGame is Json { title: Text, prices: Map<Text, Int>, includes: List<Text> }
@@ -26,11 +26,6 @@ data Developer is Json { id: Text, earnings: List<Earned> }
 data Bundle is Json { id: Text, status: Text, developers: List<Developer> }
 
 const largest_coupon = 1_000_000_000
-
-// "AAA", "AAB" and so on.
-fn currencies(count: Int) -> List<Text> {
-  List.filled_by(count, i => "A{Char(u8(65 + i / 26))}{Char(u8(65 + i % 26))}")
-}
 
 fn add_game(developer: Member, price: Int, includes: [Text]) -> Text {
   var prices = Map<Text, Int>()
