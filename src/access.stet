@@ -49,46 +49,55 @@ pub fn reader(member: MaybeStaff<Text>) -> Viewer {
 
 pub fn writer(tx: Tx) -> Viewer { Viewer { id: tx.user_id, is_staff: tx.role >= staff_role } }
 
-// Staff see every bundle, and a developer those that have a game of theirs. Anyone else gets 404.
-pub fn bundle_to_see(state: State, viewer: Viewer, id: Str) -> Bundle {
-  claim succeeds
-    == (state.bundles.row(id) is some(saved)
-      and (viewer.is_staff or saved.terms.developers.has(viewer.id)))
-  claim if succeeds { identical(state.bundles.row(id), some(result)) }
+// Staff see every bundle, and a developer those that have a game of theirs.
+fn Viewer.sees(self, bundle: Bundle) -> Bool { @is_staff or bundle.terms.developers.has(@id) }
 
-  if viewer.is_staff { return error.found(state.bundles.get(id)) }
-  bundle_of_developer(state, viewer.id, id)
-}
-
-// Whether a page may name this bundle to the viewer.
+// Whether there's a bundle with this id for the viewer to see.
 pub fn may_see(state: State, viewer: Viewer, id: Str) -> Bool {
   claim result
     == (state.bundles.row(id) is some(saved)
       and (viewer.is_staff or saved.terms.developers.has(viewer.id)))
 
-  state.bundles.read(id, it => viewer.is_staff or it.terms.developers.has(viewer.id)) == true
+  state.bundles.read(id, bundle => viewer.sees(bundle)) == true
 }
 
-// A page of the bundles that the viewer may see, newest first.
-pub fn bundle_page<T: Owned>(
+// Whoever may not see the bundle gets 404, as if it didn't exist.
+pub fn bundle_to_see(state: State, viewer: Viewer, id: Str) -> Bundle {
+  claim succeeds == may_see(state, viewer, id)
+  claim if succeeds { identical(state.bundles.row(id), some(result)) }
+
+  bundle = error.found(state.bundles.get(id))
+  if not viewer.sees(bundle) { fail error.not_found() }
+  bundle
+}
+
+// Up to `limit` of the bundles that the viewer may see, newest first. The indexes only narrow the
+// search.
+pub fn list_bundles<T: Owned>(
   state: State,
-  viewer: MaybeStaff<Text>,
+  viewer: Viewer,
   status: Status?,
   from: Str,
   limit: Int,
   show: fn(Str, Bundle) -> T,
 ) -> store.Page<T> {
-  if viewer.staff is none {
-    theirs = state.bundles.all_with_key(it => it.developer, viewer.caller.id)
-    theirs.reversed().page(from, limit, (id, bundle) => {
-      if status is none or status == bundle.status() { show(id, bundle) } else { none }
+  if not viewer.is_staff {
+    theirs = state.bundles.all_with_key(it => it.developer, viewer.id).reversed()
+    theirs.page(from, limit, (id, bundle) => {
+      is_wanted = status is none or status == bundle.status()
+      if is_wanted { entry(viewer, id, bundle, show) } else { none }
     })
   } else if status is some(wanted) {
-    matching = state.bundles.all_with_key(it => it.status, wanted.name)
-    matching.reversed().page(from, limit, (id, bundle) => show(id, bundle))
+    matching = state.bundles.all_with_key(it => it.status, wanted.name).reversed()
+    matching.page(from, limit, (id, bundle) => entry(viewer, id, bundle, show))
   } else {
-    state.bundles.all().reversed().page(from, limit, (id, bundle) => show(id, bundle))
+    all = state.bundles.all().reversed()
+    all.page(from, limit, (id, bundle) => entry(viewer, id, bundle, show))
   }
+}
+
+fn entry<T: Owned>(viewer: Viewer, id: Str, bundle: Bundle, show: fn(Str, Bundle) -> T) -> T? {
+  if viewer.sees(bundle) { show(id, bundle) } else { none }
 }
 
 pub fn bundle_of_developer(state: State, developer: Str, id: Str) -> Bundle {

@@ -29,14 +29,15 @@ data Wanted is http.Query { status: Status?, from: Text = "", limit: PageSize = 
 data BundleList { bundles: List<Summary>, next: Text? }
 BundleList is Json { writes_null = true }
 
-fn list(viewer: MaybeStaff<Text>, request: Request, wanted: Wanted) -> BundleList {
+fn list(member: MaybeStaff<Text>, request: Request, wanted: Wanted) -> BundleList {
+  viewer = access.reader(member)
   database.read(request, state => {
     Wanted { status, from, limit } = wanted
-    page = access.bundle_page(state, viewer, status, from, limit, (id, bundle) => {
+    listed = access.list_bundles(state, viewer, status, from, limit, (id, bundle) => {
       views.summary(state, id, bundle)
     })
 
-    BundleList { bundles: page.items, next: page.next }
+    BundleList { bundles: listed.items, next: listed.next }
   })
 }
 

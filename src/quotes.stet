@@ -37,11 +37,9 @@ data Quote is Json {
   payouts: Map<Text, Int>,  // by developer
 }
 
-fn quote(viewer: MaybeStaff<Text>, request: Request, id: Str, buyer: Buyer) -> Quote {
-  database.read(
-    request,
-    state => quote_of(state, access.bundle_to_see(state, access.reader(viewer), id), buyer),
-  )
+fn quote(member: MaybeStaff<Text>, request: Request, id: Str, buyer: Buyer) -> Quote {
+  viewer = access.reader(member)
+  database.read(request, state => quote_of(state, access.bundle_to_see(state, viewer, id), buyer))
 }
 
 fn quote_of(state: State, bundle: Bundle, buyer: Buyer) -> Quote {
