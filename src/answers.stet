@@ -30,7 +30,7 @@ fn answer(
   var bundle = access.bundle_of_developer(state, tx.user_id, id)
   change(edit bundle)
   state.save_answered(id, bundle, tx.user_id)
-  http.json_of(200, views.bundle_view(state, access.writer(tx), id, bundle))
+  views.reply(200, state, tx, id, bundle)
 }
 
 data Acceptance is Json { revision: Int }
@@ -74,7 +74,7 @@ fn withdraw(caller: SignedIn<Text>, request: Request, id: Str) -> Response {
   database.write(request, caller, (state, tx) => {
     tx.allow_when_full()  // It adds at most one statement for each developer of a bundle.
     bundle = take_answer_back(edit state, id, tx.user_id)
-    http.json_of(200, views.bundle_view(state, access.writer(tx), id, bundle))
+    views.reply(200, state, tx, id, bundle)
   })
 }
 

@@ -330,11 +330,10 @@ pub fn Bundle.cancel(edit self) {
   @stage = :canceled
 }
 
-// Returns the approval of a bundle that's on sale, and refuses any other.
-fn Bundle.check_launched(self) -> Approval {
-  :launched(approval) =
-    @stage else fail error.conflict("the bundle is {@status()}", code: "not_launched")
-  approval
+fn Bundle.check_launched(self) {
+  if @stage is not :launched(_) {
+    fail error.conflict("the bundle is {@status()}", code: "not_launched")
+  }
 }
 
 pub fn Bundle.end(edit self, ending: Ending) {
@@ -344,7 +343,8 @@ pub fn Bundle.end(edit self, ending: Ending) {
       and identical(self, Bundle { ..old self, stage: :ended(approval, ending) })
   }
 
-  @stage = :ended(@check_launched(), ending)
+  @check_launched()
+  @stage = :ended(@approval() else panic("it has launched"), ending)
 }
 
 // Whether `earlier` was on sale, and this differs from it only in having ended.
@@ -366,7 +366,7 @@ pub spec fn Bundle.is_replacement_of(self, id: Text) -> Bool {
 }
 
 pub fn Bundle.check_replaceable(self, revision: Int) {
-  _ = @check_launched()
+  @check_launched()
   @check_revision(revision)
 }
 

@@ -1,7 +1,7 @@
 // The routes by which an organizer drafts a bundle, and by which its developers and staff see it.
 import json { Json }
 import settings
-import server/http { Created, MaybeStaff, Reply, Request, Response, SignedIn }
+import server/http { MaybeStaff, Request, Response, SignedIn }
 import server/verbs { Verbs }
 import ./access
 import ./bundle { Bundle, Status }
@@ -70,7 +70,7 @@ fn create(caller: SignedIn<Text>, request: Request, new: NewBundle) -> Response 
     id = tx.new_id()
     bundle = Bundle(tx.user_id, title, prepared.value().terms)
     state.bundles.insert(id, bundle)
-    Created(views.bundle_view(state, access.writer(tx), id, bundle)).respond()
+    views.reply(201, state, tx, id, bundle)
   })
 }
 
@@ -104,7 +104,7 @@ fn revise(caller: SignedIn<Text>, request: Request, id: Str, changes: Changes) -
     var bundle = access.bundle_of_organizer(state, tx.user_id, id)
     bundle.revise(changes.revision, prepared.value().terms)
     state.bundles.put(id, bundle)
-    Created(views.bundle_view(state, access.writer(tx), id, bundle)).respond()
+    views.reply(201, state, tx, id, bundle)
   })
 }
 
@@ -126,6 +126,6 @@ fn cancel(caller: SignedIn<Text>, request: Request, id: Str) -> Response {
     var bundle = access.bundle_of_organizer(state, tx.user_id, id)
     bundle.cancel()
     state.bundles.put(id, bundle)
-    http.json_of(200, views.bundle_view(state, access.writer(tx), id, bundle))
+    views.reply(200, state, tx, id, bundle)
   })
 }

@@ -20,7 +20,7 @@ data Reviewed is Json { revision: Int }
 fn launch(staff: Staff<Text>, request: Request, id: Str, reviewed: Reviewed) -> Response {
   database.write(request, staff, (state, tx) => {
     bundle = approve(edit state, id, reviewed.revision, Approval { by: tx.user_id, at: tx.now })
-    http.json_of(200, views.bundle_view(state, access.writer(tx), id, bundle))
+    views.reply(200, state, tx, id, bundle)
   })
 }
 
@@ -59,7 +59,7 @@ fn end(caller: SignedIn<Text>, request: Request, id: Str) -> Response {
   database.write(request, caller, (state, tx) => {
     tx.allow_when_full()  // It adds at most one statement for each developer of a bundle.
     bundle = take_off_sale(edit state, tx, id)
-    http.json_of(200, views.bundle_view(state, access.writer(tx), id, bundle))
+    views.reply(200, state, tx, id, bundle)
   })
 }
 

@@ -1,7 +1,7 @@
 // The route by which an organizer drafts a new bundle to take the place of a launched one.
 import error
 import settings
-import server/http { Created, Reply, Request, Response, SignedIn }
+import server/http { Request, Response, SignedIn }
 import server/verbs { Verbs }
 import ./access
 import ./bundle { Answer, Bundle }
@@ -28,7 +28,7 @@ fn create(caller: SignedIn<Text>, request: Request, id: Str, changes: Changes) -
     bundle = replacement_for(state, id, replaced, prepared.value().terms)
     new_id = tx.new_id()
     state.bundles.insert(new_id, bundle)
-    Created(views.bundle_view(state, access.writer(tx), new_id, bundle)).respond()
+    views.reply(201, state, tx, new_id, bundle)
   })
 }
 

@@ -1,5 +1,7 @@
 // What clients are sent about a bundle.
 import json { Json }
+import server/http { Response }
+import server/saved_state { Tx }
 import ./access { Viewer }
 import ./bundle { Answer, AnswerKind, Approval, Bundle, Ending, Status }
 import ./consent { Condition }
@@ -138,6 +140,11 @@ pub fn bundle_view(state: State, viewer: Viewer, id: Str, bundle: Bundle) -> Bun
     price_changes: price_changes.list(state, terms),
     developers: developers(bundle),
   }
+}
+
+// The reply to a write, which is the bundle's page as its sender may see it.
+pub fn reply(status: http.Success, state: State, tx: Tx, id: Str, bundle: Bundle) -> Response {
+  http.json_of(status, bundle_view(state, access.writer(tx), id, bundle))
 }
 
 fn link_to(state: State, viewer: Viewer, id: Text?) -> Text? {
