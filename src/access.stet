@@ -123,3 +123,13 @@ pub fn bundle_of_organizer(state: State, organizer: Str, id: Str) -> Bundle {
 
   bundle
 }
+
+// Whether the member has a game in this bundle, and a replacement of it could still launch on an
+// answer of theirs. Being staff makes no difference.
+pub fn may_withdraw_from_replacements(state: State, old_id: Str, member: Str) -> Bool {
+  (has_game, is_on_sale) = state.bundles.read(old_id, it => {
+    (it.terms.developers.has(member), it.stage is :launched(_))
+  }) else panic("no bundle is ever removed")
+
+  has_game and (is_on_sale or state.open_replacement_with(old_id, member) is not none)
+}

@@ -17,7 +17,7 @@
 //   `State.heeds_last_statements`.
 // - Asking for other shares counts as agreeing to the present ones. See those on `Bundle.propose`.
 // - An ending or a withdrawal comes just too late, and a replacement launches on the old answer.
-//   See those on `launches.take_off_sale` and `answers.take_answer_back`.
+//   See the claims in withdrawals.stet.
 // - Someone acts for another developer, launches without being staff, or changes a bundle that has
 //   launched, other than by ending it. `State.rules` refuses those, and it's proved that no route
 //   tries.
@@ -49,6 +49,7 @@ import ./privacy
 import ./quotes
 import ./replacements
 import ./state { database }
+import ./withdrawals
 
 fn add_routes(edit router: http.Router<Text>) {
   accounts.add_routes(edit router)
@@ -56,6 +57,7 @@ fn add_routes(edit router: http.Router<Text>) {
   bundles.add_routes(edit router)
   answers.add_routes(edit router)
   launches.add_routes(edit router)
+  withdrawals.add_routes(edit router)
   replacements.add_routes(edit router)
   quotes.add_routes(edit router)
   router.health("/healthz", () => true)

@@ -150,35 +150,6 @@ pub fn State.save_answered(edit self, id: Str, bundle: Bundle, developer: Str) {
   }
 }
 
-// Takes the developer's answer out of the bundle's open replacement, and out of any that's drafted
-// before they answer again.
-pub fn State.withdraw_from_replacements(edit self, old_id: Str, developer: Str) {
-  if @open_replacement_with(old_id, developer) is some(id) {
-    var bundle = @bundle(id)
-    bundle.withdraw(developer)
-    @bundles.put(id, bundle)
-  }
-
-  @last_statements.put((old_id, developer), :withdrawn)
-}
-
-pub spec fn State.is_developer_of(self, id: Text, developer: Text) -> Bool {
-  @bundles.row(id) is some(bundle) and bundle.terms.developers.has(developer)
-}
-
-// Whether no open replacement of this bundle has the developer's consent, and none that can still
-// be drafted would start with it.
-pub spec fn State.has_nothing_to_withdraw(self, old_id: Text, developer: Text) -> Bool {
-  (every id: Text {
-    if @bundles.row(id) is some(bundle) and bundle.replaces == old_id and bundle.stage is :open {
-      not bundle.has_consent_of(developer)
-    }
-  })
-    and if @bundles.row(old_id) is some(replaced) and replaced.stage is :launched(_) {
-      @last_statements.row((old_id, developer)) is some(:withdrawn)
-    }
-}
-
 // What's true of every saved row. It's proved of each change, and never tested as the server runs.
 pub spec fn State.is_valid(self) -> Bool {
   @has_sound_bundles()
