@@ -1,4 +1,6 @@
 // One sale of a bundle in one currency: what the buyer pays, and who gets it.
+part rounded_sales
+
 import big { Integer }
 import ./money { Price, Rate, Share, whole }
 
@@ -17,10 +19,6 @@ pub fn has_game(games: GameSet, position: Int) -> Bool {
 // `value` is the price of a game's own content, without that of the games that it includes.
 // `developer` is a position in the sheet's shares.
 pub data Item { developer: Size, value: Price }
-
-// Earlier builds rounded each scaled share up to eight decimal places. The terms that they saved
-// are still sold that way, since their developers agreed to those amounts.
-pub type Scaling = exact | rounded
 
 // All that decides a bundle's sales in one currency. The default is for sheets that were saved
 // without a `scaling`.
@@ -80,17 +78,6 @@ spec fn product_without(values: [Int], skipped: Int) -> Int {
   last = values.last() else return 1
   others = product_without(values[..values.size - 1], skipped)
   if values.size - 1 == skipped or last <= 0 { others } else { others * last }
-}
-
-// The same scaled shares, each rounded up to eight decimal places.
-pub spec fn rounded_weights(sheet: Sheet, owned: GameSet) -> [Int] {
-  range_list(0, sheet.shares.size).map(d => {
-    scaled(sheet.shares[d], lacking_of(sheet, d, owned), lacking_of(sheet, d, 0))
-  })
-}
-
-spec fn scaled(share: Int, part: Int, total: Int) -> Int {
-  if total > 0 { (share * whole * part).ceil_div(total) } else { 0 }
 }
 
 // Whether the buyer lacks something of this developer's that isn't free.
@@ -187,15 +174,7 @@ pub fn Till.sell(self, owned: GameSet) -> Sale {
 
   // In terms that an earlier build saved, it's split by the rounded ones, to within a unit.
   claim if result.subtotal > 0 and @sheet.scaling is :rounded {
-    weights = rounded_weights(@sheet, owned)
-    every d in 0..@sheet.shares.size {
-      money.is_within_a_unit(
-        result.payouts[d],
-        result.price - result.fee,
-        weights[d],
-        weights.sum(),
-      )
-    }
+    is_rounded_split(result.payouts, result.price - result.fee, @sheet, owned)
   }
 
   charged = @sheet.charges(owned)
@@ -211,13 +190,7 @@ pub fn Till.sell(self, owned: GameSet) -> Sale {
       prove money.values_of(weights) == exact_weights(@sheet, owned)
       money.split_big(price - fee, weights)
     }
-    :rounded => {
-      worth = @sheet.charges(0)
-      weights =
-        List.filled_by(charged.size, d => rounded_weight(@sheet.shares[d], charged[d], worth[d]))
-      prove weights == rounded_weights(@sheet, owned)
-      money.split(price - fee, weights)
-    }
+    :rounded => @sheet.split_rounded(price - fee, owned, charged)
   }
 
   Sale { subtotal, price, fee, payouts }
@@ -316,14 +289,4 @@ pub proof fn owning_more_costs_no_more_with_a_coupon(
   }
 
   owning_more_costs_no_more(sheet, less, more)
-}
-
-// A developer's share, scaled by how much of their content is being paid for. It's kept to eight
-// decimal places, and rounded up so that nobody whose content is charged for drops out.
-fn rounded_weight(share: Share, charged: Int, worth: Int) -> Int {
-  require 0 <= charged <= worth
-  claim result >= 0 and (result > 0) == (charged > 0)
-  claim result == scaled(share, charged, worth)
-
-  if charged == 0 { 0 } else { (share * whole * charged).ceil_div(worth) }
 }
