@@ -32,9 +32,9 @@ fn end(caller: SignedIn<Text>, request: Request, id: Str) -> Response {
   })
 }
 
-// These changes save a statement, so they add data, and would get 507 once memory is short. Whoever
-// filled it could then keep a developer's games on sale. It's safe to let them through, since they
-// add at most one statement for each developer of a bundle.
+// These changes save a statement, so they can add data, and would then get 507 if memory is short.
+// Whoever filled it could keep a developer's games on sale. It's safe to let them through, since
+// they add at most one statement for each developer of a bundle.
 fn allow_when_full(edit tx: Tx) { tx.allow_when_full() }
 
 // Returns the bundle as that leaves it.

@@ -38,17 +38,37 @@ fn launch_moss_and_kite(boss: Member, ann: Member, bo: Member) -> Text {
   boss.api.post_json<Made>("/bundles/{id}/launch", first_revision).id
 }
 
-// Drafts large bundles until one is refused, which takes about 340.
-fn fill_memory(cy: Member) {
+// Returns the replacement's id.
+fn replace_bundle(ann: Member, id: Str) -> Text {
+  next = ann.api.post_json<Made>("/bundles/{id}/replacement", first_revision).id
+  check("a replacement", ann.api.get_json<Page>("/bundles/{next}").status[..], "ready")
+  next
+}
+
+// Ten games in 200 currencies.
+fn large_draft(cy: Member) -> NewBundle {
   sold_in = currencies(200)
   var games = List<Text>()
   for i in 0..10 { games.push(add_game(cy, "Reed {i}", 999, sold_in)) }
-  shares = Map.of_pairs([(cy.id, 10_000)])
-  draft = json.encode(NewBundle { games, currencies: sold_in, shares })
+  NewBundle { games, currencies: sold_in, shares: Map.of_pairs([(cy.id, 10_000)]) }
+}
 
-  var last = outcome(cy, "/bundles", draft)
-  while last == "201" { last = outcome(cy, "/bundles", draft) }
+// Drafts bundles until one is refused, which takes about 340 at first.
+fn fill_memory(cy: Member, draft: NewBundle) {
+  body = json.encode(draft)
+  var last = outcome(cy, "/bundles", body)
+  while last == "201" { last = outcome(cy, "/bundles", body) }
   check("the last draft", last[..3], "507")
+}
+
+fn check_withdrawal(member: Member, id: Str) {
+  reply = member.api.request("/bundles/{id}/answer", web.Request { method: "DELETE" })
+  check("a withdrawal", reply.status, 200)
+}
+
+fn check_ending(member: Member, id: Str) {
+  reply = member.api.request("/bundles/{id}/end", web.Request { method: "POST" })
+  check("an ending", reply.status, 200)
 }
 
 fn main() {
@@ -59,15 +79,20 @@ fn main() {
     ["ann", "bo", "cy"].map(name => enter(url, "/join", name)) else panic("there are three members")
   for member in [ann, bo, cy] { boss.admit(member.id) }
 
-  old_id = launch_moss_and_kite(boss, ann, bo)
-  next = ann.api.post_json<Made>("/bundles/{old_id}/replacement", first_revision).id
-  check("the replacement", ann.api.get_json<Page>("/bundles/{next}").status[..], "ready")
-  fill_memory(cy)
+  (first, second) = (launch_moss_and_kite(boss, ann, bo), launch_moss_and_kite(boss, ann, bo))
+  (open, canceled) = (replace_bundle(ann, first), replace_bundle(ann, second))
+  _ = ann.api.request("/bundles/{canceled}/cancel", web.Request { method: "POST" })
+  draft = large_draft(cy)
 
-  withdrawn = ann.api.request("/bundles/{next}/answer", web.Request { method: "DELETE" })
-  ended = bo.api.request("/bundles/{old_id}/end", web.Request { method: "POST" })
-  check("the withdrawal and the ending", (withdrawn.status, ended.status), (200, 200))
-  developers = ann.api.get_json<Page>("/bundles/{next}").developers
+  fill_memory(cy, draft)
+  check_withdrawal(ann, open)
+  check_ending(bo, first)
+  developers = ann.api.get_json<Page>("/bundles/{open}").developers
   check("who has answered", developers.map(it => it.answer is not none), [false, false])
+
+  // Those made room for themselves by removing an answer, but these only add data.
+  fill_memory(cy, draft)
+  check_withdrawal(ann, canceled)
+  check_ending(bo, second)
   _ = exec.stop(server, :term, 10s)
 }
