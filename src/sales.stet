@@ -1,5 +1,5 @@
 // One sale of a bundle in one currency: what the buyer pays, and who gets it.
-part rounded_sales
+part rounded_sales, sale_proofs
 
 import big { Integer }
 import ./money { Price, Rate, Share, whole }
@@ -217,32 +217,7 @@ pub fn Till.surely_pays(self, owned: GameSet, least: [Int]) -> Bool {
     total += i128(@rough_weights[d] + 1) * charge
   }
 
-  proof if @sheet.scaling is :exact and @sell(owned) returns sale {
-    weights = exact_weights(@sheet, owned)
-    prove sale.price == price and sale.fee == fee
-    prove every d, charge in charged {
-      if charge > 0 and @rough_weights[d] * charge * (price - fee) >= total * least[d] {
-        sale.payouts[d] >= least[d]
-      }
-    } by {
-      prove @rough_weights[d] * charge * @divisor.value() <= weights[d]
-      if charge > 0 {
-        prove sale.subtotal > 0
-        prove money.is_within_a_unit(sale.payouts[d], price - fee, weights[d], weights.sum())
-        money.estimate_is_safe(
-          sale.payouts[d],
-          price - fee,
-          weights[d],
-          weights.sum(),
-          @rough_weights[d] * charge,
-          total,
-          @divisor.value(),
-          least[d],
-        )
-      }
-    }
-  }
-
+  proof rough_payouts_are_safe(self, owned, charged, price - fee, total, least)
   @sheet.scaling is :exact and every d, charge in charged {
     charge == 0 or i128(@rough_weights[d]) * charge * (price - fee) >= total * least[d]
   }
@@ -257,36 +232,4 @@ pub fn Sale.with_coupon(self, coupon: Price) -> Sale {
 
   used = min(coupon, @fee)
   Sale { ..self, coupon_used: @coupon_used + used, price: @price - used, fee: @fee - used }
-}
-
-// Owning more of a bundle never makes it cost more.
-pub proof fn owning_more_costs_no_more(sheet: Sheet, less: GameSet, more: GameSet) {
-  require every i in 0..sheet.items.size {
-    if has_game(less, i) { has_game(more, i) }
-  }
-
-  claim if sheet.sell(less) returns dearer and sheet.sell(more) returns cheaper {
-    cheaper.price <= dearer.price
-  }
-
-  prove lacking(sheet, more) <= lacking(sheet, less)
-}
-
-// Nor does it with a coupon.
-pub proof fn owning_more_costs_no_more_with_a_coupon(
-  sheet: Sheet,
-  less: GameSet,
-  more: GameSet,
-  coupon: Price,
-) {
-  require every i in 0..sheet.items.size {
-    if has_game(less, i) { has_game(more, i) }
-  }
-
-  claim if sheet.sell(less).with_coupon(coupon) returns dearer
-      and sheet.sell(more).with_coupon(coupon) returns cheaper {
-    cheaper.price <= dearer.price
-  }
-
-  owning_more_costs_no_more(sheet, less, more)
 }
