@@ -112,7 +112,6 @@ pub proof fn quote_pays_what_was_agreed(state: State, id: Str, buyer: Buyer, dev
 // A coupon takes as much as the store's fee can pay off what the same buyer is quoted without one,
 // and changes nobody's payout.
 pub proof fn coupon_takes_off_what_it_uses(state: State, bundle: Bundle, buyer: Buyer) {
-  require bundle.terms.is_sound()
   claim if quote_of(state, bundle, Buyer { ..buyer, coupon: 0 }) returns plain
       and quote_of(state, bundle, buyer) returns sold {
     plain.coupon_used == 0
@@ -120,8 +119,10 @@ pub proof fn coupon_takes_off_what_it_uses(state: State, bundle: Bundle, buyer: 
       and sold.subtotal == plain.subtotal
       and sold.price + sold.coupon_used == plain.price
       and sold.fee == max(plain.fee - buyer.coupon, 0)
-      and every developer in bundle.terms.developers {
-        plain.payouts.get(developer) is some(payout) and sold.payouts.get(developer) == payout
+      and if bundle.terms.is_sound() {
+        every developer in bundle.terms.developers {
+          plain.payouts.get(developer) is some(payout) and sold.payouts.get(developer) == payout
+        }
       }
   }
 }

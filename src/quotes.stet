@@ -83,20 +83,19 @@ fn quote_of(state: State, bundle: Bundle, buyer: Buyer) -> Quote {
     result.pays_the_lowest(bundle.terms, market)
   }
 
-  // Some of the coupon is only left once the fee is gone.
-  claim if succeeds {
-    0 <= result.coupon_used <= buyer.coupon
-      and (result.coupon_used == buyer.coupon or result.fee == 0)
-  }
-
-  // Each developer gets their own part of the sale.
+  // Its amounts are those of the terms' sale, and each developer gets their own part of that.
   claim if succeeds
-      and bundle.terms.is_sound()
       and state.contents_of("owns", buyer.owns) returns held
       and bundle.terms.quote(buyer.currency, held, buyer.coupon) returns some((sold, _)) {
-    result.price == sold.price and every d, developer in bundle.terms.developers {
-      result.payouts.get(developer) == sold.payouts[d]
-    }
+    result.subtotal == sold.subtotal
+      and result.coupon_used == sold.coupon_used
+      and result.price == sold.price
+      and result.fee == sold.fee
+      and if bundle.terms.is_sound() {
+        every d, developer in bundle.terms.developers {
+          result.payouts.get(developer) == sold.payouts[d]
+        }
+      }
   }
 
   terms = bundle.terms

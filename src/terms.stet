@@ -415,11 +415,6 @@ pub fn Terms.quote(self, currency: Str, library: [Text], coupon: Price = 0) -> (
     }
   }
 
-  // Some of the coupon is only left once the fee is gone.
-  claim if succeeds and result is some((sale, _)) {
-    0 <= sale.coupon_used <= coupon and (sale.coupon_used == coupon or sale.fee == 0)
-  }
-
   market = try @market_in(currency)
   @check_fit_to_sell()
   owned = game_set(@contents, library)

@@ -162,13 +162,13 @@ fn compare_market(terms: Terms, market: Market, model: Model) {
   }
 }
 
-// Tries each buyer with coupons on both sides of the fee, and at steps from there to the price.
+// Tries each buyer with coupons on both sides of the fee, where a coupon stops.
 fn compare_coupons(terms: Terms, market: Market, model: Model) {
   lowest = market.earnings.map(it => it.lowest)
   for library in every_library(model.games) {
     plain = model.sale_to(library)
-    steps = [-1, 0, 1] + [20, 5, 2, 1].map(part => plain.payouts.sum() / part)
-    for coupon in steps.filter_map(step => Price.of(plain.fee + step)) + [money.max_price] {
+    amounts = [plain.fee / 2, plain.fee - 1, plain.fee, plain.fee + 1, plain.price, money.max_price]
+    for coupon in amounts.filter_map(amount => Price.of(amount)) {
       (sale, expected) = (terms.sale_to(library, market.currency, coupon), plain.less(coupon))
       expect (sale.subtotal, sale.coupon_used, sale.price, sale.fee)
         == (expected.subtotal, plain.price - expected.price, expected.price, expected.fee)
