@@ -74,6 +74,16 @@
 - Staff may launch a bundle that has a game of their own.
 
 ### Endings and replacements
+- Ending or replacing a bundle that isn't `launched` gets 409 `not_launched`, except for a late
+  ending. An ended bundle's page has an `ending`, with `by` and `at`.
+- A replacement's page has `replaces`, and the old page has `replacement` unless that's canceled.
+  Each is only shown to those who may see that other bundle.
+- A carried answer also gets any stricter conditions that its developer last stated to a canceled
+  replacement, and none is carried if they last withdrew.
+- A developer of the old bundle can withdraw late, by ending it once it has ended, or by withdrawing
+  from a canceled replacement that has a game of theirs. That works while the old one is `launched`,
+  or its open replacement has a game of theirs, and otherwise gets 409. They get 200 and the page
+  that they named, which doesn't change.
 - A replacement stays open when the old bundle ends, and can still launch. If it's canceled then,
   there can't be another.
 - A replacement may leave out developers of the old bundle. Its launch ends that without their

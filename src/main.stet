@@ -4,7 +4,7 @@
 // What must never happen, and what stops it:
 // - A sale's fee and payouts don't add up to its price. See the claims on `Sale` and `quote_of`.
 // - A payout isn't what the exact scaled shares give. See those on `Till.sell` and `Terms.new`.
-//   Terms that an earlier build saved keep their amounts by their sheets' `scaling`.
+//   Terms that an earlier build saved keep their amounts. See rounded_sales.stet.
 // - A coupon takes off more than it's for, or changes a payout. See those on `Sale.with_coupon`,
 //   and quote_proofs.stet.
 // - A buyer pays twice for some content. See those on `quote_of` and `editions.content_values`. For
@@ -19,8 +19,8 @@
 // - An ending or a withdrawal comes just too late, and a replacement launches on the old answer.
 //   See the claims in withdrawals.stet.
 // - Someone acts for another developer, launches without being staff, or changes a bundle that has
-//   launched, other than by ending it. `State.rules` refuses those, and it's proved that no route
-//   tries.
+//   launched, other than by ending it. `State.rules`, in state_rules.stet, refuses those, and
+//   it's proved that no route tries.
 // - A bundle launches at other prices than the catalog's. That's a proved rule there too.
 // - A bundle and its replacement are on sale together, or the changeover leaves a gap. One change
 //   launches the one and ends the other. See `launches.approve` and
